@@ -1,0 +1,14 @@
+# Notes
+
+## Open questions
+- **Does the limit on memory cover the folders that the caller is inside?** A listing arrives unsorted, so its first entry isn't known until all of it has been read. Any sorted walk therefore holds those folders whole. The limit covers everything else, which is the read-ahead. The alternative is to list a large folder again for each batch of its entries, which takes quadratic time.
+- **Is a folder that two links lead to walked twice?** It is here, as with `find -L`. Only a link back to a folder that the walk is inside counts as a loop. Walking each folder once would mean remembering them all, which no fixed limit allows.
+
+## Rules that must always hold
+1. I get the same entries, order and totals as a single-threaded walk, whatever the delays, and even when links form loops.
+2. Once I've pruned a folder, I get nothing more from beneath it, and the work that had started there is canceled.
+3. No more handles are open than I allowed, and each one is closed by the time the walk returns.
+4. No more entries are held ahead of me than I allowed.
+5. The folder that I need next never waits for read-ahead, however small my limits are.
+6. A worker always starts the known folder that comes earliest in the output.
+7. A listing that failed or was interrupted is never passed off as complete.
