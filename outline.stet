@@ -1,0 +1,139 @@
+// The part of the tree that's in hand: the folders that the caller is inside, and those that have
+// been started ahead of it.
+//
+// Folders start in output order, so the started subfolders of any folder are consecutive. One that
+// hasn't started is only an item in its parent's listing, and costs nothing here.
+
+import ./listing { Listing }
+import ./source { FolderId }
+
+// A folder's place in an Outline. It's used again once the folder has been dropped.
+pub type Slot = Size
+
+pub type Folder {
+  id: FolderId,
+  parent: Slot?,
+  index: Size,  // among its parent's subfolders
+  pub readonly depth: Size,
+  pub readonly listing: Frozen<Listing>? = none,
+  entered: Size = 0,             // how many of its subfolders the caller has entered
+  ahead: Deque<Slot> = Deque(),  // the started subfolders that come after those
+}
+
+pub type Outline {
+  folders: List<Folder?>,
+  vacant: List<Slot> = [],
+  pub readonly trail: List<Slot>,  // the folders that the caller is inside, from the root down
+
+  // The folders that have subfolders left to start. The one with the earliest is last.
+  frontier: List<Slot> = [],
+}
+
+// How to reach a folder. `lineage` has the ids from the root down to the folder itself.
+pub data Route { path: Text, id: FolderId, lineage: List<FolderId> }
+
+// The caller begins inside the root.
+pub fn Outline.new(root: FolderId) -> Outline {
+  Outline { folders: [Folder { id: root, parent: none, index: 0, depth: 0 }], trail: [0] }
+}
+
+pub fn Outline.at(self, slot: Slot) -> edit Folder {
+  @folders[slot] else panic("nothing keeps the slot of a folder that was dropped")
+}
+
+// Records what a folder holds, which makes its subfolders known.
+pub fn Outline.set_listing(edit self, slot: Slot, take listing: Frozen<Listing>) {
+  @at(slot).listing = listing
+  if @at(slot).has_unstarted() { @join_frontier(slot) }
+}
+
+// Returns the parent of the earliest folder that's known and hasn't started.
+pub fn Outline.next_parent(self) -> Slot? { @frontier.last() }
+
+// Starts that earliest folder.
+pub fn Outline.start_next(edit self) -> Slot {
+  parent = @next_parent() else panic("there's no folder to start")
+  index = @at(parent).started()
+  id = @at(parent).contents().subfolders[index].id
+  slot = @add(Folder { id, parent, index, depth: @at(parent).depth + 1 })
+  @at(parent).ahead.push_back(slot)
+  if not @at(parent).has_unstarted() { _ = @frontier.pop() }
+  slot
+}
+
+// Returns the innermost folder that the caller is in.
+pub fn Outline.current(self) -> Slot { @trail[@trail.size - 1] }
+
+// Says whether the subfolder that the caller will enter next has started.
+pub fn Outline.is_next_started(self) -> Bool { not @at(@current()).ahead.is_empty() }
+
+// Moves the caller into the next subfolder, which starts now if it hasn't yet.
+pub fn Outline.enter(edit self) -> Slot {
+  parent = @current()
+  if not @is_next_started() { _ = @start_next() }
+  slot = @at(parent).ahead.pop_front() else panic("the caller's next folder is the earliest")
+  @at(parent).entered += 1
+  @trail.push(slot)
+  slot
+}
+
+// Moves the caller out of a folder that has no subfolders left.
+pub fn Outline.leave(edit self) {
+  slot = @trail.pop() else panic("the caller is inside a folder")
+  _ = @remove(slot)
+}
+
+pub fn Outline.route(self, slot: Slot) -> Route {
+  var slots = List<Slot>.filled(@at(slot).depth + 1, slot)
+  for depth in reverse 1..slots.size { slots[depth - 1] = @at(slots[depth]).parent_slot() }
+
+  var path = ""
+  for depth in 1..slots.size {
+    if depth > 1 { path.push('/') }
+    path.add(@at(slots[depth - 1]).contents().subfolder_name(@at(slots[depth]).index))
+  }
+
+  Route { path, id: @at(slot).id, lineage: slots.map(each => @at(each).id) }
+}
+
+// Says whether the caller will be done with `first` before it's done with `second`. What a folder
+// has left to start follows all that has started below it, so this is the order of that too.
+pub fn Outline.ends_before(self, first: Slot, second: Slot) -> Bool {
+  var a = first, b = second
+  while @at(a).depth > @at(b).depth { a = @at(a).parent_slot() }
+  while @at(b).depth > @at(a).depth { b = @at(b).parent_slot() }
+  if a == b { return @at(first).depth > @at(second).depth }
+
+  while @at(a).parent != @at(b).parent { (a, b) = (@at(a).parent_slot(), @at(b).parent_slot()) }
+  @at(a).index < @at(b).index
+}
+
+fn Outline.join_frontier(edit self, slot: Slot) {
+  position = @frontier.partition_point(other => @ends_before(slot, other))
+  @frontier.insert(position, slot)
+}
+
+fn Outline.add(edit self, take folder: Folder) -> Slot {
+  if @vacant.pop() is some(slot) {
+    @folders[slot] = folder
+    return slot
+  }
+
+  @folders.push(folder)
+  @folders.size - 1
+}
+
+fn Outline.remove(edit self, slot: Slot) -> Folder {
+  @vacant.push(slot)
+  @folders[slot].take() else panic("a folder is dropped once")
+}
+
+fn Folder.started(self) -> Size { @entered + @ahead.size }
+
+fn Folder.has_unstarted(self) -> Bool { @started() < @contents().subfolders.size }
+
+fn Folder.contents(self) -> read Listing {
+  if @listing is some(listing) { listing.value } else { panic("a parent has been listed") }
+}
+
+fn Folder.parent_slot(self) -> Slot { @parent else panic("only the root has no parent") }
