@@ -1,0 +1,181 @@
+// Decides which worker reads which folder, and when there's room for it to. Nothing here waits:
+// each method records what happened, hands out the work that this allows, and leaves signals that
+// say who to wake.
+
+import ./budget { Budget, Limits, Purpose }
+import ./listing { Listing }
+import ./outline { Outline, Route, Slot }
+import ./source { FolderId }
+
+pub type Worker = Size
+
+pub type Status =
+  | idle
+  | reading
+  | stalled  // It has read part of a folder, and there's no room for another page.
+
+pub type Signal =
+  | wake(Worker)  // It has a folder to read, or the room that it was waiting for.
+  | wake_caller
+
+// A reading holds one handle, from before its folder is opened until after it's closed.
+type Reading {
+  folder: Slot,
+  purpose: Purpose,
+  room: Size,  // 0 if it's for the caller, whose own folders aren't read-ahead
+}
+
+type Stall { worker: Worker, extra_room: Size }
+
+pub type Schedule {
+  outline: Outline,
+  budget: Budget,
+  readings: List<Reading?> = [],  // by worker
+  idle: List<Worker> = [],  // The last one is used first, since it may not have gone to sleep yet.
+  stalls: List<Stall> = [],
+  is_caller_unserved: Bool = true,  // It's in a folder that no worker has been given.
+  signals: List<Signal> = [],
+}
+
+pub fn Schedule.new(root: FolderId, limits: Limits) -> Schedule {
+  Schedule { outline: Outline.new(root), budget: Budget.new(limits) }
+}
+
+pub fn Schedule.next_signal(edit self) -> Signal? { @signals.pop() }
+
+// What the caller does
+
+// Moves the caller into its next folder, unless it's at `depth` already. Returns that folder's
+// listing, or none if it isn't ready.
+pub fn Schedule.enter(edit self, depth: Size) -> Frozen<Listing>? {
+  if depth == @outline.trail.size {
+    @is_caller_unserved = not @outline.is_next_started()
+    slot = @outline.enter()
+    @hand_to_caller(slot)
+    @hand_out_work()
+  }
+
+  @outline.at(@outline.current()).listing
+}
+
+// Moves the caller out of a folder that it has finished.
+pub fn Schedule.leave(edit self) { @outline.leave() }
+
+// What a worker does
+
+pub fn Schedule.add_worker(edit self) -> Worker {
+  worker = @readings.size
+  @readings.push(none)
+  @idle.push(worker)
+  @hand_out_work()
+  worker
+}
+
+pub fn Schedule.status(self, worker: Worker) -> Status {
+  if @readings[worker] is none { return :idle }
+  if @stalls.any(stall => stall.worker == worker) { :stalled } else { :reading }
+}
+
+// Returns the way to the folder that a worker has been given. There's room for its first page.
+pub fn Schedule.route(self, worker: Worker) -> Route { @outline.route(@reading(worker).folder) }
+
+// Asks for room to add a page to the items that a worker has. Without it, the worker is stalled.
+pub fn Schedule.ask_for_page(edit self, worker: Worker, items: Size) {
+  reading = @reading(worker)
+  extra_room = room_for(items) + @budget.limits.page - reading.room
+  if reading.purpose is :read_ahead and extra_room > 0 {
+    @stalls.push(Stall { worker, extra_room })
+    @hand_out_work()
+  }
+}
+
+// Takes the listing from a worker that has closed its folder.
+pub fn Schedule.finish(edit self, worker: Worker, take listing: Frozen<Listing>) {
+  reading = @readings[worker].take() else panic("only a busy worker finishes")
+  @idle.push(worker)
+  @budget.return_handle(reading.purpose)
+  match reading.purpose {
+    :caller => @signals.push(:wake_caller)
+    :read_ahead => @budget.return_room(reading.room - room_for(listing.items.size))
+  }
+
+  @outline.set_listing(reading.folder, listing)
+  @hand_out_work()
+}
+
+// The decisions
+
+// An empty folder takes room too, or there would be no limit to how many were held.
+fn room_for(items: Size) -> Size { 1 + items }
+
+fn Schedule.hand_out_work(edit self) {
+  if @is_caller_unserved and @has_worker(:caller) {
+    @is_caller_unserved = false
+    @assign(Reading { folder: @outline.current(), purpose: :caller, room: 0 })
+  }
+
+  @resume_stalled()
+
+  room = room_for(@budget.limits.page)
+  while @has_worker(:read_ahead) and @outline.next_parent() is not none {
+    if not @budget.take_room(room) { break }
+    folder = @outline.start_next()
+    @assign(Reading { folder, purpose: :read_ahead, room })
+  }
+}
+
+fn Schedule.has_worker(self, purpose: Purpose) -> Bool {
+  not @idle.is_empty() and @budget.has_handle(purpose, @readings.size)
+}
+
+fn Schedule.assign(edit self, reading: Reading) {
+  worker = @idle.pop() else panic("a worker is idle")
+  @budget.take_handle(reading.purpose, @readings.size)
+  @readings[worker] = reading
+  @signals.push(:wake(worker))
+}
+
+fn Schedule.resume_stalled(edit self) {
+  while @earliest_stall() is some(stall) {
+    if not @budget.take_room(stall.extra_room) { return }
+    @reading(stall.worker).room += stall.extra_room
+    @end_stall(stall.worker)
+  }
+}
+
+fn Schedule.earliest_stall(self) -> Stall? {
+  var earliest = try @stalls.first()
+  for stall in @stalls[1..] {
+    if @outline.ends_before(@reading(stall.worker).folder, @reading(earliest.worker).folder) {
+      earliest = stall
+    }
+  }
+
+  earliest
+}
+
+fn Schedule.end_stall(edit self, worker: Worker) {
+  position = @stalls.find_where(stall => stall.worker == worker) else return
+  _ = @stalls.swap_remove(position)
+  @signals.push(:wake(worker))
+}
+
+// A folder that the caller has entered is no longer read-ahead, and can grow to any size.
+fn Schedule.hand_to_caller(edit self, slot: Slot) {
+  if @outline.at(slot).listing is some(listing) {
+    @budget.return_room(room_for(listing.items.size))
+  } else if @worker_on(slot) is some(worker) {
+    @budget.return_room(@reading(worker).room)
+    @budget.pass_handle_to_caller()
+    @readings[worker] = Reading { folder: slot, purpose: :caller, room: 0 }
+    @end_stall(worker)
+  }
+}
+
+fn Schedule.worker_on(self, slot: Slot) -> Worker? {
+  @readings.find_where(reading => reading?.folder == slot)
+}
+
+fn Schedule.reading(self, worker: Worker) -> edit Reading {
+  @readings[worker] else panic("the worker is busy")
+}

@@ -1,0 +1,72 @@
+import ./source { Item }
+
+// The caller is inside a root that has these subfolders.
+fn new_schedule(limits: Limits, workers: Size, names: [Str]) -> Schedule {
+  var schedule = Schedule.new(FolderId { number: 0 }, limits)
+  for _ in 0..workers { _ = schedule.add_worker() }
+  schedule.list("", names)
+  schedule
+}
+
+fn Schedule.worker_at(self, path: Str) -> Worker {
+  workers = List.filled_by(@readings.size, worker => worker)
+  workers.find_where(worker => @path_of(worker) == path) else panic("nobody is reading {path}")
+}
+
+fn Schedule.path_of(self, worker: Worker) -> Text? {
+  if @status(worker) is :reading | :stalled { @route(worker).path } else { none }
+}
+
+fn Schedule.open_paths(self) -> List<Text> {
+  List.filled_by(@readings.size, worker => @path_of(worker)).filter_map(path => path).sorted()
+}
+
+// Finishes the reading of a folder, which turns out to have these subfolders.
+fn Schedule.list(edit self, path: Str, names: [Str]) {
+  items = names.map(name => Item { name: Text(name), kind: :folder(FolderId { number: 1 }) })
+  @finish(@worker_at(path), Frozen.of(Listing.of(items, [])))
+}
+
+test "a free worker takes the earliest known folder" {
+  var schedule = new_schedule(Limits { handles: 3 }, 8, ["c", "b", "a"])
+  expect schedule.open_paths() == ["a", "b"]
+  schedule.list("b", ["y"])
+  expect schedule.open_paths() == ["a", "b/y"]
+  schedule.list("a", ["x"])
+  expect schedule.open_paths() == ["a/x", "b/y"]
+  schedule.list("b/y", [])
+  expect schedule.open_paths() == ["a/x", "c"]
+}
+
+test "with no handle, worker or room to spare, only the caller's folder is read" {
+  (limits, workers) =
+    each((Limits { handles: 1 }, 8), (Limits {}, 1), (Limits { read_ahead: 0 }, 8))
+
+  var schedule = new_schedule(limits, workers, ["a", "b"])
+  expect schedule.open_paths().is_empty()
+  expect schedule.enter(1) is none and schedule.open_paths() == ["a"]
+  schedule.list("a", ["x", "y"])
+  expect schedule.enter(1)?.items.size == 2
+}
+
+test "a folder that outgrows the read-ahead stalls until the caller enters it" {
+  var schedule = new_schedule(Limits { read_ahead: 25, page: 10 }, 4, ["huge"])
+  worker = schedule.worker_at("huge")
+  schedule.ask_for_page(worker, 10)
+  expect schedule.status(worker) == :reading and schedule.budget.room_used == 21
+  schedule.ask_for_page(worker, 20)
+  expect schedule.status(worker) == :stalled
+
+  schedule.signals.clear()
+  expect schedule.enter(1) is none and schedule.next_signal() == :wake(worker)
+  schedule.ask_for_page(worker, 1000)
+  expect schedule.status(worker) == :reading and schedule.budget.room_used == 0
+}
+
+test "a listing gives back the room that it didn't need, and the rest when it's entered" {
+  var schedule = new_schedule(Limits { handles: 2, page: 10 }, 2, ["a"])
+  expect schedule.budget.room_used == 11
+  schedule.list("a", [])
+  expect schedule.budget.room_used == 1
+  expect schedule.enter(1) is not none and schedule.budget.room_used == 0
+}
