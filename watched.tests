@@ -1,0 +1,56 @@
+// A source for tests, which reports what the workers do with a simulated tree.
+
+import tasks
+import ./simulated { Tree }
+import ./source { FolderId, Page, Source, Unreadable }
+
+pub data Record {
+  open_now: Size = 0,
+  most_open: Size = 0,
+  opened: List<Text> = [],
+  items_read: Size = 0,
+}
+
+fn Record.note_open(edit self, path: Str) {
+  @open_now += 1
+  @most_open = max(@most_open, @open_now)
+  @opened.push(Text(path))
+}
+
+fn Record.note_read(edit self, items: Size) { @items_read += items }
+
+fn Record.note_close(edit self) { @open_now -= 1 }
+
+fn Record.get(self) -> Record { self }
+
+pub locked port Watch = Record { note_open, note_read, note_close, get }
+
+// Reading one of the `stuck` paths waits until it's canceled, and then claims to have reached the
+// end of the folder.
+pub data Watched { tree: Tree, stuck: List<Text> = [] }
+
+pub data Handle { inner: simulated.Handle, is_stuck: Bool }
+
+pub Watched is Source {
+  fn open(self, path: Str, id: FolderId) -> Handle fails Unreadable {
+    inner = @tree.open(path, id)
+    Watch.note_open(path)
+    Handle { inner, is_stuck: @stuck.has(Text(path)) }
+  }
+
+  fn read(self, edit handle: Handle, max_items: Size) -> Page fails Unreadable {
+    if handle.is_stuck {
+      _ = tasks.sleep(24h)
+      return Page { items: [], is_last: true }
+    }
+
+    page = @tree.read(edit handle.inner, max_items)
+    Watch.note_read(page.items.size)
+    page
+  }
+
+  // Closing takes time, and only works if it isn't canceled.
+  fn close(self, take _handle: Handle) {
+    if tasks.sleep(1ms) is :woke { Watch.note_close() }
+  }
+}

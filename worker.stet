@@ -1,0 +1,65 @@
+// A worker reads the folders that it's given, one at a time.
+
+import tasks { Notify }
+import ./coordinator { Job, Walker }
+import ./listing { Listing }
+import ./schedule { Worker }
+import ./source { Item, Source, Unreadable }
+
+// However a worker ends, the walk stops too, so that the caller can't wait for it forever.
+unique type Shift { worker: Worker, wake: Notify } cleanup Walker.stop()
+
+pub fn work<S: Source>(source: S) {
+  (worker, wake) = Walker.join()
+  shift = Shift { worker, wake }
+
+  // An interrupted job isn't finished, so the next order is the same job if it's still wanted.
+  while wake.wait_for_item(() => Walker.take_order(worker)) is :ok(:read(job)) {
+    if shift.list(source, job) is some(listing) { Walker.finish(worker, Frozen.of(listing)) }
+  }
+}
+
+// Opens, reads and closes a folder. Returns none if that was interrupted.
+fn Shift.list<S: Source>(self, source: S, job: Job) -> Listing? {
+  var handle: S.Handle? = none
+  listing = tasks.cancel_on_wake(job.cancel, () => {
+    outcome = @read_listing(source, job, edit handle) catch Unreadable(problem) {
+      some(Listing.unreadable(problem))
+    }
+
+    // A source that's canceled may fail or end early, and neither says anything about the folder.
+    if tasks.is_canceled() { none } else { outcome }
+  })
+
+  as_cleanup(() => if handle.take() is some(opened) { source.close(opened) })
+  listing
+}
+
+fn Shift.read_listing<S: Source>(self, source: S, job: Job, edit handle: S.Handle?) -> Listing? {
+  if not @wait_for_room() { return none }
+  handle = source.open(job.route.path, job.route.id)
+  edit opened = handle else panic("it was just opened")
+
+  var items = List<Item>()
+  loop {
+    var page = source.read(edit opened, job.page)
+    if page.items.size > job.page { panic("the source returned more than max_items") }
+    if items.is_empty() { items = take page.items } else { items.append(take page.items) }
+    if page.is_last { return Listing.of(items, job.route.lineage) }
+
+    Walker.ask_for_page(@worker, items.size)
+    if not @wait_for_room() { return none }
+  }
+}
+
+// Returns false if the folder is no longer wanted. It asks and doesn't rely on the cancel, which
+// never reaches a source that blocks.
+fn Shift.wait_for_room(self) -> Bool {
+  var status = Walker.status(@worker)
+  if status is some(:stalled) {
+    _ = @wake.wait_until(() => Walker.status(@worker) is not some(:stalled))
+    status = Walker.status(@worker)
+  }
+
+  status is some(:reading) and not tasks.is_canceled()
+}

@@ -1,0 +1,59 @@
+import ./budget { Limits }
+import ./coordinator { Coordinator }
+import ./simulated { Tree, root }
+import ./watched { Record, Watch, Watched }
+
+with Watch = Record {}
+
+fn five_files() -> Tree {
+  var tree = Tree.new()
+  for name in ["e", "d", "c", "b", "a"] { tree.add(root, name, :file(1)) }
+  tree
+}
+
+// Gives a worker a minute to read the root, and then stops it.
+fn read_root(source: Watched) -> Frozen<Listing>? {
+  with Walker = Coordinator.new(root, Limits { page: 2 }) {
+    (listing, _) = tasks.all(
+      () => {
+        _ = tasks.sleep(1m)
+        arrival = Walker.enter(0)
+        Walker.stop()
+        if arrival is :listed(listing) { some(listing) } else { none }
+      },
+      () => work(source),
+    )
+
+    listing
+  }
+}
+
+test "a worker reads every page, sorts them and closes the folder" {
+  listing = try read_root(Watched { tree: five_files() })
+  expect listing.items.map(item => item.name) == ["a", "b", "c", "d", "e"]
+  expect Watch.get().opened == [""] and Watch.get().open_now == 0
+}
+
+test "a folder that fails partway has no items, and is closed" {
+  var tree = five_files()
+  tree.damage(root)
+  listing = try read_root(Watched { tree })
+  expect listing.items.is_empty()
+    and listing.ending == :unreadable(Unreadable { reason: "damaged" })
+  expect Watch.get().items_read == 4 and Watch.get().open_now == 0
+}
+
+test "stopping the walk interrupts a read, and closes its folder" {
+  began = Clock.monotonic()
+  expect read_root(Watched { tree: five_files(), stuck: [""] }) is none
+  expect Clock.monotonic() - began < 2m
+  expect Watch.get().opened == [""] and Watch.get().open_now == 0
+}
+
+test "a worker that's canceled stops the walk, and doesn't leave half a listing" {
+  source = Watched { tree: five_files(), stuck: [""] }
+  with Walker = Coordinator.new(root, Limits {}) {
+    tasks.limit_waits(1s, () => work(source))
+    expect Walker.enter(0) is :stopped and Watch.get().open_now == 0
+  }
+}
