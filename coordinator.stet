@@ -1,12 +1,7 @@
 // Puts a Schedule behind a lock that the caller and the workers share, and wakes whoever it
 // signals. The lock is taken a few times for each folder, and never for an entry.
 
-import tasks { Notify }
-import ./budget { Limits }
-import ./listing { Listing }
-import ./outline { Route }
-import ./schedule { Schedule, Status, Worker }
-import ./source { FolderId }
+part of treewalk
 
 pub locked port Walker = Coordinator
 
@@ -18,16 +13,23 @@ pub port type Coordinator {
   page: Size,
   caller_wake: Notify,
   keys: List<Keys> = [],  // by worker
+  has_begun: Bool = false,
   is_stopped: Bool = false,
 }
 
 internal data Job { route: Route, page: Size, cancel: Notify }
 internal type Order = read(Job) | stop
+internal type Turn = go | wait | give_up
+internal data Outcome { listing: Frozen<Listing> }
 internal type Arrival = listed(Frozen<Listing>) | wait(Notify) | stopped
 
-pub fn Coordinator.new(root: FolderId, limits: Limits) -> Coordinator uses tasks {
+// Returns the state of one walk, to provide as the Walker around a call of `run`.
+pub fn new(root: FolderId, limits: Limits = Limits {}) -> Coordinator uses tasks {
   Coordinator { schedule: Schedule.new(root, limits), page: limits.page, caller_wake: Notify.new() }
 }
+
+// Returns false if a walk has begun here before.
+internal fn Coordinator.begin(edit self) -> Bool { not replace(edit @has_begun, true) }
 
 // Ends the walk. Workers cancel what they're reading, close it and return.
 internal fn Coordinator.stop(edit self) uses tasks {
@@ -72,9 +74,14 @@ internal fn Coordinator.take_order(edit self, worker: Worker) -> Order? uses tas
   :read(Job { route: @schedule.route(worker), page: @page, cancel })
 }
 
-// Returns none once the walk has stopped.
-internal fn Coordinator.status(self, worker: Worker) -> Status? {
-  if @is_stopped { none } else { @schedule.status(worker) }
+// Says whether a worker may read the next page of its folder.
+internal fn Coordinator.turn(self, worker: Worker) -> Turn {
+  if @is_stopped { return :give_up }
+  match @schedule.status(worker) {
+    :reading => :go
+    :stalled => :wait
+    :idle => :give_up
+  }
 }
 
 internal fn Coordinator.ask_for_page(edit self, worker: Worker, items: Size) uses tasks {
@@ -82,10 +89,9 @@ internal fn Coordinator.ask_for_page(edit self, worker: Worker, items: Size) use
   @send_signals(running: worker)
 }
 
-internal fn Coordinator.finish(edit self, worker: Worker, take listing: Frozen<Listing>)
-    uses tasks {
+internal fn Coordinator.finish(edit self, worker: Worker, take outcome: Outcome) uses tasks {
   if @is_stopped { return }
-  @schedule.finish(worker, listing)
+  @schedule.finish(worker, outcome.listing)
   @send_signals(running: worker)
 }
 

@@ -1,8 +1,26 @@
 // Walks a tree in sorted depth-first order, while workers read folders ahead of the caller.
+//
+//     with treewalk.Walker = treewalk.new(root) {
+//       treewalk.run(
+//         () => cores.each(8, _ => treewalk.work(source)),
+//         walk => while walk.next() is some(event) { Console.print(event.path) },
+//       )
+//     }
+//
+// The program starts the threads, since a package that did so would need all of its rights.
 
 pub module
 
+part coordinator, stream, worker
+
+import tasks { Notify }
+import ./budget
+import ./listing { Listing }
+import ./outline { Route }
+import ./schedule { Schedule, Worker }
 import ./source
+
+pub type Count = budget.Count
 
 pub trait Source = source.Source
 pub type FolderId = source.FolderId
@@ -11,3 +29,30 @@ pub type Item = source.Item
 pub type ItemKind = source.ItemKind
 pub type Page = source.Page
 pub type Unreadable = source.Unreadable
+
+pub type Limits = budget.Limits
+pub type Ending = listing.Ending
+
+// Gives `consume` the walk's events, while `workers` calls `work` on as many threads or tasks as it
+// likes. Once `consume` has returned or failed, whatever is still being read is canceled and
+// closed, and this returns or fails in the same way.
+pub fn run<R: Owned, E>(workers: fn(), consume: concurrent fn(edit Walk) -> R fails E) -> R fails E
+    uses Walker, tasks {
+  if not Walker.begin() { panic("each walk needs a Walker of its own") }
+
+  // Only the first function of an `all` may start threads.
+  (_, result) = tasks.all(
+    () => {
+      workers()
+      Walker.stop()
+    },
+    () => {
+      var walk = Walk.new()
+      result = consume(edit walk)
+      Walker.stop()
+      result
+    },
+  )
+
+  result
+}

@@ -1,21 +1,21 @@
 // A worker reads the folders that it's given, one at a time.
 
-import tasks { Notify }
-import ./coordinator { Job, Walker }
-import ./listing { Listing }
-import ./schedule { Worker }
-import ./source { Item, Source, Unreadable }
+part of treewalk
 
 // However a worker ends, the walk stops too, so that the caller can't wait for it forever.
 unique type Shift { worker: Worker, wake: Notify } cleanup Walker.stop()
 
-pub fn work<S: Source>(source: S) {
+// Reads folders from `source`, one at a time, until the walk is over. If it's canceled before that,
+// the walk stops.
+pub fn work<S: Source>(source: S) uses Walker, tasks {
   (worker, wake) = Walker.join()
   shift = Shift { worker, wake }
 
   // An interrupted job isn't finished, so the next order is the same job if it's still wanted.
   while wake.wait_for_item(() => Walker.take_order(worker)) is :ok(:read(job)) {
-    if shift.list(source, job) is some(listing) { Walker.finish(worker, Frozen.of(listing)) }
+    if shift.list(source, job) is some(listing) {
+      Walker.finish(worker, Outcome { listing: Frozen.of(listing) })
+    }
   }
 }
 
@@ -55,11 +55,13 @@ fn Shift.read_listing<S: Source>(self, source: S, job: Job, edit handle: S.Handl
 // Returns false if the folder is no longer wanted. It asks and doesn't rely on the cancel, which
 // never reaches a source that blocks.
 fn Shift.wait_for_room(self) -> Bool {
-  var status = Walker.status(@worker)
-  if status is some(:stalled) {
-    _ = @wake.wait_until(() => Walker.status(@worker) is not some(:stalled))
-    status = Walker.status(@worker)
+  var turn = Walker.turn(@worker)
+  if turn is :wait {
+    _ = @wake.wait_until(() => {
+      turn = Walker.turn(@worker)
+      turn is not :wait
+    })
   }
 
-  status is some(:reading) and not tasks.is_canceled()
+  turn is :go and not tasks.is_canceled()
 }

@@ -1,5 +1,3 @@
-import ./budget { Limits }
-import ./coordinator { Coordinator }
 import ./simulated { Tree, root }
 import ./watched { Record, Watch, Watched }
 
@@ -13,7 +11,7 @@ fn five_files() -> Tree {
 
 // Gives a worker a minute to read the root, and then stops it.
 fn read_root(source: Watched) -> Frozen<Listing>? {
-  with Walker = Coordinator.new(root, Limits { page: 2 }) {
+  with Walker = new(root, Limits { page: 2 }) {
     (listing, _) = tasks.all(
       () => {
         _ = tasks.sleep(1m)
@@ -52,7 +50,7 @@ test "stopping the walk interrupts a read, and closes its folder" {
 
 test "a worker that's canceled stops the walk, and doesn't leave half a listing" {
   source = Watched { tree: five_files(), stuck: [""] }
-  with Walker = Coordinator.new(root, Limits {}) {
+  with Walker = new(root, Limits {}) {
     tasks.limit_waits(1s, () => work(source))
     expect Walker.enter(0) is :stopped and Watch.get().open_now == 0
   }

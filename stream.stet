@@ -1,0 +1,146 @@
+// The caller's side of a walk, which turns sorted listings into events and adds up the totals.
+
+part of treewalk
+
+// What was delivered from beneath a folder, at any depth.
+pub data Totals {
+  files: Size = 0,
+  folders: Size = 0,  // including those that links led to
+  links: Size = 0,    // those that weren't followed, including loops
+  bytes: i128 = 0,    // Sparse files can add up to more than 64 bits.
+}
+
+pub type EventKind =
+  | file(u64)      // with its size in bytes
+  | folder         // Its entries follow, and then its `finished`.
+  | linked_folder  // the same, for a link that's followed
+  | link           // a link with no folder to follow it to
+  | loops_back     // It leads to a folder that the walk is already inside, so it isn't followed.
+  | finished(Totals, Ending)
+
+// The root has an empty path, and a depth of 0.
+pub data Event { path: Text, depth: Size, kind: EventKind }
+
+// The caller's wait was canceled or timed out, or the workers have stopped.
+pub data Interrupted {}
+
+Interrupted is Shown {
+  fn text(self) -> Text { "the walk was interrupted" }
+}
+
+// The caller's progress through one folder.
+type Frame {
+  listing: Frozen<Listing>,
+  path_size: Size,
+  next_item: Size = 0,
+  next_subfolder: Size = 0,
+  totals: Totals = Totals {},
+}
+
+type Stage =
+  | before_root
+  | at_door  // A folder's event has been delivered, and it has no frame yet.
+  | inside
+
+pub unique type Walk {
+  stage: Stage,
+  frames: List<Frame>,  // from the root down
+  path: Text,           // of the innermost folder that has been delivered and isn't finished
+}
+
+fn Walk.new() -> Walk { Walk { stage: :before_root, frames: [], path: "" } }
+
+pub Walk is Iterator {
+  // Returns none after the root has finished. If a wait times out, nothing is lost, and the next
+  // call carries on.
+  fn next(edit self) -> Event? fails Interrupted uses Walker, tasks {
+    match @stage {
+      :before_root => {
+        @stage = :at_door
+        return Event { path: "", depth: 0, kind: :folder }
+      }
+      :at_door => {
+        @frames.push(Frame { listing: wait_for_listing(@frames.size), path_size: @path.size })
+        @stage = :inside
+      }
+      :inside => {}
+    }
+
+    frame = try @frames.last()
+    if frame.next_item < frame.listing.items.size { @next_entry() } else { @finish_folder() }
+  }
+}
+
+fn wait_for_listing(depth: Size) -> Frozen<Listing> {
+  var arrival = Walker.enter(depth)
+  if arrival is :wait(key) {
+    _ = key.wait_until(() => {
+      arrival = Walker.enter(depth)
+      arrival is not :wait(_)
+    })
+  }
+
+  :listed(listing) = arrival else fail Interrupted {}
+  listing
+}
+
+fn Walk.next_entry(edit self) -> Event {
+  depth = @frames.size
+  edit frame = @frames[depth - 1]
+  item = frame.listing.items[frame.next_item]
+  is_subfolder = frame.listing.subfolders.get(frame.next_subfolder)?.position == frame.next_item
+  kind: EventKind = match item.kind {
+    :file(size) => :file(size)
+    :link(none) => :link
+    :folder(_) => if is_subfolder { :folder } else { :loops_back }
+    :link(some(_)) => if is_subfolder { :linked_folder } else { :loops_back }
+  }
+
+  path: Text = if depth == 1 { item.name } else { "{@path}/{item.name}" }
+  frame.next_item += 1
+  frame.totals.count(kind)
+  if is_subfolder {
+    frame.next_subfolder += 1
+    @path = path
+    @stage = :at_door
+  }
+
+  Event { path, depth, kind }
+}
+
+fn Walk.finish_folder(edit self) -> Event {
+  Walker.leave()
+  path = @path
+  frame = @pop_frame()
+  Event { path, depth: @frames.size, kind: :finished(frame.totals, frame.listing.ending) }
+}
+
+fn Walk.pop_frame(edit self) -> Frame {
+  frame = @frames.pop() else panic("the caller is inside a folder")
+  if @frames.size > 0 {
+    edit parent = @frames[@frames.size - 1]
+    parent.totals.add(frame.totals)
+    @path.truncate(parent.path_size)
+  }
+
+  frame
+}
+
+fn Totals.count(edit self, kind: EventKind) {
+  match kind {
+    :file(size) => {
+      @files += 1
+      @bytes += size
+    }
+    :folder | :linked_folder => @folders += 1
+    :link | :loops_back => @links += 1
+    :finished(_, _) => panic("only entries are counted")
+  }
+}
+
+fn Totals.add(edit self, other: Totals) {
+  @files += other.files
+  @folders += other.folders
+  @links += other.links
+  @bytes += other.bytes
+}
