@@ -53,6 +53,13 @@ internal fn Coordinator.enter(edit self, depth: Size) -> Arrival uses tasks {
 
 internal fn Coordinator.leave(edit self) { @schedule.leave() }
 
+internal fn Coordinator.prune(edit self, path: Str) -> Size? uses tasks {
+  names = path.split('/').filter(name => name != "" and name != ".")
+  depth = @schedule.prune(names)
+  @send_signals()
+  depth
+}
+
 // For a worker
 
 // Returns a new worker's number, and the key that it waits on.
@@ -66,6 +73,11 @@ internal fn Coordinator.join(edit self) -> (Worker, Notify) uses tasks {
 
 internal fn Coordinator.take_order(edit self, worker: Worker) -> Order? uses tasks {
   if @is_stopped { return :stop }
+  if @schedule.status(worker) is :canceled {
+    @schedule.release(worker)
+    @send_signals(running: worker)
+  }
+
   if @schedule.status(worker) is :idle { return none }
 
   // With a new key, a cancel that arrives late can't end the wrong job.
@@ -80,7 +92,7 @@ internal fn Coordinator.turn(self, worker: Worker) -> Turn {
   match @schedule.status(worker) {
     :reading => :go
     :stalled => :wait
-    :idle => :give_up
+    :idle | :canceled => :give_up
   }
 }
 
@@ -100,6 +112,7 @@ fn Coordinator.send_signals(edit self, running: Worker? = none) {
   while @schedule.next_signal() is some(signal) {
     match signal {
       :wake(worker) => if worker != running { @keys[worker].wake.wake_all() }
+      :cancel(worker) => @keys[worker].cancel.wake_all()
       :wake_caller => @caller_wake.wake_all()
     }
   }

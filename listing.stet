@@ -38,3 +38,8 @@ pub fn Listing.unreadable(take problem: Unreadable) -> Listing {
 }
 
 pub fn Listing.subfolder_name(self, index: Size) -> Str { @items[@subfolders[index].position].name }
+
+pub fn Listing.find_subfolder(self, name: Str) -> Size? {
+  index = @subfolders.partition_point(subfolder => @items[subfolder.position].name < name)
+  if index < @subfolders.size and @subfolder_name(index) == name { index } else { none }
+}

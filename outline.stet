@@ -32,6 +32,11 @@ pub type Outline {
 // How to reach a folder. `lineage` has the ids from the root down to the folder itself.
 pub data Route { path: Text, id: FolderId, lineage: List<FolderId> }
 
+pub type Found =
+  | started(Slot)
+  | maybe_later  // The walk hasn't got that far.
+  | nowhere      // The caller has left it, or is inside a folder that doesn't have it.
+
 // The caller begins inside the root.
 pub fn Outline.new(root: FolderId) -> Outline {
   Outline { folders: [Folder { id: root, parent: none, index: 0, depth: 0 }], trail: [0] }
@@ -81,6 +86,52 @@ pub fn Outline.enter(edit self) -> Slot {
 pub fn Outline.leave(edit self) {
   slot = @trail.pop() else panic("the caller is inside a folder")
   _ = @remove(slot)
+}
+
+pub fn Outline.is_entered(self, slot: Slot) -> Bool { @trail.get(@at(slot).depth) == slot }
+
+// Finds the folder that these names lead to from the root.
+pub fn Outline.find(self, names: [Str]) -> Found {
+  var slot = @trail.first() else return :nowhere
+  for name in names {
+    folder = @at(slot)
+    if folder.listing is none { return :maybe_later }
+    index = folder.contents().find_subfolder(name) else return :nowhere
+    if index >= folder.started() { return :maybe_later }
+    if index >= folder.entered {
+      slot = folder.ahead[index - folder.entered]
+    } else {
+      slot = @trail.get(folder.depth + 1) else return :nowhere
+      if @at(slot).index != index { return :nowhere }
+    }
+  }
+
+  :started(slot)
+}
+
+// Returns a folder and all that have started beneath it.
+pub fn Outline.branch(self, top: Slot) -> List<Slot> {
+  var slots: List<Slot> = if @is_entered(top) { copy @trail[@at(top).depth..] } else { [top] }
+  var done = 0
+  while done < slots.size {
+    for child in @at(slots[done]).ahead { slots.push(child) }
+    done += 1
+  }
+
+  slots
+}
+
+// Empties a folder, and drops everything beneath it. A caller that's in there moves up to it.
+pub fn Outline.prune(edit self, top: Slot) {
+  below = @branch(top)
+  if @is_entered(top) { @trail.truncate(@at(top).depth + 1) }
+  for slot in below[1..] { _ = @remove(slot) }
+
+  edit folder = @at(top)
+  folder.listing = Frozen.of(Listing.pruned())
+  folder.entered = 0
+  folder.ahead.clear()
+  @frontier.retain(slot => slot != top and @folders[slot] is not none)
 }
 
 pub fn Outline.route(self, slot: Slot) -> Route {

@@ -5,13 +5,24 @@ import ./simulated { Tree }
 import ./source { FolderId, Item, Unreadable }
 import ./treewalk { Ending, Event, EventKind, Totals }
 
-pub fn walk(tree: Tree) -> List<Event> {
+// The caller prunes `path` once it has had `after` events.
+pub data Prune { after: Size, path: Text }
+
+pub fn walk(tree: Tree, prunes: [Prune] = []) -> List<Event> {
   var events: List<Event> = [Event { path: "", depth: 0, kind: :folder }]
-  visit(tree, "", [simulated.root], edit events)
+  visit(tree, prunes, "", [simulated.root], edit events)
   events
 }
 
-fn visit(tree: Tree, path: Str, lineage: [FolderId], edit events: List<Event>) {
+pub fn is_beneath(path: Str, folder: Str) -> Bool {
+  if folder == "" { path != "" } else { path.starts_with("{folder}/") }
+}
+
+fn is_hidden(prunes: [Prune], events: [Event], path: Str) -> Bool {
+  prunes.any(prune => prune.after <= events.size and is_beneath(path, prune.path))
+}
+
+fn visit(tree: Tree, prunes: [Prune], path: Str, lineage: [FolderId], edit events: List<Event>) {
   first = events.size
   var ending: Ending = :complete
   items = list(tree, path, lineage[lineage.size - 1]) catch Unreadable(problem) {
@@ -22,6 +33,7 @@ fn visit(tree: Tree, path: Str, lineage: [FolderId], edit events: List<Event>) {
   for name in Set.of(items.map(item => Text(item.name))).keys().sorted() {
     item = items.first_where(each => each.name == name) else panic("the name is an item's")
     below: Text = if path == "" { name } else { "{path}/{name}" }
+    if is_hidden(prunes, events, below) { break }
     (kind, target): (EventKind, FolderId?) = match item.kind {
       :file(size) => (:file(size), none)
       :link(none) => (:link, none)
@@ -31,9 +43,11 @@ fn visit(tree: Tree, path: Str, lineage: [FolderId], edit events: List<Event>) {
     }
 
     events.push(Event { path: below, depth: lineage.size, kind })
-    if target is some(id) { visit(tree, below, copy lineage + [id], edit events) }
+    if target is some(id) { visit(tree, prunes, below, copy lineage + [id], edit events) }
   }
 
+  if is_hidden(prunes, events, path) { return }
+  if prunes.any(prune => prune.after <= events.size and prune.path == path) { ending = :pruned }
   totals = add_up(events[first..])
   events.push(Event { path, depth: lineage.size - 1, kind: :finished(totals, ending) })
 }

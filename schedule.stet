@@ -12,15 +12,17 @@ pub type Worker = Size
 pub type Status =
   | idle
   | reading
-  | stalled  // It has read part of a folder, and there's no room for another page.
+  | stalled   // It has read part of a folder, and there's no room for another page.
+  | canceled  // Its folder is no longer wanted, but may still be open.
 
 pub type Signal =
   | wake(Worker)  // It has a folder to read, or the room that it was waiting for.
+  | cancel(Worker)
   | wake_caller
 
 // A reading holds one handle, from before its folder is opened until after it's closed.
 type Reading {
-  folder: Slot,
+  folder: Slot?,  // none once it's canceled
   purpose: Purpose,
   room: Size,  // 0 if it's for the caller, whose own folders aren't read-ahead
 }
@@ -34,6 +36,7 @@ pub type Schedule {
   idle: List<Worker> = [],  // The last one is used first, since it may not have gone to sleep yet.
   stalls: List<Stall> = [],
   is_caller_unserved: Bool = true,  // It's in a folder that no worker has been given.
+  pruned: Set<Text> = Set(),        // the paths of pruned folders that the caller hasn't reached
   signals: List<Signal> = [],
 }
 
@@ -52,6 +55,10 @@ pub fn Schedule.enter(edit self, depth: Size) -> Frozen<Listing>? {
     @is_caller_unserved = not @outline.is_next_started()
     slot = @outline.enter()
     @hand_to_caller(slot)
+    if not @pruned.is_empty() and @pruned.swap_remove(@outline.route(slot).path) {
+      @prune_branch(slot)
+    }
+
     @hand_out_work()
   }
 
@@ -60,6 +67,23 @@ pub fn Schedule.enter(edit self, depth: Size) -> Frozen<Listing>? {
 
 // Moves the caller out of a folder that it has finished.
 pub fn Schedule.leave(edit self) { @outline.leave() }
+
+// Cancels all work on a folder and beneath it, now and later. If the caller is inside the folder,
+// it moves up to it, and this returns the folder's depth.
+pub fn Schedule.prune(edit self, names: [Str]) -> Size? {
+  match @outline.find(names) {
+    :nowhere => {}
+    :maybe_later => @pruned.add(names.join("/"))
+    :started(slot) => {
+      @prune_branch(slot)
+      @hand_out_work()
+      if @outline.is_entered(slot) { return @outline.at(slot).depth }
+      @pruned.add(names.join("/"))
+    }
+  }
+
+  none
+}
 
 // What a worker does
 
@@ -72,18 +96,19 @@ pub fn Schedule.add_worker(edit self) -> Worker {
 }
 
 pub fn Schedule.status(self, worker: Worker) -> Status {
-  if @readings[worker] is none { return :idle }
+  reading = @readings[worker] else return :idle
+  if reading.folder is none { return :canceled }
   if @stalls.any(stall => stall.worker == worker) { :stalled } else { :reading }
 }
 
 // Returns the way to the folder that a worker has been given. There's room for its first page.
-pub fn Schedule.route(self, worker: Worker) -> Route { @outline.route(@reading(worker).folder) }
+pub fn Schedule.route(self, worker: Worker) -> Route { @outline.route(@folder_of(worker)) }
 
 // Asks for room to add a page to the items that a worker has. Without it, the worker is stalled.
 pub fn Schedule.ask_for_page(edit self, worker: Worker, items: Size) {
   reading = @reading(worker)
   extra_room = room_for(items) + @budget.limits.page - reading.room
-  if reading.purpose is :read_ahead and extra_room > 0 {
+  if reading.folder is not none and reading.purpose is :read_ahead and extra_room > 0 {
     @stalls.push(Stall { worker, extra_room })
     @hand_out_work()
   }
@@ -91,15 +116,26 @@ pub fn Schedule.ask_for_page(edit self, worker: Worker, items: Size) {
 
 // Takes the listing from a worker that has closed its folder.
 pub fn Schedule.finish(edit self, worker: Worker, take listing: Frozen<Listing>) {
-  reading = @readings[worker].take() else panic("only a busy worker finishes")
-  @idle.push(worker)
-  @budget.return_handle(reading.purpose)
-  match reading.purpose {
-    :caller => @signals.push(:wake_caller)
-    :read_ahead => @budget.return_room(reading.room - room_for(listing.items.size))
+  if @reading(worker).folder is some(slot) {
+    match @reading(worker).purpose {
+      :caller => @signals.push(:wake_caller)
+      // That much stays with the listing.
+      :read_ahead => @reading(worker).room -= room_held_by(listing)
+    }
+
+    @outline.set_listing(slot, listing)
   }
 
-  @outline.set_listing(reading.folder, listing)
+  @release(worker)
+}
+
+// Frees a worker that has closed its folder and holds no items. Even a canceled reading keeps its
+// handle and its room until this.
+pub fn Schedule.release(edit self, worker: Worker) {
+  reading = @readings[worker].take() else panic("only a busy worker is released")
+  @budget.return_handle(reading.purpose)
+  @budget.return_room(reading.room)
+  @idle.push(worker)
   @hand_out_work()
 }
 
@@ -107,6 +143,10 @@ pub fn Schedule.finish(edit self, worker: Worker, take listing: Frozen<Listing>)
 
 // An empty folder takes room too, or there would be no limit to how many were held.
 fn room_for(items: Size) -> Size { 1 + items }
+
+fn room_held_by(listing: Listing) -> Size {
+  if listing.ending is :pruned { 0 } else { room_for(listing.items.size) }
+}
 
 fn Schedule.hand_out_work(edit self) {
   if @is_caller_unserved and @has_worker(:caller) {
@@ -120,7 +160,12 @@ fn Schedule.hand_out_work(edit self) {
   while @has_worker(:read_ahead) and @outline.next_parent() is not none {
     if not @budget.take_room(room) { break }
     folder = @outline.start_next()
-    @assign(Reading { folder, purpose: :read_ahead, room })
+    if not @pruned.is_empty() and @pruned.has(@outline.route(folder).path) {
+      @budget.return_room(room)
+      @outline.set_listing(folder, Frozen.of(Listing.pruned()))
+    } else {
+      @assign(Reading { folder, purpose: :read_ahead, room })
+    }
   }
 }
 
@@ -146,7 +191,7 @@ fn Schedule.resume_stalled(edit self) {
 fn Schedule.earliest_stall(self) -> Stall? {
   var earliest = try @stalls.first()
   for stall in @stalls[1..] {
-    if @outline.ends_before(@reading(stall.worker).folder, @reading(earliest.worker).folder) {
+    if @outline.ends_before(@folder_of(stall.worker), @folder_of(earliest.worker)) {
       earliest = stall
     }
   }
@@ -163,13 +208,34 @@ fn Schedule.end_stall(edit self, worker: Worker) {
 // A folder that the caller has entered is no longer read-ahead, and can grow to any size.
 fn Schedule.hand_to_caller(edit self, slot: Slot) {
   if @outline.at(slot).listing is some(listing) {
-    @budget.return_room(room_for(listing.items.size))
+    @budget.return_room(room_held_by(listing))
   } else if @worker_on(slot) is some(worker) {
     @budget.return_room(@reading(worker).room)
     @budget.pass_handle_to_caller()
     @readings[worker] = Reading { folder: slot, purpose: :caller, room: 0 }
     @end_stall(worker)
   }
+}
+
+fn Schedule.prune_branch(edit self, top: Slot) {
+  if @outline.is_entered(top) { @is_caller_unserved = false }
+  for slot in @outline.branch(top) { @give_up(slot) }
+  @outline.prune(top)
+}
+
+// Frees the room of a folder that's about to be dropped, or cancels its reading.
+fn Schedule.give_up(edit self, slot: Slot) {
+  if @outline.at(slot).listing is some(listing) {
+    if not @outline.is_entered(slot) { @budget.return_room(room_held_by(listing)) }
+  } else if @worker_on(slot) is some(worker) {
+    @reading(worker).folder = none
+    @end_stall(worker)
+    @signals.push(:cancel(worker))
+  }
+}
+
+fn Schedule.folder_of(self, worker: Worker) -> Slot {
+  @reading(worker).folder else panic("the reading hasn't been canceled")
 }
 
 fn Schedule.worker_on(self, slot: Slot) -> Worker? {

@@ -71,6 +71,21 @@ pub Walk is Iterator {
   }
 }
 
+// Delivers nothing more from beneath a folder, and cancels the work that has started there. It can
+// be the folder that was just delivered, one that the caller is inside, or one that's yet to come.
+// The folder's own two events are still delivered, and its totals count only what was. A path that
+// isn't an unfinished folder has no effect.
+pub fn Walk.prune(edit self, path: Str) uses Walker, tasks {
+  depth = Walker.prune(path) else return
+  if depth >= @frames.size { return }  // It will get an empty listing.
+
+  while @frames.size > depth + 1 { _ = @pop_frame() }
+  edit frame = @frames[depth]
+  frame.listing = Frozen.of(Listing.pruned())
+  @path.truncate(frame.path_size)
+  @stage = :inside
+}
+
 fn wait_for_listing(depth: Size) -> Frozen<Listing> {
   var arrival = Walker.enter(depth)
   if arrival is :wait(key) {

@@ -1,6 +1,7 @@
 import cores
+import random
 import sim
-import ./plain
+import ./plain { Prune }
 import ./simulated { Delays, Tree, root }
 import ./watched { Record, Watch, Watched }
 
@@ -164,4 +165,120 @@ test "a walk with no workers fails, and doesn't hang" {
   with Walker = new(root) {
     expect run(() => {}, remaining) fails Interrupted {}
   }
+}
+
+// Pruning
+
+fn remaining_with(edit walk: Walk, prunes: [Prune]) -> List<Event> {
+  var events = List<Event>()
+  loop {
+    for prune in prunes {
+      if prune.after == events.size { walk.prune(prune.path) }
+    }
+
+    events.push(walk.next() else return events)
+  }
+}
+
+// Each path is any in the tree, so it may be behind the caller, around it or ahead of it.
+fn random_prunes(tree: Tree, seed: u64) -> List<Prune> {
+  var rng = random.new(seed), prunes = List<Prune>()
+  for _ in 0..rng.below(6) {
+    events = plain.walk(tree, prunes)
+    after = rng.below(events.size + 1)
+    near = events[max(after - 1, 0)]
+    path = if rng.chance(0.4) { near.path } else { events[rng.below(events.size)].path }
+    prunes.push(Prune { after, path })
+  }
+
+  prunes
+}
+
+test "pruning at any moment gives the plain walk's events, and none from beneath" (
+  seed: u64,
+  threads: Few,
+  handles: Few,
+  page: Few,
+  read_ahead: Room,
+) {
+  source = Watched { tree: plain.tangled_tree(seed) }
+  prunes = random_prunes(source.tree, seed)
+  events = with Walker = new(root, Limits { handles, read_ahead, page }) {
+    simulate(
+      only: [],
+      () => run(
+        () => cores.each(threads, _ => work(source)),
+        walk => remaining_with(edit walk, prunes),
+      ),
+    )
+  }
+
+  for prune in prunes {
+    afterward = events[min(prune.after, events.size)..]
+    expect not afterward.any(event => plain.is_beneath(event.path, prune.path))
+  }
+
+  expect events == plain.walk(source.tree, prunes)
+  expect Watch.get().most_open <= handles and Watch.get().open_now == 0
+}
+
+fn nested_tree() -> Tree {
+  var tree = Tree.new()
+  a = tree.add_folder(root, "a")
+  x = tree.add_folder(a, "x")
+  for name in ["1", "2"] { tree.add(x, name, :file(5)) }
+  _ = tree.add_folder(a, "y")
+  _ = tree.add_folder(root, "ab")
+  tree
+}
+
+test "a folder that's pruned from deep inside finishes at once, with the totals so far" {
+  prunes = [Prune { after: 4, path: each("a", "a/", "./a") }]
+  events = on_threads(Watched { tree: nested_tree() }, walk => remaining_with(edit walk, prunes))
+  expect events.map(describe) == [
+    "/",
+    "a/",
+    "a/x/",
+    "a/x/1",
+    "a pruned 1 1 0 5",
+    "ab/",
+    "ab complete 0 0 0 0",
+    " complete 1 3 0 5",
+  ]
+}
+
+test "a folder that's pruned before it's known is never opened" {
+  var source = Watched { tree: nested_tree() }
+  source.tree.delays = Delays { slow: 1s, slow_percent: 100 }
+  prunes = [Prune { after: 0, path: "a/x" }]
+  events = on_threads(source, walk => remaining_with(edit walk, prunes))
+  expect events.map(describe).has("a/x pruned 0 0 0 0")
+  expect Watch.get().opened.sorted() == ["", "a", "a/y", "ab"]
+}
+
+test "pruning cancels the reads that are under way beneath the folder, and no others" {
+  source = Watched { tree: nested_tree(), stuck: ["a/x", "a/y", "ab"] }
+  on_threads(source, walk => {
+    _ = tasks.sleep(1m)
+    expect Watch.get().open_now == 3
+    walk.prune("a")
+    _ = tasks.sleep(1s)
+    expect Watch.get().open_now == 1
+  })
+}
+
+test "a caller can give up on a folder that's taking too long" {
+  source = Watched { tree: nested_tree(), stuck: ["a"] }
+  began = Clock.monotonic()
+  events = on_threads(source, walk => {
+    for _ in 0..2 { _ = walk.next() }
+    expect tasks.limit_waits(1m, () => walk.next()) fails Interrupted {}
+    walk.prune("a")
+    remaining(edit walk)
+  })
+
+  expect events.map(describe)
+    == ["a pruned 0 0 0 0", "ab/", "ab complete 0 0 0 0", " complete 0 2 0 0"]
+
+  expect Clock.monotonic() - began < 2m
 }
