@@ -5,19 +5,16 @@ part of treewalk
 
 pub locked port Walker = Coordinator
 
-// Each worker has keys of its own, so that a change wakes only the one that it concerns.
-type Keys { wake: Notify, cancel: Notify }
-
 pub port type Coordinator {
   schedule: Schedule,
   page: Size,
   caller_wake: Notify,
-  keys: List<Keys> = [],  // by worker
+  worker_wakes: List<Notify> = [],  // one each, so that a change wakes only the one it concerns
   has_begun: Bool = false,
   is_stopped: Bool = false,
 }
 
-internal data Job { route: Route, page: Size, cancel: Notify }
+internal data Job { route: Route, page: Size }
 internal type Order = read(Job) | stop
 internal type Turn = go | wait | give_up
 internal data Outcome { listing: Frozen<Listing> }
@@ -36,10 +33,7 @@ internal fn Coordinator.stop(edit self) uses tasks {
   if @is_stopped { return }
   @is_stopped = true
   @caller_wake.wake_all()
-  for keys in @keys {
-    keys.cancel.wake_all()
-    keys.wake.wake_all()
-  }
+  for wake in @worker_wakes { wake.wake_all() }
 }
 
 // For the caller
@@ -65,7 +59,7 @@ internal fn Coordinator.prune(edit self, path: Str) -> Size? uses tasks {
 // Returns a new worker's number, and the key that it waits on.
 internal fn Coordinator.join(edit self) -> (Worker, Notify) uses tasks {
   wake = Notify.new()
-  @keys.push(Keys { wake, cancel: Notify.new() })
+  @worker_wakes.push(wake)
   worker = @schedule.add_worker()
   @send_signals()
   (worker, wake)
@@ -79,11 +73,7 @@ internal fn Coordinator.take_order(edit self, worker: Worker) -> Order? uses tas
   }
 
   if @schedule.status(worker) is :idle { return none }
-
-  // With a new key, a cancel that arrives late can't end the wrong job.
-  cancel = Notify.new()
-  @keys[worker].cancel = cancel
-  :read(Job { route: @schedule.route(worker), page: @page, cancel })
+  :read(Job { route: @schedule.route(worker), page: @page })
 }
 
 // Says whether a worker may read the next page of its folder.
@@ -111,8 +101,7 @@ internal fn Coordinator.finish(edit self, worker: Worker, take outcome: Outcome)
 fn Coordinator.send_signals(edit self, running: Worker? = none) {
   while @schedule.next_signal() is some(signal) {
     match signal {
-      :wake(worker) => if worker != running { @keys[worker].wake.wake_all() }
-      :cancel(worker) => @keys[worker].cancel.wake_all()
+      :wake(worker) => if worker != running { @worker_wakes[worker].wake_all() }
       :wake_caller => @caller_wake.wake_all()
     }
   }

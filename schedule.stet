@@ -16,8 +16,7 @@ pub type Status =
   | canceled  // Its folder is no longer wanted, but may still be open.
 
 pub type Signal =
-  | wake(Worker)  // It has a folder to read, or the room that it was waiting for.
-  | cancel(Worker)
+  | wake(Worker)  // Its status has changed.
   | wake_caller
 
 // A reading holds one handle, from before its folder is opened until after it's closed.
@@ -230,7 +229,7 @@ fn Schedule.give_up(edit self, slot: Slot) {
   } else if @worker_on(slot) is some(worker) {
     @reading(worker).folder = none
     @end_stall(worker)
-    @signals.push(:cancel(worker))
+    @signals.push(:wake(worker))
   }
 }
 

@@ -11,7 +11,7 @@ pub fn work<S: Source>(source: S) uses Walker, tasks {
   (worker, wake) = Walker.join()
   shift = Shift { worker, wake }
 
-  // An interrupted job isn't finished, so the next order is the same job if it's still wanted.
+  // A job that was canceled is released by asking for the next order.
   while wake.wait_for_item(() => Walker.take_order(worker)) is :ok(:read(job)) {
     if shift.list(source, job) is some(listing) {
       Walker.finish(worker, Outcome { listing: Frozen.of(listing) })
@@ -22,14 +22,19 @@ pub fn work<S: Source>(source: S) uses Walker, tasks {
 // Opens, reads and closes a folder. Returns none if that was interrupted.
 fn Shift.list<S: Source>(self, source: S, job: Job) -> Listing? {
   var handle: S.Handle? = none
-  listing = tasks.cancel_on_wake(job.cancel, () => {
-    outcome = @read_listing(source, job, edit handle) catch Unreadable(problem) {
-      some(Listing.unreadable(problem))
-    }
 
-    // A source that's canceled may fail or end early, and neither says anything about the folder.
-    if tasks.is_canceled() { none } else { outcome }
-  })
+  // `cancel_on_wake` would be cheaper, but a wake that's meant for another key can set it off.
+  listing = tasks.cancel_when(
+    () => {
+      outcome = @read_listing(source, job, edit handle) catch Unreadable(problem) {
+        some(Listing.unreadable(problem))
+      }
+
+      // A source that's canceled may fail or end early, and neither says anything about the folder.
+      if tasks.is_canceled() { none } else { outcome }
+    },
+    () => _ = @wake.wait_until(() => Walker.turn(@worker) is :give_up),
+  )
 
   as_cleanup(() => if handle.take() is some(opened) { source.close(opened) })
   listing
