@@ -72,6 +72,11 @@ pub fn Budget.pass_handle_to_caller(edit self) {
 
 pub fn Budget.room_left(self) -> Size { @limits.read_ahead - @room_used }
 
+// This leaves out a page for each open folder, since most of that room comes back unused.
+pub fn Budget.is_over_half_full(self) -> Bool {
+  @room_used - i128(@limits.page) * @handles_ahead > @limits.read_ahead / 2
+}
+
 // Returns false, and takes nothing, if that much isn't left.
 pub fn Budget.take_room(edit self, room: Int) -> Bool {
   require room >= 0

@@ -96,7 +96,13 @@ pub fn Outline.find(self, names: [Str]) -> Found {
   for name in names {
     folder = @at(slot)
     if folder.listing is none { return :maybe_later }
-    index = folder.contents().find_subfolder(name) else return :nowhere
+
+    // Until the caller enters a folder, its listing may be dropped, and differ when it's read
+    // again.
+    index = folder.contents().find_subfolder(name) else {
+      return if @is_entered(slot) { :nowhere } else { :maybe_later }
+    }
+
     if index >= folder.started() { return :maybe_later }
     if index >= folder.entered {
       slot = folder.ahead[index - folder.entered]
@@ -132,6 +138,33 @@ pub fn Outline.prune(edit self, top: Slot) {
   folder.entered = 0
   folder.ahead.clear()
   @frontier.retain(slot => slot != top and @folders[slot] is not none)
+}
+
+// Says whether any folder has started that comes after this one and all that's beneath it.
+pub fn Outline.has_started_after(self, slot: Slot) -> Bool {
+  var child = slot
+  while @at(child).parent is some(parent) {
+    if @at(child).index + 1 < @at(parent).started() { return true }
+    child = parent
+  }
+
+  false
+}
+
+// Returns the latest folder that has started, unless the caller is inside it.
+pub fn Outline.latest(self) -> Slot? {
+  var slot = try @trail.first_where(entered => not @at(entered).ahead.is_empty())
+  while @at(slot).ahead.last() is some(child) { slot = child }
+  slot
+}
+
+// Puts the latest folder back among those that haven't started.
+pub fn Outline.drop_latest(edit self) {
+  slot = @latest() else panic("a folder has started ahead of the caller")
+  @frontier.retain(other => other != slot)
+  parent = @remove(slot).parent_slot()
+  if not @at(parent).has_unstarted() { @join_frontier(parent) }
+  @at(parent).ahead.pop_back()
 }
 
 pub fn Outline.route(self, slot: Slot) -> Route {

@@ -156,8 +156,8 @@ fn Schedule.hand_out_work(edit self) {
   @resume_stalled()
 
   room = room_for(@budget.limits.page)
-  while @has_worker(:read_ahead) and @outline.next_parent() is not none {
-    if not @budget.take_room(room) { break }
+  while @has_worker(:read_ahead) and @outline.next_parent() is some(parent) {
+    if not @find_room(room, parent) { break }
     folder = @outline.start_next()
     if not @pruned.is_empty() and @pruned.has(@outline.route(folder).path) {
       @budget.return_room(room)
@@ -166,6 +166,27 @@ fn Schedule.hand_out_work(edit self) {
       @assign(Reading { folder, purpose: :read_ahead, room })
     }
   }
+}
+
+// Takes room for what comes next in a folder, which is a page or a subfolder.
+//
+// Each listing can reveal folders that come before those which were read earlier. If those kept all
+// the room, a large early branch would be read one folder at a time. So the far end of the
+// read-ahead stops growing at half of the room, and it's dropped if the rest runs out.
+fn Schedule.find_room(edit self, room: Size, folder: Slot) -> Bool {
+  while @budget.is_over_half_full() {
+    if not @outline.has_started_after(folder) { return false }
+    if @budget.room_left() + @room_on_its_way_back() >= room { break }
+    latest = @outline.latest() else panic("a later folder has started")
+    @give_up(latest)
+    @outline.drop_latest()
+  }
+
+  @budget.take_room(room)
+}
+
+fn Schedule.room_on_its_way_back(self) -> Int {
+  @readings.sum(each => if each is some(Reading { folder: none, room, .. }) { room } else { 0 })
 }
 
 fn Schedule.has_worker(self, purpose: Purpose) -> Bool {
@@ -181,7 +202,7 @@ fn Schedule.assign(edit self, reading: Reading) {
 
 fn Schedule.resume_stalled(edit self) {
   while @earliest_stall() is some(stall) {
-    if not @budget.take_room(stall.extra_room) { return }
+    if not @find_room(stall.extra_room, @folder_of(stall.worker)) { return }
     @reading(stall.worker).room += stall.extra_room
     @end_stall(stall.worker)
   }

@@ -70,3 +70,32 @@ test "a listing gives back the room that it didn't need, and the rest when it's 
   expect schedule.budget.room_used == 1
   expect schedule.enter(1) is not none and schedule.budget.room_used == 0
 }
+
+// "a" is being read, and "b" has been. Its four subfolders have to wait, as over half of the room
+// is taken.
+fn crowded_schedule() -> Schedule {
+  var schedule = new_schedule(Limits { read_ahead: 10, page: 4 }, 3, ["a", "b"])
+  schedule.list("b", ["1", "2", "3", "4"])
+  expect schedule.open_paths() == ["a"]
+  schedule
+}
+
+test "a later listing makes way for an earlier folder, and is read again" {
+  var schedule = crowded_schedule()
+  schedule.list("a", ["x"])
+  expect schedule.open_paths() == ["a/x"]
+  schedule.list("a/x", [])
+  expect schedule.open_paths() == ["b"]
+}
+
+test "a prune holds for a folder that only appears when its parent is read again" {
+  var schedule = crowded_schedule()
+  _ = schedule.prune(["b", "new"])
+  schedule.list("a", ["x"])
+  schedule.list("a/x", [])
+  schedule.list("b", ["new"])
+  for depth in [1, 2] { _ = schedule.enter(depth) }
+  for _ in 0..2 { schedule.leave() }
+  _ = schedule.enter(1)
+  expect schedule.enter(2)?.ending == :pruned and schedule.open_paths().is_empty()
+}

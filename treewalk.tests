@@ -100,15 +100,32 @@ test "workers can be tasks on the caller's own core" {
   expect events == plain.walk(tree)
 }
 
-test "read-ahead stops at its limit while the caller is busy"
-    with Walker = new(root, Limits { read_ahead: 100, page: 9 }) {
+test "read-ahead stops past half of its limit while the caller is busy" {
+  // Each folder takes a tenth of the room. Those that are open at the halfway mark still finish.
+  (handles, most_folders) = each((2, 6), (4, 8))
   source = Watched { tree: flat_tree(50, 9) }
-  on_threads(source, walk => {
-    _ = walk.next()
-    _ = tasks.sleep(1h)
-  })
+  with Walker = new(root, Limits { handles, read_ahead: 100, page: 9 }) {
+    on_threads(source, _ => _ = tasks.sleep(1h))
+  }
 
-  expect Watch.get().items_read == 50 + 10 * 9
+  expect 50 + 6 * 9 <= Watch.get().items_read <= 50 + most_folders * 9
+}
+
+test "a branch that's found late is still read in parallel" {
+  sim.set_max_delay(0ms)
+  var tree = flat_tree(100, 4, Delays { slow: 1s, slow_percent: 100 }), bottom = root
+  for _ in 0..20 { bottom = tree.add_folder(bottom, "0") }
+  for n in 0..300 { _ = tree.add_folder(bottom, "{n}") }
+  began = Clock.monotonic()
+  events = with Walker = new(root, Limits { read_ahead: 200, page: 5 }) {
+    run(() => cores.each(16, _ => work(tree)), remaining)
+  }
+
+  // The root's 21 pages, the chain's 19 folders and its last one's 60 pages can't overlap. The
+  // other 400 folders take 27 s on 15 workers, and would take over 300 s if "0" were left with no
+  // room.
+  expect Clock.monotonic() - began < 100s + 27s
+  expect events == plain.walk(tree)
 }
 
 test "a caller that returns or fails early leaves nothing open" {
