@@ -52,7 +52,7 @@ fn visit(tree: Tree, prunes: [Prune], path: Str, lineage: [FolderId], edit event
   events.push(Event { path, depth: lineage.size - 1, kind: :finished(totals, ending) })
 }
 
-fn list(tree: Tree, path: Str, id: FolderId) -> List<Item> {
+pub fn list(tree: Tree, path: Str, id: FolderId) -> List<Item> {
   var handle = tree.open(path, id)
   tree.read(edit handle, 1 << 40).items
 }

@@ -70,18 +70,20 @@ pub fn Schedule.leave(edit self) { @outline.leave() }
 // Cancels all work on a folder and beneath it, now and later. If the caller is inside the folder,
 // it moves up to it, and this returns the folder's depth.
 pub fn Schedule.prune(edit self, names: [Str]) -> Size? {
+  var depth: Size? = none
   match @outline.find(names) {
-    :nowhere => {}
-    :maybe_later => @pruned.add(names.join("/"))
+    :nowhere => return none
+    :maybe_later => {}
     :started(slot) => {
+      if @outline.is_entered(slot) { depth = @outline.at(slot).depth }
       @prune_branch(slot)
-      @hand_out_work()
-      if @outline.is_entered(slot) { return @outline.at(slot).depth }
-      @pruned.add(names.join("/"))
     }
   }
 
-  none
+  // Even a folder that has started is remembered, since it may be dropped to make room.
+  if depth is none { @pruned.add(names.join("/")) }
+  @hand_out_work()
+  depth
 }
 
 // What a worker does

@@ -99,3 +99,16 @@ test "a prune holds for a folder that only appears when its parent is read again
   _ = schedule.enter(1)
   expect schedule.enter(2)?.ending == :pruned and schedule.open_paths().is_empty()
 }
+
+// These let interleavings.tests see inside.
+
+pub fn folders_in_hand(schedule: Schedule) -> Map<Text, Frozen<Listing>?> {
+  outline = schedule.outline
+  slots = outline.branch(outline.trail[0])
+  Map.of(slots, slot => (outline.route(slot).path, outline.at(slot).listing))
+}
+
+pub fn holds_nothing(schedule: Schedule) -> Bool {
+  budget = schedule.budget
+  budget.room_used == 0 and budget.handles_ahead == 0 and budget.handles_for_caller == 0
+}
