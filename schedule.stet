@@ -174,11 +174,12 @@ fn Schedule.hand_out_work(edit self) {
 //
 // Each listing can reveal folders that come before those which were read earlier. If those kept all
 // the room, a large early branch would be read one folder at a time. So the far end of the
-// read-ahead stops growing at half of the room, and it's dropped if the rest runs out.
+// read-ahead stops growing at half of the room, and it's dropped if the rest runs out while the
+// caller is waiting. For a caller that's busy, reading it twice would gain nothing.
 fn Schedule.find_room(edit self, room: Size, folder: Slot) -> Bool {
   while @budget.is_over_half_full() {
     if not @outline.has_started_after(folder) { return false }
-    if @budget.room_left() + @room_on_its_way_back() >= room { break }
+    if not @is_caller_waiting() or @budget.room_left() + @room_on_its_way_back() >= room { break }
     latest = @outline.latest() else panic("a later folder has started")
     @give_up(latest)
     @outline.drop_latest()
@@ -186,6 +187,8 @@ fn Schedule.find_room(edit self, room: Size, folder: Slot) -> Bool {
 
   @budget.take_room(room)
 }
+
+fn Schedule.is_caller_waiting(self) -> Bool { @outline.at(@outline.current()).listing is none }
 
 fn Schedule.room_on_its_way_back(self) -> Int {
   @readings.sum(each => if each is some(Reading { folder: none, room, .. }) { room } else { 0 })

@@ -71,21 +71,29 @@ test "a listing gives back the room that it didn't need, and the rest when it's 
   expect schedule.enter(1) is not none and schedule.budget.room_used == 0
 }
 
-// "a" is being read, and "b" has been. Its four subfolders have to wait, as over half of the room
-// is taken.
+// The caller is waiting for "0", "a" is being read, and "b" has been. Its four subfolders have to
+// wait, as over half of the room is taken.
 fn crowded_schedule() -> Schedule {
-  var schedule = new_schedule(Limits { read_ahead: 10, page: 4 }, 3, ["a", "b"])
+  var schedule = new_schedule(Limits { read_ahead: 10, page: 4 }, 4, ["0", "a", "b"])
+  _ = schedule.enter(1)
   schedule.list("b", ["1", "2", "3", "4"])
-  expect schedule.open_paths() == ["a"]
+  expect schedule.open_paths() == ["0", "a"]
   schedule
 }
 
 test "a later listing makes way for an earlier folder, and is read again" {
   var schedule = crowded_schedule()
   schedule.list("a", ["x"])
-  expect schedule.open_paths() == ["a/x"]
+  expect schedule.open_paths() == ["0", "a/x"]
   schedule.list("a/x", [])
-  expect schedule.open_paths() == ["b"]
+  expect schedule.open_paths() == ["0", "b"]
+}
+
+test "nothing is dropped while the caller has entries to get on with" {
+  var schedule = crowded_schedule()
+  schedule.list("0", [])
+  schedule.list("a", ["x"])
+  expect schedule.open_paths().is_empty() and folders_in_hand(schedule)["b"] is not none
 }
 
 test "a prune holds for a folder that only appears when its parent is read again" {
@@ -94,10 +102,8 @@ test "a prune holds for a folder that only appears when its parent is read again
   schedule.list("a", ["x"])
   schedule.list("a/x", [])
   schedule.list("b", ["new"])
-  for depth in [1, 2] { _ = schedule.enter(depth) }
-  for _ in 0..2 { schedule.leave() }
-  _ = schedule.enter(1)
-  expect schedule.enter(2)?.ending == :pruned and schedule.open_paths().is_empty()
+  expect schedule.open_paths() == ["0"]
+  expect folders_in_hand(schedule)["b/new"]?.ending == :pruned
 }
 
 // These let interleavings.tests see inside.
