@@ -1,14 +1,14 @@
 // Times the walker on real threads, beside a single-threaded walk of the same tree, and fails if
 // they disagree or too many handles were open.
 //
-//     bench SHAPE SIZE DELAY_MICROSECONDS [WORKERS [READ_AHEAD]]
+//     bench SHAPE SIZE DELAY_MICROSECONDS [WORKERS [READ_AHEAD [PRUNE_EVERY]]]
 import cores
 import ./shapes { Shape }
 import ../simulated { Handle, Tree, root }
 import ../treewalk { FolderId, Item, Limits, Page, Source, Unreadable }
 
 // The digest depends on the order of the paths, and on each folder's total.
-data Summary { entries: Int = 0, digest: u64 = 0 }
+data Summary { prune_every: Size, entries: Int = 0, digest: u64 = 0 }
 
 fn Summary.mix(edit self, number: u64) { @digest = (@digest ^ number) *% 0x100_0000_01b3 }
 
@@ -16,6 +16,11 @@ fn Summary.add_entry(edit self, path: Str) {
   @entries += 1
   @mix(u64(path.size))
   for byte in path.bytes.last_items(16) { @mix(byte) }
+}
+
+// Says whether to prune the folder that the last entry was in. The top levels are spared.
+fn Summary.should_prune(self, depth: Size) -> Bool {
+  @prune_every > 0 and depth > 3 and @entries % @prune_every == 0
 }
 
 // Returns the number of files beneath the folder.
@@ -41,6 +46,7 @@ fn walk_alone(
     path.add(item.name)
     summary.add_entry(path)
     if item.kind is :file(_) { files += 1 }
+    if summary.should_prune(lineage.size) { break }
     if item.kind is :folder(id) | :link(some(id)) and not lineage.has(id) {
       lineage.push(id)
       files += walk_alone(source, edit path, edit lineage, edit summary)
@@ -82,17 +88,18 @@ Counted is Source {
   fn close(self, take _handle: Handle) { Count.change(-1) }
 }
 
-fn walk_ahead(source: Counted, workers: Int, limits: Limits) -> Summary {
+fn walk_ahead(source: Counted, workers: Int, limits: Limits, prune_every: Size) -> Summary {
   with treewalk.Walker = treewalk.new(root, limits) {
     treewalk.run(
       () => cores.each(1 + workers, core => if core > 0 { treewalk.work(source) }),
       walk => {
-        var summary = Summary {}
+        var summary = Summary { prune_every }
         while walk.next() is some(event) {
           if event.kind is :finished(totals, _) {
             summary.mix(u64(totals.files))
           } else if event.depth > 0 {
             summary.add_entry(event.path)
+            if summary.should_prune(event.depth) { walk.prune(event.path.cut_last('/').0) }
           }
         }
 
@@ -102,7 +109,7 @@ fn walk_ahead(source: Counted, workers: Int, limits: Limits) -> Summary {
   }
 }
 
-data Options { source: Tree, workers: Int, read_ahead: Size }
+data Options { source: Tree, workers: Int, read_ahead: Size, prune_every: Size }
 
 fn read_options() -> Options? {
   args = Env.args()
@@ -111,26 +118,25 @@ fn read_options() -> Options? {
   micros = try Size.of(try (try args.get(2)).to_int())
   workers = if args.size > 3 { try args[3].to_int() } else { 16 }
   read_ahead = if args.size > 4 { try Size.of(try args[4].to_int()) } else { Limits {}.read_ahead }
+  prune_every = if args.size > 5 { try Size.of(try args[5].to_int()) } else { 0 }
   if size == 0 or not 1 <= workers <= 255 { return none }
-  Options { source: shapes.build(shape, size, 1us * micros), workers, read_ahead }
+  Options { source: shapes.build(shape, size, 1us * micros), workers, read_ahead, prune_every }
 }
 
 fn main() -> u8 {
-  Options { source, workers, read_ahead } = read_options() else {
-    Log.line(
-      "usage: bench random|bushy|wide|deep|late SIZE DELAY_MICROSECONDS [WORKERS [READ_AHEAD]]"
-    )
+  Options { source, workers, read_ahead, prune_every } = read_options() else {
+    Log.line("usage: bench SHAPE SIZE DELAY_MICROSECONDS [WORKERS [READ_AHEAD [PRUNE_EVERY]]]")
     return 2
   }
 
   began = Clock.monotonic()
-  var expected = Summary {}, path = "", lineage: List<FolderId> = [root]
+  var expected = Summary { prune_every }, path = "", lineage: List<FolderId> = [root]
   _ = walk_alone(source, edit path, edit lineage, edit expected)
   halfway = Clock.monotonic()
 
   limits = Limits { read_ahead }
   (summary, handles) = with Count = Handles {} {
-    (walk_ahead(Counted { inner: source }, workers, limits), Count.get())
+    (walk_ahead(Counted { inner: source }, workers, limits, prune_every), Count.get())
   }
 
   Console.print(
