@@ -16,6 +16,13 @@ pub type Listing {
 // `lineage` has the folder's own id and those of the folders above it. Walking into one of them
 // again would never end.
 pub fn Listing.of(take items: List<Item>, lineage: [FolderId]) -> Listing {
+  // The names are in order, and none is lost or made up.
+  claim every i in 1..result.items.size { result.items[i - 1].name < result.items[i].name }
+  claim every item in items { result.items.any(kept => kept.name == item.name) }
+  claim every kept in result.items { items.has(kept) }
+
+  claim every subfolder in result.subfolders { not lineage.has(subfolder.id) }
+
   items.sort_by(item => item.name[..])
 
   // A folder that changes while it's read can list a name twice.
