@@ -12,3 +12,14 @@
 5. The folder that I need next never waits for read-ahead, however small my limits are.
 6. A worker always starts the known folder that comes earliest in the output.
 7. A listing that failed or was interrupted is never passed off as complete.
+
+## Other rules
+- Names are ordered by their bytes, with files and folders together. So `a/x` comes before `a.txt`.
+- A name is UTF-8 text. It can't be empty, `.` or `..`, or contain a slash.
+- If a listing has a name twice, as one may while its folder changes, the first is delivered.
+- A folder whose listing fails partway delivers none of its entries, and the walk goes on.
+- A pruned folder still gets its own `folder` and `finished` events. Folders that were open beneath it get no `finished`, but what they had delivered is in its totals.
+- Pruning goes by path, so the same folder is still walked if a link elsewhere leads to it. Empty names and `.` in that path are ignored. Pruning a file, or a folder that has finished, does nothing.
+- In the totals, a link that's followed counts as a folder, and a loop counts as a link.
+- Read-ahead is counted in entries and not in bytes, with one more for each folder. What's held for a pruned folder counts until its worker has closed it.
+- If any worker is canceled, the whole walk stops.

@@ -1,3 +1,80 @@
 # treewalk
+A tree walker for backup and search tools, which spend most of a scan waiting for folder listings. Workers read folders ahead of you on other threads. You get an ordinary stream in sorted depth-first order, with totals for each finished folder, and can prune any branch at any moment. Read-ahead and open handles stay within limits that you set.
 
-A tree walker whose threads read folders ahead of the caller, and still deliver entries in sorted depth-first order.
+## Using it
+Add the package with `stet add PATH acme/treewalk`, and write `may use tasks` below its entry in package.stet. It needs nothing else, because your program starts the threads and supplies the listings.
+
+```stet
+import cores
+import acme/treewalk
+import acme/treewalk/simulated { Delays, Tree }
+
+fn main() {
+  source = Tree.random(1000, 1, Delays { typical: 1ms, slow: 20ms, slow_percent: 5 })
+  with treewalk.Walker = treewalk.new(simulated.root, treewalk.Limits { handles: 8 }) {
+    treewalk.run(
+      // Core 0 is this thread, which is left to the caller.
+      () => cores.each(9, core => if core > 0 { treewalk.work(source) }),
+      walk => while walk.next() is some(event) {
+        if event.kind is :folder and event.path.starts_with("docs") { walk.prune(event.path) }
+        if event.kind is :finished(totals, _) and event.depth <= 1 {
+          Console.print("/{event.path}: {totals.files} files, {totals.bytes} bytes")
+        }
+      },
+    )
+  }
+}
+```
+
+Each walk needs its own `with`, around the place where those two closures are written. Where you can't start threads, as in a server's request, the workers can be tasks: `() => tasks.each_index(8, _ => treewalk.work(source))`.
+
+demo/main.stet shows a loop, a prune and an unreadable folder. Build it with `stet build demo/main.stet -o tmp/demo`.
+
+| Call | What it does |
+|-|-|
+| `walk.next()` | Returns the next event, or none at the end. It fails with `Interrupted` if its wait is canceled or times out. After a timeout of your own you can call it again, or prune the slow folder. |
+| `walk.prune(path)` | Delivers nothing more from beneath that folder, and cancels the reads there. The folder can be the one just delivered, one that you're inside, or one that's yet to come. |
+
+An event has a `path` from the root, a `depth` and a `kind`:
+
+| Kind | Meaning |
+|-|-|
+| `file(size)` | A file. |
+| `folder`, `linked_folder` | Its entries follow, and then its `finished`. The root comes first, with an empty path. |
+| `link` | A link with no folder to follow it to. |
+| `loops_back` | It leads to a folder that the walk is already inside, so it isn't followed. |
+| `finished(totals, ending)` | The files, folders, links and bytes delivered from beneath the folder. It ended `complete`, `pruned` or `unreadable`. A backup tool should check which. |
+
+| Limit | Default | Meaning |
+|-|-|-|
+| `handles` | 16 | The most folders that are open at once. One handle and one worker are kept for the folder that you're waiting for. |
+| `read_ahead` | 16,384 | The most entries that are held for folders which you haven't entered. Allow a few times `handles` × `page`. At `page` or less, nothing is read ahead. |
+| `page` | 128 | The most items that the source is asked for at once. Room is set aside for a page before it's read. |
+
+The folders that you're inside are held whole, as in any sorted walk, and don't count as read-ahead.
+
+To list something real, implement `treewalk.Source` (source.stet). It has `open`, `read` and `close`, and its items can come in any order. A folder may be listed more than once, because the latest read-ahead is dropped when you're waiting and an earlier folder needs its room.
+
+## Speed
+These are from bench/main.stet, on four cores, with 16 workers and the default limits. One page in twenty is twenty times as slow.
+
+| Tree | Usual delay | One thread | This walker |
+|-|-|-|-|
+| 3,000 folders | 1 ms | 7.0 s | 0.46 s |
+| 3,100 folders, half of them behind a chain of 100 | 1 ms | 7.3 s | 0.61 s |
+| 100,000 folders | 0.1 ms | 31 s | 2.0 s |
+| 1,000,000 folders, 11 million entries | none | 1.6 s | 5.3 s |
+
+Handing a folder between threads costs about 4 microseconds, so it only pays if a listing takes longer than that. Starting a folder also takes time in proportion to its depth.
+
+## What's proved
+- A listing's names are in strictly rising order, none is lost or made up, and no subfolder that it offers has an id from the list of ancestors that it was given. Building that list is only tested.
+- The counts of open handles and of read-ahead never pass their limits, and read-ahead never holds the last handle. That those counts match what's really open and held is only tested.
+
+## What's tested
+- The events and totals equal a plain recursive walk's, on generated trees with loops and failing folders, under generated limits, thread orders and prunes. Nothing comes from beneath a pruned folder, the source never sees too many handles, and each is closed.
+- After every step of random interleavings, workers have started the earliest known folder, the entries held are within the limit, and the caller's folder isn't waiting for read-ahead.
+- Prunes, deadlines and early returns cancel the reads that are under way, and an interrupted walk fails and doesn't just end.
+- test/threads.sh compares walks of millions of entries on real threads with a single-threaded one.
+
+Two mistakes are checked at run time, and panic: a source that returns more than `max_items`, and a second `run` with the same Walker.
