@@ -46,7 +46,7 @@ pub fn Budget.has_handle(self, purpose: Purpose, workers: Size) -> Bool {
 }
 
 pub fn Budget.take_handle(edit self, purpose: Purpose, workers: Size) {
-  require @has_handle(purpose, workers)
+  proved require @has_handle(purpose, workers)
   claim @handles_for_caller + @handles_ahead == old @handles_for_caller + old @handles_ahead + 1
 
   match purpose {

@@ -199,6 +199,8 @@ fn Schedule.has_worker(self, purpose: Purpose) -> Bool {
 }
 
 fn Schedule.assign(edit self, reading: Reading) {
+  proved require @budget.has_handle(reading.purpose, @readings.size)
+
   worker = @idle.pop() else panic("a worker is idle")
   @budget.take_handle(reading.purpose, @readings.size)
   @readings[worker] = reading
