@@ -2,7 +2,7 @@
 //
 //     with treewalk.Walker = treewalk.new(root) {
 //       treewalk.run(
-//         () => cores.each(8, _ => treewalk.work(source)),
+//         () => cores.each(9, core => if core > 0 { treewalk.work(source) }),
 //         walk => while walk.next() is some(event) { Console.print(event.path) },
 //       )
 //     }
@@ -20,8 +20,6 @@ import ./outline { Route }
 import ./schedule { Schedule, Worker }
 import ./source
 
-pub type Count = budget.Count
-
 pub trait Source = source.Source
 pub type FolderId = source.FolderId
 pub type Name = source.Name
@@ -31,6 +29,7 @@ pub type Page = source.Page
 pub type Unreadable = source.Unreadable
 
 pub type Limits = budget.Limits
+pub type Count = budget.Count
 pub type Ending = listing.Ending
 
 // Gives `consume` the walk's events, while `workers` calls `work` on as many threads or tasks as it
