@@ -6,6 +6,7 @@ folder=$(mktemp -d)
 trap 'rm -rf "$folder"' EXIT
 bench=$folder/bench
 stet build bench/main.stet -o "$bench"
+stet build bench/backup.stet -o "$folder/backup"
 
 # Millions of entries, a folder far larger than the read-ahead, and a tree 5,000 levels deep.
 "$bench" random 300000 0
@@ -20,3 +21,7 @@ stet build bench/main.stet -o "$bench"
 # Pruning, while reads are under way beneath the folder.
 "$bench" random 20000 50 16 3000 37
 "$bench" bushy 100000 0 16 16384 7
+
+# A backup scan, with huge folders side by side, from a source that's quick and one that's slow.
+"$folder/backup" 200000 0
+"$folder/backup" 10000 100
