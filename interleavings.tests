@@ -107,7 +107,7 @@ fn World.step_worker(edit self, worker: Size) {
 
       edit job = @jobs[worker] else panic("the job was noted")
       job.items += @limits.page
-      if job.items < listing.items.size { return @schedule.ask_for_page(worker, job.items) }
+      if job.items < listing.entries.size { return @schedule.ask_for_page(worker, job.items) }
       @schedule.finish(worker, Frozen.of(listing))
     }
   }
@@ -142,7 +142,7 @@ fn World.check_limits(self) {
   var entries = 0
   for path, listing in folders_in_hand(@schedule) {
     if listing is some(held) and not @entered.has(path) and held.ending is not :pruned {
-      entries += 1 + held.items.size
+      entries += 1 + held.entries.size
     }
   }
 

@@ -1,41 +1,127 @@
 // A folder's items, made ready for the caller. Workers do this, outside any lock.
+//
+// All of a listing's names are in one Text. So the source's own names are freed at once, by the
+// thread that made them, and the caller has few blocks of memory to fetch from another core.
 
+import ./order
 import ./source { FolderId, Item, Unreadable }
 
 // How the walk of a folder ended.
 pub type Ending = complete | pruned | unreadable(Unreadable)
 
-pub data Subfolder { position: Size, id: FolderId }
+pub type EntryKind = file | folder | linked_folder | link | loops_back
+
+// Its name is `start..end` of the listing's names.
+pub data Entry { start: Size, end: Size, kind: EntryKind, size: u64 = 0 }
+
+pub data Subfolder { start: Size, end: Size, id: FolderId }
 
 pub type Listing {
-  pub readonly items: List<Item> = [],            // sorted by the bytes of their names
-  pub readonly subfolders: List<Subfolder> = [],  // the items to walk into
+  pub readonly names: Text = "",                  // in the order that they arrived
+  pub readonly entries: List<Entry> = [],         // sorted by the bytes of their names
+  pub readonly subfolders: List<Subfolder> = [],  // the entries to walk into
   pub readonly ending: Ending,
 }
 
-// `lineage` has the folder's own id and those of the folders above it. Walking into one of them
-// again would never end.
-pub fn Listing.of(take items: List<Item>, lineage: [FolderId]) -> Listing {
-  // The names are in order, and none is lost or made up.
-  claim every i in 1..result.items.size { result.items[i - 1].name < result.items[i].name }
-  claim every item in items { result.items.any(kept => kept.name == item.name) }
-  claim every kept in result.items { items.has(kept) }
+// The items of a folder that's being read. A worker uses one for all of its folders.
+pub type Draft {
+  names: Text = "",
+  entries: List<Entry> = [],  // A folder's `size` is its position in `targets`.
+  targets: List<FolderId> = [],
+  positions: List<u64> = [],
+}
 
-  claim every subfolder in result.subfolders { not lineage.has(subfolder.id) }
+// A draft keeps its memory for the next folder, unless it has had more items than this.
+const most_kept = 256
 
-  items.sort_by(item => item.name[..])
+pub fn Draft.new() -> Draft { Draft {} }
 
-  // A folder that changes while it's read can list a name twice.
-  items.dedup_by(item => item.name[..])
+pub fn Draft.size(self) -> Size { @entries.size }
 
-  var subfolders = List<Subfolder>()
-  for position, item in items {
-    if item.kind is :folder(id) | :link(some(id)) and not lineage.has(id) {
-      subfolders.push(Subfolder { position, id })
+pub fn Draft.add(edit self, items: [Item]) {
+  @names.reserve(items.sum(item => item.name.size))
+  for item in items {
+    start = @names.size
+    @names.add(item.name)
+    (kind, size): (EntryKind, u64) = match item.kind {
+      :file(size) => (:file, size)
+      :folder(id) => (:folder, @add_target(id))
+      :link(some(id)) => (:linked_folder, @add_target(id))
+      :link(none) => (:link, 0)
     }
+
+    @entries.push(Entry { start, end: @names.size, kind, size })
+  }
+}
+
+fn Draft.add_target(edit self, id: FolderId) -> u64 {
+  @targets.push(id)
+  u64(@targets.size - 1)
+}
+
+pub fn Draft.clear(edit self) {
+  if @entries.size > most_kept {
+    self = Draft {}
+  } else {
+    @names = ""
+    @entries.clear()
+    @targets.clear()
+  }
+}
+
+// Sorts the items, and leaves the draft empty. `lineage` has the folder's own id and those of the
+// folders above it. Walking into one of them again would never end.
+pub fn Draft.finish(edit self, lineage: [FolderId]) -> Listing {
+  tested claim every subfolder in result.subfolders { not lineage.has(subfolder.id) }
+
+  // A folder that changes while it's read can list a name twice, and the sort keeps the first.
+  names = replace(edit @names, "")
+  order.sort(@entries.size, edit @positions, at => names[@entries[at].start..@entries[at].end])
+
+  var entries = List<Entry>(), subfolders = List<Subfolder>()
+  entries.reserve_exact(@positions.size)
+  subfolders.reserve_exact(@targets.size)
+  for position in @positions {
+    var entry = @entries[Int(position)]
+    if entry.kind is :folder | :linked_folder {
+      id = @targets[Int(entry.size)]
+      entry.size = 0
+      if lineage.has(id) {
+        entry.kind = :loops_back
+      } else {
+        subfolders.push(Subfolder { start: entry.start, end: entry.end, id })
+      }
+    }
+
+    entries.push(entry)
   }
 
-  Listing { items, subfolders, ending: :complete }
+  @clear()
+  Listing { names, entries, subfolders, ending: :complete }
+}
+
+// Takes the steps that a worker does, for a folder that fits in one page.
+pub fn Listing.of(items: [Item], lineage: [FolderId]) -> Listing {
+  // The names are in order, and none is lost or made up.
+  tested claim every i in 1..result.entries.size {
+    result.name(result.entries[i - 1]) < result.name(result.entries[i])
+  }
+
+  tested claim every item in items { result.entries.any(kept => result.name(kept) == item.name) }
+  tested claim every kept in result.entries { items.any(item => result.describes(kept, item)) }
+
+  var draft = Draft.new()
+  draft.add(items)
+  draft.finish(lineage)
+}
+
+spec fn Listing.describes(self, entry: Entry, item: Item) -> Bool {
+  @name(entry) == item.name and match item.kind {
+    :file(size) => entry.kind is :file and entry.size == size
+    :folder(_) => entry.kind is :folder | :loops_back
+    :link(some(_)) => entry.kind is :linked_folder | :loops_back
+    :link(none) => entry.kind is :link
+  }
 }
 
 pub fn Listing.pruned() -> Listing { Listing { ending: :pruned } }
@@ -44,9 +130,13 @@ pub fn Listing.unreadable(take problem: Unreadable) -> Listing {
   Listing { ending: :unreadable(problem) }
 }
 
-pub fn Listing.subfolder_name(self, index: Size) -> Str { @items[@subfolders[index].position].name }
+pub fn Listing.name(self, entry: Entry) -> Str { @names[entry.start..entry.end] }
+
+pub fn Listing.subfolder_name(self, index: Size) -> Str {
+  @names[@subfolders[index].start..@subfolders[index].end]
+}
 
 pub fn Listing.find_subfolder(self, name: Str) -> Size? {
-  index = @subfolders.partition_point(subfolder => @items[subfolder.position].name < name)
+  index = @subfolders.partition_point(subfolder => @names[subfolder.start..subfolder.end] < name)
   if index < @subfolders.size and @subfolder_name(index) == name { index } else { none }
 }

@@ -3,7 +3,8 @@ fn id(number: u64) -> FolderId { FolderId { number } }
 test "items are sorted by their bytes" {
   names: List<Text> = ["é", "b", "a.txt", "B", "a", "10", "9"]
   listing = Listing.of(names.map(name => Item { name, kind: :file(0) }), [])
-  expect listing.items.map(item => item.name) == ["10", "9", "B", "a", "a.txt", "b", "é"]
+  expect listing.entries.map(entry => listing.name(entry))
+    == ["10", "9", "B", "a", "a.txt", "b", "é"]
 }
 
 test "the first of two items with one name is kept" {
@@ -16,7 +17,7 @@ test "the first of two items with one name is kept" {
     [],
   )
 
-  expect listing.items.map(item => item.kind) == [:file(1), :file(2)]
+  expect listing.entries.map(entry => (entry.kind, entry.size)) == [(:file, 1), (:file, 2)]
   expect listing.subfolders.is_empty()
 }
 

@@ -146,7 +146,7 @@ pub fn Schedule.release(edit self, worker: Worker) {
 fn room_for(items: Size) -> Size { 1 + items }
 
 fn room_held_by(listing: Listing) -> Size {
-  if listing.ending is :pruned { 0 } else { room_for(listing.items.size) }
+  if listing.ending is :pruned { 0 } else { room_for(listing.entries.size) }
 }
 
 fn Schedule.hand_out_work(edit self) {

@@ -46,7 +46,7 @@ test "with no handle, worker or room to spare, only the caller's folder is read"
   expect schedule.open_paths().is_empty()
   expect schedule.enter(1) is none and schedule.open_paths() == ["a"]
   schedule.list("a", ["x", "y"])
-  expect schedule.enter(1)?.items.size == 2
+  expect schedule.enter(1)?.entries.size == 2
 }
 
 test "a folder that outgrows the read-ahead stalls until the caller enters it" {

@@ -33,7 +33,6 @@ type Frame {
   listing: Frozen<Listing>,
   path_size: Size,
   next_item: Size = 0,
-  next_subfolder: Size = 0,
   totals: Totals = Totals {},
 }
 
@@ -67,7 +66,7 @@ pub Walk is Iterator {
     }
 
     frame = try @frames.last()
-    if frame.next_item < frame.listing.items.size { @next_entry() } else { @finish_folder() }
+    if frame.next_item < frame.listing.entries.size { @next_entry() } else { @finish_folder() }
   }
 }
 
@@ -102,20 +101,20 @@ fn wait_for_listing(depth: Size) -> Frozen<Listing> {
 fn Walk.next_entry(edit self) -> Event {
   depth = @frames.size
   edit frame = @frames[depth - 1]
-  item = frame.listing.items[frame.next_item]
-  is_subfolder = frame.listing.subfolders.get(frame.next_subfolder)?.position == frame.next_item
-  kind: EventKind = match item.kind {
-    :file(size) => :file(size)
-    :link(none) => :link
-    :folder(_) => if is_subfolder { :folder } else { :loops_back }
-    :link(some(_)) => if is_subfolder { :linked_folder } else { :loops_back }
+  entry = frame.listing.entries[frame.next_item]
+  kind: EventKind = match entry.kind {
+    :file => :file(entry.size)
+    :folder => :folder
+    :linked_folder => :linked_folder
+    :link => :link
+    :loops_back => :loops_back
   }
 
-  path: Text = if depth == 1 { item.name } else { "{@path}/{item.name}" }
+  name = frame.listing.name(entry)
+  path: Text = if depth == 1 { name } else { "{@path}/{name}" }
   frame.next_item += 1
   frame.totals.count(kind)
-  if is_subfolder {
-    frame.next_subfolder += 1
+  if kind is :folder | :linked_folder {
     @path = path
     @stage = :at_door
   }

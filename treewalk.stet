@@ -15,7 +15,7 @@ part coordinator, stream, worker
 
 import tasks { Notify }
 import ./budget
-import ./listing { Listing }
+import ./listing { Draft, Listing }
 import ./outline { Route }
 import ./schedule { Schedule, Worker }
 import ./source

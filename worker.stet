@@ -10,23 +10,24 @@ unique type Shift { worker: Worker, wake: Notify } cleanup Walker.stop()
 pub fn work<S: Source>(source: S) uses Walker, tasks {
   (worker, wake) = Walker.join()
   shift = Shift { worker, wake }
+  var draft = Draft.new()
 
   // A job that was canceled is released by asking for the next order.
   while wake.wait_for_item(() => Walker.take_order(worker)) is :ok(:read(job)) {
-    if shift.list(source, job) is some(listing) {
+    if shift.list(source, job, edit draft) is some(listing) {
       Walker.finish(worker, Outcome { listing: Frozen.of(listing) })
     }
   }
 }
 
 // Opens, reads and closes a folder. Returns none if that was interrupted.
-fn Shift.list<S: Source>(self, source: S, job: Job) -> Listing? {
+fn Shift.list<S: Source>(self, source: S, job: Job, edit draft: Draft) -> Listing? {
   var handle: S.Handle? = none
 
   // `cancel_on_wake` would be cheaper, but a wake that's meant for another key can set it off.
   listing = tasks.cancel_when(
     () => {
-      outcome = @read_listing(source, job, edit handle) catch Unreadable(problem) {
+      outcome = @read_listing(source, job, edit draft, edit handle) catch Unreadable(problem) {
         some(Listing.unreadable(problem))
       }
 
@@ -36,23 +37,29 @@ fn Shift.list<S: Source>(self, source: S, job: Job) -> Listing? {
     () => _ = @wake.wait_until(() => Walker.turn(@worker) is :give_up),
   )
 
+  draft.clear()
   as_cleanup(() => if handle.take() is some(opened) { source.close(opened) })
   listing
 }
 
-fn Shift.read_listing<S: Source>(self, source: S, job: Job, edit handle: S.Handle?) -> Listing? {
+fn Shift.read_listing<S: Source>(
+  self,
+  source: S,
+  job: Job,
+  edit draft: Draft,
+  edit handle: S.Handle?,
+) -> Listing? {
   if not @wait_for_room() { return none }
   handle = source.open(job.route.path, job.route.id)
   edit opened = handle else panic("it was just opened")
 
-  var items = List<Item>()
   loop {
-    var page = source.read(edit opened, job.page)
+    page = source.read(edit opened, job.page)
     if page.items.size > job.page { panic("the source returned more than max_items") }
-    if items.is_empty() { items = take page.items } else { items.append(take page.items) }
-    if page.is_last { return Listing.of(items, job.route.lineage) }
+    draft.add(page.items)
+    if page.is_last { return draft.finish(job.route.lineage) }
 
-    Walker.ask_for_page(@worker, items.size)
+    Walker.ask_for_page(@worker, draft.size())
     if not @wait_for_room() { return none }
   }
 }

@@ -28,7 +28,7 @@ fn read_root(source: Watched) -> Frozen<Listing>? {
 
 test "a worker reads every page, sorts them and closes the folder" {
   listing = try read_root(Watched { tree: five_files() })
-  expect listing.items.map(item => item.name) == ["a", "b", "c", "d", "e"]
+  expect listing.entries.map(entry => listing.name(entry)) == ["a", "b", "c", "d", "e"]
   expect Watch.get().opened == [""] and Watch.get().open_now == 0
 }
 
@@ -36,7 +36,7 @@ test "a folder that fails partway has no items, and is closed" {
   var tree = five_files()
   tree.damage(root)
   listing = try read_root(Watched { tree })
-  expect listing.items.is_empty()
+  expect listing.entries.is_empty()
     and listing.ending == :unreadable(Unreadable { reason: "damaged" })
   expect Watch.get().items_read == 4 and Watch.get().open_now == 0
 }
