@@ -72,8 +72,12 @@ internal fn Coordinator.take_order(edit self, worker: Worker) -> Order? uses tas
     @send_signals(running: worker)
   }
 
-  if @schedule.status(worker) is :idle { return none }
-  :read(Job { route: @schedule.route(worker), page: @page })
+  :read(try @job(worker))
+}
+
+fn Coordinator.job(self, worker: Worker) -> Job? {
+  if @schedule.status(worker) is not :reading { return none }
+  Job { route: @schedule.route(worker), page: @page }
 }
 
 // Says whether a worker may read the next page of its folder.
@@ -86,15 +90,19 @@ internal fn Coordinator.turn(self, worker: Worker) -> Turn {
   }
 }
 
-internal fn Coordinator.ask_for_page(edit self, worker: Worker, items: Size) uses tasks {
+internal fn Coordinator.ask_for_page(edit self, worker: Worker, items: Size) -> Turn uses tasks {
   @schedule.ask_for_page(worker, items)
   @send_signals(running: worker)
+  @turn(worker)
 }
 
-internal fn Coordinator.finish(edit self, worker: Worker, take outcome: Outcome) uses tasks {
-  if @is_stopped { return }
+// Takes a worker's listing, and returns its next job if there's one for it.
+internal fn Coordinator.finish(edit self, worker: Worker, take outcome: Outcome) -> Job?
+    uses tasks {
+  if @is_stopped { return none }
   @schedule.finish(worker, outcome.listing)
   @send_signals(running: worker)
+  @job(worker)
 }
 
 // The worker that's `running` looks for its next step by itself.

@@ -27,7 +27,7 @@ pub locked port Watch = Record { note_open, note_read, note_close, get }
 
 // Reading one of the `stuck` paths waits until it's canceled, and then claims to have reached the
 // end of the folder.
-pub data Watched { tree: Tree, stuck: List<Text> = [] }
+pub data Watched { tree: Tree, stuck: List<Text> = [], closing: Duration = 1ms }
 
 pub data Handle { inner: simulated.Handle, is_stuck: Bool }
 
@@ -51,6 +51,6 @@ pub Watched is Source {
 
   // Closing takes time, and only works if it isn't canceled.
   fn close(self, take _handle: Handle) {
-    if tasks.sleep(1ms) is :woke { Watch.note_close() }
+    if tasks.sleep(@closing) is :woke { Watch.note_close() }
   }
 }

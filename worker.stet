@@ -5,6 +5,15 @@ part of treewalk
 // However a worker ends, the walk stops too, so that the caller can't wait for it forever.
 unique type Shift { worker: Worker, wake: Notify } cleanup Walker.stop()
 
+// Tells the task that watches a worker when it mustn't cancel it.
+shared port Closing = Flag { set, is_set }
+
+type Flag { is_up: Bool = false }
+
+fn Flag.set(edit self, is_up: Bool) { @is_up = is_up }
+
+fn Flag.is_set(self) -> Bool { @is_up }
+
 // Reads folders from `source`, one at a time, until the walk is over. If it's canceled before that,
 // the walk stops.
 pub fn work<S: Source>(source: S) uses Walker, tasks {
@@ -14,32 +23,51 @@ pub fn work<S: Source>(source: S) uses Walker, tasks {
 
   // A job that was canceled is released by asking for the next order.
   while wake.wait_for_item(() => Walker.take_order(worker)) is :ok(:read(job)) {
-    if shift.list(source, job, edit draft) is some(listing) {
-      Walker.finish(worker, Outcome { listing: Frozen.of(listing) })
+    var handle: S.Handle? = none
+
+    // A task takes as long to start as a small folder does to read, so one watches many folders.
+    // `cancel_on_wake` needs none, but a wake that's meant for another key can set it off.
+    with Closing = Flag {} {
+      tasks.cancel_when(
+        () => shift.read_folders(source, job, edit draft, edit handle),
+        () => _ = wake.wait_until(() => not Closing.is_set() and Walker.turn(worker) is :give_up),
+      )
     }
+
+    draft.clear()
+    close(source, edit handle)
   }
 }
 
-// Opens, reads and closes a folder. Returns none if that was interrupted.
-fn Shift.list<S: Source>(self, source: S, job: Job, edit draft: Draft) -> Listing? {
-  var handle: S.Handle? = none
+// Reads one folder after another, until there's none to go on to. If a folder is interrupted, this
+// returns with it still open.
+fn Shift.read_folders<S: Source>(
+  self,
+  source: S,
+  first: Job,
+  edit draft: Draft,
+  edit handle: S.Handle?,
+) {
+  var job = first
+  while not tasks.is_canceled() {
+    outcome = @read_listing(source, job, edit draft, edit handle) catch Unreadable(problem) {
+      draft.clear()
+      some(Listing.unreadable(problem))
+    }
 
-  // `cancel_on_wake` would be cheaper, but a wake that's meant for another key can set it off.
-  listing = tasks.cancel_when(
-    () => {
-      outcome = @read_listing(source, job, edit draft, edit handle) catch Unreadable(problem) {
-        some(Listing.unreadable(problem))
-      }
+    // A source that's canceled may fail or end early, and neither says anything about the folder.
+    listing = outcome else return
+    if tasks.is_canceled() { return }
 
-      // A source that's canceled may fail or end early, and neither says anything about the folder.
-      if tasks.is_canceled() { none } else { outcome }
-    },
-    () => _ = @wake.wait_until(() => Walker.turn(@worker) is :give_up),
-  )
+    Closing.set(true)
+    close(source, edit handle)
+    Closing.set(false)
+    job = Walker.finish(@worker, Outcome { listing: Frozen.of(listing) }) else return
+  }
+}
 
-  draft.clear()
+fn close<S: Source>(source: S, edit handle: S.Handle?) {
   as_cleanup(() => if handle.take() is some(opened) { source.close(opened) })
-  listing
 }
 
 fn Shift.read_listing<S: Source>(
@@ -49,25 +77,21 @@ fn Shift.read_listing<S: Source>(
   edit draft: Draft,
   edit handle: S.Handle?,
 ) -> Listing? {
-  if not @wait_for_room() { return none }
   handle = source.open(job.route.path, job.route.id)
   edit opened = handle else panic("it was just opened")
-
   loop {
     page = source.read(edit opened, job.page)
     if page.items.size > job.page { panic("the source returned more than max_items") }
     draft.add(page.items)
     if page.is_last { return draft.finish(job.route.lineage) }
-
-    Walker.ask_for_page(@worker, draft.size())
-    if not @wait_for_room() { return none }
+    if not @wait_for_room(draft.size()) { return none }
   }
 }
 
 // Returns false if the folder is no longer wanted. It asks and doesn't rely on the cancel, which
 // never reaches a source that blocks.
-fn Shift.wait_for_room(self) -> Bool {
-  var turn = Walker.turn(@worker)
+fn Shift.wait_for_room(self, items: Size) -> Bool {
+  var turn = Walker.ask_for_page(@worker, items)
   if turn is :wait {
     _ = @wake.wait_until(() => {
       turn = Walker.turn(@worker)

@@ -55,3 +55,9 @@ test "a worker that's canceled stops the walk, and doesn't leave half a listing"
     expect Walker.enter(0) is :stopped and Watch.get().open_now == 0
   }
 }
+
+test "stopping the walk doesn't interrupt a close, however long that takes" {
+  stuck: List<Text> = each([], [""])
+  expect read_root(Watched { tree: five_files(), stuck, closing: 1h }) is none
+  expect Watch.get().opened == [""] and Watch.get().open_now == 0
+}
