@@ -1,5 +1,5 @@
 // Puts a Schedule behind a lock that the caller and the workers share, and wakes whoever it
-// signals. The lock is taken a few times for each folder, and never for an entry.
+// signals. A worker takes the lock once for each page, and the caller once for many folders.
 
 part of treewalk
 
@@ -14,11 +14,10 @@ pub port type Coordinator {
   is_stopped: Bool = false,
 }
 
-internal data Job { route: Route, page: Size }
 internal type Order = read(Job) | stop
 internal type Turn = go | wait | give_up
 internal data Outcome { listing: Frozen<Listing> }
-internal type Arrival = listed(Frozen<Listing>) | wait(Notify) | stopped
+internal type Arrival = collected | wait(Notify) | stopped
 
 // Returns the state of one walk, to provide as the Walker around a call of `run`.
 pub fn new(root: FolderId, limits: Limits = Limits {}) -> Coordinator uses tasks {
@@ -38,31 +37,39 @@ internal fn Coordinator.stop(edit self) uses tasks {
 
 // For the caller
 
-internal fn Coordinator.enter(edit self, depth: Size) -> Arrival uses tasks {
+internal fn Coordinator.collect(edit self, edit batch: Batch) -> Arrival uses tasks {
   if @is_stopped { return :stopped }
-  listing = @schedule.enter(depth)
+  @schedule.collect(edit batch)
   @send_signals()
-  if listing is some(ready) { :listed(ready) } else { :wait(@caller_wake) }
+  if batch.is_empty() { :wait(@caller_wake) } else { :collected }
 }
 
-internal fn Coordinator.leave(edit self) { @schedule.leave() }
-
-internal fn Coordinator.prune(edit self, path: Str) -> Size? uses tasks {
-  names = path.split('/').filter(name => name != "" and name != ".")
-  depth = @schedule.prune(names)
+internal fn Coordinator.give_back_room(edit self, edit batch: Batch) uses tasks {
+  @schedule.give_back_room(edit batch)
   @send_signals()
-  depth
 }
+
+internal fn Coordinator.prune_inside(edit self, depth: Size) uses tasks {
+  @schedule.prune_inside(depth)
+  @send_signals()
+}
+
+internal fn Coordinator.prune_ahead(edit self, edit batch: Batch, path: Str) uses tasks {
+  @schedule.prune_ahead(edit batch, names_in(path))
+  @send_signals()
+}
+
+internal fn Coordinator.forget_prune(edit self, path: Str) { @schedule.forget_prune(path) }
 
 // For a worker
 
-// Returns a new worker's number, and the key that it waits on.
-internal fn Coordinator.join(edit self) -> (Worker, Notify) uses tasks {
+// Returns a new worker's number, the key that it waits on, and the size of a page.
+internal fn Coordinator.join(edit self) -> (Worker, Notify, Size) uses tasks {
   wake = Notify.new()
   @worker_wakes.push(wake)
   worker = @schedule.add_worker()
   @send_signals()
-  (worker, wake)
+  (worker, wake, @page)
 }
 
 internal fn Coordinator.take_order(edit self, worker: Worker) -> Order? uses tasks {
@@ -76,8 +83,7 @@ internal fn Coordinator.take_order(edit self, worker: Worker) -> Order? uses tas
 }
 
 fn Coordinator.job(self, worker: Worker) -> Job? {
-  if @schedule.status(worker) is not :reading { return none }
-  Job { route: @schedule.route(worker), page: @page }
+  if @schedule.status(worker) is :reading { @schedule.job(worker) } else { none }
 }
 
 // Says whether a worker may read the next page of its folder.

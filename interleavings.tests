@@ -3,26 +3,31 @@
 // really holds, and not from the schedule's own order or counts.
 
 import random
+import ./batch { Batch }
 import ./budget { Limits }
 import ./listing { Listing }
+import ./outline { path_of }
 import ./plain
-import ./schedule { Schedule, folders_in_hand, holds_nothing }
+import ./schedule { Schedule, holds_nothing, listings_by_path }
 import ./simulated { Tree }
 import ./source { Unreadable }
+import ./trail { Trail }
 
 type Few = Int where 1 <= it <= 5
 type Room = Int where 0 <= it <= 30
 
 type Job { path: Text, items: Size = 0 }
 
-// One for each folder that the caller is inside.
-type Visit { path: Text, subfolders_entered: Size = 0 }
+// One for each folder that the caller is inside, or is waiting for.
+type Visit { path: Text, listing: Frozen<Listing>? = none, subfolders_entered: Size = 0 }
 
 type World {
   tree: Tree,
   limits: Limits,
   schedule: Schedule,
   jobs: List<Job?>,  // by worker
+  trails: List<Trail>,
+  batch: Batch = Batch.new(),
   visits: List<Visit> = [Visit { path: "" }],
   entered: Set<Text> = Set.of([""]),
 }
@@ -46,7 +51,14 @@ fn run_steps(seed: u64, workers: Size, limits: Limits) {
   tree.delays = simulated.Delays {}
   paths = plain.walk(tree).map(event => event.path).filter(path => path != "")
   schedule = Schedule.new(simulated.root, limits)
-  var world = World { tree, limits, schedule, jobs: List.filled(workers, none) }
+  var world = World {
+    tree,
+    limits,
+    schedule,
+    jobs: List.filled(workers, none),
+    trails: List.filled(workers, Trail.new()),
+  }
+
   for _ in 0..workers { _ = world.schedule.add_worker() }
 
   // Some callers fall far behind the workers, and others keep up.
@@ -65,30 +77,45 @@ fn run_steps(seed: u64, workers: Size, limits: Limits) {
   }
 
   for worker in 0..workers { world.step_worker(worker) }
+  world.schedule.give_back_room(edit world.batch)
   expect holds_nothing(world.schedule)
 }
 
 fn World.step_caller(edit self) {
-  depth = @visits.size - 1
-  listing = @schedule.enter(depth) else return
-  visit = @visits[depth]
-  if visit.subfolders_entered == listing.subfolders.size or listing.ending is :pruned {
-    @schedule.leave()
+  @try_to_enter()
+  edit visit = @visits[@visits.size - 1]
+  listing = copy (visit.listing else return)
+  if visit.subfolders_entered == listing.subfolders.size {
     _ = @visits.pop()
     return
   }
 
   path = join(visit.path, listing.subfolder_name(visit.subfolders_entered))
-  @visits[depth].subfolders_entered += 1
+  visit.subfolders_entered += 1
   @visits.push(Visit { path })
   @entered.add(path)
-  _ = @schedule.enter(depth + 1)
+  @try_to_enter()
+}
+
+fn World.try_to_enter(edit self) {
+  edit visit = @visits[@visits.size - 1]
+  if visit.listing is not none { return }
+  if @batch.is_empty() { @schedule.collect(edit @batch) }
+  listing = @batch.next() else return
+  expect path_of(listing.placed()) == visit.path
+  if listing.ending is :pruned { @schedule.forget_prune(visit.path) }
+  if @batch.should_give_back_room() { @schedule.give_back_room(edit @batch) }
+  visit.listing = listing
 }
 
 fn World.prune(edit self, path: Str) {
-  depth = @schedule.prune(path.split('/').list())
-  expect depth == @visits.find_where(visit => visit.path == path)
-  if depth is some(inside) { @visits.truncate(inside + 1) }
+  depth = @visits.find_where(visit => visit.path == path and visit.listing is not none)
+    else return @schedule.prune_ahead(edit @batch, path.split('/').list())
+
+  @batch.prune_inside(depth)
+  if @batch.is_empty() { @schedule.prune_inside(depth) }
+  @visits.truncate(depth + 1)
+  @visits[depth] = Visit { path, listing: Frozen.of(Listing.pruned()) }
 }
 
 // Reads one page, or closes a folder that was canceled.
@@ -97,10 +124,10 @@ fn World.step_worker(edit self, worker: Size) {
     :idle | :stalled => return
     :canceled => @schedule.release(worker)
     :reading => {
-      route = @schedule.route(worker)
+      trail = @trails[worker]
       listing = Listing.of(
-        plain.list(@tree, route.path, route.id),
-        route.lineage,
+        plain.list(@tree, trail.path, trail.lineage[trail.lineage.size - 1]),
+        trail.lineage,
       ) catch Unreadable(problem) {
         Listing.unreadable(problem)
       }
@@ -119,30 +146,50 @@ fn World.step_worker(edit self, worker: Size) {
 fn World.check_new_jobs(edit self) {
   for worker in 0..@jobs.size {
     if @jobs[worker] is not none or @schedule.status(worker) is :idle { continue }
-    path = @schedule.route(worker).path
+    job = @schedule.job(worker)
+    @trails[worker].move_to(job.place, job.serial)
+    path = @trails[worker].path
+    expect path == path_of(job.place)
     @jobs[worker] = Job { path }
     expect @unstarted().all(other => names_in(path) < names_in(other))
   }
 }
 
+// Returns every listing that's in memory, whoever has it.
+fn World.listings(self) -> Map<Text, Frozen<Listing>> {
+  var listings = listings_by_path(@schedule)
+  for listing in @batch.listings { listings[path_of(listing.placed())] = listing }
+  for visit in @visits {
+    if visit.listing is some(listing) { listings[visit.path] = listing }
+  }
+
+  listings
+}
+
 fn World.unstarted(self) -> List<Text> {
-  in_hand = folders_in_hand(@schedule)
+  listings = @listings()
   var paths = List<Text>()
-  for parent, listing in in_hand {
-    known = listing else continue
+  for parent, known in listings {
     for index in 0..known.subfolders.size { paths.push(join(parent, known.subfolder_name(index))) }
   }
 
-  paths.filter(path => not in_hand.has(path) and not @entered.has(path))
+  var started = Set.of(listings.keys())
+  for worker in 0..@jobs.size {
+    if @schedule.status(worker) is :reading | :stalled {
+      started.add(path_of(@schedule.job(worker).place))
+    }
+  }
+
+  paths.filter(path => not started.has(path) and not @entered.has(path))
 }
 
 fn World.check_limits(self) {
   expect @jobs.count(job => job is not none) <= @limits.handles
 
   var entries = 0
-  for path, listing in folders_in_hand(@schedule) {
-    if listing is some(held) and not @entered.has(path) and held.ending is not :pruned {
-      entries += 1 + held.entries.size
+  for path, listing in @listings() {
+    if not @entered.has(path) and listing.ending is not :pruned {
+      entries += 1 + listing.entries.size
     }
   }
 
@@ -158,7 +205,7 @@ fn World.check_limits(self) {
 // The only thing that the caller's folder may wait for is a folder of its own that it has pruned.
 fn World.check_caller_is_served(self) {
   path = @visits[@visits.size - 1].path
-  if folders_in_hand(@schedule)[path] is not none { return }
+  if @listings().has(path) { return }
   expect any worker, each in @jobs {
     each is some(job) and match @schedule.status(worker) {
       :reading => job.path == path

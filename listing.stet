@@ -21,7 +21,15 @@ pub type Listing {
   pub readonly entries: List<Entry> = [],         // sorted by the bytes of their names
   pub readonly subfolders: List<Subfolder> = [],  // the entries to walk into
   pub readonly ending: Ending,
+
+  // These are set when it joins the outline.
+  pub readonly place: Place? = none,
+  pub readonly serial: Size = 0,  // No other listing that has subfolders has the same one.
+  pub readonly room: Size = 0,    // how much it counts for as read-ahead
 }
+
+// Where a folder is, as one of its parent's subfolders.
+pub data Place { parent: Frozen<Listing>, index: Size, depth: Size }
 
 // The items of a folder that's being read. A worker uses one for all of its folders.
 pub type Draft {
@@ -139,4 +147,31 @@ pub fn Listing.subfolder_name(self, index: Size) -> Str {
 pub fn Listing.find_subfolder(self, name: Str) -> Size? {
   index = @subfolders.partition_point(subfolder => @names[subfolder.start..subfolder.end] < name)
   if index < @subfolders.size and @subfolder_name(index) == name { index } else { none }
+}
+
+pub fn Listing.settle(edit self, take place: Place, serial: Size, room: Size) {
+  @place = place
+  @serial = serial
+  @room = room
+}
+
+pub fn Listing.placed(self) -> read Place { @place else panic("the listing is in an outline") }
+
+// The root's parent is made up, and has no place of its own.
+pub fn Place.root(id: FolderId) -> Place {
+  top = Listing { subfolders: [Subfolder { start: 0, end: 0, id }], ending: :complete }
+  Place { parent: Frozen.of(top), index: 0, depth: 0 }
+}
+
+pub fn Place.name(self) -> Str { @parent.subfolder_name(@index) }
+
+// Returns the names that lead here from the root. These sort in output order.
+pub fn Place.names(self) -> List<Str> {
+  var names = List<Str>.filled(@depth, ""), place: read Place = self
+  for depth in reverse 0..@depth {
+    names[depth] = place.name()
+    place = place.parent.placed()
+  }
+
+  names
 }

@@ -1,223 +1,200 @@
-// The part of the tree that's in hand: the folders that the caller is inside, and those that have
-// been started ahead of it.
+// The folders that are known and that the caller hasn't been given, in output order.
 //
-// Folders start in output order, so the started subfolders of any folder are consecutive. One that
-// hasn't started is only an item in its parent's listing, and costs nothing here.
+// Most of them have been listed, and only wait to be collected. Between those are a few *gaps*: one
+// for each folder that's being read, and one for each listing that has subfolders left to start. A
+// listing's subfolders go just where its own gap was, so no paths are compared to keep the order.
 
-import ./listing { Listing }
+import ./listing { Listing, Place }
 import ./source { FolderId }
 
-// A folder's place in an Outline. It's used again once the folder has been dropped.
-pub type Slot = Size
+pub type Worker = Size
 
-pub type Folder {
-  id: FolderId,
-  parent: Slot?,
-  index: Size,  // among its parent's subfolders
-  pub readonly depth: Size,
-  pub readonly listing: Frozen<Listing>? = none,
-  entered: Size = 0,             // how many of its subfolders the caller has entered
-  ahead: Deque<Slot> = Deque(),  // the started subfolders that come after those
+// How many gaps come before a gap.
+pub type Rank = Size
+
+type Work =
+  | reading(Worker)
+  | unstarted(Size)  // This many of the parent's subfolders are left, from the gap's place on.
+
+type Gap {
+  place: Place,
+  work: Work,
+  after: List<Frozen<Listing>> = [],  // the listings between this gap and the next
 }
 
 pub type Outline {
-  folders: List<Folder?>,
-  vacant: List<Slot> = [],
-  pub readonly trail: List<Slot>,  // the folders that the caller is inside, from the root down
-
-  // The folders that have subfolders left to start. The one with the earliest is last.
-  frontier: List<Slot> = [],
+  ready: List<Frozen<Listing>> = [],  // the listings before the first gap
+  gaps: List<Gap>,                    // The earliest is last, since that's the end that changes.
 }
 
-// How to reach a folder. `lineage` has the ids from the root down to the folder itself.
-pub data Route { path: Text, id: FolderId, lineage: List<FolderId> }
+// What was removed: listings that held this much room, and the folders of these workers.
+pub data Removed { room: Size = 0, workers: List<Worker> = [] }
 
-pub type Found =
-  | started(Slot)
-  | maybe_later  // The walk hasn't got that far.
-  | nowhere      // The caller has left it, or is inside a folder that doesn't have it.
-
-// The caller begins inside the root.
 pub fn Outline.new(root: FolderId) -> Outline {
-  Outline { folders: [Folder { id: root, parent: none, index: 0, depth: 0 }], trail: [0] }
+  Outline { gaps: [Gap { place: Place.root(root), work: :unstarted(1) }] }
 }
 
-pub fn Outline.at(self, slot: Slot) -> edit Folder {
-  @folders[slot] else panic("nothing keeps the slot of a folder that was dropped")
+pub fn Outline.place(self, rank: Rank) -> read Place { @gap(rank).place }
+
+pub fn Outline.worker(self, rank: Rank) -> Worker? {
+  if @gap(rank).work is :reading(worker) { worker } else { none }
 }
 
-// Records what a folder holds, which makes its subfolders known.
-pub fn Outline.set_listing(edit self, slot: Slot, take listing: Frozen<Listing>) {
-  @at(slot).listing = listing
-  if @at(slot).has_unstarted() { @join_frontier(slot) }
+pub fn Outline.rank_of(self, worker: Worker) -> Rank {
+  at = @gaps.find_last_where(gap => gap.work == :reading(worker))
+  @gaps.size - 1 - (at else panic("the worker has a folder"))
 }
 
-// Returns the parent of the earliest folder that's known and hasn't started.
-pub fn Outline.next_parent(self) -> Slot? { @frontier.last() }
-
-// Starts that earliest folder.
-pub fn Outline.start_next(edit self) -> Slot {
-  parent = @next_parent() else panic("there's no folder to start")
-  index = @at(parent).started()
-  id = @at(parent).contents().subfolders[index].id
-  slot = @add(Folder { id, parent, index, depth: @at(parent).depth + 1 })
-  @at(parent).ahead.push_back(slot)
-  if not @at(parent).has_unstarted() { _ = @frontier.pop() }
-  slot
+// Returns the gap of the earliest folder that's known and hasn't started.
+pub fn Outline.first_unstarted(self) -> Rank? {
+  @gaps.size - 1 - try @gaps.find_last_where(gap => gap.work is :unstarted(_))
 }
 
-// Returns the innermost folder that the caller is in.
-pub fn Outline.current(self) -> Slot { @trail[@trail.size - 1] }
-
-// Says whether the subfolder that the caller will enter next has started.
-pub fn Outline.is_next_started(self) -> Bool { not @at(@current()).ahead.is_empty() }
-
-// Moves the caller into the next subfolder, which starts now if it hasn't yet.
-pub fn Outline.enter(edit self) -> Slot {
-  parent = @current()
-  if not @is_next_started() { _ = @start_next() }
-  slot = @at(parent).ahead.pop_front() else panic("the caller's next folder is the earliest")
-  @at(parent).entered += 1
-  @trail.push(slot)
-  slot
+// Gives a worker the first of a gap's folders. Its reading then has the gap's rank.
+pub fn Outline.start(edit self, rank: Rank, worker: Worker) {
+  edit gap = @gap(rank)
+  :unstarted(left) = gap.work else panic("the gap has folders to start")
+  if left == 1 {
+    gap.work = :reading(worker)
+  } else {
+    first = Gap { place: gap.place, work: :reading(worker) }
+    gap.place.index += 1
+    gap.work = :unstarted(left - 1)
+    @gaps.insert(@gaps.size - rank, first)
+  }
 }
 
-// Moves the caller out of a folder that has no subfolders left.
-pub fn Outline.leave(edit self) {
-  slot = @trail.pop() else panic("the caller is inside a folder")
-  _ = @remove(slot)
+// Fills the gap of a folder that was being read, which makes its subfolders known.
+pub fn Outline.finish(
+  edit self,
+  rank: Rank,
+  take listing: Frozen<Listing>,
+  serial: Size,
+  room: Size,
+) {
+  Gap { place, after, .. } = @remove(rank)
+  depth = place.depth + 1
+  listing.edit_value(value => value.settle(place, serial, room))
+  if listing.subfolders.is_empty() {
+    edit before = @listed_before(rank)
+    before.push(listing)
+    if not after.is_empty() { before.append(after) }
+  } else {
+    work = Work.unstarted(listing.subfolders.size)
+    @gaps.insert(@gaps.size - rank, Gap {
+      place: Place { parent: listing, index: 0, depth },
+      work,
+      after,
+    })
+
+    @listed_before(rank).push(listing)
+  }
 }
 
-pub fn Outline.is_entered(self, slot: Slot) -> Bool { @trail.get(@at(slot).depth) == slot }
+// Lists the first of a gap's folders as pruned, without reading it.
+pub fn Outline.skip(edit self, rank: Rank) {
+  @start(rank, 0)
+  @finish(rank, Frozen.of(Listing.pruned()), 0, 0)
+}
 
-// Finds the folder that these names lead to from the root.
-pub fn Outline.find(self, names: [Str]) -> Found {
-  var slot = @trail.first() else return :nowhere
-  for name in names {
-    folder = @at(slot)
-    if folder.listing is none { return :maybe_later }
+pub fn Outline.has_ready(self) -> Bool { not @ready.is_empty() }
 
-    // Until the caller enters a folder, its listing may be dropped, and differ when it's read
-    // again.
-    index = folder.contents().find_subfolder(name) else {
-      return if @is_entered(slot) { :nowhere } else { :maybe_later }
+// Moves the listings that come before any gap into an empty list.
+pub fn Outline.collect(edit self, edit listings: List<Frozen<Listing>>) {
+  require listings.is_empty()
+
+  swap(edit listings, edit @ready)
+}
+
+// Takes back listings that were collected.
+pub fn Outline.put_back(edit self, take listings: List<Frozen<Listing>>) {
+  listings.append(@ready.take())
+  @ready = listings
+}
+
+// Removes what's beneath a folder that the caller is inside. It has passed all that it collected.
+pub fn Outline.prune_inside(edit self, depth: Size) -> Removed { @cut(0, 0, depth) }
+
+// If the folder with these names has started, lists it as pruned and removes what's beneath it.
+pub fn Outline.prune_ahead(edit self, names: List<Str>) -> Removed {
+  rank = @gaps.size - @gaps.partition_point(gap => gap.place.names() >= names)
+  edit listed = @listed_before(rank)
+  at = listed.partition_point(listing => listing.placed().names() < names)
+  if at < listed.size and listed[at].placed().names() == names {
+    var empty = Listing.pruned()
+    empty.settle(listed[at].placed(), 0, 0)
+    full = replace(edit listed[at], Frozen.of(empty))
+    var removed = @cut(rank, at + 1, names.size)
+    removed.room += full.room
+    return removed
+  }
+
+  if rank < @gaps.size and @worker(rank) is some(worker) and @place(rank).names() == names {
+    @finish(rank, Frozen.of(Listing.pruned()), 0, 0)
+    return Removed { workers: [worker] }
+  }
+
+  Removed {}
+}
+
+// Removes all that's deeper than `depth`, from one of the listings before a gap up to the first
+// folder that isn't.
+fn Outline.cut(edit self, rank: Rank, at: Size, depth: Size) -> Removed {
+  var removed = Removed {}
+  loop {
+    edit listed = @listed_before(rank)
+    var end = at
+    while end < listed.size and listed[end].placed().depth > depth {
+      removed.room += listed[end].room
+      end += 1
     }
 
-    if index >= folder.started() { return :maybe_later }
-    if index >= folder.entered {
-      slot = folder.ahead[index - folder.entered]
-    } else {
-      slot = @trail.get(folder.depth + 1) else return :nowhere
-      if @at(slot).index != index { return :nowhere }
+    listed.remove_range(at, end)
+    if at < listed.size or rank == @gaps.size or @place(rank).depth <= depth { return removed }
+
+    Gap { work, after, .. } = @remove(rank)
+    if work is :reading(worker) { removed.workers.push(worker) }
+    @listed_before(rank).append(after)
+  }
+}
+
+// Says whether any folder has started that comes after all of a gap's.
+pub fn Outline.has_started_after(self, rank: Rank) -> Bool {
+  not @gap(rank).after.is_empty() or @gaps[..@gaps.size - 1 - rank].any(Gap.has_started)
+}
+
+// Puts the latest folder that has started back among those that haven't. It has to come after a
+// gap, and the rank of that one stays the same.
+pub fn Outline.drop_latest(edit self) -> Removed {
+  var at = @gaps.find_where(Gap.has_started) else panic("a folder has started after a gap")
+  var removed = Removed {}
+  var place = if @gaps[at].after.pop() is some(listing) {
+    removed.room = listing.room
+    if not listing.subfolders.is_empty() {
+      at -= 1
+      @gaps.remove(at)
     }
+
+    copy listing.placed()
+  } else {
+    gap = @gaps.remove(at)
+    if gap.work is :reading(worker) { removed.workers.push(worker) }
+    gap.place
   }
 
-  :started(slot)
+  // None of its later siblings has started, so if it has any, they're the next gap.
+  left = place.parent.subfolders.size - place.index
+  gap = Gap { place, work: :unstarted(left) }
+  if left > 1 { @gaps[at - 1] = gap } else { @gaps.insert(at, gap) }
+  removed
 }
 
-// Returns a folder and all that have started beneath it.
-pub fn Outline.branch(self, top: Slot) -> List<Slot> {
-  var slots: List<Slot> = if @is_entered(top) { copy @trail[@at(top).depth..] } else { [top] }
-  var done = 0
-  while done < slots.size {
-    for child in @at(slots[done]).ahead { slots.push(child) }
-    done += 1
-  }
+fn Gap.has_started(self) -> Bool { @work is :reading(_) or not @after.is_empty() }
 
-  slots
+fn Outline.gap(self, rank: Rank) -> edit Gap { @gaps[@gaps.size - 1 - rank] }
+
+fn Outline.remove(edit self, rank: Rank) -> Gap { @gaps.remove(@gaps.size - 1 - rank) }
+
+fn Outline.listed_before(self, rank: Rank) -> edit List<Frozen<Listing>> {
+  if rank == 0 { @ready } else { @gaps[@gaps.size - rank].after }
 }
-
-// Empties a folder, and drops everything beneath it. A caller that's in there moves up to it.
-pub fn Outline.prune(edit self, top: Slot) {
-  below = @branch(top)
-  if @is_entered(top) { @trail.truncate(@at(top).depth + 1) }
-  for slot in below[1..] { _ = @remove(slot) }
-
-  edit folder = @at(top)
-  folder.listing = Frozen.of(Listing.pruned())
-  folder.entered = 0
-  folder.ahead.clear()
-  @frontier.retain(slot => slot != top and @folders[slot] is not none)
-}
-
-// Says whether any folder has started that comes after this one and all that's beneath it.
-pub fn Outline.has_started_after(self, slot: Slot) -> Bool {
-  var child = slot
-  while @at(child).parent is some(parent) {
-    if @at(child).index + 1 < @at(parent).started() { return true }
-    child = parent
-  }
-
-  false
-}
-
-// Returns the latest folder that has started, unless the caller is inside it.
-pub fn Outline.latest(self) -> Slot? {
-  var slot = try @trail.first_where(entered => not @at(entered).ahead.is_empty())
-  while @at(slot).ahead.last() is some(child) { slot = child }
-  slot
-}
-
-// Puts the latest folder back among those that haven't started.
-pub fn Outline.drop_latest(edit self) {
-  slot = @latest() else panic("a folder has started ahead of the caller")
-  @frontier.retain(other => other != slot)
-  parent = @remove(slot).parent_slot()
-  if not @at(parent).has_unstarted() { @join_frontier(parent) }
-  @at(parent).ahead.pop_back()
-}
-
-pub fn Outline.route(self, slot: Slot) -> Route {
-  var slots = List<Slot>.filled(@at(slot).depth + 1, slot)
-  for depth in reverse 1..slots.size { slots[depth - 1] = @at(slots[depth]).parent_slot() }
-
-  var path = ""
-  for depth in 1..slots.size {
-    if depth > 1 { path.push('/') }
-    path.add(@at(slots[depth - 1]).contents().subfolder_name(@at(slots[depth]).index))
-  }
-
-  Route { path, id: @at(slot).id, lineage: slots.map(each => @at(each).id) }
-}
-
-// Says whether the caller will be done with `first` before it's done with `second`. What a folder
-// has left to start follows all that has started below it, so this is the order of that too.
-pub fn Outline.ends_before(self, first: Slot, second: Slot) -> Bool {
-  var a = first, b = second
-  while @at(a).depth > @at(b).depth { a = @at(a).parent_slot() }
-  while @at(b).depth > @at(a).depth { b = @at(b).parent_slot() }
-  if a == b { return @at(first).depth > @at(second).depth }
-
-  while @at(a).parent != @at(b).parent { (a, b) = (@at(a).parent_slot(), @at(b).parent_slot()) }
-  @at(a).index < @at(b).index
-}
-
-fn Outline.join_frontier(edit self, slot: Slot) {
-  position = @frontier.partition_point(other => @ends_before(slot, other))
-  @frontier.insert(position, slot)
-}
-
-fn Outline.add(edit self, take folder: Folder) -> Slot {
-  if @vacant.pop() is some(slot) {
-    @folders[slot] = folder
-    return slot
-  }
-
-  @folders.push(folder)
-  @folders.size - 1
-}
-
-fn Outline.remove(edit self, slot: Slot) -> Folder {
-  @vacant.push(slot)
-  @folders[slot].take() else panic("a folder is dropped once")
-}
-
-fn Folder.started(self) -> Size { @entered + @ahead.size }
-
-fn Folder.has_unstarted(self) -> Bool { @started() < @contents().subfolders.size }
-
-fn Folder.contents(self) -> read Listing {
-  if @listing is some(listing) { listing.value } else { panic("a parent has been listed") }
-}
-
-fn Folder.parent_slot(self) -> Slot { @parent else panic("only the root has no parent") }

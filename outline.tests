@@ -1,65 +1,98 @@
 import ./source { Item }
 
-const root: Slot = 0
-
+// The caller is inside a root that has these subfolders.
 fn new_outline(names: [Str]) -> Outline {
   var outline = Outline.new(FolderId { number: 0 })
-  outline.list(root, names)
+  _ = outline.start_next(0)
+  outline.list(0, names)
+  outline.ready.clear()
   outline
 }
 
-// Gives a folder subfolders with these names.
-fn Outline.list(edit self, slot: Slot, names: [Str]) {
-  items = names.map(name => Item { name: Text(name), kind: :folder(id_for(name)) })
-  @set_listing(slot, Frozen.of(Listing.of(items, [])))
+fn Outline.start_next(edit self, worker: Worker) -> Text {
+  rank = @first_unstarted() else panic("there's a folder to start")
+  @start(rank, worker)
+  path_of(@place(rank))
 }
 
-fn id_for(name: Str) -> FolderId { FolderId { number: name[0] } }
+// Gives a worker's folder subfolders with these names.
+fn Outline.list(edit self, worker: Worker, names: [Str]) {
+  items = names.map(name => Item { name: Text(name), kind: :folder(FolderId { number: 1 }) })
+  @finish(@rank_of(worker), Frozen.of(Listing.of(items, [])), 0, 1 + names.size)
+}
 
 fn Outline.start_the_rest(edit self) -> List<Text> {
   var paths = List<Text>()
-  while @next_parent() is not none {
-    slot = @start_next()
-    paths.push(@route(slot).path)
-  }
-
+  while @first_unstarted() is not none { paths.push(@start_next(100 + paths.size)) }
   paths
+}
+
+fn Outline.collect_paths(edit self) -> List<Text> {
+  var listings = List<Frozen<Listing>>()
+  @collect(edit listings)
+  listings.map(listing => path_of(listing.placed()))
 }
 
 test "known folders start in output order, whichever listing arrives first" {
   var outline = new_outline(["c", "a", "b"])
-  a = outline.start_next()
-  b = outline.start_next()
-  for slot in each([a, b], [b, a]) { outline.list(slot, ["y", "x"]) }
+  expect outline.start_next(1) == "a" and outline.start_next(2) == "b"
+  for worker in each([1, 2], [2, 1]) { outline.list(worker, ["y", "x"]) }
   expect outline.start_the_rest() == ["a/x", "a/y", "b/x", "b/y", "c"]
 }
 
-test "a route has the path and the ids from the root down" {
-  var outline = new_outline(["a"])
-  a = outline.start_next()
-  outline.list(a, ["b"])
-  b = outline.start_next()
-  expect outline.route(root).path == ""
-  expect outline.route(b).path == "a/b" and outline.route(b).id == id_for("b")
-  expect outline.route(b).lineage == [FolderId { number: 0 }, id_for("a"), id_for("b")]
+test "the caller collects listings in order, up to the first that's missing" {
+  var outline = new_outline(["a", "b", "c", "d"])
+  for worker in 0..3 { _ = outline.start_next(worker) }
+  outline.list(2, [])
+  expect outline.collect_paths().is_empty()
+  outline.list(0, [])
+  expect outline.collect_paths() == ["a"]
+  outline.list(1, [])
+  expect outline.collect_paths() == ["b", "c"]
+  expect outline.start_the_rest() == ["d"]
 }
 
-test "the caller enters folders in order, whether or not they have started" {
-  var outline = new_outline(["a", "b", "c"])
-  a = outline.start_next()
-  expect outline.enter() == a
-  outline.leave()
-  b = outline.enter()
-  expect outline.route(b).path == "b" and outline.trail == [root, b]
-  expect outline.start_the_rest() == ["c"]
-}
-
-test "a folder that has been left takes no memory" {
+test "a folder that has been collected takes no memory" {
   var outline = new_outline(["a", "b", "c", "d"])
   for _ in 0..4 {
-    _ = outline.enter()
-    outline.leave()
+    _ = outline.start_next(0)
+    outline.list(0, [])
+    _ = outline.collect_paths()
   }
 
-  expect outline.folders.size == 2
+  expect outline.gaps.is_empty() and outline.ready.is_empty()
+}
+
+// Worker 0 is reading "a", and worker 1 "b/y". "b", "b/x" and "c" have been listed.
+fn busy_outline() -> Outline {
+  var outline = new_outline(["a", "b", "c", "d"])
+  for worker in 0..3 { _ = outline.start_next(worker) }
+  outline.list(2, [])
+  outline.list(1, ["x", "y"])
+  expect outline.start_next(2) == "b/x" and outline.start_next(1) == "b/y"
+  outline.list(2, ["deep"])
+  outline
+}
+
+test "a prune removes what's beneath the folder, and nothing else" {
+  var outline = busy_outline()
+  expect outline.prune_ahead(["b"]) == Removed { room: 5, workers: [1] }
+  outline.list(0, [])
+  expect outline.collect_paths() == ["a", "b", "c"] and outline.start_the_rest() == ["d"]
+}
+
+test "folders are dropped latest first, and then start again in order" {
+  var outline = busy_outline(), dropped = List<Removed>()
+  while outline.has_started_after(0) { dropped.push(outline.drop_latest()) }
+  expect dropped
+    == [Removed { room: 1 }, Removed { workers: [1] }, Removed { room: 2 }, Removed { room: 3 }]
+  expect outline.start_the_rest() == ["b", "c", "d"]
+}
+
+// These let other tests see inside.
+
+pub fn path_of(place: Place) -> Text { place.names().join("/") }
+
+pub fn listings_in(outline: Outline) -> List<Frozen<Listing>> {
+  outline.ready + outline.gaps.flat_map(gap => gap.after)
 }

@@ -2,12 +2,12 @@
 // each method records what happened, hands out the work that this allows, and leaves signals that
 // say who to wake.
 
+import ./batch { Batch }
 import ./budget { Budget, Limits, Purpose }
-import ./listing { Listing }
-import ./outline { Outline, Route, Slot }
+import ./listing { Listing, Place }
+import ./outline { Outline, Rank, Removed, Worker }
 import ./source { FolderId }
-
-pub type Worker = Size
+import ./trail { Trail }
 
 pub type Status =
   | idle
@@ -19,24 +19,29 @@ pub type Signal =
   | wake(Worker)  // Its status has changed.
   | wake_caller
 
+// The folder that a worker has been given. There's room for its first page.
+internal data Job { place: Place, serial: Size }
+
 // A reading holds one handle, from before its folder is opened until after it's closed.
 type Reading {
-  folder: Slot?,  // none once it's canceled
+  serial: Size,
   purpose: Purpose,
-  room: Size,  // 0 if it's for the caller, whose own folders aren't read-ahead
+  room: Size,             // 0 if it's for the caller, whose own folders aren't read-ahead
+  room_wanted: Size = 0,  // It's stalled until it gets this much more.
+  is_canceled: Bool = false,
 }
-
-type Stall { worker: Worker, extra_room: Size }
 
 pub type Schedule {
   outline: Outline,
   budget: Budget,
   readings: List<Reading?> = [],  // by worker
   idle: List<Worker> = [],  // The last one is used first, since it may not have gone to sleep yet.
-  stalls: List<Stall> = [],
-  is_caller_unserved: Bool = true,  // It's in a folder that no worker has been given.
-  pruned: Set<Text> = Set(),        // the paths of pruned folders that the caller hasn't reached
+  stalls: Size = 0,
+  last_serial: Size = 0,
+  is_caller_waiting: Bool = true,  // for the folder of the first gap
   signals: List<Signal> = [],
+  pruned: Set<Text> = Set(),   // the paths of pruned folders that the caller hasn't reached
+  trail: Trail = Trail.new(),  // for finding out whether a folder is one of those
 }
 
 pub fn Schedule.new(root: FolderId, limits: Limits) -> Schedule {
@@ -47,44 +52,48 @@ pub fn Schedule.next_signal(edit self) -> Signal? { @signals.pop() }
 
 // What the caller does
 
-// Moves the caller into its next folder, unless it's at `depth` already. Returns that folder's
-// listing, or none if it isn't ready.
-pub fn Schedule.enter(edit self, depth: Size) -> Frozen<Listing>? {
-  if depth == @outline.trail.size {
-    @is_caller_unserved = not @outline.is_next_started()
-    slot = @outline.enter()
-    @hand_to_caller(slot)
-    if not @pruned.is_empty() and @pruned.swap_remove(@outline.route(slot).path) {
-      @prune_branch(slot)
-    }
-
-    @hand_out_work()
+// Refills the caller's batch, which is empty. If it stays so, the caller is now waiting for its
+// next folder, and is signaled when that's ready.
+pub fn Schedule.collect(edit self, edit batch: Batch) {
+  @budget.return_room(replace(edit batch.room_freed, 0))
+  if not @outline.has_ready() {
+    @is_caller_waiting = true
+    if @outline.worker(0) is some(worker) { @hand_to_caller(worker) }
   }
 
-  @outline.at(@outline.current()).listing
+  @hand_out_work()
+  @outline.collect(edit batch.listings)
+  batch.listings.reverse()
+  batch.most_to_keep = @budget.limits.read_ahead / 16
 }
 
-// Moves the caller out of a folder that it has finished.
-pub fn Schedule.leave(edit self) { @outline.leave() }
+// Frees the room of the listings that the caller has entered or dropped.
+pub fn Schedule.give_back_room(edit self, edit batch: Batch) {
+  @budget.return_room(replace(edit batch.room_freed, 0))
+  @hand_out_work()
+}
 
-// Cancels all work on a folder and beneath it, now and later. If the caller is inside the folder,
-// it moves up to it, and this returns the folder's depth.
-pub fn Schedule.prune(edit self, names: [Str]) -> Size? {
-  var depth: Size? = none
-  match @outline.find(names) {
-    :nowhere => return none
-    :maybe_later => {}
-    :started(slot) => {
-      if @outline.is_entered(slot) { depth = @outline.at(slot).depth }
-      @prune_branch(slot)
-    }
-  }
+// Cancels all work beneath a folder that the caller is inside. Its batch is empty.
+pub fn Schedule.prune_inside(edit self, depth: Size) {
+  @is_caller_waiting = false
+  @give_up(@outline.prune_inside(depth))
+  @hand_out_work()
+}
+
+// Cancels all work on a folder that the caller hasn't entered, and beneath it, now and later. This
+// empties the batch, since the folder may be in it.
+pub fn Schedule.prune_ahead(edit self, edit batch: Batch, names: List<Str>) {
+  batch.listings.reverse()
+  @outline.put_back(batch.listings.take())
+  @give_up(@outline.prune_ahead(names))
 
   // Even a folder that has started is remembered, since it may be dropped to make room.
-  if depth is none { @pruned.add(names.join("/")) }
-  @hand_out_work()
-  depth
+  @pruned.add(names.join("/"))
+  @give_back_room(edit batch)
 }
+
+// The caller has reached a folder that it pruned earlier.
+pub fn Schedule.forget_prune(edit self, path: Str) { _ = @pruned.swap_remove(path) }
 
 // What a worker does
 
@@ -98,33 +107,38 @@ pub fn Schedule.add_worker(edit self) -> Worker {
 
 pub fn Schedule.status(self, worker: Worker) -> Status {
   reading = @readings[worker] else return :idle
-  if reading.folder is none { return :canceled }
-  if @stalls.any(stall => stall.worker == worker) { :stalled } else { :reading }
+  if reading.is_canceled {
+    :canceled
+  } else if reading.room_wanted > 0 {
+    :stalled
+  } else {
+    :reading
+  }
 }
 
-// Returns the way to the folder that a worker has been given. There's room for its first page.
-pub fn Schedule.route(self, worker: Worker) -> Route { @outline.route(@folder_of(worker)) }
+pub fn Schedule.job(self, worker: Worker) -> Job {
+  Job { place: @outline.place(@outline.rank_of(worker)), serial: @reading(worker).serial }
+}
 
 // Asks for room to add a page to the items that a worker has. Without it, the worker is stalled.
 pub fn Schedule.ask_for_page(edit self, worker: Worker, items: Size) {
-  reading = @reading(worker)
+  edit reading = @reading(worker)
   extra_room = room_for(items) + @budget.limits.page - reading.room
-  if reading.folder is not none and reading.purpose is :read_ahead and extra_room > 0 {
-    @stalls.push(Stall { worker, extra_room })
+  if not reading.is_canceled and reading.purpose is :read_ahead and extra_room > 0 {
+    reading.room_wanted = extra_room
+    @stalls += 1
     @hand_out_work()
   }
 }
 
 // Takes the listing from a worker that has closed its folder.
 pub fn Schedule.finish(edit self, worker: Worker, take listing: Frozen<Listing>) {
-  if @reading(worker).folder is some(slot) {
-    match @reading(worker).purpose {
-      :caller => @signals.push(:wake_caller)
-      // That much stays with the listing.
-      :read_ahead => @reading(worker).room -= room_held_by(listing)
-    }
-
-    @outline.set_listing(slot, listing)
+  edit reading = @reading(worker)
+  if not reading.is_canceled {
+    // This much stays with the listing.
+    room = if reading.purpose is :caller { 0 } else { room_for(listing.entries.size) }
+    reading.room -= room
+    @outline.finish(@outline.rank_of(worker), listing, reading.serial, room)
   }
 
   @release(worker)
@@ -145,128 +159,119 @@ pub fn Schedule.release(edit self, worker: Worker) {
 // An empty folder takes room too, or there would be no limit to how many were held.
 fn room_for(items: Size) -> Size { 1 + items }
 
-fn room_held_by(listing: Listing) -> Size {
-  if listing.ending is :pruned { 0 } else { room_for(listing.entries.size) }
-}
-
 fn Schedule.hand_out_work(edit self) {
-  if @is_caller_unserved and @has_worker(:caller) {
-    @is_caller_unserved = false
-    @assign(Reading { folder: @outline.current(), purpose: :caller, room: 0 })
-  }
-
-  @resume_stalled()
+  if @is_caller_waiting { @serve_caller() }
+  if @stalls > 0 { @resume_stalled() }
 
   room = room_for(@budget.limits.page)
-  while @has_worker(:read_ahead) and @outline.next_parent() is some(parent) {
-    if not @find_room(room, parent) { break }
-    folder = @outline.start_next()
-    if not @pruned.is_empty() and @pruned.has(@outline.route(folder).path) {
-      @budget.return_room(room)
-      @outline.set_listing(folder, Frozen.of(Listing.pruned()))
+  while @has_worker(:read_ahead) and @outline.first_unstarted() is some(rank) {
+    if @is_pruned(rank) {
+      @outline.skip(rank)
+    } else if @find_room(room, rank) {
+      @assign(rank, :read_ahead, room)
     } else {
-      @assign(Reading { folder, purpose: :read_ahead, room })
+      break
     }
   }
 }
 
-// Takes room for what comes next in a folder, which is a page or a subfolder.
+fn Schedule.serve_caller(edit self) {
+  if not @outline.has_ready() and @outline.worker(0) is none {
+    if @is_pruned(0) { @outline.skip(0) } else if @has_worker(:caller) { @assign(0, :caller, 0) }
+  }
+
+  if @outline.has_ready() {
+    @is_caller_waiting = false
+    @signals.push(:wake_caller)
+  }
+}
+
+// Says whether the caller has pruned the first of a gap's folders.
+fn Schedule.is_pruned(edit self, rank: Rank) -> Bool {
+  if @pruned.is_empty() { return false }
+  @last_serial += 1
+  @trail.move_to(@outline.place(rank), @last_serial)
+  @pruned.has(@trail.path)
+}
+
+// Takes room for what comes next in a gap, which is a page or a folder.
 //
 // Each listing can reveal folders that come before those which were read earlier. If those kept all
 // the room, a large early branch would be read one folder at a time. So the far end of the
 // read-ahead stops growing at half of the room, and it's dropped if the rest runs out while the
 // caller is waiting. For a caller that's busy, reading it twice would gain nothing.
-fn Schedule.find_room(edit self, room: Size, folder: Slot) -> Bool {
+fn Schedule.find_room(edit self, room: Size, rank: Rank) -> Bool {
   while @budget.is_over_half_full() {
-    if not @outline.has_started_after(folder) { return false }
-    if not @is_caller_waiting() or @budget.room_left() + @room_on_its_way_back() >= room { break }
-    latest = @outline.latest() else panic("a later folder has started")
-    @give_up(latest)
-    @outline.drop_latest()
+    if not @outline.has_started_after(rank) { return false }
+    if not @is_caller_waiting or @budget.room_left() + @room_on_its_way_back() >= room { break }
+    @give_up(@outline.drop_latest())
   }
 
   @budget.take_room(room)
 }
 
-fn Schedule.is_caller_waiting(self) -> Bool { @outline.at(@outline.current()).listing is none }
-
 fn Schedule.room_on_its_way_back(self) -> Int {
-  @readings.sum(each => if each is some(Reading { folder: none, room, .. }) { room } else { 0 })
+  @readings.sum(each => if each is some(Reading { is_canceled: true, room, .. }) {
+    room
+  } else {
+    0
+  })
 }
 
 fn Schedule.has_worker(self, purpose: Purpose) -> Bool {
   not @idle.is_empty() and @budget.has_handle(purpose, @readings.size)
 }
 
-fn Schedule.assign(edit self, reading: Reading) {
-  proved require @budget.has_handle(reading.purpose, @readings.size)
+fn Schedule.assign(edit self, rank: Rank, purpose: Purpose, room: Size) {
+  proved require @budget.has_handle(purpose, @readings.size)
 
   worker = @idle.pop() else panic("a worker is idle")
-  @budget.take_handle(reading.purpose, @readings.size)
-  @readings[worker] = reading
+  @budget.take_handle(purpose, @readings.size)
+  @outline.start(rank, worker)
+  @last_serial += 1
+  @readings[worker] = Reading { serial: @last_serial, purpose, room }
   @signals.push(:wake(worker))
 }
 
+// Gives room to the stalled readings, earliest first.
 fn Schedule.resume_stalled(edit self) {
-  while @earliest_stall() is some(stall) {
-    if not @find_room(stall.extra_room, @folder_of(stall.worker)) { return }
-    @reading(stall.worker).room += stall.extra_room
-    @end_stall(stall.worker)
-  }
-}
-
-fn Schedule.earliest_stall(self) -> Stall? {
-  var earliest = try @stalls.first()
-  for stall in @stalls[1..] {
-    if @outline.ends_before(@folder_of(stall.worker), @folder_of(earliest.worker)) {
-      earliest = stall
+  var rank = 0
+  while @stalls > 0 {
+    if @outline.worker(rank) is some(worker) and @status(worker) is :stalled {
+      room = @reading(worker).room_wanted
+      if not @find_room(room, rank) { return }
+      @reading(worker).room += room
+      @end_stall(worker)
     }
-  }
 
-  earliest
+    rank += 1
+  }
 }
 
 fn Schedule.end_stall(edit self, worker: Worker) {
-  position = @stalls.find_where(stall => stall.worker == worker) else return
-  _ = @stalls.swap_remove(position)
+  if replace(edit @reading(worker).room_wanted, 0) == 0 { return }
+  @stalls -= 1
   @signals.push(:wake(worker))
 }
 
-// A folder that the caller has entered is no longer read-ahead, and can grow to any size.
-fn Schedule.hand_to_caller(edit self, slot: Slot) {
-  if @outline.at(slot).listing is some(listing) {
-    @budget.return_room(room_held_by(listing))
-  } else if @worker_on(slot) is some(worker) {
-    @budget.return_room(@reading(worker).room)
-    @budget.pass_handle_to_caller()
-    @readings[worker] = Reading { folder: slot, purpose: :caller, room: 0 }
-    @end_stall(worker)
-  }
+// A folder that the caller has reached is no longer read-ahead, and can grow to any size.
+fn Schedule.hand_to_caller(edit self, worker: Worker) {
+  edit reading = @reading(worker)
+  if reading.purpose is :caller { return }
+  reading.purpose = :caller
+  @budget.return_room(replace(edit reading.room, 0))
+  @budget.pass_handle_to_caller()
+  @end_stall(worker)
 }
 
-fn Schedule.prune_branch(edit self, top: Slot) {
-  if @outline.is_entered(top) { @is_caller_unserved = false }
-  for slot in @outline.branch(top) { @give_up(slot) }
-  @outline.prune(top)
-}
-
-// Frees the room of a folder that's about to be dropped, or cancels its reading.
-fn Schedule.give_up(edit self, slot: Slot) {
-  if @outline.at(slot).listing is some(listing) {
-    if not @outline.is_entered(slot) { @budget.return_room(room_held_by(listing)) }
-  } else if @worker_on(slot) is some(worker) {
-    @reading(worker).folder = none
+// Frees the room of listings that were removed, and cancels the readings that were.
+fn Schedule.give_up(edit self, removed: Removed) {
+  @budget.return_room(removed.room)
+  for worker in removed.workers {
+    @reading(worker).is_canceled = true
     @end_stall(worker)
     @signals.push(:wake(worker))
   }
-}
-
-fn Schedule.folder_of(self, worker: Worker) -> Slot {
-  @reading(worker).folder else panic("the reading hasn't been canceled")
-}
-
-fn Schedule.worker_on(self, slot: Slot) -> Worker? {
-  @readings.find_where(reading => reading?.folder == slot)
 }
 
 fn Schedule.reading(self, worker: Worker) -> edit Reading {

@@ -1,3 +1,4 @@
+import ./outline { listings_in, path_of }
 import ./source { Item }
 
 // The caller is inside a root that has these subfolders.
@@ -5,20 +6,31 @@ fn new_schedule(limits: Limits, workers: Size, names: [Str]) -> Schedule {
   var schedule = Schedule.new(FolderId { number: 0 }, limits)
   for _ in 0..workers { _ = schedule.add_worker() }
   schedule.list("", names)
+  _ = schedule.enter()
   schedule
 }
 
 fn Schedule.worker_at(self, path: Str) -> Worker {
   workers = List.filled_by(@readings.size, worker => worker)
-  workers.find_where(worker => @path_of(worker) == path) else panic("nobody is reading {path}")
+  workers.find_where(worker => @open_path(worker) == path) else panic("nobody is reading {path}")
 }
 
-fn Schedule.path_of(self, worker: Worker) -> Text? {
-  if @status(worker) is :reading | :stalled { @route(worker).path } else { none }
+fn Schedule.open_path(self, worker: Worker) -> Text? {
+  if @status(worker) is :reading | :stalled { path_of(@job(worker).place) } else { none }
 }
 
 fn Schedule.open_paths(self) -> List<Text> {
-  List.filled_by(@readings.size, worker => @path_of(worker)).filter_map(path => path).sorted()
+  List.filled_by(@readings.size, worker => @open_path(worker)).filter_map(path => path).sorted()
+}
+
+// Moves the caller into its next folder, if that's ready.
+fn Schedule.enter(edit self) -> Frozen<Listing>? {
+  var batch = Batch.new()
+  @collect(edit batch)
+  listing = try batch.next()
+  @outline.put_back(batch.listings.reversed())
+  @give_back_room(edit batch)
+  listing
 }
 
 // Finishes the reading of a folder, which turns out to have these subfolders.
@@ -44,9 +56,9 @@ test "with no handle, worker or room to spare, only the caller's folder is read"
 
   var schedule = new_schedule(limits, workers, ["a", "b"])
   expect schedule.open_paths().is_empty()
-  expect schedule.enter(1) is none and schedule.open_paths() == ["a"]
+  expect schedule.enter() is none and schedule.open_paths() == ["a"]
   schedule.list("a", ["x", "y"])
-  expect schedule.enter(1)?.entries.size == 2
+  expect schedule.enter()?.entries.size == 2
 }
 
 test "a folder that outgrows the read-ahead stalls until the caller enters it" {
@@ -58,7 +70,7 @@ test "a folder that outgrows the read-ahead stalls until the caller enters it" {
   expect schedule.status(worker) == :stalled
 
   schedule.signals.clear()
-  expect schedule.enter(1) is none and schedule.next_signal() == :wake(worker)
+  expect schedule.enter() is none and schedule.next_signal() == :wake(worker)
   schedule.ask_for_page(worker, 1000)
   expect schedule.status(worker) == :reading and schedule.budget.room_used == 0
 }
@@ -68,14 +80,14 @@ test "a listing gives back the room that it didn't need, and the rest when it's 
   expect schedule.budget.room_used == 11
   schedule.list("a", [])
   expect schedule.budget.room_used == 1
-  expect schedule.enter(1) is not none and schedule.budget.room_used == 0
+  expect schedule.enter() is not none and schedule.budget.room_used == 0
 }
 
 // The caller is waiting for "0", "a" is being read, and "b" has been. Its four subfolders have to
 // wait, as over half of the room is taken.
 fn crowded_schedule() -> Schedule {
   var schedule = new_schedule(Limits { read_ahead: 10, page: 4 }, 4, ["0", "a", "b"])
-  _ = schedule.enter(1)
+  _ = schedule.enter()
   schedule.list("b", ["1", "2", "3", "4"])
   expect schedule.open_paths() == ["0", "a"]
   schedule
@@ -93,25 +105,24 @@ test "nothing is dropped while the caller has entries to get on with" {
   var schedule = crowded_schedule()
   schedule.list("0", [])
   schedule.list("a", ["x"])
-  expect schedule.open_paths().is_empty() and folders_in_hand(schedule)["b"] is not none
+  expect schedule.open_paths().is_empty() and listings_by_path(schedule).has("b")
 }
 
 test "a prune holds for a folder that only appears when its parent is read again" {
   var schedule = crowded_schedule()
-  _ = schedule.prune(["b", "new"])
+  var batch = Batch.new()
+  schedule.prune_ahead(edit batch, ["b", "new"])
   schedule.list("a", ["x"])
   schedule.list("a/x", [])
   schedule.list("b", ["new"])
   expect schedule.open_paths() == ["0"]
-  expect folders_in_hand(schedule)["b/new"]?.ending == :pruned
+  expect listings_by_path(schedule)["b/new"].ending == :pruned
 }
 
 // These let interleavings.tests see inside.
 
-pub fn folders_in_hand(schedule: Schedule) -> Map<Text, Frozen<Listing>?> {
-  outline = schedule.outline
-  slots = outline.branch(outline.trail[0])
-  Map.of(slots, slot => (outline.route(slot).path, outline.at(slot).listing))
+pub fn listings_by_path(schedule: Schedule) -> Map<Text, Frozen<Listing>> {
+  Map.of(listings_in(schedule.outline), listing => (path_of(listing.placed()), listing))
 }
 
 pub fn holds_nothing(schedule: Schedule) -> Bool {

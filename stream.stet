@@ -33,6 +33,7 @@ type Frame {
   listing: Frozen<Listing>,
   path_size: Size,
   next_item: Size = 0,
+  next_subfolder: Size = 0,  // the first that the caller hasn't entered
   totals: Totals = Totals {},
 }
 
@@ -45,9 +46,12 @@ pub unique type Walk {
   stage: Stage,
   frames: List<Frame>,  // from the root down
   path: Text,           // of the innermost folder that has been delivered and isn't finished
+  batch: Batch,
 }
 
-fn Walk.new() -> Walk { Walk { stage: :before_root, frames: [], path: "" } }
+fn Walk.new() -> Walk {
+  Walk { stage: :before_root, frames: [], path: "", batch: Batch.new() }
+}
 
 pub Walk is Iterator {
   // Returns none after the root has finished. If a wait times out, nothing is lost, and the next
@@ -59,8 +63,8 @@ pub Walk is Iterator {
         return Event { path: "", depth: 0, kind: :folder }
       }
       :at_door => {
-        @frames.push(Frame { listing: wait_for_listing(@frames.size), path_size: @path.size })
-        @stage = :inside
+        if @batch.is_empty() { wait_for_listings(edit @batch) }
+        @enter()
       }
       :inside => {}
     }
@@ -75,8 +79,30 @@ pub Walk is Iterator {
 // The folder's own two events are still delivered, and its totals count only what was. A path that
 // isn't an unfinished folder has no effect.
 pub fn Walk.prune(edit self, path: Str) uses Walker, tasks {
-  depth = Walker.prune(path) else return
-  if depth >= @frames.size { return }  // It will get an empty listing.
+  names = names_in(path)
+  here = names_in(@path)
+  shared = names.common_prefix(here).size
+  if @stage is :at_door and names == here and not @batch.is_empty() { @enter() }
+  if shared == names.size and shared < @frames.size { return @prune_inside(shared) }
+
+  // It's ahead unless the folder where the two paths part has no such subfolder left.
+  if @frames.size > 0 {
+    depth = min(shared, @frames.size - 1)
+    index = @frames[depth].listing.find_subfolder(names[depth]) else return
+    if index < @frames[depth].next_subfolder { return }
+  } else if @stage is :inside {
+    return
+  }
+
+  Walker.prune_ahead(edit @batch, path)
+}
+
+fn names_in(path: Str) -> List<Str> { path.split('/').filter(name => name != "" and name != ".") }
+
+fn Walk.prune_inside(edit self, depth: Size) {
+  @batch.prune_inside(depth)
+  if @batch.is_empty() { Walker.prune_inside(depth) }
+  if @batch.should_give_back_room() { Walker.give_back_room(edit @batch) }
 
   while @frames.size > depth + 1 { _ = @pop_frame() }
   edit frame = @frames[depth]
@@ -85,17 +111,26 @@ pub fn Walk.prune(edit self, path: Str) uses Walker, tasks {
   @stage = :inside
 }
 
-fn wait_for_listing(depth: Size) -> Frozen<Listing> {
-  var arrival = Walker.enter(depth)
+fn wait_for_listings(edit batch: Batch) {
+  var arrival = Walker.collect(edit batch)
   if arrival is :wait(key) {
     _ = key.wait_until(() => {
-      arrival = Walker.enter(depth)
+      arrival = Walker.collect(edit batch)
       arrival is not :wait(_)
     })
   }
 
-  :listed(listing) = arrival else fail Interrupted {}
-  listing
+  if arrival is not :collected { fail Interrupted {} }
+}
+
+// Goes through the door of the folder that was just delivered, whose listing is in the batch.
+fn Walk.enter(edit self) {
+  listing = @batch.next() else panic("the listing has been collected")
+  if listing.ending is :pruned { Walker.forget_prune(@path) }
+  if @batch.should_give_back_room() { Walker.give_back_room(edit @batch) }
+  if edit @frames.last() is some(parent) { parent.next_subfolder += 1 }
+  @frames.push(Frame { listing, path_size: @path.size })
+  @stage = :inside
 }
 
 fn Walk.next_entry(edit self) -> Event {
@@ -123,7 +158,6 @@ fn Walk.next_entry(edit self) -> Event {
 }
 
 fn Walk.finish_folder(edit self) -> Event {
-  Walker.leave()
   path = @path
   frame = @pop_frame()
   Event { path, depth: @frames.size, kind: :finished(frame.totals, frame.listing.ending) }

@@ -14,11 +14,13 @@ pub module
 part coordinator, stream, worker
 
 import tasks { Notify }
+import ./batch { Batch }
 import ./budget
 import ./listing { Draft, Listing }
-import ./outline { Route }
-import ./schedule { Schedule, Worker }
+import ./outline { Worker }
+import ./schedule { Job, Schedule }
 import ./source
+import ./trail { Trail }
 
 pub trait Source = source.Source
 pub type FolderId = source.FolderId

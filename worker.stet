@@ -3,7 +3,7 @@
 part of treewalk
 
 // However a worker ends, the walk stops too, so that the caller can't wait for it forever.
-unique type Shift { worker: Worker, wake: Notify } cleanup Walker.stop()
+unique type Shift { worker: Worker, wake: Notify, page: Size } cleanup Walker.stop()
 
 // Tells the task that watches a worker when it mustn't cancel it.
 shared port Closing = Flag { set, is_set }
@@ -17,19 +17,21 @@ fn Flag.is_set(self) -> Bool { @is_up }
 // Reads folders from `source`, one at a time, until the walk is over. If it's canceled before that,
 // the walk stops.
 pub fn work<S: Source>(source: S) uses Walker, tasks {
-  (worker, wake) = Walker.join()
-  shift = Shift { worker, wake }
-  var draft = Draft.new()
+  (worker, wake, page) = Walker.join()
+  shift = Shift { worker, wake, page }
+  var draft = Draft.new(), trail = Trail.new()
 
   // A job that was canceled is released by asking for the next order.
-  while wake.wait_for_item(() => Walker.take_order(worker)) is :ok(:read(job)) {
+  loop {
+    :ok(:read(job)) = wake.wait_for_item(() => Walker.take_order(worker)) else return
+    follow(edit trail, job)
     var handle: S.Handle? = none
 
     // A task takes as long to start as a small folder does to read, so one watches many folders.
     // `cancel_on_wake` needs none, but a wake that's meant for another key can set it off.
     with Closing = Flag {} {
       tasks.cancel_when(
-        () => shift.read_folders(source, job, edit draft, edit handle),
+        () => shift.read_folders(source, edit trail, edit draft, edit handle),
         () => _ = wake.wait_until(() => not Closing.is_set() and Walker.turn(worker) is :give_up),
       )
     }
@@ -44,13 +46,12 @@ pub fn work<S: Source>(source: S) uses Walker, tasks {
 fn Shift.read_folders<S: Source>(
   self,
   source: S,
-  first: Job,
+  edit trail: Trail,
   edit draft: Draft,
   edit handle: S.Handle?,
 ) {
-  var job = first
   while not tasks.is_canceled() {
-    outcome = @read_listing(source, job, edit draft, edit handle) catch Unreadable(problem) {
+    outcome = @read_listing(source, trail, edit draft, edit handle) catch Unreadable(problem) {
       draft.clear()
       some(Listing.unreadable(problem))
     }
@@ -63,8 +64,12 @@ fn Shift.read_folders<S: Source>(
     close(source, edit handle)
     Closing.set(false)
     job = Walker.finish(@worker, Outcome { listing: Frozen.of(listing) }) else return
+    follow(edit trail, job)
   }
 }
+
+// This uses up the job, or a folder that's slow to read would keep pruned listings in memory.
+fn follow(edit trail: Trail, take job: Job) { trail.move_to(job.place, job.serial) }
 
 fn close<S: Source>(source: S, edit handle: S.Handle?) {
   as_cleanup(() => if handle.take() is some(opened) { source.close(opened) })
@@ -73,17 +78,17 @@ fn close<S: Source>(source: S, edit handle: S.Handle?) {
 fn Shift.read_listing<S: Source>(
   self,
   source: S,
-  job: Job,
+  trail: Trail,
   edit draft: Draft,
   edit handle: S.Handle?,
 ) -> Listing? {
-  handle = source.open(job.route.path, job.route.id)
+  handle = source.open(trail.path, trail.lineage[trail.lineage.size - 1])
   edit opened = handle else panic("it was just opened")
   loop {
-    page = source.read(edit opened, job.page)
-    if page.items.size > job.page { panic("the source returned more than max_items") }
+    page = source.read(edit opened, @page)
+    if page.items.size > @page { panic("the source returned more than max_items") }
     draft.add(page.items)
-    if page.is_last { return draft.finish(job.route.lineage) }
+    if page.is_last { return draft.finish(trail.lineage) }
     if not @wait_for_room(draft.size()) { return none }
   }
 }

@@ -15,9 +15,10 @@ fn read_root(source: Watched) -> Frozen<Listing>? {
     (listing, _) = tasks.all(
       () => {
         _ = tasks.sleep(1m)
-        arrival = Walker.enter(0)
+        var batch = Batch.new()
+        _ = Walker.collect(edit batch)
         Walker.stop()
-        if arrival is :listed(listing) { some(listing) } else { none }
+        batch.next()
       },
       () => work(source),
     )
@@ -52,7 +53,8 @@ test "a worker that's canceled stops the walk, and doesn't leave half a listing"
   source = Watched { tree: five_files(), stuck: [""] }
   with Walker = new(root, Limits {}) {
     tasks.limit_waits(1s, () => work(source))
-    expect Walker.enter(0) is :stopped and Watch.get().open_now == 0
+    var batch = Batch.new()
+    expect Walker.collect(edit batch) is :stopped and Watch.get().open_now == 0
   }
 }
 

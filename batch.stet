@@ -1,0 +1,28 @@
+// The listings that the caller has collected and not yet reached. It collects all that are ready at
+// once, so that it seldom takes the lock. They count as read-ahead until it gives their room back.
+
+import ./listing { Listing }
+
+internal type Batch {
+  internal listings: List<Frozen<Listing>> = [],  // The next one is last.
+  internal room_freed: Size = 0,                  // since it was last given back
+  internal most_to_keep: Size = 0,
+}
+
+internal fn Batch.new() -> Batch { Batch {} }
+
+internal fn Batch.is_empty(self) -> Bool { @listings.is_empty() }
+
+internal fn Batch.next(edit self) -> Frozen<Listing>? {
+  listing = try @listings.pop()
+  @room_freed += listing.room
+  listing
+}
+
+// Drops what's beneath a folder that the caller is inside. If that leaves anything, there's no more
+// beneath the folder anywhere else.
+internal fn Batch.prune_inside(edit self, depth: Size) {
+  while @listings.last() is some(listing) and listing.placed().depth > depth { _ = @next() }
+}
+
+internal fn Batch.should_give_back_room(self) -> Bool { @room_freed > @most_to_keep }
