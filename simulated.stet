@@ -2,6 +2,7 @@
 
 pub module
 
+import leb128
 import random
 import tasks
 import ./source { FolderId, Item, ItemKind, Name, Page, Source, Unreadable }
@@ -16,11 +17,17 @@ pub data Delays {
   seed: u64 = 0,
 }
 
-type Folder { items: List<Item> = [], is_damaged: Bool = false }
+// A tree can have tens of millions of items, so they're packed.
+type Folder {
+  names: Text = "",
+  details: List<u8> = [],  // for each item, the size of its name and then its kind
+  count: Size = 0,
+  is_damaged: Bool = false,
+}
 
 pub type Tree { folders: List<Folder>, pub delays: Delays }
 
-pub type Handle { folder: Size, position: Size }
+pub type Handle { folder: Size, position: Size, name_at: Size = 0, details_at: Int = 0 }
 
 pub const root: FolderId = FolderId { number: 0 }
 
@@ -51,7 +58,11 @@ fn word(edit rng: random.Rng) -> Str {
 
 // Adds an item to a folder of this tree. Items are listed in the order that they were added.
 pub fn Tree.add(edit self, parent: FolderId, take name: Name, kind: ItemKind) {
-  @folders[Int(parent.number)].items.push(Item { name, kind })
+  edit folder = @folders[Int(parent.number)]
+  folder.names.add(name)
+  leb128.put(edit folder.details, u64(name.size))
+  put_kind(edit folder.details, kind)
+  folder.count += 1
 }
 
 pub fn Tree.add_folder(edit self, parent: FolderId, take name: Name) -> FolderId {
@@ -75,11 +86,12 @@ pub Tree is Source {
     if delay > 0s and tasks.sleep(delay) is not :woke { fail Unreadable { reason: "canceled" } }
 
     folder = @folders[handle.folder]
-    items = folder.items[handle.position..].first_items(max_items)
-    handle.position += items.size
-    is_last = handle.position == folder.items.size
+    count = min(folder.count - handle.position, max_items)
+    handle.position += count
+    is_last = handle.position == folder.count
     if is_last and folder.is_damaged { fail Unreadable { reason: "damaged" } }
-    Page { items: copy items, is_last }
+
+    Page { items: folder.unpack(edit handle, count), is_last }
   }
 
   fn close(self, take _handle: Handle) {}
@@ -87,7 +99,55 @@ pub Tree is Source {
 
 // A page's delay doesn't depend on who reads it or when, so two walks can be compared.
 fn Delays.for_page(self, handle: Handle) -> Duration {
+  if @typical == 0s and @slow == 0s { return 0s }
   var rng = random.stream((i128(@seed) << 56) + handle.folder, handle.position)
   usual = @typical * rng.below(201) / 100
   if rng.below(100) < @slow_percent { usual + @slow } else { usual }
+}
+
+fn Folder.unpack(self, edit handle: Handle, count: Size) -> List<Item> {
+  var items = List<Item>(), start = handle.name_at, at = handle.details_at
+  items.reserve_exact(count)
+  for _ in 0..count {
+    end = start + Int(next_number(@details, edit at))
+    items.push(Item { name: Text(@names[start..end]), kind: next_kind(@details, edit at) })
+    start = end
+  }
+
+  handle.name_at = start
+  handle.details_at = at
+  items
+}
+
+fn put_kind(edit bytes: List<u8>, kind: ItemKind) {
+  match kind {
+    :file(size) => {
+      bytes.push('f')
+      leb128.put(edit bytes, size)
+    }
+    :folder(id) | :link(some(id)) => {
+      bytes.push(if kind is :folder(_) { 'd' } else { 'l' })
+      leb128.put(edit bytes, id.volume)
+      leb128.put(edit bytes, id.number)
+    }
+    :link(none) => bytes.push('x')
+  }
+}
+
+inline fn next_kind(bytes: [u8], edit at: Int) -> ItemKind {
+  at += 1
+  match bytes[at - 1] {
+    'f' => :file(next_number(bytes, edit at))
+    'd' => :folder(next_id(bytes, edit at))
+    'l' => :link(next_id(bytes, edit at))
+    else => :link(none)
+  }
+}
+
+fn next_id(bytes: [u8], edit at: Int) -> FolderId {
+  FolderId { volume: next_number(bytes, edit at), number: next_number(bytes, edit at) }
+}
+
+inline fn next_number(bytes: [u8], edit at: Int) -> u64 {
+  leb128.read(bytes, edit at) else panic("a number was stored here")
 }

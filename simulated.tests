@@ -42,3 +42,13 @@ test "a cancel ends a delay" {
 
 expect Tree.random(100, 7).folders.size == 100
 expect ["", ".", "..", "a/b"].all(text => Name.of(text) is none)
+
+test "any items come back as they were added" (items: List<Item>, page: u8) {
+  var tree = Tree.new(), handle = tree.open("", root), listed = List<Item>()
+  for item in items { tree.add(root, item.name, item.kind) }
+  for _ in 0..=items.size {
+    listed.append(tree.read(edit handle, 1 + Int(page) % 4).items)
+  }
+
+  expect listed == items
+}
