@@ -16,6 +16,7 @@ internal fn Batch.is_empty(self) -> Bool { @listings.is_empty() }
 internal fn Batch.next(edit self) -> Frozen<Listing>? {
   listing = try @listings.pop()
   @room_freed += listing.room
+  if @listings.get(@listings.size - 3) is some(soon) { soon.prefetch() }
   listing
 }
 

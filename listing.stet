@@ -33,11 +33,16 @@ pub data Place { parent: Frozen<Listing>, index: Size, depth: Size }
 
 // The items of a folder that's being read. A worker uses one for all of its folders.
 pub type Draft {
-  names: Text = "",
+  names: List<u8> = [],
+  names_size: Size = 0,
   entries: List<Entry> = [],  // A folder's `size` is its position in `targets`.
   targets: List<FolderId> = [],
   positions: List<u64> = [],
 }
+
+// A copy has a branch for each range of sizes, and the processor can't guess a name's. So names up
+// to this size are all copied as if they were this size, which takes a third as long.
+const window = 48
 
 // A draft keeps its memory for the next folder, unless it has had more items than this.
 const most_kept = 256
@@ -47,10 +52,11 @@ pub fn Draft.new() -> Draft { Draft {} }
 pub fn Draft.size(self) -> Size { @entries.size }
 
 pub fn Draft.add(edit self, items: [Item]) {
-  @names.reserve(items.sum(item => item.name.size))
+  @names.grow_to(@names_size + items.sum(item => item.name.size) + window, 0)
   for item in items {
-    start = @names.size
-    @names.add(item.name)
+    start = @names_size
+    @names_size += item.name.size
+    copy_name(item.name, edit @names[start..@names_size])
     (kind, size): (EntryKind, u64) = match item.kind {
       :file(size) => (:file, size)
       :folder(id) => (:folder, @add_target(id))
@@ -58,7 +64,17 @@ pub fn Draft.add(edit self, items: [Item]) {
       :link(none) => (:link, 0)
     }
 
-    @entries.push(Entry { start, end: @names.size, kind, size })
+    @entries.push(Entry { start, end: @names_size, kind, size })
+  }
+}
+
+inline fn copy_name(name: [u8], edit to: [u8]) {
+  require to.size == name.size
+
+  if not 8 <= name.size <= window { return to.copy_from(name) }
+  for word in 0..window / 8 {
+    at = min(word * 8, name.size - 8)
+    to.store_le64(at, name.load_le64(at))
   }
 }
 
@@ -71,7 +87,8 @@ pub fn Draft.clear(edit self) {
   if @entries.size > most_kept {
     self = Draft {}
   } else {
-    @names = ""
+    @names = []
+    @names_size = 0
     @entries.clear()
     @targets.clear()
   }
@@ -83,7 +100,7 @@ pub fn Draft.finish(edit self, lineage: [FolderId]) -> Listing {
   tested claim every subfolder in result.subfolders { not lineage.has(subfolder.id) }
 
   // A folder that changes while it's read can list a name twice, and the sort keeps the first.
-  names = replace(edit @names, "")
+  names = @names.take().into_text() else panic("each name is text")
   order.sort(@entries.size, edit @positions, at => names[@entries[at].start..@entries[at].end])
 
   var entries = List<Entry>(), subfolders = List<Subfolder>()
@@ -139,6 +156,32 @@ pub fn Listing.unreadable(take problem: Unreadable) -> Listing {
 }
 
 pub fn Listing.name(self, entry: Entry) -> Str { @names[entry.start..entry.end] }
+
+// Returns `prefix` followed by an entry's name.
+pub inline fn Listing.path(self, prefix: Str, entry: Entry) -> Text {
+  fits = entry.end - entry.start <= window and @names.is_boundary(entry.start + window)
+  name = @names[entry.start..if fits { entry.start + window } else { entry.end }]
+  var path = ""
+  path.reserve(prefix.size + name.size)
+  path.add(prefix)
+  path.add(name)
+  path.truncate(prefix.size + entry.end - entry.start)
+  path
+}
+
+// A listing is in another core's cache, and its names aren't in order. These start to fetch them.
+pub fn Listing.prefetch(self) {
+  for at in 0..min(@entries.size, 24) by 2 { @entries.prefetch(at) }
+  for at in 0..min(@names.size, 640) by 64 { @names.bytes.prefetch(at) }
+}
+
+pub inline fn Listing.prefetch_name(self, index: Size) {
+  if @entries.size <= 24 { return }
+  @entries.prefetch(index + 16)
+  entry = @entries.get(index) else return
+  @names.bytes.prefetch(entry.start)
+  @names.bytes.prefetch(entry.start + window)
+}
 
 pub fn Listing.subfolder_name(self, index: Size) -> Str {
   @names[@subfolders[index].start..@subfolders[index].end]

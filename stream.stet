@@ -31,7 +31,7 @@ Interrupted is Shown {
 // The caller's progress through one folder.
 type Frame {
   listing: Frozen<Listing>,
-  path_size: Size,
+  prefix_size: Size,
   next_item: Size = 0,
   next_subfolder: Size = 0,  // the first that the caller hasn't entered
   totals: Totals = Totals {},
@@ -45,12 +45,12 @@ type Stage =
 pub unique type Walk {
   stage: Stage,
   frames: List<Frame>,  // from the root down
-  path: Text,           // of the innermost folder that has been delivered and isn't finished
+  prefix: Text,         // what the paths start with in the innermost folder that's been delivered
   batch: Batch,
 }
 
 fn Walk.new() -> Walk {
-  Walk { stage: :before_root, frames: [], path: "", batch: Batch.new() }
+  Walk { stage: :before_root, frames: [], prefix: "", batch: Batch.new() }
 }
 
 pub Walk is Iterator {
@@ -80,7 +80,7 @@ pub Walk is Iterator {
 // isn't an unfinished folder has no effect.
 pub fn Walk.prune(edit self, path: Str) uses Walker, tasks {
   names = names_in(path)
-  here = names_in(@path)
+  here = names_in(@prefix)
   shared = names.common_prefix(here).size
   if @stage is :at_door and names == here and not @batch.is_empty() { @enter() }
   if shared == names.size and shared < @frames.size { return @prune_inside(shared) }
@@ -107,7 +107,7 @@ fn Walk.prune_inside(edit self, depth: Size) {
   while @frames.size > depth + 1 { _ = @pop_frame() }
   edit frame = @frames[depth]
   frame.listing = Frozen.of(Listing.pruned())
-  @path.truncate(frame.path_size)
+  @prefix.truncate(frame.prefix_size)
   @stage = :inside
 }
 
@@ -126,10 +126,10 @@ fn wait_for_listings(edit batch: Batch) {
 // Goes through the door of the folder that was just delivered, whose listing is in the batch.
 fn Walk.enter(edit self) {
   listing = @batch.next() else panic("the listing has been collected")
-  if listing.ending is :pruned { Walker.forget_prune(@path) }
+  if listing.ending is :pruned { Walker.forget_prune(@path()) }
   if @batch.should_give_back_room() { Walker.give_back_room(edit @batch) }
   if edit @frames.last() is some(parent) { parent.next_subfolder += 1 }
-  @frames.push(Frame { listing, path_size: @path.size })
+  @frames.push(Frame { listing, prefix_size: @prefix.size })
   @stage = :inside
 }
 
@@ -145,20 +145,23 @@ fn Walk.next_entry(edit self) -> Event {
     :loops_back => :loops_back
   }
 
-  name = frame.listing.name(entry)
-  path: Text = if depth == 1 { name } else { "{@path}/{name}" }
+  frame.listing.prefetch_name(frame.next_item + 8)
+  path = frame.listing.path(@prefix, entry)
   frame.next_item += 1
   frame.totals.count(kind)
   if kind is :folder | :linked_folder {
-    @path = path
+    @prefix.add(frame.listing.name(entry))
+    @prefix.push('/')
     @stage = :at_door
   }
 
   Event { path, depth, kind }
 }
 
+fn Walk.path(self) -> Str { @prefix[..max(@prefix.size - 1, 0)] }
+
 fn Walk.finish_folder(edit self) -> Event {
-  path = @path
+  path = Text(@path())
   frame = @pop_frame()
   Event { path, depth: @frames.size, kind: :finished(frame.totals, frame.listing.ending) }
 }
@@ -168,7 +171,7 @@ fn Walk.pop_frame(edit self) -> Frame {
   if @frames.size > 0 {
     edit parent = @frames[@frames.size - 1]
     parent.totals.add(frame.totals)
-    @path.truncate(parent.path_size)
+    @prefix.truncate(parent.prefix_size)
   }
 
   frame

@@ -299,3 +299,20 @@ test "a caller can give up on a folder that's taking too long" {
 
   expect Clock.monotonic() - began < 2m
 }
+
+// Names are copied a fixed number of bytes at a time, which can end inside another's character.
+test "names of any size and in any script are delivered whole" (seed: u64) {
+  letters: [Text; 4] = ["a", "é", "語", "🌳"]
+  var rng = random.new(seed), tree = Tree.new(), folder = root
+  for _ in 0..60 {
+    kinds = 1 + rng.below(letters.size)
+    name = List.filled_by(1 + rng.below(60), _ => letters[rng.below(kinds)]).join("")
+    if rng.below(30) == 0 {
+      folder = tree.add_folder(folder, name)
+    } else {
+      tree.add(folder, name, :file(1))
+    }
+  }
+
+  expect run(() => work(tree), remaining) == plain.walk(tree)
+}
