@@ -9,6 +9,7 @@ pub port type Coordinator {
   schedule: Schedule,
   page: Size,
   caller_wake: Notify,
+  ticker_wake: Notify,
   worker_wakes: List<Notify> = [],  // one each, so that a change wakes only the one it concerns
   has_begun: Bool = false,
   is_stopped: Bool = false,
@@ -21,7 +22,12 @@ internal type Arrival = collected | wait(Notify) | stopped
 
 // Returns the state of one walk, to provide as the Walker around a call of `run`.
 pub fn new(root: FolderId, limits: Limits = Limits {}) -> Coordinator uses tasks {
-  Coordinator { schedule: Schedule.new(root, limits), page: limits.page, caller_wake: Notify.new() }
+  Coordinator {
+    schedule: Schedule.new(root, limits),
+    page: limits.page,
+    caller_wake: Notify.new(),
+    ticker_wake: Notify.new(),
+  }
 }
 
 // Returns false if a walk has begun here before.
@@ -32,7 +38,22 @@ internal fn Coordinator.stop(edit self) uses tasks {
   if @is_stopped { return }
   @is_stopped = true
   @caller_wake.wake_all()
+  @ticker_wake.wake_all()
   for wake in @worker_wakes { wake.wake_all() }
+}
+
+// For the ticker
+
+internal fn Coordinator.ticker_key(self) -> Notify { @ticker_wake }
+
+internal fn Coordinator.is_tick_due(self) -> Bool { @is_stopped or @schedule.is_ticking() }
+
+internal fn Coordinator.has_stopped(self) -> Bool { @is_stopped }
+
+internal fn Coordinator.end_tick(edit self) uses tasks {
+  if @is_stopped { return }
+  @schedule.end_tick()
+  @send_signals()
 }
 
 // For the caller
@@ -117,6 +138,7 @@ fn Coordinator.send_signals(edit self, running: Worker? = none) {
     match signal {
       :wake(worker) => if worker != running { @worker_wakes[worker].wake_all() }
       :wake_caller => @caller_wake.wake_all()
+      :start_ticks => @ticker_wake.wake_all()
     }
   }
 }

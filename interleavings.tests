@@ -8,7 +8,7 @@ import ./budget { Limits }
 import ./listing { Listing }
 import ./outline { path_of }
 import ./plain
-import ./schedule { Schedule, holds_nothing, listings_by_path }
+import ./schedule { Schedule, holds_nothing, listings_by_path, start_trial }
 import ./simulated { Tree }
 import ./source { Unreadable }
 import ./trail { Trail }
@@ -47,7 +47,7 @@ test "a folder can be dropped to make room in the step that prunes it" {
 }
 
 fn run_steps(seed: u64, workers: Size, limits: Limits) {
-  var tree = plain.tangled_tree(seed), rng = random.new(seed)
+  var tree = plain.tangled_tree(seed), rng = random.new(seed), pace_rng = random.stream(seed, 1)
   tree.delays = simulated.Delays {}
   paths = plain.walk(tree).map(event => event.path).filter(path => path != "")
   schedule = Schedule.new(simulated.root, limits)
@@ -69,6 +69,12 @@ fn run_steps(seed: u64, workers: Size, limits: Limits) {
     world.check_caller_is_served()
     if rng.below(100) == 0 and rng.choice(paths) is some(path) {
       world.prune(path)
+    } else if pace_rng.below(50) == 0 {
+      if world.schedule.is_ticking() {
+        world.schedule.end_tick()
+      } else {
+        start_trial(edit world.schedule)
+      }
     } else if rng.below(100) < caller_percent {
       world.step_caller()
     } else {

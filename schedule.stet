@@ -6,6 +6,7 @@ import ./batch { Batch }
 import ./budget { Budget, Limits, Purpose }
 import ./listing { Listing, Place }
 import ./outline { Outline, Rank, Removed, Worker }
+import ./pace { Pace }
 import ./source { FolderId }
 import ./trail { Trail }
 
@@ -18,6 +19,7 @@ pub type Status =
 pub type Signal =
   | wake(Worker)  // Its status has changed.
   | wake_caller
+  | start_ticks  // While it `is_ticking`, `end_tick` has to be called after each tick.
 
 // The folder that a worker has been given. There's room for its first page.
 internal data Job { place: Place, serial: Size }
@@ -26,7 +28,8 @@ internal data Job { place: Place, serial: Size }
 type Reading {
   serial: Size,
   purpose: Purpose,
-  room: Size,             // 0 if it's for the caller, whose own folders aren't read-ahead
+  room: Size,  // 0 if it's for the caller, whose own folders aren't read-ahead
+  items: Size = 0,
   room_wanted: Size = 0,  // It's stalled until it gets this much more.
   is_canceled: Bool = false,
 }
@@ -34,6 +37,7 @@ type Reading {
 pub type Schedule {
   outline: Outline,
   budget: Budget,
+  pace: Pace = Pace.new(),
   readings: List<Reading?> = [],  // by worker
   idle: List<Worker> = [],  // The last one is used first, since it may not have gone to sleep yet.
   stalls: Size = 0,
@@ -49,6 +53,14 @@ pub fn Schedule.new(root: FolderId, limits: Limits) -> Schedule {
 }
 
 pub fn Schedule.next_signal(edit self) -> Signal? { @signals.pop() }
+
+// Says whether only a few workers are being used.
+pub fn Schedule.is_ticking(self) -> Bool { @pace.uses_few }
+
+pub fn Schedule.end_tick(edit self) {
+  @pace.end_tick()
+  @hand_out_work()
+}
 
 // What the caller does
 
@@ -122,6 +134,7 @@ pub fn Schedule.job(self, worker: Worker) -> Job {
 
 // Asks for room to add a page to the items that a worker has. Without it, the worker is stalled.
 pub fn Schedule.ask_for_page(edit self, worker: Worker, items: Size) {
+  @count_page(worker, items)
   edit reading = @reading(worker)
   extra_room = room_for(items) + @budget.limits.page - reading.room
   if not reading.is_canceled and reading.purpose is :read_ahead and extra_room > 0 {
@@ -133,6 +146,7 @@ pub fn Schedule.ask_for_page(edit self, worker: Worker, items: Size) {
 
 // Takes the listing from a worker that has closed its folder.
 pub fn Schedule.finish(edit self, worker: Worker, take listing: Frozen<Listing>) {
+  @count_page(worker, listing.entries.size)
   edit reading = @reading(worker)
   if not reading.is_canceled {
     // This much stays with the listing.
@@ -164,7 +178,7 @@ fn Schedule.hand_out_work(edit self) {
   if @stalls > 0 { @resume_stalled() }
 
   room = room_for(@budget.limits.page)
-  while @has_worker(:read_ahead) and @outline.first_unstarted() is some(rank) {
+  while @wants_workers() and @has_worker(:read_ahead) and @outline.first_unstarted() is some(rank) {
     if @is_pruned(rank) {
       @outline.skip(rank)
     } else if @find_room(room, rank) {
@@ -218,6 +232,18 @@ fn Schedule.room_on_its_way_back(self) -> Int {
   })
 }
 
+// A worker's folder now has this many items.
+fn Schedule.count_page(edit self, worker: Worker, items: Size) {
+  // The last page can take some away, if it fails or has names that repeat.
+  added = max(items - replace(edit @reading(worker).items, items), 0)
+  if @pace.count_page(added) { @signals.push(:start_ticks) }
+}
+
+// Says whether it would help to have another worker reading ahead.
+fn Schedule.wants_workers(self) -> Bool {
+  not @pace.uses_few or @readings.size - @idle.size - @stalls < pace.few
+}
+
 fn Schedule.has_worker(self, purpose: Purpose) -> Bool {
   not @idle.is_empty() and @budget.has_handle(purpose, @readings.size)
 }
@@ -236,7 +262,7 @@ fn Schedule.assign(edit self, rank: Rank, purpose: Purpose, room: Size) {
 // Gives room to the stalled readings, earliest first.
 fn Schedule.resume_stalled(edit self) {
   var rank = 0
-  while @stalls > 0 {
+  while @stalls > 0 and @wants_workers() {
     if @outline.worker(rank) is some(worker) and @status(worker) is :stalled {
       room = @reading(worker).room_wanted
       if not @find_room(room, rank) { return }

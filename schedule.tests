@@ -119,11 +119,22 @@ test "a prune holds for a folder that only appears when its parent is read again
   expect listings_by_path(schedule)["b/new"].ending == :pruned
 }
 
+test "only a few workers read ahead during a trial, and all of them once it has failed" {
+  var schedule = new_schedule(Limits {}, 6, ["a", "b", "c", "d", "e", "f", "g"])
+  start_trial(edit schedule)
+  for path in ["a", "b", "c"] { schedule.list(path, []) }
+  expect schedule.open_paths() == ["d", "e", "f"]
+  schedule.end_tick()
+  expect schedule.open_paths() == ["d", "e", "f", "g"] and not schedule.is_ticking()
+}
+
 // These let interleavings.tests see inside.
 
 pub fn listings_by_path(schedule: Schedule) -> Map<Text, Frozen<Listing>> {
   Map.of(listings_in(schedule.outline), listing => (path_of(listing.placed()), listing))
 }
+
+pub fn start_trial(edit schedule: Schedule) { _ = schedule.pace.count_page(1 << 30) }
 
 pub fn holds_nothing(schedule: Schedule) -> Bool {
   budget = schedule.budget

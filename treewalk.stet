@@ -18,6 +18,7 @@ import ./batch { Batch }
 import ./budget
 import ./listing { Draft, Listing }
 import ./outline { Worker }
+import ./pace
 import ./schedule { Job, Schedule }
 import ./source
 import ./trail { Trail }
@@ -42,7 +43,7 @@ pub fn run<R: Owned, E>(workers: fn(), consume: concurrent fn(edit Walk) -> R fa
   if not Walker.begin() { panic("each walk needs a Walker of its own") }
 
   // Only the first function of an `all` may start threads.
-  (_, result) = tasks.all(
+  (_, result, _) = tasks.all(
     () => {
       workers()
       Walker.stop()
@@ -53,7 +54,18 @@ pub fn run<R: Owned, E>(workers: fn(), consume: concurrent fn(edit Walk) -> R fa
       Walker.stop()
       result
     },
+    tick,
   )
 
   result
+}
+
+// Keeps time for the schedule. It shares the caller's core, so a tick lasts until the caller next
+// waits, but a caller that never waits has all the workers that it needs.
+fn tick() {
+  key = Walker.ticker_key()
+  while key.wait_until(() => Walker.is_tick_due()) {
+    if key.wait_until(pace.tick, () => Walker.has_stopped()) or tasks.is_canceled() { return }
+    Walker.end_tick()
+  }
 }

@@ -128,6 +128,19 @@ test "a branch that's found late is still read in parallel" {
   expect events == plain.walk(tree)
 }
 
+test "a source that turns slow gets all of the workers back" {
+  sim.set_max_delay(0ms)
+  stuck = List.filled_by(15, n => "{80 + n}")
+  source = Watched { tree: flat_tree(99, 110), stuck, closing: 0s }
+  run(
+    () => cores.each(16, _ => work(source)),
+    walk => {
+      while (tasks.limit_waits(1m, () => walk.next()) catch Interrupted(_) { none }) is not none {}
+      expect Watch.get().open_now == 15
+    },
+  )
+}
+
 test "a caller that returns or fails early leaves nothing open" {
   source = Watched { tree: flat_tree(5, 1), stuck: ["00", "01"] }
   should_fail = each(false, true)
