@@ -7,7 +7,12 @@ internal type Batch {
   internal listings: List<Frozen<Listing>> = [],  // The next one is last.
   internal room_freed: Size = 0,                  // since it was last given back
   internal most_to_keep: Size = 0,
+  internal entries_seen: Size = 0,   // since it was collected
+  internal may_pause: Bool = false,  // The source was answering at once.
 }
+
+// Quick workers list about three times this many entries during a pause.
+const small = 300
 
 internal fn Batch.new() -> Batch { Batch {} }
 
@@ -16,6 +21,7 @@ internal fn Batch.is_empty(self) -> Bool { @listings.is_empty() }
 internal fn Batch.next(edit self) -> Frozen<Listing>? {
   listing = try @listings.pop()
   @room_freed += listing.room
+  @entries_seen += 1 + listing.entries.size
   if @listings.get(@listings.size - 3) is some(soon) { soon.prefetch() }
   listing
 }
@@ -27,3 +33,7 @@ internal fn Batch.prune_inside(edit self, depth: Size) {
 }
 
 internal fn Batch.should_give_back_room(self) -> Bool { @room_freed > @most_to_keep }
+
+// A caller that's on the heels of quick workers would take the lock for every few folders, and slow
+// them down. It loses nothing by letting them get ahead.
+internal fn Batch.should_pause(self) -> Bool { @may_pause and @entries_seen < small }

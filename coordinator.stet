@@ -100,11 +100,8 @@ internal fn Coordinator.take_order(edit self, worker: Worker) -> Order? uses tas
     @send_signals(running: worker)
   }
 
-  :read(try @job(worker))
-}
-
-fn Coordinator.job(self, worker: Worker) -> Job? {
-  if @schedule.status(worker) is :reading { @schedule.job(worker) } else { none }
+  if @schedule.status(worker) is :idle { return none }
+  :read(@schedule.job(worker))
 }
 
 // Says whether a worker may read the next page of its folder.
@@ -127,9 +124,9 @@ internal fn Coordinator.ask_for_page(edit self, worker: Worker, items: Size) -> 
 internal fn Coordinator.finish(edit self, worker: Worker, take outcome: Outcome) -> Job?
     uses tasks {
   if @is_stopped { return none }
-  @schedule.finish(worker, outcome.listing)
+  job = @schedule.finish(worker, outcome.listing)
   @send_signals(running: worker)
-  @job(worker)
+  job
 }
 
 // The worker that's `running` looks for its next step by itself.

@@ -42,6 +42,10 @@ test "the rules hold after every step" (
   run_steps(seed, workers, Limits { handles, read_ahead, page })
 }
 
+test "they also hold with room to spare, where a worker goes straight on" (seed: u64, page: Few) {
+  run_steps(seed, 5, Limits { read_ahead: 200, page })
+}
+
 test "a folder can be dropped to make room in the step that prunes it" {
   run_steps(13805016664598320464, 4, Limits { handles: 3, read_ahead: 7, page: 3 })
 }
@@ -141,7 +145,7 @@ fn World.step_worker(edit self, worker: Size) {
       edit job = @jobs[worker] else panic("the job was noted")
       job.items += @limits.page
       if job.items < listing.entries.size { return @schedule.ask_for_page(worker, job.items) }
-      @schedule.finish(worker, Frozen.of(listing))
+      _ = @schedule.finish(worker, Frozen.of(listing))
     }
   }
 

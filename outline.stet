@@ -34,6 +34,12 @@ pub fn Outline.new(root: FolderId) -> Outline {
   Outline { gaps: [Gap { place: Place.root(root), work: :unstarted(1) }] }
 }
 
+// Starts to fetch the earliest gaps, which another core has probably just changed.
+pub fn Outline.prefetch(self) {
+  for back in 0..6 { @gaps.prefetch(@gaps.size - back) }
+  @ready.prefetch(@ready.size)
+}
+
 pub fn Outline.place(self, rank: Rank) -> read Place { @gap(rank).place }
 
 pub fn Outline.worker(self, rank: Rank) -> Worker? {

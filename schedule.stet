@@ -76,6 +76,8 @@ pub fn Schedule.collect(edit self, edit batch: Batch) {
   @hand_out_work()
   @outline.collect(edit batch.listings)
   batch.listings.reverse()
+  batch.entries_seen = 0
+  batch.may_pause = @pace.uses_few and @stalls == 0
   batch.most_to_keep = @budget.limits.read_ahead / 16
 }
 
@@ -144,8 +146,9 @@ pub fn Schedule.ask_for_page(edit self, worker: Worker, items: Size) {
   }
 }
 
-// Takes the listing from a worker that has closed its folder.
-pub fn Schedule.finish(edit self, worker: Worker, take listing: Frozen<Listing>) {
+// Takes the listing from a worker that has closed its folder, and returns its next job, if any.
+pub fn Schedule.finish(edit self, worker: Worker, take listing: Frozen<Listing>) -> Job? {
+  @outline.prefetch()
   @count_page(worker, listing.entries.size)
   edit reading = @reading(worker)
   if not reading.is_canceled {
@@ -153,9 +156,29 @@ pub fn Schedule.finish(edit self, worker: Worker, take listing: Frozen<Listing>)
     room = if reading.purpose is :caller { 0 } else { room_for(listing.entries.size) }
     reading.room -= room
     @outline.finish(@outline.rank_of(worker), listing, reading.serial, room)
+    if @carry_on(worker) is some(job) { return job }
   }
 
   @release(worker)
+  if @status(worker) is :idle { none } else { @job(worker) }
+}
+
+// Does what `release` would, in the usual case for a source that answers at once. There the time
+// that the lock is held decides how fast the walk is.
+inline fn Schedule.carry_on(edit self, worker: Worker) -> Job? {
+  edit reading = @reading(worker)
+  if not @pace.uses_few or @readings.size - @idle.size != pace.few { return none }
+  if @is_caller_waiting or reading.purpose is :caller { return none }
+  if @stalls > 0 or not @pruned.is_empty() or @budget.is_over_half_full() { return none }
+
+  rank = try @outline.first_unstarted()
+  room = room_for(@budget.limits.page)
+  @budget.return_room(replace(edit reading.room, 0))
+  if not @budget.take_room(room) { return none }
+  @outline.start(rank, worker)
+  @last_serial += 1
+  reading = Reading { serial: @last_serial, purpose: :read_ahead, room }
+  Job { place: @outline.place(rank), serial: @last_serial }
 }
 
 // Frees a worker that has closed its folder and holds no items. Even a canceled reading keeps its

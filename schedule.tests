@@ -36,7 +36,12 @@ fn Schedule.enter(edit self) -> Frozen<Listing>? {
 // Finishes the reading of a folder, which turns out to have these subfolders.
 fn Schedule.list(edit self, path: Str, names: [Str]) {
   items = names.map(name => Item { name: Text(name), kind: :folder(FolderId { number: 1 }) })
-  @finish(@worker_at(path), Frozen.of(Listing.of(items, [])))
+  _ = @finish(@worker_at(path), Frozen.of(Listing.of(items, [])))
+}
+
+fn Schedule.list_files(edit self, path: Str, count: Size) {
+  items = List.filled_by(count, n => Item { name: "{n}", kind: :file(0) })
+  _ = @finish(@worker_at(path), Frozen.of(Listing.of(items, [])))
 }
 
 test "a free worker takes the earliest known folder" {
@@ -126,6 +131,24 @@ test "only a few workers read ahead during a trial, and all of them once it has 
   expect schedule.open_paths() == ["d", "e", "f"]
   schedule.end_tick()
   expect schedule.open_paths() == ["d", "e", "f", "g"] and not schedule.is_ticking()
+}
+
+test "during a trial, a worker goes straight on to the earliest folder" {
+  var schedule = new_schedule(Limits {}, 4, ["a", "b", "c", "d"])
+  start_trial(edit schedule)
+  worker = schedule.worker_at("b")
+  schedule.list("b", ["x", "y"])
+  expect schedule.open_path(worker) == "b/x" and schedule.budget.room_used == 3 + 3 * 129
+}
+
+test "a caller only pauses if it's close behind a few quick workers" {
+  (is_quick, names) = each((false, 1), (true, 1), (true, 127))
+  var schedule = new_schedule(Limits {}, 4, ["a", "b", "c"]), batch = Batch.new()
+  if is_quick { start_trial(edit schedule) }
+  for path in ["a", "b", "c"] { schedule.list_files(path, names) }
+  schedule.collect(edit batch)
+  while batch.next() is not none {}
+  expect batch.should_pause() == (is_quick and names == 1)
 }
 
 // These let interleavings.tests see inside.

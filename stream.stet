@@ -112,6 +112,7 @@ fn Walk.prune_inside(edit self, depth: Size) {
 }
 
 fn wait_for_listings(edit batch: Batch) {
+  if batch.should_pause() { _ = tasks.sleep(1us) }  // The system makes this about 50 times as long.
   var arrival = Walker.collect(edit batch)
   if arrival is :wait(key) {
     _ = key.wait_until(() => {
