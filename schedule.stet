@@ -166,15 +166,16 @@ pub fn Schedule.finish(edit self, worker: Worker, take listing: Frozen<Listing>)
 // Does what `release` would, in the usual case for a source that answers at once. There the time
 // that the lock is held decides how fast the walk is.
 inline fn Schedule.carry_on(edit self, worker: Worker) -> Job? {
+  reserve = (pace.few - 1) * @most_room_to_grow()
   edit reading = @reading(worker)
   if not @pace.uses_few or @readings.size - @idle.size != pace.few { return none }
   if @is_caller_waiting or reading.purpose is :caller { return none }
-  if @stalls > 0 or not @pruned.is_empty() or @budget.is_over_half_full() { return none }
+  if @stalls > 0 or not @pruned.is_empty() or @budget.is_nearly_full() { return none }
 
   rank = try @outline.first_unstarted()
   room = room_for(@budget.limits.page)
   @budget.return_room(replace(edit reading.room, 0))
-  if not @budget.take_room(room) { return none }
+  if @budget.room_left() - reserve < room or not @budget.take_room(room) { return none }
   @outline.start(rank, worker)
   @last_serial += 1
   reading = Reading { serial: @last_serial, purpose: :read_ahead, room }
@@ -204,6 +205,8 @@ fn Schedule.hand_out_work(edit self) {
   while @wants_workers() and @has_worker(:read_ahead) and @outline.first_unstarted() is some(rank) {
     if @is_pruned(rank) {
       @outline.skip(rank)
+    } else if @budget.is_nearly_full() and not @outline.has_started_after(rank) {
+      break  // The rest is for earlier folders that are yet to be found.
     } else if @find_room(room, rank) {
       @assign(rank, :read_ahead, room)
     } else {
@@ -235,17 +238,39 @@ fn Schedule.is_pruned(edit self, rank: Rank) -> Bool {
 //
 // Each listing can reveal folders that come before those which were read earlier. If those kept all
 // the room, a large early branch would be read one folder at a time. So the far end of the
-// read-ahead stops growing at half of the room, and it's dropped if the rest runs out while the
-// caller is waiting. For a caller that's busy, reading it twice would gain nothing.
+// read-ahead is dropped if the room runs out while the caller is waiting. For a caller that's busy,
+// reading it twice would gain nothing.
 fn Schedule.find_room(edit self, room: Size, rank: Rank) -> Bool {
-  while @budget.is_over_half_full() {
-    if not @outline.has_started_after(rank) { return false }
-    if not @is_caller_waiting or @budget.room_left() + @room_on_its_way_back() >= room { break }
+  reserve = @room_to_grow_before(rank)
+  if reserve > 0 {
+    return @budget.room_left() - reserve >= room and @budget.take_room(room)
+  }
+
+  while @is_caller_waiting
+      and @budget.is_nearly_full()
+      and @budget.room_left() < room
+      and @budget.room_left() + @room_on_its_way_back() < room
+      and @outline.has_started_after(rank) {
     @give_up(@outline.drop_latest())
   }
 
   @budget.take_room(room)
 }
+
+// A folder that has filled some pages will probably fill more. Later ones leave it room for that,
+// or huge folders that are side by side would share the room evenly, and none would be ready in
+// time.
+fn Schedule.room_to_grow_before(self, rank: Rank) -> Int {
+  var reserve = 0
+  for earlier in 0..rank {
+    reading = @reading(@outline.worker(earlier) else continue)
+    if reading.purpose is :read_ahead { reserve += min(reading.items * 2, @most_room_to_grow()) }
+  }
+
+  reserve
+}
+
+fn Schedule.most_room_to_grow(self) -> Size { @budget.limits.read_ahead / 8 }
 
 fn Schedule.room_on_its_way_back(self) -> Int {
   @readings.sum(each => if each is some(Reading { is_canceled: true, room, .. }) {

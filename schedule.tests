@@ -80,6 +80,16 @@ test "a folder that outgrows the read-ahead stalls until the caller enters it" {
   expect schedule.status(worker) == :reading and schedule.budget.room_used == 0
 }
 
+test "of two huge folders, the earlier is left room to grow" {
+  var schedule = new_schedule(Limits { read_ahead: 80, page: 10 }, 4, ["a", "b"])
+  (a, b) = (schedule.worker_at("a"), schedule.worker_at("b"))
+  for items in [10, 20] { schedule.ask_for_page(a, items) }
+  for items in [10, 20, 30] { schedule.ask_for_page(b, items) }
+  expect schedule.status(b) == :stalled and schedule.budget.room_left() == 18
+  schedule.ask_for_page(a, 30)
+  expect schedule.status(a) == :reading and schedule.status(b) == :stalled
+}
+
 test "a listing gives back the room that it didn't need, and the rest when it's entered" {
   var schedule = new_schedule(Limits { handles: 2, page: 10 }, 2, ["a"])
   expect schedule.budget.room_used == 11

@@ -100,15 +100,16 @@ test "workers can be tasks on the caller's own core" {
   expect events == plain.walk(tree)
 }
 
-test "read-ahead stops past half of its limit while the caller is busy" {
-  // Each folder takes a tenth of the room. Those that are open at the halfway mark still finish.
-  (handles, most_folders) = each((2, 6), (4, 8))
+test "read-ahead stops near its limit while the caller is busy" {
+  // Each folder takes a tenth of the room. Folders start until there's less than a page left for
+  // each handle, or half of the room if that's less. Those that are open then still finish.
+  (handles, fewest_folders, most_folders) = each((2, 9, 9), (4, 7, 9), (8, 6, 8))
   source = Watched { tree: flat_tree(50, 9) }
   with Walker = new(root, Limits { handles, read_ahead: 100, page: 9 }) {
     on_threads(source, _ => _ = tasks.sleep(1h))
   }
 
-  expect 50 + 6 * 9 <= Watch.get().items_read <= 50 + most_folders * 9
+  expect 50 + fewest_folders * 9 <= Watch.get().items_read <= 50 + most_folders * 9
 }
 
 test "a branch that's found late is still read in parallel" {
