@@ -101,7 +101,11 @@ pub fn Draft.finish(edit self, lineage: [FolderId]) -> Listing {
 
   // A folder that changes while it's read can list a name twice, and the sort keeps the first.
   names = @names.take().into_text() else panic("each name is text")
-  order.sort(@entries.size, edit @positions, at => names[@entries[at].start..@entries[at].end])
+  order.sort(
+    @entries.size,
+    edit @positions,
+    at => names.bytes[@entries[at].start..@entries[at].end],
+  )
 
   var entries = List<Entry>(), subfolders = List<Subfolder>()
   entries.reserve_exact(@positions.size)

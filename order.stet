@@ -14,7 +14,7 @@ data Tie { from: Size, to: Size, offset: Size }
 
 // Fills `positions` with those of the `count` names, in their order. Of names that are equal, it
 // only keeps the first.
-pub fn sort(count: Size, edit positions: List<u64>, name_at: fn(Size) -> Str) {
+pub fn sort(count: Size, edit positions: List<u64>, name_at: fn(Size) -> [u8]) {
   position_bits = u64(count).bit_width()
   mask = (u64(1) << position_bits) - 1
   key_bytes = (64 - position_bits) / 8

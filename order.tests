@@ -2,7 +2,7 @@ import random
 
 fn sorted_positions(names: [Text]) -> List<Int> {
   var positions = List<u64>()
-  sort(names.size, edit positions, position => names[position])
+  sort(names.size, edit positions, position => names[position].bytes)
   positions.map(position => Int(position))
 }
 
