@@ -97,7 +97,7 @@ pub fn Draft.clear(edit self) {
 // Sorts the items, and leaves the draft empty. `lineage` has the folder's own id and those of the
 // folders above it. Walking into one of them again would never end.
 pub fn Draft.finish(edit self, lineage: [FolderId]) -> Listing {
-  tested claim every subfolder in result.subfolders { not lineage.has(subfolder.id) }
+  claim every subfolder in result.subfolders { not lineage.has(subfolder.id) }
 
   // A folder that changes while it's read can list a name twice, and the sort keeps the first.
   names = @names.take().into_text() else panic("each name is text")

@@ -264,7 +264,7 @@ fn Schedule.room_to_grow_before(self, rank: Rank) -> Int {
   var reserve = 0
   for earlier in 0..rank {
     reading = @reading(@outline.worker(earlier) else continue)
-    if reading.purpose is :read_ahead { reserve += min(reading.items * 2, @most_room_to_grow()) }
+    if reading.purpose is :read_ahead { reserve += min(reading.items, @most_room_to_grow()) }
   }
 
   reserve
@@ -273,11 +273,12 @@ fn Schedule.room_to_grow_before(self, rank: Rank) -> Int {
 fn Schedule.most_room_to_grow(self) -> Size { @budget.limits.read_ahead / 8 }
 
 fn Schedule.room_on_its_way_back(self) -> Int {
-  @readings.sum(each => if each is some(Reading { is_canceled: true, room, .. }) {
-    room
-  } else {
-    0
-  })
+  var room = 0
+  for each in @readings {
+    if each is some(reading) and reading.is_canceled { room += reading.room }
+  }
+
+  room
 }
 
 // A worker's folder now has this many items.

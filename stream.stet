@@ -82,7 +82,9 @@ pub fn Walk.prune(edit self, path: Str) uses Walker, tasks {
   names = names_in(path)
   here = names_in(@prefix)
   shared = names.common_prefix(here).size
-  if @stage is :at_door and names == here and not @batch.is_empty() { @enter() }
+
+  // If the listing behind the door is here, the rest can usually be done without the lock.
+  if @stage is :at_door and shared == here.size and not @batch.is_empty() { @enter() }
   if shared == names.size and shared < @frames.size { return @prune_inside(shared) }
 
   // It's ahead unless the folder where the two paths part has no such subfolder left.

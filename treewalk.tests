@@ -253,6 +253,26 @@ test "pruning at any moment gives the plain walk's events, and none from beneath
   expect Watch.get().most_open <= handles and Watch.get().open_now == 0
 }
 
+test "so does pruning in a tree that's quick and large enough for a few workers to take over" {
+  set_time_limit(120s)
+  tree = Tree.random(700, each(1, 2))
+  all = plain.walk(tree)
+
+  // Each is a folder as it's delivered, or one that comes a little later.
+  var prunes = List<Prune>()
+  for at in all.size / 2..all.size - 200 by 500 {
+    events = plain.walk(tree, prunes)
+    ahead = if prunes.size % 2 == 0 { 0 } else { 100 }
+    after =
+      at + (events[min(at, events.size)..].find_where(event => event.kind is :folder) else break)
+    target = events[min(after + ahead, events.size)..].first_where(event => event.kind is :folder)
+    if target is some(event) { prunes.push(Prune { after: after + 1, path: event.path }) }
+  }
+
+  events = run(() => cores.each(8, _ => work(tree)), walk => remaining_with(edit walk, prunes))
+  expect prunes.size > 1 and events == plain.walk(tree, prunes)
+}
+
 fn nested_tree() -> Tree {
   var tree = Tree.new()
   a = tree.add_folder(root, "a")
