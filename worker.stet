@@ -50,7 +50,8 @@ fn Shift.read_folders<S: Source>(
   edit draft: Draft,
   edit handle: S.Handle?,
 ) {
-  while not tasks.is_canceled() {
+  // If the source never waits, this is where a cancel arrives, and other tasks get their turn.
+  while tasks.yield_now() {
     outcome = @read_listing(source, trail, edit draft, edit handle) catch Unreadable(problem) {
       draft.clear()
       some(Listing.unreadable(problem))
