@@ -22,4 +22,5 @@
 - Pruning goes by path, so the same folder is still walked if a link elsewhere leads to it. Empty names and `.` in that path are ignored. Pruning a file, or a folder that has finished, does nothing.
 - In the totals, a link that's followed counts as a folder, and a loop counts as a link.
 - Read-ahead is counted in entries and not in bytes, with one more for each folder. What's held for a pruned folder counts until its worker has closed it.
-- If any worker is canceled, the whole walk stops.
+- The caller gives room back in lots, so up to a sixteenth of the read-ahead can still be counted for folders that it has entered.
+- If any worker is canceled, the whole walk stops. The caller still gets the folders that it had collected, and then `Interrupted`.

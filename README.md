@@ -56,25 +56,33 @@ The folders that you're inside are held whole, as in any sorted walk, and don't 
 To list something real, implement `treewalk.Source` (source.stet). It has `open`, `read` and `close`, and its items can come in any order. A folder may be listed more than once, because the latest read-ahead is dropped when you're waiting and an earlier folder needs its room.
 
 ## Speed
-These are from bench/main.stet, on four cores, with 16 workers and the default limits. One page in twenty is twenty times as slow.
+These are on four cores, with 16 workers and the default limits. One page in twenty is twenty times as slow.
 
 | Tree | Usual delay | One thread | This walker |
 |-|-|-|-|
 | 3,000 folders | 1 ms | 7.0 s | 0.46 s |
-| 3,100 folders, half of them behind a chain of 100 | 1 ms | 7.3 s | 0.61 s |
-| 100,000 folders | 0.1 ms | 31 s | 2.0 s |
-| 1,000,000 folders, 11 million entries | none | 1.6 s | 5.3 s |
+| 3,100 folders, half of them behind a chain of 100 | 1 ms | 7.4 s | 0.58 s |
+| 100,000 folders | 0.1 ms | 31 s | 1.9 s |
+| 1,000,000 folders, 11 million entries | none | 1.3 s | 1.2 s |
+| A backup scan of 100,000 folders | 0.1 ms | not timed | 2.5 s |
+| A backup scan of 1,000,000 folders, 24 million entries | none | 3.5 s | 2.2 s |
 
-Handing a folder between threads costs about 4 microseconds, so it only pays if a listing takes longer than that. Starting a folder also takes time in proportion to its depth.
+The first four are from bench/main.stet. The backup scans are from bench/backup.stet, where one folder in a thousand has up to 20,000 files, and one in a hundred is pruned.
+
+- Handing out a folder takes about a microsecond, so workers gain little on small folders that are listed at once.
+- For such a source the walk uses only three workers, since more would just compete. It finds that out by trying now and then for a millisecond, and goes back to all of them when three can't keep up. While it's using three, a caller that has caught up with them pauses for about 60 microseconds.
+- A huge folder is read a page at a time, by one worker. If many are side by side and the source is slow, a larger `read_ahead` lets more of them overlap.
 
 ## What's proved
-- A listing's names are in strictly rising order, none is lost or made up, and no subfolder that it offers has an id from the list of ancestors that it was given. Building that list is only tested.
+- No subfolder that a listing offers has an id from the list of ancestors that it was given. Building that list is only tested.
 - The counts of open handles and of read-ahead never pass their limits, and read-ahead never holds the last handle. That those counts match what's really open and held is only tested.
 
 ## What's tested
+- A listing's names are in strictly rising order, and none is lost or made up. The sort is also compared with a plain one, on names that start alike or repeat.
 - The events and totals equal a plain recursive walk's, on generated trees with loops and failing folders, under generated limits, thread orders and prunes. Nothing comes from beneath a pruned folder, the source never sees too many handles, and each is closed.
 - After every step of random interleavings, workers have started the earliest known folder, the entries held are within the limit, and the caller's folder isn't waiting for read-ahead.
 - Prunes, deadlines and early returns cancel the reads that are under way, and an interrupted walk fails and doesn't just end.
-- test/threads.sh compares walks of millions of entries on real threads with a single-threaded one.
+- A source that turns slow gets all of the workers back.
+- test/threads.sh compares walks of millions of entries on real threads with a single-threaded one, and checks that workers which never wait still share their core.
 
 Two mistakes are checked at run time, and panic: a source that returns more than `max_items`, and a second `run` with the same Walker.
