@@ -14,6 +14,10 @@ pub type EntryKind = file | folder | linked_folder | link | loops_back
 // Its name is `start..end` of the listing's names.
 pub data Entry { start: Size, end: Size, kind: EntryKind, size: u64 = 0 }
 
+pub spec fn Entry.name_in(self, names: [u8]) -> [u8] {
+  if @start <= @end <= names.size { names[@start..@end] } else { [] }
+}
+
 pub data Subfolder { start: Size, end: Size, id: FolderId }
 
 pub type Listing {
@@ -39,6 +43,8 @@ pub type Draft {
   targets: List<FolderId> = [],
   positions: List<u64> = [],
 }
+  claim @names_size <= @names.size
+  claim every entry in @entries { entry.start <= entry.end <= @names_size }
 
 // A copy has a branch for each range of sizes, and the processor can't guess a name's. So names up
 // to this size are all copied as if they were this size, which takes a third as long.
@@ -53,14 +59,16 @@ pub fn Draft.size(self) -> Size { @entries.size }
 
 pub fn Draft.add(edit self, items: [Item]) {
   @names.grow_to(@names_size + items.sum(item => item.name.size) + window, 0)
-  for item in items {
+  for at, item in items {
+    invariant @names_size + items[at..].sum(item => item.name.size) <= @names.size
+
     start = @names_size
     @names_size += item.name.size
     copy_name(item.name, edit @names[start..@names_size])
     (kind, size): (EntryKind, u64) = match item.kind {
       :file(size) => (:file, size)
-      :folder(id) => (:folder, @add_target(id))
-      :link(some(id)) => (:linked_folder, @add_target(id))
+      :folder(id) => (:folder, add_target(edit @targets, id))
+      :link(some(id)) => (:linked_folder, add_target(edit @targets, id))
       :link(none) => (:link, 0)
     }
 
@@ -78,20 +86,25 @@ inline fn copy_name(name: [u8], edit to: [u8]) {
   }
 }
 
-fn Draft.add_target(edit self, id: FolderId) -> u64 {
-  @targets.push(id)
-  u64(@targets.size - 1)
+fn add_target(edit targets: List<FolderId>, id: FolderId) -> u64 {
+  targets.push(id)
+  u64(targets.size - 1)
 }
 
-pub fn Draft.clear(edit self) {
+pub fn Draft.clear(edit self) { _ = @take_names() }
+
+// Leaves the draft empty.
+fn Draft.take_names(edit self) -> List<u8> {
+  names = @names.take()
   if @entries.size > most_kept {
     self = Draft {}
   } else {
-    @names = []
     @names_size = 0
     @entries.clear()
     @targets.clear()
   }
+
+  names
 }
 
 // Sorts the items, and leaves the draft empty. `lineage` has the folder's own id and those of the
@@ -100,12 +113,7 @@ pub fn Draft.finish(edit self, lineage: [FolderId]) -> Listing {
   claim every subfolder in result.subfolders { not lineage.has(subfolder.id) }
 
   // A folder that changes while it's read can list a name twice, and the sort keeps the first.
-  names = @names.take().into_text() else panic("each name is text")
-  order.sort(
-    @entries.size,
-    edit @positions,
-    at => names.bytes[@entries[at].start..@entries[at].end],
-  )
+  order.sort(order.Packed { bytes: @names, entries: @entries }, edit @positions)
 
   var entries = List<Entry>(), subfolders = List<Subfolder>()
   entries.reserve_exact(@positions.size)
@@ -125,7 +133,7 @@ pub fn Draft.finish(edit self, lineage: [FolderId]) -> Listing {
     entries.push(entry)
   }
 
-  @clear()
+  names = @take_names().into_text() else panic("each name is text")
   Listing { names, entries, subfolders, ending: :complete }
 }
 

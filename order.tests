@@ -1,8 +1,13 @@
 import random
 
 fn sorted_positions(names: [Text]) -> List<Int> {
-  var positions = List<u64>()
-  sort(names.size, edit positions, position => names[position].bytes)
+  var bytes = List<u8>(), entries = List<Entry>(), positions = List<u64>()
+  for name in names {
+    entries.push(Entry { start: bytes.size, end: bytes.size + name.size, kind: :file })
+    bytes.extend(name)
+  }
+
+  sort(Packed { bytes, entries }, edit positions)
   positions.map(position => Int(position))
 }
 
