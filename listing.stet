@@ -3,6 +3,8 @@
 // All of a listing's names are in one Text. So the source's own names are freed at once, by the
 // thread that made them, and the caller has few blocks of memory to fetch from another core.
 
+part proofs/listing
+
 import ./order
 import ./source { FolderId, Item, Unreadable }
 
@@ -18,6 +20,8 @@ pub spec fn Entry.name_in(self, names: [u8]) -> [u8] {
   if @start <= @end <= names.size { names[@start..@end] } else { [] }
 }
 
+pub spec fn Entry.is_walked(self) -> Bool { @kind is :folder | :linked_folder }
+
 pub data Subfolder { start: Size, end: Size, id: FolderId }
 
 pub type Listing {
@@ -31,6 +35,68 @@ pub type Listing {
   pub readonly serial: Size = 0,  // No other listing that has subfolders has the same one.
   pub readonly room: Size = 0,    // how much it counts for as read-ahead
 }
+  claim are_in_order(@entries, @names.bytes)
+  claim are_subfolders_of(@subfolders, @entries)
+
+// The names are in strictly rising order.
+pub spec fn are_in_order(entries: [Entry], names: [u8]) -> Bool {
+  opaque
+
+  every j in 0..entries.size {
+    every i in 0..j { entries[i].name_in(names) < entries[j].name_in(names) }
+  }
+}
+
+// The subfolders are the entries to walk into, one for one and in the same order.
+pub spec fn are_subfolders_of(subfolders: [Subfolder], entries: [Entry]) -> Bool {
+  opaque
+
+  subfolders.size == entries.count(Entry.is_walked) and every at, entry in entries {
+    if entry.is_walked() {
+      subfolder_at(subfolders, entries, at) is some(subfolder)
+        and subfolder.start == entry.start
+        and subfolder.end == entry.end
+    }
+  }
+}
+
+// The subfolder that a caller has got to, once it has passed the entries before `at`.
+pub spec fn subfolder_at(subfolders: [Subfolder], entries: [Entry], at: Int) -> Subfolder? {
+  require 0 <= at <= entries.size
+
+  subfolders.get(entries[..at].count(Entry.is_walked))
+}
+
+// This is the listing of a folder that has these items. No name is lost, and each entry stands for
+// the first item that has its name.
+pub spec fn Listing.lists(self, items: [Item], lineage: [FolderId]) -> Bool {
+  opaque
+
+  @ending is :complete
+    and (every item in items {
+      any entry in @entries { entry.name_in(@names.bytes) == item.name.bytes }
+    })
+    and every at, entry in @entries {
+      items.first_where(item => item.name.bytes == entry.name_in(@names.bytes)) is some(item)
+        and stands_for(entry, subfolder_at(@subfolders, @entries, at), item, lineage)
+    }
+}
+
+// An item is a loop if it leads to a folder in the lineage, and only then.
+pub spec fn stands_for(
+  entry: Entry,
+  subfolder: Subfolder?,
+  item: Item,
+  lineage: [FolderId],
+) -> Bool {
+  match item.kind {
+    :file(size) => entry.kind is :file and entry.size == size
+    :link(none) => entry.kind is :link
+    :folder(id) | :link(some(id)) if lineage.has(id) => entry.kind is :loops_back
+    :folder(id) => entry.kind is :folder and subfolder?.id == id
+    :link(some(id)) => entry.kind is :linked_folder and subfolder?.id == id
+  }
+}
 
 // Where a folder is, as one of its parent's subfolders.
 pub data Place { parent: Frozen<Listing>, index: Size, depth: Size }
@@ -42,9 +108,13 @@ pub type Draft {
   entries: List<Entry> = [],  // A folder's `size` is its position in `targets`.
   targets: List<FolderId> = [],
   positions: List<u64> = [],
+  // those added since it was last empty
+  pub readonly items: ProofOnly<List<Item>> = proof_only([]),
 }
-  claim @names_size <= @names.size
-  claim every entry in @entries { entry.start <= entry.end <= @names_size }
+  claim @names_size <= @names.size and @entries.size == @items.size
+  claim every at, entry in @entries {
+    entry.end <= @names_size and packs(entry, @items[at], @names, @targets)
+  }
 
 // A copy has a branch for each range of sizes, and the processor can't guess a name's. So names up
 // to this size are all copied as if they were this size, which takes a third as long.
@@ -53,36 +123,58 @@ const window = 48
 // A draft keeps its memory for the next folder, unless it has had more items than this.
 const most_kept = 256
 
-pub fn Draft.new() -> Draft { Draft {} }
+pub fn Draft.new() -> Draft {
+  claim result.items == []
 
-pub fn Draft.size(self) -> Size { @entries.size }
+  Draft {}
+}
+
+pub fn Draft.size(self) -> Size {
+  claim result == @items.size
+
+  @entries.size
+}
 
 pub fn Draft.add(edit self, items: [Item]) {
+  claim @items == old @items + items
+
   @names.grow_to(@names_size + items.sum(item => item.name.size) + window, 0)
   for at, item in items {
-    invariant @names_size + items[at..].sum(item => item.name.size) <= @names.size
+    invariant @items == old @items + items[..at]
 
-    start = @names_size
-    @names_size += item.name.size
-    copy_name(item.name, edit @names[start..@names_size])
-    (kind, size): (EntryKind, u64) = match item.kind {
-      :file(size) => (:file, size)
-      :folder(id) => (:folder, add_target(edit @targets, id))
-      :link(some(id)) => (:linked_folder, add_target(edit @targets, id))
-      :link(none) => (:link, 0)
-    }
-
-    @entries.push(Entry { start, end: @names_size, kind, size })
+    @add_item(item)
   }
+}
+
+inline fn Draft.add_item(edit self, item: Item) {
+  claim @items == old @items + [item]
+
+  start = @names_size
+  @names_size += item.name.size
+  copy_name(item.name, edit @names[start..@names_size])
+  prove @names[..start] == (old @names)[..start]
+  (kind, size): (EntryKind, u64) = match item.kind {
+    :file(size) => (:file, size)
+    :folder(id) => (:folder, add_target(edit @targets, id))
+    :link(some(id)) => (:linked_folder, add_target(edit @targets, id))
+    :link(none) => (:link, 0)
+  }
+
+  @entries.push(Entry { start, end: @names_size, kind, size })
+  @items = proof_only(@items + [item])
 }
 
 inline fn copy_name(name: [u8], edit to: [u8]) {
   require to.size == name.size
+  claim to == name
 
   if not 8 <= name.size <= window { return to.copy_from(name) }
   for word in 0..window / 8 {
+    invariant every i in 0..min(word * 8, name.size) { to[i] == name[i] }
+
     at = min(word * 8, name.size - 8)
     to.store_le64(at, name.load_le64(at))
+    proof loads_same(to, at, name, at)
   }
 }
 
@@ -91,10 +183,16 @@ fn add_target(edit targets: List<FolderId>, id: FolderId) -> u64 {
   u64(targets.size - 1)
 }
 
-pub fn Draft.clear(edit self) { _ = @take_names() }
+pub fn Draft.clear(edit self) {
+  claim @items == []
+
+  _ = @take_names()
+}
 
 // Leaves the draft empty.
 fn Draft.take_names(edit self) -> List<u8> {
+  claim result == old @names and @items == []
+
   names = @names.take()
   if @entries.size > most_kept {
     self = Draft {}
@@ -102,6 +200,7 @@ fn Draft.take_names(edit self) -> List<u8> {
     @names_size = 0
     @entries.clear()
     @targets.clear()
+    @items = proof_only([])
   }
 
   names
@@ -110,18 +209,45 @@ fn Draft.take_names(edit self) -> List<u8> {
 // Sorts the items, and leaves the draft empty. `lineage` has the folder's own id and those of the
 // folders above it. Walking into one of them again would never end.
 pub fn Draft.finish(edit self, lineage: [FolderId]) -> Listing {
+  claim result.lists(old @items, lineage)
   claim every subfolder in result.subfolders { not lineage.has(subfolder.id) }
+  claim @items == []
 
   // A folder that changes while it's read can list a name twice, and the sort keeps the first.
   order.sort(order.Packed { bytes: @names, entries: @entries }, edit @positions)
+  spec positions = @positions
+  spec drafted = @entries
+  spec targets = @targets
+  (entries, subfolders) = arrange(@entries, @targets, @positions, lineage)
+  proof is_arranged_right(entries, subfolders, drafted, targets, positions, @names, @items, lineage)
+  names = @take_names().into_text() else panic("each name is text")
+  listing = Listing { names, entries, subfolders, ending: :complete }
+  prove listing.names.bytes == old @names
+  proof unfold listing.lists(old @items, lineage)
+  listing
+}
+
+// Returns the entries at these positions, with their loops marked, and the subfolders among them.
+inline fn arrange(
+  drafted: [Entry],
+  targets: [FolderId],
+  positions: [u64],
+  lineage: [FolderId],
+) -> (List<Entry>, List<Subfolder>) {
+  claim is_arranged(result.0, result.1, drafted, targets, positions, lineage)
+  claim every subfolder in result.1 { not lineage.has(subfolder.id) }
 
   var entries = List<Entry>(), subfolders = List<Subfolder>()
-  entries.reserve_exact(@positions.size)
-  subfolders.reserve_exact(@targets.size)
-  for position in @positions {
-    var entry = @entries[Int(position)]
+  entries.reserve_exact(positions.size)
+  subfolders.reserve_exact(targets.size)
+  for at, position in positions {
+    invariant is_arranged(entries, subfolders, drafted, targets, positions[..at], lineage)
+    invariant every subfolder in subfolders { not lineage.has(subfolder.id) }
+
+    spec earlier = subfolders
+    var entry = drafted[Int(position)]
     if entry.kind is :folder | :linked_folder {
-      id = @targets[Int(entry.size)]
+      id = targets[Int(entry.size)]
       entry.size = 0
       if lineage.has(id) {
         entry.kind = :loops_back
@@ -130,30 +256,44 @@ pub fn Draft.finish(edit self, lineage: [FolderId]) -> Listing {
       }
     }
 
+    proof arranges_one_more(
+      entries,
+      earlier,
+      entry,
+      subfolders,
+      drafted,
+      targets,
+      positions[..at],
+      position,
+      lineage,
+    )
+    prove positions[..at] + [position] == positions[..at + 1]
     entries.push(entry)
   }
 
-  names = @take_names().into_text() else panic("each name is text")
-  Listing { names, entries, subfolders, ending: :complete }
+  (entries, subfolders)
 }
 
 // Takes the steps that a worker does, for a folder that fits in one page.
 pub fn Listing.of(items: [Item], lineage: [FolderId]) -> Listing {
-  // The names are in order, and none is lost or made up.
-  tested claim every i in 1..result.entries.size {
-    result.name(result.entries[i - 1]) < result.name(result.entries[i])
+  claim result.lists(items, lineage)
+
+  // No name is lost or made up. That they're in order is a claim on every Listing.
+  claim every item in items {
+    result.entries.any(kept => kept.name_in(result.names.bytes) == item.name.bytes)
   }
 
-  tested claim every item in items { result.entries.any(kept => result.name(kept) == item.name) }
-  tested claim every kept in result.entries { items.any(item => result.describes(kept, item)) }
+  claim every kept in result.entries { items.any(item => result.describes(kept, item)) }
 
   var draft = Draft.new()
   draft.add(items)
-  draft.finish(lineage)
+  listing = draft.finish(lineage)
+  proof unfold listing.lists(items, lineage)
+  listing
 }
 
 spec fn Listing.describes(self, entry: Entry, item: Item) -> Bool {
-  @name(entry) == item.name and match item.kind {
+  entry.name_in(@names.bytes) == item.name.bytes and match item.kind {
     :file(size) => entry.kind is :file and entry.size == size
     :folder(_) => entry.kind is :folder | :loops_back
     :link(some(_)) => entry.kind is :linked_folder | :loops_back
@@ -167,10 +307,16 @@ pub fn Listing.unreadable(take problem: Unreadable) -> Listing {
   Listing { ending: :unreadable(problem) }
 }
 
-pub fn Listing.name(self, entry: Entry) -> Str { @names[entry.start..entry.end] }
+pub fn Listing.name(self, entry: Entry) -> Str {
+  claim result.bytes == entry.name_in(@names.bytes)
+
+  @names[entry.start..entry.end]
+}
 
 // Returns `prefix` followed by an entry's name.
 pub inline fn Listing.path(self, prefix: Str, entry: Entry) -> Text {
+  claim if entry.start <= entry.end { result.bytes == prefix.bytes + entry.name_in(@names.bytes) }
+
   fits = entry.end - entry.start <= window and @names.is_boundary(entry.start + window)
   name = @names[entry.start..if fits { entry.start + window } else { entry.end }]
   var path = ""
@@ -214,7 +360,12 @@ pub fn Listing.placed(self) -> read Place { @place else panic("the listing is in
 
 // The root's parent is made up, and has no place of its own.
 pub fn Place.root(id: FolderId) -> Place {
-  top = Listing { subfolders: [Subfolder { start: 0, end: 0, id }], ending: :complete }
+  top = Listing {
+    entries: [Entry { start: 0, end: 0, kind: :folder }],
+    subfolders: [Subfolder { start: 0, end: 0, id }],
+    ending: :complete,
+  }
+
   Place { parent: Frozen.of(top), index: 0, depth: 0 }
 }
 

@@ -37,3 +37,23 @@ test "folders and links are walked into, unless they lead back up" {
   names = List.filled_by(listing.subfolders.size, index => Text(listing.subfolder_name(index)))
   expect names == ["linked", "other disk", "plain"]
 }
+
+test "a draft that's used again, for pages of any size, lists just the new folder" (
+  earlier: List<Item>,
+  pages: List<List<Item>>,
+  is_abandoned: Bool,
+) {
+  var draft = Draft.new()
+
+  // A draft that has had many items is emptied in another way.
+  for _ in 0..each(1, most_kept + 1) { draft.add(earlier.first_items(2)) }
+  if is_abandoned { draft.clear() } else { _ = draft.finish([]) }
+  for page in pages { draft.add(page) }
+  expect draft.finish([id(0)]).contents()
+    == Listing.of(pages.flat_map(page => page), [id(0)]).contents()
+}
+
+fn Listing.contents(self) -> (List<(Text, EntryKind, u64)>, List<FolderId>) {
+  entries = @entries.map(entry => (Text(@name(entry)), entry.kind, entry.size))
+  (entries, @subfolders.map(subfolder => subfolder.id))
+}

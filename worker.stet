@@ -17,12 +17,16 @@ fn Flag.is_set(self) -> Bool { @is_up }
 // Reads folders from `source`, one at a time, until the walk is over. If it's canceled before that,
 // the walk stops.
 pub fn work<S: Source>(source: S) uses Walker, tasks {
+  claim never uses Draft.finish except [complete, source, Walker]
+
   (worker, wake, page) = Walker.join()
   shift = Shift { worker, wake, page }
   var draft = Draft.new(), trail = Trail.new()
 
   // A job that was canceled is released by asking for the next order.
   loop {
+    invariant draft.items == []
+
     :ok(:read(job)) = wake.wait_for_item(() => Walker.take_order(worker)) else return
     follow(edit trail, job)
     var handle: S.Handle? = none
@@ -50,8 +54,12 @@ fn Shift.read_folders<S: Source>(
   edit draft: Draft,
   edit handle: S.Handle?,
 ) {
+  proved require draft.items == []
+
   // If the source never waits, this is where a cancel arrives, and other tasks get their turn.
   while tasks.yield_now() {
+    invariant draft.items == []
+
     outcome = @read_listing(source, trail, edit draft, edit handle) catch Unreadable(problem) {
       draft.clear()
       some(Listing.unreadable(problem))
@@ -83,15 +91,32 @@ fn Shift.read_listing<S: Source>(
   edit draft: Draft,
   edit handle: S.Handle?,
 ) -> Listing? {
+  // Nothing is left over from an earlier folder.
+  proved require draft.items == []
+  claim if succeeds and result is not none { draft.items == [] }
+
   handle = source.open(trail.path, trail.lineage[trail.lineage.size - 1])
   edit opened = handle else panic("it was just opened")
+  spec var pages = List<Page>()
   loop {
+    invariant draft.items == pages.flat_map(page => page.items)
+
     page = source.read(edit opened, @page)
+    spec pages += [page]
     if page.items.size > @page { panic("the source returned more than max_items") }
     draft.add(page.items)
-    if page.is_last { return draft.finish(trail.lineage) }
+    if page.is_last { return complete(edit draft, trail, proof_only(pages)) }
     if not @wait_for_room(draft.size()) { return none }
   }
+}
+
+// A listing is only made from every page that the source gave, up to the one that it called last.
+inline fn complete(edit draft: Draft, trail: Trail, pages: ProofOnly<List<Page>>) -> Listing {
+  proved require draft.items == pages.flat_map(page => page.items)
+  proved require pages.last() is some(page) and page.is_last
+  claim result.lists(pages.flat_map(page => page.items), trail.lineage) and draft.items == []
+
+  draft.finish(trail.lineage)
 }
 
 // Returns false if the folder is no longer wanted. It asks and doesn't rely on the cancel, which
