@@ -24,6 +24,10 @@ pub spec fn Entry.is_walked(self) -> Bool { @kind is :folder | :linked_folder }
 
 pub data Subfolder { start: Size, end: Size, id: FolderId }
 
+pub spec fn Subfolder.name_in(self, names: [u8]) -> [u8] {
+  if @start <= @end <= names.size { names[@start..@end] } else { [] }
+}
+
 pub type Listing {
   pub readonly names: Text = "",                  // in the order that they arrived
   pub readonly entries: List<Entry> = [],         // sorted by the bytes of their names
@@ -99,7 +103,44 @@ pub spec fn stands_for(
 }
 
 // Where a folder is, as one of its parent's subfolders.
-pub data Place { parent: Frozen<Listing>, index: Size, depth: Size }
+pub type Place {
+  pub readonly parent: Frozen<Listing>,
+  pub readonly index: Size,
+  pub readonly depth: Size,
+}
+  claim @index < @parent.subfolders.size
+  claim @depth == if @parent.place is some(above) { above.depth + 1 } else { 0 }
+
+// The ids of the folders from the root down to this one.
+pub spec fn Place.lineage(self) -> List<FolderId> {
+  decreases @depth
+  claim result.size == @depth + 1
+
+  higher: List<FolderId> = if @parent.place is some(above) { above.lineage() } else { [] }
+  higher + [@parent.subfolders[@index].id]
+}
+
+// Their names, joined by slashes.
+pub spec fn Place.path(self) -> [u8] {
+  decreases @depth
+
+  name = @parent.subfolders[@index].name_in(@parent.names.bytes)
+  above = @parent.place else return name
+  if @depth > 1 { above.path() + ['/'] + name } else { above.path() + name }
+}
+
+// A *ledger* has the place that each serial was given to. This says that the listings above this
+// place have their own serials.
+pub spec fn Place.agrees_with(self, ledger: [Place]) -> Bool {
+  decreases @depth
+
+  above = @parent.place else return true
+  is_serial_of(@parent.serial, above, ledger) and above.agrees_with(ledger)
+}
+
+pub spec fn is_serial_of(serial: Size, place: Place, ledger: [Place]) -> Bool {
+  serial < ledger.size and identical(ledger[serial], place)
+}
 
 // The items of a folder that's being read. A worker uses one for all of its folders.
 pub type Draft {
@@ -367,6 +408,20 @@ pub fn Place.root(id: FolderId) -> Place {
   }
 
   Place { parent: Frozen.of(top), index: 0, depth: 0 }
+}
+
+// The place of a listing's first subfolder.
+pub inline fn Place.first_in(take parent: Frozen<Listing>) -> Place {
+  proved require not parent.subfolders.is_empty()
+
+  depth = parent.placed().depth + 1
+  Place { parent, index: 0, depth }
+}
+
+pub inline fn Place.move_to_next_sibling(edit self) {
+  proved require @index + 1 < @parent.subfolders.size
+
+  @index += 1
 }
 
 pub fn Place.name(self) -> Str { @parent.subfolder_name(@index) }

@@ -21,6 +21,7 @@ type Gap {
   work: Work,
   after: List<Frozen<Listing>> = [],  // the listings between this gap and the next
 }
+  claim if @work is :unstarted(left) { left == @place.parent.subfolders.size - @place.index }
 
 pub type Outline {
   ready: List<Frozen<Listing>> = [],  // the listings before the first gap
@@ -64,7 +65,7 @@ pub fn Outline.start(edit self, rank: Rank, worker: Worker) {
     gap.work = :reading(worker)
   } else {
     first = Gap { place: gap.place, work: :reading(worker) }
-    gap.place.index += 1
+    gap.place.move_to_next_sibling()
     gap.work = :unstarted(left - 1)
     @gaps.insert(@gaps.size - rank, first)
   }
@@ -79,7 +80,6 @@ pub fn Outline.finish(
   room: Size,
 ) {
   Gap { place, after, .. } = @remove(rank)
-  depth = place.depth + 1
   listing.edit_value(value => value.settle(place, serial, room))
   if listing.subfolders.is_empty() {
     edit before = @listed_before(rank)
@@ -87,11 +87,7 @@ pub fn Outline.finish(
     if not after.is_empty() { before.append(after) }
   } else {
     work = Work.unstarted(listing.subfolders.size)
-    @gaps.insert(@gaps.size - rank, Gap {
-      place: Place { parent: listing, index: 0, depth },
-      work,
-      after,
-    })
+    @gaps.insert(@gaps.size - rank, Gap { place: Place.first_in(listing), work, after })
 
     @listed_before(rank).push(listing)
   }

@@ -230,7 +230,7 @@ fn Schedule.serve_caller(edit self) {
 fn Schedule.is_pruned(edit self, rank: Rank) -> Bool {
   if @pruned.is_empty() { return false }
   @last_serial += 1
-  @trail.move_to(@outline.place(rank), @last_serial)
+  @trail.move_to(@outline.place(rank), @last_serial, proof_only([]))
   @pruned.has(@trail.path)
 }
 

@@ -1,7 +1,7 @@
 // Works out the paths of the folders that a worker is given. One is seldom far from the last, so it
 // keeps what they have in common.
 
-import ./listing { Listing, Place }
+import ./listing { Listing, Place, is_serial_of }
 import ./source { FolderId }
 
 type Mark { serial: Size, path_size: Size }
@@ -13,25 +13,97 @@ pub type Trail {
   marks: List<Mark> = [],
 }
 
-pub fn Trail.new() -> Trail { Trail {} }
+// Up to each mark, the trail is the way to the folder that has the mark's serial.
+pub spec fn Trail.agrees_with(self, ledger: [Place]) -> Bool {
+  @lineage.size == @marks.size
+    and (every depth, mark in @marks {
+      mark.serial < ledger.size and @reaches(ledger[mark.serial], depth)
+    })
+    and every j in 0..@marks.size {
+      every i in 0..j { @marks[i].path_size <= @marks[j].path_size }
+    }
+}
+
+spec fn Trail.reaches(self, place: Place, depth: Int) -> Bool {
+  0 <= depth < @marks.size
+    and depth < @lineage.size
+    and place.depth == depth
+    and @marks[depth].path_size == place.path().size
+    and place.lineage().is_prefix_of(@lineage)
+    and place.path().is_prefix_of(@path.bytes)
+}
+
+pub spec fn Trail.ends_at(self, place: Place) -> Bool {
+  @lineage == place.lineage() and @path.bytes == place.path()
+}
+
+pub fn Trail.new() -> Trail {
+  claim result.agrees_with([])
+
+  Trail {}
+}
 
 // `serial` is the one that the folder's listing will have.
-pub fn Trail.move_to(edit self, place: Place, serial: Size) {
+pub fn Trail.move_to(edit self, place: Place, serial: Size, ledger: ProofOnly<List<Place>>) {
+  // Wherever it was before, it's right so long as no two places share a serial.
+  spec is_fair = (old self).agrees_with(ledger)
+    and place.agrees_with(ledger)
+    and is_serial_of(serial, place, ledger)
+
+  claim if is_fair { @ends_at(place) and @agrees_with(ledger) }
+
   var missing = List<read Listing>(), above: read Listing = place.parent.value
+  spec var places: List<Place> = [place]
   while above.place is some(higher) and @marks.get(higher.depth)?.serial != above.serial {
+    invariant places.size == missing.size + 1 and identical(places[0], place)
+    invariant identical(above, places[missing.size].parent.value)
+    invariant places[missing.size].depth == place.depth - missing.size
+    invariant every i in 0..missing.size {
+      identical(missing[i], places[i].parent.value)
+        and identical(missing[i].place, some(places[i + 1]))
+    }
+
+    invariant every each in places { not is_fair or each.agrees_with(ledger) }
+
     missing.push(above)
+    spec places += [higher]
     above = higher.parent.value
   }
 
-  kept = place.depth - missing.size
+  @keep(place.depth - missing.size, proof_only(places[missing.size]), ledger)
+  for at, listing in reverse missing {
+    invariant if is_fair { @agrees_with(ledger) and @is_above(places[at]) }
+
+    @descend(listing.placed(), listing.serial, ledger)
+  }
+
+  @descend(place, serial, ledger)
+}
+
+spec fn Trail.is_above(self, place: Place) -> Bool {
+  if place.parent.place is some(above) { @ends_at(above) } else { @lineage == [] and @path == "" }
+}
+
+// Goes back up until only this many folders are left, which are the ones above `next`.
+inline fn Trail.keep(edit self, kept: Int, next: ProofOnly<Place>, ledger: ProofOnly<List<Place>>) {
+  claim if (old self).agrees_with(ledger)
+      and kept == next.depth
+      and (if next.parent.place is some(above) { (old self).reaches(above, kept - 1) }) {
+    @agrees_with(ledger) and @is_above(next)
+  }
+
   @marks.truncate(kept)
   @lineage.truncate(kept)
   @path.truncate(@marks.last()?.path_size else 0)
-  for listing in reverse missing { @descend(listing.placed(), listing.serial) }
-  @descend(place, serial)
 }
 
-fn Trail.descend(edit self, place: Place, serial: Size) {
+fn Trail.descend(edit self, place: Place, serial: Size, ledger: ProofOnly<List<Place>>) {
+  claim if (old self).agrees_with(ledger)
+      and (old self).is_above(place)
+      and is_serial_of(serial, place, ledger) {
+    @agrees_with(ledger) and @ends_at(place)
+  }
+
   if place.depth > 1 { @path.push('/') }
   @path.add(place.name())
   @lineage.push(place.parent.subfolders[place.index].id)

@@ -78,7 +78,7 @@ fn Shift.read_folders<S: Source>(
 }
 
 // This uses up the job, or a folder that's slow to read would keep pruned listings in memory.
-fn follow(edit trail: Trail, take job: Job) { trail.move_to(job.place, job.serial) }
+fn follow(edit trail: Trail, take job: Job) { trail.move_to(job.place, job.serial, proof_only([])) }
 
 fn close<S: Source>(source: S, edit handle: S.Handle?) {
   as_cleanup(() => if handle.take() is some(opened) { source.close(opened) })
