@@ -157,7 +157,7 @@ fn World.check_new_jobs(edit self) {
   for worker in 0..@jobs.size {
     if @jobs[worker] is not none or @schedule.status(worker) is :idle { continue }
     job = @schedule.job(worker)
-    @trails[worker].move_to(job.place, job.serial, proof_only([]))
+    @trails[worker].follow(job)
     path = @trails[worker].path
     expect path == path_of(job.place)
     @jobs[worker] = Job { path }

@@ -138,6 +138,14 @@ pub spec fn Place.agrees_with(self, ledger: [Place]) -> Bool {
   is_serial_of(@parent.serial, above, ledger) and above.agrees_with(ledger)
 }
 
+pub proof fn still_agrees(place: Place, ledger: [Place], longer: [Place]) {
+  require place.agrees_with(ledger), ledger.is_prefix_of(longer)
+  decreases place.depth
+  claim place.agrees_with(longer)
+
+  if place.parent.place is some(above) { still_agrees(above, ledger, longer) }
+}
+
 pub spec fn is_serial_of(serial: Size, place: Place, ledger: [Place]) -> Bool {
   serial < ledger.size and identical(ledger[serial], place)
 }

@@ -4,7 +4,7 @@
 // for each folder that's being read, and one for each listing that has subfolders left to start. A
 // listing's subfolders go just where its own gap was, so no paths are compared to keep the order.
 
-import ./listing { Listing, Place }
+import ./listing { Listing, Place, is_serial_of, still_agrees }
 import ./source { FolderId }
 
 pub type Worker = Size
@@ -19,6 +19,7 @@ type Work =
 type Gap {
   place: Place,
   work: Work,
+  serial: Size = 0,                   // for the listing that's being read
   after: List<Frozen<Listing>> = [],  // the listings between this gap and the next
 }
   claim if @work is :unstarted(left) { left == @place.parent.subfolders.size - @place.index }
@@ -26,7 +27,26 @@ type Gap {
 pub type Outline {
   ready: List<Frozen<Listing>> = [],  // the listings before the first gap
   gaps: List<Gap>,                    // The earliest is last, since that's the end that changes.
+  serials: Size = 0,                  // how many have been given out
+  pub readonly ledger: ProofOnly<List<Place>> = proof_only([]),
 }
+  // No serial is given to two places, which a worker's trail relies on.
+  claim @ledger.size == @serials and every gap in @gaps { gap.agrees_with(@ledger) }
+  claim every method except [gap, listed_before] { (old @ledger).is_prefix_of(@ledger) }
+
+spec fn Gap.agrees_with(self, ledger: [Place]) -> Bool {
+  @place.agrees_with(ledger)
+    and (@work is :unstarted(_) or is_serial_of(@serial, @place, ledger))
+    and every listing in @after { listing.place is some(place) and place.agrees_with(ledger) }
+}
+
+// A folder to find the way to, and the serial that its listing will have.
+internal type Job {
+  pub readonly place: Place,
+  pub readonly serial: Size,
+  pub readonly ledger: ProofOnly<List<Place>>,
+}
+  claim @place.agrees_with(@ledger) and is_serial_of(@serial, @place, @ledger)
 
 // What was removed: listings that held this much room, and the folders of these workers.
 pub data Removed { room: Size = 0, workers: List<Worker> = [] }
@@ -57,14 +77,53 @@ pub fn Outline.first_unstarted(self) -> Rank? {
   @gaps.size - 1 - try @gaps.find_last_where(gap => gap.work is :unstarted(_))
 }
 
+// Returns the folder that's being read in a gap.
+pub fn Outline.job(self, rank: Rank) -> Job {
+  claim identical(result.ledger, @ledger)
+
+  gap = @gap(rank)
+  if gap.work is not :reading(_) { panic("the gap is being read") }
+  Job { place: gap.place, serial: gap.serial, ledger: @ledger }
+}
+
+// Returns the first of a gap's folders, without starting it.
+pub fn Outline.peek(edit self, rank: Rank) -> Job {
+  claim identical(result.ledger, @ledger) and identical(result.place, @place(rank))
+
+  serial = @new_serial(rank)
+  Job { place: @place(rank), serial, ledger: @ledger }
+}
+
+inline fn Outline.new_serial(edit self, rank: Rank) -> Size {
+  claim identical(@gaps, old @gaps) and identical(@ready, old @ready)
+  claim rank < @gaps.size and is_serial_of(result, @gaps[@gaps.size - 1 - rank].place, @ledger)
+
+  if rank >= @gaps.size { panic("there's such a gap") }
+  spec longer = @ledger + [@gaps[@gaps.size - 1 - rank].place]
+  prove every gap in @gaps { gap.agrees_with(longer) } by {
+    still_agrees(gap.place, @ledger, longer)
+    prove every listing in gap.after {
+      listing.place is some(place) and place.agrees_with(longer)
+    } by {
+      if listing.place is some(place) { still_agrees(place, @ledger, longer) }
+    }
+  }
+
+  @ledger = proof_only(longer)
+  @serials += 1
+  @serials - 1
+}
+
 // Gives a worker the first of a gap's folders. Its reading then has the gap's rank.
 pub fn Outline.start(edit self, rank: Rank, worker: Worker) {
+  serial = @new_serial(rank)
   edit gap = @gap(rank)
   :unstarted(left) = gap.work else panic("the gap has folders to start")
   if left == 1 {
     gap.work = :reading(worker)
+    gap.serial = serial
   } else {
-    first = Gap { place: gap.place, work: :reading(worker) }
+    first = Gap { place: gap.place, work: :reading(worker), serial }
     gap.place.move_to_next_sibling()
     gap.work = :unstarted(left - 1)
     @gaps.insert(@gaps.size - rank, first)
@@ -72,14 +131,9 @@ pub fn Outline.start(edit self, rank: Rank, worker: Worker) {
 }
 
 // Fills the gap of a folder that was being read, which makes its subfolders known.
-pub fn Outline.finish(
-  edit self,
-  rank: Rank,
-  take listing: Frozen<Listing>,
-  serial: Size,
-  room: Size,
-) {
-  Gap { place, after, .. } = @remove(rank)
+pub fn Outline.finish(edit self, rank: Rank, take listing: Frozen<Listing>, room: Size) {
+  if @gap(rank).work is not :reading(_) { panic("the gap is being read") }
+  Gap { place, serial, after, .. } = @remove(rank)
   listing.edit_value(value => value.settle(place, serial, room))
   if listing.subfolders.is_empty() {
     edit before = @listed_before(rank)
@@ -96,7 +150,7 @@ pub fn Outline.finish(
 // Lists the first of a gap's folders as pruned, without reading it.
 pub fn Outline.skip(edit self, rank: Rank) {
   @start(rank, 0)
-  @finish(rank, Frozen.of(Listing.pruned()), 0, 0)
+  @finish(rank, Frozen.of(Listing.pruned()), 0)
 }
 
 pub fn Outline.has_ready(self) -> Bool { not @ready.is_empty() }
@@ -132,7 +186,7 @@ pub fn Outline.prune_ahead(edit self, names: List<Str>) -> Removed {
   }
 
   if rank < @gaps.size and @worker(rank) is some(worker) and @place(rank).names() == names {
-    @finish(rank, Frozen.of(Listing.pruned()), 0, 0)
+    @finish(rank, Frozen.of(Listing.pruned()), 0)
     return Removed { workers: [worker] }
   }
 

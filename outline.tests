@@ -18,7 +18,7 @@ fn Outline.start_next(edit self, worker: Worker) -> Text {
 // Gives a worker's folder subfolders with these names.
 fn Outline.list(edit self, worker: Worker, names: [Str]) {
   items = names.map(name => Item { name: Text(name), kind: :folder(FolderId { number: 1 }) })
-  @finish(@rank_of(worker), Frozen.of(Listing.of(items, [])), 0, 1 + names.size)
+  @finish(@rank_of(worker), Frozen.of(Listing.of(items, [])), 1 + names.size)
 }
 
 fn Outline.start_the_rest(edit self) -> List<Text> {

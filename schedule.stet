@@ -4,8 +4,8 @@
 
 import ./batch { Batch }
 import ./budget { Budget, Limits, Purpose }
-import ./listing { Listing, Place }
-import ./outline { Outline, Rank, Removed, Worker }
+import ./listing { Listing }
+import ./outline { Job, Outline, Rank, Removed, Worker }
 import ./pace { Pace }
 import ./source { FolderId }
 import ./trail { Trail }
@@ -21,12 +21,8 @@ pub type Signal =
   | wake_caller
   | start_ticks  // While it `is_ticking`, `end_tick` has to be called after each tick.
 
-// The folder that a worker has been given. There's room for its first page.
-internal data Job { place: Place, serial: Size }
-
 // A reading holds one handle, from before its folder is opened until after it's closed.
 type Reading {
-  serial: Size,
   purpose: Purpose,
   room: Size,  // 0 if it's for the caller, whose own folders aren't read-ahead
   items: Size = 0,
@@ -41,12 +37,13 @@ pub type Schedule {
   readings: List<Reading?> = [],  // by worker
   idle: List<Worker> = [],  // The last one is used first, since it may not have gone to sleep yet.
   stalls: Size = 0,
-  last_serial: Size = 0,
   is_caller_waiting: Bool = true,  // for the folder of the first gap
   signals: List<Signal> = [],
   pruned: Set<Text> = Set(),   // the paths of pruned folders that the caller hasn't reached
   trail: Trail = Trail.new(),  // for finding out whether a folder is one of those
 }
+  claim @trail.is_ready_for(@outline.ledger)
+  claim every method except [reading] { (old @outline.ledger).is_prefix_of(@outline.ledger) }
 
 pub fn Schedule.new(root: FolderId, limits: Limits) -> Schedule {
   Schedule { outline: Outline.new(root), budget: Budget.new(limits) }
@@ -130,9 +127,8 @@ pub fn Schedule.status(self, worker: Worker) -> Status {
   }
 }
 
-pub fn Schedule.job(self, worker: Worker) -> Job {
-  Job { place: @outline.place(@outline.rank_of(worker)), serial: @reading(worker).serial }
-}
+// Returns the folder that a worker has been given. There's room for its first page.
+pub fn Schedule.job(self, worker: Worker) -> Job { @outline.job(@outline.rank_of(worker)) }
 
 // Asks for room to add a page to the items that a worker has. Without it, the worker is stalled.
 pub fn Schedule.ask_for_page(edit self, worker: Worker, items: Size) {
@@ -155,7 +151,7 @@ pub fn Schedule.finish(edit self, worker: Worker, take listing: Frozen<Listing>)
     // This much stays with the listing.
     room = if reading.purpose is :caller { 0 } else { room_for(listing.entries.size) }
     reading.room -= room
-    @outline.finish(@outline.rank_of(worker), listing, reading.serial, room)
+    @outline.finish(@outline.rank_of(worker), listing, room)
     if @carry_on(worker) is some(job) { return job }
   }
 
@@ -177,9 +173,8 @@ inline fn Schedule.carry_on(edit self, worker: Worker) -> Job? {
   @budget.return_room(replace(edit reading.room, 0))
   if @budget.room_left() - reserve < room or not @budget.take_room(room) { return none }
   @outline.start(rank, worker)
-  @last_serial += 1
-  reading = Reading { serial: @last_serial, purpose: :read_ahead, room }
-  Job { place: @outline.place(rank), serial: @last_serial }
+  reading = Reading { purpose: :read_ahead, room }
+  @outline.job(rank)
 }
 
 // Frees a worker that has closed its folder and holds no items. Even a canceled reading keeps its
@@ -228,9 +223,10 @@ fn Schedule.serve_caller(edit self) {
 
 // Says whether the caller has pruned the first of a gap's folders.
 fn Schedule.is_pruned(edit self, rank: Rank) -> Bool {
+  claim result == any path in @pruned { path.bytes == @outline.place(rank).path() }
+
   if @pruned.is_empty() { return false }
-  @last_serial += 1
-  @trail.move_to(@outline.place(rank), @last_serial, proof_only([]))
+  @trail.follow(@outline.peek(rank))
   @pruned.has(@trail.path)
 }
 
@@ -303,8 +299,7 @@ fn Schedule.assign(edit self, rank: Rank, purpose: Purpose, room: Size) {
   worker = @idle.pop() else panic("a worker is idle")
   @budget.take_handle(purpose, @readings.size)
   @outline.start(rank, worker)
-  @last_serial += 1
-  @readings[worker] = Reading { serial: @last_serial, purpose, room }
+  @readings[worker] = Reading { purpose, room }
   @signals.push(:wake(worker))
 }
 

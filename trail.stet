@@ -2,6 +2,7 @@
 // keeps what they have in common.
 
 import ./listing { Listing, Place, is_serial_of }
+import ./outline { Job }
 import ./source { FolderId }
 
 type Mark { serial: Size, path_size: Size }
@@ -11,10 +12,11 @@ pub type Trail {
   pub readonly path: Text = "",
   pub readonly lineage: List<FolderId> = [],  // with the folder's own id last
   marks: List<Mark> = [],
+  pub readonly ledger: ProofOnly<List<Place>> = proof_only([]),  // as it was for the last job
 }
 
 // Up to each mark, the trail is the way to the folder that has the mark's serial.
-pub spec fn Trail.agrees_with(self, ledger: [Place]) -> Bool {
+spec fn Trail.agrees_with(self, ledger: [Place]) -> Bool {
   @lineage.size == @marks.size
     and (every depth, mark in @marks {
       mark.serial < ledger.size and @reaches(ledger[mark.serial], depth)
@@ -37,14 +39,27 @@ pub spec fn Trail.ends_at(self, place: Place) -> Bool {
   @lineage == place.lineage() and @path.bytes == place.path()
 }
 
+// It has had no ledger but this one, or the start of it.
+pub spec fn Trail.is_ready_for(self, ledger: [Place]) -> Bool {
+  @agrees_with(@ledger) and @ledger.is_prefix_of(ledger)
+}
+
 pub fn Trail.new() -> Trail {
-  claim result.agrees_with([])
+  claim result.is_ready_for([])
 
   Trail {}
 }
 
+// This uses up the job, or a folder that's slow to read would keep pruned listings in memory.
+pub fn Trail.follow(edit self, take job: Job) {
+  claim if (old self).is_ready_for(job.ledger) { @ends_at(job.place) and @is_ready_for(job.ledger) }
+
+  @move_to(job.place, job.serial, job.ledger)
+  @ledger = job.ledger
+}
+
 // `serial` is the one that the folder's listing will have.
-pub fn Trail.move_to(edit self, place: Place, serial: Size, ledger: ProofOnly<List<Place>>) {
+fn Trail.move_to(edit self, place: Place, serial: Size, ledger: ProofOnly<List<Place>>) {
   // Wherever it was before, it's right so long as no two places share a serial.
   spec is_fair = (old self).agrees_with(ledger)
     and place.agrees_with(ledger)

@@ -17,9 +17,9 @@ import tasks { Notify }
 import ./batch { Batch }
 import ./budget
 import ./listing { Draft, Listing }
-import ./outline { Worker }
+import ./outline { Job, Worker }
 import ./pace
-import ./schedule { Job, Schedule }
+import ./schedule { Schedule }
 import ./source
 import ./trail { Trail }
 

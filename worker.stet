@@ -28,7 +28,7 @@ pub fn work<S: Source>(source: S) uses Walker, tasks {
     invariant draft.items == []
 
     :ok(:read(job)) = wake.wait_for_item(() => Walker.take_order(worker)) else return
-    follow(edit trail, job)
+    trail.follow(job)
     var handle: S.Handle? = none
 
     // A task takes as long to start as a small folder does to read, so one watches many folders.
@@ -73,12 +73,9 @@ fn Shift.read_folders<S: Source>(
     close(source, edit handle)
     Closing.set(false)
     job = Walker.finish(@worker, Outcome { listing: Frozen.of(listing) }) else return
-    follow(edit trail, job)
+    trail.follow(job)
   }
 }
-
-// This uses up the job, or a folder that's slow to read would keep pruned listings in memory.
-fn follow(edit trail: Trail, take job: Job) { trail.move_to(job.place, job.serial, proof_only([])) }
 
 fn close<S: Source>(source: S, edit handle: S.Handle?) {
   as_cleanup(() => if handle.take() is some(opened) { source.close(opened) })
