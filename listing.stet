@@ -102,6 +102,8 @@ pub spec fn stands_for(
   }
 }
 
+pub spec fn room_in(listings: [Frozen<Listing>]) -> Int { listings.sum(listing => listing.room) }
+
 // Where a folder is, as one of its parent's subfolders.
 pub type Place {
   pub readonly parent: Frozen<Listing>,

@@ -4,7 +4,7 @@
 // for each folder that's being read, and one for each listing that has subfolders left to start. A
 // listing's subfolders go just where its own gap was, so no paths are compared to keep the order.
 
-import ./listing { Listing, Place, is_serial_of, still_agrees }
+import ./listing { Listing, Place, is_serial_of, room_in, still_agrees }
 import ./source { FolderId }
 
 pub type Worker = Size
@@ -51,7 +51,12 @@ internal type Job {
 // What was removed: listings that held this much room, and the folders of these workers.
 pub data Removed { room: Size = 0, workers: List<Worker> = [] }
 
+// The room that's held by the listings here.
+pub spec fn Outline.room(self) -> Int { room_in(@ready) + @gaps.sum(gap => room_in(gap.after)) }
+
 pub fn Outline.new(root: FolderId) -> Outline {
+  claim result.room() == 0
+
   Outline { gaps: [Gap { place: Place.root(root), work: :unstarted(1) }] }
 }
 
@@ -89,6 +94,7 @@ pub fn Outline.job(self, rank: Rank) -> Job {
 // Returns the first of a gap's folders, without starting it.
 pub fn Outline.peek(edit self, rank: Rank) -> Job {
   claim identical(result.ledger, @ledger) and identical(result.place, @place(rank))
+  claim @room() == (old self).room()
 
   serial = @new_serial(rank)
   Job { place: @place(rank), serial, ledger: @ledger }
@@ -116,6 +122,8 @@ inline fn Outline.new_serial(edit self, rank: Rank) -> Size {
 
 // Gives a worker the first of a gap's folders. Its reading then has the gap's rank.
 pub fn Outline.start(edit self, rank: Rank, worker: Worker) {
+  claim @room() == (old self).room()
+
   serial = @new_serial(rank)
   edit gap = @gap(rank)
   :unstarted(left) = gap.work else panic("the gap has folders to start")
@@ -132,6 +140,8 @@ pub fn Outline.start(edit self, rank: Rank, worker: Worker) {
 
 // Fills the gap of a folder that was being read, which makes its subfolders known.
 pub fn Outline.finish(edit self, rank: Rank, take listing: Frozen<Listing>, room: Size) {
+  claim @room() == (old self).room() + room
+
   if @gap(rank).work is not :reading(_) { panic("the gap is being read") }
   Gap { place, serial, after, .. } = @remove(rank)
   listing.edit_value(value => value.settle(place, serial, room))
@@ -149,6 +159,8 @@ pub fn Outline.finish(edit self, rank: Rank, take listing: Frozen<Listing>, room
 
 // Lists the first of a gap's folders as pruned, without reading it.
 pub fn Outline.skip(edit self, rank: Rank) {
+  claim @room() == (old self).room()
+
   @start(rank, 0)
   @finish(rank, Frozen.of(Listing.pruned()), 0)
 }
@@ -158,21 +170,30 @@ pub fn Outline.has_ready(self) -> Bool { not @ready.is_empty() }
 // Moves the listings that come before any gap into an empty list.
 pub fn Outline.collect(edit self, edit listings: List<Frozen<Listing>>) {
   require listings.is_empty()
+  claim @room() + room_in(listings) == (old self).room()
 
   swap(edit listings, edit @ready)
 }
 
 // Takes back listings that were collected.
 pub fn Outline.put_back(edit self, take listings: List<Frozen<Listing>>) {
+  claim @room() == (old self).room() + room_in(listings)
+
   listings.append(@ready.take())
   @ready = listings
 }
 
 // Removes what's beneath a folder that the caller is inside. It has passed all that it collected.
-pub fn Outline.prune_inside(edit self, depth: Size) -> Removed { @cut(0, 0, depth) }
+pub fn Outline.prune_inside(edit self, depth: Size) -> Removed {
+  claim @room() + result.room == (old self).room()
+
+  @cut(0, 0, depth)
+}
 
 // If the folder with these names has started, lists it as pruned and removes what's beneath it.
 pub fn Outline.prune_ahead(edit self, names: List<Str>) -> Removed {
+  claim @room() + result.room == (old self).room()
+
   rank = @gaps.size - @gaps.partition_point(gap => gap.place.names() >= names)
   edit listed = @listed_before(rank)
   at = listed.partition_point(listing => listing.placed().names() < names)
@@ -196,11 +217,19 @@ pub fn Outline.prune_ahead(edit self, names: List<Str>) -> Removed {
 // Removes all that's deeper than `depth`, from one of the listings before a gap up to the first
 // folder that isn't.
 fn Outline.cut(edit self, rank: Rank, at: Size, depth: Size) -> Removed {
+  claim @room() + result.room == (old self).room()
+
   var removed = Removed {}
   loop {
+    invariant @room() + removed.room == (old self).room()
+
+    spec before = removed.room
     edit listed = @listed_before(rank)
     var end = at
     while end < listed.size and listed[end].placed().depth > depth {
+      invariant at <= end and (end == at or end <= listed.size)
+      invariant if at <= listed.size { removed.room == before + room_in(listed[at..end]) }
+
       removed.room += listed[end].room
       end += 1
     }
@@ -222,6 +251,8 @@ pub fn Outline.has_started_after(self, rank: Rank) -> Bool {
 // Puts the latest folder that has started back among those that haven't. It has to come after a
 // gap, and the rank of that one stays the same.
 pub fn Outline.drop_latest(edit self) -> Removed {
+  claim @room() + result.room == (old self).room()
+
   var at = @gaps.find_where(Gap.has_started) else panic("a folder has started after a gap")
   var removed = Removed {}
   var place = if @gaps[at].after.pop() is some(listing) {

@@ -32,7 +32,7 @@ type Reading {
 
 pub type Schedule {
   outline: Outline,
-  budget: Budget,
+  pub readonly budget: Budget,
   pace: Pace = Pace.new(),
   readings: List<Reading?> = [],  // by worker
   idle: List<Worker> = [],  // The last one is used first, since it may not have gone to sleep yet.
@@ -45,7 +45,29 @@ pub type Schedule {
   claim @trail.is_ready_for(@outline.ledger)
   claim every method except [reading] { (old @outline.ledger).is_prefix_of(@outline.ledger) }
 
+  // The budget's handles are just those of the readings, so there are never too many of these.
+  claim @budget.handles_ahead == @readings.count(each => each?.purpose == :read_ahead)
+  claim @budget.handles_for_caller == @readings.count(each => each?.purpose == :caller)
+  claim @readings.count(each => each is not none) <= @budget.limits.handles
+  claim every method except [reading] { @budget.limits == old @budget.limits }
+
+  // So a reading is never replaced by another.
+  claim every worker in @idle { worker < @readings.size and @readings[worker] is none }
+  claim @idle.all_distinct(worker => worker)
+
+  // Room is neither lost nor made up. The exceptions say how much of it the caller's batch gets.
+  claim every pub method except [collect, give_back_room, prune_ahead] {
+    @room_lent() == (old self).room_lent()
+  }
+
+// The room that's in use, apart from that of the readings and listings that are here.
+pub spec fn Schedule.room_lent(self) -> Int {
+  @budget.room_used - @readings.sum(each => each?.room else 0) - @outline.room()
+}
+
 pub fn Schedule.new(root: FolderId, limits: Limits) -> Schedule {
+  claim result.room_lent() == 0 and result.budget.limits == limits
+
   Schedule { outline: Outline.new(root), budget: Budget.new(limits) }
 }
 
@@ -64,6 +86,8 @@ pub fn Schedule.end_tick(edit self) {
 // Refills the caller's batch, which is empty. If it stays so, the caller is now waiting for its
 // next folder, and is signaled when that's ready.
 pub fn Schedule.collect(edit self, edit batch: Batch) {
+  claim @room_lent() - batch.room() == (old self).room_lent() - (old batch).room()
+
   @budget.return_room(replace(edit batch.room_freed, 0))
   if not @outline.has_ready() {
     @is_caller_waiting = true
@@ -80,6 +104,8 @@ pub fn Schedule.collect(edit self, edit batch: Batch) {
 
 // Frees the room of the listings that the caller has entered or dropped.
 pub fn Schedule.give_back_room(edit self, edit batch: Batch) {
+  claim @room_lent() - batch.room() == (old self).room_lent() - (old batch).room()
+
   @budget.return_room(replace(edit batch.room_freed, 0))
   @hand_out_work()
 }
@@ -94,6 +120,8 @@ pub fn Schedule.prune_inside(edit self, depth: Size) {
 // Cancels all work on a folder that the caller hasn't entered, and beneath it, now and later. This
 // empties the batch, since the folder may be in it.
 pub fn Schedule.prune_ahead(edit self, edit batch: Batch, names: List<Str>) {
+  claim @room_lent() - batch.room() == (old self).room_lent() - (old batch).room()
+
   batch.listings.reverse()
   @outline.put_back(batch.listings.take())
   @give_up(@outline.prune_ahead(names))
@@ -162,6 +190,8 @@ pub fn Schedule.finish(edit self, worker: Worker, take listing: Frozen<Listing>)
 // Does what `release` would, in the usual case for a source that answers at once. There the time
 // that the lock is held decides how fast the walk is.
 inline fn Schedule.carry_on(edit self, worker: Worker) -> Job? {
+  claim @room_lent() == (old self).room_lent()
+
   reserve = (pace.few - 1) * @most_room_to_grow()
   edit reading = @reading(worker)
   if not @pace.uses_few or @readings.size - @idle.size != pace.few { return none }
@@ -193,11 +223,15 @@ pub fn Schedule.release(edit self, worker: Worker) {
 fn room_for(items: Size) -> Size { 1 + items }
 
 fn Schedule.hand_out_work(edit self) {
+  claim @room_lent() == (old self).room_lent()
+
   if @is_caller_waiting { @serve_caller() }
   if @stalls > 0 { @resume_stalled() }
 
   room = room_for(@budget.limits.page)
   while @wants_workers() and @has_worker(:read_ahead) and @outline.first_unstarted() is some(rank) {
+    invariant @room_lent() == (old self).room_lent()
+
     if @is_pruned(rank) {
       @outline.skip(rank)
     } else if @budget.is_nearly_full() and not @outline.has_started_after(rank) {
@@ -211,6 +245,8 @@ fn Schedule.hand_out_work(edit self) {
 }
 
 fn Schedule.serve_caller(edit self) {
+  claim @room_lent() == (old self).room_lent()
+
   if not @outline.has_ready() and @outline.worker(0) is none {
     if @is_pruned(0) { @outline.skip(0) } else if @has_worker(:caller) { @assign(0, :caller, 0) }
   }
@@ -224,6 +260,7 @@ fn Schedule.serve_caller(edit self) {
 // Says whether the caller has pruned the first of a gap's folders.
 fn Schedule.is_pruned(edit self, rank: Rank) -> Bool {
   claim result == any path in @pruned { path.bytes == @outline.place(rank).path() }
+  claim @room_lent() == (old self).room_lent()
 
   if @pruned.is_empty() { return false }
   @trail.follow(@outline.peek(rank))
@@ -237,6 +274,8 @@ fn Schedule.is_pruned(edit self, rank: Rank) -> Bool {
 // read-ahead is dropped if the room runs out while the caller is waiting. For a caller that's busy,
 // reading it twice would gain nothing.
 fn Schedule.find_room(edit self, room: Size, rank: Rank) -> Bool {
+  claim @room_lent() == (old self).room_lent() + if result { room } else { 0 }
+
   reserve = @room_to_grow_before(rank)
   if reserve > 0 {
     return @budget.room_left() - reserve >= room and @budget.take_room(room)
@@ -247,6 +286,8 @@ fn Schedule.find_room(edit self, room: Size, rank: Rank) -> Bool {
       and @budget.room_left() < room
       and @budget.room_left() + @room_on_its_way_back() < room
       and @outline.has_started_after(rank) {
+    invariant @room_lent() == (old self).room_lent()
+
     @give_up(@outline.drop_latest())
   }
 
@@ -279,6 +320,8 @@ fn Schedule.room_on_its_way_back(self) -> Int {
 
 // A worker's folder now has this many items.
 fn Schedule.count_page(edit self, worker: Worker, items: Size) {
+  claim @room_lent() == (old self).room_lent()
+
   // The last page can take some away, if it fails or has names that repeat.
   added = max(items - replace(edit @reading(worker).items, items), 0)
   if @pace.count_page(added) { @signals.push(:start_ticks) }
@@ -294,6 +337,8 @@ fn Schedule.has_worker(self, purpose: Purpose) -> Bool {
 }
 
 fn Schedule.assign(edit self, rank: Rank, purpose: Purpose, room: Size) {
+  claim @room_lent() == (old self).room_lent() - room
+
   proved require @budget.has_handle(purpose, @readings.size)
 
   worker = @idle.pop() else panic("a worker is idle")
@@ -305,8 +350,12 @@ fn Schedule.assign(edit self, rank: Rank, purpose: Purpose, room: Size) {
 
 // Gives room to the stalled readings, earliest first.
 fn Schedule.resume_stalled(edit self) {
+  claim @room_lent() == (old self).room_lent()
+
   var rank = 0
   while @stalls > 0 and @wants_workers() {
+    invariant @room_lent() == (old self).room_lent()
+
     if @outline.worker(rank) is some(worker) and @status(worker) is :stalled {
       room = @reading(worker).room_wanted
       if not @find_room(room, rank) { return }
@@ -319,6 +368,8 @@ fn Schedule.resume_stalled(edit self) {
 }
 
 fn Schedule.end_stall(edit self, worker: Worker) {
+  claim @room_lent() == (old self).room_lent()
+
   if replace(edit @reading(worker).room_wanted, 0) == 0 { return }
   @stalls -= 1
   @signals.push(:wake(worker))
@@ -326,6 +377,8 @@ fn Schedule.end_stall(edit self, worker: Worker) {
 
 // A folder that the caller has reached is no longer read-ahead, and can grow to any size.
 fn Schedule.hand_to_caller(edit self, worker: Worker) {
+  claim @room_lent() == (old self).room_lent()
+
   edit reading = @reading(worker)
   if reading.purpose is :caller { return }
   reading.purpose = :caller
@@ -336,8 +389,12 @@ fn Schedule.hand_to_caller(edit self, worker: Worker) {
 
 // Frees the room of listings that were removed, and cancels the readings that were.
 fn Schedule.give_up(edit self, removed: Removed) {
+  claim @room_lent() == (old self).room_lent() - removed.room
+
   @budget.return_room(removed.room)
   for worker in removed.workers {
+    invariant @room_lent() == (old self).room_lent() - removed.room
+
     @reading(worker).is_canceled = true
     @end_stall(worker)
     @signals.push(:wake(worker))
