@@ -14,6 +14,10 @@ pub port type Coordinator {
   has_begun: Bool = false,
   is_stopped: Bool = false,
 }
+  claim @schedule.is_sound()
+
+  // A worker never asks the source for more than the page that it has room for.
+  claim @page == @schedule.budget.limits.page
 
 internal type Order = read(Job) | stop
 internal type Turn = go | wait | give_up

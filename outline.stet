@@ -54,8 +54,14 @@ pub data Removed { room: Size = 0, workers: List<Worker> = [] }
 // The room that's held by the listings here.
 pub spec fn Outline.room(self) -> Int { room_in(@ready) + @gaps.sum(gap => room_in(gap.after)) }
 
+// How many of the folders here a worker is reading.
+pub spec fn Outline.given_to(self, worker: Worker) -> Int {
+  @gaps.count(gap => gap.work == :reading(worker))
+}
+
 pub fn Outline.new(root: FolderId) -> Outline {
   claim result.room() == 0
+  claim every each: Worker { result.given_to(each) == 0 }
 
   Outline { gaps: [Gap { place: Place.root(root), work: :unstarted(1) }] }
 }
@@ -73,6 +79,8 @@ pub fn Outline.worker(self, rank: Rank) -> Worker? {
 }
 
 pub fn Outline.rank_of(self, worker: Worker) -> Rank {
+  claim @worker(result) == worker
+
   at = @gaps.find_last_where(gap => gap.work == :reading(worker))
   @gaps.size - 1 - (at else panic("the worker has a folder"))
 }
@@ -95,6 +103,7 @@ pub fn Outline.job(self, rank: Rank) -> Job {
 pub fn Outline.peek(edit self, rank: Rank) -> Job {
   claim identical(result.ledger, @ledger) and identical(result.place, @place(rank))
   claim @room() == (old self).room()
+  claim every each: Worker { @given_to(each) == (old self).given_to(each) }
 
   serial = @new_serial(rank)
   Job { place: @place(rank), serial, ledger: @ledger }
@@ -123,6 +132,11 @@ inline fn Outline.new_serial(edit self, rank: Rank) -> Size {
 // Gives a worker the first of a gap's folders. Its reading then has the gap's rank.
 pub fn Outline.start(edit self, rank: Rank, worker: Worker) {
   claim @room() == (old self).room()
+  claim every each: Worker {
+    @given_to(each) == (old self).given_to(each) + if each == worker { 1 } else { 0 }
+  }
+
+  claim @worker(rank) == worker
 
   serial = @new_serial(rank)
   edit gap = @gap(rank)
@@ -141,6 +155,10 @@ pub fn Outline.start(edit self, rank: Rank, worker: Worker) {
 // Fills the gap of a folder that was being read, which makes its subfolders known.
 pub fn Outline.finish(edit self, rank: Rank, take listing: Frozen<Listing>, room: Size) {
   claim @room() == (old self).room() + room
+  claim every each: Worker {
+    @given_to(each)
+      == (old self).given_to(each) - if (old self).worker(rank) == each { 1 } else { 0 }
+  }
 
   if @gap(rank).work is not :reading(_) { panic("the gap is being read") }
   Gap { place, serial, after, .. } = @remove(rank)
@@ -160,6 +178,7 @@ pub fn Outline.finish(edit self, rank: Rank, take listing: Frozen<Listing>, room
 // Lists the first of a gap's folders as pruned, without reading it.
 pub fn Outline.skip(edit self, rank: Rank) {
   claim @room() == (old self).room()
+  claim every each: Worker { @given_to(each) == (old self).given_to(each) }
 
   @start(rank, 0)
   @finish(rank, Frozen.of(Listing.pruned()), 0)
@@ -171,6 +190,7 @@ pub fn Outline.has_ready(self) -> Bool { not @ready.is_empty() }
 pub fn Outline.collect(edit self, edit listings: List<Frozen<Listing>>) {
   require listings.is_empty()
   claim @room() + room_in(listings) == (old self).room()
+  claim every each: Worker { @given_to(each) == (old self).given_to(each) }
 
   swap(edit listings, edit @ready)
 }
@@ -178,6 +198,7 @@ pub fn Outline.collect(edit self, edit listings: List<Frozen<Listing>>) {
 // Takes back listings that were collected.
 pub fn Outline.put_back(edit self, take listings: List<Frozen<Listing>>) {
   claim @room() == (old self).room() + room_in(listings)
+  claim every each: Worker { @given_to(each) == (old self).given_to(each) }
 
   listings.append(@ready.take())
   @ready = listings
@@ -186,6 +207,9 @@ pub fn Outline.put_back(edit self, take listings: List<Frozen<Listing>>) {
 // Removes what's beneath a folder that the caller is inside. It has passed all that it collected.
 pub fn Outline.prune_inside(edit self, depth: Size) -> Removed {
   claim @room() + result.room == (old self).room()
+  claim every each: Worker {
+    @given_to(each) + result.workers.count_of(each) == (old self).given_to(each)
+  }
 
   @cut(0, 0, depth)
 }
@@ -193,6 +217,9 @@ pub fn Outline.prune_inside(edit self, depth: Size) -> Removed {
 // If the folder with these names has started, lists it as pruned and removes what's beneath it.
 pub fn Outline.prune_ahead(edit self, names: List<Str>) -> Removed {
   claim @room() + result.room == (old self).room()
+  claim every each: Worker {
+    @given_to(each) + result.workers.count_of(each) == (old self).given_to(each)
+  }
 
   rank = @gaps.size - @gaps.partition_point(gap => gap.place.names() >= names)
   edit listed = @listed_before(rank)
@@ -218,10 +245,16 @@ pub fn Outline.prune_ahead(edit self, names: List<Str>) -> Removed {
 // folder that isn't.
 fn Outline.cut(edit self, rank: Rank, at: Size, depth: Size) -> Removed {
   claim @room() + result.room == (old self).room()
+  claim every each: Worker {
+    @given_to(each) + result.workers.count_of(each) == (old self).given_to(each)
+  }
 
   var removed = Removed {}
   loop {
     invariant @room() + removed.room == (old self).room()
+    invariant every each: Worker {
+      @given_to(each) + removed.workers.count_of(each) == (old self).given_to(each)
+    }
 
     spec before = removed.room
     edit listed = @listed_before(rank)
@@ -252,6 +285,9 @@ pub fn Outline.has_started_after(self, rank: Rank) -> Bool {
 // gap, and the rank of that one stays the same.
 pub fn Outline.drop_latest(edit self) -> Removed {
   claim @room() + result.room == (old self).room()
+  claim every each: Worker {
+    @given_to(each) + result.workers.count_of(each) == (old self).given_to(each)
+  }
 
   var at = @gaps.find_where(Gap.has_started) else panic("a folder has started after a gap")
   var removed = Removed {}

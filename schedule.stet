@@ -65,8 +65,42 @@ pub spec fn Schedule.room_lent(self) -> Int {
   @budget.room_used - @readings.sum(each => each?.room else 0) - @outline.room()
 }
 
+// Each reading has room for what its worker holds, and is canceled unless its folder is in the
+// outline.
+pub spec fn Schedule.is_sound(self) -> Bool { @has_room_but_for(none) and @is_linked_but_for([]) }
+
+spec fn Schedule.has_room_but_for(self, done: Worker?) -> Bool {
+  every worker, each in @readings {
+    if worker != done and each is some(reading) { reading.has_room(@budget.limits.page) }
+  }
+}
+
+// There's room for the folder and its items, and for a page more unless it's stalled or canceled.
+spec fn Reading.has_room(self, page: Size) -> Bool {
+  @purpose is :caller
+    or (@room >= 1 + @items and (@is_canceled or @room + @room_wanted >= 1 + @items + page))
+}
+
+// The `loose` workers' folders have just left the outline.
+spec fn Schedule.is_linked_but_for(self, loose: [Worker]) -> Bool {
+  every worker: Worker {
+    @outline.given_to(worker) + loose.count_of(worker) == if @is_wanted(worker) { 1 } else { 0 }
+  }
+}
+
+// No reading has changed, apart from any that were canceled.
+spec fn Schedule.has_only_canceled(self, before: [Reading?]) -> Bool {
+  @readings.size == before.size
+    and every worker, each in @readings { each == before[worker] or each?.is_canceled == true }
+}
+
+spec fn Schedule.is_wanted(self, worker: Worker) -> Bool {
+  worker < @readings.size and @readings[worker] is some(reading) and not reading.is_canceled
+}
+
 pub fn Schedule.new(root: FolderId, limits: Limits) -> Schedule {
   claim result.room_lent() == 0 and result.budget.limits == limits
+  claim result.is_sound()
 
   Schedule { outline: Outline.new(root), budget: Budget.new(limits) }
 }
@@ -77,6 +111,9 @@ pub fn Schedule.next_signal(edit self) -> Signal? { @signals.pop() }
 pub fn Schedule.is_ticking(self) -> Bool { @pace.uses_few }
 
 pub fn Schedule.end_tick(edit self) {
+  proved require @is_sound()
+  claim @is_sound()
+
   @pace.end_tick()
   @hand_out_work()
 }
@@ -86,7 +123,9 @@ pub fn Schedule.end_tick(edit self) {
 // Refills the caller's batch, which is empty. If it stays so, the caller is now waiting for its
 // next folder, and is signaled when that's ready.
 pub fn Schedule.collect(edit self, edit batch: Batch) {
+  proved require @is_sound()
   claim @room_lent() - batch.room() == (old self).room_lent() - (old batch).room()
+  claim @is_sound()
 
   @budget.return_room(replace(edit batch.room_freed, 0))
   if not @outline.has_ready() {
@@ -104,7 +143,9 @@ pub fn Schedule.collect(edit self, edit batch: Batch) {
 
 // Frees the room of the listings that the caller has entered or dropped.
 pub fn Schedule.give_back_room(edit self, edit batch: Batch) {
+  proved require @is_sound()
   claim @room_lent() - batch.room() == (old self).room_lent() - (old batch).room()
+  claim @is_sound()
 
   @budget.return_room(replace(edit batch.room_freed, 0))
   @hand_out_work()
@@ -112,6 +153,9 @@ pub fn Schedule.give_back_room(edit self, edit batch: Batch) {
 
 // Cancels all work beneath a folder that the caller is inside. Its batch is empty.
 pub fn Schedule.prune_inside(edit self, depth: Size) {
+  proved require @is_sound()
+  claim @is_sound()
+
   @is_caller_waiting = false
   @give_up(@outline.prune_inside(depth))
   @hand_out_work()
@@ -120,7 +164,9 @@ pub fn Schedule.prune_inside(edit self, depth: Size) {
 // Cancels all work on a folder that the caller hasn't entered, and beneath it, now and later. This
 // empties the batch, since the folder may be in it.
 pub fn Schedule.prune_ahead(edit self, edit batch: Batch, names: List<Str>) {
+  proved require @is_sound()
   claim @room_lent() - batch.room() == (old self).room_lent() - (old batch).room()
+  claim @is_sound()
 
   batch.listings.reverse()
   @outline.put_back(batch.listings.take())
@@ -137,6 +183,9 @@ pub fn Schedule.forget_prune(edit self, path: Str) { _ = @pruned.swap_remove(pat
 // What a worker does
 
 pub fn Schedule.add_worker(edit self) -> Worker {
+  proved require @is_sound()
+  claim @is_sound()
+
   worker = @readings.size
   @readings.push(none)
   @idle.push(worker)
@@ -160,10 +209,15 @@ pub fn Schedule.job(self, worker: Worker) -> Job { @outline.job(@outline.rank_of
 
 // Asks for room to add a page to the items that a worker has. Without it, the worker is stalled.
 pub fn Schedule.ask_for_page(edit self, worker: Worker, items: Size) {
+  proved require @is_sound()
+  claim @is_sound()
+
   @count_page(worker, items)
   edit reading = @reading(worker)
+  if reading.purpose is :caller { return }
+  if room_for(items) > reading.room { panic("a page is only read once there's room for it") }
   extra_room = room_for(items) + @budget.limits.page - reading.room
-  if not reading.is_canceled and reading.purpose is :read_ahead and extra_room > 0 {
+  if not reading.is_canceled and extra_room > 0 {
     reading.room_wanted = extra_room
     @stalls += 1
     @hand_out_work()
@@ -172,25 +226,47 @@ pub fn Schedule.ask_for_page(edit self, worker: Worker, items: Size) {
 
 // Takes the listing from a worker that has closed its folder, and returns its next job, if any.
 pub fn Schedule.finish(edit self, worker: Worker, take listing: Frozen<Listing>) -> Job? {
+  proved require @is_sound()
+  claim @is_sound()
+
   @outline.prefetch()
   @count_page(worker, listing.entries.size)
-  edit reading = @reading(worker)
-  if not reading.is_canceled {
-    // This much stays with the listing.
-    room = if reading.purpose is :caller { 0 } else { room_for(listing.entries.size) }
-    reading.room -= room
-    @outline.finish(@outline.rank_of(worker), listing, room)
+  if not @reading(worker).is_canceled {
+    @keep(worker, listing)
     if @carry_on(worker) is some(job) { return job }
   }
 
-  @release(worker)
+  @free(worker)
   if @status(worker) is :idle { none } else { @job(worker) }
 }
 
-// Does what `release` would, in the usual case for a source that answers at once. There the time
+// Moves a listing into the outline, with some of its reading's room.
+inline fn Schedule.keep(edit self, worker: Worker, take listing: Frozen<Listing>) {
+  // Unless the caller is waiting for it, that's room for the folder and for each of its entries.
+  claim @outline.room()
+    == (old self).outline.room()
+      + if (old @readings)[worker]?.purpose == :caller { 0 } else { 1 + listing.entries.size }
+
+  proved require @has_room_but_for(worker) and @is_linked_but_for([])
+  claim @has_room_but_for(worker) and @is_linked_but_for([worker])
+  claim @room_lent() == (old self).room_lent()
+
+  edit reading = @reading(worker)
+  room = if reading.purpose is :caller { 0 } else { room_for(listing.entries.size) }
+  reading.room -= room
+  @outline.finish(@outline.rank_of(worker), listing, room)
+}
+
+// Does what `free` would, in the usual case for a source that answers at once. There the time
 // that the lock is held decides how fast the walk is.
 inline fn Schedule.carry_on(edit self, worker: Worker) -> Job? {
+  proved require @has_room_but_for(worker) and @is_linked_but_for([worker])
   claim @room_lent() == (old self).room_lent()
+  claim if result is none {
+    @has_room_but_for(worker) and @is_linked_but_for([worker])
+  } else {
+    @is_sound()
+  }
 
   reserve = (pace.few - 1) * @most_room_to_grow()
   edit reading = @reading(worker)
@@ -207,9 +283,21 @@ inline fn Schedule.carry_on(edit self, worker: Worker) -> Job? {
   @outline.job(rank)
 }
 
-// Frees a worker that has closed its folder and holds no items. Even a canceled reading keeps its
-// handle and its room until this.
+// Frees a worker whose folder was canceled, once it has closed that and holds no items. The reading
+// keeps its handle and its room until this.
 pub fn Schedule.release(edit self, worker: Worker) {
+  require @status(worker) is :canceled
+  proved require @is_sound()
+  claim @is_sound()
+
+  @free(worker)
+}
+
+fn Schedule.free(edit self, worker: Worker) {
+  proved require @has_room_but_for(worker)
+  proved require @is_linked_but_for(if @is_wanted(worker) { [worker] } else { [] })
+  claim @is_sound() and @room_lent() == (old self).room_lent()
+
   reading = @readings[worker].take() else panic("only a busy worker is released")
   @budget.return_handle(reading.purpose)
   @budget.return_room(reading.room)
@@ -223,14 +311,16 @@ pub fn Schedule.release(edit self, worker: Worker) {
 fn room_for(items: Size) -> Size { 1 + items }
 
 fn Schedule.hand_out_work(edit self) {
+  proved require @is_sound()
   claim @room_lent() == (old self).room_lent()
+  claim @is_sound()
 
   if @is_caller_waiting { @serve_caller() }
   if @stalls > 0 { @resume_stalled() }
 
   room = room_for(@budget.limits.page)
   while @wants_workers() and @has_worker(:read_ahead) and @outline.first_unstarted() is some(rank) {
-    invariant @room_lent() == (old self).room_lent()
+    invariant @room_lent() == (old self).room_lent() and @is_sound()
 
     if @is_pruned(rank) {
       @outline.skip(rank)
@@ -245,7 +335,9 @@ fn Schedule.hand_out_work(edit self) {
 }
 
 fn Schedule.serve_caller(edit self) {
+  proved require @is_sound()
   claim @room_lent() == (old self).room_lent()
+  claim @is_sound()
 
   if not @outline.has_ready() and @outline.worker(0) is none {
     if @is_pruned(0) { @outline.skip(0) } else if @has_worker(:caller) { @assign(0, :caller, 0) }
@@ -259,8 +351,10 @@ fn Schedule.serve_caller(edit self) {
 
 // Says whether the caller has pruned the first of a gap's folders.
 fn Schedule.is_pruned(edit self, rank: Rank) -> Bool {
+  proved require @is_sound()
   claim result == any path in @pruned { path.bytes == @outline.place(rank).path() }
   claim @room_lent() == (old self).room_lent()
+  claim @is_sound()
 
   if @pruned.is_empty() { return false }
   @trail.follow(@outline.peek(rank))
@@ -274,7 +368,10 @@ fn Schedule.is_pruned(edit self, rank: Rank) -> Bool {
 // read-ahead is dropped if the room runs out while the caller is waiting. For a caller that's busy,
 // reading it twice would gain nothing.
 fn Schedule.find_room(edit self, room: Size, rank: Rank) -> Bool {
+  proved require @is_sound()
   claim @room_lent() == (old self).room_lent() + if result { room } else { 0 }
+  claim @is_sound()
+  claim @has_only_canceled(old @readings)
 
   reserve = @room_to_grow_before(rank)
   if reserve > 0 {
@@ -286,7 +383,8 @@ fn Schedule.find_room(edit self, room: Size, rank: Rank) -> Bool {
       and @budget.room_left() < room
       and @budget.room_left() + @room_on_its_way_back() < room
       and @outline.has_started_after(rank) {
-    invariant @room_lent() == (old self).room_lent()
+    invariant @room_lent() == (old self).room_lent() and @is_sound()
+    invariant @has_only_canceled(old @readings)
 
     @give_up(@outline.drop_latest())
   }
@@ -337,7 +435,10 @@ fn Schedule.has_worker(self, purpose: Purpose) -> Bool {
 }
 
 fn Schedule.assign(edit self, rank: Rank, purpose: Purpose, room: Size) {
+  proved require @is_sound()
+  proved require purpose is :caller or room == 1 + @budget.limits.page
   claim @room_lent() == (old self).room_lent() - room
+  claim @is_sound()
 
   proved require @budget.has_handle(purpose, @readings.size)
 
@@ -350,11 +451,13 @@ fn Schedule.assign(edit self, rank: Rank, purpose: Purpose, room: Size) {
 
 // Gives room to the stalled readings, earliest first.
 fn Schedule.resume_stalled(edit self) {
+  proved require @is_sound()
   claim @room_lent() == (old self).room_lent()
+  claim @is_sound()
 
   var rank = 0
   while @stalls > 0 and @wants_workers() {
-    invariant @room_lent() == (old self).room_lent()
+    invariant @room_lent() == (old self).room_lent() and @is_sound()
 
     if @outline.worker(rank) is some(worker) and @status(worker) is :stalled {
       room = @reading(worker).room_wanted
@@ -377,7 +480,9 @@ fn Schedule.end_stall(edit self, worker: Worker) {
 
 // A folder that the caller has reached is no longer read-ahead, and can grow to any size.
 fn Schedule.hand_to_caller(edit self, worker: Worker) {
+  proved require @is_sound()
   claim @room_lent() == (old self).room_lent()
+  claim @is_sound()
 
   edit reading = @reading(worker)
   if reading.purpose is :caller { return }
@@ -389,12 +494,18 @@ fn Schedule.hand_to_caller(edit self, worker: Worker) {
 
 // Frees the room of listings that were removed, and cancels the readings that were.
 fn Schedule.give_up(edit self, removed: Removed) {
+  proved require @has_room_but_for(none) and @is_linked_but_for(removed.workers)
   claim @room_lent() == (old self).room_lent() - removed.room
+  claim @is_sound()
+  claim @has_only_canceled(old @readings)
 
   @budget.return_room(removed.room)
-  for worker in removed.workers {
+  for at, worker in removed.workers {
+    invariant @has_room_but_for(none) and @is_linked_but_for(removed.workers[at..])
+    invariant @has_only_canceled(old @readings)
     invariant @room_lent() == (old self).room_lent() - removed.room
 
+    prove removed.workers[at..] == [worker] + removed.workers[at + 1..]
     @reading(worker).is_canceled = true
     @end_stall(worker)
     @signals.push(:wake(worker))
