@@ -2,6 +2,10 @@
 // once, so that it seldom takes the lock. They count as read-ahead until it gives their room back.
 
 import ./listing { Listing, room_in }
+import ./sequence {
+  Spot, following, out_to, run_up_to, skips_a_listing, skips_what_is_deeper, splits_at, spot_of,
+  start_of,
+}
 
 internal type Batch {
   internal listings: List<Frozen<Listing>> = [],  // The next one is last.
@@ -17,6 +21,13 @@ internal spec fn Batch.room(self) -> Int { room_in(@listings) + @room_freed }
 // Quick workers list about three times this many entries during a pause.
 const small = 300
 
+// Its listings are those of the walk from `start` up to `end`.
+internal spec fn Batch.spans(self, start: Spot?, end: Spot?) -> Bool {
+  identical(@start(end), start) and run_up_to(@listings.reversed(), end)
+}
+
+internal spec fn Batch.start(self, end: Spot?) -> Spot? { start_of(@listings.reversed(), end) }
+
 internal fn Batch.new() -> Batch {
   claim result.room() == 0
 
@@ -27,6 +38,20 @@ internal fn Batch.is_empty(self) -> Bool { @listings.is_empty() }
 
 internal fn Batch.next(edit self) -> Frozen<Listing>? {
   claim @room() == (old self).room()
+  claim (result is none) == (old @listings).is_empty()
+  claim if result is some(listing) { identical(old @listings, @listings + [listing]) }
+  claim every end: Spot? {
+    if result is some(listing) and (old self).spans((old self).start(end), end) {
+      listing.place is some(place)
+        and identical(some(spot_of(place)), (old self).start(end))
+        and @spans(following(listing), end)
+    }
+  } by {
+    if old @listings.size > 0 { splits_at((old @listings).reversed(), 0, end) }
+    if result is not none {
+      prove identical((old @listings).reversed()[1..], @listings.reversed())
+    }
+  }
 
   listing = try @listings.pop()
   @room_freed += listing.room
@@ -39,8 +64,31 @@ internal fn Batch.next(edit self) -> Frozen<Listing>? {
 // beneath the folder anywhere else.
 internal fn Batch.prune_inside(edit self, depth: Size) {
   claim @room() == (old self).room()
+  claim every end: Spot? {
+    if (old self).spans((old self).start(end), end) {
+      @spans(@start(end), end)
+        and identical(
+          out_to((old self).start(end), depth),
+          if @listings.is_empty() { out_to(end, depth) } else { @start(end) },
+        )
+    }
+  } by {
+    if @listings.last()?.place is some(place) { skips_what_is_deeper(place, depth) }
+  }
 
-  while @listings.last() is some(listing) and listing.placed().depth > depth { _ = @next() }
+  while @listings.last() is some(listing) and listing.placed().depth > depth {
+    invariant @room() == (old self).room()
+    invariant every end: Spot? {
+      if (old self).spans((old self).start(end), end) {
+        @spans(@start(end), end)
+          and identical(out_to((old self).start(end), depth), out_to(@start(end), depth))
+      }
+    }
+
+    proof skips_a_listing(listing, depth)
+    proof skips_what_is_deeper(listing.placed(), depth)
+    _ = @next()
+  }
 }
 
 internal fn Batch.should_give_back_room(self) -> Bool { @room_freed > @most_to_keep }

@@ -4,7 +4,13 @@
 // for each folder that's being read, and one for each listing that has subfolders left to start. A
 // listing's subfolders go just where its own gap was, so no paths are compared to keep the order.
 
+part proofs/outline
+
 import ./listing { Listing, Place, is_serial_of, room_in, still_agrees }
+import ./sequence {
+  Spot, following, one_runs, out_to, past, past_all_of, run_up_to, runs_join, skips_a_listing,
+  skips_what_is_deeper, splits_at, spot_of, start_of,
+}
 import ./source { FolderId }
 
 pub type Worker = Size
@@ -59,9 +65,47 @@ pub spec fn Outline.given_to(self, worker: Worker) -> Int {
   @gaps.count(gap => gap.work == :reading(worker))
 }
 
+// From the first gap on, each folder is followed by the next in the walk, until that ends. So the
+// folders are in order, and none that's known is missing or here twice.
+pub spec fn Outline.is_unbroken(self) -> Bool {
+  every at, gap in @gaps { gap.leads_to(next_gap(@gaps, at)) }
+}
+
+// The listings that are ready start at this folder, and lead up to the first gap in the same way.
+pub spec fn Outline.starts_at(self, spot: Spot?) -> Bool { @listed_from(@gaps.size, spot) }
+
+// The next folder for the caller to collect.
+pub spec fn Outline.front(self) -> Spot? { start_of(@ready, next_gap(@gaps, @gaps.size)) }
+
+pub spec fn Outline.starts_as(self, before: Outline) -> Bool {
+  if before.starts_at(before.front()) { @starts_at(before.front()) } else { true }
+}
+
+spec fn next_gap(gaps: [Gap], at: Int) -> Spot? {
+  if 0 < at <= gaps.size { spot_of(gaps[at - 1].place) } else { none }
+}
+
+spec fn Gap.past(self) -> Spot? {
+  if @work is :reading(_) { past(@place) } else { past_all_of(@place.parent.value) }
+}
+
+spec fn Gap.leads_to(self, end: Spot?) -> Bool {
+  identical(start_of(@after, end), @past()) and run_up_to(@after, end)
+}
+
+spec fn Outline.listed(self, at: Int) -> List<Frozen<Listing>> {
+  if 0 <= at < @gaps.size { @gaps[at].after } else { @ready }
+}
+
+spec fn Outline.listed_from(self, at: Int, spot: Spot?) -> Bool {
+  identical(start_of(@listed(at), next_gap(@gaps, at)), spot)
+    and run_up_to(@listed(at), next_gap(@gaps, at))
+}
+
 pub fn Outline.new(root: FolderId) -> Outline {
   claim result.room() == 0
   claim every each: Worker { result.given_to(each) == 0 }
+  claim result.is_unbroken() and result.starts_at(result.front())
 
   Outline { gaps: [Gap { place: Place.root(root), work: :unstarted(1) }] }
 }
@@ -101,9 +145,11 @@ pub fn Outline.job(self, rank: Rank) -> Job {
 
 // Returns the first of a gap's folders, without starting it.
 pub fn Outline.peek(edit self, rank: Rank) -> Job {
+  proved require @is_unbroken()
   claim identical(result.ledger, @ledger) and identical(result.place, @place(rank))
   claim @room() == (old self).room()
   claim every each: Worker { @given_to(each) == (old self).given_to(each) }
+  claim @is_unbroken() and @starts_as(old self)
 
   serial = @new_serial(rank)
   Job { place: @place(rank), serial, ledger: @ledger }
@@ -131,10 +177,13 @@ inline fn Outline.new_serial(edit self, rank: Rank) -> Size {
 
 // Gives a worker the first of a gap's folders. Its reading then has the gap's rank.
 pub fn Outline.start(edit self, rank: Rank, worker: Worker) {
+  proved require @is_unbroken()
   claim @room() == (old self).room()
   claim every each: Worker {
     @given_to(each) == (old self).given_to(each) + if each == worker { 1 } else { 0 }
   }
+
+  claim @is_unbroken() and @starts_as(old self)
 
   claim @worker(rank) == worker
 
@@ -154,16 +203,25 @@ pub fn Outline.start(edit self, rank: Rank, worker: Worker) {
 
 // Fills the gap of a folder that was being read, which makes its subfolders known.
 pub fn Outline.finish(edit self, rank: Rank, take listing: Frozen<Listing>, room: Size) {
+  proved require @is_unbroken()
   claim @room() == (old self).room() + room
   claim every each: Worker {
     @given_to(each)
       == (old self).given_to(each) - if (old self).worker(rank) == each { 1 } else { 0 }
   }
 
+  claim @is_unbroken() and @starts_as(old self)
+
   if @gap(rank).work is not :reading(_) { panic("the gap is being read") }
+  spec at = @gaps.size - 1 - rank
+  spec end = next_gap(@gaps, at)
+  spec earlier = @listed(at + 1)
   Gap { place, serial, after, .. } = @remove(rank)
   listing.edit_value(value => value.settle(place, serial, room))
+  proof one_runs(listing, following(listing))
+  proof runs_join(earlier, [listing], following(listing))
   if listing.subfolders.is_empty() {
+    proof runs_join(earlier + [listing], after, end)
     edit before = @listed_before(rank)
     before.push(listing)
     if not after.is_empty() { before.append(after) }
@@ -177,8 +235,10 @@ pub fn Outline.finish(edit self, rank: Rank, take listing: Frozen<Listing>, room
 
 // Lists the first of a gap's folders as pruned, without reading it.
 pub fn Outline.skip(edit self, rank: Rank) {
+  proved require @is_unbroken()
   claim @room() == (old self).room()
   claim every each: Worker { @given_to(each) == (old self).given_to(each) }
+  claim @is_unbroken() and @starts_as(old self)
 
   @start(rank, 0)
   @finish(rank, Frozen.of(Listing.pruned()), 0)
@@ -188,27 +248,46 @@ pub fn Outline.has_ready(self) -> Bool { not @ready.is_empty() }
 
 // Moves the listings that come before any gap into an empty list.
 pub fn Outline.collect(edit self, edit listings: List<Frozen<Listing>>) {
+  proved require @is_unbroken()
   require listings.is_empty()
   claim @room() + room_in(listings) == (old self).room()
   claim every each: Worker { @given_to(each) == (old self).given_to(each) }
+  claim @is_unbroken() and @starts_at(@front())
+  claim if (old self).starts_at((old self).front()) {
+    identical(start_of(listings, @front()), (old self).front()) and run_up_to(listings, @front())
+  }
+
+  claim not @has_ready()
 
   swap(edit listings, edit @ready)
 }
 
 // Takes back listings that were collected.
 pub fn Outline.put_back(edit self, take listings: List<Frozen<Listing>>) {
+  proved require @is_unbroken()
   claim @room() == (old self).room() + room_in(listings)
   claim every each: Worker { @given_to(each) == (old self).given_to(each) }
+  claim @is_unbroken()
+  claim if (old self).starts_at((old self).front()) and run_up_to(listings, (old self).front()) {
+    @starts_at(start_of(listings, (old self).front()))
+  }
 
+  proof runs_join(listings, @ready, next_gap(@gaps, @gaps.size))
   listings.append(@ready.take())
   @ready = listings
 }
 
 // Removes what's beneath a folder that the caller is inside. It has passed all that it collected.
 pub fn Outline.prune_inside(edit self, depth: Size) -> Removed {
+  proved require @is_unbroken()
   claim @room() + result.room == (old self).room()
   claim every each: Worker {
     @given_to(each) + result.workers.count_of(each) == (old self).given_to(each)
+  }
+
+  claim @is_unbroken()
+  claim if (old self).starts_at((old self).front()) {
+    @starts_at(out_to((old self).front(), depth))
   }
 
   @cut(0, 0, depth)
@@ -216,22 +295,18 @@ pub fn Outline.prune_inside(edit self, depth: Size) -> Removed {
 
 // If the folder with these names has started, lists it as pruned and removes what's beneath it.
 pub fn Outline.prune_ahead(edit self, names: List<Str>) -> Removed {
+  proved require @is_unbroken()
   claim @room() + result.room == (old self).room()
   claim every each: Worker {
     @given_to(each) + result.workers.count_of(each) == (old self).given_to(each)
   }
 
+  claim @is_unbroken() and @starts_as(old self)
+
   rank = @gaps.size - @gaps.partition_point(gap => gap.place.names() >= names)
   edit listed = @listed_before(rank)
   at = listed.partition_point(listing => listing.placed().names() < names)
-  if at < listed.size and listed[at].placed().names() == names {
-    var empty = Listing.pruned()
-    empty.settle(listed[at].placed(), 0, 0)
-    full = replace(edit listed[at], Frozen.of(empty))
-    var removed = @cut(rank, at + 1, names.size)
-    removed.room += full.room
-    return removed
-  }
+  if at < listed.size and listed[at].placed().names() == names { return @prune_listed(rank, at) }
 
   if rank < @gaps.size and @worker(rank) is some(worker) and @place(rank).names() == names {
     @finish(rank, Frozen.of(Listing.pruned()), 0)
@@ -241,12 +316,48 @@ pub fn Outline.prune_ahead(edit self, names: List<Str>) -> Removed {
   Removed {}
 }
 
-// Removes all that's deeper than `depth`, from one of the listings before a gap up to the first
-// folder that isn't.
-fn Outline.cut(edit self, rank: Rank, at: Size, depth: Size) -> Removed {
+// Replaces one of the listings before a gap with a pruned one, and removes what's beneath it.
+fn Outline.prune_listed(edit self, rank: Rank, at: Size) -> Removed {
+  proved require @is_unbroken() and rank <= @gaps.size and at < @listed(@gaps.size - rank).size
+  claim @is_unbroken() and @starts_as(old self)
   claim @room() + result.room == (old self).room()
   claim every each: Worker {
     @given_to(each) + result.workers.count_of(each) == (old self).given_to(each)
+  }
+
+  spec was = @listed(@gaps.size - rank)
+  spec old_end = next_gap(@gaps, @gaps.size - rank)
+  edit listed = @listed_before(rank)
+  var empty = Listing.pruned()
+  empty.settle(listed[at].placed(), 0, 0)
+  full = replace(edit listed[at], Frozen.of(empty))
+  prove identical(@tail(rank, at + 1), was[at + 1..])
+  var removed = @cut(rank, at + 1, full.placed().depth)
+  removed.room += full.room
+
+  spec now = @listed(@gaps.size - rank)
+  spec end = next_gap(@gaps, @gaps.size - rank)
+  prove identical(now[..at], was[..at])
+    and identical(now[at].place, was[at].place)
+    and now[at].subfolders.is_empty()
+  proof pruned_listing_runs_on(was, old_end, now, end, at, full.placed().depth)
+  removed
+}
+
+// Removes all that's deeper than `depth`, from one of the listings before a gap up to the first
+// folder that isn't.
+fn Outline.cut(edit self, rank: Rank, at: Size, depth: Size) -> Removed {
+  proved require rank <= @gaps.size and at <= @listed(@gaps.size - rank).size
+  proved require every i in 0..@gaps.size - rank { @gaps[i].leads_to(next_gap(@gaps, i)) }
+  claim @room() + result.room == (old self).room()
+  claim every each: Worker {
+    @given_to(each) + result.workers.count_of(each) == (old self).given_to(each)
+  }
+
+  claim @is_cut_from(old self, rank, at)
+  claim if (old self).tail_runs(rank, at) {
+    @tail_runs(rank, at)
+      and identical(@tail_start(rank, at), out_to((old self).tail_start(rank, at), depth))
   }
 
   var removed = Removed {}
@@ -256,24 +367,63 @@ fn Outline.cut(edit self, rank: Rank, at: Size, depth: Size) -> Removed {
       @given_to(each) + removed.workers.count_of(each) == (old self).given_to(each)
     }
 
-    spec before = removed.room
-    edit listed = @listed_before(rank)
-    var end = at
-    while end < listed.size and listed[end].placed().depth > depth {
-      invariant at <= end and (end == at or end <= listed.size)
-      invariant if at <= listed.size { removed.room == before + room_in(listed[at..end]) }
+    invariant @is_cut_from(old self, rank, at) and @has_skipped(old self, rank, at, depth)
 
-      removed.room += listed[end].room
-      end += 1
-    }
-
-    listed.remove_range(at, end)
-    if at < listed.size or rank == @gaps.size or @place(rank).depth <= depth { return removed }
-
-    Gap { work, after, .. } = @remove(rank)
-    if work is :reading(worker) { removed.workers.push(worker) }
-    @listed_before(rank).append(after)
+    removed.room += @cut_listings(rank, at, depth)
+    proof if @tail(rank, at).first()?.place is some(place) { skips_what_is_deeper(place, depth) }
+    if at < @listed_before(rank).size or rank == @gaps.size { return removed }
+    proof skips_a_gap(@gaps[@gaps.size - 1 - rank], depth)
+    if @place(rank).depth <= depth { return removed }
+    if @cut_gap(rank, at) is :reading(worker) { removed.workers.push(worker) }
   }
+}
+
+// Removes listings for as long as they're deeper than `depth`, and returns their room.
+inline fn Outline.cut_listings(edit self, rank: Rank, at: Size, depth: Size) -> Size {
+  proved require @is_cut_from(self, rank, at)
+  claim @is_cut_from(old self, rank, at) and @has_skipped(old self, rank, at, depth)
+  claim if @tail(rank, at).first() is some(next) {
+    next.place is some(place) and place.depth <= depth
+  }
+
+  claim @room() + result == (old self).room()
+  claim every each: Worker { @given_to(each) == (old self).given_to(each) }
+
+  spec tail = @tail(rank, at)
+  spec next = next_gap(@gaps, @gaps.size - rank)
+  edit listed = @listed_before(rank)
+  var end = at, room: Size = 0
+  while end < listed.size and listed[end].placed().depth > depth {
+    invariant at <= end <= listed.size and room == room_in(listed[at..end])
+    invariant every i in at..end { listed[i].place is some(place) and place.depth > depth }
+
+    room += listed[end].room
+    end += 1
+  }
+
+  prove every i in 0..end - at { identical(tail[i], listed[at + i]) }
+  proof skips_deeper_listings(tail, end - at, next, depth)
+  listed.remove_range(at, end)
+  prove identical(listed[at..], tail[end - at..])
+  room
+}
+
+// Removes a gap, and joins the listings on either side of it.
+inline fn Outline.cut_gap(edit self, rank: Rank, at: Size) -> Work {
+  spec gap = (old @gaps)[old @gaps.size - 1 - rank]
+
+  proved require @is_cut_from(self, rank, at) and rank < @gaps.size and @tail(rank, at).is_empty()
+  claim @is_cut_from(old self, rank, at) and @tail_runs(rank, at)
+  claim identical(@tail_start(rank, at), gap.past())
+  claim @room() == (old self).room()
+  claim every each: Worker {
+    @given_to(each) + (if result == :reading(each) { 1 } else { 0 }) == (old self).given_to(each)
+  }
+
+  Gap { work, after, .. } = @remove(rank)
+  @listed_before(rank).append(after)
+  prove identical(@tail(rank, at), gap.after)
+  work
 }
 
 // Says whether any folder has started that comes after all of a gap's.
@@ -284,13 +434,21 @@ pub fn Outline.has_started_after(self, rank: Rank) -> Bool {
 // Puts the latest folder that has started back among those that haven't. It has to come after a
 // gap, and the rank of that one stays the same.
 pub fn Outline.drop_latest(edit self) -> Removed {
+  proved require @is_unbroken()
   claim @room() + result.room == (old self).room()
   claim every each: Worker {
     @given_to(each) + result.workers.count_of(each) == (old self).given_to(each)
   }
 
+  claim @is_unbroken() and @starts_as(old self)
+
   var at = @gaps.find_where(Gap.has_started) else panic("a folder has started after a gap")
   var removed = Removed {}
+  spec last = @gaps[at].after.size - 1
+  proof if last >= 0 { splits_at(@gaps[at].after, last, next_gap(@gaps, at)) }
+  prove every i in 0..at { @gaps[i].work is :unstarted(_) and @gaps[i].after.size == 0 }
+  prove @gaps[at].leads_to(next_gap(@gaps, at))
+  prove at == 0 or @gaps[at - 1].leads_to(next_gap(@gaps, at - 1))
   var place = if @gaps[at].after.pop() is some(listing) {
     removed.room = listing.room
     if not listing.subfolders.is_empty() {
@@ -305,11 +463,31 @@ pub fn Outline.drop_latest(edit self) -> Removed {
     gap.place
   }
 
+  @reopen(at, place)
+  removed
+}
+
+// Makes a gap for a folder that's missing, when nothing after it has started. `at` gaps follow it.
+inline fn Outline.reopen(edit self, at: Size, take place: Place) {
+  proved require at <= @gaps.size and place.agrees_with(@ledger)
+  proved require every i in 0..at { not @gaps[i].has_started() }
+  proved require identical(past(place), next_gap(@gaps, at))
+  proved require every i, gap in @gaps {
+    gap.leads_to(if i == at { spot_of(place) } else { next_gap(@gaps, i) })
+  }
+
+  claim @is_unbroken() and identical(@ready, old @ready)
+  claim identical(
+    next_gap(@gaps, @gaps.size),
+    if at == old @gaps.size { spot_of(place) } else { next_gap(old @gaps, old @gaps.size) },
+  )
+  claim @room() == (old self).room()
+  claim every each: Worker { @given_to(each) == (old self).given_to(each) }
+
   // None of its later siblings has started, so if it has any, they're the next gap.
   left = place.parent.subfolders.size - place.index
   gap = Gap { place, work: :unstarted(left) }
   if left > 1 { @gaps[at - 1] = gap } else { @gaps.insert(at, gap) }
-  removed
 }
 
 fn Gap.has_started(self) -> Bool { @work is :reading(_) or not @after.is_empty() }

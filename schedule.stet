@@ -7,6 +7,7 @@ import ./budget { Budget, Limits, Purpose }
 import ./listing { Listing }
 import ./outline { Job, Outline, Rank, Removed, Worker }
 import ./pace { Pace }
+import ./sequence { Spot, out_to }
 import ./source { FolderId }
 import ./trail { Trail }
 
@@ -31,7 +32,7 @@ type Reading {
 }
 
 pub type Schedule {
-  outline: Outline,
+  pub readonly outline: Outline,
   pub readonly budget: Budget,
   pace: Pace = Pace.new(),
   readings: List<Reading?> = [],  // by worker
@@ -44,6 +45,12 @@ pub type Schedule {
 }
   claim @trail.is_ready_for(@outline.ledger)
   claim every method except [reading] { (old @outline.ledger).is_prefix_of(@outline.ledger) }
+
+  // Nothing but the caller's own steps changes which folder it gets next.
+  claim @outline.is_unbroken()
+  claim every method except [collect, prune_inside, prune_ahead, reading] {
+    @outline.starts_as(old @outline)
+  }
 
   // The budget's handles are just those of the readings, so there are never too many of these.
   claim @budget.handles_ahead == @readings.count(each => each?.purpose == :read_ahead)
@@ -63,6 +70,11 @@ pub type Schedule {
 // The room that's in use, apart from that of the readings and listings that are here.
 pub spec fn Schedule.room_lent(self) -> Int {
   @budget.room_used - @readings.sum(each => each?.room else 0) - @outline.room()
+}
+
+// The batch and then the outline have the whole of the walk that's known, from `next` on.
+internal spec fn Schedule.goes_on_from(self, next: Spot?, batch: Batch) -> Bool {
+  batch.spans(next, @outline.front()) and @outline.starts_at(@outline.front())
 }
 
 // Each reading has room for what its worker holds, and is canceled unless its folder is in the
@@ -101,6 +113,7 @@ spec fn Schedule.is_wanted(self, worker: Worker) -> Bool {
 pub fn Schedule.new(root: FolderId, limits: Limits) -> Schedule {
   claim result.room_lent() == 0 and result.budget.limits == limits
   claim result.is_sound()
+  claim result.outline.starts_at(result.outline.front())
 
   Schedule { outline: Outline.new(root), budget: Budget.new(limits) }
 }
@@ -126,6 +139,9 @@ pub fn Schedule.collect(edit self, edit batch: Batch) {
   proved require @is_sound()
   claim @room_lent() - batch.room() == (old self).room_lent() - (old batch).room()
   claim @is_sound()
+  claim every next: Spot? {
+    if (old self).goes_on_from(next, old batch) { @goes_on_from(next, batch) }
+  }
 
   @budget.return_room(replace(edit batch.room_freed, 0))
   if not @outline.has_ready() {
@@ -146,6 +162,9 @@ pub fn Schedule.give_back_room(edit self, edit batch: Batch) {
   proved require @is_sound()
   claim @room_lent() - batch.room() == (old self).room_lent() - (old batch).room()
   claim @is_sound()
+  claim every next: Spot? {
+    if (old self).goes_on_from(next, old batch) { @goes_on_from(next, batch) }
+  }
 
   @budget.return_room(replace(edit batch.room_freed, 0))
   @hand_out_work()
@@ -155,6 +174,9 @@ pub fn Schedule.give_back_room(edit self, edit batch: Batch) {
 pub fn Schedule.prune_inside(edit self, depth: Size) {
   proved require @is_sound()
   claim @is_sound()
+  claim if (old @outline).starts_at((old @outline).front()) {
+    @outline.starts_at(out_to((old @outline).front(), depth))
+  }
 
   @is_caller_waiting = false
   @give_up(@outline.prune_inside(depth))
@@ -167,6 +189,9 @@ pub fn Schedule.prune_ahead(edit self, edit batch: Batch, names: List<Str>) {
   proved require @is_sound()
   claim @room_lent() - batch.room() == (old self).room_lent() - (old batch).room()
   claim @is_sound()
+  claim every next: Spot? {
+    if (old self).goes_on_from(next, old batch) { @goes_on_from(next, batch) }
+  }
 
   batch.listings.reverse()
   @outline.put_back(batch.listings.take())
@@ -321,6 +346,7 @@ fn Schedule.hand_out_work(edit self) {
   room = room_for(@budget.limits.page)
   while @wants_workers() and @has_worker(:read_ahead) and @outline.first_unstarted() is some(rank) {
     invariant @room_lent() == (old self).room_lent() and @is_sound()
+    invariant @outline.starts_as(old @outline)
 
     if @is_pruned(rank) {
       @outline.skip(rank)
@@ -384,6 +410,7 @@ fn Schedule.find_room(edit self, room: Size, rank: Rank) -> Bool {
       and @budget.room_left() + @room_on_its_way_back() < room
       and @outline.has_started_after(rank) {
     invariant @room_lent() == (old self).room_lent() and @is_sound()
+    invariant @outline.starts_as(old @outline)
     invariant @has_only_canceled(old @readings)
 
     @give_up(@outline.drop_latest())
@@ -458,6 +485,7 @@ fn Schedule.resume_stalled(edit self) {
   var rank = 0
   while @stalls > 0 and @wants_workers() {
     invariant @room_lent() == (old self).room_lent() and @is_sound()
+    invariant @outline.starts_as(old @outline)
 
     if @outline.worker(rank) is some(worker) and @status(worker) is :stalled {
       room = @reading(worker).room_wanted

@@ -1,0 +1,101 @@
+// Why the outline stays unbroken when folders are removed from it.
+
+part of outline
+
+// What comes before a cut is as it was, and the gaps after it still lead on from each other.
+spec fn Outline.is_cut_from(self, before: Outline, rank: Rank, at: Size) -> Bool {
+  here = @gaps.size - rank
+  there = before.gaps.size - rank
+  here >= 0
+    and there >= 0
+    and at <= @listed(here).size
+    and at <= before.listed(there).size
+    and identical(@listed(here)[..at], before.listed(there)[..at])
+    and (rank == 0
+      or (identical(@ready, before.ready)
+        and identical(@gaps[here + 1..], before.gaps[there + 1..])
+        and identical(@gaps[here].place, before.gaps[there].place)
+        and @gaps[here].work == before.gaps[there].work))
+    and every i in 0..here { @gaps[i].leads_to(next_gap(@gaps, i)) }
+}
+
+// Whatever has gone from after the cut was deeper than `depth`.
+spec fn Outline.has_skipped(self, before: Outline, rank: Rank, at: Size, depth: Size) -> Bool {
+  not before.tail_runs(rank, at)
+    or (@tail_runs(rank, at)
+      and identical(
+        out_to(@tail_start(rank, at), depth),
+        out_to(before.tail_start(rank, at), depth),
+      ))
+}
+
+spec fn Outline.tail(self, rank: Rank, at: Size) -> List<Frozen<Listing>> {
+  listed = @listed(@gaps.size - rank)
+  listed[min(at, listed.size)..]
+}
+
+spec fn Outline.tail_runs(self, rank: Rank, at: Size) -> Bool {
+  run_up_to(@tail(rank, at), next_gap(@gaps, @gaps.size - rank))
+}
+
+spec fn Outline.tail_start(self, rank: Rank, at: Size) -> Spot? {
+  start_of(@tail(rank, at), next_gap(@gaps, @gaps.size - rank))
+}
+
+proof fn skips_deeper_listings(listings: [Frozen<Listing>], count: Int, end: Spot?, depth: Size) {
+  require 0 <= count <= listings.size
+  require every i in 0..count { listings[i].place is some(place) and place.depth > depth }
+  decreases count
+  claim if run_up_to(listings, end) {
+    run_up_to(listings[count..], end)
+      and identical(
+        out_to(start_of(listings[count..], end), depth),
+        out_to(start_of(listings, end), depth),
+      )
+  }
+
+  if count == 0 { return }
+  skips_deeper_listings(listings, count - 1, end, depth)
+  last = listings[count - 1]
+  prove identical(listings[count - 1..], [last] + listings[count..])
+  runs_join([last], listings[count..], end)
+  one_runs(last, start_of(listings[count..], end))
+  skips_a_listing(last, depth)
+  if last.place is some(place) { skips_what_is_deeper(place, depth) }
+}
+
+proof fn skips_a_gap(gap: Gap, depth: Size) {
+  claim identical(
+    out_to(spot_of(gap.place), depth),
+    if gap.place.depth > depth { out_to(gap.past(), depth) } else { spot_of(gap.place) },
+  )
+
+  skips_what_is_deeper(gap.place, depth)
+  if gap.place.parent.place is some(above) { skips_what_is_deeper(above, depth) }
+}
+
+proof fn pruned_listing_runs_on(
+  was: [Frozen<Listing>],
+  old_end: Spot?,
+  now: [Frozen<Listing>],
+  end: Spot?,
+  at: Size,
+  depth: Size,
+) {
+  require at < was.size, at < now.size, identical(now[..at], was[..at])
+  require identical(now[at].place, was[at].place),
+    now[at].subfolders.is_empty(),
+    was[at].place?.depth == depth
+  require if run_up_to(was[at + 1..], old_end) {
+    run_up_to(now[at + 1..], end)
+      and identical(start_of(now[at + 1..], end), out_to(start_of(was[at + 1..], old_end), depth))
+  }
+
+  claim if run_up_to(was, old_end) {
+    run_up_to(now, end) and identical(start_of(now, end), start_of(was, old_end))
+  }
+
+  splits_at(was, at, old_end)
+  splits_at(now, at, end)
+  skips_a_listing(was[at], depth)
+}
