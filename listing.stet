@@ -71,6 +71,22 @@ pub spec fn subfolder_at(subfolders: [Subfolder], entries: [Entry], at: Int) -> 
   subfolders.get(entries[..at].count(Entry.is_walked))
 }
 
+pub proof fn subfolders_rise(listing: Listing, i: Int, j: Int) {
+  require 0 <= i < j < listing.subfolders.size
+  claim listing.subfolders[i].name_in(listing.names.bytes)
+    < listing.subfolders[j].name_in(listing.names.bytes)
+
+  unfold are_subfolders_of(listing.subfolders, listing.entries)
+  first = entry_of_subfolder(listing.entries, i)
+  second = entry_of_subfolder(listing.entries, j)
+  unfold are_in_order(listing.entries, listing.names.bytes)
+  prove first < second by {
+    if second <= first {
+      prove listing.entries[..first] == listing.entries[..second] + listing.entries[second..first]
+    }
+  }
+}
+
 // This is the listing of a folder that has these items. No name is lost, and each entry stands for
 // the first item that has its name.
 pub spec fn Listing.lists(self, items: [Item], lineage: [FolderId]) -> Bool {

@@ -9,7 +9,7 @@ part proofs/outline
 import ./listing { Listing, Place, is_serial_of, room_in, still_agrees }
 import ./sequence {
   Spot, following, one_runs, out_to, past, past_all_of, run_up_to, runs_join, skips_a_listing,
-  skips_what_is_deeper, splits_at, spot_of, start_of,
+  skips_what_is_deeper, splits_at, comes_before, spot_of, start_of,
 }
 import ./source { FolderId }
 
@@ -102,6 +102,48 @@ spec fn Outline.listed_from(self, at: Int, spot: Spot?) -> Bool {
     and run_up_to(@listed(at), next_gap(@gaps, at))
 }
 
+// This gap has folders to start, and every earlier one is being read.
+pub spec fn Outline.is_first_unstarted(self, rank: Rank) -> Bool {
+  rank < @gaps.size
+    and @gaps[@gaps.size - 1 - rank].work is :unstarted(_)
+    and every at in @gaps.size - rank..@gaps.size { @gaps[at].work is :reading(_) }
+}
+
+// The first of that gap's folders comes before every other that's known and hasn't started.
+pub proof fn first_unstarted_is_earliest(outline: Outline, rank: Rank, at: Size, index: Size) {
+  spec first = spot_of(outline.gaps[outline.gaps.size - 1 - rank].place)
+  spec other = Spot { parent: outline.gaps[at].place.parent, index }
+
+  require outline.is_unbroken(), outline.is_first_unstarted(rank)
+  require at < outline.gaps.size, outline.gaps[at].work is :unstarted(_)
+  require outline.gaps[at].place.index <= index < outline.gaps[at].place.parent.subfolders.size
+
+  claim identical(first, other) or comes_before(first, other)
+
+  place = outline.gaps[at].place
+  if at < outline.gaps.size - 1 - rank {
+    gaps_are_in_order(outline, outline.gaps.size - 1 - rank, at)
+  }
+
+  if index > place.index { sequence.later_sibling_is_later(place, index) }
+  sequence.order_is_transitive(first, spot_of(place), other)
+}
+
+// The gaps up to this one have the folders and the workers that they had.
+pub spec fn Outline.is_same_up_to(self, rank: Rank, before: Outline) -> Bool {
+  rank < @gaps.size
+    and rank < before.gaps.size
+    and identical(@ready, before.ready)
+    and every at in @gaps.size - 1 - rank..@gaps.size {
+      was = before.gaps[at - @gaps.size + before.gaps.size]
+      identical(@gaps[at].place, was.place) and @gaps[at].work == was.work
+    }
+}
+
+pub spec fn Outline.path_at(self, rank: Rank) -> [u8] {
+  if rank < @gaps.size { @gaps[@gaps.size - 1 - rank].place.path() } else { [] }
+}
+
 pub fn Outline.new(root: FolderId) -> Outline {
   claim result.room() == 0
   claim every each: Worker { result.given_to(each) == 0 }
@@ -131,6 +173,8 @@ pub fn Outline.rank_of(self, worker: Worker) -> Rank {
 
 // Returns the gap of the earliest folder that's known and hasn't started.
 pub fn Outline.first_unstarted(self) -> Rank? {
+  claim if result is some(rank) { @is_first_unstarted(rank) }
+
   @gaps.size - 1 - try @gaps.find_last_where(gap => gap.work is :unstarted(_))
 }
 
@@ -150,6 +194,7 @@ pub fn Outline.peek(edit self, rank: Rank) -> Job {
   claim @room() == (old self).room()
   claim every each: Worker { @given_to(each) == (old self).given_to(each) }
   claim @is_unbroken() and @starts_as(old self)
+  claim @is_same_up_to(rank, old self) and result.place.path() == @path_at(rank)
 
   serial = @new_serial(rank)
   Job { place: @place(rank), serial, ledger: @ledger }
@@ -177,6 +222,7 @@ inline fn Outline.new_serial(edit self, rank: Rank) -> Size {
 
 // Gives a worker the first of a gap's folders. Its reading then has the gap's rank.
 pub fn Outline.start(edit self, rank: Rank, worker: Worker) {
+  proved require @is_first_unstarted(rank)
   proved require @is_unbroken()
   claim @room() == (old self).room()
   claim every each: Worker {
@@ -235,6 +281,7 @@ pub fn Outline.finish(edit self, rank: Rank, take listing: Frozen<Listing>, room
 
 // Lists the first of a gap's folders as pruned, without reading it.
 pub fn Outline.skip(edit self, rank: Rank) {
+  proved require @is_first_unstarted(rank)
   proved require @is_unbroken()
   claim @room() == (old self).room()
   claim every each: Worker { @given_to(each) == (old self).given_to(each) }
@@ -426,19 +473,29 @@ inline fn Outline.cut_gap(edit self, rank: Rank, at: Size) -> Work {
   work
 }
 
+pub spec fn Outline.any_started_after(self, rank: Rank) -> Bool {
+  at = @gaps.size - 1 - rank
+  at >= 0 and (@gaps[at].after.size > 0 or any i in 0..at { @gaps[i].has_started() })
+}
+
 // Says whether any folder has started that comes after all of a gap's.
 pub fn Outline.has_started_after(self, rank: Rank) -> Bool {
+  claim result == @any_started_after(rank)
+
   not @gap(rank).after.is_empty() or @gaps[..@gaps.size - 1 - rank].any(Gap.has_started)
 }
 
 // Puts the latest folder that has started back among those that haven't. It has to come after a
 // gap, and the rank of that one stays the same.
-pub fn Outline.drop_latest(edit self) -> Removed {
+pub fn Outline.drop_latest(edit self, rank: ProofOnly<Rank>) -> Removed {
+  proved require @any_started_after(rank)
   proved require @is_unbroken()
   claim @room() + result.room == (old self).room()
   claim every each: Worker {
     @given_to(each) + result.workers.count_of(each) == (old self).given_to(each)
   }
+
+  claim @is_same_up_to(rank, old self)
 
   claim @is_unbroken() and @starts_as(old self)
 
@@ -475,6 +532,9 @@ inline fn Outline.reopen(edit self, at: Size, take place: Place) {
   proved require every i, gap in @gaps {
     gap.leads_to(if i == at { spot_of(place) } else { next_gap(@gaps, i) })
   }
+
+  claim @gaps.size >= old @gaps.size
+    and identical(@gaps[at + @gaps.size - old @gaps.size..], (old @gaps)[at..])
 
   claim @is_unbroken() and identical(@ready, old @ready)
   claim identical(

@@ -83,7 +83,7 @@ test "a prune removes what's beneath the folder, and nothing else" {
 
 test "folders are dropped latest first, and then start again in order" {
   var outline = busy_outline(), dropped = List<Removed>()
-  while outline.has_started_after(0) { dropped.push(outline.drop_latest()) }
+  while outline.has_started_after(0) { dropped.push(outline.drop_latest(proof_only(0))) }
   expect dropped
     == [Removed { room: 1 }, Removed { workers: [1] }, Removed { room: 2 }, Removed { room: 3 }]
   expect outline.start_the_rest() == ["b", "c", "d"]

@@ -303,8 +303,8 @@ inline fn Schedule.carry_on(edit self, worker: Worker) -> Job? {
   room = room_for(@budget.limits.page)
   @budget.return_room(replace(edit reading.room, 0))
   if @budget.room_left() - reserve < room or not @budget.take_room(room) { return none }
-  @outline.start(rank, worker)
-  reading = Reading { purpose: :read_ahead, room }
+  @start(rank, worker)
+  @readings[worker] = Reading { purpose: :read_ahead, room }
   @outline.job(rank)
 }
 
@@ -375,10 +375,16 @@ fn Schedule.serve_caller(edit self) {
   }
 }
 
+spec fn Schedule.has_pruned(self, rank: Rank) -> Bool {
+  any path in @pruned { path.bytes == @outline.path_at(rank) }
+}
+
 // Says whether the caller has pruned the first of a gap's folders.
 fn Schedule.is_pruned(edit self, rank: Rank) -> Bool {
+  proved require @outline.is_first_unstarted(rank)
   proved require @is_sound()
-  claim result == any path in @pruned { path.bytes == @outline.place(rank).path() }
+  claim result == @has_pruned(rank)
+  claim @outline.is_same_up_to(rank, old @outline)
   claim @room_lent() == (old self).room_lent()
   claim @is_sound()
 
@@ -394,10 +400,12 @@ fn Schedule.is_pruned(edit self, rank: Rank) -> Bool {
 // read-ahead is dropped if the room runs out while the caller is waiting. For a caller that's busy,
 // reading it twice would gain nothing.
 fn Schedule.find_room(edit self, room: Size, rank: Rank) -> Bool {
+  proved require @outline.is_same_up_to(rank, @outline)
   proved require @is_sound()
   claim @room_lent() == (old self).room_lent() + if result { room } else { 0 }
   claim @is_sound()
   claim @has_only_canceled(old @readings)
+  claim @outline.is_same_up_to(rank, old @outline)
 
   reserve = @room_to_grow_before(rank)
   if reserve > 0 {
@@ -412,8 +420,9 @@ fn Schedule.find_room(edit self, room: Size, rank: Rank) -> Bool {
     invariant @room_lent() == (old self).room_lent() and @is_sound()
     invariant @outline.starts_as(old @outline)
     invariant @has_only_canceled(old @readings)
+    invariant @outline.is_same_up_to(rank, old @outline)
 
-    @give_up(@outline.drop_latest())
+    @give_up(@outline.drop_latest(proof_only(rank)))
   }
 
   @budget.take_room(room)
@@ -462,6 +471,7 @@ fn Schedule.has_worker(self, purpose: Purpose) -> Bool {
 }
 
 fn Schedule.assign(edit self, rank: Rank, purpose: Purpose, room: Size) {
+  proved require @outline.is_first_unstarted(rank) and not @has_pruned(rank)
   proved require @is_sound()
   proved require purpose is :caller or room == 1 + @budget.limits.page
   claim @room_lent() == (old self).room_lent() - room
@@ -469,11 +479,19 @@ fn Schedule.assign(edit self, rank: Rank, purpose: Purpose, room: Size) {
 
   proved require @budget.has_handle(purpose, @readings.size)
 
-  worker = @idle.pop() else panic("a worker is idle")
+  worker = @idle.last() else panic("a worker is idle")
+  @start(rank, worker)
+  _ = @idle.pop()
   @budget.take_handle(purpose, @readings.size)
-  @outline.start(rank, worker)
   @readings[worker] = Reading { purpose, room }
   @signals.push(:wake(worker))
+}
+
+// Every folder that's read starts here. It's the earliest that's known, and it hasn't been pruned.
+inline fn Schedule.start(edit self, rank: Rank, worker: Worker) {
+  proved require @outline.is_first_unstarted(rank) and not @has_pruned(rank)
+
+  @outline.start(rank, worker)
 }
 
 // Gives room to the stalled readings, earliest first.

@@ -1,6 +1,6 @@
 // Says which folder comes next in a depth-first walk. Only proofs use this.
 
-import ./listing { Listing, Place }
+import ./listing { Listing, Place, subfolders_rise }
 
 // One of a listing's subfolders. Where a spot is optional, none is the end of the walk.
 pub spec data Spot { parent: Frozen<Listing>, index: Int }
@@ -122,4 +122,143 @@ pub proof fn skips_a_listing(listing: Frozen<Listing>, depth: Size) {
   }
 
   if listing.place is some(place) { skips_what_is_deeper(place, depth) }
+}
+
+// The order of the output
+
+// The names that lead to a folder, starting with the root's, which is empty.
+pub spec fn route_to(spot: Spot) -> List<List<u8>> {
+  route_above(spot.parent.value) + [name_of(spot)]
+}
+
+spec fn name_of(spot: Spot) -> List<u8> {
+  subfolder = spot.parent.subfolders.get(spot.index) else return []
+  subfolder.name_in(spot.parent.names.bytes)
+}
+
+spec fn route_above(listing: Listing) -> List<List<u8>> {
+  decreases (listing.place?.depth else -1) + 1
+
+  place = listing.place else return []
+  route_above(place.parent.value) + [name_of(spot_of(place))]
+}
+
+// Where the routes part, the first has the lesser name.
+spec fn is_left_of(a: [List<u8>], b: [List<u8>]) -> Bool {
+  opaque
+
+  any at in 0..min(a.size, b.size) { parts_at(a, b, at) }
+}
+
+spec fn parts_at(a: [List<u8>], b: [List<u8>], at: Int) -> Bool {
+  0 <= at < a.size and at < b.size and a[at] < b[at] and every i in 0..at { a[i] == b[i] }
+}
+
+spec fn is_above(a: [List<u8>], b: [List<u8>]) -> Bool {
+  a.size < b.size and every i in 0..a.size { a[i] == b[i] }
+}
+
+// In sorted depth-first order, a folder comes before what's beneath it, and before those to its
+// right.
+pub spec fn comes_before(a: Spot?, b: Spot?) -> Bool {
+  opaque
+
+  first = a else return false
+  second = b else return true
+  is_above(route_to(first), route_to(second)) or is_left_of(route_to(first), route_to(second))
+}
+
+spec fn parting(a: [List<u8>], b: [List<u8>]) -> Int {
+  opaque
+
+  claim if is_left_of(a, b) { parts_at(a, b, result) }
+
+  proof unfold is_left_of(a, b)
+
+  range_list(0, min(a.size, b.size)).first_where(at => parts_at(a, b, at)) else 0
+}
+
+proof fn parts_to_the_left(a: [List<u8>], b: [List<u8>], at: Int) {
+  claim if parts_at(a, b, at) { is_left_of(a, b) }
+
+  unfold is_left_of(a, b)
+}
+
+pub proof fn order_is_transitive(a: Spot?, b: Spot?, c: Spot?) {
+  claim if comes_before(a, b) and comes_before(b, c) { comes_before(a, c) }
+
+  unfold comes_before(a, b)
+  unfold comes_before(b, c)
+  unfold comes_before(a, c)
+  if a is some(first) and b is some(second) and c is some(third) {
+    (x, y, z) = (route_to(first), route_to(second), route_to(third))
+    parts_to_the_left(x, z, parting(x, y))
+    parts_to_the_left(x, z, parting(y, z))
+  }
+}
+
+pub proof fn later_sibling_is_later(place: Place, index: Int) {
+  require place.index < index < place.parent.subfolders.size
+
+  spec sibling = Spot { parent: place.parent, index }
+  claim is_left_of(route_to(spot_of(place)), route_to(sibling))
+  claim comes_before(spot_of(place), sibling)
+
+  subfolders_rise(place.parent.value, place.index, index)
+  parts_to_the_left(
+    route_to(spot_of(place)),
+    route_to(sibling),
+    route_above(place.parent.value).size,
+  )
+  unfold comes_before(spot_of(place), sibling)
+}
+
+pub proof fn past_is_later(place: Place) {
+  decreases place.depth
+  claim if past(place) is some(next) { is_left_of(route_to(spot_of(place)), route_to(next)) }
+  claim comes_before(spot_of(place), past(place))
+  claim comes_before(spot_of(place), past_all_of(place.parent.value))
+
+  if place.index + 1 < place.parent.subfolders.size {
+    later_sibling_is_later(place, place.index + 1)
+  }
+
+  if place.parent.place is some(above) {
+    past_is_later(above)
+    if past(above) is some(next) {
+      prove route_to(spot_of(place)) == route_to(spot_of(above)) + [name_of(spot_of(place))]
+      parts_to_the_left(
+        route_to(spot_of(place)),
+        route_to(next),
+        parting(route_to(spot_of(above)), route_to(next)),
+      )
+    }
+  }
+
+  unfold comes_before(spot_of(place), past(place))
+  unfold comes_before(spot_of(place), past_all_of(place.parent.value))
+}
+
+// So the folders of an unbroken run are in sorted depth-first order.
+pub proof fn following_is_later(listing: Frozen<Listing>) {
+  claim if listing.place is some(place) { comes_before(spot_of(place), following(listing)) }
+
+  if listing.place is some(place) {
+    past_is_later(place)
+    prove route_above(listing.value) == route_to(spot_of(place))
+    unfold comes_before(spot_of(place), following(listing))
+  }
+}
+
+pub proof fn runs_go_forward(earlier: Spot?, listings: [Frozen<Listing>], end: Spot?) {
+  require run_up_to(listings, end), comes_before(earlier, start_of(listings, end))
+  decreases listings.size
+  claim comes_before(earlier, end)
+
+  if listings.size > 0 {
+    splits_at(listings, 0, end)
+    following_is_later(listings[0])
+    order_is_transitive(earlier, start_of(listings, end), following(listings[0]))
+    runs_go_forward(earlier, listings[1..], end)
+  }
 }

@@ -132,3 +132,15 @@ proof fn is_arranged_right(
   unfold are_in_order(entries, names)
   unfold are_subfolders_of(subfolders, entries)
 }
+
+spec fn entry_of_subfolder(entries: [Entry], index: Int) -> Int {
+  opaque
+
+  require 0 <= index < entries.count(Entry.is_walked)
+  decreases entries.size
+  claim 0 <= result < entries.size and entries[result].is_walked()
+  claim entries[..result].count(Entry.is_walked) == index
+
+  rest = entries[..entries.size - 1]
+  if index < rest.count(Entry.is_walked) { entry_of_subfolder(rest, index) } else { rest.size }
+}

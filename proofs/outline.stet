@@ -99,3 +99,21 @@ proof fn pruned_listing_runs_on(
   splits_at(now, at, end)
   skips_a_listing(was[at], depth)
 }
+
+proof fn gaps_are_in_order(outline: Outline, early: Int, late: Int) {
+  require outline.is_unbroken(), 0 <= late < early < outline.gaps.size
+  decreases early - late
+  claim comes_before(spot_of(outline.gaps[early].place), spot_of(outline.gaps[late].place))
+
+  gap = outline.gaps[late + 1]
+  sequence.past_is_later(gap.place)
+  sequence.runs_go_forward(spot_of(gap.place), gap.after, next_gap(outline.gaps, late + 1))
+  if late + 1 < early {
+    gaps_are_in_order(outline, early, late + 1)
+    sequence.order_is_transitive(
+      spot_of(outline.gaps[early].place),
+      spot_of(gap.place),
+      spot_of(outline.gaps[late].place),
+    )
+  }
+}
