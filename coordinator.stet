@@ -14,7 +14,7 @@ pub port type Coordinator {
   has_begun: Bool = false,
   is_stopped: Bool = false,
 }
-  claim @schedule.is_sound()
+  claim @schedule.is_sound() and @schedule.serves_caller()
 
   // A worker never asks the source for more than the page that it has room for.
   claim @page == @schedule.budget.limits.page

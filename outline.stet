@@ -144,10 +144,25 @@ pub spec fn Outline.path_at(self, rank: Rank) -> [u8] {
   if rank < @gaps.size { @gaps[@gaps.size - 1 - rank].place.path() } else { [] }
 }
 
+// The worker that's reading the first gap's folder.
+pub spec fn Outline.first_worker(self) -> Worker? {
+  if @gaps.last()?.work is some(:reading(worker)) { worker } else { none }
+}
+
+// The first gap's worker is the same, unless it's one of these.
+pub spec fn Outline.keeps_first_worker(self, before: Outline, removed: [Worker]) -> Bool {
+  if before.first_worker() is some(worker) {
+    @first_worker() == worker or removed.has(worker)
+  } else {
+    true
+  }
+}
+
 pub fn Outline.new(root: FolderId) -> Outline {
   claim result.room() == 0
   claim every each: Worker { result.given_to(each) == 0 }
   claim result.is_unbroken() and result.starts_at(result.front())
+  claim result.first_worker() is none
 
   Outline { gaps: [Gap { place: Place.root(root), work: :unstarted(1) }] }
 }
@@ -195,6 +210,7 @@ pub fn Outline.peek(edit self, rank: Rank) -> Job {
   claim every each: Worker { @given_to(each) == (old self).given_to(each) }
   claim @is_unbroken() and @starts_as(old self)
   claim @is_same_up_to(rank, old self) and result.place.path() == @path_at(rank)
+  claim @first_worker() == (old self).first_worker()
 
   serial = @new_serial(rank)
   Job { place: @place(rank), serial, ledger: @ledger }
@@ -229,6 +245,9 @@ pub fn Outline.start(edit self, rank: Rank, worker: Worker) {
     @given_to(each) == (old self).given_to(each) + if each == worker { 1 } else { 0 }
   }
 
+  claim @first_worker() == if rank == 0 { some(worker) } else { (old self).first_worker() }
+  claim identical(@ready, old @ready)
+
   claim @is_unbroken() and @starts_as(old self)
 
   claim @worker(rank) == worker
@@ -254,6 +273,12 @@ pub fn Outline.finish(edit self, rank: Rank, take listing: Frozen<Listing>, room
   claim every each: Worker {
     @given_to(each)
       == (old self).given_to(each) - if (old self).worker(rank) == each { 1 } else { 0 }
+  }
+
+  claim if rank == 0 {
+    @has_ready()
+  } else {
+    @first_worker() == (old self).first_worker() and identical(@ready, old @ready)
   }
 
   claim @is_unbroken() and @starts_as(old self)
@@ -286,6 +311,11 @@ pub fn Outline.skip(edit self, rank: Rank) {
   claim @room() == (old self).room()
   claim every each: Worker { @given_to(each) == (old self).given_to(each) }
   claim @is_unbroken() and @starts_as(old self)
+  claim if rank == 0 {
+    @has_ready()
+  } else {
+    @first_worker() == (old self).first_worker() and identical(@ready, old @ready)
+  }
 
   @start(rank, 0)
   @finish(rank, Frozen.of(Listing.pruned()), 0)
@@ -304,6 +334,8 @@ pub fn Outline.collect(edit self, edit listings: List<Frozen<Listing>>) {
     identical(start_of(listings, @front()), (old self).front()) and run_up_to(listings, @front())
   }
 
+  claim @first_worker() == (old self).first_worker()
+
   claim not @has_ready()
 
   swap(edit listings, edit @ready)
@@ -319,6 +351,9 @@ pub fn Outline.put_back(edit self, take listings: List<Frozen<Listing>>) {
     @starts_at(start_of(listings, (old self).front()))
   }
 
+  claim @first_worker() == (old self).first_worker()
+  claim @has_ready() or not (old self).has_ready()
+
   proof runs_join(listings, @ready, next_gap(@gaps, @gaps.size))
   listings.append(@ready.take())
   @ready = listings
@@ -331,6 +366,8 @@ pub fn Outline.prune_inside(edit self, depth: Size) -> Removed {
   claim every each: Worker {
     @given_to(each) + result.workers.count_of(each) == (old self).given_to(each)
   }
+
+  claim @keeps_first_worker(old self, result.workers)
 
   claim @is_unbroken()
   claim if (old self).starts_at((old self).front()) {
@@ -347,6 +384,10 @@ pub fn Outline.prune_ahead(edit self, names: List<Str>) -> Removed {
   claim every each: Worker {
     @given_to(each) + result.workers.count_of(each) == (old self).given_to(each)
   }
+
+  claim @keeps_first_worker(old self, result.workers)
+  claim @has_ready()
+    or (not (old self).has_ready() and @first_worker() == (old self).first_worker())
 
   claim @is_unbroken() and @starts_as(old self)
 
@@ -371,6 +412,14 @@ fn Outline.prune_listed(edit self, rank: Rank, at: Size) -> Removed {
   claim every each: Worker {
     @given_to(each) + result.workers.count_of(each) == (old self).given_to(each)
   }
+
+  claim if rank == 0 {
+    @has_ready()
+  } else {
+    @first_worker() == (old self).first_worker() and identical(@ready, old @ready)
+  }
+
+  claim @keeps_first_worker(old self, result.workers)
 
   spec was = @listed(@gaps.size - rank)
   spec old_end = next_gap(@gaps, @gaps.size - rank)
@@ -401,6 +450,8 @@ fn Outline.cut(edit self, rank: Rank, at: Size, depth: Size) -> Removed {
     @given_to(each) + result.workers.count_of(each) == (old self).given_to(each)
   }
 
+  claim @keeps_first_worker(old self, result.workers)
+
   claim @is_cut_from(old self, rank, at)
   claim if (old self).tail_runs(rank, at) {
     @tail_runs(rank, at)
@@ -415,6 +466,7 @@ fn Outline.cut(edit self, rank: Rank, at: Size, depth: Size) -> Removed {
     }
 
     invariant @is_cut_from(old self, rank, at) and @has_skipped(old self, rank, at, depth)
+    invariant @keeps_first_worker(old self, removed.workers)
 
     removed.room += @cut_listings(rank, at, depth)
     proof if @tail(rank, at).first()?.place is some(place) { skips_what_is_deeper(place, depth) }
@@ -432,6 +484,8 @@ inline fn Outline.cut_listings(edit self, rank: Rank, at: Size, depth: Size) -> 
   claim if @tail(rank, at).first() is some(next) {
     next.place is some(place) and place.depth <= depth
   }
+
+  claim @first_worker() == (old self).first_worker()
 
   claim @room() + result == (old self).room()
   claim every each: Worker { @given_to(each) == (old self).given_to(each) }
@@ -457,6 +511,10 @@ inline fn Outline.cut_listings(edit self, rank: Rank, at: Size, depth: Size) -> 
 
 // Removes a gap, and joins the listings on either side of it.
 inline fn Outline.cut_gap(edit self, rank: Rank, at: Size) -> Work {
+  claim if (old self).first_worker() is some(worker) {
+    @first_worker() == worker or result == :reading(worker)
+  }
+
   spec gap = (old @gaps)[old @gaps.size - 1 - rank]
 
   proved require @is_cut_from(self, rank, at) and rank < @gaps.size and @tail(rank, at).is_empty()

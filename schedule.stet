@@ -58,6 +58,10 @@ pub type Schedule {
   claim @readings.count(each => each is not none) <= @budget.limits.handles
   claim every method except [reading] { @budget.limits == old @budget.limits }
 
+  // Read-ahead leaves a worker free.
+  claim @idle.size + @budget.handles_ahead + @budget.handles_for_caller == @readings.size
+  claim @budget.handles_ahead < max(@readings.size, 1)
+
   // So a reading is never replaced by another.
   claim every worker in @idle { worker < @readings.size and @readings[worker] is none }
   claim @idle.all_distinct(worker => worker)
@@ -81,6 +85,30 @@ internal spec fn Schedule.goes_on_from(self, next: Spot?, batch: Batch) -> Bool 
 // outline.
 pub spec fn Schedule.is_sound(self) -> Bool { @has_room_but_for(none) and @is_linked_but_for([]) }
 
+// The folder that the caller is waiting for is being read, with no limit on its room. Otherwise
+// no worker has joined yet, or a folder that the caller pruned as it waited is still being closed.
+pub spec fn Schedule.serves_caller(self) -> Bool {
+  not @is_caller_waiting
+    or (not @outline.has_ready() and match @outline.first_worker() {
+      some(worker) => @is_for_caller(worker) and @readings[worker]?.room_wanted == 0
+      none => not @has_worker(:caller)
+        and (@readings.size == 0
+          or any each in @readings { each?.purpose == :caller and each?.is_canceled == true })
+    })
+}
+
+spec fn Schedule.is_for_caller(self, worker: Worker) -> Bool {
+  @is_wanted(worker) and @readings[worker]?.purpose == :caller
+}
+
+spec fn Schedule.has_handed_over(self) -> Bool {
+  if @is_caller_waiting and not @outline.has_ready() and @outline.first_worker() is some(worker) {
+    @is_for_caller(worker)
+  } else {
+    true
+  }
+}
+
 spec fn Schedule.has_room_but_for(self, done: Worker?) -> Bool {
   every worker, each in @readings {
     if worker != done and each is some(reading) { reading.has_room(@budget.limits.page) }
@@ -89,14 +117,16 @@ spec fn Schedule.has_room_but_for(self, done: Worker?) -> Bool {
 
 // There's room for the folder and its items, and for a page more unless it's stalled or canceled.
 spec fn Reading.has_room(self, page: Size) -> Bool {
-  @purpose is :caller
-    or (@room >= 1 + @items and (@is_canceled or @room + @room_wanted >= 1 + @items + page))
+  if @purpose is :caller { return @room_wanted == 0 }
+  @room >= 1 + @items and (@is_canceled or @room + @room_wanted >= 1 + @items + page)
 }
 
-// The `loose` workers' folders have just left the outline.
+// The `loose` workers' folders have just left the outline. Only the first folder is ever read for
+// the caller.
 spec fn Schedule.is_linked_but_for(self, loose: [Worker]) -> Bool {
   every worker: Worker {
-    @outline.given_to(worker) + loose.count_of(worker) == if @is_wanted(worker) { 1 } else { 0 }
+    @outline.given_to(worker) + loose.count_of(worker) == (if @is_wanted(worker) { 1 } else { 0 })
+      and (not @is_for_caller(worker) or @outline.first_worker() == worker or loose.has(worker))
   }
 }
 
@@ -114,6 +144,7 @@ pub fn Schedule.new(root: FolderId, limits: Limits) -> Schedule {
   claim result.room_lent() == 0 and result.budget.limits == limits
   claim result.is_sound()
   claim result.outline.starts_at(result.outline.front())
+  claim result.serves_caller()
 
   Schedule { outline: Outline.new(root), budget: Budget.new(limits) }
 }
@@ -124,8 +155,10 @@ pub fn Schedule.next_signal(edit self) -> Signal? { @signals.pop() }
 pub fn Schedule.is_ticking(self) -> Bool { @pace.uses_few }
 
 pub fn Schedule.end_tick(edit self) {
+  proved require @serves_caller()
   proved require @is_sound()
   claim @is_sound()
+  claim @serves_caller()
 
   @pace.end_tick()
   @hand_out_work()
@@ -136,12 +169,15 @@ pub fn Schedule.end_tick(edit self) {
 // Refills the caller's batch, which is empty. If it stays so, the caller is now waiting for its
 // next folder, and is signaled when that's ready.
 pub fn Schedule.collect(edit self, edit batch: Batch) {
+  proved require @serves_caller()
   proved require @is_sound()
   claim @room_lent() - batch.room() == (old self).room_lent() - (old batch).room()
   claim @is_sound()
   claim every next: Spot? {
     if (old self).goes_on_from(next, old batch) { @goes_on_from(next, batch) }
   }
+
+  claim @serves_caller()
 
   @budget.return_room(replace(edit batch.room_freed, 0))
   if not @outline.has_ready() {
@@ -159,12 +195,15 @@ pub fn Schedule.collect(edit self, edit batch: Batch) {
 
 // Frees the room of the listings that the caller has entered or dropped.
 pub fn Schedule.give_back_room(edit self, edit batch: Batch) {
+  proved require @has_handed_over()
   proved require @is_sound()
   claim @room_lent() - batch.room() == (old self).room_lent() - (old batch).room()
   claim @is_sound()
   claim every next: Spot? {
     if (old self).goes_on_from(next, old batch) { @goes_on_from(next, batch) }
   }
+
+  claim @serves_caller()
 
   @budget.return_room(replace(edit batch.room_freed, 0))
   @hand_out_work()
@@ -178,6 +217,8 @@ pub fn Schedule.prune_inside(edit self, depth: Size) {
     @outline.starts_at(out_to((old @outline).front(), depth))
   }
 
+  claim @serves_caller()
+
   @is_caller_waiting = false
   @give_up(@outline.prune_inside(depth))
   @hand_out_work()
@@ -186,12 +227,15 @@ pub fn Schedule.prune_inside(edit self, depth: Size) {
 // Cancels all work on a folder that the caller hasn't entered, and beneath it, now and later. This
 // empties the batch, since the folder may be in it.
 pub fn Schedule.prune_ahead(edit self, edit batch: Batch, names: List<Str>) {
+  proved require @serves_caller()
   proved require @is_sound()
   claim @room_lent() - batch.room() == (old self).room_lent() - (old batch).room()
   claim @is_sound()
   claim every next: Spot? {
     if (old self).goes_on_from(next, old batch) { @goes_on_from(next, batch) }
   }
+
+  claim @serves_caller()
 
   batch.listings.reverse()
   @outline.put_back(batch.listings.take())
@@ -208,8 +252,10 @@ pub fn Schedule.forget_prune(edit self, path: Str) { _ = @pruned.swap_remove(pat
 // What a worker does
 
 pub fn Schedule.add_worker(edit self) -> Worker {
+  proved require @serves_caller()
   proved require @is_sound()
   claim @is_sound()
+  claim @serves_caller()
 
   worker = @readings.size
   @readings.push(none)
@@ -234,8 +280,10 @@ pub fn Schedule.job(self, worker: Worker) -> Job { @outline.job(@outline.rank_of
 
 // Asks for room to add a page to the items that a worker has. Without it, the worker is stalled.
 pub fn Schedule.ask_for_page(edit self, worker: Worker, items: Size) {
+  proved require @serves_caller()
   proved require @is_sound()
   claim @is_sound()
+  claim @serves_caller()
 
   @count_page(worker, items)
   edit reading = @reading(worker)
@@ -251,8 +299,10 @@ pub fn Schedule.ask_for_page(edit self, worker: Worker, items: Size) {
 
 // Takes the listing from a worker that has closed its folder, and returns its next job, if any.
 pub fn Schedule.finish(edit self, worker: Worker, take listing: Frozen<Listing>) -> Job? {
+  proved require @serves_caller()
   proved require @is_sound()
   claim @is_sound()
+  claim @serves_caller()
 
   @outline.prefetch()
   @count_page(worker, listing.entries.size)
@@ -267,10 +317,13 @@ pub fn Schedule.finish(edit self, worker: Worker, take listing: Frozen<Listing>)
 
 // Moves a listing into the outline, with some of its reading's room.
 inline fn Schedule.keep(edit self, worker: Worker, take listing: Frozen<Listing>) {
+  proved require @has_handed_over()
+
   // Unless the caller is waiting for it, that's room for the folder and for each of its entries.
   claim @outline.room()
     == (old self).outline.room()
       + if (old @readings)[worker]?.purpose == :caller { 0 } else { 1 + listing.entries.size }
+  claim @has_handed_over()
 
   proved require @has_room_but_for(worker) and @is_linked_but_for([])
   claim @has_room_but_for(worker) and @is_linked_but_for([worker])
@@ -285,6 +338,7 @@ inline fn Schedule.keep(edit self, worker: Worker, take listing: Frozen<Listing>
 // Does what `free` would, in the usual case for a source that answers at once. There the time
 // that the lock is held decides how fast the walk is.
 inline fn Schedule.carry_on(edit self, worker: Worker) -> Job? {
+  proved require @has_handed_over()
   proved require @has_room_but_for(worker) and @is_linked_but_for([worker])
   claim @room_lent() == (old self).room_lent()
   claim if result is none {
@@ -292,6 +346,8 @@ inline fn Schedule.carry_on(edit self, worker: Worker) -> Job? {
   } else {
     @is_sound()
   }
+
+  claim if result is none { @has_handed_over() } else { @serves_caller() }
 
   reserve = (pace.few - 1) * @most_room_to_grow()
   edit reading = @reading(worker)
@@ -311,17 +367,21 @@ inline fn Schedule.carry_on(edit self, worker: Worker) -> Job? {
 // Frees a worker whose folder was canceled, once it has closed that and holds no items. The reading
 // keeps its handle and its room until this.
 pub fn Schedule.release(edit self, worker: Worker) {
+  proved require @serves_caller()
   require @status(worker) is :canceled
   proved require @is_sound()
   claim @is_sound()
+  claim @serves_caller()
 
   @free(worker)
 }
 
 fn Schedule.free(edit self, worker: Worker) {
+  proved require @has_handed_over()
   proved require @has_room_but_for(worker)
   proved require @is_linked_but_for(if @is_wanted(worker) { [worker] } else { [] })
   claim @is_sound() and @room_lent() == (old self).room_lent()
+  claim @serves_caller()
 
   reading = @readings[worker].take() else panic("only a busy worker is released")
   @budget.return_handle(reading.purpose)
@@ -336,9 +396,11 @@ fn Schedule.free(edit self, worker: Worker) {
 fn room_for(items: Size) -> Size { 1 + items }
 
 fn Schedule.hand_out_work(edit self) {
+  proved require @has_handed_over()
   proved require @is_sound()
   claim @room_lent() == (old self).room_lent()
   claim @is_sound()
+  claim @serves_caller()
 
   if @is_caller_waiting { @serve_caller() }
   if @stalls > 0 { @resume_stalled() }
@@ -346,7 +408,7 @@ fn Schedule.hand_out_work(edit self) {
   room = room_for(@budget.limits.page)
   while @wants_workers() and @has_worker(:read_ahead) and @outline.first_unstarted() is some(rank) {
     invariant @room_lent() == (old self).room_lent() and @is_sound()
-    invariant @outline.starts_as(old @outline)
+    invariant @outline.starts_as(old @outline) and @serves_caller()
 
     if @is_pruned(rank) {
       @outline.skip(rank)
@@ -361,9 +423,11 @@ fn Schedule.hand_out_work(edit self) {
 }
 
 fn Schedule.serve_caller(edit self) {
+  proved require @is_caller_waiting and @has_handed_over()
   proved require @is_sound()
   claim @room_lent() == (old self).room_lent()
   claim @is_sound()
+  claim @serves_caller()
 
   if not @outline.has_ready() and @outline.worker(0) is none {
     if @is_pruned(0) { @outline.skip(0) } else if @has_worker(:caller) { @assign(0, :caller, 0) }
@@ -387,6 +451,7 @@ fn Schedule.is_pruned(edit self, rank: Rank) -> Bool {
   claim @outline.is_same_up_to(rank, old @outline)
   claim @room_lent() == (old self).room_lent()
   claim @is_sound()
+  claim identical(@readings, old @readings)
 
   if @pruned.is_empty() { return false }
   @trail.follow(@outline.peek(rank))
@@ -400,12 +465,14 @@ fn Schedule.is_pruned(edit self, rank: Rank) -> Bool {
 // read-ahead is dropped if the room runs out while the caller is waiting. For a caller that's busy,
 // reading it twice would gain nothing.
 fn Schedule.find_room(edit self, room: Size, rank: Rank) -> Bool {
+  proved require @serves_caller()
   proved require @outline.is_same_up_to(rank, @outline)
   proved require @is_sound()
   claim @room_lent() == (old self).room_lent() + if result { room } else { 0 }
   claim @is_sound()
   claim @has_only_canceled(old @readings)
   claim @outline.is_same_up_to(rank, old @outline)
+  claim @serves_caller()
 
   reserve = @room_to_grow_before(rank)
   if reserve > 0 {
@@ -418,7 +485,7 @@ fn Schedule.find_room(edit self, room: Size, rank: Rank) -> Bool {
       and @budget.room_left() + @room_on_its_way_back() < room
       and @outline.has_started_after(rank) {
     invariant @room_lent() == (old self).room_lent() and @is_sound()
-    invariant @outline.starts_as(old @outline)
+    invariant @outline.starts_as(old @outline) and @serves_caller()
     invariant @has_only_canceled(old @readings)
     invariant @outline.is_same_up_to(rank, old @outline)
 
@@ -471,11 +538,17 @@ fn Schedule.has_worker(self, purpose: Purpose) -> Bool {
 }
 
 fn Schedule.assign(edit self, rank: Rank, purpose: Purpose, room: Size) {
+  proved require purpose is :read_ahead or (rank == 0 and not @outline.has_ready())
   proved require @outline.is_first_unstarted(rank) and not @has_pruned(rank)
   proved require @is_sound()
   proved require purpose is :caller or room == 1 + @budget.limits.page
   claim @room_lent() == (old self).room_lent() - room
   claim @is_sound()
+  claim if purpose is :caller {
+    @is_caller_waiting == old @is_caller_waiting and (not @is_caller_waiting or @serves_caller())
+  } else {
+    rank == 0 and @is_caller_waiting or not (old self).serves_caller() or @serves_caller()
+  }
 
   proved require @budget.has_handle(purpose, @readings.size)
 
@@ -496,14 +569,16 @@ inline fn Schedule.start(edit self, rank: Rank, worker: Worker) {
 
 // Gives room to the stalled readings, earliest first.
 fn Schedule.resume_stalled(edit self) {
+  proved require @serves_caller()
   proved require @is_sound()
   claim @room_lent() == (old self).room_lent()
   claim @is_sound()
+  claim @serves_caller()
 
   var rank = 0
   while @stalls > 0 and @wants_workers() {
     invariant @room_lent() == (old self).room_lent() and @is_sound()
-    invariant @outline.starts_as(old @outline)
+    invariant @outline.starts_as(old @outline) and @serves_caller()
 
     if @outline.worker(rank) is some(worker) and @status(worker) is :stalled {
       room = @reading(worker).room_wanted
@@ -526,9 +601,11 @@ fn Schedule.end_stall(edit self, worker: Worker) {
 
 // A folder that the caller has reached is no longer read-ahead, and can grow to any size.
 fn Schedule.hand_to_caller(edit self, worker: Worker) {
+  proved require @outline.first_worker() == worker
   proved require @is_sound()
   claim @room_lent() == (old self).room_lent()
   claim @is_sound()
+  claim @is_for_caller(worker)
 
   edit reading = @reading(worker)
   if reading.purpose is :caller { return }
@@ -544,10 +621,22 @@ fn Schedule.give_up(edit self, removed: Removed) {
   claim @room_lent() == (old self).room_lent() - removed.room
   claim @is_sound()
   claim @has_only_canceled(old @readings)
+  claim every worker: Worker {
+    if worker < @readings.size and not removed.workers.has(worker) {
+      @readings[worker] == (old @readings)[worker]
+    }
+  }
+
+  claim every worker, each in @readings { each?.purpose == (old @readings)[worker]?.purpose }
 
   @budget.return_room(removed.room)
   for at, worker in removed.workers {
     invariant @has_room_but_for(none) and @is_linked_but_for(removed.workers[at..])
+    invariant @readings.size == old @readings.size and every each, reading in @readings {
+      reading?.purpose == (old @readings)[each]?.purpose
+        and (removed.workers.has(each) or reading == (old @readings)[each])
+    }
+
     invariant @has_only_canceled(old @readings)
     invariant @room_lent() == (old self).room_lent() - removed.room
 
