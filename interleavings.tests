@@ -1,35 +1,42 @@
-// Drives a Schedule by hand through random orders of every step that the caller and the workers can
-// take, and checks the rules after each one. The checks work from paths and from what each worker
-// really holds, and not from the schedule's own order or counts.
+// Drives a walk by hand through random orders of every step that the caller and the workers can
+// take, and checks the rules after each one. The caller is a real Walk. The checks work from its
+// events, from paths and from what each worker really holds, and not from the schedule's own order.
 
 import random
-import ./batch { Batch }
+import tasks
 import ./budget { Limits }
-import ./listing { Listing }
+import ./listing { Draft, Listing }
 import ./outline { path_of }
-import ./plain
-import ./schedule { Schedule, holds_nothing, listings_by_path, start_trial }
-import ./simulated { Tree }
-import ./source { Unreadable }
+import ./plain { Prune }
+import ./schedule { Schedule, listings_by_path, pruned_paths, room_of_readings }
+import ./simulated { Handle, Tree }
+import ./source { FolderId, Unreadable }
 import ./trail { Trail }
+import ./treewalk {
+  Event, Interrupted, Outcome, Walk, Walker, batch_of, current_schedule, listings_entered, new_walk,
+  start_trial,
+}
 
 type Few = Int where 1 <= it <= 5
 type Room = Int where 0 <= it <= 30
 
-type Job { path: Text, items: Size = 0 }
-
-// One for each folder that the caller is inside, or is waiting for.
-type Visit { path: Text, listing: Frozen<Listing>? = none, subfolders_entered: Size = 0 }
+type Hand {
+  trail: Trail = Trail.new(),
+  draft: Draft = Draft.new(),
+  is_busy: Bool = false,
+  handle: Handle? = none,
+}
 
 type World {
   tree: Tree,
   limits: Limits,
-  schedule: Schedule,
-  jobs: List<Job?>,  // by worker
-  trails: List<Trail>,
-  batch: Batch = Batch.new(),
-  visits: List<Visit> = [Visit { path: "" }],
-  entered: Set<Text> = Set.of([""]),
+  walk: Walk,
+  hands: List<Hand>,  // by worker
+  events: List<Event> = [],
+  prunes: List<Prune> = [],
+  reached: Set<Text> = Set.of([""]),  // the folders whose first event has been delivered
+  is_waiting: Bool = false,           // for the last of those
+  is_over: Bool = false,
 }
 
 test "the rules hold after every step" (
@@ -46,180 +53,207 @@ test "they also hold with room to spare, where a worker goes straight on" (seed:
   run_steps(seed, 5, Limits { read_ahead: 200, page })
 }
 
-test "a folder can be dropped to make room in the step that prunes it" {
-  run_steps(13805016664598320464, 4, Limits { handles: 3, read_ahead: 7, page: 3 })
-}
-
 fn run_steps(seed: u64, workers: Size, limits: Limits) {
   var tree = plain.tangled_tree(seed), rng = random.new(seed), pace_rng = random.stream(seed, 1)
   tree.delays = simulated.Delays {}
-  paths = plain.walk(tree).map(event => event.path).filter(path => path != "")
-  schedule = Schedule.new(simulated.root, limits)
-  var world = World {
-    tree,
-    limits,
-    schedule,
-    jobs: List.filled(workers, none),
-    trails: List.filled(workers, Trail.new()),
-  }
+  paths = plain.walk(tree).map(event => event.path)
+  var world = World { tree, limits, walk: new_walk(), hands: List.filled_by(workers, _ => Hand {}) }
+  with Walker = treewalk.new(simulated.root, limits) {
+    for _ in 0..workers { _ = Walker.join() }
 
-  for _ in 0..workers { _ = world.schedule.add_worker() }
-
-  // Some callers fall far behind the workers, and others keep up.
-  caller_percent = 2 + rng.below(60)
-  while not world.visits.is_empty() {
-    world.check_new_jobs()
-    world.check_limits()
-    world.check_caller_is_served()
-    if rng.below(100) == 0 and rng.choice(paths) is some(path) {
-      world.prune(path)
-    } else if pace_rng.below(50) == 0 {
-      if world.schedule.is_ticking() {
-        world.schedule.end_tick()
+    // Some callers fall far behind the workers, and others keep up.
+    caller_percent = 2 + rng.below(80)
+    while not world.is_over {
+      world.check()
+      if rng.below(150) == 0 {
+        near = Text(world.events.last()?.path else "")
+        world.prune(match rng.below(4) {
+          0 => near
+          1 => near.cut_last('/').0
+          else => paths[rng.below(paths.size)]
+        })
+      } else if pace_rng.below(50) == 0 {
+        if Walker.is_tick_due() { Walker.end_tick() } else { start_trial() }
+      } else if rng.below(100) < caller_percent {
+        world.step_caller()
       } else {
-        start_trial(edit world.schedule)
+        world.step_worker(rng.below(workers))
       }
-    } else if rng.below(100) < caller_percent {
-      world.step_caller()
-    } else {
-      world.step_worker(rng.below(workers))
     }
-  }
 
-  for worker in 0..workers { world.step_worker(worker) }
-  world.schedule.give_back_room(edit world.batch)
-  expect holds_nothing(world.schedule)
+    expect world.events == plain.walk(world.tree, world.prunes)
+    for worker in 0..workers { world.step_worker(worker) }
+    world.check()
+    budget = current_schedule().budget
+    expect budget.handles_ahead + budget.handles_for_caller == 0
+    expect budget.room_used == batch_of(world.walk).room_freed
+  }
 }
 
+// The caller takes its next event, if it can have that without waiting.
 fn World.step_caller(edit self) {
-  @try_to_enter()
-  edit visit = @visits[@visits.size - 1]
-  listing = copy (visit.listing else return)
-  if visit.subfolders_entered == listing.subfolders.size {
-    _ = @visits.pop()
-    return
-  }
-
-  path = join(visit.path, listing.subfolder_name(visit.subfolders_entered))
-  visit.subfolders_entered += 1
-  @visits.push(Visit { path })
-  @entered.add(path)
-  @try_to_enter()
-}
-
-fn World.try_to_enter(edit self) {
-  edit visit = @visits[@visits.size - 1]
-  if visit.listing is not none { return }
-  if @batch.is_empty() { @schedule.collect(edit @batch) }
-  listing = @batch.next() else return
-  expect path_of(listing.placed()) == visit.path
-  if listing.ending is :pruned { @schedule.forget_prune(visit.path) }
-  if @batch.should_give_back_room() { @schedule.give_back_room(edit @batch) }
-  visit.listing = listing
+  @is_waiting = true
+  next = tasks.limit_waits(0s, () => @walk.next()) catch Interrupted(_) { return }
+  @is_waiting = false
+  @is_over = next is none
+  event = next else return
+  if event.kind is :folder | :linked_folder { @reached.add(event.path) }
+  @events.push(event)
 }
 
 fn World.prune(edit self, path: Str) {
-  depth = @visits.find_where(visit => visit.path == path and visit.listing is not none)
-    else return @schedule.prune_ahead(edit @batch, path.split('/').list())
-
-  @batch.prune_inside(depth)
-  if @batch.is_empty() { @schedule.prune_inside(depth) }
-  @visits.truncate(depth + 1)
-  @visits[depth] = Visit { path, listing: Frozen.of(Listing.pruned()) }
+  @prunes.push(Prune { after: @events.size, path })
+  @walk.prune(path)
+  if plain.is_beneath(@events.last()?.path else "", path) { @is_waiting = false }
 }
 
 // Reads one page, or closes a folder that was canceled.
 fn World.step_worker(edit self, worker: Size) {
-  match @schedule.status(worker) {
+  edit hand = @hands[worker]
+  match current_schedule().status(worker) {
     :idle | :stalled => return
-    :canceled => @schedule.release(worker)
+    :canceled => _ = Walker.take_order(worker)
     :reading => {
-      trail = @trails[worker]
-      listing = Listing.of(
-        plain.list(@tree, trail.path, trail.lineage[trail.lineage.size - 1]),
-        trail.lineage,
-      ) catch Unreadable(problem) {
-        Listing.unreadable(problem)
+      outcome = hand.read_page(@tree, @limits.page) catch Unreadable(problem) {
+        some(Listing.unreadable(problem))
       }
 
-      edit job = @jobs[worker] else panic("the job was noted")
-      job.items += @limits.page
-      if job.items < listing.entries.size { return @schedule.ask_for_page(worker, job.items) }
-      _ = @schedule.finish(worker, Frozen.of(listing))
+      listing = outcome else {
+        _ = Walker.ask_for_page(worker, hand.draft.size())
+        return
+      }
+
+      _ = Walker.finish(worker, Outcome { listing: Frozen.of(listing) })
     }
   }
 
-  @jobs[worker] = none
+  hand.draft.clear()
+  hand.handle = none
+  hand.is_busy = false
+}
+
+fn Hand.read_page(edit self, tree: Tree, size: Size) -> Listing? {
+  if @handle is none {
+    @handle = tree.open(@trail.path, @trail.lineage[@trail.lineage.size - 1])
+  }
+
+  edit handle = @handle else panic("it's open")
+  page = tree.read(edit handle, size)
+  @draft.add(page.items)
+  if page.is_last { @draft.finish(@trail.lineage) } else { none }
+}
+
+fn World.check(edit self) {
+  schedule = current_schedule()
+
+  // Every listing that's in memory, whoever has it.
+  var listings = listings_by_path(schedule)
+  for listing in batch_of(@walk).listings + listings_entered(@walk) {
+    listings[path_of(listing.placed())] = listing
+  }
+
+  @check_new_jobs(schedule, listings)
+  @check_limits(schedule, listings)
+  @check_room_is_given_back(schedule)
+  @check_prunes(schedule, listings)
+  @check_caller_is_served(schedule, listings)
 }
 
 // No folder that's known and hasn't started comes before one that a worker has just been given.
-fn World.check_new_jobs(edit self) {
-  for worker in 0..@jobs.size {
-    if @jobs[worker] is not none or @schedule.status(worker) is :idle { continue }
-    job = @schedule.job(worker)
-    @trails[worker].follow(job)
-    path = @trails[worker].path
-    expect path == path_of(job.place)
-    @jobs[worker] = Job { path }
-    expect @unstarted().all(other => names_in(path) < names_in(other))
+fn World.check_new_jobs(edit self, schedule: Schedule, listings: Map<Text, Frozen<Listing>>) {
+  for worker in 0..@hands.size {
+    // One prune can give back room that starts a job, and then cancel that before it's seen.
+    if @hands[worker].is_busy or schedule.status(worker) is :idle | :canceled { continue }
+    job = schedule.job(worker)
+    path = path_of(job.place)
+    @hands[worker].is_busy = true
+    @hands[worker].trail.follow(job)
+    expect @hands[worker].trail.path == path
+    expect @hands[worker].trail.lineage == ids_along(@tree, path)
+    expect @unstarted(schedule, listings).all(other => names_in(path) < names_in(other))
   }
 }
 
-// Returns every listing that's in memory, whoever has it.
-fn World.listings(self) -> Map<Text, Frozen<Listing>> {
-  var listings = listings_by_path(@schedule)
-  for listing in @batch.listings { listings[path_of(listing.placed())] = listing }
-  for visit in @visits {
-    if visit.listing is some(listing) { listings[visit.path] = listing }
+fn ids_along(tree: Tree, path: Str) -> List<FolderId> {
+  var ids: List<FolderId> = [simulated.root]
+  for name in names_in(path).filter(name => name != "") {
+    item = plain.list(tree, "", ids[ids.size - 1]).first_where(each => each.name == name)
+    some(:folder(id) | :link(some(id))) = item?.kind else panic("{path} is a folder")
+    ids.push(id)
   }
 
-  listings
+  ids
 }
 
-fn World.unstarted(self) -> List<Text> {
-  listings = @listings()
+fn World.unstarted(self, schedule: Schedule, listings: Map<Text, Frozen<Listing>>) -> List<Text> {
   var paths = List<Text>()
   for parent, known in listings {
     for index in 0..known.subfolders.size { paths.push(join(parent, known.subfolder_name(index))) }
   }
 
   var started = Set.of(listings.keys())
-  for worker in 0..@jobs.size {
-    if @schedule.status(worker) is :reading | :stalled {
-      started.add(path_of(@schedule.job(worker).place))
+  for worker in 0..@hands.size {
+    if schedule.status(worker) is :reading | :stalled {
+      started.add(path_of(schedule.job(worker).place))
     }
   }
 
-  paths.filter(path => not started.has(path) and not @entered.has(path))
+  paths.filter(path => not started.has(path) and not @reached.has(path))
 }
 
-fn World.check_limits(self) {
-  expect @jobs.count(job => job is not none) <= @limits.handles
+fn World.check_limits(self, schedule: Schedule, listings: Map<Text, Frozen<Listing>>) {
+  expect @hands.count(hand => hand.is_busy) <= @limits.handles
 
   var entries = 0
-  for path, listing in @listings() {
-    if not @entered.has(path) and listing.ending is not :pruned {
+  for path, listing in listings {
+    if not @reached.has(path) and listing.ending is not :pruned {
       entries += 1 + listing.entries.size
     }
   }
 
-  for worker, each in @jobs {
-    job = each else continue
-    if @entered.has(job.path) { continue }
-    entries += 1 + job.items + if @schedule.status(worker) is :reading { @limits.page } else { 0 }
+  for worker, hand in @hands {
+    if not hand.is_busy or @reached.has(hand.trail.path) { continue }
+    entries += 1
+      + hand.draft.size()
+      + if schedule.status(worker) is :reading { @limits.page } else { 0 }
   }
 
   expect entries <= @limits.read_ahead
 }
 
+// All of the room in use is for something that's held, but for the little that the caller may keep.
+fn World.check_room_is_given_back(self, schedule: Schedule) {
+  batch = batch_of(@walk)
+  held = (listings_by_path(schedule).values() + batch.listings).sum(listing => listing.room)
+  expect schedule.budget.room_used == held + room_of_readings(schedule) + batch.room_freed
+  expect batch.room_freed <= @limits.read_ahead / 16
+}
+
+// Nothing is held or being read beneath a pruned folder, and a prune is forgotten once it's passed.
+fn World.check_prunes(self, schedule: Schedule, listings: Map<Text, Frozen<Listing>>) {
+  for prune in @prunes {
+    expect not listings.any((path, _) => plain.is_beneath(path, prune.path))
+    for worker, hand in @hands {
+      if hand.trail.path == prune.path or plain.is_beneath(hand.trail.path, prune.path) {
+        expect schedule.status(worker) is :idle | :canceled
+      }
+    }
+  }
+
+  for path in pruned_paths(schedule) {
+    expect not @events.any(event => event.path == path and event.kind is :finished(_, _))
+  }
+}
+
 // The only thing that the caller's folder may wait for is a folder of its own that it has pruned.
-fn World.check_caller_is_served(self) {
-  path = @visits[@visits.size - 1].path
-  if @listings().has(path) { return }
-  expect any worker, each in @jobs {
-    each is some(job) and match @schedule.status(worker) {
-      :reading => job.path == path
-      :canceled => @entered.has(job.path)
+fn World.check_caller_is_served(self, schedule: Schedule, listings: Map<Text, Frozen<Listing>>) {
+  if not @is_waiting { return }
+  path = @events[@events.size - 1].path
+  if listings.has(path) { return }
+  expect any worker, hand in @hands {
+    match schedule.status(worker) {
+      :reading => hand.trail.path == path
+      :canceled => hand.is_busy and @reached.has(hand.trail.path)
       :idle | :stalled => false
     }
   }

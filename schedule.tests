@@ -134,6 +134,23 @@ test "a prune holds for a folder that only appears when its parent is read again
   expect listings_by_path(schedule)["b/new"].ending == :pruned
 }
 
+test "a pruned folder that's dropped to make room stays pruned" {
+  var schedule = new_schedule(Limits { read_ahead: 12, page: 4 }, 4, ["0", "a", "b", "c"])
+  var batch = Batch.new()
+  _ = schedule.enter()
+  schedule.list_files("b", 1)
+  worker = schedule.worker_at("c")
+  schedule.prune_ahead(edit batch, ["c"])
+  schedule.release(worker)
+
+  schedule.ask_for_page(schedule.worker_at("a"), 4)
+  schedule.list("a", ["1", "2", "3", "4", "5", "6", "7", "8"])
+  expect not listings_by_path(schedule).has("c")
+
+  schedule.prune_ahead(edit batch, ["a"])
+  expect schedule.open_paths() == ["0", "b"] and listings_by_path(schedule)["c"].ending == :pruned
+}
+
 test "only a few workers read ahead during a trial, and all of them once it has failed" {
   var schedule = new_schedule(Limits {}, 6, ["a", "b", "c", "d", "e", "f", "g"])
   start_trial(edit schedule)
@@ -169,7 +186,8 @@ pub fn listings_by_path(schedule: Schedule) -> Map<Text, Frozen<Listing>> {
 
 pub fn start_trial(edit schedule: Schedule) { _ = schedule.pace.count_page(1 << 30) }
 
-pub fn holds_nothing(schedule: Schedule) -> Bool {
-  budget = schedule.budget
-  budget.room_used == 0 and budget.handles_ahead == 0 and budget.handles_for_caller == 0
+pub fn pruned_paths(schedule: Schedule) -> List<Text> { schedule.pruned.keys() }
+
+pub fn room_of_readings(schedule: Schedule) -> Int {
+  schedule.readings.sum(each => each?.room else 0)
 }

@@ -350,3 +350,18 @@ test "names of any size and in any script are delivered whole" (seed: u64) {
 
   expect run(() => work(tree), remaining) == plain.walk(tree)
 }
+
+// These let interleavings.tests see inside.
+
+pub fn new_walk() -> Walk { Walk.new() }
+
+pub fn batch_of(walk: Walk) -> Batch { walk.batch }
+
+// Returns the listings of the folders that the caller is inside, and hasn't pruned.
+pub fn listings_entered(walk: Walk) -> List<Frozen<Listing>> {
+  walk.frames.map(frame => frame.listing).filter(listing => listing.ending is not :pruned)
+}
+
+pub fn current_schedule() -> Schedule { Walker.schedule }
+
+pub fn start_trial() { schedule.start_trial(edit Walker.schedule) }
