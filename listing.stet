@@ -41,6 +41,7 @@ pub type Listing {
 }
   claim are_in_order(@entries, @names.bytes)
   claim are_subfolders_of(@subfolders, @entries)
+  claim every entry in @entries { entry.start <= entry.end }
 
 // The names are in strictly rising order.
 pub spec fn are_in_order(entries: [Entry], names: [u8]) -> Bool {

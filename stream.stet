@@ -35,7 +35,10 @@ type Frame {
   next_item: Size = 0,
   next_subfolder: Size = 0,  // the first that the caller hasn't entered
   totals: Totals = Totals {},
+  opened: ProofOnly<Position>,  // where the folder's first event is in the walk's history
 }
+
+spec data Position { at: Int } where at >= 0
 
 type Stage =
   | before_root
@@ -47,6 +50,72 @@ pub unique type Walk {
   frames: List<Frame>,  // from the root down
   prefix: Text,         // what the paths start with in the innermost folder that's been delivered
   batch: Batch,
+  history: ProofOnly<List<Event>> = proof_only([]),  // every event so far
+}
+  claim all_match(@frames, @history) and @is_in_step()
+
+// The events are a folder's first and all that have come since, and `last` finishes that folder.
+spec fn finishes(last: Event, events: [Event]) -> Bool {
+  events.size > 0
+    and opens_folder(events[0], last.depth)
+    and events[0].path == last.path
+    and (every event in events[1..] { event.depth > last.depth })
+    and last.kind is :finished(totals, _)
+    and adds_up_to(events[1..], totals)
+}
+
+spec fn opens_folder(event: Event, depth: Int) -> Bool {
+  event.kind is :folder | :linked_folder
+    and event.depth == depth
+    and (depth > 0 or event.path == "")
+}
+
+spec fn adds_up_to(events: [Event], totals: Totals) -> Bool {
+  totals.files == files_in(events)
+    and totals.folders == folders_in(events)
+    and totals.links == links_in(events)
+    and totals.bytes == bytes_in(events)
+}
+
+spec fn files_in(events: [Event]) -> Int { events.count(event => event.kind is :file(_)) }
+
+spec fn folders_in(events: [Event]) -> Int {
+  events.count(event => event.kind is :folder | :linked_folder)
+}
+
+spec fn links_in(events: [Event]) -> Int {
+  events.count(event => event.kind is :link | :loops_back)
+}
+
+spec fn bytes_in(events: [Event]) -> Int {
+  events.sum(event => if event.kind is :file(size) { Int(size) } else { 0 })
+}
+
+// After a folder's first event, those for its own entries are the listing's first `count`, in
+// order.
+spec fn are_entries_of(events: [Event], listing: Listing, count: Int) -> Bool {
+  folder = events.first() else return false
+  own = events.filter(
+    event => event.depth == folder.depth + 1 and event.kind is not :finished(_, _)
+  )
+  own.size == count
+    and count <= listing.entries.size
+    and every at, event in own { is_entry(event, folder, listing, listing.entries[at]) }
+}
+
+spec fn is_entry(event: Event, folder: Event, listing: Listing, entry: Entry) -> Bool {
+  event.path.bytes == prefix_beneath(folder) + entry.name_in(listing.names.bytes)
+    and match entry.kind {
+      :file => event.kind == :file(entry.size)
+      :folder => event.kind is :folder
+      :linked_folder => event.kind is :linked_folder
+      :link => event.kind is :link
+      :loops_back => event.kind is :loops_back
+    }
+}
+
+spec fn prefix_beneath(folder: Event) -> [u8] {
+  if folder.depth == 0 { [] } else { folder.path.bytes + ['/'] }
 }
 
 fn Walk.new() -> Walk {
@@ -57,10 +126,22 @@ pub Walk is Iterator {
   // Returns none after the root has finished. If a wait times out, nothing is lost, and the next
   // call carries on.
   fn next(edit self) -> Event? fails Interrupted uses Walker, tasks {
+    claim @history == old @history + if succeeds and result is some(event) { [event] } else { [] }
+
+    // A folder's totals are those of the events since its first, which are all from beneath it.
+    claim if succeeds and result is some(event) and event.kind is :finished(_, _) {
+      any at in 0..old @history.size { finishes(event, (old @history)[at..]) }
+    }
+
+    // The walk only ends once the root has finished.
+    claim if succeeds and result is none { old @frames.size == 0 and old @stage is :inside }
+
     match @stage {
       :before_root => {
+        event = Event { path: "", depth: 0, kind: :folder }
         @stage = :at_door
-        return Event { path: "", depth: 0, kind: :folder }
+        @history = proof_only(@history + [event])
+        return event
       }
       :at_door => {
         if @batch.is_empty() { wait_for_listings(edit @batch) }
@@ -79,6 +160,8 @@ pub Walk is Iterator {
 // The folder's own two events are still delivered, and its totals count only what was. A path that
 // isn't an unfinished folder has no effect.
 pub fn Walk.prune(edit self, path: Str) uses Walker, tasks {
+  claim @history == old @history
+
   names = names_in(path)
   here = names_in(@prefix)
   shared = names.common_prefix(here).size
@@ -102,15 +185,40 @@ pub fn Walk.prune(edit self, path: Str) uses Walker, tasks {
 fn names_in(path: Str) -> List<Str> { path.split('/').filter(name => name != "" and name != ".") }
 
 fn Walk.prune_inside(edit self, depth: Size) {
+  // The next event is that folder's `finished`.
+  claim @stage is :inside and @frames.size <= depth + 1 and @history == old @history
+  claim if depth < old @frames.size { @frames.size == depth + 1 }
+  claim @frames.last() is some(frame)
+    and frame.listing.ending is :pruned
+    and frame.listing.entries.is_empty()
+
   @batch.prune_inside(depth)
   if @batch.is_empty() { Walker.prune_inside(depth) }
   if @batch.should_give_back_room() { Walker.give_back_room(edit @batch) }
 
-  while @frames.size > depth + 1 { _ = @pop_frame() }
-  edit frame = @frames[depth]
+  while @frames.size > depth + 1 {
+    invariant @history == old @history and (depth >= old @frames.size or @frames.size > depth)
+
+    @abandon_frame()
+    _ = @pop_frame()
+  }
+
+  @abandon_frame()
+}
+
+// The innermost folder has no more entries.
+inline fn Walk.abandon_frame(edit self) {
+  claim @stage is :inside and @frames.size == old @frames.size and @history == old @history
+  claim @frames.last() is some(frame)
+    and frame.listing.ending is :pruned
+    and frame.listing.entries.is_empty()
+
+  edit frame = @frames[@frames.size - 1]
   frame.listing = Frozen.of(Listing.pruned())
   @prefix.truncate(frame.prefix_size)
+  proof all_match_after_change(old @frames, frame, @history)
   @stage = :inside
+  prove identical(@frames, (old @frames).with_item_at(@frames.size - 1, @frames[@frames.size - 1]))
 }
 
 fn wait_for_listings(edit batch: Batch) {
@@ -128,15 +236,45 @@ fn wait_for_listings(edit batch: Batch) {
 
 // Goes through the door of the folder that was just delivered, whose listing is in the batch.
 fn Walk.enter(edit self) {
+  proved require @stage is :at_door
+  claim @stage is :inside and @frames.size == old @frames.size + 1 and @history == old @history
+
   listing = @batch.next() else panic("the listing has been collected")
+  if not @is_at_door_of(listing.placed()) { panic("the listing is that of the next subfolder") }
   if listing.ending is :pruned { Walker.forget_prune(@path()) }
   if @batch.should_give_back_room() { Walker.give_back_room(edit @batch) }
-  if edit @frames.last() is some(parent) { parent.next_subfolder += 1 }
-  @frames.push(Frame { listing, prefix_size: @prefix.size })
+  if edit @frames.last() is some(parent) {
+    parent.next_subfolder += 1
+    proof all_match_after_change(old @frames, parent, @history)
+  }
+
+  prove @frames.size == 0
+    or identical(@frames, (old @frames).with_item_at(@frames.size - 1, @frames[@frames.size - 1]))
+  frame = Frame {
+    listing,
+    prefix_size: @prefix.size,
+    opened: proof_only(Position { at: @history.size - 1 }),
+  }
+
+  proof all_match_after_push(@frames, frame, @history)
+  @frames.push(frame)
   @stage = :inside
 }
 
+// The schedule's order is proved, but a proof can't follow a batch through the lock and back.
+fn Walk.is_at_door_of(self, place: Place) -> Bool {
+  place.depth == @frames.size
+    and if @frames.last() is some(parent) {
+      place.parent.serial == parent.listing.serial and place.index == parent.next_subfolder
+    } else {
+      true
+    }
+}
+
 fn Walk.next_entry(edit self) -> Event {
+  proved require @stage is :inside
+  claim @history == old @history + [result] and result.kind is not :finished(_, _)
+
   depth = @frames.size
   edit frame = @frames[depth - 1]
   entry = frame.listing.entries[frame.next_item]
@@ -158,18 +296,49 @@ fn Walk.next_entry(edit self) -> Event {
     @stage = :at_door
   }
 
-  Event { path, depth, kind }
+  event = Event { path, depth, kind }
+  proof all_match_after_entry(old @frames, @frames[depth - 1], @history, event)
+  prove identical(@frames, (old @frames).with_item_at(depth - 1, @frames[depth - 1]))
+  @history = proof_only(@history + [event])
+  event
 }
 
 fn Walk.path(self) -> Str { @prefix[..max(@prefix.size - 1, 0)] }
 
 fn Walk.finish_folder(edit self) -> Event {
+  proved require @stage is :inside
+    and @frames.last() is some(top)
+    and top.next_item >= top.listing.entries.size
+  claim @history == old @history + [result]
+
+  // Unless it was pruned, a folder has delivered all of its listing, and ends as that did.
+  claim (old @frames).last() is some(frame)
+    and frame.opened.at < old @history.size
+    and finishes(result, (old @history)[frame.opened.at..])
+    and result.kind is :finished(_, ending)
+    and ending == frame.listing.ending
+    and (ending is :pruned
+      or are_entries_of(
+        (old @history)[frame.opened.at..],
+        frame.listing.value,
+        frame.listing.entries.size,
+      ))
+
+  proof top_frame_is_done(@frames, @history)
   path = Text(@path())
   frame = @pop_frame()
-  Event { path, depth: @frames.size, kind: :finished(frame.totals, frame.listing.ending) }
+  event = Event { path, depth: @frames.size, kind: :finished(frame.totals, frame.listing.ending) }
+  proof all_match_after_finished(@frames, @history, event)
+  prove @history[frame.opened.at..][1..] == @history[frame.opened.at + 1..]
+  @history = proof_only(@history + [event])
+  event
 }
 
 fn Walk.pop_frame(edit self) -> Frame {
+  proved require @stage is :inside
+  claim @stage is :inside and @frames.size == old @frames.size - 1 and @history == old @history
+  claim identical(result, (old @frames)[@frames.size])
+
   frame = @frames.pop() else panic("the caller is inside a folder")
   if @frames.size > 0 {
     edit parent = @frames[@frames.size - 1]
@@ -177,6 +346,7 @@ fn Walk.pop_frame(edit self) -> Frame {
     @prefix.truncate(parent.prefix_size)
   }
 
+  proof all_match_after_pop(old @frames, @frames, @history)
   frame
 }
 

@@ -11,12 +11,12 @@
 
 pub module
 
-part coordinator, stream, worker
+part coordinator, stream, worker, proofs/stream
 
 import tasks { Notify }
 import ./batch { Batch }
 import ./budget
-import ./listing { Draft, Listing }
+import ./listing { Draft, Entry, Listing, Place }
 import ./outline { Job, Worker }
 import ./pace
 import ./schedule { Schedule }

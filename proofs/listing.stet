@@ -112,7 +112,7 @@ proof fn is_arranged_right(
     every at, entry in drafted { packs(entry, items[at], names, targets) }
   require order.is_order_of(positions, sorted)
 
-  claim are_in_order(entries, names)
+  claim are_in_order(entries, names) and every entry in entries { entry.start <= entry.end }
   claim are_subfolders_of(subfolders, entries)
   claim every item in items {
     any entry in entries { entry.name_in(names) == item.name.bytes }
