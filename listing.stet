@@ -6,6 +6,7 @@
 part proofs/listing
 
 import ./order
+import ./sequence
 import ./source { FolderId, Item, Unreadable }
 
 // How the walk of a folder ended.
@@ -42,6 +43,7 @@ pub type Listing {
   claim are_in_order(@entries, @names.bytes)
   claim are_subfolders_of(@subfolders, @entries)
   claim every entry in @entries { entry.start <= entry.end }
+  claim every subfolder in @subfolders { subfolder.start <= subfolder.end <= @names.size }
 
 // The names are in strictly rising order.
 pub spec fn are_in_order(entries: [Entry], names: [u8]) -> Bool {
@@ -128,6 +130,7 @@ pub type Place {
   pub readonly depth: Size,
 }
   claim @index < @parent.subfolders.size
+  claim @parent.place is not none or @parent.subfolders.size == 1
   claim @depth == if @parent.place is some(above) { above.depth + 1 } else { 0 }
 
 // The ids of the folders from the root down to this one.
@@ -304,6 +307,11 @@ inline fn arrange(
 ) -> (List<Entry>, List<Subfolder>) {
   claim is_arranged(result.0, result.1, drafted, targets, positions, lineage)
   claim every subfolder in result.1 { not lineage.has(subfolder.id) }
+  claim every subfolder in result.1 {
+    any entry in drafted {
+      entry.start == subfolder.start and entry.end == subfolder.end
+    }
+  }
 
   var entries = List<Entry>(), subfolders = List<Subfolder>()
   entries.reserve_exact(positions.size)
@@ -311,6 +319,11 @@ inline fn arrange(
   for at, position in positions {
     invariant is_arranged(entries, subfolders, drafted, targets, positions[..at], lineage)
     invariant every subfolder in subfolders { not lineage.has(subfolder.id) }
+    invariant every subfolder in subfolders {
+      any entry in drafted {
+        entry.start == subfolder.start and entry.end == subfolder.end
+      }
+    }
 
     spec earlier = subfolders
     var entry = drafted[Int(position)]
@@ -413,8 +426,27 @@ pub fn Listing.subfolder_name(self, index: Size) -> Str {
   @names[@subfolders[index].start..@subfolders[index].end]
 }
 
+inline fn Listing.subfolder_bytes(self, subfolder: Subfolder) -> [u8] {
+  @names.bytes[subfolder.start..subfolder.end]
+}
+
 pub fn Listing.find_subfolder(self, name: Str) -> Size? {
-  index = @subfolders.partition_point(subfolder => @names[subfolder.start..subfolder.end] < name)
+  claim if result is some(index) {
+    index < @subfolders.size and @subfolders[index].name_in(@names.bytes) == name.bytes
+  }
+
+  claim result is not none
+    or every subfolder in @subfolders { subfolder.name_in(@names.bytes) != name.bytes }
+
+  index = @subfolders.partition_point(subfolder => @subfolder_bytes(subfolder) < name.bytes)
+  prove every j in 0..@subfolders.size {
+    every i in 0..j {
+      @subfolders[i].name_in(@names.bytes) < @subfolders[j].name_in(@names.bytes)
+    }
+  } by {
+    subfolders_rise(self, i, j)
+  }
+
   if index < @subfolders.size and @subfolder_name(index) == name { index } else { none }
 }
 
@@ -453,13 +485,58 @@ pub inline fn Place.move_to_next_sibling(edit self) {
 
 pub fn Place.name(self) -> Str { @parent.subfolder_name(@index) }
 
-// Returns the names that lead here from the root. These sort in output order.
-pub fn Place.names(self) -> List<Str> {
-  var names = List<Str>.filled(@depth, ""), place: read Place = self
-  for depth in reverse 0..@depth {
-    names[depth] = place.name()
-    place = place.parent.placed()
+pub type Side = earlier | same | later
+
+// Says where this folder comes in the output, beside the one that these names lead to from the
+// root.
+pub fn Place.compare(self, names: [Str]) -> Side {
+  spec route = sequence.route_of(self)
+  spec other = sequence.as_route(names)
+
+  claim never panics
+  claim terminates
+  claim match result {
+    :earlier => sequence.precedes(route, other)
+    :same => route == other
+    :later => sequence.precedes(other, route)
   }
 
-  names
+  // The difference that's nearest the root decides.
+  var side: Side = if @depth < names.size {
+    :earlier
+  } else if @depth == names.size {
+    :same
+  } else {
+    :later
+  }
+
+  var place: read Place = self
+  spec var parting = min(@depth, names.size)
+  while place.parent.place is some(above) {
+    invariant place.depth <= @depth and sequence.route_of(place) == route[..place.depth]
+    invariant 0 <= parting <= min(@depth, names.size)
+      and every at in place.depth..parting { route[at] == other[at] }
+    invariant if parting < min(@depth, names.size) {
+      place.depth <= parting
+        and (side is :earlier and route[parting] < other[parting]
+          or side is :later and other[parting] < route[parting])
+    } else {
+      (side is :earlier) == (@depth < names.size) and (side is :same) == (@depth == names.size)
+    }
+
+    decreases place.depth
+
+    name = place.parent.subfolder_bytes(place.parent.subfolders[place.index])
+    prove route[above.depth] == name
+    if names.get(above.depth) is some(theirs) and name != theirs.bytes {
+      side = if name < theirs.bytes { :earlier } else { :later }
+      spec parting = above.depth
+    }
+
+    place = above
+  }
+
+  proof sequence.parts_to_the_left(route, other, parting)
+  proof sequence.parts_to_the_left(other, route, parting)
+  side
 }

@@ -9,7 +9,7 @@ part proofs/outline
 import ./listing { Listing, Place, is_serial_of, room_in, still_agrees }
 import ./sequence {
   Spot, following, one_runs, out_to, past, past_all_of, run_up_to, runs_join, skips_a_listing,
-  skips_what_is_deeper, splits_at, comes_before, spot_of, start_of,
+  skips_what_is_deeper, splits_at, comes_before, as_route, route_of, spot_of, start_of,
 }
 import ./source { FolderId }
 
@@ -275,6 +275,14 @@ pub fn Outline.finish(edit self, rank: Rank, take listing: Frozen<Listing>, room
       == (old self).given_to(each) - if (old self).worker(rank) == each { 1 } else { 0 }
   }
 
+  claim rank <= @gaps.size
+    and rank < old @gaps.size
+    and @listed(@gaps.size - rank).get((old self).listed(old @gaps.size - rank).size) is some(now)
+    and identical(now.place, some((old @gaps)[old @gaps.size - 1 - rank].place))
+    and now.ending == listing.ending
+    and now.entries == listing.entries
+    and now.subfolders == listing.subfolders
+
   claim if rank == 0 {
     @has_ready()
   } else {
@@ -385,23 +393,93 @@ pub fn Outline.prune_ahead(edit self, names: List<Str>) -> Removed {
     @given_to(each) + result.workers.count_of(each) == (old self).given_to(each)
   }
 
+  claim if (old self).starts_at((old self).front()) and (old self).has_started(as_route(names)) {
+    @has_pruned(as_route(names))
+  }
+
   claim @keeps_first_worker(old self, result.workers)
   claim @has_ready()
     or (not (old self).has_ready() and @first_worker() == (old self).first_worker())
 
   claim @is_unbroken() and @starts_as(old self)
 
-  rank = @gaps.size - @gaps.partition_point(gap => gap.place.names() >= names)
-  edit listed = @listed_before(rank)
-  at = listed.partition_point(listing => listing.placed().names() < names)
-  if at < listed.size and listed[at].placed().names() == names { return @prune_listed(rank, at) }
+  match @find(names) {
+    :listed(rank, at) => {
+      removed = @prune_listed(rank, at)
+      prove is_pruned_at(@listed(@gaps.size - rank)[at].value, as_route(names))
+      removed
+    }
+    :reading(rank, worker) => {
+      spec at = @listed(@gaps.size - rank).size
+      @finish(rank, Frozen.of(Listing.pruned()), 0)
+      prove is_pruned_at(@listed(@gaps.size - rank)[at].value, as_route(names))
+      Removed { workers: [worker] }
+    }
+    :unstarted => Removed {}
+  }
+}
 
-  if rank < @gaps.size and @worker(rank) is some(worker) and @place(rank).names() == names {
-    @finish(rank, Frozen.of(Listing.pruned()), 0)
-    return Removed { workers: [worker] }
+type Found =
+  | listed(Rank, Size)  // as one of the listings before that gap
+  | reading(Rank, Worker)
+  | unstarted
+
+fn Outline.find(self, names: [Str]) -> Found {
+  spec route = as_route(names)
+
+  proved require @is_unbroken()
+  claim match result {
+    :listed(rank, at) => rank <= @gaps.size
+      and @listed(@gaps.size - rank).get(at)?.place is some(place)
+      and route_of(place) == route
+    :reading(rank, worker) => rank < @gaps.size
+      and @gaps[@gaps.size - 1 - rank].work == :reading(worker)
+      and route_of(@gaps[@gaps.size - 1 - rank].place) == route
+    :unstarted => not @starts_at(@front()) or not @has_started(route)
   }
 
-  Removed {}
+  later = @gaps.partition_point(gap => gap.place.compare(names) is not :earlier)
+  rank = @gaps.size - later
+  listed = @listed_before(rank)
+  at = listed.partition_point(
+    listing => listing.place is some(place) and place.compare(names) is :earlier
+  )
+  if at < listed.size and listed[at].placed().compare(names) is :same { return :listed(rank, at) }
+  if later > 0 and @worker(rank) is some(worker) and @place(rank).compare(names) is :same {
+    return :reading(rank, worker)
+  }
+
+  proof if @starts_at(@front()) {
+    if at > 0 { splits_at(listed, at - 1, next_gap(@gaps, later)) }
+    search_misses_nothing(self, route, later, at)
+  }
+
+  :unstarted
+}
+
+// The folder with this route has a listing here, or is being read.
+pub spec fn Outline.has_started(self, route: [List<u8>]) -> Bool {
+  opaque
+
+  (any gap in @gaps { gap.work is :reading(_) and route_of(gap.place) == route })
+    or any at in 0..=@gaps.size {
+      any listing in @listed(at) { listing.place is some(place) and route_of(place) == route }
+    }
+}
+
+// Its listing here is an empty one that says that it was pruned.
+pub spec fn Outline.has_pruned(self, route: [List<u8>]) -> Bool {
+  any at in 0..=@gaps.size {
+    any listing in @listed(at) { is_pruned_at(listing.value, route) }
+  }
+}
+
+spec fn is_pruned_at(listing: Listing, route: [List<u8>]) -> Bool {
+  listing.ending is :pruned
+    and listing.entries.is_empty()
+    and listing.subfolders.is_empty()
+    and listing.place is some(place)
+    and route_of(place) == route
 }
 
 // Replaces one of the listings before a gap with a pruned one, and removes what's beneath it.
@@ -412,6 +490,11 @@ fn Outline.prune_listed(edit self, rank: Rank, at: Size) -> Removed {
   claim every each: Worker {
     @given_to(each) + result.workers.count_of(each) == (old self).given_to(each)
   }
+
+  claim rank <= @gaps.size
+    and @listed(@gaps.size - rank).get(at) is some(now)
+    and (old self).listed(old @gaps.size - rank)[at].place is some(place)
+    and is_pruned_at(now.value, route_of(place))
 
   claim if rank == 0 {
     @has_ready()

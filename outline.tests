@@ -91,7 +91,10 @@ test "folders are dropped latest first, and then start again in order" {
 
 // These let other tests see inside.
 
-pub fn path_of(place: Place) -> Text { place.names().join("/") }
+pub fn path_of(place: Place) -> Text {
+  above = place.parent.place else return ""
+  if above.depth == 0 { place.name() } else { "{path_of(above)}/{place.name()}" }
+}
 
 pub fn listings_in(outline: Outline) -> List<Frozen<Listing>> {
   outline.ready + outline.gaps.flat_map(gap => gap.after)

@@ -126,21 +126,25 @@ pub proof fn skips_a_listing(listing: Frozen<Listing>, depth: Size) {
 
 // The order of the output
 
-// The names that lead to a folder, starting with the root's, which is empty.
-pub spec fn route_to(spot: Spot) -> List<List<u8>> {
-  route_above(spot.parent.value) + [name_of(spot)]
+// A folder's *route* is the names that lead to it from the root.
+pub spec fn route_of(place: Place) -> List<List<u8>> {
+  decreases place.depth
+  claim result.size == place.depth
+
+  above = place.parent.place else return []
+  route_of(above) + [name_of(spot_of(place))]
 }
+
+pub spec fn route_to(spot: Spot) -> List<List<u8>> {
+  above = spot.parent.place else return []
+  route_of(above) + [name_of(spot)]
+}
+
+pub spec fn as_route(names: [Str]) -> List<List<u8>> { names.map(name => name.bytes) }
 
 spec fn name_of(spot: Spot) -> List<u8> {
   subfolder = spot.parent.subfolders.get(spot.index) else return []
   subfolder.name_in(spot.parent.names.bytes)
-}
-
-spec fn route_above(listing: Listing) -> List<List<u8>> {
-  decreases (listing.place?.depth else -1) + 1
-
-  place = listing.place else return []
-  route_above(place.parent.value) + [name_of(spot_of(place))]
 }
 
 // Where the routes part, the first has the lesser name.
@@ -160,12 +164,14 @@ spec fn is_above(a: [List<u8>], b: [List<u8>]) -> Bool {
 
 // In sorted depth-first order, a folder comes before what's beneath it, and before those to its
 // right.
+pub spec fn precedes(a: [List<u8>], b: [List<u8>]) -> Bool { is_above(a, b) or is_left_of(a, b) }
+
 pub spec fn comes_before(a: Spot?, b: Spot?) -> Bool {
   opaque
 
   first = a else return false
   second = b else return true
-  is_above(route_to(first), route_to(second)) or is_left_of(route_to(first), route_to(second))
+  precedes(route_to(first), route_to(second))
 }
 
 spec fn parting(a: [List<u8>], b: [List<u8>]) -> Int {
@@ -178,10 +184,18 @@ spec fn parting(a: [List<u8>], b: [List<u8>]) -> Int {
   range_list(0, min(a.size, b.size)).first_where(at => parts_at(a, b, at)) else 0
 }
 
-proof fn parts_to_the_left(a: [List<u8>], b: [List<u8>], at: Int) {
+pub proof fn parts_to_the_left(a: [List<u8>], b: [List<u8>], at: Int) {
   claim if parts_at(a, b, at) { is_left_of(a, b) }
 
   unfold is_left_of(a, b)
+}
+
+pub proof fn precedes_is_strict(a: [List<u8>], b: [List<u8>], c: [List<u8>]) {
+  claim if precedes(a, b) { a != b }
+  claim if precedes(a, b) and precedes(b, c) { precedes(a, c) }
+
+  parts_to_the_left(a, c, parting(a, b))
+  parts_to_the_left(a, c, parting(b, c))
 }
 
 pub proof fn order_is_transitive(a: Spot?, b: Spot?, c: Spot?) {
@@ -191,9 +205,7 @@ pub proof fn order_is_transitive(a: Spot?, b: Spot?, c: Spot?) {
   unfold comes_before(b, c)
   unfold comes_before(a, c)
   if a is some(first) and b is some(second) and c is some(third) {
-    (x, y, z) = (route_to(first), route_to(second), route_to(third))
-    parts_to_the_left(x, z, parting(x, y))
-    parts_to_the_left(x, z, parting(y, z))
+    precedes_is_strict(route_to(first), route_to(second), route_to(third))
   }
 }
 
@@ -205,11 +217,7 @@ pub proof fn later_sibling_is_later(place: Place, index: Int) {
   claim comes_before(spot_of(place), sibling)
 
   subfolders_rise(place.parent.value, place.index, index)
-  parts_to_the_left(
-    route_to(spot_of(place)),
-    route_to(sibling),
-    route_above(place.parent.value).size,
-  )
+  parts_to_the_left(route_to(spot_of(place)), route_to(sibling), place.depth - 1)
   unfold comes_before(spot_of(place), sibling)
 }
 
@@ -245,7 +253,7 @@ pub proof fn following_is_later(listing: Frozen<Listing>) {
 
   if listing.place is some(place) {
     past_is_later(place)
-    prove route_above(listing.value) == route_to(spot_of(place))
+    prove route_of(place) == route_to(spot_of(place))
     unfold comes_before(spot_of(place), following(listing))
   }
 }
@@ -261,4 +269,21 @@ pub proof fn runs_go_forward(earlier: Spot?, listings: [Frozen<Listing>], end: S
     order_is_transitive(earlier, start_of(listings, end), following(listings[0]))
     runs_go_forward(earlier, listings[1..], end)
   }
+}
+
+// Each listing of a run comes before the rest of it.
+pub proof fn run_is_in_order(listings: [Frozen<Listing>], end: Spot?, early: Size, late: Size) {
+  require run_up_to(listings, end), early < late <= listings.size
+  claim listings[early].place is some(place)
+    and comes_before(spot_of(place), start_of(listings[late..], end))
+
+  splits_at(listings, early, end)
+  prove identical(listings[early + 1..], listings[early + 1..late] + listings[late..])
+  runs_join(listings[early + 1..late], listings[late..], end)
+  following_is_later(listings[early])
+  runs_go_forward(
+    start_of([listings[early]], end),
+    listings[early + 1..late],
+    start_of(listings[late..], end),
+  )
 }

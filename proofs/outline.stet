@@ -117,3 +117,147 @@ proof fn gaps_are_in_order(outline: Outline, early: Int, late: Int) {
     )
   }
 }
+
+// A listing is between the gaps on either side of it.
+proof fn is_between_gaps(outline: Outline, at: Size, index: Size) {
+  spec listed = outline.listed(at)
+
+  require outline.is_unbroken(),
+    outline.starts_at(outline.front()),
+    at <= outline.gaps.size,
+    index < listed.size
+
+  claim listed[index].place is some(place)
+    and comes_before(spot_of(place), next_gap(outline.gaps, at))
+    and (at == outline.gaps.size or comes_before(spot_of(outline.gaps[at].place), spot_of(place)))
+
+  end = next_gap(outline.gaps, at)
+  sequence.run_is_in_order(listed, end, index, listed.size)
+  splits_at(listed, index, end)
+  if at < outline.gaps.size {
+    sequence.past_is_later(outline.gaps[at].place)
+    sequence.runs_go_forward(
+      spot_of(outline.gaps[at].place),
+      listed[..index],
+      start_of([listed[index]], end),
+    )
+  }
+}
+
+proof fn place_precedes(a: Place, b: Place) {
+  claim comes_before(spot_of(a), spot_of(b)) == sequence.precedes(route_of(a), route_of(b))
+
+  unfold comes_before(spot_of(a), spot_of(b))
+}
+
+// The first `later` gaps are those that aren't earlier than the route.
+spec fn splits_gaps(gaps: [Gap], route: [List<u8>], later: Size) -> Bool {
+  later <= gaps.size
+    and (later == gaps.size or sequence.precedes(route_of(gaps[later].place), route))
+    and (later == 0
+      or route_of(gaps[later - 1].place) == route
+      or sequence.precedes(route, route_of(gaps[later - 1].place)))
+}
+
+proof fn gap_is_on_its_side(outline: Outline, route: [List<u8>], later: Size, at: Size) {
+  spec its = route_of(outline.gaps[at].place)
+
+  require outline.is_unbroken(), splits_gaps(outline.gaps, route, later), at < outline.gaps.size
+
+  claim if at >= later {
+    sequence.precedes(its, route)
+  } else {
+    sequence.precedes(route, its) or (at == later - 1 and its == route)
+  }
+
+  if at > later {
+    gaps_are_in_order(outline, at, later)
+    place_precedes(outline.gaps[at].place, outline.gaps[later].place)
+    sequence.precedes_is_strict(its, route_of(outline.gaps[later].place), route)
+  }
+
+  if at < later - 1 {
+    gaps_are_in_order(outline, later - 1, at)
+    place_precedes(outline.gaps[later - 1].place, outline.gaps[at].place)
+    sequence.precedes_is_strict(route, route_of(outline.gaps[later - 1].place), its)
+  }
+}
+
+// The first `at` listings are earlier than the route, and the rest are later.
+spec fn splits_listings(listed: [Frozen<Listing>], route: [List<u8>], at: Size) -> Bool {
+  at <= listed.size
+    and (at == 0
+      or (listed[at - 1].place is some(place) and sequence.precedes(route_of(place), route)))
+    and (at == listed.size
+      or (listed[at].place is some(place) and sequence.precedes(route, route_of(place))))
+}
+
+proof fn listing_is_elsewhere(
+  outline: Outline,
+  route: [List<u8>],
+  later: Size,
+  split: Size,
+  at: Size,
+  index: Size,
+) {
+  spec listed = outline.listed(at)
+
+  require outline.is_unbroken(), outline.starts_at(outline.front())
+  require splits_gaps(outline.gaps, route, later),
+    splits_listings(outline.listed(later), route, split)
+  require at <= outline.gaps.size, index < listed.size
+
+  claim listed[index].place is some(place) and route_of(place) != route
+
+  is_between_gaps(outline, at, index)
+  if listed[index].place is some(place) {
+    its = route_of(place)
+    sequence.precedes_is_strict(its, route, route)
+    sequence.precedes_is_strict(route, its, its)
+    if at > later {
+      gap_is_on_its_side(outline, route, later, at - 1)
+      place_precedes(place, outline.gaps[at - 1].place)
+      sequence.precedes_is_strict(its, route_of(outline.gaps[at - 1].place), route)
+    } else if at < later {
+      gap_is_on_its_side(outline, route, later, at)
+      place_precedes(outline.gaps[at].place, place)
+      sequence.precedes_is_strict(route, route_of(outline.gaps[at].place), its)
+    } else if index < split - 1 and listed[split - 1].place is some(next) {
+      sequence.run_is_in_order(listed, next_gap(outline.gaps, at), index, split - 1)
+      place_precedes(place, next)
+      sequence.precedes_is_strict(its, route_of(next), route)
+    } else if index > split and listed[split].place is some(first) {
+      sequence.run_is_in_order(listed, next_gap(outline.gaps, at), split, index)
+      place_precedes(first, place)
+      sequence.precedes_is_strict(route, route_of(first), its)
+    }
+  }
+}
+
+proof fn search_misses_nothing(outline: Outline, route: [List<u8>], later: Size, split: Size) {
+  require outline.is_unbroken(), outline.starts_at(outline.front())
+  require splits_gaps(outline.gaps, route, later),
+    splits_listings(outline.listed(later), route, split)
+  require later == 0
+    or outline.gaps[later - 1].work is :unstarted(_)
+    or route_of(outline.gaps[later - 1].place) != route
+  claim not outline.has_started(route)
+
+  prove every at, gap in outline.gaps {
+    gap.work is :unstarted(_) or route_of(gap.place) != route
+  } by {
+    gap_is_on_its_side(outline, route, later, at)
+    sequence.precedes_is_strict(route_of(gap.place), route, route)
+    sequence.precedes_is_strict(route, route_of(gap.place), route)
+  }
+
+  prove every at in 0..=outline.gaps.size {
+    every index, listing in outline.listed(at) {
+      listing.place is some(place) and route_of(place) != route
+    }
+  } by {
+    listing_is_elsewhere(outline, route, later, split, at, index)
+  }
+
+  unfold outline.has_started(route)
+}
