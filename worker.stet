@@ -21,15 +21,13 @@ pub fn work<S: Source>(source: S) uses Walker, tasks {
 
   (worker, wake, page) = Walker.join()
   shift = Shift { worker, wake, page }
-  var draft = Draft.new(), trail = Trail.new()
+  var draft = Draft.new(), trail = Trail.new(), handle: S.Handle? = none
 
-  // A job that was canceled is released by asking for the next order.
   loop {
-    invariant draft.items == []
+    invariant draft.items == [] and handle is none
 
-    :ok(:read(job)) = wake.wait_for_item(() => Walker.take_order(worker)) else return
+    job = shift.wait_for_job(proof_only(handle is none)) else return
     trail.follow(job)
-    var handle: S.Handle? = none
 
     // A task takes as long to start as a small folder does to read, so one watches many folders.
     // `cancel_on_wake` needs none, but a wake that's meant for another key can set it off.
@@ -45,6 +43,14 @@ pub fn work<S: Source>(source: S) uses Walker, tasks {
   }
 }
 
+// A job that was canceled is released by asking for the next, which frees its handle.
+fn Shift.wait_for_job(self, is_closed: ProofOnly<Bool>) -> Job? {
+  proved require is_closed
+
+  :ok(:read(job)) = @wake.wait_for_item(() => Walker.take_order(@worker)) else return none
+  job
+}
+
 // Reads one folder after another, until there's none to go on to. If a folder is interrupted, this
 // returns with it still open.
 fn Shift.read_folders<S: Source>(
@@ -54,11 +60,11 @@ fn Shift.read_folders<S: Source>(
   edit draft: Draft,
   edit handle: S.Handle?,
 ) {
-  proved require draft.items == []
+  proved require draft.items == [] and handle is none
 
   // If the source never waits, this is where a cancel arrives, and other tasks get their turn.
   while tasks.yield_now() {
-    invariant draft.items == []
+    invariant draft.items == [] and handle is none
 
     outcome = @read_listing(source, trail, edit draft, edit handle) catch Unreadable(problem) {
       draft.clear()
@@ -72,12 +78,21 @@ fn Shift.read_folders<S: Source>(
     Closing.set(true)
     close(source, edit handle)
     Closing.set(false)
-    job = Walker.finish(@worker, Outcome { listing: Frozen.of(listing) }) else return
+    job = @hand_in(listing, proof_only(handle is none)) else return
     trail.follow(job)
   }
 }
 
+// The schedule takes the folder's handle to be free from here on.
+inline fn Shift.hand_in(self, take listing: Listing, is_closed: ProofOnly<Bool>) -> Job? {
+  proved require is_closed
+
+  Walker.finish(@worker, Outcome { listing: Frozen.of(listing) })
+}
+
 fn close<S: Source>(source: S, edit handle: S.Handle?) {
+  claim handle is none
+
   as_cleanup(() => if handle.take() is some(opened) { source.close(opened) })
 }
 
@@ -89,7 +104,7 @@ fn Shift.read_listing<S: Source>(
   edit handle: S.Handle?,
 ) -> Listing? {
   // Nothing is left over from an earlier folder.
-  proved require draft.items == []
+  proved require draft.items == [] and handle is none
   claim if succeeds and result is not none { draft.items == [] }
 
   handle = source.open(trail.path, trail.lineage[trail.lineage.size - 1])
