@@ -19,6 +19,9 @@ pub port type Coordinator {
   // A worker never asks the source for more than the page that it has room for.
   claim @page == @schedule.budget.limits.page
 
+  // Whoever the schedule signals is woken before the lock is released.
+  claim every method { old @schedule.has_signals() or not @schedule.has_signals() }
+
 internal type Order = read(Job) | stop
 internal type Turn = go | wait | give_up
 internal data Outcome { listing: Frozen<Listing> }
@@ -135,6 +138,8 @@ internal fn Coordinator.finish(edit self, worker: Worker, take outcome: Outcome)
 
 // The worker that's `running` looks for its next step by itself.
 fn Coordinator.send_signals(edit self, running: Worker? = none) {
+  claim not @schedule.has_signals()
+
   while @schedule.next_signal() is some(signal) {
     match signal {
       :wake(worker) => if worker != running { @worker_wakes[worker].wake_all() }

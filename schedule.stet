@@ -145,11 +145,18 @@ pub fn Schedule.new(root: FolderId, limits: Limits) -> Schedule {
   claim result.is_sound()
   claim result.outline.starts_at(result.outline.front())
   claim result.serves_caller()
+  claim not result.has_signals()
 
   Schedule { outline: Outline.new(root), budget: Budget.new(limits) }
 }
 
-pub fn Schedule.next_signal(edit self) -> Signal? { @signals.pop() }
+pub spec fn Schedule.has_signals(self) -> Bool { not @signals.is_empty() }
+
+pub fn Schedule.next_signal(edit self) -> Signal? {
+  claim result is not none or not @has_signals()
+
+  @signals.pop()
+}
 
 // Says whether only a few workers are being used.
 pub fn Schedule.is_ticking(self) -> Bool { @pace.uses_few }

@@ -318,6 +318,36 @@ test "pruning cancels the reads that are under way beneath the folder, and no ot
   })
 }
 
+test "so does pruning a folder that the caller is inside, and their handles go to later folders" {
+  source = Watched { tree: nested_tree(), stuck: ["a/x", "a/y", "ab"] }
+  with Walker = new(root, Limits { handles: 3 }) {
+    on_threads(source, walk => {
+      for _ in 0..3 { _ = walk.next() }
+      _ = tasks.sleep(1m)
+      expect Watch.get().open_now == 2
+      walk.prune("a")
+      _ = tasks.sleep(1s)
+      expect Watch.get().open_now == 1 and Watch.get().opened.has("ab")
+    })
+  }
+}
+
+test "a source that no cancel reaches is asked for no more pages of a pruned folder" {
+  sim.set_max_delay(0ms)
+  var tree = Tree.new(Delays { slow: 1s, slow_percent: 100 })
+  huge = tree.add_folder(root, "huge")
+  for n in 0..100 { tree.add(huge, "{n}", :file(1)) }
+  with Walker = new(root, Limits { page: 2 }) {
+    on_threads(Watched { tree, ignores_cancels: true }, walk => {
+      _ = tasks.sleep(5500ms)
+      walk.prune("huge")
+      _ = tasks.sleep(1h)
+    })
+  }
+
+  expect Watch.get().items_read == 1 + 5 * 2 and Watch.get().open_now == 0
+}
+
 test "a caller can give up on a folder that's taking too long" {
   source = Watched { tree: nested_tree(), stuck: ["a"] }
   began = Clock.monotonic()

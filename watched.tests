@@ -27,7 +27,12 @@ pub locked port Watch = Record { note_open, note_read, note_close, get }
 
 // Reading one of the `stuck` paths waits until it's canceled, and then claims to have reached the
 // end of the folder.
-pub data Watched { tree: Tree, stuck: List<Text> = [], closing: Duration = 1ms }
+pub data Watched {
+  tree: Tree,
+  stuck: List<Text> = [],
+  closing: Duration = 1ms,
+  ignores_cancels: Bool = false,
+}
 
 pub data Handle { inner: simulated.Handle, is_stuck: Bool }
 
@@ -44,7 +49,12 @@ pub Watched is Source {
       return Page { items: [], is_last: true }
     }
 
-    page = @tree.read(edit handle.inner, max_items)
+    page = if @ignores_cancels {
+      tasks.uncanceled(1m, () => @tree.read(edit handle.inner, max_items))
+    } else {
+      @tree.read(edit handle.inner, max_items)
+    }
+
     Watch.note_read(page.items.size)
     page
   }

@@ -1,3 +1,4 @@
+import sim
 import ./simulated { Tree, root }
 import ./watched { Record, Watch, Watched }
 
@@ -62,4 +63,37 @@ test "stopping the walk doesn't interrupt a close, however long that takes" {
   stuck: List<Text> = each([], [""])
   expect read_root(Watched { tree: five_files(), stuck, closing: 1h }) is none
   expect Watch.get().opened == [""] and Watch.get().open_now == 0
+}
+
+test "a worker that's canceled asks for no more pages, even if its source doesn't notice" {
+  sim.set_max_delay(0ms)
+  var tree = five_files()
+  tree.delays = simulated.Delays { slow: 1s, slow_percent: 100 }
+  with Walker = new(root, Limits { page: 2 }) {
+    tasks.limit_waits(500ms, () => work(Watched { tree, ignores_cancels: true }))
+  }
+
+  expect Watch.get().items_read == 2 and Watch.get().open_now == 0
+}
+
+type Generous { tree: Tree }
+
+Generous is Source {
+  fn open(self, path: Str, id: FolderId) -> simulated.Handle fails Unreadable {
+    @tree.open(path, id)
+  }
+
+  fn read(self, edit handle: simulated.Handle, max_items: Size) -> Page fails Unreadable {
+    @tree.read(edit handle, max_items + 1)
+  }
+
+  fn close(self, take _handle: simulated.Handle) {}
+}
+
+test "a source that returns more than it was asked for is stopped" {
+  sim.allow_panics(1)
+  source = Generous { tree: five_files() }
+  expect tasks.isolated(() => with Walker = new(root, Limits { page: 2 }) {
+    tasks.limit_waits(1m, () => work(source))
+  }) fails tasks.StopReport { .. }
 }
