@@ -29,6 +29,8 @@ internal type Arrival = collected | wait(Notify) | stopped
 
 // Returns the state of one walk, to provide as the Walker around a call of `run`.
 pub fn new(root: FolderId, limits: Limits = Limits {}) -> Coordinator uses tasks {
+  claim result.schedule.budget.limits == limits
+
   Coordinator {
     schedule: Schedule.new(root, limits),
     page: limits.page,

@@ -7,7 +7,7 @@ import ./budget { Budget, Limits, Purpose }
 import ./listing { Listing }
 import ./outline { Job, Outline, Rank, Removed, Worker }
 import ./pace { Pace }
-import ./sequence { Spot, out_to }
+import ./sequence { Spot, out_to, route_to }
 import ./source { FolderId }
 import ./trail { Trail }
 
@@ -146,6 +146,10 @@ pub fn Schedule.new(root: FolderId, limits: Limits) -> Schedule {
   claim result.outline.starts_at(result.outline.front())
   claim result.serves_caller()
   claim not result.has_signals()
+  claim result.goes_on_from(result.outline.front(), Batch.new())
+  claim result.outline.front() is some(root_spot)
+    and route_to(root_spot).is_empty()
+    and root_spot.parent.subfolders.get(root_spot.index)?.id == root
 
   Schedule { outline: Outline.new(root), budget: Budget.new(limits) }
 }
@@ -183,6 +187,8 @@ pub fn Schedule.collect(edit self, edit batch: Batch) {
   claim every next: Spot? {
     if (old self).goes_on_from(next, old batch) { @goes_on_from(next, batch) }
   }
+
+  claim batch.listings.size > 0 or @is_caller_waiting
 
   claim @serves_caller()
 
@@ -241,6 +247,8 @@ pub fn Schedule.prune_ahead(edit self, edit batch: Batch, names: List<Str>) {
   claim every next: Spot? {
     if (old self).goes_on_from(next, old batch) { @goes_on_from(next, batch) }
   }
+
+  claim @pruned.has(names.join("/"))
 
   claim @serves_caller()
 
@@ -529,6 +537,7 @@ fn Schedule.room_on_its_way_back(self) -> Int {
 // A worker's folder now has this many items.
 fn Schedule.count_page(edit self, worker: Worker, items: Size) {
   claim @room_lent() == (old self).room_lent()
+  claim worker < @readings.size and @readings[worker]?.items == items
 
   // The last page can take some away, if it fails or has names that repeat.
   added = max(items - replace(edit @reading(worker).items, items), 0)
