@@ -198,6 +198,16 @@ test "a walk with no workers fails, and doesn't hang" {
   }
 }
 
+test "a second walk with the same Walker is refused" {
+  sim.allow_panics(1)
+  tree = flat_tree(1, 1)
+  expect tasks.isolated(() => with Walker = new(root) {
+    for _ in 0..2 {
+      run(() => work(tree), _ => {})
+    }
+  }) fails tasks.StopReport { .. }
+}
+
 // Pruning
 
 fn remaining_with(edit walk: Walk, prunes: [Prune]) -> List<Event> {

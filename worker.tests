@@ -76,6 +76,30 @@ test "a worker that's canceled asks for no more pages, even if its source doesn'
   expect Watch.get().items_read == 2 and Watch.get().open_now == 0
 }
 
+// It never waits, so no cancel can reach it, and the walk stops while it's giving its first page.
+type Blocking { watched: Watched }
+
+Blocking is Source {
+  fn open(self, path: Str, id: FolderId) -> watched.Handle fails Unreadable {
+    @watched.open(path, id)
+  }
+
+  fn read(self, edit handle: watched.Handle, max_items: Size) -> Page fails Unreadable {
+    Walker.stop()
+    @watched.read(edit handle, max_items)
+  }
+
+  fn close(self, take handle: watched.Handle) { @watched.close(handle) }
+}
+
+test "a source that blocks is asked for no more pages once the walk has stopped" {
+  with Walker = new(root, Limits { page: 2 }) {
+    work(Blocking { watched: Watched { tree: five_files() } })
+  }
+
+  expect Watch.get().items_read == 2 and Watch.get().open_now == 0
+}
+
 type Generous { tree: Tree }
 
 Generous is Source {
