@@ -48,9 +48,6 @@ internal fn Batch.next(edit self) -> Frozen<Listing>? {
     }
   } by {
     if old @listings.size > 0 { splits_at((old @listings).reversed(), 0, end) }
-    if result is not none {
-      prove identical((old @listings).reversed()[1..], @listings.reversed())
-    }
   }
 
   listing = try @listings.pop()
@@ -72,12 +69,9 @@ internal fn Batch.prune_inside(edit self, depth: Size) {
           if @listings.is_empty() { out_to(end, depth) } else { @start(end) },
         )
     }
-  } by {
-    if @listings.last()?.place is some(place) { skips_what_is_deeper(place, depth) }
   }
 
   while @listings.last() is some(listing) and listing.placed().depth > depth {
-    invariant @room() == (old self).room()
     invariant every end: Spot? {
       if (old self).spans((old self).start(end), end) {
         @spans(@start(end), end)
@@ -86,7 +80,6 @@ internal fn Batch.prune_inside(edit self, depth: Size) {
     }
 
     proof skips_a_listing(listing, depth)
-    proof skips_what_is_deeper(listing.placed(), depth)
     _ = @next()
   }
 }

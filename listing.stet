@@ -210,11 +210,7 @@ pub fn Draft.add(edit self, items: [Item]) {
   claim @items == old @items + items
 
   @names.grow_to(@names_size + items.sum(item => item.name.size) + window, 0)
-  for at, item in items {
-    invariant @items == old @items + items[..at]
-
-    @add_item(item)
-  }
+  for item in items { @add_item(item) }
 }
 
 inline fn Draft.add_item(edit self, item: Item) {
@@ -223,7 +219,6 @@ inline fn Draft.add_item(edit self, item: Item) {
   start = @names_size
   @names_size += item.name.size
   copy_name(item.name, edit @names[start..@names_size])
-  prove @names[..start] == (old @names)[..start]
   (kind, size): (EntryKind, u64) = match item.kind {
     :file(size) => (:file, size)
     :folder(id) => (:folder, add_target(edit @targets, id))
@@ -241,11 +236,8 @@ inline fn copy_name(name: [u8], edit to: [u8]) {
 
   if not 8 <= name.size <= window { return to.copy_from(name) }
   for word in 0..window / 8 {
-    invariant every i in 0..min(word * 8, name.size) { to[i] == name[i] }
-
     at = min(word * 8, name.size - 8)
     to.store_le64(at, name.load_le64(at))
-    proof loads_same(to, at, name, at)
   }
 }
 
@@ -293,8 +285,6 @@ pub fn Draft.finish(edit self, lineage: [FolderId]) -> Listing {
   proof is_arranged_right(entries, subfolders, drafted, targets, positions, @names, @items, lineage)
   names = @take_names().into_text() else panic("each name is text")
   listing = Listing { names, entries, subfolders, ending: :complete }
-  prove listing.names.bytes == old @names
-  proof unfold listing.lists(old @items, lineage)
   listing
 }
 
@@ -318,14 +308,7 @@ inline fn arrange(
   subfolders.reserve_exact(targets.size)
   for at, position in positions {
     invariant is_arranged(entries, subfolders, drafted, targets, positions[..at], lineage)
-    invariant every subfolder in subfolders { not lineage.has(subfolder.id) }
-    invariant every subfolder in subfolders {
-      any entry in drafted {
-        entry.start == subfolder.start and entry.end == subfolder.end
-      }
-    }
 
-    spec earlier = subfolders
     var entry = drafted[Int(position)]
     if entry.kind is :folder | :linked_folder {
       id = targets[Int(entry.size)]
@@ -337,18 +320,6 @@ inline fn arrange(
       }
     }
 
-    proof arranges_one_more(
-      entries,
-      earlier,
-      entry,
-      subfolders,
-      drafted,
-      targets,
-      positions[..at],
-      position,
-      lineage,
-    )
-    prove positions[..at] + [position] == positions[..at + 1]
     entries.push(entry)
   }
 
@@ -369,7 +340,6 @@ pub fn Listing.of(items: [Item], lineage: [FolderId]) -> Listing {
   var draft = Draft.new()
   draft.add(items)
   listing = draft.finish(lineage)
-  proof unfold listing.lists(items, lineage)
   listing
 }
 
@@ -527,7 +497,6 @@ pub fn Place.compare(self, names: [Str]) -> Side {
     decreases place.depth
 
     name = place.parent.subfolder_bytes(place.parent.subfolders[place.index])
-    prove route[above.depth] == name
     if names.get(above.depth) is some(theirs) and name != theirs.bytes {
       side = if name < theirs.bytes { :earlier } else { :later }
       spec parting = above.depth
@@ -536,7 +505,5 @@ pub fn Place.compare(self, names: [Str]) -> Side {
     place = above
   }
 
-  proof sequence.parts_to_the_left(route, other, parting)
-  proof sequence.parts_to_the_left(other, route, parting)
   side
 }

@@ -135,11 +135,9 @@ inline fn settle(
   proof last_tie_is_ready(before, names, ties, tie, has_repeats)
   spec keys = positions[tie.from..tie.to]
   prove positions_in(keys, layout.mask) == before[tie.from..tie.to]
-  prove every i in 0..keys.size { keys[i] & layout.mask == before[tie.from + i] }
 
   found_repeats = sort_tie(edit positions[tie.from..tie.to], tie, edit ties, layout, packed)
   spec inside = positions_in(positions[tie.from..tie.to], layout.mask)
-  prove positions_in(positions, layout.mask) == before[..tie.from] + inside + before[tie.to..]
   proof last_tie_is_split(
     before,
     inside,
@@ -150,7 +148,6 @@ inline fn settle(
     has_repeats,
     found_repeats,
   )
-  prove ties == old ties + ties[old ties.size..]
   if found_repeats { has_repeats = true }
 }
 
@@ -191,23 +188,14 @@ inline fn sort_tie(
   spec rising = keys
   spec var added = List<Tie>()
   var from = 0, has_repeats = false
-  proof no_runs_are_done(keys, mask, tie.from, names)
   while from + 1 < keys.size {
     invariant 0 <= from <= keys.size and ties == old ties + added
     invariant runs_are_done(keys, rising, from, mask, added, tie.from, names, has_repeats)
 
     spec before = keys
     var to = from + 1
-    while to < keys.size and (keys[to] ^ keys[from]) <= mask {
-      invariant from < to <= keys.size
-      invariant every i in from..to { keys[i] & ~mask == keys[from] & ~mask }
+    while to < keys.size and (keys[to] ^ keys[from]) <= mask { to += 1 }
 
-      proof tops_match(keys[to], keys[from], mask)
-      to += 1
-    }
-
-    proof if to < keys.size { tops_match(keys[to], keys[from], mask) }
-    prove is_run(keys, from, to, mask)
     proof run_is_ready(
       keys,
       rising,
@@ -238,7 +226,6 @@ inline fn sort_tie(
       spec added = added + [ties[ties.size - 1]]
     } else {
       found_repeats = to - from > 1 and sort_by_names(edit keys[from..to], mask, packed)
-      prove keys == before[..from] + keys[from..to] + before[to..]
       proof run_is_sorted(
         before,
         keys[from..to],
@@ -270,7 +257,6 @@ inline fn sort_tie(
     positions_in(old keys, mask),
     tie.offset,
   )
-  prove ties[old ties.size..] == added
   has_repeats
 }
 
@@ -292,7 +278,6 @@ inline fn sort_by_keys(edit keys: [u64], offset: Size, mask: u64, packed: Packed
     longest = max(longest, name.size)
     proof key_has_both_parts(word_at(name, offset), key, mask)
     key = (eight_bytes(name, offset) & ~mask) | (key & mask)
-    prove is_key(key, mask, names, offset)
   }
 
   prove positions_in(keys, mask) == positions_in(old keys, mask)
@@ -314,43 +299,12 @@ inline fn sort_by_names(edit keys: [u64], mask: u64, packed: Packed) -> Bool {
     every i in 0..j { is_before(keys[i] & mask, keys[j] & mask, names, result) }
   }
 
-  prove every key in keys { packed.name(Int(key & mask)) == names[key & mask] }
-  prove is_strict_weak_order(
-    keys,
-    (a, b) => packed.name(Int(a & mask)) < packed.name(Int(b & mask)),
-  )
   keys.sort_with((a, b) => packed.name(Int(a & mask)) < packed.name(Int(b & mask)))
   prove every key in keys { key & mask < names.size }
   prove every key in keys { packed.name(Int(key & mask)) == names[key & mask] }
   prove keys.sorted((a, b) => packed.name(Int(a & mask)) < packed.name(Int(b & mask)))
-  prove keeps_ties(
-    keys,
-    old keys,
-    (a, b) => packed.name(Int(a & mask)) < packed.name(Int(b & mask)),
-  )
   prove every j in 0..keys.size {
     every i in 0..j { is_before(keys[i] & mask, keys[j] & mask, names, true) }
-  } by {
-    prove packed.name(Int(keys[i] & mask)) == names[keys[i] & mask]
-    prove packed.name(Int(keys[j] & mask)) == names[keys[j] & mask]
-    prove not (packed.name(Int(keys[j] & mask)) < packed.name(Int(keys[i] & mask)))
-    prove not (names[keys[j] & mask] < names[keys[i] & mask])
-    tied_items_kept_order(
-      keys,
-      old keys,
-      i,
-      j,
-      (a, b) => packed.name(Int(a & mask)) < packed.name(Int(b & mask)),
-    )
-    if names[keys[i] & mask] == names[keys[j] & mask] {
-      prove packed.name(Int(keys[j] & mask)) == packed.name(Int(keys[i] & mask))
-      prove are_tied(
-        keys[i],
-        keys[j],
-        (a, b) => packed.name(Int(a & mask)) < packed.name(Int(b & mask)),
-      )
-      prove appears_before(old keys, keys[i], keys[j])
-    }
   }
 
   var has_repeats = false

@@ -406,13 +406,10 @@ pub fn Outline.prune_ahead(edit self, names: List<Str>) -> Removed {
   match @find(names) {
     :listed(rank, at) => {
       removed = @prune_listed(rank, at)
-      prove is_pruned_at(@listed(@gaps.size - rank)[at].value, as_route(names))
       removed
     }
     :reading(rank, worker) => {
-      spec at = @listed(@gaps.size - rank).size
       @finish(rank, Frozen.of(Listing.pruned()), 0)
-      prove is_pruned_at(@listed(@gaps.size - rank)[at].value, as_route(names))
       Removed { workers: [worker] }
     }
     :unstarted => Removed {}
@@ -449,10 +446,7 @@ fn Outline.find(self, names: [Str]) -> Found {
     return :reading(rank, worker)
   }
 
-  proof if @starts_at(@front()) {
-    if at > 0 { splits_at(listed, at - 1, next_gap(@gaps, later)) }
-    search_misses_nothing(self, route, later, at)
-  }
+  proof if @starts_at(@front()) { search_misses_nothing(self, route, later, at) }
 
   :unstarted
 }
@@ -510,15 +504,11 @@ fn Outline.prune_listed(edit self, rank: Rank, at: Size) -> Removed {
   var empty = Listing.pruned()
   empty.settle(listed[at].placed(), 0, 0)
   full = replace(edit listed[at], Frozen.of(empty))
-  prove identical(@tail(rank, at + 1), was[at + 1..])
   var removed = @cut(rank, at + 1, full.placed().depth)
   removed.room += full.room
 
   spec now = @listed(@gaps.size - rank)
   spec end = next_gap(@gaps, @gaps.size - rank)
-  prove identical(now[..at], was[..at])
-    and identical(now[at].place, was[at].place)
-    and now[at].subfolders.is_empty()
   proof pruned_listing_runs_on(was, old_end, now, end, at, full.placed().depth)
   removed
 }
@@ -549,7 +539,6 @@ fn Outline.cut(edit self, rank: Rank, at: Size, depth: Size) -> Removed {
     }
 
     invariant @is_cut_from(old self, rank, at) and @has_skipped(old self, rank, at, depth)
-    invariant @keeps_first_worker(old self, removed.workers)
 
     removed.room += @cut_listings(rank, at, depth)
     proof if @tail(rank, at).first()?.place is some(place) { skips_what_is_deeper(place, depth) }
@@ -579,13 +568,11 @@ inline fn Outline.cut_listings(edit self, rank: Rank, at: Size, depth: Size) -> 
   var end = at, room: Size = 0
   while end < listed.size and listed[end].placed().depth > depth {
     invariant at <= end <= listed.size and room == room_in(listed[at..end])
-    invariant every i in at..end { listed[i].place is some(place) and place.depth > depth }
 
     room += listed[end].room
     end += 1
   }
 
-  prove every i in 0..end - at { identical(tail[i], listed[at + i]) }
   proof skips_deeper_listings(tail, end - at, next, depth)
   listed.remove_range(at, end)
   prove identical(listed[at..], tail[end - at..])
@@ -644,7 +631,6 @@ pub fn Outline.drop_latest(edit self, rank: ProofOnly<Rank>) -> Removed {
   var removed = Removed {}
   spec last = @gaps[at].after.size - 1
   proof if last >= 0 { splits_at(@gaps[at].after, last, next_gap(@gaps, at)) }
-  prove every i in 0..at { @gaps[i].work is :unstarted(_) and @gaps[i].after.size == 0 }
   prove @gaps[at].leads_to(next_gap(@gaps, at))
   prove at == 0 or @gaps[at - 1].leads_to(next_gap(@gaps, at - 1))
   var place = if @gaps[at].after.pop() is some(listing) {

@@ -501,7 +501,6 @@ fn Schedule.find_room(edit self, room: Size, rank: Rank) -> Bool {
       and @outline.has_started_after(rank) {
     invariant @room_lent() == (old self).room_lent() and @is_sound()
     invariant @outline.starts_as(old @outline) and @serves_caller()
-    invariant @has_only_canceled(old @readings)
     invariant @outline.is_same_up_to(rank, old @outline)
 
     @give_up(@outline.drop_latest(proof_only(rank)))
@@ -653,10 +652,6 @@ fn Schedule.give_up(edit self, removed: Removed) {
         and (removed.workers.has(each) or reading == (old @readings)[each])
     }
 
-    invariant @has_only_canceled(old @readings)
-    invariant @room_lent() == (old self).room_lent() - removed.room
-
-    prove removed.workers[at..] == [worker] + removed.workers[at + 1..]
     @reading(worker).is_canceled = true
     @end_stall(worker)
     @signals.push(:wake(worker))

@@ -53,9 +53,6 @@ pub spec fn run_up_to(listings: [Frozen<Listing>], end: Spot?) -> Bool {
 pub proof fn one_runs(listing: Frozen<Listing>, end: Spot?) {
   claim run_up_to([listing], end)
     == (listing.place is not none and identical(following(listing), end))
-
-  unfold run_up_to([listing], end)
-  prove identical([listing][0], listing)
 }
 
 pub proof fn runs_join(early: [Frozen<Listing>], late: [Frozen<Listing>], end: Spot?) {
@@ -63,11 +60,7 @@ pub proof fn runs_join(early: [Frozen<Listing>], late: [Frozen<Listing>], end: S
   claim run_up_to(early + late, end)
     == (run_up_to(early, start_of(late, end)) and run_up_to(late, end))
 
-  unfold run_up_to(early + late, end)
   unfold run_up_to(early, start_of(late, end))
-  unfold run_up_to(late, end)
-  prove every at in 0..early.size { identical((early + late)[at], early[at]) }
-  prove every at in 0..late.size { identical((early + late)[early.size + at], late[at]) }
 }
 
 pub proof fn splits_at(listings: [Frozen<Listing>], at: Size, end: Spot?) {
@@ -81,10 +74,7 @@ pub proof fn splits_at(listings: [Frozen<Listing>], at: Size, end: Spot?) {
       and identical(following(listings[at]), start_of(listings[at + 1..], end))
       and run_up_to(listings[at + 1..], end))
 
-  prove identical(listings, listings[..at] + ([listings[at]] + listings[at + 1..]))
-  runs_join(listings[..at], [listings[at]] + listings[at + 1..], end)
   runs_join([listings[at]], listings[at + 1..], end)
-  one_runs(listings[at], start_of(listings[at + 1..], end))
 }
 
 // The first folder from `spot` on that's no deeper than `depth`.
@@ -174,36 +164,18 @@ pub spec fn comes_before(a: Spot?, b: Spot?) -> Bool {
   precedes(route_to(first), route_to(second))
 }
 
-spec fn parting(a: [List<u8>], b: [List<u8>]) -> Int {
-  opaque
-
-  claim if is_left_of(a, b) { parts_at(a, b, result) }
-
-  proof unfold is_left_of(a, b)
-
-  range_list(0, min(a.size, b.size)).first_where(at => parts_at(a, b, at)) else 0
-}
-
 pub proof fn parts_to_the_left(a: [List<u8>], b: [List<u8>], at: Int) {
   claim if parts_at(a, b, at) { is_left_of(a, b) }
-
-  unfold is_left_of(a, b)
 }
 
 pub proof fn precedes_is_strict(a: [List<u8>], b: [List<u8>], c: [List<u8>]) {
   claim if precedes(a, b) { a != b }
   claim if precedes(a, b) and precedes(b, c) { precedes(a, c) }
-
-  parts_to_the_left(a, c, parting(a, b))
-  parts_to_the_left(a, c, parting(b, c))
 }
 
 pub proof fn order_is_transitive(a: Spot?, b: Spot?, c: Spot?) {
   claim if comes_before(a, b) and comes_before(b, c) { comes_before(a, c) }
 
-  unfold comes_before(a, b)
-  unfold comes_before(b, c)
-  unfold comes_before(a, c)
   if a is some(first) and b is some(second) and c is some(third) {
     precedes_is_strict(route_to(first), route_to(second), route_to(third))
   }
@@ -217,8 +189,6 @@ pub proof fn later_sibling_is_later(place: Place, index: Int) {
   claim comes_before(spot_of(place), sibling)
 
   subfolders_rise(place.parent.value, place.index, index)
-  parts_to_the_left(route_to(spot_of(place)), route_to(sibling), place.depth - 1)
-  unfold comes_before(spot_of(place), sibling)
 }
 
 pub proof fn past_is_later(place: Place) {
@@ -235,27 +205,15 @@ pub proof fn past_is_later(place: Place) {
     past_is_later(above)
     if past(above) is some(next) {
       prove route_to(spot_of(place)) == route_to(spot_of(above)) + [name_of(spot_of(place))]
-      parts_to_the_left(
-        route_to(spot_of(place)),
-        route_to(next),
-        parting(route_to(spot_of(above)), route_to(next)),
-      )
     }
   }
-
-  unfold comes_before(spot_of(place), past(place))
-  unfold comes_before(spot_of(place), past_all_of(place.parent.value))
 }
 
 // So the folders of an unbroken run are in sorted depth-first order.
 pub proof fn following_is_later(listing: Frozen<Listing>) {
   claim if listing.place is some(place) { comes_before(spot_of(place), following(listing)) }
 
-  if listing.place is some(place) {
-    past_is_later(place)
-    prove route_of(place) == route_to(spot_of(place))
-    unfold comes_before(spot_of(place), following(listing))
-  }
+  if listing.place is some(place) { past_is_later(place) }
 }
 
 pub proof fn runs_go_forward(earlier: Spot?, listings: [Frozen<Listing>], end: Spot?) {
@@ -264,7 +222,6 @@ pub proof fn runs_go_forward(earlier: Spot?, listings: [Frozen<Listing>], end: S
   claim comes_before(earlier, end)
 
   if listings.size > 0 {
-    splits_at(listings, 0, end)
     following_is_later(listings[0])
     order_is_transitive(earlier, start_of(listings, end), following(listings[0]))
     runs_go_forward(earlier, listings[1..], end)
@@ -277,9 +234,6 @@ pub proof fn run_is_in_order(listings: [Frozen<Listing>], end: Spot?, early: Siz
   claim listings[early].place is some(place)
     and comes_before(spot_of(place), start_of(listings[late..], end))
 
-  splits_at(listings, early, end)
-  prove identical(listings[early + 1..], listings[early + 1..late] + listings[late..])
-  runs_join(listings[early + 1..late], listings[late..], end)
   following_is_later(listings[early])
   runs_go_forward(
     start_of([listings[early]], end),

@@ -197,8 +197,6 @@ fn Walk.prune_inside(edit self, depth: Size) {
   if @batch.should_give_back_room() { Walker.give_back_room(edit @batch) }
 
   while @frames.size > depth + 1 {
-    invariant @history == old @history and (depth >= old @frames.size or @frames.size > depth)
-
     @abandon_frame()
     _ = @pop_frame()
   }
@@ -216,9 +214,7 @@ inline fn Walk.abandon_frame(edit self) {
   edit frame = @frames[@frames.size - 1]
   frame.listing = Frozen.of(Listing.pruned())
   @prefix.truncate(frame.prefix_size)
-  proof all_match_after_change(old @frames, frame, @history)
   @stage = :inside
-  prove identical(@frames, (old @frames).with_item_at(@frames.size - 1, @frames[@frames.size - 1]))
 }
 
 fn wait_for_listings(edit batch: Batch) {
@@ -248,8 +244,6 @@ fn Walk.enter(edit self) {
     proof all_match_after_change(old @frames, parent, @history)
   }
 
-  prove @frames.size == 0
-    or identical(@frames, (old @frames).with_item_at(@frames.size - 1, @frames[@frames.size - 1]))
   frame = Frame {
     listing,
     prefix_size: @prefix.size,
@@ -324,12 +318,10 @@ fn Walk.finish_folder(edit self) -> Event {
         frame.listing.entries.size,
       ))
 
-  proof top_frame_is_done(@frames, @history)
   path = Text(@path())
   frame = @pop_frame()
   event = Event { path, depth: @frames.size, kind: :finished(frame.totals, frame.listing.ending) }
   proof all_match_after_finished(@frames, @history, event)
-  prove @history[frame.opened.at..][1..] == @history[frame.opened.at + 1..]
   @history = proof_only(@history + [event])
   event
 }

@@ -24,8 +24,6 @@ pub fn work<S: Source>(source: S) uses Walker, tasks {
   var draft = Draft.new(), trail = Trail.new(), handle: S.Handle? = none
 
   loop {
-    invariant draft.items == [] and handle is none
-
     job = shift.wait_for_job(proof_only(handle is none)) else return
     trail.follow(job)
 
@@ -64,8 +62,6 @@ fn Shift.read_folders<S: Source>(
 
   // If the source never waits, this is where a cancel arrives, and other tasks get their turn.
   while tasks.yield_now() {
-    invariant draft.items == [] and handle is none
-
     outcome = @read_listing(source, trail, edit draft, edit handle) catch Unreadable(problem) {
       draft.clear()
       some(Listing.unreadable(problem))
@@ -111,8 +107,6 @@ fn Shift.read_listing<S: Source>(
   edit opened = handle else panic("it was just opened")
   spec var pages = List<Page>()
   loop {
-    invariant draft.items == pages.flat_map(page => page.items)
-
     page = source.read(edit opened, @page)
     spec pages += [page]
     if page.items.size > @page { panic("the source returned more than max_items") }

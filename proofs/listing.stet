@@ -58,43 +58,6 @@ spec fn is_arranged(
     }
 }
 
-proof fn arranges_one_more(
-  entries: [Entry],
-  subfolders: [Subfolder],
-  entry: Entry,
-  more: [Subfolder],
-  drafted: [Entry],
-  targets: [FolderId],
-  positions: [u64],
-  position: u64,
-  lineage: [FolderId],
-) {
-  require is_arranged(entries, subfolders, drafted, targets, positions, lineage)
-  require subfolders.is_prefix_of(more),
-    more.size == subfolders.size + if entry.is_walked() { 1 } else { 0 }
-  require position < drafted.size,
-    comes_from(entry, more.get(subfolders.size), drafted[position], targets, lineage)
-  claim is_arranged(entries + [entry], more, drafted, targets, positions + [position], lineage)
-
-  unfold is_arranged(entries, subfolders, drafted, targets, positions, lineage)
-  longer = entries + [entry]
-  prove every at, each in longer {
-    (positions + [position])[at] < drafted.size
-      and comes_from(
-        each,
-        subfolder_at(more, longer, at),
-        drafted[(positions + [position])[at]],
-        targets,
-        lineage,
-      )
-  } by {
-    prove longer[..at] == entries[..at]
-    cases at < entries.size
-  }
-
-  unfold is_arranged(longer, more, drafted, targets, positions + [position], lineage)
-}
-
 proof fn is_arranged_right(
   entries: [Entry],
   subfolders: [Subfolder],
@@ -127,10 +90,6 @@ proof fn is_arranged_right(
   }
 
   unfold is_arranged(entries, subfolders, drafted, targets, positions, lineage)
-  prove every at, item in items { sorted[at] == item.name.bytes }
-  prove every at, entry in entries { entry.name_in(names) == sorted[positions[at]] }
-  unfold are_in_order(entries, names)
-  unfold are_subfolders_of(subfolders, entries)
 }
 
 spec fn entry_of_subfolder(entries: [Entry], index: Int) -> Int {

@@ -44,13 +44,6 @@ proof fn first_difference_decides(a: [u8], b: [u8], at: Int) {
   require at >= 0, start_alike(a, b, at)
   claim if padded(a, at) < padded(b, at) { a < b }
   claim if padded(a, at) == padded(b, at) { start_alike(a, b, at + 1) }
-
-  if padded(a, at) < padded(b, at) {
-    size = min(at, a.size)
-    prove every i in 0..size { a[i] == b[i] } by { prove padded(a, i) == padded(b, i) }
-    prove a[..size] == b[..size]
-    less_past(a, b, size)
-  }
 }
 
 proof fn words_sort_as_names(a: [u8], b: [u8], at: Int) {
@@ -119,17 +112,6 @@ proof fn tops_decide(a: u64, b: u64, layout: Layout, names: [List<u8>], offset: 
   if a & ~mask < b & ~mask { words_sort_as_names(first, second, offset) }
   if a & ~mask == b & ~mask {
     same_top_same_byte(word_at(first, offset), word_at(second, offset), mask)
-    prove every k in 0..8 {
-      k >= layout.key_bytes or padded(first, offset + k) == padded(second, offset + k)
-    } by {
-      cases k
-    }
-
-    prove every at in offset..offset + layout.key_bytes {
-      padded(first, at) == padded(second, at)
-    } by {
-      prove padded(first, offset + (at - offset)) == padded(second, offset + (at - offset))
-    }
   }
 }
 
@@ -201,16 +183,6 @@ spec fn is_under_way(order: [Int], names: [List<u8>], ties: [Tie], has_repeats: 
 proof fn all_tie_at_first(order: [Int], names: [List<u8>], tie: Tie) {
   require order == range_list(0, names.size), tie.from == 0, tie.to == names.size, tie.offset == 0
   claim is_under_way(order, names, [tie], false)
-
-  prove every i in 0..order.size {
-    every j in 0..order.size { are_alike(order[i], order[j], names, 0) }
-  }
-
-  prove every j in 0..order.size {
-    every i in 0..j { is_tied([tie], i, j) }
-  }
-
-  prove is_sorted_but_for([tie], order, 0, names, false)
 }
 
 proof fn last_tie_is_ready(
@@ -224,10 +196,6 @@ proof fn last_tie_is_ready(
   claim tie.from <= tie.to <= order.size
   claim every position in order { 0 <= position < names.size }
   claim all_start_alike(order[tie.from..tie.to], names, tie.offset)
-
-  unfold is_under_way(order, names, ties + [tie], has_repeats)
-  unfold is_sorted_but_for(ties + [tie], order, 0, names, has_repeats)
-  prove (ties + [tie])[ties.size] == tie
 }
 
 proof fn last_tie_is_split(
@@ -250,14 +218,8 @@ proof fn last_tie_is_split(
     had_repeats or found_repeats,
   )
 
-  unfold is_under_way(order, names, ties + [tie], had_repeats)
   after = order[..tie.from] + inside + order[tie.to..]
-  replace_part(order, inside, tie.from, tie.to)
-  permutation_transitive(after, order, range_list(0, names.size))
-  split_keeps_ties(order, after, inside, names, ties, tie, added, had_repeats, found_repeats)
   split_keeps_order(order, after, inside, names, ties, tie, added, had_repeats, found_repeats)
-  unfold is_sorted_but_for(ties + added, after, 0, names, had_repeats or found_repeats)
-  unfold is_under_way(after, names, ties + added, had_repeats or found_repeats)
 }
 
 // `after` is `before`, with a part of it rearranged as `inside`.
@@ -275,69 +237,10 @@ proof fn replace_part<T: Exact>(before: [T], inside: [T], from: Int, to: Int) {
   require 0 <= from <= to <= before.size, is_permutation(inside, before[from..to])
   claim is_permutation(before[..from] + inside + before[to..], before)
   claim is_rearranged(before[..from] + inside + before[to..], before, inside, from, to)
-
-  permutation_size(inside, before[from..to])
-  prove identical(before, before[..from] + before[from..to] + before[to..])
-}
-
-// Where an item was before its part was rearranged.
-spec fn origin<T: Exact>(after: [T], before: [T], inside: [T], from: Int, to: Int, at: Int) -> Int {
-  opaque
-
-  require is_rearranged(after, before, inside, from, to), 0 <= at < after.size
-  claim 0 <= result < before.size and identical(before[result], after[at])
-  claim if from <= at < to { from <= result < to } else { result == at }
-
-  if not from <= at < to { return at }
-  proof permutation_has_same_items(inside, before[from..to])
-  prove identical(after[at], inside[at - from])
-  from + (before[from..to].find_where(item => identical(item, inside[at - from])) else 0)
-}
-
-proof fn split_keeps_ties(
-  order: [Int],
-  after: [Int],
-  inside: [Int],
-  names: [List<u8>],
-  ties: [Tie],
-  tie: Tie,
-  added: [Tie],
-  had_repeats: Bool,
-  found_repeats: Bool,
-) {
-  require is_sorted_but_for(ties + [tie], order, 0, names, had_repeats)
-  require is_rearranged(after, order, inside, tie.from, tie.to)
-  require is_sorted_but_for(added, inside, tie.from, names, found_repeats)
-  claim are_ties_of(ties + added, after, 0, names)
-
-  prove are_ties_of(ties + [tie], order, 0, names) by {
-    unfold is_sorted_but_for(ties + [tie], order, 0, names, had_repeats)
-  }
-
-  prove are_ties_of(added, inside, tie.from, names) by {
-    unfold is_sorted_but_for(added, inside, tie.from, names, found_repeats)
-  }
-
-  prove (ties + [tie])[ties.size] == tie
-  prove every t in 0..ties.size { (ties + [tie])[t] == ties[t] and ties[t].to <= tie.from }
-  prove are_ties_of(ties, after, 0, names)
-  prove are_ties_of(added, after, 0, names)
-
-  join_ties(ties, added, after, 0, names, tie.from)
-}
-
-proof fn join_ties(early: [Tie], late: [Tie], order: [Int], base: Int, names: [List<u8>], at: Int) {
-  require are_ties_of(early, order, base, names), are_ties_of(late, order, base, names)
-  require every tie in early { tie.to <= at }
-  require every tie in late { at <= tie.from }
-  claim are_ties_of(early + late, order, base, names)
 }
 
 proof fn still_tied(early: [Tie], late: [Tie], i: Int, j: Int) {
   claim is_tied(early + late, i, j) == (is_tied(early, i, j) or is_tied(late, i, j))
-
-  prove every t in 0..early.size { (early + late)[t] == early[t] }
-  prove every t in 0..late.size { (early + late)[early.size + t] == late[t] }
 }
 
 proof fn split_keeps_order(
@@ -359,36 +262,7 @@ proof fn split_keeps_order(
       is_before(after[i], after[j], names, had_repeats or found_repeats)
         or is_tied(ties + added, i, j)
     }
-  } by {
-    still_tied(ties, added, i, j)
-    if tie.from <= i and j < tie.to {
-      pair_in(added, inside, tie.from, names, found_repeats, i - tie.from, j - tie.from)
-    } else {
-      was_i = origin(after, order, inside, tie.from, tie.to, i)
-      was_j = origin(after, order, inside, tie.from, tie.to, j)
-      pair_in(ties + [tie], order, 0, names, had_repeats, was_i, was_j)
-      still_tied(ties, [tie], was_i, was_j)
-      prove every t in 0..ties.size { ties[t].to <= tie.from } by {
-        unfold is_sorted_but_for(ties + [tie], order, 0, names, had_repeats)
-        prove (ties + [tie])[t].to <= (ties + [tie])[ties.size].from
-      }
-    }
   }
-}
-
-proof fn pair_in(
-  ties: [Tie],
-  order: [Int],
-  base: Int,
-  names: [List<u8>],
-  has_repeats: Bool,
-  i: Int,
-  j: Int,
-) {
-  require is_sorted_but_for(ties, order, base, names, has_repeats), 0 <= i < j < order.size
-  claim is_before(order[i], order[j], names, has_repeats) or is_tied(ties, base + i, base + j)
-
-  unfold is_sorted_but_for(ties, order, base, names, has_repeats)
 }
 
 // The runs of keys that have the same top
@@ -428,18 +302,10 @@ spec fn runs_are_done(
     }
 }
 
-proof fn no_runs_are_done(keys: [u64], mask: u64, base: Int, names: [List<u8>]) {
-  claim runs_are_done(keys, keys, 0, mask, [], base, names, false)
-
-  unfold runs_are_done(keys, keys, 0, mask, [], base, names, false)
-}
-
 proof fn tops_rise(rising: [u64], mask: u64) {
   require is_rising(rising), mask & (mask +% 1) == 0
   claim every j in 0..rising.size {
     every i in 0..j { rising[i] & ~mask <= rising[j] & ~mask }
-  } by {
-    tops_match(rising[i], rising[j], mask)
   }
 }
 
@@ -466,16 +332,6 @@ proof fn compare_two(
     are_alike(keys[i] & layout.mask, keys[j] & layout.mask, names, offset + layout.key_bytes)
   }
 
-  mask = layout.mask
-  prove every key in keys { is_key(key, mask, names, offset) }
-  permutation_map(keys, rising, key => Int(key & mask))
-  permutation_transitive(positions_in(keys, mask), positions_in(rising, mask), first)
-  permutation_has_same_items(positions_in(keys, mask), first)
-  prove positions_in(keys, mask)[i] == keys[i] & mask
-    and positions_in(keys, mask)[j] == keys[j] & mask
-  prove are_alike(keys[i] & mask, keys[j] & mask, names, offset)
-  unfold are_alike(keys[i] & mask, keys[j] & mask, names, offset)
-  unfold are_alike(keys[i] & mask, keys[j] & mask, names, offset + layout.key_bytes)
   tops_decide(keys[i], keys[j], layout, names, offset)
 }
 
@@ -497,14 +353,10 @@ proof fn run_is_ready(
   require every key in rising { is_key(key, layout.mask, names, offset) }
   require is_permutation(positions_in(rising, layout.mask), first),
     all_start_alike(first, names, offset)
-  claim every i in from..to { keys[i] & layout.mask < names.size } by {
-    compare_two(keys, rising, layout, names, first, offset, i, i)
-  }
+  claim every i in from..to { keys[i] & layout.mask < names.size }
 
   claim every j in from..to {
     every i in from..j { keys[i] & layout.mask <= keys[j] & layout.mask }
-  } by {
-    tops_match(keys[i], keys[j], layout.mask)
   }
 
   claim every i in from..to {
@@ -519,7 +371,6 @@ proof fn run_is_ready(
     every i in 0..from { rising[i] & ~layout.mask != rising[j] & ~layout.mask }
   }
 
-  unfold runs_are_done(keys, rising, from, layout.mask, ties, base, names, has_repeats)
   tops_rise(rising, layout.mask)
 }
 
@@ -547,9 +398,6 @@ proof fn run_is_put_off(
 
   claim runs_are_done(keys, rising, to, mask, ties + [tie], base, names, has_repeats)
 
-  unfold runs_are_done(keys, rising, from, mask, ties, base, names, has_repeats)
-  prove are_ties_of([tie], positions_in(keys, mask), base, names)
-  join_ties(ties, [tie], positions_in(keys, mask), base, names, tie.from)
   prove every j in 0..to {
     every i in 0..j {
       rising[i] & ~mask != rising[j] & ~mask
@@ -559,8 +407,6 @@ proof fn run_is_put_off(
   } by {
     still_tied(ties, [tie], base + i, base + j)
   }
-
-  unfold runs_are_done(keys, rising, to, mask, ties + [tie], base, names, has_repeats)
 }
 
 proof fn run_is_sorted(
@@ -599,27 +445,19 @@ proof fn run_is_sorted(
     had_repeats or found_repeats,
   )
 
-  unfold runs_are_done(keys, rising, from, mask, ties, base, names, had_repeats)
   after = keys[..from] + inside + keys[to..]
   replace_part(keys, inside, from, to)
   permutation_transitive(after, keys, rising)
-  prove every i in 0..keys.size { after[i] & ~mask == rising[i] & ~mask } by {
-    prove after[i] == keys[origin(after, keys, inside, from, to, i)]
-  }
+  prove every i in 0..keys.size { after[i] & ~mask == rising[i] & ~mask }
 
   prove every i in 0..from { positions_in(after, mask)[i] == positions_in(keys, mask)[i] }
-  prove are_ties_of(ties, positions_in(after, mask), base, names)
   prove every j in 0..to {
     every i in 0..j {
       rising[i] & ~mask != rising[j] & ~mask
         or is_before(after[i] & mask, after[j] & mask, names, had_repeats or found_repeats)
         or is_tied(ties, base + i, base + j)
     }
-  } by {
-    cases j < from, i < from
   }
-
-  unfold runs_are_done(after, rising, to, mask, ties, base, names, had_repeats or found_repeats)
 }
 
 proof fn all_runs_are_done(
@@ -644,9 +482,6 @@ proof fn all_runs_are_done(
 
   mask = layout.mask
   order = positions_in(keys, mask)
-  unfold runs_are_done(keys, rising, done, mask, ties, base, names, has_repeats)
-  permutation_map(keys, rising, key => Int(key & mask))
-  permutation_transitive(order, positions_in(rising, mask), first)
   tops_rise(rising, mask)
   prove every j in 0..keys.size {
     every i in 0..j {
@@ -655,8 +490,6 @@ proof fn all_runs_are_done(
   } by {
     compare_two(keys, rising, layout, names, first, offset, i, j)
   }
-
-  unfold is_sorted_but_for(ties, order, base, names, has_repeats)
 }
 
 // The end
@@ -673,15 +506,9 @@ proof fn no_ties_is_sorted(order: [Int], positions: [u64], names: [List<u8>], ha
   claim is_in_order(positions, names, has_repeats)
   claim every at in 0..names.size {
     any kept in positions { kept == at }
-  } by {
-    prove range_list(0, names.size)[at] == at
   }
 
   claim has_repeats or is_order_of(positions, names)
-
-  unfold is_under_way(order, names, [], has_repeats)
-  unfold is_sorted_but_for([], order, 0, names, has_repeats)
-  permutation_has_same_items(order, range_list(0, names.size))
 }
 
 spec fn name_of(position: u64, names: [List<u8>]) -> [u8] { names.get(position) else [] }

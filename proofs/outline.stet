@@ -57,11 +57,7 @@ proof fn skips_deeper_listings(listings: [Frozen<Listing>], count: Int, end: Spo
   if count == 0 { return }
   skips_deeper_listings(listings, count - 1, end, depth)
   last = listings[count - 1]
-  prove identical(listings[count - 1..], [last] + listings[count..])
-  runs_join([last], listings[count..], end)
-  one_runs(last, start_of(listings[count..], end))
   skips_a_listing(last, depth)
-  if last.place is some(place) { skips_what_is_deeper(place, depth) }
 }
 
 proof fn skips_a_gap(gap: Gap, depth: Size) {
@@ -70,7 +66,6 @@ proof fn skips_a_gap(gap: Gap, depth: Size) {
     if gap.place.depth > depth { out_to(gap.past(), depth) } else { spot_of(gap.place) },
   )
 
-  skips_what_is_deeper(gap.place, depth)
   if gap.place.parent.place is some(above) { skips_what_is_deeper(above, depth) }
 }
 
@@ -133,7 +128,6 @@ proof fn is_between_gaps(outline: Outline, at: Size, index: Size) {
 
   end = next_gap(outline.gaps, at)
   sequence.run_is_in_order(listed, end, index, listed.size)
-  splits_at(listed, index, end)
   if at < outline.gaps.size {
     sequence.past_is_later(outline.gaps[at].place)
     sequence.runs_go_forward(
@@ -146,8 +140,6 @@ proof fn is_between_gaps(outline: Outline, at: Size, index: Size) {
 
 proof fn place_precedes(a: Place, b: Place) {
   claim comes_before(spot_of(a), spot_of(b)) == sequence.precedes(route_of(a), route_of(b))
-
-  unfold comes_before(spot_of(a), spot_of(b))
 }
 
 // The first `later` gaps are those that aren't earlier than the route.
@@ -172,13 +164,11 @@ proof fn gap_is_on_its_side(outline: Outline, route: [List<u8>], later: Size, at
 
   if at > later {
     gaps_are_in_order(outline, at, later)
-    place_precedes(outline.gaps[at].place, outline.gaps[later].place)
     sequence.precedes_is_strict(its, route_of(outline.gaps[later].place), route)
   }
 
   if at < later - 1 {
     gaps_are_in_order(outline, later - 1, at)
-    place_precedes(outline.gaps[later - 1].place, outline.gaps[at].place)
     sequence.precedes_is_strict(route, route_of(outline.gaps[later - 1].place), its)
   }
 }
@@ -213,7 +203,6 @@ proof fn listing_is_elsewhere(
   if listed[index].place is some(place) {
     its = route_of(place)
     sequence.precedes_is_strict(its, route, route)
-    sequence.precedes_is_strict(route, its, its)
     if at > later {
       gap_is_on_its_side(outline, route, later, at - 1)
       place_precedes(place, outline.gaps[at - 1].place)
@@ -224,11 +213,9 @@ proof fn listing_is_elsewhere(
       sequence.precedes_is_strict(route, route_of(outline.gaps[at].place), its)
     } else if index < split - 1 and listed[split - 1].place is some(next) {
       sequence.run_is_in_order(listed, next_gap(outline.gaps, at), index, split - 1)
-      place_precedes(place, next)
       sequence.precedes_is_strict(its, route_of(next), route)
     } else if index > split and listed[split].place is some(first) {
       sequence.run_is_in_order(listed, next_gap(outline.gaps, at), split, index)
-      place_precedes(first, place)
       sequence.precedes_is_strict(route, route_of(first), its)
     }
   }
@@ -247,8 +234,6 @@ proof fn search_misses_nothing(outline: Outline, route: [List<u8>], later: Size,
     gap.work is :unstarted(_) or route_of(gap.place) != route
   } by {
     gap_is_on_its_side(outline, route, later, at)
-    sequence.precedes_is_strict(route_of(gap.place), route, route)
-    sequence.precedes_is_strict(route, route_of(gap.place), route)
   }
 
   prove every at in 0..=outline.gaps.size {
@@ -258,6 +243,4 @@ proof fn search_misses_nothing(outline: Outline, route: [List<u8>], later: Size,
   } by {
     listing_is_elsewhere(outline, route, later, split, at, index)
   }
-
-  unfold outline.has_started(route)
 }

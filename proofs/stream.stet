@@ -39,26 +39,18 @@ proof fn still_matches(frame: Frame, depth: Int, history: [Event], end: Int, eve
     frame.matches(depth, history + [event], end + 1)
   }
 
-  unfold frame.matches(depth, history, end)
   prove (history + [event])[frame.opened.at..] == history[frame.opened.at..] + [event]
-  prove (history + [event])[frame.opened.at + 1..] == history[frame.opened.at + 1..] + [event]
-  prove (history + [event])[frame.opened.at + 1..end] == history[frame.opened.at + 1..end]
-  unfold frame.matches(depth, history + [event], end)
-  unfold frame.matches(depth, history + [event], end + 1)
 }
 
 proof fn all_match_after_finished(frames: [Frame], history: [Event], event: Event) {
   require all_match(frames, history), event.depth == frames.size, event.kind is :finished(_, _)
   claim all_match(frames, history + [event])
 
-  unfold all_match(frames, history)
   prove every depth, frame in frames {
     frame.matches(depth, history + [event], end_of(frames, depth, history + [event]))
   } by {
     still_matches(frame, depth, history, end_of(frames, depth, history), event)
   }
-
-  unfold all_match(frames, history + [event])
 }
 
 proof fn all_match_after_entry(frames: [Frame], now: Frame, history: [Event], event: Event) {
@@ -80,12 +72,8 @@ proof fn all_match_after_entry(frames: [Frame], now: Frame, history: [Event], ev
 
   top = frames.size - 1
   after = frames.with_item_at(top, now)
-  unfold all_match(frames, history)
   prove now.matches(top, history + [event], history.size + 1) by {
-    unfold was.matches(top, history, history.size)
     prove (history + [event])[was.opened.at..] == history[was.opened.at..] + [event]
-    prove (history + [event])[was.opened.at + 1..] == history[was.opened.at + 1..] + [event]
-    unfold now.matches(top, history + [event], history.size + 1)
   }
 
   prove every depth, frame in after {
@@ -95,8 +83,6 @@ proof fn all_match_after_entry(frames: [Frame], now: Frame, history: [Event], ev
       still_matches(frames[depth], depth, history, end_of(frames, depth, history), event)
     }
   }
-
-  unfold all_match(after, history + [event])
 }
 
 proof fn all_match_after_pop(frames: [Frame], after: [Frame], history: [Event]) {
@@ -110,17 +96,8 @@ proof fn all_match_after_pop(frames: [Frame], after: [Frame], history: [Event]) 
 
   unfold all_match(frames, history)
   if top > 0 {
-    parent = frames[top - 1]
-    middle = frames[top].opened.at + 1
-    unfold parent.matches(top - 1, history, middle)
-    unfold frames[top].matches(top, history, history.size)
-    prove history[parent.opened.at + 1..]
-      == history[parent.opened.at + 1..middle] + history[middle..]
     unfold after[top - 1].matches(top - 1, history, history.size)
-    prove after[top - 1].matches(top - 1, history, history.size)
   }
-
-  unfold all_match(after, history)
 }
 
 spec fn absorbs(now: Frame, was: Frame, more: Totals) -> Bool {
@@ -140,12 +117,6 @@ proof fn all_match_after_change(frames: [Frame], now: Frame, history: [Event]) {
   require identical(now.listing, was.listing) or now.listing.ending is :pruned
 
   claim all_match(frames.with_item_at(frames.size - 1, now), history)
-
-  unfold all_match(frames, history)
-  unfold was.matches(frames.size - 1, history, history.size)
-  unfold now.matches(frames.size - 1, history, history.size)
-  prove now.matches(frames.size - 1, history, history.size)
-  unfold all_match(frames.with_item_at(frames.size - 1, now), history)
 }
 
 proof fn all_match_after_push(frames: [Frame], new: Frame, history: [Event]) {
@@ -156,27 +127,6 @@ proof fn all_match_after_push(frames: [Frame], new: Frame, history: [Event]) {
     new.next_item == 0,
     new.totals == Totals {}
   claim all_match(frames + [new], history)
-
-  unfold all_match(frames, history)
-  prove history[new.opened.at..] == [history[new.opened.at]]
-  unfold new.matches(frames.size, history, history.size)
-  prove new.matches(frames.size, history, history.size)
-  unfold all_match(frames + [new], history)
-}
-
-proof fn top_frame_is_done(frames: [Frame], history: [Event]) {
-  spec top = frames[frames.size - 1]
-
-  require frames.size > 0, all_match(frames, history)
-
-  claim top.opened.at < history.size and opens_folder(history[top.opened.at], frames.size - 1)
-  claim every event in history[top.opened.at + 1..] { event.depth > frames.size - 1 }
-  claim adds_up_to(history[top.opened.at + 1..], top.totals)
-  claim top.listing.ending is :pruned
-    or are_entries_of(history[top.opened.at..], top.listing.value, top.next_item)
-
-  unfold all_match(frames, history)
-  unfold top.matches(frames.size - 1, history, history.size)
 }
 
 // Each frame's paths start the walk's prefix, and it has entered the subfolders that it has passed.
