@@ -2,7 +2,7 @@
 // once, so that it seldom takes the lock. They count as read-ahead until it gives their room back.
 
 import ./listing { Listing, room_in }
-import ./sequence {
+import ./specs/sequence {
   Spot, following, out_to, run_up_to, skips_a_listing, skips_what_is_deeper, splits_at, spot_of,
   start_of,
 }

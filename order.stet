@@ -50,8 +50,8 @@ pub spec fn is_order_of(positions: [u64], names: [List<u8>]) -> Bool {
     }
 }
 
-// Fills `positions` with those of the names, in their order. Of names that are equal, it
-// only keeps the first.
+// Fills `positions` with those of the names, in their order. Of names that are equal, it only keeps
+// the first.
 pub fn sort(packed: Packed, edit positions: List<u64>) {
   spec names = packed.names()
 
@@ -185,57 +185,32 @@ inline fn sort_tie(
   mask = layout.mask
   longest = sort_by_keys(edit keys, tie.offset, mask, packed)
   offset = tie.offset + layout.key_bytes
-  spec rising = keys
+  spec first = positions_in(old keys, mask)
+  spec round = Round { rising: keys, first, layout, base: tie.from, offset: tie.offset, names }
   spec var added = List<Tie>()
   var from = 0, has_repeats = false
   while from + 1 < keys.size {
     invariant 0 <= from <= keys.size and ties == old ties + added
-    invariant runs_are_done(keys, rising, from, mask, added, tie.from, names, has_repeats)
+    invariant runs_are_done(keys, round.rising, from, mask, added, tie.from, names, has_repeats)
 
     spec before = keys
     var to = from + 1
     while to < keys.size and (keys[to] ^ keys[from]) <= mask { to += 1 }
 
-    proof run_is_ready(
-      keys,
-      rising,
-      from,
-      to,
-      layout,
-      added,
-      tie.from,
-      names,
-      has_repeats,
-      positions_in(old keys, mask),
-      tie.offset,
-    )
+    proof run_is_ready(round, keys, from, to, added, has_repeats)
     if to - from > few and offset < longest {
       ties.push(Tie { from: tie.from + from, to: tie.from + to, offset })
-      proof run_is_put_off(
-        keys,
-        rising,
-        from,
-        to,
-        mask,
-        added,
-        tie.from,
-        names,
-        has_repeats,
-        ties[ties.size - 1],
-      )
+      proof run_is_put_off(round, keys, from, to, added, has_repeats, ties[ties.size - 1])
       spec added = added + [ties[ties.size - 1]]
     } else {
       found_repeats = to - from > 1 and sort_by_names(edit keys[from..to], mask, packed)
       proof run_is_sorted(
+        round,
         before,
         keys[from..to],
-        rising,
         from,
         to,
-        mask,
         added,
-        tie.from,
-        names,
         has_repeats,
         found_repeats,
       )
@@ -245,18 +220,7 @@ inline fn sort_tie(
     from = to
   }
 
-  proof all_runs_are_done(
-    keys,
-    rising,
-    from,
-    layout,
-    added,
-    tie.from,
-    names,
-    has_repeats,
-    positions_in(old keys, mask),
-    tie.offset,
-  )
+  proof all_runs_are_done(round, keys, from, added, has_repeats)
   has_repeats
 }
 

@@ -4,10 +4,10 @@
 // for each folder that's being read, and one for each listing that has subfolders left to start. A
 // listing's subfolders go just where its own gap was, so no paths are compared to keep the order.
 
-part proofs/outline
+part specs/outline, proofs/outline
 
 import ./listing { Listing, Place, is_serial_of, room_in, still_agrees }
-import ./sequence {
+import ./specs/sequence {
   Spot, following, one_runs, out_to, past, past_all_of, run_up_to, runs_join, skips_a_listing,
   skips_what_is_deeper, splits_at, comes_before, as_route, route_of, spot_of, start_of,
 }
@@ -32,19 +32,13 @@ type Gap {
 
 pub type Outline {
   ready: List<Frozen<Listing>> = [],  // the listings before the first gap
-  gaps: List<Gap>,                    // The earliest is last, since that's the end that changes.
-  serials: Size = 0,                  // how many have been given out
-  pub readonly ledger: ProofOnly<List<Place>> = proof_only([]),
+  gaps: List<Gap>,  // The earliest is last, since that's the end that changes.
+  serials: Size = 0,  // how many have been given out
+  pub readonly ledger: ProofOnly<List<Place>> = proof_only([]),  // the place that has each serial
 }
   // No serial is given to two places, which a worker's trail relies on.
   claim @ledger.size == @serials and every gap in @gaps { gap.agrees_with(@ledger) }
   claim every method except [gap, listed_before] { (old @ledger).is_prefix_of(@ledger) }
-
-spec fn Gap.agrees_with(self, ledger: [Place]) -> Bool {
-  @place.agrees_with(ledger)
-    and (@work is :unstarted(_) or is_serial_of(@serial, @place, ledger))
-    and every listing in @after { listing.place is some(place) and place.agrees_with(ledger) }
-}
 
 // A folder to find the way to, and the serial that its listing will have.
 internal type Job {
@@ -56,107 +50,6 @@ internal type Job {
 
 // What was removed: listings that held this much room, and the folders of these workers.
 pub data Removed { room: Size = 0, workers: List<Worker> = [] }
-
-// The room that's held by the listings here.
-pub spec fn Outline.room(self) -> Int { room_in(@ready) + @gaps.sum(gap => room_in(gap.after)) }
-
-// How many of the folders here a worker is reading.
-pub spec fn Outline.given_to(self, worker: Worker) -> Int {
-  @gaps.count(gap => gap.work == :reading(worker))
-}
-
-// From the first gap on, each folder is followed by the next in the walk, until that ends. So the
-// folders are in order, and none that's known is missing or here twice.
-pub spec fn Outline.is_unbroken(self) -> Bool {
-  every at, gap in @gaps { gap.leads_to(next_gap(@gaps, at)) }
-}
-
-// The listings that are ready start at this folder, and lead up to the first gap in the same way.
-pub spec fn Outline.starts_at(self, spot: Spot?) -> Bool { @listed_from(@gaps.size, spot) }
-
-// The next folder for the caller to collect.
-pub spec fn Outline.front(self) -> Spot? { start_of(@ready, next_gap(@gaps, @gaps.size)) }
-
-pub spec fn Outline.starts_as(self, before: Outline) -> Bool {
-  if before.starts_at(before.front()) { @starts_at(before.front()) } else { true }
-}
-
-spec fn next_gap(gaps: [Gap], at: Int) -> Spot? {
-  if 0 < at <= gaps.size { spot_of(gaps[at - 1].place) } else { none }
-}
-
-spec fn Gap.past(self) -> Spot? {
-  if @work is :reading(_) { past(@place) } else { past_all_of(@place.parent.value) }
-}
-
-spec fn Gap.leads_to(self, end: Spot?) -> Bool {
-  identical(start_of(@after, end), @past()) and run_up_to(@after, end)
-}
-
-spec fn Outline.listed(self, at: Int) -> List<Frozen<Listing>> {
-  if 0 <= at < @gaps.size { @gaps[at].after } else { @ready }
-}
-
-spec fn Outline.listed_from(self, at: Int, spot: Spot?) -> Bool {
-  identical(start_of(@listed(at), next_gap(@gaps, at)), spot)
-    and run_up_to(@listed(at), next_gap(@gaps, at))
-}
-
-// This gap has folders to start, and every earlier one is being read.
-pub spec fn Outline.is_first_unstarted(self, rank: Rank) -> Bool {
-  rank < @gaps.size
-    and @gaps[@gaps.size - 1 - rank].work is :unstarted(_)
-    and every at in @gaps.size - rank..@gaps.size { @gaps[at].work is :reading(_) }
-}
-
-// The first of that gap's folders comes before every other that's known and hasn't started.
-pub proof fn first_unstarted_is_earliest(outline: Outline, rank: Rank, at: Size, index: Size) {
-  spec first = spot_of(outline.gaps[outline.gaps.size - 1 - rank].place)
-  spec other = Spot { parent: outline.gaps[at].place.parent, index }
-
-  require outline.is_unbroken(), outline.is_first_unstarted(rank)
-  require at < outline.gaps.size, outline.gaps[at].work is :unstarted(_)
-  require outline.gaps[at].place.index <= index < outline.gaps[at].place.parent.subfolders.size
-
-  claim identical(first, other) or comes_before(first, other)
-
-  place = outline.gaps[at].place
-  if at < outline.gaps.size - 1 - rank {
-    gaps_are_in_order(outline, outline.gaps.size - 1 - rank, at)
-  }
-
-  if index > place.index { sequence.later_sibling_is_later(place, index) }
-  sequence.order_is_transitive(first, spot_of(place), other)
-}
-
-// The gaps up to this one have the folders and the workers that they had.
-pub spec fn Outline.is_same_up_to(self, rank: Rank, before: Outline) -> Bool {
-  rank < @gaps.size
-    and rank < before.gaps.size
-    and identical(@ready, before.ready)
-    and every at in @gaps.size - 1 - rank..@gaps.size {
-      was = before.gaps[at - @gaps.size + before.gaps.size]
-      identical(@gaps[at].place, was.place) and @gaps[at].work == was.work
-    }
-}
-
-pub spec fn Outline.path_at(self, rank: Rank) -> [u8] {
-  if rank < @gaps.size { @gaps[@gaps.size - 1 - rank].place.path() } else { [] }
-}
-
-// The worker that's reading the first gap's folder.
-pub spec fn Outline.first_worker(self) -> Worker? {
-  if @gaps.last()?.work is some(:reading(worker)) { worker } else { none }
-}
-
-// The first gap's worker is the same, unless it's one of these.
-pub spec fn Outline.keeps_first_worker(self, before: Outline, removed: [Worker]) -> Bool {
-  if before.first_worker() is some(worker) {
-    @first_worker() == worker or removed.has(worker)
-  } else {
-    true
-  }
-}
 
 pub fn Outline.new(root: FolderId) -> Outline {
   claim result.room() == 0
@@ -238,19 +131,15 @@ inline fn Outline.new_serial(edit self, rank: Rank) -> Size {
 
 // Gives a worker the first of a gap's folders. Its reading then has the gap's rank.
 pub fn Outline.start(edit self, rank: Rank, worker: Worker) {
-  proved require @is_first_unstarted(rank)
-  proved require @is_unbroken()
+  proved require @is_unbroken() and @is_first_unstarted(rank)
   claim @room() == (old self).room()
+  claim @first_worker() == if rank == 0 { some(worker) } else { (old self).first_worker() }
+  claim identical(@ready, old @ready)
+  claim @is_unbroken() and @starts_as(old self)
+  claim @worker(rank) == worker
   claim every each: Worker {
     @given_to(each) == (old self).given_to(each) + if each == worker { 1 } else { 0 }
   }
-
-  claim @first_worker() == if rank == 0 { some(worker) } else { (old self).first_worker() }
-  claim identical(@ready, old @ready)
-
-  claim @is_unbroken() and @starts_as(old self)
-
-  claim @worker(rank) == worker
 
   serial = @new_serial(rank)
   edit gap = @gap(rank)
@@ -270,6 +159,7 @@ pub fn Outline.start(edit self, rank: Rank, worker: Worker) {
 pub fn Outline.finish(edit self, rank: Rank, take listing: Frozen<Listing>, room: Size) {
   proved require @is_unbroken()
   claim @room() == (old self).room() + room
+  claim @is_unbroken() and @starts_as(old self)
   claim every each: Worker {
     @given_to(each)
       == (old self).given_to(each) - if (old self).worker(rank) == each { 1 } else { 0 }
@@ -282,14 +172,11 @@ pub fn Outline.finish(edit self, rank: Rank, take listing: Frozen<Listing>, room
     and now.ending == listing.ending
     and now.entries == listing.entries
     and now.subfolders == listing.subfolders
-
   claim if rank == 0 {
     @has_ready()
   } else {
     @first_worker() == (old self).first_worker() and identical(@ready, old @ready)
   }
-
-  claim @is_unbroken() and @starts_as(old self)
 
   if @gap(rank).work is not :reading(_) { panic("the gap is being read") }
   spec at = @gaps.size - 1 - rank
@@ -314,8 +201,7 @@ pub fn Outline.finish(edit self, rank: Rank, take listing: Frozen<Listing>, room
 
 // Lists the first of a gap's folders as pruned, without reading it.
 pub fn Outline.skip(edit self, rank: Rank) {
-  proved require @is_first_unstarted(rank)
-  proved require @is_unbroken()
+  proved require @is_unbroken() and @is_first_unstarted(rank)
   claim @room() == (old self).room()
   claim every each: Worker { @given_to(each) == (old self).given_to(each) }
   claim @is_unbroken() and @starts_as(old self)
@@ -333,18 +219,16 @@ pub fn Outline.has_ready(self) -> Bool { not @ready.is_empty() }
 
 // Moves the listings that come before any gap into an empty list.
 pub fn Outline.collect(edit self, edit listings: List<Frozen<Listing>>) {
-  proved require @is_unbroken()
   require listings.is_empty()
+  proved require @is_unbroken()
   claim @room() + room_in(listings) == (old self).room()
   claim every each: Worker { @given_to(each) == (old self).given_to(each) }
   claim @is_unbroken() and @starts_at(@front())
+  claim @first_worker() == (old self).first_worker()
+  claim not @has_ready()
   claim if (old self).starts_at((old self).front()) {
     identical(start_of(listings, @front()), (old self).front()) and run_up_to(listings, @front())
   }
-
-  claim @first_worker() == (old self).first_worker()
-
-  claim not @has_ready()
 
   swap(edit listings, edit @ready)
 }
@@ -355,12 +239,11 @@ pub fn Outline.put_back(edit self, take listings: List<Frozen<Listing>>) {
   claim @room() == (old self).room() + room_in(listings)
   claim every each: Worker { @given_to(each) == (old self).given_to(each) }
   claim @is_unbroken()
+  claim @first_worker() == (old self).first_worker()
+  claim @has_ready() or not (old self).has_ready()
   claim if (old self).starts_at((old self).front()) and run_up_to(listings, (old self).front()) {
     @starts_at(start_of(listings, (old self).front()))
   }
-
-  claim @first_worker() == (old self).first_worker()
-  claim @has_ready() or not (old self).has_ready()
 
   proof runs_join(listings, @ready, next_gap(@gaps, @gaps.size))
   listings.append(@ready.take())
@@ -371,13 +254,12 @@ pub fn Outline.put_back(edit self, take listings: List<Frozen<Listing>>) {
 pub fn Outline.prune_inside(edit self, depth: Size) -> Removed {
   proved require @is_unbroken()
   claim @room() + result.room == (old self).room()
+  claim @keeps_first_worker(old self, result.workers)
+  claim @is_unbroken()
   claim every each: Worker {
     @given_to(each) + result.workers.count_of(each) == (old self).given_to(each)
   }
 
-  claim @keeps_first_worker(old self, result.workers)
-
-  claim @is_unbroken()
   claim if (old self).starts_at((old self).front()) {
     @starts_at(out_to((old self).front(), depth))
   }
@@ -389,6 +271,8 @@ pub fn Outline.prune_inside(edit self, depth: Size) -> Removed {
 pub fn Outline.prune_ahead(edit self, names: List<Str>) -> Removed {
   proved require @is_unbroken()
   claim @room() + result.room == (old self).room()
+  claim @keeps_first_worker(old self, result.workers)
+  claim @is_unbroken() and @starts_as(old self)
   claim every each: Worker {
     @given_to(each) + result.workers.count_of(each) == (old self).given_to(each)
   }
@@ -397,17 +281,11 @@ pub fn Outline.prune_ahead(edit self, names: List<Str>) -> Removed {
     @has_pruned(as_route(names))
   }
 
-  claim @keeps_first_worker(old self, result.workers)
   claim @has_ready()
     or (not (old self).has_ready() and @first_worker() == (old self).first_worker())
 
-  claim @is_unbroken() and @starts_as(old self)
-
   match @find(names) {
-    :listed(rank, at) => {
-      removed = @prune_listed(rank, at)
-      removed
-    }
+    :listed(rank, at) => @prune_listed(rank, at)
     :reading(rank, worker) => {
       @finish(rank, Frozen.of(Listing.pruned()), 0)
       Removed { workers: [worker] }
@@ -451,36 +329,12 @@ fn Outline.find(self, names: [Str]) -> Found {
   :unstarted
 }
 
-// The folder with this route has a listing here, or is being read.
-pub spec fn Outline.has_started(self, route: [List<u8>]) -> Bool {
-  opaque
-
-  (any gap in @gaps { gap.work is :reading(_) and route_of(gap.place) == route })
-    or any at in 0..=@gaps.size {
-      any listing in @listed(at) { listing.place is some(place) and route_of(place) == route }
-    }
-}
-
-// Its listing here is an empty one that says that it was pruned.
-pub spec fn Outline.has_pruned(self, route: [List<u8>]) -> Bool {
-  any at in 0..=@gaps.size {
-    any listing in @listed(at) { is_pruned_at(listing.value, route) }
-  }
-}
-
-spec fn is_pruned_at(listing: Listing, route: [List<u8>]) -> Bool {
-  listing.ending is :pruned
-    and listing.entries.is_empty()
-    and listing.subfolders.is_empty()
-    and listing.place is some(place)
-    and route_of(place) == route
-}
-
 // Replaces one of the listings before a gap with a pruned one, and removes what's beneath it.
 fn Outline.prune_listed(edit self, rank: Rank, at: Size) -> Removed {
   proved require @is_unbroken() and rank <= @gaps.size and at < @listed(@gaps.size - rank).size
   claim @is_unbroken() and @starts_as(old self)
   claim @room() + result.room == (old self).room()
+  claim @keeps_first_worker(old self, result.workers)
   claim every each: Worker {
     @given_to(each) + result.workers.count_of(each) == (old self).given_to(each)
   }
@@ -489,14 +343,11 @@ fn Outline.prune_listed(edit self, rank: Rank, at: Size) -> Removed {
     and @listed(@gaps.size - rank).get(at) is some(now)
     and (old self).listed(old @gaps.size - rank)[at].place is some(place)
     and is_pruned_at(now.value, route_of(place))
-
   claim if rank == 0 {
     @has_ready()
   } else {
     @first_worker() == (old self).first_worker() and identical(@ready, old @ready)
   }
-
-  claim @keeps_first_worker(old self, result.workers)
 
   spec was = @listed(@gaps.size - rank)
   spec old_end = next_gap(@gaps, @gaps.size - rank)
@@ -519,13 +370,12 @@ fn Outline.cut(edit self, rank: Rank, at: Size, depth: Size) -> Removed {
   proved require rank <= @gaps.size and at <= @listed(@gaps.size - rank).size
   proved require every i in 0..@gaps.size - rank { @gaps[i].leads_to(next_gap(@gaps, i)) }
   claim @room() + result.room == (old self).room()
+  claim @keeps_first_worker(old self, result.workers)
+  claim @is_cut_from(old self, rank, at)
   claim every each: Worker {
     @given_to(each) + result.workers.count_of(each) == (old self).given_to(each)
   }
 
-  claim @keeps_first_worker(old self, result.workers)
-
-  claim @is_cut_from(old self, rank, at)
   claim if (old self).tail_runs(rank, at) {
     @tail_runs(rank, at)
       and identical(@tail_start(rank, at), out_to((old self).tail_start(rank, at), depth))
@@ -553,14 +403,12 @@ fn Outline.cut(edit self, rank: Rank, at: Size, depth: Size) -> Removed {
 inline fn Outline.cut_listings(edit self, rank: Rank, at: Size, depth: Size) -> Size {
   proved require @is_cut_from(self, rank, at)
   claim @is_cut_from(old self, rank, at) and @has_skipped(old self, rank, at, depth)
+  claim @first_worker() == (old self).first_worker()
+  claim @room() + result == (old self).room()
+  claim every each: Worker { @given_to(each) == (old self).given_to(each) }
   claim if @tail(rank, at).first() is some(next) {
     next.place is some(place) and place.depth <= depth
   }
-
-  claim @first_worker() == (old self).first_worker()
-
-  claim @room() + result == (old self).room()
-  claim every each: Worker { @given_to(each) == (old self).given_to(each) }
 
   spec tail = @tail(rank, at)
   spec next = next_gap(@gaps, @gaps.size - rank)
@@ -581,16 +429,16 @@ inline fn Outline.cut_listings(edit self, rank: Rank, at: Size, depth: Size) -> 
 
 // Removes a gap, and joins the listings on either side of it.
 inline fn Outline.cut_gap(edit self, rank: Rank, at: Size) -> Work {
-  claim if (old self).first_worker() is some(worker) {
-    @first_worker() == worker or result == :reading(worker)
-  }
-
   spec gap = (old @gaps)[old @gaps.size - 1 - rank]
 
   proved require @is_cut_from(self, rank, at) and rank < @gaps.size and @tail(rank, at).is_empty()
   claim @is_cut_from(old self, rank, at) and @tail_runs(rank, at)
   claim identical(@tail_start(rank, at), gap.past())
   claim @room() == (old self).room()
+  claim if (old self).first_worker() is some(worker) {
+    @first_worker() == worker or result == :reading(worker)
+  }
+
   claim every each: Worker {
     @given_to(each) + (if result == :reading(each) { 1 } else { 0 }) == (old self).given_to(each)
   }
@@ -601,11 +449,6 @@ inline fn Outline.cut_gap(edit self, rank: Rank, at: Size) -> Work {
   work
 }
 
-pub spec fn Outline.any_started_after(self, rank: Rank) -> Bool {
-  at = @gaps.size - 1 - rank
-  at >= 0 and (@gaps[at].after.size > 0 or any i in 0..at { @gaps[i].has_started() })
-}
-
 // Says whether any folder has started that comes after all of a gap's.
 pub fn Outline.has_started_after(self, rank: Rank) -> Bool {
   claim result == @any_started_after(rank)
@@ -613,19 +456,16 @@ pub fn Outline.has_started_after(self, rank: Rank) -> Bool {
   not @gap(rank).after.is_empty() or @gaps[..@gaps.size - 1 - rank].any(Gap.has_started)
 }
 
-// Puts the latest folder that has started back among those that haven't. It has to come after a
-// gap, and the rank of that one stays the same.
+// Puts the latest folder that has started back among those that haven't. It has to come after the
+// gap with this rank, which stays as it is.
 pub fn Outline.drop_latest(edit self, rank: ProofOnly<Rank>) -> Removed {
-  proved require @any_started_after(rank)
-  proved require @is_unbroken()
+  proved require @is_unbroken() and @any_started_after(rank)
   claim @room() + result.room == (old self).room()
+  claim @is_same_up_to(rank, old self)
+  claim @is_unbroken() and @starts_as(old self)
   claim every each: Worker {
     @given_to(each) + result.workers.count_of(each) == (old self).given_to(each)
   }
-
-  claim @is_same_up_to(rank, old self)
-
-  claim @is_unbroken() and @starts_as(old self)
 
   var at = @gaps.find_where(Gap.has_started) else panic("a folder has started after a gap")
   var removed = Removed {}
@@ -660,16 +500,15 @@ inline fn Outline.reopen(edit self, at: Size, take place: Place) {
     gap.leads_to(if i == at { spot_of(place) } else { next_gap(@gaps, i) })
   }
 
+  claim @is_unbroken() and identical(@ready, old @ready)
+  claim @room() == (old self).room()
+  claim every each: Worker { @given_to(each) == (old self).given_to(each) }
   claim @gaps.size >= old @gaps.size
     and identical(@gaps[at + @gaps.size - old @gaps.size..], (old @gaps)[at..])
-
-  claim @is_unbroken() and identical(@ready, old @ready)
   claim identical(
     next_gap(@gaps, @gaps.size),
     if at == old @gaps.size { spot_of(place) } else { next_gap(old @gaps, old @gaps.size) },
   )
-  claim @room() == (old self).room()
-  claim every each: Worker { @given_to(each) == (old self).given_to(each) }
 
   // None of its later siblings has started, so if it has any, they're the next gap.
   left = place.parent.subfolders.size - place.index

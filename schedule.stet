@@ -2,12 +2,14 @@
 // each method records what happened, hands out the work that this allows, and leaves signals that
 // say who to wake.
 
+part specs/schedule
+
 import ./batch { Batch }
 import ./budget { Budget, Limits, Purpose }
-import ./listing { Listing }
+import ./listing { Listing, room_in }
 import ./outline { Job, Outline, Rank, Removed, Worker }
 import ./pace { Pace }
-import ./sequence { Spot, out_to, route_to }
+import ./specs/sequence { Spot, out_to, route_to }
 import ./source { FolderId }
 import ./trail { Trail }
 
@@ -43,6 +45,7 @@ pub type Schedule {
   pruned: Set<Text> = Set(),   // the paths of pruned folders that the caller hasn't reached
   trail: Trail = Trail.new(),  // for finding out whether a folder is one of those
 }
+  // Serials are only ever added, so a trail that was right for one job is ready for the next.
   claim @trail.is_ready_for(@outline.ledger)
   claim every method except [reading] { (old @outline.ledger).is_prefix_of(@outline.ledger) }
 
@@ -71,81 +74,9 @@ pub type Schedule {
     @room_lent() == (old self).room_lent()
   }
 
-// The room that's in use, apart from that of the readings and listings that are here.
-pub spec fn Schedule.room_lent(self) -> Int {
-  @budget.room_used - @readings.sum(each => each?.room else 0) - @outline.room()
-}
-
-// The batch and then the outline have the whole of the walk that's known, from `next` on.
-internal spec fn Schedule.goes_on_from(self, next: Spot?, batch: Batch) -> Bool {
-  batch.spans(next, @outline.front()) and @outline.starts_at(@outline.front())
-}
-
-// Each reading has room for what its worker holds, and is canceled unless its folder is in the
-// outline.
-pub spec fn Schedule.is_sound(self) -> Bool { @has_room_but_for(none) and @is_linked_but_for([]) }
-
-// The folder that the caller is waiting for is being read, with no limit on its room. Otherwise
-// no worker has joined yet, or a folder that the caller pruned as it waited is still being closed.
-pub spec fn Schedule.serves_caller(self) -> Bool {
-  not @is_caller_waiting
-    or (not @outline.has_ready() and match @outline.first_worker() {
-      some(worker) => @is_for_caller(worker) and @readings[worker]?.room_wanted == 0
-      none => not @has_worker(:caller)
-        and (@readings.size == 0
-          or any each in @readings { each?.purpose == :caller and each?.is_canceled == true })
-    })
-}
-
-spec fn Schedule.is_for_caller(self, worker: Worker) -> Bool {
-  @is_wanted(worker) and @readings[worker]?.purpose == :caller
-}
-
-spec fn Schedule.has_handed_over(self) -> Bool {
-  if @is_caller_waiting and not @outline.has_ready() and @outline.first_worker() is some(worker) {
-    @is_for_caller(worker)
-  } else {
-    true
-  }
-}
-
-spec fn Schedule.has_room_but_for(self, done: Worker?) -> Bool {
-  every worker, each in @readings {
-    if worker != done and each is some(reading) { reading.has_room(@budget.limits.page) }
-  }
-}
-
-// There's room for the folder and its items, and for a page more unless it's stalled or canceled.
-spec fn Reading.has_room(self, page: Size) -> Bool {
-  if @purpose is :caller { return @room_wanted == 0 }
-  @room >= 1 + @items and (@is_canceled or @room + @room_wanted >= 1 + @items + page)
-}
-
-// The `loose` workers' folders have just left the outline. Only the first folder is ever read for
-// the caller.
-spec fn Schedule.is_linked_but_for(self, loose: [Worker]) -> Bool {
-  every worker: Worker {
-    @outline.given_to(worker) + loose.count_of(worker) == (if @is_wanted(worker) { 1 } else { 0 })
-      and (not @is_for_caller(worker) or @outline.first_worker() == worker or loose.has(worker))
-  }
-}
-
-// No reading has changed, apart from any that were canceled.
-spec fn Schedule.has_only_canceled(self, before: [Reading?]) -> Bool {
-  @readings.size == before.size
-    and every worker, each in @readings { each == before[worker] or each?.is_canceled == true }
-}
-
-spec fn Schedule.is_wanted(self, worker: Worker) -> Bool {
-  worker < @readings.size and @readings[worker] is some(reading) and not reading.is_canceled
-}
-
 pub fn Schedule.new(root: FolderId, limits: Limits) -> Schedule {
   claim result.room_lent() == 0 and result.budget.limits == limits
-  claim result.is_sound()
-  claim result.outline.starts_at(result.outline.front())
-  claim result.serves_caller()
-  claim not result.has_signals()
+  claim result.is_sound() and result.serves_caller() and not result.has_signals()
   claim result.goes_on_from(result.outline.front(), Batch.new())
   claim result.outline.front() is some(root_spot)
     and route_to(root_spot).is_empty()
@@ -153,8 +84,6 @@ pub fn Schedule.new(root: FolderId, limits: Limits) -> Schedule {
 
   Schedule { outline: Outline.new(root), budget: Budget.new(limits) }
 }
-
-pub spec fn Schedule.has_signals(self) -> Bool { not @signals.is_empty() }
 
 pub fn Schedule.next_signal(edit self) -> Signal? {
   claim result is not none or not @has_signals()
@@ -166,10 +95,8 @@ pub fn Schedule.next_signal(edit self) -> Signal? {
 pub fn Schedule.is_ticking(self) -> Bool { @pace.uses_few }
 
 pub fn Schedule.end_tick(edit self) {
-  proved require @serves_caller()
-  proved require @is_sound()
-  claim @is_sound()
-  claim @serves_caller()
+  proved require @is_sound() and @serves_caller()
+  claim @is_sound() and @serves_caller()
 
   @pace.end_tick()
   @hand_out_work()
@@ -180,17 +107,13 @@ pub fn Schedule.end_tick(edit self) {
 // Refills the caller's batch, which is empty. If it stays so, the caller is now waiting for its
 // next folder, and is signaled when that's ready.
 pub fn Schedule.collect(edit self, edit batch: Batch) {
-  proved require @serves_caller()
-  proved require @is_sound()
+  proved require @is_sound() and @serves_caller()
+  claim @is_sound() and @serves_caller()
   claim @room_lent() - batch.room() == (old self).room_lent() - (old batch).room()
-  claim @is_sound()
+  claim batch.listings.size > 0 or @is_caller_waiting
   claim every next: Spot? {
     if (old self).goes_on_from(next, old batch) { @goes_on_from(next, batch) }
   }
-
-  claim batch.listings.size > 0 or @is_caller_waiting
-
-  claim @serves_caller()
 
   @budget.return_room(replace(edit batch.room_freed, 0))
   if not @outline.has_ready() {
@@ -208,15 +131,12 @@ pub fn Schedule.collect(edit self, edit batch: Batch) {
 
 // Frees the room of the listings that the caller has entered or dropped.
 pub fn Schedule.give_back_room(edit self, edit batch: Batch) {
-  proved require @has_handed_over()
-  proved require @is_sound()
+  proved require @is_sound() and @has_handed_over()
+  claim @is_sound() and @serves_caller()
   claim @room_lent() - batch.room() == (old self).room_lent() - (old batch).room()
-  claim @is_sound()
   claim every next: Spot? {
     if (old self).goes_on_from(next, old batch) { @goes_on_from(next, batch) }
   }
-
-  claim @serves_caller()
 
   @budget.return_room(replace(edit batch.room_freed, 0))
   @hand_out_work()
@@ -225,12 +145,10 @@ pub fn Schedule.give_back_room(edit self, edit batch: Batch) {
 // Cancels all work beneath a folder that the caller is inside. Its batch is empty.
 pub fn Schedule.prune_inside(edit self, depth: Size) {
   proved require @is_sound()
-  claim @is_sound()
+  claim @is_sound() and @serves_caller()
   claim if (old @outline).starts_at((old @outline).front()) {
     @outline.starts_at(out_to((old @outline).front(), depth))
   }
-
-  claim @serves_caller()
 
   @is_caller_waiting = false
   @give_up(@outline.prune_inside(depth))
@@ -240,17 +158,13 @@ pub fn Schedule.prune_inside(edit self, depth: Size) {
 // Cancels all work on a folder that the caller hasn't entered, and beneath it, now and later. This
 // empties the batch, since the folder may be in it.
 pub fn Schedule.prune_ahead(edit self, edit batch: Batch, names: List<Str>) {
-  proved require @serves_caller()
-  proved require @is_sound()
+  proved require @is_sound() and @serves_caller()
+  claim @is_sound() and @serves_caller()
   claim @room_lent() - batch.room() == (old self).room_lent() - (old batch).room()
-  claim @is_sound()
+  claim @pruned.has(names.join("/"))
   claim every next: Spot? {
     if (old self).goes_on_from(next, old batch) { @goes_on_from(next, batch) }
   }
-
-  claim @pruned.has(names.join("/"))
-
-  claim @serves_caller()
 
   batch.listings.reverse()
   @outline.put_back(batch.listings.take())
@@ -267,10 +181,8 @@ pub fn Schedule.forget_prune(edit self, path: Str) { _ = @pruned.swap_remove(pat
 // What a worker does
 
 pub fn Schedule.add_worker(edit self) -> Worker {
-  proved require @serves_caller()
-  proved require @is_sound()
-  claim @is_sound()
-  claim @serves_caller()
+  proved require @is_sound() and @serves_caller()
+  claim @is_sound() and @serves_caller()
 
   worker = @readings.size
   @readings.push(none)
@@ -295,10 +207,8 @@ pub fn Schedule.job(self, worker: Worker) -> Job { @outline.job(@outline.rank_of
 
 // Asks for room to add a page to the items that a worker has. Without it, the worker is stalled.
 pub fn Schedule.ask_for_page(edit self, worker: Worker, items: Size) {
-  proved require @serves_caller()
-  proved require @is_sound()
-  claim @is_sound()
-  claim @serves_caller()
+  proved require @is_sound() and @serves_caller()
+  claim @is_sound() and @serves_caller()
 
   @count_page(worker, items)
   edit reading = @reading(worker)
@@ -314,10 +224,8 @@ pub fn Schedule.ask_for_page(edit self, worker: Worker, items: Size) {
 
 // Takes the listing from a worker that has closed its folder, and returns its next job, if any.
 pub fn Schedule.finish(edit self, worker: Worker, take listing: Frozen<Listing>) -> Job? {
-  proved require @serves_caller()
-  proved require @is_sound()
-  claim @is_sound()
-  claim @serves_caller()
+  proved require @is_sound() and @serves_caller()
+  claim @is_sound() and @serves_caller()
 
   @outline.prefetch()
   @count_page(worker, listing.entries.size)
@@ -333,16 +241,15 @@ pub fn Schedule.finish(edit self, worker: Worker, take listing: Frozen<Listing>)
 // Moves a listing into the outline, with some of its reading's room.
 inline fn Schedule.keep(edit self, worker: Worker, take listing: Frozen<Listing>) {
   proved require @has_handed_over()
+  proved require @has_room_but_for(worker) and @is_linked_but_for([])
+  claim @has_handed_over()
+  claim @has_room_but_for(worker) and @is_linked_but_for([worker])
+  claim @room_lent() == (old self).room_lent()
 
   // Unless the caller is waiting for it, that's room for the folder and for each of its entries.
   claim @outline.room()
     == (old self).outline.room()
       + if (old @readings)[worker]?.purpose == :caller { 0 } else { 1 + listing.entries.size }
-  claim @has_handed_over()
-
-  proved require @has_room_but_for(worker) and @is_linked_but_for([])
-  claim @has_room_but_for(worker) and @is_linked_but_for([worker])
-  claim @room_lent() == (old self).room_lent()
 
   edit reading = @reading(worker)
   room = if reading.purpose is :caller { 0 } else { room_for(listing.entries.size) }
@@ -357,12 +264,10 @@ inline fn Schedule.carry_on(edit self, worker: Worker) -> Job? {
   proved require @has_room_but_for(worker) and @is_linked_but_for([worker])
   claim @room_lent() == (old self).room_lent()
   claim if result is none {
-    @has_room_but_for(worker) and @is_linked_but_for([worker])
+    @has_room_but_for(worker) and @is_linked_but_for([worker]) and @has_handed_over()
   } else {
-    @is_sound()
+    @is_sound() and @serves_caller()
   }
-
-  claim if result is none { @has_handed_over() } else { @serves_caller() }
 
   reserve = (pace.few - 1) * @most_room_to_grow()
   edit reading = @reading(worker)
@@ -382,11 +287,9 @@ inline fn Schedule.carry_on(edit self, worker: Worker) -> Job? {
 // Frees a worker whose folder was canceled, once it has closed that and holds no items. The reading
 // keeps its handle and its room until this.
 pub fn Schedule.release(edit self, worker: Worker) {
-  proved require @serves_caller()
+  proved require @is_sound() and @serves_caller()
   require @status(worker) is :canceled
-  proved require @is_sound()
-  claim @is_sound()
-  claim @serves_caller()
+  claim @is_sound() and @serves_caller()
 
   @free(worker)
 }
@@ -411,11 +314,9 @@ fn Schedule.free(edit self, worker: Worker) {
 fn room_for(items: Size) -> Size { 1 + items }
 
 fn Schedule.hand_out_work(edit self) {
-  proved require @has_handed_over()
-  proved require @is_sound()
+  proved require @is_sound() and @has_handed_over()
+  claim @is_sound() and @serves_caller()
   claim @room_lent() == (old self).room_lent()
-  claim @is_sound()
-  claim @serves_caller()
 
   if @is_caller_waiting { @serve_caller() }
   if @stalls > 0 { @resume_stalled() }
@@ -440,11 +341,18 @@ fn Schedule.hand_out_work(edit self) {
 fn Schedule.serve_caller(edit self) {
   proved require @is_caller_waiting and @has_handed_over()
   proved require @is_sound()
+  claim @is_sound() and @serves_caller()
   claim @room_lent() == (old self).room_lent()
-  claim @is_sound()
-  claim @serves_caller()
 
   if not @outline.has_ready() and @outline.worker(0) is none {
+    // Read-ahead leaves a worker and a handle, so only a reading of the caller's own can have them.
+    prove @has_worker(:caller) or @readings.size == 0 or @budget.handles_for_caller > 0
+    prove every worker, each in @readings {
+      each?.purpose != :caller or each?.is_canceled == true
+    } by {
+      prove not @is_for_caller(worker)
+    }
+
     if @is_pruned(0) { @outline.skip(0) } else if @has_worker(:caller) { @assign(0, :caller, 0) }
   }
 
@@ -452,10 +360,6 @@ fn Schedule.serve_caller(edit self) {
     @is_caller_waiting = false
     @signals.push(:wake_caller)
   }
-}
-
-spec fn Schedule.has_pruned(self, rank: Rank) -> Bool {
-  any path in @pruned { path.bytes == @outline.path_at(rank) }
 }
 
 // Says whether the caller has pruned the first of a gap's folders.
@@ -480,14 +384,12 @@ fn Schedule.is_pruned(edit self, rank: Rank) -> Bool {
 // read-ahead is dropped if the room runs out while the caller is waiting. For a caller that's busy,
 // reading it twice would gain nothing.
 fn Schedule.find_room(edit self, room: Size, rank: Rank) -> Bool {
-  proved require @serves_caller()
+  proved require @is_sound() and @serves_caller()
   proved require @outline.is_same_up_to(rank, @outline)
-  proved require @is_sound()
+  claim @is_sound() and @serves_caller()
   claim @room_lent() == (old self).room_lent() + if result { room } else { 0 }
-  claim @is_sound()
   claim @has_only_canceled(old @readings)
   claim @outline.is_same_up_to(rank, old @outline)
-  claim @serves_caller()
 
   reserve = @room_to_grow_before(rank)
   if reserve > 0 {
@@ -557,6 +459,7 @@ fn Schedule.assign(edit self, rank: Rank, purpose: Purpose, room: Size) {
   proved require @outline.is_first_unstarted(rank) and not @has_pruned(rank)
   proved require @is_sound()
   proved require purpose is :caller or room == 1 + @budget.limits.page
+  proved require @budget.has_handle(purpose, @readings.size)
   claim @room_lent() == (old self).room_lent() - room
   claim @is_sound()
   claim if purpose is :caller {
@@ -564,8 +467,6 @@ fn Schedule.assign(edit self, rank: Rank, purpose: Purpose, room: Size) {
   } else {
     rank == 0 and @is_caller_waiting or not (old self).serves_caller() or @serves_caller()
   }
-
-  proved require @budget.has_handle(purpose, @readings.size)
 
   worker = @idle.last() else panic("a worker is idle")
   @start(rank, worker)
@@ -584,11 +485,9 @@ inline fn Schedule.start(edit self, rank: Rank, worker: Worker) {
 
 // Gives room to the stalled readings, earliest first.
 fn Schedule.resume_stalled(edit self) {
-  proved require @serves_caller()
-  proved require @is_sound()
+  proved require @is_sound() and @serves_caller()
+  claim @is_sound() and @serves_caller()
   claim @room_lent() == (old self).room_lent()
-  claim @is_sound()
-  claim @serves_caller()
 
   var rank = 0
   while @stalls > 0 and @wants_workers() {
@@ -636,13 +535,12 @@ fn Schedule.give_up(edit self, removed: Removed) {
   claim @room_lent() == (old self).room_lent() - removed.room
   claim @is_sound()
   claim @has_only_canceled(old @readings)
+  claim every worker, each in @readings { each?.purpose == (old @readings)[worker]?.purpose }
   claim every worker: Worker {
     if worker < @readings.size and not removed.workers.has(worker) {
       @readings[worker] == (old @readings)[worker]
     }
   }
-
-  claim every worker, each in @readings { each?.purpose == (old @readings)[worker]?.purpose }
 
   @budget.return_room(removed.room)
   for at, worker in removed.workers {

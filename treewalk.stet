@@ -11,7 +11,7 @@
 
 pub module
 
-part coordinator, stream, worker, proofs/stream
+part coordinator, stream, worker, specs/stream, proofs/stream
 
 import tasks { Notify }
 import ./batch { Batch }

@@ -267,6 +267,17 @@ proof fn split_keeps_order(
 
 // The runs of keys that have the same top
 
+// One tie's keys had the positions `first`. They were given keys from `offset`, and were then
+// `rising`.
+spec data Round {
+  rising: List<u64>,
+  first: List<Int>,
+  layout: Layout,
+  base: Int,
+  offset: Int,
+  names: List<List<u8>>,
+}
+
 spec fn is_run(keys: [u64], from: Int, to: Int, mask: u64) -> Bool {
   0 <= from < to <= keys.size
     and (every i in from..to { keys[i] & ~mask == keys[from] & ~mask })
@@ -336,23 +347,26 @@ proof fn compare_two(
 }
 
 proof fn run_is_ready(
+  round: Round,
   keys: [u64],
-  rising: [u64],
   from: Int,
   to: Int,
-  layout: Layout,
   ties: [Tie],
-  base: Int,
-  names: [List<u8>],
   has_repeats: Bool,
-  first: [Int],
-  offset: Int,
 ) {
+  spec rising = round.rising
+  spec first = round.first
+  spec layout = round.layout
+  spec base = round.base
+  spec offset = round.offset
+  spec names = round.names
+
   require runs_are_done(keys, rising, from, layout.mask, ties, base, names, has_repeats)
   require is_run(keys, from, to, layout.mask), is_rising(rising), offset >= 0
   require every key in rising { is_key(key, layout.mask, names, offset) }
   require is_permutation(positions_in(rising, layout.mask), first),
     all_start_alike(first, names, offset)
+
   claim every i in from..to { keys[i] & layout.mask < names.size }
 
   claim every j in from..to {
@@ -375,17 +389,19 @@ proof fn run_is_ready(
 }
 
 proof fn run_is_put_off(
+  round: Round,
   keys: [u64],
-  rising: [u64],
   from: Int,
   to: Int,
-  mask: u64,
   ties: [Tie],
-  base: Int,
-  names: [List<u8>],
   has_repeats: Bool,
   tie: Tie,
 ) {
+  spec rising = round.rising
+  spec mask = round.layout.mask
+  spec base = round.base
+  spec names = round.names
+
   require runs_are_done(keys, rising, from, mask, ties, base, names, has_repeats)
   require is_run(keys, from, to, mask), tie.from == base + from, tie.to == base + to
   require every i in from..to {
@@ -410,18 +426,20 @@ proof fn run_is_put_off(
 }
 
 proof fn run_is_sorted(
+  round: Round,
   keys: [u64],
   inside: [u64],
-  rising: [u64],
   from: Int,
   to: Int,
-  mask: u64,
   ties: [Tie],
-  base: Int,
-  names: [List<u8>],
   had_repeats: Bool,
   found_repeats: Bool,
 ) {
+  spec rising = round.rising
+  spec mask = round.layout.mask
+  spec base = round.base
+  spec names = round.names
+
   require runs_are_done(keys, rising, from, mask, ties, base, names, had_repeats)
   require is_run(keys, from, to, mask), is_permutation(inside, keys[from..to])
   require every j in 0..inside.size {
@@ -460,23 +478,20 @@ proof fn run_is_sorted(
   }
 }
 
-proof fn all_runs_are_done(
-  keys: [u64],
-  rising: [u64],
-  done: Int,
-  layout: Layout,
-  ties: [Tie],
-  base: Int,
-  names: [List<u8>],
-  has_repeats: Bool,
-  first: [Int],
-  offset: Int,
-) {
+proof fn all_runs_are_done(round: Round, keys: [u64], done: Int, ties: [Tie], has_repeats: Bool) {
+  spec rising = round.rising
+  spec first = round.first
+  spec layout = round.layout
+  spec base = round.base
+  spec offset = round.offset
+  spec names = round.names
+
   require runs_are_done(keys, rising, done, layout.mask, ties, base, names, has_repeats)
   require done + 1 >= keys.size, is_rising(rising), offset >= 0
   require every key in rising { is_key(key, layout.mask, names, offset) }
   require is_permutation(positions_in(rising, layout.mask), first),
     all_start_alike(first, names, offset)
+
   claim is_permutation(positions_in(keys, layout.mask), first)
   claim is_sorted_but_for(ties, positions_in(keys, layout.mask), base, names, has_repeats)
 

@@ -1,6 +1,6 @@
 // Says which folder comes next in a depth-first walk. Only proofs use this.
 
-import ./listing { Listing, Place, subfolders_rise }
+import ../listing { Listing, Place, subfolders_rise }
 
 // One of a listing's subfolders. Where a spot is optional, none is the end of the walk.
 pub spec data Spot { parent: Frozen<Listing>, index: Int }
