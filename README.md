@@ -74,15 +74,38 @@ The first four are from bench/main.stet. The backup scans are from bench/backup.
 - A huge folder is read a page at a time, by one worker. If many are side by side and the source is slow, a larger `read_ahead` lets more of them overlap.
 
 ## What's proved
-- No subfolder that a listing offers has an id from the list of ancestors that it was given. Building that list is only tested.
-- The counts of open handles and of read-ahead never pass their limits, and read-ahead never holds the last handle. That those counts match what's really open and held is only tested.
+A walk has three parts: workers make listings, a schedule behind a lock hands out the work, and your `Walk` turns listings into events. Each part is proved by itself, for all inputs and for its calls in any order. No proof follows a value through the lock, so that the parts stay in step is only tested or checked at run time. Nor is it proved that a walk ends or never panics. The terms that the claims use are in specs/, and the longer proofs are in proofs/.
+
+**A listing**
+- It's made from every page that the source gave, up to the last, and from nothing left over from the worker's earlier folders.
+- Its names are in strictly rising order, and none is lost or made up. Each entry has the kind and size of the first item with its name.
+- An item is a loop if it leads to one of the ancestors that the listing was given, and only then. The other folders and followed links are its subfolders, one for one and in order.
+- Those ancestors, and the path that's opened, are right for the worker's job, wherever the worker was before. This relies on the serial numbers that the schedule gives to folders, and it never gives one to two of them. That a worker takes up each of its jobs, in the order they were given, is only tested.
+
+**The schedule**
+- It holds every folder that's known and that you haven't collected, once, in sorted depth-first order. You collect them in that order, provided that a batch which you hand back for a prune is what's left of the one you got.
+- A worker only ever starts the earliest known folder, and never one whose path is on the list of prunes.
+- No more folders are given out than `handles`, and a worker has closed its folder before it gives up the handle.
+- The read-ahead in use is just the room of the readings and listings that are held, and it's within `read_ahead`. A reading has room for its items and for the page that it's reading, and a listing that was read ahead keeps room for all of its entries. That your `Walk` gives back the room of just what it has passed is only tested.
+- The folder that you're waiting for is being read, with no limit on its room. The exceptions are that no worker has joined yet, or that a folder which you pruned as you waited is still being closed.
+- Pruning a folder that you're inside removes just the folders beneath it. The search for one that's ahead finds it if it has started, and it's then replaced by an empty one. A reading is canceled just when its folder is removed.
+- No signal to wake someone is left unsent. That the right ones are signaled is only tested.
+
+**Your walk**
+- A folder that finishes without being pruned has delivered just its listing's entries, in order, each with the right path, depth and kind.
+- The totals of a `finished` are those of the events that you got since the folder's first.
+- Once it acts on a prune of a folder that you're inside, that folder has no entries left. Working out from a path whether its folder is behind you, around you or ahead is only tested.
+
+## What's checked at run time
+Each of these panics.
+- Two are your mistakes: a source that returns more than `max_items`, and a second `run` with the same Walker.
+- Two would be the package's: a listing that isn't that of the folder which you've reached, and a worker that has more items than it was given room for.
 
 ## What's tested
-- A listing's names are in strictly rising order, and none is lost or made up. The sort is also compared with a plain one, on names that start alike or repeat.
 - The events and totals equal a plain recursive walk's, on generated trees with loops and failing folders, under generated limits, thread orders and prunes. Nothing comes from beneath a pruned folder, the source never sees too many handles, and each is closed.
-- After every step of random interleavings, workers have started the earliest known folder, the entries held are within the limit, and the caller's folder isn't waiting for read-ahead.
-- Prunes, deadlines and early returns cancel the reads that are under way, and an interrupted walk fails and doesn't just end.
+- A real `Walk` is taken through random interleavings with the workers' steps. After every step, workers have started the earliest known folder with the right ancestors, the entries held are within the limit, the room has been given back, nothing is held or read beneath a pruned folder, and the caller's folder isn't waiting for read-ahead.
+- The sort is compared with a plain one, on names that start alike or repeat.
+- Prunes, deadlines and early returns cancel the reads that are under way, and a source that ignores a cancel is asked for no more pages. An interrupted listing isn't delivered, and an interrupted walk fails and doesn't just end.
 - A source that turns slow gets all of the workers back.
 - test/threads.sh compares walks of millions of entries on real threads with a single-threaded one, and checks that workers which never wait still share their core.
-
-Two mistakes are checked at run time, and panic: a source that returns more than `max_items`, and a second `run` with the same Walker.
+- test/read_ahead.stet logs what the source is asked on real threads, and checks from that log that the read-ahead is used and stays within its limit.
