@@ -80,13 +80,13 @@ A walk has three parts: workers make listings, a schedule behind a lock hands ou
 - It's made from every page that the source gave, up to the last, and from nothing left over from the worker's earlier folders.
 - Its names are in strictly rising order, and none is lost or made up. Each entry has the kind and size of the first item with its name.
 - An item is a loop if it leads to one of the ancestors that the listing was given, and only then. The other folders and followed links are its subfolders, one for one and in order.
-- Those ancestors, and the path that's opened, are right for the worker's job, wherever the worker was before. This relies on the serial numbers that the schedule gives to folders, and it never gives one to two of them. That a worker takes up each of its jobs, in the order they were given, is only tested.
+- Those ancestors and the folder's path are worked out correctly for a job, wherever the worker was before. This relies on the serial numbers that the schedule gives to folders, and it never gives one to two of them. That a worker does this for each of its jobs in turn, and opens that path, is only tested.
 
 **The schedule**
 - It holds every folder that's known and that you haven't collected, once, in sorted depth-first order. You collect them in that order, provided that a batch which you hand back for a prune is what's left of the one you got.
 - A worker only ever starts the earliest known folder, and never one whose path is on the list of prunes.
-- No more folders are given out than `handles`, and a worker has closed its folder before it gives up the handle.
-- The read-ahead in use is just the room of the readings and listings that are held, and it's within `read_ahead`. A reading has room for its items and for the page that it's reading, and a listing that was read ahead keeps room for all of its entries. That your `Walk` gives back the room of just what it has passed is only tested.
+- No more folders are given out than `handles`, and a worker holds no open folder when it gives up a handle or opens another. That it tells the source to close each one is only tested.
+- The read-ahead in use is just the room of the readings and listings that are held, with what you have yet to give back, and it's within `read_ahead`. A reading has room for the page that it's reading and, as is checked at each page, for the items that it has. A listing that was read ahead keeps room for all of its entries. That your `Walk` gives back the room of just what it has passed is only tested.
 - The folder that you're waiting for is being read, with no limit on its room. The exceptions are that no worker has joined yet, or that a folder which you pruned as you waited is still being closed.
 - Pruning a folder that you're inside removes just the folders beneath it. The search for one that's ahead finds it if it has started, and it's then replaced by an empty one. A reading is canceled just when its folder is removed.
 - No signal to wake someone is left unsent. That the right ones are signaled is only tested.
