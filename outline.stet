@@ -225,7 +225,7 @@ pub fn Outline.collect(edit self, edit listings: List<Frozen<Listing>>) {
   claim every each: Worker { @given_to(each) == (old self).given_to(each) }
   claim @is_unbroken() and @starts_at(@front())
   claim @first_worker() == (old self).first_worker()
-  claim not @has_ready()
+  claim not @has_ready() and identical(listings, old @ready)
   claim if (old self).starts_at((old self).front()) {
     identical(start_of(listings, @front()), (old self).front()) and run_up_to(listings, @front())
   }

@@ -122,6 +122,9 @@ pub fn Schedule.collect(edit self, edit batch: Batch) {
   }
 
   @hand_out_work()
+
+  // The caller only stops waiting once something is ready.
+  prove @is_caller_waiting or @outline.has_ready()
   @outline.collect(edit batch.listings)
   batch.listings.reverse()
   batch.entries_seen = 0
@@ -317,6 +320,9 @@ fn Schedule.hand_out_work(edit self) {
   proved require @is_sound() and @has_handed_over()
   claim @is_sound() and @serves_caller()
   claim @room_lent() == (old self).room_lent()
+  claim if old @is_caller_waiting or (old @outline).has_ready() {
+    @is_caller_waiting or @outline.has_ready()
+  }
 
   if @is_caller_waiting { @serve_caller() }
   if @stalls > 0 { @resume_stalled() }
