@@ -191,6 +191,8 @@ inline fn sort_tie(
   var from = 0, has_repeats = false
   while from + 1 < keys.size {
     invariant 0 <= from <= keys.size and ties == old ties + added
+
+    // Each run of keys with the same top is either sorted by name or left as a new tie.
     invariant runs_are_done(keys, round.rising, from, mask, added, tie.from, names, has_repeats)
 
     spec before = keys
@@ -236,7 +238,6 @@ inline fn sort_by_keys(edit keys: [u64], offset: Size, mask: u64, packed: Packed
   var longest = 0
   for at, edit key in keys {
     invariant every i in 0..at { is_key(keys[i], mask, names, offset) }
-    invariant every i in 0..keys.size { keys[i] & mask == (old keys)[i] & mask }
 
     name = packed.name(Int(key & mask))
     longest = max(longest, name.size)

@@ -384,9 +384,6 @@ fn Outline.cut(edit self, rank: Rank, at: Size, depth: Size) -> Removed {
   var removed = Removed {}
   loop {
     invariant @room() + removed.room == (old self).room()
-    invariant every each: Worker {
-      @given_to(each) + removed.workers.count_of(each) == (old self).given_to(each)
-    }
 
     invariant @is_cut_from(old self, rank, at) and @has_skipped(old self, rank, at, depth)
 

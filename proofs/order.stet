@@ -239,10 +239,6 @@ proof fn replace_part<T: Exact>(before: [T], inside: [T], from: Int, to: Int) {
   claim is_rearranged(before[..from] + inside + before[to..], before, inside, from, to)
 }
 
-proof fn still_tied(early: [Tie], late: [Tie], i: Int, j: Int) {
-  claim is_tied(early + late, i, j) == (is_tied(early, i, j) or is_tied(late, i, j))
-}
-
 proof fn split_keeps_order(
   order: [Int],
   after: [Int],
@@ -420,8 +416,6 @@ proof fn run_is_put_off(
         or is_before(keys[i] & mask, keys[j] & mask, names, has_repeats)
         or is_tied(ties + [tie], base + i, base + j)
     }
-  } by {
-    still_tied(ties, [tie], base + i, base + j)
   }
 }
 
@@ -465,7 +459,6 @@ proof fn run_is_sorted(
 
   after = keys[..from] + inside + keys[to..]
   replace_part(keys, inside, from, to)
-  permutation_transitive(after, keys, rising)
   prove every i in 0..keys.size { after[i] & ~mask == rising[i] & ~mask }
 
   prove every i in 0..from { positions_in(after, mask)[i] == positions_in(keys, mask)[i] }

@@ -48,8 +48,6 @@ proof fn all_match_after_finished(frames: [Frame], history: [Event], event: Even
 
   prove every depth, frame in frames {
     frame.matches(depth, history + [event], end_of(frames, depth, history + [event]))
-  } by {
-    still_matches(frame, depth, history, end_of(frames, depth, history), event)
   }
 }
 

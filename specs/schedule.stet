@@ -22,8 +22,6 @@ pub proof fn read_ahead_is_within_limit(schedule: Schedule, batch: Batch) {
       + schedule.outline.room()
       + room_in(batch.listings)
     <= limits.read_ahead
-
-  sum_le(schedule.readings, each => held_by(each, limits.page), each => each?.room else 0)
 }
 
 spec fn held_by(each: Reading?, page: Size) -> Int {

@@ -59,8 +59,6 @@ pub proof fn runs_join(early: [Frozen<Listing>], late: [Frozen<Listing>], end: S
   claim identical(start_of(early + late, end), start_of(early, start_of(late, end)))
   claim run_up_to(early + late, end)
     == (run_up_to(early, start_of(late, end)) and run_up_to(late, end))
-
-  unfold run_up_to(early, start_of(late, end))
 }
 
 pub proof fn splits_at(listings: [Frozen<Listing>], at: Size, end: Spot?) {
@@ -73,8 +71,6 @@ pub proof fn splits_at(listings: [Frozen<Listing>], at: Size, end: Spot?) {
       and listings[at].place is not none
       and identical(following(listings[at]), start_of(listings[at + 1..], end))
       and run_up_to(listings[at + 1..], end))
-
-  runs_join([listings[at]], listings[at + 1..], end)
 }
 
 // The first folder from `spot` on that's no deeper than `depth`.
