@@ -358,6 +358,18 @@ test "a source that no cancel reaches is asked for no more pages of a pruned fol
   expect Watch.get().items_read == 1 + 5 * 2 and Watch.get().open_now == 0
 }
 
+test "a folder that's pruned while it's being opened isn't read" {
+  sim.set_max_delay(0ms)
+  on_threads(Watched { tree: flat_tree(1, 5), opening: 1s }, walk => {
+    _ = tasks.sleep(1500ms)
+    walk.prune("00")
+    _ = tasks.sleep(1h)
+  })
+
+  expect Watch.get().opened == ["", "00"] and Watch.get().open_now == 0
+  expect Watch.get().items_read == 1
+}
+
 test "a caller can give up on a folder that's taking too long" {
   source = Watched { tree: nested_tree(), stuck: ["a"] }
   began = Clock.monotonic()

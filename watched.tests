@@ -30,6 +30,7 @@ pub locked port Watch = Record { note_open, note_read, note_close, get }
 pub data Watched {
   tree: Tree,
   stuck: List<Text> = [],
+  opening: Duration = 0s,  // No cancel interrupts this.
   closing: Duration = 1ms,
   ignores_cancels: Bool = false,
 }
@@ -38,6 +39,7 @@ pub data Handle { inner: simulated.Handle, is_stuck: Bool }
 
 pub Watched is Source {
   fn open(self, path: Str, id: FolderId) -> Handle fails Unreadable {
+    if @opening > 0s { _ = tasks.uncanceled(1h, () => tasks.sleep(@opening)) }
     inner = @tree.open(path, id)
     Watch.note_open(path)
     Handle { inner, is_stuck: @stuck.has(Text(path)) }
