@@ -370,6 +370,33 @@ test "a folder that's pruned while it's being opened isn't read" {
   expect Watch.get().items_read == 1
 }
 
+test "whenever a folder is pruned, no read begins there afterward" (
+  seed: u64,
+  page: Few,
+  opening: Few,
+  moment: Room,
+  ignores_cancels: Bool,
+) {
+  sim.set_max_delay(0ms)
+  source = Watched { tree: plain.tangled_tree(seed), opening: 2ms * opening, ignores_cancels }
+  events = plain.walk(source.tree)
+  var rng = random.new(seed)
+  folder = events[rng.below(events.size)].path.cut_last('/').0
+  earlier = with Walker = new(root, Limits { page }) {
+    on_threads(source, walk => {
+      _ = tasks.sleep(3ms * moment)
+      walk.prune(folder)
+      _ = tasks.sleep(1us)
+      asked = Watch.get().asked.size
+      _ = remaining(edit walk)
+      asked
+    })
+  }
+
+  expect not Watch.get().asked[earlier..]
+    .any(path => path == folder or plain.is_beneath(path, folder))
+}
+
 test "a caller can give up on a folder that's taking too long" {
   source = Watched { tree: nested_tree(), stuck: ["a"] }
   began = Clock.monotonic()

@@ -8,6 +8,7 @@ pub data Record {
   open_now: Size = 0,
   most_open: Size = 0,
   opened: List<Text> = [],
+  asked: List<Text> = [],  // the folder of each call of `read`
   items_read: Size = 0,
 }
 
@@ -17,13 +18,15 @@ fn Record.note_open(edit self, path: Str) {
   @opened.push(Text(path))
 }
 
+fn Record.note_ask(edit self, path: Str) { @asked.push(Text(path)) }
+
 fn Record.note_read(edit self, items: Size) { @items_read += items }
 
 fn Record.note_close(edit self) { @open_now -= 1 }
 
 fn Record.get(self) -> Record { self }
 
-pub locked port Watch = Record { note_open, note_read, note_close, get }
+pub locked port Watch = Record { note_open, note_ask, note_read, note_close, get }
 
 // Reading one of the `stuck` paths waits until it's canceled, and then claims to have reached the
 // end of the folder.
@@ -35,18 +38,19 @@ pub data Watched {
   ignores_cancels: Bool = false,
 }
 
-pub data Handle { inner: simulated.Handle, is_stuck: Bool }
+pub data Handle { inner: simulated.Handle, path: Text }
 
 pub Watched is Source {
   fn open(self, path: Str, id: FolderId) -> Handle fails Unreadable {
     if @opening > 0s { _ = tasks.uncanceled(1h, () => tasks.sleep(@opening)) }
     inner = @tree.open(path, id)
     Watch.note_open(path)
-    Handle { inner, is_stuck: @stuck.has(Text(path)) }
+    Handle { inner, path }
   }
 
   fn read(self, edit handle: Handle, max_items: Size) -> Page fails Unreadable {
-    if handle.is_stuck {
+    Watch.note_ask(handle.path)
+    if @stuck.has(handle.path) {
       _ = tasks.sleep(24h)
       return Page { items: [], is_last: true }
     }

@@ -19,8 +19,8 @@ locked port Pages = Counter { add, get }
 const all_pages = 5000
 const patience = 20ms
 
-// The root is one huge folder.
-data Busy {}
+// What the source spends its pages on.
+type Busy = many_folders | one_folder | empty_pages
 
 Busy is Source {
   fn open(self, _path: Str, id: FolderId) -> FolderId fails Unreadable { id }
@@ -29,38 +29,77 @@ Busy is Source {
     began = Clock.monotonic()
     while Clock.monotonic() - began < 1ms {}
     page = Pages.add()
-    Page { items: [Item { name: "f{page}", kind: :file(1) }], is_last: page >= all_pages }
+    if page >= all_pages { return Page { items: [], is_last: true } }
+    below = FolderId { number: u64(page) }
+    match self {
+      :many_folders => Page { items: [Item { name: "a", kind: :folder(below) }], is_last: true }
+      :one_folder => Page { items: [Item { name: "f{page}", kind: :file(1) }], is_last: false }
+      :empty_pages => Page { items: [], is_last: false }
+    }
   }
 
   fn close(self, take _id: FolderId) {}
 }
 
-type Crew = one_task | one_thread
+type Crew = one_task | many_tasks | one_thread | many_threads
 
 fn work(crew: Crew, source: Busy) {
   match crew {
     :one_task => treewalk.work(source)
+    :many_tasks => tasks.each_index(4, _ => treewalk.work(source))
     :one_thread => cores.each(2, core => if core > 0 { treewalk.work(source) })
+    :many_threads => cores.each(5, core => if core > 0 { treewalk.work(source) })
   }
 }
 
-fn consume(edit walk: Walk) {
-  tasks.limit_waits(patience, () => while walk.next() is not none {})
+// The caller runs out of patience and does one of the first three, or the whole walk is stopped.
+type Stop = returning | failing | pruning | deadline | cancel
+
+fn drain(edit walk: Walk) {
+  while walk.next() is not none {}
 }
 
-fn pages_read(crew: Crew) -> Size {
-  with Pages = Counter {}, treewalk.Walker = treewalk.new(FolderId { number: 0 }) {
-    treewalk.run(() => work(crew, Busy {}), consume) catch Interrupted(_) {}
+fn consume(edit walk: Walk, stop: Stop) {
+  if stop is :deadline | :cancel { return drain(edit walk) }
+  tasks.limit_waits(patience, () => drain(edit walk)) catch Interrupted(problem) {
+    if stop is :failing { fail problem }
+  }
+
+  if stop is :pruning {
+    walk.prune("")
+    _ = tasks.sleep(patience)
+    drain(edit walk)
+  }
+}
+
+fn run(source: Busy, crew: Crew, stop: Stop) {
+  with treewalk.Walker = treewalk.new(FolderId { number: 0 }) {
+    treewalk.run(() => work(crew, source), walk => consume(edit walk, stop)) catch Interrupted(_) {}
+  }
+}
+
+fn pages_read(source: Busy, crew: Crew, stop: Stop) -> Size {
+  with Pages = Counter {} {
+    match stop {
+      :returning | :failing | :pruning => run(source, crew, stop)
+      :deadline => tasks.limit_waits(patience, () => run(source, crew, stop))
+      :cancel => tasks.cancel_when(() => run(source, crew, stop), () => _ = tasks.sleep(patience))
+    }
+
     Pages.get()
   }
 }
 
 fn main() -> u8 {
   var code: u8 = 0
-  for crew in Crew.all {
-    if pages_read(crew) >= all_pages {
-      Log.line("the source was read to its end, by {crew}")
-      code = 1
+  for source in Busy.all {
+    for crew in Crew.all {
+      for stop in Stop.all {
+        if pages_read(source, crew, stop) >= all_pages {
+          Log.line("the source was read to its end: {source}, {crew}, {stop}")
+          code = 1
+        }
+      }
     }
   }
 
