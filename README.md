@@ -108,4 +108,5 @@ Each of these panics.
 - Prunes, deadlines and early returns cancel the reads that are under way, and a source that ignores a cancel is asked for no more pages. An interrupted listing isn't delivered, and an interrupted walk fails and doesn't just end.
 - A source that turns slow gets all of the workers back.
 - test/threads.sh compares walks of millions of entries on real threads with a single-threaded one, and checks that workers which never wait still share their core.
+- test/busy_source.stet checks that a source which blocks is stopped between pages, by a return, a failure, a prune, a deadline or a cancel, whether the workers are tasks or threads.
 - test/read_ahead.stet logs what the source is asked on real threads, and checks from that log that the read-ahead is used and stays within its limit.

@@ -60,7 +60,8 @@ fn Shift.read_folders<S: Source>(
 ) {
   proved require draft.items == [] and handle is none
 
-  // If the source never waits, this is where a cancel arrives, and other tasks get their turn.
+  // A source may block and never wait. So a worker yields before each `open` and `read`, which is
+  // where a cancel arrives and other tasks get their turn.
   while tasks.yield_now() {
     outcome = @read_listing(source, trail, edit draft, edit handle) catch Unreadable(problem) {
       draft.clear()
@@ -106,14 +107,16 @@ fn Shift.read_listing<S: Source>(
   handle = source.open(trail.path, trail.lineage[trail.lineage.size - 1])
   edit opened = handle else panic("it was just opened")
   spec var pages = List<Page>()
-  loop {
+  while tasks.yield_now() {
     page = source.read(edit opened, @page)
     spec pages += [page]
     if page.items.size > @page { panic("the source returned more than max_items") }
     draft.add(page.items)
     if page.is_last { return complete(edit draft, trail, proof_only(pages)) }
-    if not @wait_for_room(draft.size()) { return none }
+    if not @wait_for_room(draft.size()) { break }
   }
+
+  none
 }
 
 // A listing is only made from every page that the source gave, up to the one that it called last.
@@ -126,7 +129,7 @@ inline fn complete(edit draft: Draft, trail: Trail, pages: ProofOnly<List<Page>>
 }
 
 // Returns false if the folder is no longer wanted. It asks and doesn't rely on the cancel, which
-// never reaches a source that blocks.
+// can take a millisecond to reach a worker that never waits.
 fn Shift.wait_for_room(self, items: Size) -> Bool {
   var turn = Walker.ask_for_page(@worker, items)
   if turn is :wait {
@@ -136,5 +139,5 @@ fn Shift.wait_for_room(self, items: Size) -> Bool {
     })
   }
 
-  turn is :go and not tasks.is_canceled()
+  turn is :go
 }
