@@ -159,6 +159,15 @@ test "a caller that returns or fails early leaves nothing open" {
   expect Watch.get().open_now == 0 and Clock.monotonic() - began < 2m
 }
 
+test "a caller that fails during a slow read leaves nothing open" {
+  tree = Tree.new(Delays { slow: 10s, slow_percent: 100 })
+  expect on_threads(Watched { tree, ignores_cancels: true }, walk => {
+    tasks.limit_waits(1s, () => remaining(edit walk))
+  }) fails Interrupted {}
+
+  expect Watch.get().opened == [""] and Watch.get().open_now == 0
+}
+
 test "a walk that runs out of time fails, and doesn't just end" (seed: u64, ms: u8) {
   source = Watched { tree: plain.tangled_tree(seed) }
   expected = plain.walk(source.tree)
