@@ -168,6 +168,27 @@ test "a caller that fails during a slow read leaves nothing open" {
   expect Watch.get().opened == [""] and Watch.get().open_now == 0
 }
 
+test "however a caller ends, and however slow the source, every folder is closed" (
+  seed: u64,
+  events: Room,
+  reading: Room,
+  closing: Room,
+  ignores_cancels: Bool,
+  should_fail: Bool,
+) {
+  var source = Watched { tree: plain.tangled_tree(seed), closing: 1s * closing, ignores_cancels }
+  source.tree.delays.slow = 1s * reading
+  has_failed = on_threads(source, walk => {
+    for _ in 0..events { _ = walk.next() }
+    if should_fail { fail Unreadable { reason: "the caller's own" } }
+    false
+  }) catch Unreadable(_) {
+    true
+  }
+
+  expect has_failed == should_fail and Watch.get().open_now == 0
+}
+
 test "a walk that runs out of time fails, and doesn't just end" (seed: u64, ms: u8) {
   source = Watched { tree: plain.tangled_tree(seed) }
   expected = plain.walk(source.tree)
