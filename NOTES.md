@@ -3,6 +3,7 @@
 ## Open questions
 - **Does the limit on memory cover the folders that the caller is inside?** A listing arrives unsorted, so its first entry isn't known until all of it has been read. Any sorted walk therefore holds those folders whole. The limit covers everything else, which is the read-ahead. The alternative is to list a large folder again for each batch of its entries, which takes quadratic time.
 - **Is a folder that two links lead to walked twice?** It is here, as with `find -L`. Only a link back to a folder that the walk is inside counts as a loop. Walking each folder once would mean remembering them all, which no fixed limit allows.
+- **Should a close outlast a deadline on the whole walk?** A package can only keep waiting for 5 s after a cancel or a deadline from outside. If a read that ignores the cancel uses those up, `close` is still called, but its waits end at once, and the handle may leak. A source can prevent that with `tasks.uncanceled` in its `close`. The package could only do so by asking for all of its user's rights.
 
 ## Rules that must always hold
 1. I get the same entries, order and totals as a single-threaded walk, whatever the delays, and even when links form loops.

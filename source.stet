@@ -31,6 +31,7 @@ pub trait Source {
   // Returns the next items, and never more than `max_items` of them.
   concurrent read(self, edit handle: Self.Handle, max_items: Size) -> Page fails Unreadable
 
-  // Called once for each `open` that succeeded.
+  // Called once for each `open` that succeeded. If the whole walk is canceled or runs out of time,
+  // its waits end 5 s after that, unless they're inside `tasks.uncanceled`.
   concurrent close(self, take handle: Self.Handle)
 }

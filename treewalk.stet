@@ -43,22 +43,29 @@ pub fn run<R: Owned, E>(workers: fn(), consume: concurrent fn(edit Walk) -> R fa
   if not Walker.begin() { panic("each walk needs a Walker of its own") }
 
   // Only the first function of an `all` may start threads.
-  (_, result, _) = tasks.all(
+  (_, exit, _) = tasks.all(
     () => {
       workers()
       Walker.stop()
     },
     () => {
       var walk = Walk.new()
-      result = consume(edit walk)
+      ended = Exit<R, E>.returned(consume(edit walk)) catch e { Exit<R, E>.failed(e) }
       Walker.stop()
-      result
+      ended
     },
     tick,
   )
 
-  result
+  match take exit {
+    :returned(result) => result
+    :failed(e) => fail e
+  }
 }
+
+// A caller's failure is held until the workers have ended. Otherwise it would cancel them, which
+// leaves a task only 5 s to close its folder.
+type Exit<R, E> = returned(R) | failed(E)
 
 // Keeps time for the schedule. It shares the caller's core, so a tick lasts until the caller next
 // waits, but a caller that never waits has all the workers that it needs.
