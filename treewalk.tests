@@ -94,6 +94,13 @@ test "any limits and any order of threads give the plain walk's events" (
   expect Watch.get().most_open <= handles and Watch.get().open_now == 0
 }
 
+test "a page can have no limit" {
+  tree = flat_tree(3, 2)
+  with Walker = new(root, Limits { page: Size.largest() }) {
+    expect run(() => work(tree), remaining) == plain.walk(tree)
+  }
+}
+
 test "workers can be tasks on the caller's own core" {
   tree = Tree.random(100, 1, Delays { typical: 2ms })
   events = run(() => tasks.each_index(8, _ => work(tree)), remaining)
