@@ -101,6 +101,20 @@ test "a page can have no limit" {
   }
 }
 
+test "each limit can be anywhere in its range" {
+  largest = Size.largest()
+  limits = Limits {
+    handles: each(1, 4, largest),
+    read_ahead: each(0, 20, largest - 1, largest),
+    page: each(1, largest / 2, largest - 1, largest),
+  }
+
+  tree = plain.tangled_tree(1)
+  with Walker = new(root, limits) {
+    expect run(() => tasks.each_index(4, _ => work(tree)), remaining) == plain.walk(tree)
+  }
+}
+
 test "workers can be tasks on the caller's own core" {
   tree = Tree.random(100, 1, Delays { typical: 2ms })
   events = run(() => tasks.each_index(8, _ => work(tree)), remaining)
