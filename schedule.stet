@@ -313,8 +313,9 @@ fn Schedule.free(edit self, worker: Worker) {
 
 // The decisions
 
-// An empty folder takes room too, or there would be no limit to how many were held.
-fn room_for(items: Size) -> Size { 1 + items }
+// An empty folder takes room too, or there would be no limit to how many were held. The
+// largest page needs more room than a Size can hold, so it's never read ahead.
+fn room_for(items: Size) -> Int { 1 + items }
 
 fn Schedule.hand_out_work(edit self) {
   proved require @is_sound() and @has_handed_over()
@@ -389,7 +390,7 @@ fn Schedule.is_pruned(edit self, rank: Rank) -> Bool {
 // the room, a large early branch would be read one folder at a time. So the far end of the
 // read-ahead is dropped if the room runs out while the caller is waiting. For a caller that's busy,
 // reading it twice would gain nothing.
-fn Schedule.find_room(edit self, room: Size, rank: Rank) -> Bool {
+fn Schedule.find_room(edit self, room: Int, rank: Rank) -> Bool {
   proved require @is_sound() and @serves_caller()
   proved require @outline.is_same_up_to(rank, @outline)
   claim @is_sound() and @serves_caller()
