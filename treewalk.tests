@@ -368,6 +368,16 @@ test "a folder that's pruned before it's known is never opened" {
   expect Watch.get().opened.sorted() == ["", "a", "a/y", "ab"]
 }
 
+test "prunes of folders that turn out not to exist don't pile up" {
+  on_threads(Watched { tree: flat_tree(50, 1, Delays { typical: 1ms }) }, walk => {
+    while walk.next() is some(event) {
+      if event.kind is :folder { walk.prune("{event.path}/cache") }
+    }
+  })
+
+  expect schedule.pruned_paths(current_schedule()).size <= 1
+}
+
 test "pruning cancels the reads that are under way beneath the folder, and no others" {
   source = Watched { tree: nested_tree(), stuck: ["a/x", "a/y", "ab"] }
   on_threads(source, walk => {
