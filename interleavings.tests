@@ -65,11 +65,12 @@ fn run_steps(seed: u64, workers: Size, limits: Limits) {
     caller_percent = 2 + rng.below(80)
     while not world.is_over {
       world.check()
-      if rng.below(150) == 0 {
+      if rng.below(100) == 0 {
         near = Text(world.events.last()?.path else "")
-        world.prune(match rng.below(4) {
+        world.prune(match rng.below(6) {
           0 => near
           1 => near.cut_last('/').0
+          2 | 3 => join(paths[rng.below(paths.size)], ["0", "a", "b0", "ü"][rng.below(4)])
           else => paths[rng.below(paths.size)]
         })
       } else if pace_rng.below(50) == 0 {
@@ -229,7 +230,8 @@ fn World.check_room_is_given_back(self, schedule: Schedule) {
   expect batch.room_freed <= @limits.read_ahead / 16
 }
 
-// Nothing is held or being read beneath a pruned folder, and a prune is forgotten once it's passed.
+// Nothing is held or being read beneath a pruned folder, and a prune is forgotten once it's passed,
+// whether or not there was such a folder.
 fn World.check_prunes(self, schedule: Schedule, listings: Map<Text, Frozen<Listing>>) {
   for prune in @prunes {
     expect not listings.any((path, _) => plain.is_beneath(path, prune.path))
@@ -241,7 +243,9 @@ fn World.check_prunes(self, schedule: Schedule, listings: Map<Text, Frozen<Listi
   }
 
   for path in pruned_paths(schedule) {
-    expect not @events.any(event => event.path == path and event.kind is :finished(_, _))
+    expect not @events.any(
+      event => event.kind is :finished(_, _) and names_in(path) <= names_in(event.path)
+    )
   }
 }
 
