@@ -89,8 +89,6 @@ internal fn Coordinator.prune_ahead(edit self, edit batch: Batch, path: Str) use
   @send_signals()
 }
 
-internal fn Coordinator.forget_prune(edit self, path: Str) { @schedule.forget_prune(path) }
-
 // For a worker
 
 // Returns a new worker's number, the key that it waits on, and the size of a page.

@@ -66,6 +66,8 @@ pub fn Outline.prefetch(self) {
   @ready.prefetch(@ready.size)
 }
 
+pub fn Outline.has_gaps(self) -> Bool { not @gaps.is_empty() }
+
 pub fn Outline.place(self, rank: Rank) -> read Place { @gap(rank).place }
 
 pub fn Outline.worker(self, rank: Rank) -> Worker? {

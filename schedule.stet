@@ -9,6 +9,7 @@ import ./budget { Budget, Limits, Purpose }
 import ./listing { Listing, room_in }
 import ./outline { Job, Outline, Rank, Removed, Worker }
 import ./pace { Pace }
+import ./prunes { Prunes }
 import ./specs/sequence { Spot, out_to, route_to }
 import ./source { FolderId }
 import ./trail { Trail }
@@ -42,8 +43,8 @@ pub type Schedule {
   stalls: Size = 0,
   is_caller_waiting: Bool = true,  // for the folder of the first gap
   signals: List<Signal> = [],
-  pruned: Set<Text> = Set(),   // the paths of pruned folders that the caller hasn't reached
-  trail: Trail = Trail.new(),  // for finding out whether a folder is one of those
+  pruned: Prunes = Prunes.new(),
+  trail: Trail = Trail.new(),  // for finding out whether a folder is pruned
 }
   // Serials are only ever added, so a trail that was right for one job is ready for the next.
   claim @trail.is_ready_for(@outline.ledger)
@@ -126,6 +127,7 @@ pub fn Schedule.collect(edit self, edit batch: Batch) {
   // The caller only stops waiting once something is ready.
   prove @is_caller_waiting or @outline.has_ready()
   @outline.collect(edit batch.listings)
+  @forget_prunes()
   batch.listings.reverse()
   batch.entries_seen = 0
   batch.may_pause = @pace.uses_few and @stalls == 0
@@ -164,7 +166,7 @@ pub fn Schedule.prune_ahead(edit self, edit batch: Batch, names: List<Str>) {
   proved require @is_sound() and @serves_caller()
   claim @is_sound() and @serves_caller()
   claim @room_lent() - batch.room() == (old self).room_lent() - (old batch).room()
-  claim @pruned.has(names.join("/"))
+  claim @pruned.paths.has(names.join("/"))
   claim every next: Spot? {
     if (old self).goes_on_from(next, old batch) { @goes_on_from(next, batch) }
   }
@@ -174,12 +176,18 @@ pub fn Schedule.prune_ahead(edit self, edit batch: Batch, names: List<Str>) {
   @give_up(@outline.prune_ahead(names))
 
   // Even a folder that has started is remembered, since it may be dropped to make room.
-  @pruned.add(names.join("/"))
+  @pruned.add(names)
   @give_back_room(edit batch)
 }
 
-// The caller has reached a folder that it pruned earlier.
-pub fn Schedule.forget_prune(edit self, path: Str) { _ = @pruned.swap_remove(path) }
+// No folder that comes before the first gap will be read again.
+inline fn Schedule.forget_prunes(edit self) {
+  if @outline.has_gaps() {
+    @pruned.forget_before(@outline.place(0))
+  } else {
+    @pruned = Prunes.new()
+  }
+}
 
 // What a worker does
 
@@ -276,7 +284,7 @@ inline fn Schedule.carry_on(edit self, worker: Worker) -> Job? {
   edit reading = @reading(worker)
   if not @pace.uses_few or @readings.size - @idle.size != pace.few { return none }
   if @is_caller_waiting or reading.purpose is :caller { return none }
-  if @stalls > 0 or not @pruned.is_empty() or @budget.is_nearly_full() { return none }
+  if @stalls > 0 or not @pruned.paths.is_empty() or @budget.is_nearly_full() { return none }
 
   rank = try @outline.first_unstarted()
   room = room_for(@budget.limits.page)
@@ -379,9 +387,9 @@ fn Schedule.is_pruned(edit self, rank: Rank) -> Bool {
   claim @is_sound()
   claim identical(@readings, old @readings)
 
-  if @pruned.is_empty() { return false }
+  if @pruned.paths.is_empty() { return false }
   @trail.follow(@outline.peek(rank))
-  @pruned.has(@trail.path)
+  @pruned.paths.has(@trail.path)
 }
 
 // Takes room for what comes next in a gap, which is a page or a folder.

@@ -186,7 +186,7 @@ pub fn listings_by_path(schedule: Schedule) -> Map<Text, Frozen<Listing>> {
 
 pub fn start_trial(edit schedule: Schedule) { _ = schedule.pace.count_page(1 << 30) }
 
-pub fn pruned_paths(schedule: Schedule) -> List<Text> { schedule.pruned.keys() }
+pub fn pruned_paths(schedule: Schedule) -> List<Text> { schedule.pruned.paths.keys() }
 
 pub fn room_of_readings(schedule: Schedule) -> Int {
   schedule.readings.sum(each => each?.room else 0)

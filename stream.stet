@@ -118,8 +118,6 @@ pub fn Walk.prune(edit self, path: Str) uses Walker, tasks {
   Walker.prune_ahead(edit @batch, path)
 }
 
-fn names_in(path: Str) -> List<Str> { path.split('/').filter(name => name != "" and name != ".") }
-
 fn Walk.prune_inside(edit self, depth: Size) {
   // The next event is that folder's `finished`.
   claim @stage is :inside and @frames.size <= depth + 1 and @history == old @history
@@ -173,7 +171,6 @@ fn Walk.enter(edit self) {
 
   listing = @batch.next() else panic("the listing has been collected")
   if not @is_at_door_of(listing.placed()) { panic("the listing is that of the next subfolder") }
-  if listing.ending is :pruned { Walker.forget_prune(@path()) }
   if @batch.should_give_back_room() { Walker.give_back_room(edit @batch) }
   if edit @frames.last() is some(parent) {
     parent.next_subfolder += 1

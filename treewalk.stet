@@ -19,6 +19,7 @@ import ./budget
 import ./listing { Draft, Entry, Listing, Place }
 import ./outline { Job, Worker }
 import ./pace
+import ./prunes { names_in }
 import ./schedule { Schedule }
 import ./source
 import ./trail { Trail }

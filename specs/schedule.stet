@@ -93,5 +93,5 @@ spec fn Schedule.is_wanted(self, worker: Worker) -> Bool {
 pub spec fn Schedule.has_signals(self) -> Bool { not @signals.is_empty() }
 
 spec fn Schedule.has_pruned(self, rank: Rank) -> Bool {
-  any path in @pruned { path.bytes == @outline.path_at(rank) }
+  any path in @pruned.paths { path.bytes == @outline.path_at(rank) }
 }
