@@ -18,12 +18,18 @@ fn build() -> Tree {
 }
 
 // Which folder the caller prunes, each time that it comes to a project.
-type Target = nothing | child
+type Target = nothing | behind | itself | child | grandchild | missing | next | last
 
 fn path_to(target: Target, project: Int) -> Text? {
   match target {
     :nothing => none
+    :behind => name(project / 2)
+    :itself => name(project)
     :child => "{name(project)}/cache"
+    :grandchild => "{name(project)}/cache/old"
+    :missing => "{name(project)}/cache/missing"
+    :next => name(project + 1)
+    :last => name(projects - 1)
   }
 }
 
