@@ -83,12 +83,12 @@ A walk has three parts: workers make listings, a schedule behind a lock hands ou
 - Those ancestors and the folder's path are worked out correctly for a job, wherever the worker was before. This relies on the serial numbers that the schedule gives to folders, and it never gives one to two of them. That a worker does this for each of its jobs in turn, and opens that path, is only tested.
 
 **The schedule**
-- It holds every folder that's known and that you haven't collected, once, in sorted depth-first order. You collect them in that order, provided that a batch which you hand back for a prune is what's left of the one you got.
+- It holds every folder that's known and that you haven't collected, once, in sorted depth-first order. You collect them in that order.
 - A worker only ever starts the earliest known folder, and never one whose path is on the list of prunes.
 - No more folders are given out than `handles`, and a worker holds no open folder when it gives up a handle or opens another. That it tells the source to close each one is only tested.
 - The read-ahead in use is just the room of the readings and listings that are held, with what you have yet to give back, and it's within `read_ahead`. A reading has room for the page that it's reading and, as is checked at each page, for the items that it has. A listing that was read ahead keeps room for all of its entries. That your `Walk` gives back the room of just what it has passed is only tested.
 - The folder that you're waiting for is being read, with no limit on its room. The exceptions are that no worker has joined yet, or that a folder which you pruned as you waited is still being closed.
-- Pruning a folder that you're inside removes just the folders beneath it. The search for one that's ahead finds it if it has started, and it's then replaced by an empty one. A reading is canceled just when its folder is removed.
+- Pruning a folder that you're inside removes just the folders beneath it. The search for one that's ahead finds it if it has started, here or among those that you've collected, and it's then replaced by an empty one. A reading is canceled just when its folder is removed.
 - No signal to wake someone is left unsent. That the right ones are signaled is only tested.
 
 **Your walk**
@@ -109,4 +109,5 @@ Each of these panics.
 - A source that turns slow gets all of the workers back.
 - test/threads.sh compares walks of millions of entries on real threads with a single-threaded one, and checks that workers which never wait still share their core.
 - test/busy_source.stet checks that a source which blocks is stopped between pages, by a return, a failure, a prune, a deadline or a cancel, whether the workers are tasks or threads.
+- test/prune_cost.stet checks that prunes stay quick with 300,000 folders read ahead.
 - test/read_ahead.stet logs what the source is asked on real threads, and checks from that log that the read-ahead is used and stays within its limit.

@@ -1,10 +1,12 @@
 // The listings that the caller has collected and not yet reached. It collects all that are ready at
 // once, so that it seldom takes the lock. They count as read-ahead until it gives their room back.
 
+part proofs/batch
+
 import ./listing { Listing, room_in }
 import ./specs/sequence {
   Spot, following, out_to, run_up_to, skips_a_listing, skips_what_is_deeper, splits_at, spot_of,
-  start_of,
+  start_of, as_route, precedes, route_of, pruned_listing_runs_on, skips_deeper_listings,
 }
 
 internal type Batch {
@@ -82,6 +84,105 @@ internal fn Batch.prune_inside(edit self, depth: Size) {
     proof skips_a_listing(listing, depth)
     _ = @next()
   }
+}
+
+// What a prune leaves for the schedule to remove.
+internal type Remainder =
+  | nothing
+  | what_is_beneath  // The folder is now the last in the batch.
+  | everything       // It comes after the whole batch.
+
+// If the folder with these names is here, lists it as pruned and drops what's beneath it.
+internal fn Batch.prune_ahead(edit self, names: [Str]) -> Remainder {
+  spec route = as_route(names)
+
+  claim @room() == (old self).room()
+  claim every end: Spot? {
+    if (old self).spans((old self).start(end), end) {
+      @spans(
+        (old self).start(end),
+        if result is :what_is_beneath { out_to(end, names.size) } else { end },
+      )
+    }
+  }
+
+  // The search doesn't miss the folder, and no other is changed.
+  claim every end: Spot? {
+    if (old self).spans((old self).start(end), end) {
+      every listing in @listings {
+        if is_at(listing, route) {
+          listing.ending is :pruned
+        } else {
+          any was in old @listings { identical(was, listing) }
+        }
+      }
+    }
+  }
+
+  // A folder that comes after all of these is left to the schedule.
+  claim result is :everything or any listing in old @listings { is_at_or_after(listing, route) }
+
+  later = @listings.partition_point(
+    listing => listing.place is some(place) and place.compare(names) is not :earlier
+  )
+  is_here = later > 0 and @listings[later - 1].placed().compare(names) is :same
+  prove every end: Spot? {
+    every at, listing in @listings {
+      if @spans(@start(end), end) and is_at(listing, route) { is_here and at == later - 1 }
+    }
+  } by {
+    if @spans(@start(end), end) { is_only_at_split(@listings, end, route, later, at) }
+  }
+
+  if later == 0 { return :everything }
+  if is_here and @prune_listed(later - 1) == 0 { :what_is_beneath } else { :nothing }
+}
+
+// Replaces a listing with a pruned one, drops what's beneath it, and returns where it now is.
+fn Batch.prune_listed(edit self, at: Size) -> Size {
+  proved require at < @listings.size
+  claim @room() == (old self).room()
+  claim result <= at
+    and @listings.size == old @listings.size - (at - result)
+    and identical(@listings[..result], (old @listings)[..result])
+    and identical(@listings[result + 1..], (old @listings)[at + 1..])
+    and identical(@listings[result].place, (old @listings)[at].place)
+    and @listings[result].ending is :pruned
+  claim every end: Spot? {
+    if (old self).spans((old self).start(end), end) and (old @listings)[at].place is some(place) {
+      @spans((old self).start(end), if result == 0 { out_to(end, place.depth) } else { end })
+    }
+  }
+
+  depth = @listings[at].placed().depth
+  var kept = at, room = @listings[at].room
+  while kept > 0 and @listings[kept - 1].placed().depth > depth {
+    invariant 0 <= kept <= at and room == room_in(@listings[kept..at + 1])
+    invariant every i in kept..at { @listings[i].place is some(place) and place.depth > depth }
+
+    kept -= 1
+    room += @listings[kept].room
+  }
+
+  prove kept == 0 or (@listings[kept - 1].place is some(place) and place.depth <= depth)
+  var empty = Listing.pruned()
+  empty.settle(@listings[at].placed(), 0, 0)
+  @listings[at] = Frozen.of(empty)
+  @listings.remove_range(kept, at)
+  @room_freed += room
+  prove every end: Spot? {
+    if run_up_to((old @listings).reversed(), end) {
+      run_up_to(@listings.reversed(), if kept == 0 { out_to(end, depth) } else { end })
+        and identical(
+          start_of(@listings.reversed(), end),
+          start_of((old @listings).reversed(), end),
+        )
+    }
+  } by {
+    runs_past_what_is_dropped(old @listings, @listings, end, kept, at, depth)
+  }
+
+  kept
 }
 
 internal fn Batch.should_give_back_room(self) -> Bool { @room_freed > @most_to_keep }

@@ -79,13 +79,13 @@ internal fn Coordinator.give_back_room(edit self, edit batch: Batch) uses tasks 
   @send_signals()
 }
 
-internal fn Coordinator.prune_inside(edit self, depth: Size) uses tasks {
-  @schedule.prune_inside(depth)
+internal fn Coordinator.prune_front(edit self, depth: Size) uses tasks {
+  @schedule.prune_front(depth)
   @send_signals()
 }
 
-internal fn Coordinator.prune_ahead(edit self, edit batch: Batch, path: Str) uses tasks {
-  @schedule.prune_ahead(edit batch, names_in(path))
+internal fn Coordinator.prune_ahead(edit self, path: Str) uses tasks {
+  @schedule.prune_ahead(names_in(path))
   @send_signals()
 }
 

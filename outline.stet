@@ -10,6 +10,7 @@ import ./listing { Listing, Place, is_serial_of, room_in, still_agrees }
 import ./specs/sequence {
   Spot, following, one_runs, out_to, past, past_all_of, run_up_to, runs_join, skips_a_listing,
   skips_what_is_deeper, splits_at, comes_before, as_route, route_of, spot_of, start_of,
+  pruned_listing_runs_on, skips_deeper_listings,
 }
 import ./source { FolderId }
 
@@ -235,25 +236,8 @@ pub fn Outline.collect(edit self, edit listings: List<Frozen<Listing>>) {
   swap(edit listings, edit @ready)
 }
 
-// Takes back listings that were collected.
-pub fn Outline.put_back(edit self, take listings: List<Frozen<Listing>>) {
-  proved require @is_unbroken()
-  claim @room() == (old self).room() + room_in(listings)
-  claim every each: Worker { @given_to(each) == (old self).given_to(each) }
-  claim @is_unbroken()
-  claim @first_worker() == (old self).first_worker()
-  claim @has_ready() or not (old self).has_ready()
-  claim if (old self).starts_at((old self).front()) and run_up_to(listings, (old self).front()) {
-    @starts_at(start_of(listings, (old self).front()))
-  }
-
-  proof runs_join(listings, @ready, next_gap(@gaps, @gaps.size))
-  listings.append(@ready.take())
-  @ready = listings
-}
-
-// Removes what's beneath a folder that the caller is inside. It has passed all that it collected.
-pub fn Outline.prune_inside(edit self, depth: Size) -> Removed {
+// Removes what's beneath a folder that the caller has collected, if that comes next here.
+pub fn Outline.prune_front(edit self, depth: Size) -> Removed {
   proved require @is_unbroken()
   claim @room() + result.room == (old self).room()
   claim @keeps_first_worker(old self, result.workers)

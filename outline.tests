@@ -99,3 +99,7 @@ pub fn path_of(place: Place) -> Text {
 pub fn listings_in(outline: Outline) -> List<Frozen<Listing>> {
   outline.ready + outline.gaps.flat_map(gap => gap.after)
 }
+
+pub fn put_back(edit outline: Outline, listings: List<Frozen<Listing>>) {
+  outline.ready = listings + outline.ready
+}

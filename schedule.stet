@@ -52,9 +52,7 @@ pub type Schedule {
 
   // Nothing but the caller's own steps changes which folder it gets next.
   claim @outline.is_unbroken()
-  claim every method except [collect, prune_inside, prune_ahead, reading] {
-    @outline.starts_as(old @outline)
-  }
+  claim every method except [collect, prune_front, reading] { @outline.starts_as(old @outline) }
 
   // The budget's handles are just those of the readings, so there are never too many of these.
   claim @budget.handles_ahead == @readings.count(each => each?.purpose == :read_ahead)
@@ -71,9 +69,7 @@ pub type Schedule {
   claim @idle.all_distinct(worker => worker)
 
   // Room is neither lost nor made up. The exceptions say how much of it the caller's batch gets.
-  claim every pub method except [collect, give_back_room, prune_ahead] {
-    @room_lent() == (old self).room_lent()
-  }
+  claim every pub method except [collect, give_back_room] { @room_lent() == (old self).room_lent() }
 
 pub fn Schedule.new(root: FolderId, limits: Limits) -> Schedule {
   claim result.room_lent() == 0 and result.budget.limits == limits
@@ -147,8 +143,9 @@ pub fn Schedule.give_back_room(edit self, edit batch: Batch) {
   @hand_out_work()
 }
 
-// Cancels all work beneath a folder that the caller is inside. Its batch is empty.
-pub fn Schedule.prune_inside(edit self, depth: Size) {
+// Cancels all work beneath a folder that the caller has collected. Nothing in its batch comes after
+// that folder.
+pub fn Schedule.prune_front(edit self, depth: Size) {
   proved require @is_sound()
   claim @is_sound() and @serves_caller()
   claim if (old @outline).starts_at((old @outline).front()) {
@@ -156,28 +153,21 @@ pub fn Schedule.prune_inside(edit self, depth: Size) {
   }
 
   @is_caller_waiting = false
-  @give_up(@outline.prune_inside(depth))
+  @give_up(@outline.prune_front(depth))
   @hand_out_work()
 }
 
-// Cancels all work on a folder that the caller hasn't entered, and beneath it, now and later. This
-// empties the batch, since the folder may be in it.
-pub fn Schedule.prune_ahead(edit self, edit batch: Batch, names: List<Str>) {
+// Cancels all work on a folder that the caller hasn't collected, and beneath it, now and later.
+pub fn Schedule.prune_ahead(edit self, names: List<Str>) {
   proved require @is_sound() and @serves_caller()
   claim @is_sound() and @serves_caller()
-  claim @room_lent() - batch.room() == (old self).room_lent() - (old batch).room()
   claim @pruned.paths.has(names.join("/"))
-  claim every next: Spot? {
-    if (old self).goes_on_from(next, old batch) { @goes_on_from(next, batch) }
-  }
 
-  batch.listings.reverse()
-  @outline.put_back(batch.listings.take())
   @give_up(@outline.prune_ahead(names))
 
   // Even a folder that has started is remembered, since it may be dropped to make room.
   @pruned.add(names)
-  @give_back_room(edit batch)
+  @hand_out_work()
 }
 
 // No folder that comes before the first gap will be read again.

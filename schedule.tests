@@ -1,4 +1,4 @@
-import ./outline { listings_in, path_of }
+import ./outline { listings_in, path_of, put_back }
 import ./source { Item }
 
 // The caller is inside a root that has these subfolders.
@@ -28,7 +28,7 @@ fn Schedule.enter(edit self) -> Frozen<Listing>? {
   var batch = Batch.new()
   @collect(edit batch)
   listing = try batch.next()
-  @outline.put_back(batch.listings.reversed())
+  put_back(edit @outline, batch.listings.reversed())
   @give_back_room(edit batch)
   listing
 }
@@ -125,8 +125,7 @@ test "nothing is dropped while the caller has entries to get on with" {
 
 test "a prune holds for a folder that only appears when its parent is read again" {
   var schedule = crowded_schedule()
-  var batch = Batch.new()
-  schedule.prune_ahead(edit batch, ["b", "new"])
+  schedule.prune_ahead(["b", "new"])
   schedule.list("a", ["x"])
   schedule.list("a/x", [])
   schedule.list("b", ["new"])
@@ -136,18 +135,17 @@ test "a prune holds for a folder that only appears when its parent is read again
 
 test "a pruned folder that's dropped to make room stays pruned" {
   var schedule = new_schedule(Limits { read_ahead: 12, page: 4 }, 4, ["0", "a", "b", "c"])
-  var batch = Batch.new()
   _ = schedule.enter()
   schedule.list_files("b", 1)
   worker = schedule.worker_at("c")
-  schedule.prune_ahead(edit batch, ["c"])
+  schedule.prune_ahead(["c"])
   schedule.release(worker)
 
   schedule.ask_for_page(schedule.worker_at("a"), 4)
   schedule.list("a", ["1", "2", "3", "4", "5", "6", "7", "8"])
   expect not listings_by_path(schedule).has("c")
 
-  schedule.prune_ahead(edit batch, ["a"])
+  schedule.prune_ahead(["a"])
   expect schedule.open_paths() == ["0", "b"] and listings_by_path(schedule)["c"].ending == :pruned
 }
 

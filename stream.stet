@@ -115,7 +115,13 @@ pub fn Walk.prune(edit self, path: Str) uses Walker, tasks {
     return
   }
 
-  Walker.prune_ahead(edit @batch, path)
+  match @batch.prune_ahead(names) {
+    :nothing => {}
+    :what_is_beneath => Walker.prune_front(names.size)
+    :everything => Walker.prune_ahead(path)
+  }
+
+  if @batch.should_give_back_room() { Walker.give_back_room(edit @batch) }
 }
 
 fn Walk.prune_inside(edit self, depth: Size) {
@@ -127,7 +133,7 @@ fn Walk.prune_inside(edit self, depth: Size) {
     and frame.listing.entries.is_empty()
 
   @batch.prune_inside(depth)
-  if @batch.is_empty() { Walker.prune_inside(depth) }
+  if @batch.is_empty() { Walker.prune_front(depth) }
   if @batch.should_give_back_room() { Walker.give_back_room(edit @batch) }
 
   while @frames.size > depth + 1 {

@@ -42,24 +42,6 @@ spec fn Outline.tail_start(self, rank: Rank, at: Size) -> Spot? {
   start_of(@tail(rank, at), next_gap(@gaps, @gaps.size - rank))
 }
 
-proof fn skips_deeper_listings(listings: [Frozen<Listing>], count: Int, end: Spot?, depth: Size) {
-  require 0 <= count <= listings.size
-  require every i in 0..count { listings[i].place is some(place) and place.depth > depth }
-  decreases count
-  claim if run_up_to(listings, end) {
-    run_up_to(listings[count..], end)
-      and identical(
-        out_to(start_of(listings[count..], end), depth),
-        out_to(start_of(listings, end), depth),
-      )
-  }
-
-  if count == 0 { return }
-  skips_deeper_listings(listings, count - 1, end, depth)
-  last = listings[count - 1]
-  skips_a_listing(last, depth)
-}
-
 proof fn skips_a_gap(gap: Gap, depth: Size) {
   claim identical(
     out_to(spot_of(gap.place), depth),
@@ -67,32 +49,6 @@ proof fn skips_a_gap(gap: Gap, depth: Size) {
   )
 
   if gap.place.parent.place is some(above) { skips_what_is_deeper(above, depth) }
-}
-
-proof fn pruned_listing_runs_on(
-  was: [Frozen<Listing>],
-  old_end: Spot?,
-  now: [Frozen<Listing>],
-  end: Spot?,
-  at: Size,
-  depth: Size,
-) {
-  require at < was.size, at < now.size, identical(now[..at], was[..at])
-  require identical(now[at].place, was[at].place),
-    now[at].subfolders.is_empty(),
-    was[at].place?.depth == depth
-  require if run_up_to(was[at + 1..], old_end) {
-    run_up_to(now[at + 1..], end)
-      and identical(start_of(now[at + 1..], end), out_to(start_of(was[at + 1..], old_end), depth))
-  }
-
-  claim if run_up_to(was, old_end) {
-    run_up_to(now, end) and identical(start_of(now, end), start_of(was, old_end))
-  }
-
-  splits_at(was, at, old_end)
-  splits_at(now, at, end)
-  skips_a_listing(was[at], depth)
 }
 
 proof fn gaps_are_in_order(outline: Outline, early: Int, late: Int) {

@@ -110,6 +110,55 @@ pub proof fn skips_a_listing(listing: Frozen<Listing>, depth: Size) {
   if listing.place is some(place) { skips_what_is_deeper(place, depth) }
 }
 
+pub proof fn skips_deeper_listings(
+  listings: [Frozen<Listing>],
+  count: Int,
+  end: Spot?,
+  depth: Size,
+) {
+  require 0 <= count <= listings.size
+  require every i in 0..count { listings[i].place is some(place) and place.depth > depth }
+  decreases count
+  claim if run_up_to(listings, end) {
+    run_up_to(listings[count..], end)
+      and identical(
+        out_to(start_of(listings[count..], end), depth),
+        out_to(start_of(listings, end), depth),
+      )
+  }
+
+  if count == 0 { return }
+  skips_deeper_listings(listings, count - 1, end, depth)
+  last = listings[count - 1]
+  skips_a_listing(last, depth)
+}
+
+pub proof fn pruned_listing_runs_on(
+  was: [Frozen<Listing>],
+  old_end: Spot?,
+  now: [Frozen<Listing>],
+  end: Spot?,
+  at: Size,
+  depth: Size,
+) {
+  require at < was.size, at < now.size, identical(now[..at], was[..at])
+  require identical(now[at].place, was[at].place),
+    now[at].subfolders.is_empty(),
+    was[at].place?.depth == depth
+  require if run_up_to(was[at + 1..], old_end) {
+    run_up_to(now[at + 1..], end)
+      and identical(start_of(now[at + 1..], end), out_to(start_of(was[at + 1..], old_end), depth))
+  }
+
+  claim if run_up_to(was, old_end) {
+    run_up_to(now, end) and identical(start_of(now, end), start_of(was, old_end))
+  }
+
+  splits_at(was, at, old_end)
+  splits_at(now, at, end)
+  skips_a_listing(was[at], depth)
+}
+
 // The order of the output
 
 // A folder's *route* is the names that lead to it from the root.
