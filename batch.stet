@@ -158,6 +158,8 @@ fn Batch.prune_listed(edit self, at: Size) -> Size {
   var kept = at, room = @listings[at].room
   while kept > 0 and @listings[kept - 1].placed().depth > depth {
     invariant 0 <= kept <= at and room == room_in(@listings[kept..at + 1])
+
+    // All that will be dropped is beneath the folder.
     invariant every i in kept..at { @listings[i].place is some(place) and place.depth > depth }
 
     kept -= 1

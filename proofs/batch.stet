@@ -29,8 +29,6 @@ proof fn is_only_at_split(
   claim if is_at(listings[at], route) { at == later - 1 }
 
   last = listings.size - 1
-  sequence.precedes_is_strict(route, route, route)
-  if at >= later { splits_at(run, last - later, end) }
   if at > later and listings[later].place is some(next) {
     sequence.run_is_in_order(run, end, last - at, last - later)
     sequence.precedes_is_strict(route, route_of(next), route)
@@ -67,7 +65,5 @@ proof fn runs_past_what_is_dropped(
   index = was.size - 1 - at
   tail = was.reversed()[index + 1..]
   skips_deeper_listings(tail, at - kept, end, depth)
-  prove identical(now.reversed()[index + 1..], tail[at - kept..])
-  if kept > 0 and was[kept - 1].place is some(place) { skips_what_is_deeper(place, depth) }
   pruned_listing_runs_on(was.reversed(), end, now.reversed(), new_end, index, depth)
 }
