@@ -2,8 +2,10 @@
 
 ## Open questions
 - **Does the limit on memory cover the folders that the caller is inside?** A listing arrives unsorted, so its first entry isn't known until all of it has been read. Any sorted walk therefore holds those folders whole. The limit covers everything else, which is the read-ahead. The alternative is to list a large folder again for each batch of its entries, which takes quadratic time.
-- **Is a folder that two links lead to walked twice?** It is here, as with `find -L`. Only a link back to a folder that the walk is inside counts as a loop. Walking each folder once would mean remembering them all, which no fixed limit allows.
+- **Is a folder that two links lead to walked twice?** It is here, as with `find -L`. Only a link back to a folder that the walk is inside counts as a loop. Walking each folder once would mean remembering them all, which no fixed limit allows. The cost is that such links multiply: 24 nested folders, each with a link beside it, give 67 million events.
 - **Should a close outlast a deadline on the whole walk?** A package can only keep waiting for 5 s after a cancel or a deadline from outside. If a read that ignores the cancel uses those up, `close` is still called, but its waits end at once, and the handle may leak. A source can prevent that with `tasks.uncanceled` in its `close`. The package could only do so by asking for all of its user's rights.
+- **Should read-ahead give way to a pruned folder that hangs?** If the caller prunes the folder that it's waiting for, and the source is stuck in a call that no cancel reaches, that call keeps the caller's handle and worker. If all the others are stalled on huge folders further on, the next folder waits for the stuck call. With 2 handles, a ten-minute `open` held the walk up for all ten. The alternative is to drop a stalled reading and list it again later. `run` would still have to wait for the call before it returned.
+- **Should a name be allowed to be any bytes?** It has to be UTF-8, so a source can't list every file that a Unix disk can hold, and has to escape such a name or fail its folder. The alternative is for names and paths to be bytes.
 
 ## Rules that must always hold
 1. I get the same entries, order and totals as a single-threaded walk, whatever the delays, and even when links form loops.
@@ -21,6 +23,7 @@
 - A folder whose listing fails partway delivers none of its entries, and the walk goes on.
 - A pruned folder still gets its own `folder` and `finished` events. Folders that were open beneath it get no `finished`, but what they had delivered is in its totals.
 - Pruning goes by path, so the same folder is still walked if a link elsewhere leads to it. Empty names and `.` in that path are ignored. Pruning a file, or a folder that has finished, does nothing.
+- A path that's pruned ahead is remembered until the walk gets past it, and doesn't count as read-ahead.
 - In the totals, a link that's followed counts as a folder, and a loop counts as a link.
 - Read-ahead is counted in entries and not in bytes, with one more for each folder. What's held for a pruned folder counts until its worker has closed it.
 - The caller gives room back in lots, so up to a sixteenth of the read-ahead can still be counted for folders that it has entered.

@@ -53,7 +53,7 @@ An event has a `path` from the root, a `depth` and a `kind`:
 
 The folders that you're inside are held whole, as in any sorted walk, and don't count as read-ahead.
 
-To list something real, implement `treewalk.Source` (source.stet). It has `open`, `read` and `close`, and its items can come in any order. A folder may be listed more than once, because the latest read-ahead is dropped when you're waiting and an earlier folder needs its room.
+To list something real, implement `treewalk.Source` (source.stet). It has `open`, `read` and `close`, and its items can come in any order. If your `close` waits, and a deadline or a cancel may stop the whole walk, put that wait in `tasks.uncanceled`. A folder may be listed more than once, because the latest read-ahead is dropped when you're waiting and an earlier folder needs its room.
 
 ## Speed
 These are on four cores, with 16 workers and the default limits. One page in twenty is twenty times as slow.
@@ -84,17 +84,17 @@ A walk has three parts: workers make listings, a schedule behind a lock hands ou
 
 **The schedule**
 - It holds every folder that's known and that you haven't collected, once, in sorted depth-first order. You collect them in that order.
-- A worker only ever starts the earliest known folder, and never one whose path is on the list of prunes.
+- A worker only ever starts the earliest known folder, and never one whose path is on the list of prunes. That a path stays on the list until the walk is past it, and no longer, is only tested.
 - No more folders are given out than `handles`, and a worker holds no open folder when it gives up a handle or opens another. That it tells the source to close each one is only tested.
 - The read-ahead in use is just the room of the readings and listings that are held, with what you have yet to give back, and it's within `read_ahead`. A reading has room for the page that it's reading and, as is checked at each page, for the items that it has. A listing that was read ahead keeps room for all of its entries. That your `Walk` gives back the room of just what it has passed is only tested.
 - The folder that you're waiting for is being read, with no limit on its room. The exceptions are that no worker has joined yet, or that a folder which you pruned as you waited is still being closed.
 - Pruning a folder that you're inside removes just the folders beneath it. The search for one that's ahead finds it if it has started, here or among those that you've collected, and it's then replaced by an empty one. A reading is canceled just when its folder is removed.
-- No signal to wake someone is left unsent. That the right ones are signaled is only tested.
+- No signal to wake someone is still queued when the lock is released. That the right ones are woken is only tested.
 
 **Your walk**
 - A folder that finishes without being pruned has delivered just its listing's entries, in order, each with the right path, depth and kind.
 - The totals of a `finished` are those of the events that you got since the folder's first.
-- Once it acts on a prune of a folder that you're inside, that folder has no entries left. Working out from a path whether its folder is behind you, around you or ahead is only tested.
+- Once it acts on a prune of a folder that you're inside, that folder has no entries left. Working out from a path whether its folder is behind you, around you or ahead, and passing the prune on to the schedule, are only tested.
 
 ## What's checked at run time
 Each of these panics.
@@ -103,9 +103,10 @@ Each of these panics.
 
 ## What's tested
 - The events and totals equal a plain recursive walk's, on generated trees with loops and failing folders, under generated limits, thread orders and prunes. Nothing comes from beneath a pruned folder, the source never sees too many handles, and each is closed.
-- A real `Walk` is taken through random interleavings with the workers' steps. After every step, workers have started the earliest known folder with the right ancestors, the entries held are within the limit, the room has been given back, nothing is held or read beneath a pruned folder, and the caller's folder isn't waiting for read-ahead.
+- A real `Walk` is taken through random interleavings with the workers' steps. After every step, workers have started the earliest known folder with the right ancestors, the entries held are within the limit, the room has been given back, nothing is held or read beneath a pruned folder, prunes that the walk has passed are forgotten, and the caller's folder isn't waiting for read-ahead.
 - The sort is compared with a plain one, on names that start alike or repeat.
 - Prunes, deadlines and early returns cancel the reads that are under way, and a source that ignores a cancel is asked for no more pages. An interrupted listing isn't delivered, and an interrupted walk fails and doesn't just end.
+- Every folder is closed whether you return or fail, however slow the source is.
 - A source that turns slow gets all of the workers back.
 - test/threads.sh compares walks of millions of entries on real threads with a single-threaded one, and checks that workers which never wait still share their core.
 - test/busy_source.stet checks that a source which blocks is stopped between pages, by a return, a failure, a prune, a deadline or a cancel, whether the workers are tasks or threads.
