@@ -111,7 +111,7 @@ internal fn Batch.prune_ahead(edit self, names: [Str]) -> Remainder {
     if (old self).spans((old self).start(end), end) {
       every listing in @listings {
         if is_at(listing, route) {
-          listing.ending is :pruned
+          is_emptied(listing)
         } else {
           any was in old @listings { identical(was, listing) }
         }
@@ -147,7 +147,7 @@ fn Batch.prune_listed(edit self, at: Size) -> Size {
     and identical(@listings[..result], (old @listings)[..result])
     and identical(@listings[result + 1..], (old @listings)[at + 1..])
     and identical(@listings[result].place, (old @listings)[at].place)
-    and @listings[result].ending is :pruned
+    and is_emptied(@listings[result])
   claim every end: Spot? {
     if (old self).spans((old self).start(end), end) and (old @listings)[at].place is some(place) {
       @spans((old self).start(end), if result == 0 { out_to(end, place.depth) } else { end })

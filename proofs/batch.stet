@@ -10,6 +10,10 @@ spec fn is_at_or_after(listing: Frozen<Listing>, route: [List<u8>]) -> Bool {
   listing.place is some(place) and (route_of(place) == route or precedes(route, route_of(place)))
 }
 
+spec fn is_emptied(listing: Frozen<Listing>) -> Bool {
+  listing.ending is :pruned and listing.entries.is_empty() and listing.subfolders.is_empty()
+}
+
 // The first `later` listings are those that aren't earlier than the route.
 proof fn is_only_at_split(
   listings: [Frozen<Listing>],
