@@ -1,0 +1,198 @@
+// Walks trees in which some calls of the source hang, with a caller that prunes any folder which
+// takes too long.
+
+import cores
+import sim
+import tasks
+import ./plain { Prune }
+import ./simulated { Delays, Tree, root }
+import ./source { FolderId, Page, Source, Unreadable }
+import ./treewalk { Event, Interrupted, Limits, Totals, Walk, Walker }
+import ./watched { Handle }
+
+type Call = open | read | close
+
+type Holdup =
+  | slow(Duration)
+  | stuck(Duration)  // No cancel reaches it.
+
+// A folder is open from the start of its `open` to the end of its `close`.
+data Log {
+  open_now: List<Text> = [],
+  opens: List<List<Text>> = [],  // all that were open as each `open` began, with its own last
+  stuck_now: Size = 0,
+}
+
+fn Log.note_open(edit self, path: Str) {
+  @open_now.push(Text(path))
+  @opens.push(@open_now)
+}
+
+fn Log.note_close(edit self, path: Str) {
+  _ = @open_now.remove(@open_now.find_where(each => each == path) else panic("{path} is open"))
+}
+
+fn Log.note_stuck(edit self, change: Int) { @stuck_now += change }
+
+fn Log.count_stuck(self) -> Size { @stuck_now }
+
+fn Log.get(self) -> Log { self }
+
+fn Log.most_open(self) -> Size { @opens.map(paths => paths.size).max() else 0 }
+
+locked port Calls = Log { note_open, note_close, note_stuck, count_stuck, get }
+
+with Calls = Log {}
+
+data Mounts { tree: Tree, holdups: Map<(Text, Call), Holdup> = Map() }
+
+fn Mounts.hold_up(self, path: Str, call: Call) {
+  match @holdups.get((Text(path), call)) else return {
+    :slow(time) => _ = tasks.sleep(time)
+    :stuck(time) => {
+      Calls.note_stuck(1)
+      _ = tasks.uncanceled(forever, () => tasks.sleep(time))
+      Calls.note_stuck(-1)
+    }
+  }
+}
+
+Mounts is Source {
+  fn open(self, path: Str, id: FolderId) -> Handle fails Unreadable {
+    inner = @tree.open(path, id)
+    Calls.note_open(path)
+    @hold_up(path, :open)
+    Handle { inner, path }
+  }
+
+  fn read(self, edit handle: Handle, max_items: Size) -> Page fails Unreadable {
+    @hold_up(handle.path, :read)
+    @tree.read(edit handle.inner, max_items)
+  }
+
+  fn close(self, take handle: Handle) {
+    @hold_up(handle.path, :close)
+    Calls.note_close(handle.path)
+  }
+}
+
+data Backup {
+  events: List<Event> = [],
+  prunes: List<Prune> = [],
+  stuck_at_end: Size = 0,  // how many calls were, as the last event arrived
+}
+
+fn Backup.pruned(self) -> List<Text> { @prunes.map(prune => prune.path) }
+
+fn Backup.totals(self) -> (Size, Size) {
+  some(:finished(Totals { files, folders, .. }, _)) =
+    @events.last()?.kind else panic("the walk has ended")
+
+  (files, folders)
+}
+
+// Returns the folder whose listing the caller needs for its next event.
+fn Backup.awaited(self) -> Text { @events.last()?.path else "" }
+
+// Prunes a folder that doesn't come in time. Returns false at the end of the walk.
+fn Backup.step(edit self, edit walk: Walk, patience: Duration) -> Bool {
+  next = tasks.limit_waits(patience, () => walk.next()) catch Interrupted(_) {
+    @prunes.push(Prune { after: @events.size, path: @awaited() })
+    walk.prune(@awaited())
+    return true
+  }
+
+  @stuck_at_end = Calls.count_stuck()
+  @events.push(next else return false)
+  true
+}
+
+// "a" is slow to open, so "b" is being read ahead by the time that "a/d1" to "a/d6" are known.
+fn ticket_mounts(files_in_b: Size = 20_000) -> Mounts {
+  var tree = Tree.new(Delays { slow: 100us, slow_percent: 100 })
+  (a, b) = (tree.add_folder(root, "a"), tree.add_folder(root, "b"))
+  for n in 1..=6 {
+    folder = tree.add_folder(a, "d{n}")
+    for file in 0..10 { tree.add(folder, "f{file}", :file(1)) }
+  }
+
+  for file in 0..files_in_b { tree.add(b, "f{file}", :file(1)) }
+  var mounts = Mounts { tree }
+  mounts.holdups[("a", :open)] = :slow(50ms)
+  mounts
+}
+
+fn dead_mount(files_in_b: Size = 20_000) -> Mounts {
+  var mounts = ticket_mounts(files_in_b)
+  mounts.holdups[("a/d1", :open)] = :stuck(3s)
+  mounts
+}
+
+// The caller waits 200 ms at most for a folder beneath "a", until it has pruned `most_prunes`.
+fn back_up(mounts: Mounts, workers: Size, handles: Size, most_prunes: Size = 6) -> Backup {
+  sim.set_max_delay(0ms)
+  backup = with Walker = treewalk.new(root, Limits { handles }) {
+    treewalk.run(
+      () => cores.each(workers, _ => treewalk.work(mounts)),
+      walk => {
+        var seen = Backup {}
+        loop {
+          is_hasty = plain.is_beneath(seen.awaited(), "a") and seen.prunes.size < most_prunes
+          if not seen.step(edit walk, if is_hasty { 200ms } else { 1h }) { return seen }
+        }
+      },
+    )
+  }
+
+  log = Calls.get()
+  expect log.most_open() <= handles and log.open_now.is_empty() and log.stuck_now == 0
+  expect backup.events == plain.walk(mounts.tree, backup.prunes)
+  backup
+}
+
+test "only the dead mount is lost, whether it's a handle or a worker that's short" {
+  (workers, handles) = each((2, 2), (2, 16), (16, 2))
+  backup = back_up(dead_mount(), workers, handles)
+  expect backup.pruned() == ["a/d1"]
+  expect backup.totals() == (20_050, 8) and backup.stuck_at_end == 1
+}
+
+test "read-ahead gives way while it's still being read" {
+  var mounts = dead_mount(2000)
+  mounts.holdups[("b", :read)] = each(Holdup.slow(100ms), Holdup.stuck(100ms))
+  backup = back_up(mounts, 2, 2)
+  expect backup.pruned() == ["a/d1"] and backup.totals() == (2050, 8)
+}
+
+test "it can be a read or a close that's stuck" {
+  var mounts = ticket_mounts()
+  if each(Call.read, Call.close) is :read {
+    mounts.holdups[("a/d1", :read)] = :stuck(3s)
+  } else {
+    mounts.holdups[("a/d1", :read)] = :slow(1h)
+    mounts.holdups[("a/d1", :close)] = :stuck(3s)
+  }
+
+  backup = back_up(mounts, 2, 2)
+  expect backup.pruned() == ["a/d1"]
+  expect backup.totals() == (20_050, 8) and backup.stuck_at_end == 1
+}
+
+test "with one handle, the next folder waits for the stuck one to be closed" {
+  backup = back_up(dead_mount(), 2, 1, most_prunes: 1)
+  expect backup.pruned() == ["a/d1"] and backup.totals() == (20_050, 8)
+  expect Calls.get().opens.has(["a/d2"])
+}
+
+test "read-ahead gets the stuck folder's handle and worker back once that's closed" {
+  var mounts = dead_mount()
+  c = mounts.tree.add_folder(root, "c")
+  for n in 0..1000 {
+    _ = mounts.tree.add_folder(c, "{n}")
+    mounts.holdups[("c/{n}", :read)] = :slow(5ms)
+  }
+
+  backup = back_up(mounts, 2, 2)
+  expect backup.pruned() == ["a/d1"] and backup.totals() == (20_050, 1009)
+  expect Calls.get().opens.any(paths => paths.count(path => plain.is_beneath(path, "c")) == 2)
+}
