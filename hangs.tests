@@ -2,6 +2,7 @@
 // takes too long.
 
 import cores
+import random
 import sim
 import tasks
 import ./plain { Prune }
@@ -9,6 +10,9 @@ import ./simulated { Delays, Tree, root }
 import ./source { FolderId, Page, Source, Unreadable }
 import ./treewalk { Event, Interrupted, Limits, Totals, Walk, Walker }
 import ./watched { Handle }
+
+type Few = Int where 1 <= it <= 5
+type Room = Int where 0 <= it <= 40
 
 type Call = open | read | close
 
@@ -195,4 +199,43 @@ test "read-ahead gets the stuck folder's handle and worker back once that's clos
   backup = back_up(mounts, 2, 2)
   expect backup.pruned() == ["a/d1"] and backup.totals() == (20_050, 1009)
   expect Calls.get().opens.any(paths => paths.count(path => plain.is_beneath(path, "c")) == 2)
+}
+
+// Any folder but the root may hang, in any call, so what's being read ahead can be stuck too. A
+// healthy folder takes well under a minute, and a stuck call outlasts the walk.
+test "a healthy folder is only held up while every handle, or every worker, is stuck" (
+  seed: u64,
+  workers: Few,
+  handles: Few,
+  page: Few,
+  read_ahead: Room,
+) {
+  var mounts = Mounts { tree: plain.tangled_tree(seed) }, rng = random.new(seed), dead = Set<Text>()
+  for event in plain.walk(mounts.tree) {
+    is_readable = event.kind is :finished(_, :complete)
+    if is_readable and event.depth > 0 and rng.below(6) == 0 {
+      dead.add(event.path)
+      mounts.holdups[(event.path, Call.all[rng.below(3)])] = :stuck(240h)
+    }
+  }
+
+  backup = with Walker = treewalk.new(root, Limits { handles, read_ahead, page }) {
+    simulate(only: [], () => treewalk.run(
+      () => cores.each(workers, _ => treewalk.work(mounts)),
+      walk => {
+        var seen = Backup {}
+        while seen.step(edit walk, 1m) {
+          if seen.prunes.last() is some(prune) and prune.after == seen.events.size {
+            expect dead.has(prune.path) or Calls.count_stuck() == min(workers, handles)
+          }
+        }
+
+        seen
+      },
+    ))
+  }
+
+  log = Calls.get()
+  expect log.most_open() <= handles and log.open_now.is_empty()
+  expect backup.events == plain.walk(mounts.tree, backup.prunes)
 }

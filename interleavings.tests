@@ -63,6 +63,10 @@ fn run_steps(seed: u64, workers: Size, limits: Limits) {
 
     // Some callers fall far behind the workers, and others keep up.
     caller_percent = 2 + rng.below(80)
+
+    // Some give up on folders that they're waiting for, and some sources are slow to let go.
+    give_up_percent = [0, 0, 2, 10][rng.below(4)]
+    close_percent = [100, 5][rng.below(2)]
     while not world.is_over {
       world.check()
       if rng.below(100) == 0 {
@@ -73,12 +77,17 @@ fn run_steps(seed: u64, workers: Size, limits: Limits) {
           2 | 3 => join(paths[rng.below(paths.size)], ["0", "a", "b0", "ü"][rng.below(4)])
           else => paths[rng.below(paths.size)]
         })
+      } else if world.is_waiting and world.events.size > 1 and rng.below(100) < give_up_percent {
+        world.prune(Text(world.events.last()?.path else ""))
       } else if pace_rng.below(50) == 0 {
         if Walker.is_tick_due() { Walker.end_tick() } else { start_trial() }
       } else if rng.below(100) < caller_percent {
         world.step_caller()
       } else {
-        world.step_worker(rng.below(workers))
+        worker = rng.below(workers)
+        if current_schedule().status(worker) is not :canceled or rng.below(100) < close_percent {
+          world.step_worker(worker)
+        }
       }
     }
 
@@ -249,15 +258,18 @@ fn World.check_prunes(self, schedule: Schedule, listings: Map<Text, Frozen<Listi
   }
 }
 
-// The only thing that the caller's folder may wait for is a folder of its own that it has pruned.
+// The caller's folder only waits while every handle, or every worker, has a canceled folder, and
+// one of those is the caller's own.
 fn World.check_caller_is_served(self, schedule: Schedule, listings: Map<Text, Frozen<Listing>>) {
   if not @is_waiting { return }
   path = @events[@events.size - 1].path
   if listings.has(path) { return }
+  statuses = List.filled_by(@hands.size, worker => schedule.status(worker))
+  is_stuck = statuses.count(status => status is :canceled) == min(@limits.handles, @hands.size)
   expect any worker, hand in @hands {
-    match schedule.status(worker) {
+    match statuses[worker] {
       :reading => hand.trail.path == path
-      :canceled => hand.is_busy and @reached.has(hand.trail.path)
+      :canceled => is_stuck and hand.is_busy and @reached.has(hand.trail.path)
       :idle | :stalled => false
     }
   }

@@ -35,12 +35,14 @@ spec fn held_by(each: Reading?, page: Size) -> Int {
 pub spec fn Schedule.is_sound(self) -> Bool { @has_room_but_for(none) and @is_linked_but_for([]) }
 
 // The folder that the caller is waiting for is being read, with no limit on its room. Otherwise
-// no worker has joined yet, or a folder that the caller pruned as it waited is still being closed.
+// there's no handle or worker for it, and all that are in use have been canceled. Once a worker has
+// joined, that only happens while a folder that the caller pruned as it waited is still open.
 pub spec fn Schedule.serves_caller(self) -> Bool {
   not @is_caller_waiting
     or (not @outline.has_ready() and match @outline.first_worker() {
       some(worker) => @is_for_caller(worker) and @readings[worker]?.room_wanted == 0
       none => not @has_worker(:caller)
+        and (every worker: Worker { not @is_wanted(worker) })
         and (@readings.size == 0
           or any each in @readings { each?.purpose == :caller and each?.is_canceled == true })
     })
