@@ -33,12 +33,14 @@ pub type Budget {
 
 pub fn Budget.new(limits: Limits) -> Budget { Budget { limits } }
 
+pub fn Budget.handles_left(self) -> Size { @limits.handles - @handles_for_caller - @handles_ahead }
+
 // Read-ahead leaves the caller a worker as well as a handle.
 pub fn Budget.has_handle(self, purpose: Purpose, workers: Size) -> Bool {
   // However much is being read ahead, the caller can have a handle.
   claim if purpose is :caller and @handles_for_caller == 0 { result }
 
-  is_one_free = @handles_for_caller + @handles_ahead < @limits.handles
+  is_one_free = @handles_left() > 0
   match purpose {
     :caller => is_one_free
     :read_ahead => is_one_free and @handles_ahead + 1 < min(@limits.handles, workers)

@@ -159,6 +159,9 @@ test "only the dead mount is lost, whether it's a handle or a worker that's shor
   backup = back_up(dead_mount(), workers, handles)
   expect backup.pruned() == ["a/d1"]
   expect backup.totals() == (20_050, 8) and backup.stuck_at_end == 1
+
+  // It gives way once, and not again for each of the five folders.
+  expect Calls.get().opens.count(paths => paths.last() == "b") == 2
 }
 
 test "read-ahead gives way while it's still being read" {
@@ -220,19 +223,22 @@ test "a healthy folder is only held up while every handle, or every worker, is s
   }
 
   backup = with Walker = treewalk.new(root, Limits { handles, read_ahead, page }) {
-    simulate(only: [], () => treewalk.run(
-      () => cores.each(workers, _ => treewalk.work(mounts)),
-      walk => {
-        var seen = Backup {}
-        while seen.step(edit walk, 1m) {
-          if seen.prunes.last() is some(prune) and prune.after == seen.events.size {
-            expect dead.has(prune.path) or Calls.count_stuck() == min(workers, handles)
+    simulate(
+      only: [],
+      () => treewalk.run(
+        () => cores.each(workers, _ => treewalk.work(mounts)),
+        walk => {
+          var seen = Backup {}
+          while seen.step(edit walk, 1m) {
+            if seen.prunes.last() is some(prune) and prune.after == seen.events.size {
+              expect dead.has(prune.path) or Calls.count_stuck() == min(workers, handles)
+            }
           }
-        }
 
-        seen
-      },
-    ))
+          seen
+        },
+      ),
+    )
   }
 
   log = Calls.get()

@@ -75,6 +75,10 @@ pub fn Outline.worker(self, rank: Rank) -> Worker? {
   if @gap(rank).work is :reading(worker) { worker } else { none }
 }
 
+pub fn Outline.has_readings(self) -> Bool {
+  @gaps.find_last_where(gap => gap.work is :reading(_)) is not none
+}
+
 pub fn Outline.rank_of(self, worker: Worker) -> Rank {
   claim @worker(result) == worker
 

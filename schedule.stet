@@ -270,6 +270,7 @@ inline fn Schedule.carry_on(edit self, worker: Worker) -> Job? {
     @is_sound() and @serves_caller()
   }
 
+  if @spare_workers() == 0 { return none }
   reserve = (pace.few - 1) * @most_room_to_grow()
   edit reading = @reading(worker)
   if not @pace.uses_few or @readings.size - @idle.size != pace.few { return none }
@@ -327,7 +328,7 @@ fn Schedule.hand_out_work(edit self) {
   if @stalls > 0 { @resume_stalled() }
 
   room = room_for(@budget.limits.page)
-  while @wants_workers() and @has_worker(:read_ahead) and @outline.first_unstarted() is some(rank) {
+  while @wants_workers() and @can_read_ahead() and @outline.first_unstarted() is some(rank) {
     invariant @room_lent() == (old self).room_lent() and @is_sound()
     invariant @outline.starts_as(old @outline) and @serves_caller()
 
@@ -358,12 +359,36 @@ fn Schedule.serve_caller(edit self) {
       prove not @is_for_caller(worker)
     }
 
-    if @is_pruned(0) { @outline.skip(0) } else if @has_worker(:caller) { @assign(0, :caller, 0) }
+    if @is_pruned(0) {
+      @outline.skip(0)
+    } else if @has_worker(:caller) {
+      @assign(0, :caller, 0)
+    } else {
+      @give_way()
+    }
   }
 
   if @outline.has_ready() {
     @is_caller_waiting = false
     @signals.push(:wake_caller)
+  }
+}
+
+// A folder that the caller pruned as it waited still has the handle or the worker that's kept for
+// it. Any other reading may be stuck too, so all of them are canceled, and the caller's folder gets
+// the place of the first to close.
+fn Schedule.give_way(edit self) {
+  proved require @is_sound() and @outline.is_first_unstarted(0)
+  claim @is_sound() and @room_lent() == (old self).room_lent()
+  claim every worker: Worker { not @is_wanted(worker) }
+  claim @outline.is_same_up_to(0, old @outline)
+  claim every worker, each in @readings { each?.purpose == (old @readings)[worker]?.purpose }
+
+  while @outline.has_readings() {
+    invariant @room_lent() == (old self).room_lent() and @is_sound()
+    invariant @outline.starts_as(old @outline) and @outline.is_same_up_to(0, old @outline)
+
+    @give_up(@outline.drop_latest(proof_only(0)))
   }
 }
 
@@ -458,6 +483,15 @@ fn Schedule.wants_workers(self) -> Bool {
 fn Schedule.has_worker(self, purpose: Purpose) -> Bool {
   not @idle.is_empty() and @budget.has_handle(purpose, @readings.size)
 }
+
+// Read-ahead leaves a spare for the caller's next folder, unless the caller is waiting and so has
+// been served. The budget alone would count a pruned folder that's stuck as that spare.
+fn Schedule.can_read_ahead(self) -> Bool {
+  @has_worker(:read_ahead) and (@is_caller_waiting or @spare_workers() > 1)
+}
+
+// How many workers are idle and could have a handle.
+fn Schedule.spare_workers(self) -> Int { min(@idle.size, @budget.handles_left()) }
 
 fn Schedule.assign(edit self, rank: Rank, purpose: Purpose, room: Size) {
   proved require purpose is :read_ahead or (rank == 0 and not @outline.has_ready())

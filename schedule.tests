@@ -149,6 +149,52 @@ test "a pruned folder that's dropped to make room stays pruned" {
   expect schedule.open_paths() == ["0", "b"] and listings_by_path(schedule)["c"].ending == :pruned
 }
 
+// The caller has pruned "a/1" as it waited, and is about to need "a/2". The other three workers are
+// reading "b", "c" and "d". Returns the worker that's stuck, too.
+fn stuck_schedule(limits: Limits, workers: Size) -> (Schedule, Worker) {
+  var schedule = new_schedule(limits, workers, ["a", "b", "c", "d", "e"])
+  _ = schedule.enter()
+  schedule.list("a", ["1", "2", "3"])
+  expect schedule.enter() is not none and schedule.enter() is none
+  stuck = schedule.worker_at("a/1")
+  schedule.prune_ahead(["a", "1"])
+  expect schedule.enter()?.ending == :pruned and schedule.open_paths() == ["b", "c", "d"]
+  (schedule, stuck)
+}
+
+test "all read-ahead gives way to the caller's folder, and starts again around the stuck one" {
+  (limits, workers) = each((Limits { handles: 4 }, 8), (Limits {}, 4))
+  var (schedule, stuck) = stuck_schedule(limits, workers)
+  (b, c, d) = (schedule.worker_at("b"), schedule.worker_at("c"), schedule.worker_at("d"))
+  expect schedule.enter() is none and schedule.open_paths().is_empty()
+  schedule.release(c)
+  expect schedule.open_paths() == ["a/2"]
+  for worker in [b, d] { schedule.release(worker) }
+  expect schedule.open_paths() == ["a/2", "a/3", "b"]
+
+  // One is kept for the caller's next folder.
+  schedule.list("a/2", [])
+  expect schedule.open_paths() == ["a/3", "b"]
+  schedule.release(stuck)
+  expect schedule.open_paths() == ["a/3", "b", "c"]
+}
+
+test "nothing gives way if a folder is closed before the caller needs its place" {
+  var (schedule, stuck) = stuck_schedule(Limits {}, 4)
+  if each(true, false) { schedule.release(stuck) } else { schedule.list("d", []) }
+  expect schedule.enter() is none and schedule.open_paths()[..3] == ["a/2", "b", "c"]
+}
+
+test "a worker doesn't go straight on with the handle that the caller will need" {
+  var schedule = new_schedule(Limits { handles: 3 }, 4, ["a", "b", "c", "d"])
+  _ = schedule.enter()
+  schedule.prune_ahead(["a"])
+  expect schedule.enter()?.ending == :pruned and schedule.open_paths() == ["b", "c"]
+  start_trial(edit schedule)
+  schedule.list("b", [])
+  expect schedule.open_paths() == ["c"]
+}
+
 test "only a few workers read ahead during a trial, and all of them once it has failed" {
   var schedule = new_schedule(Limits {}, 6, ["a", "b", "c", "d", "e", "f", "g"])
   start_trial(edit schedule)
