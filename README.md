@@ -32,7 +32,7 @@ demo/main.stet shows a loop, a prune and an unreadable folder. Build it with `st
 
 | Call | What it does |
 |-|-|
-| `walk.next()` | Returns the next event, or none at the end. It fails with `Interrupted` if its wait is canceled or times out. After a timeout of your own you can call it again, or prune the slow folder. |
+| `walk.next()` | Returns the next event, or none at the end. It fails with `Interrupted` if its wait is canceled or times out. After a timeout of your own you can call it again, or prune the slow folder (see Folders that hang). |
 | `walk.prune(path)` | Delivers nothing more from beneath that folder, and cancels the reads there. The folder can be the one just delivered, one that you're inside, or one that's yet to come. |
 
 An event has a `path` from the root, a `depth` and a `kind`:
@@ -53,7 +53,14 @@ An event has a `path` from the root, a `depth` and a `kind`:
 
 The folders that you're inside are held whole, as in any sorted walk, and don't count as read-ahead.
 
-To list something real, implement `treewalk.Source` (source.stet). It has `open`, `read` and `close`, and its items can come in any order. If your `close` waits, and a deadline or a cancel may stop the whole walk, put that wait in `tasks.uncanceled`. A folder may be listed more than once, because the latest read-ahead is dropped when you're waiting and an earlier folder needs its room.
+To list something real, implement `treewalk.Source` (source.stet). It has `open`, `read` and `close`, and its items can come in any order. If your `close` waits, and a deadline or a cancel may stop the whole walk, put that wait in `tasks.uncanceled`. A folder may be listed more than once, because the latest read-ahead is dropped when you're waiting and an earlier folder needs its room, its handle or its worker.
+
+## Folders that hang
+You can prune a folder and go on, even if its `open`, `read` or `close` is stuck where no cancel reaches it. That folder keeps a handle and a worker until it's closed, and counts against your limits. If that leaves none for the folder that you're waiting for, read-ahead gives way: it's closed, and listed again from its start later. No event shows this.
+
+There are two limits:
+- Your next folder may wait for a canceled one to close. Stuck calls hold it up only while every handle, or every worker, is stuck. So with one handle or one worker, a single stuck call holds up the walk. Allow more of both than you expect to be stuck at once. A dead folder can take more than one, if it was stuck as read-ahead, gave way and was opened again.
+- `run` waits for every stuck call, and closes its folder, before it returns. Your events don't wait for that, so act on them inside `run`.
 
 ## Speed
 These are on four cores, with 16 workers and the default limits. One page in twenty is twenty times as slow.
@@ -87,7 +94,7 @@ A walk has three parts: workers make listings, a schedule behind a lock hands ou
 - A worker only ever starts the earliest known folder, and never one whose path is on the list of prunes. That a path stays on the list until the walk is past it, and no longer, is only tested.
 - No more folders are given out than `handles`, and a worker holds no open folder when it gives up a handle or opens another. That it tells the source to close each one is only tested.
 - The read-ahead in use is just the room of the readings and listings that are held, with what you have yet to give back, and it's within `read_ahead`. A reading has room for the page that it's reading and, as is checked at each page, for the items that it has. A listing that was read ahead keeps room for all of its entries. That your `Walk` gives back the room of just what it has passed is only tested.
-- The folder that you're waiting for is being read, with no limit on its room. The exceptions are that no worker has joined yet, or that a folder which you pruned as you waited is still being closed.
+- The folder that you're waiting for is being read, with no limit on its room. The exceptions are that no worker has joined yet, or that every handle or every worker is taken by a canceled folder, one of which you pruned as you waited. That a canceled folder is then closed as soon as its source allows is only tested.
 - Pruning a folder that you're inside removes just the folders beneath it. The search for one that's ahead finds it if it has started, here or among those that you've collected, and it's then replaced by an empty one. A reading is canceled just when its folder is removed.
 - No signal to wake someone is still queued when the lock is released. That the right ones are woken is only tested.
 
@@ -107,8 +114,10 @@ Each of these panics.
 - The sort is compared with a plain one, on names that start alike or repeat.
 - Prunes, deadlines and early returns cancel the reads that are under way, and a source that ignores a cancel is asked for no more pages. An interrupted listing isn't delivered, and an interrupted walk fails and doesn't just end.
 - Every folder is closed whether you return or fail, however slow the source is.
+- With folders that hang in any call, whether you're waiting for them or they're being read ahead, a healthy folder only times out while every handle or every worker is stuck. The events are still a plain walk's, and stuck folders count against `handles`. Read-ahead doesn't give way again for each later folder, and gets a stuck folder's handle and worker back once that's closed.
 - A source that turns slow gets all of the workers back.
 - test/threads.sh compares walks of millions of entries on real threads with a single-threaded one, and checks that workers which never wait still share their core.
 - test/busy_source.stet checks that a source which blocks is stopped between pages, by a return, a failure, a prune, a deadline or a cancel, whether the workers are tasks or threads.
+- test/dead_mount.stet checks on real threads that a walk gets past an `open` that blocks, when 300,000 folders of read-ahead have to give way.
 - test/prune_cost.stet checks that prunes stay quick with 300,000 folders read ahead.
 - test/read_ahead.stet logs what the source is asked on real threads, and checks from that log that the read-ahead is used and stays within its limit.
