@@ -1,16 +1,13 @@
 # Notes
 
 ## Open questions
-- **Does the limit on memory cover the folders that the caller is inside?** A listing arrives unsorted, so its first entry isn't known until all of it has been read. Any sorted walk therefore holds those folders whole. The limit covers everything else, which is the read-ahead. The alternative is to list a large folder again for each batch of its entries, which takes quadratic time.
-- **Is a folder that two links lead to walked twice?** It is here, as with `find -L`. Only a link back to a folder that the walk is inside counts as a loop. Walking each folder once would mean remembering them all, which no fixed limit allows. The cost is that such links multiply: 24 nested folders, each with a link beside it, give 67 million events.
-- **Should a close outlast a deadline on the whole walk?** A package can only keep waiting for 5 s after a cancel or a deadline from outside. If a read that ignores the cancel uses those up, `close` is still called, but its waits end at once, and the handle may leak. A source can prevent that with `tasks.uncanceled` in its `close`. The package could only do so by asking for all of its user's rights.
-- **Should a name be allowed to be any bytes?** It has to be UTF-8, so a source can't list every file that a Unix disk can hold, and has to escape such a name or fail its folder. The alternative is for names and paths to be bytes.
+None.
 
 ## Rules that must always hold
 1. I get the same entries, order and totals as a single-threaded walk, whatever the delays, and even when links form loops.
 2. Once I've pruned a folder, I get nothing more from beneath it, and the work that had started there is canceled.
 3. No more handles are open than I allowed, stuck ones included, and each one is closed by the time the walk returns.
-4. No more entries are held ahead of me than I allowed.
+4. No more entries are held ahead of me than I allowed. That limit leaves out the folders that I'm inside.
 5. The folder that I need next never waits for read-ahead, however small my limits are, and even after I've pruned a folder that hangs. It may wait for a canceled folder to close, but stuck calls hold it up only while every handle, or every worker, is stuck.
 6. A worker always starts the known folder that comes earliest in the output.
 7. A listing that failed or was interrupted is never passed off as complete.
@@ -18,15 +15,17 @@
 
 ## Other rules
 - Names are ordered by their bytes, with files and folders together. So `a/x` comes before `a.txt`.
-- A name is UTF-8 text. It can't be empty, `.` or `..`, or contain a slash.
+- A name is UTF-8 text, so a source has to escape any other name, or fail its folder. It can't be empty, `.` or `..`, or contain a slash.
 - If a listing has a name twice, as one may while its folder changes, the first is delivered.
 - A folder whose listing fails partway delivers none of its entries, and the walk goes on.
 - A pruned folder still gets its own `folder` and `finished` events. Folders that were open beneath it get no `finished`, but what they had delivered is in its totals.
 - Pruning goes by path, so the same folder is still walked if a link elsewhere leads to it. Empty names and `.` in that path are ignored. Pruning a file, or a folder that has finished, does nothing.
 - A path that's pruned ahead is remembered until the walk gets past it, and doesn't count as read-ahead.
+- A folder that two links lead to is walked twice. A source that doesn't want that can give its links no folder to follow.
 - In the totals, a link that's followed counts as a folder, and a loop counts as a link.
 - Read-ahead is counted in entries and not in bytes, with one more for each folder. What was read ahead for a pruned folder counts until its worker has closed it.
 - When read-ahead gives way for a handle or a worker, every folder that's being read ahead does, since any of them may be stuck too. So do the finished listings that come after the earliest of those. It happens at once, without waiting to see whether the pruned folder is really stuck.
 - While a pruned folder is stuck, read-ahead leaves the caller a handle and a worker besides the stuck ones. So with two of either, no folder starts ahead until it's closed.
 - The caller gives room back in lots, so up to a sixteenth of the read-ahead can still be counted for folders that it has entered.
+- After a cancel or a deadline on the whole walk, it's up to the source to protect a slow `close`.
 - If any worker is canceled, the whole walk stops. The caller still gets the folders that it had collected, and then `Interrupted`.

@@ -53,7 +53,11 @@ An event has a `path` from the root, a `depth` and a `kind`:
 
 The folders that you're inside are held whole, as in any sorted walk, and don't count as read-ahead.
 
-To list something real, implement `treewalk.Source` (source.stet). It has `open`, `read` and `close`, and its items can come in any order. If your `close` waits, and a deadline or a cancel may stop the whole walk, put that wait in `tasks.uncanceled`. A folder may be listed more than once, because the latest read-ahead is dropped when you're waiting and an earlier folder needs its room, its handle or its worker.
+To list something real, implement `treewalk.Source` (source.stet). It has `open`, `read` and `close`, and its items can come in any order.
+- A folder may be listed more than once, because the latest read-ahead is dropped when you're waiting and an earlier folder needs its room, its handle or its worker.
+- A folder that two links lead to is walked twice, and such links multiply when they're nested. If you don't want that, give your links no folder to follow, as `:link(none)`.
+- After a cancel or a deadline on the whole walk, it's up to your source to protect a slow `close`. Its waits end 5 s later, and the handle may leak, unless they're inside `tasks.uncanceled`.
+- Names are UTF-8, so your source has to escape any other name, or fail its folder with `Unreadable`.
 
 ## Folders that hang
 You can prune a folder and go on, even if its `open`, `read` or `close` is stuck where no cancel reaches it. That folder keeps a handle and a worker until it's closed, and counts against your limits. If that leaves none for the folder that you're waiting for, read-ahead gives way: it's closed, and listed again from its start later. No event shows this.
@@ -113,7 +117,7 @@ Each of these panics.
 - A real `Walk` is taken through random interleavings with the workers' steps. After every step, workers have started the earliest known folder with the right ancestors, the entries held are within the limit, the room has been given back, nothing is held or read beneath a pruned folder, prunes that the walk has passed are forgotten, and the caller's folder isn't waiting for read-ahead.
 - The sort is compared with a plain one, on names that start alike or repeat.
 - Prunes, deadlines and early returns cancel the reads that are under way, and a source that ignores a cancel is asked for no more pages. An interrupted listing isn't delivered, and an interrupted walk fails and doesn't just end.
-- Every folder is closed whether you return or fail, however slow the source is.
+- Every folder is closed whether you return or fail, however slow the source is. So is one whose slow `close` is protected, after a deadline or a cancel on the whole walk.
 - With folders that hang in any call, whether you're waiting for them or they're being read ahead, a healthy folder only times out while every handle or every worker is stuck. The events are still a plain walk's, and stuck folders count against `handles`. Read-ahead doesn't give way again for each later folder, and gets a stuck folder's handle and worker back once that's closed.
 - A source that turns slow gets all of the workers back.
 - test/threads.sh compares walks of millions of entries on real threads with a single-threaded one, and checks that workers which never wait still share their core.

@@ -204,6 +204,31 @@ test "read-ahead gets the stuck folder's handle and worker back once that's clos
   expect Calls.get().opens.any(paths => paths.count(path => plain.is_beneath(path, "c")) == 2)
 }
 
+test "a close that the source protects outlasts a deadline or a cancel on the whole walk" {
+  var mounts = Mounts { tree: Tree.new() }
+  mounts.holdups[("", :read)] = :stuck(1m)
+  mounts.holdups[("", :close)] = :stuck(1m)
+  began = Clock.monotonic()
+  if each(true, false) {
+    tasks.limit_waits(1s, () => wait_for_root(mounts))
+  } else {
+    tasks.cancel_when(() => wait_for_root(mounts), () => _ = tasks.sleep(1s))
+  }
+
+  expect Calls.get().open_now.is_empty() and Clock.monotonic() - began >= 2m
+}
+
+fn wait_for_root(mounts: Mounts) {
+  with Walker = treewalk.new(root) {
+    expect treewalk.run(
+      () => treewalk.work(mounts),
+      walk => {
+        for _ in 0..2 { _ = walk.next() }
+      },
+    ) fails Interrupted {}
+  }
+}
+
 // Any folder but the root may hang, in any call, so what's being read ahead can be stuck too. A
 // healthy folder takes well under a minute, and a stuck call outlasts the walk.
 test "a healthy folder is only held up while every handle, or every worker, is stuck" (
