@@ -41,11 +41,16 @@ pub spec fn Schedule.serves_caller(self) -> Bool {
   not @is_caller_waiting
     or (not @outline.has_ready() and match @outline.first_worker() {
       some(worker) => @is_for_caller(worker) and @readings[worker]?.room_wanted == 0
-      none => not @has_worker(:caller)
+      none => @has_none_to_spare()
         and (every worker: Worker { not @is_wanted(worker) })
         and (@readings.size == 0
           or any each in @readings { each?.purpose == :caller and each?.is_canceled == true })
     })
+}
+
+// Every worker is busy, or every handle is in use.
+spec fn Schedule.has_none_to_spare(self) -> Bool {
+  @idle.is_empty() or @budget.handles_for_caller + @budget.handles_ahead == @budget.limits.handles
 }
 
 spec fn Schedule.is_for_caller(self, worker: Worker) -> Bool {
