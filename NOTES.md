@@ -12,6 +12,10 @@ None.
 6. A worker always starts the known folder that comes earliest in the output.
 7. A listing that failed or was interrupted is never passed off as complete.
 8. Read-ahead that gave way is delivered whole and once, as in a single-threaded walk.
+9. If the tree hasn't changed, the events before a bookmark and those of the walk resumed from it are together just those of one unbroken walk, with the same prunes and totals, however often I stop.
+10. However the tree has changed, no entry is delivered twice, and a folder that couldn't be carried on never ends `complete`.
+11. A resumed walk opens only folders that I was inside and those after the bookmark, and none that I had pruned.
+12. Text that isn't a bookmark, is cut short or has one character changed is refused before any folder is opened, and never by a panic.
 
 ## Other rules
 - Names are ordered by their bytes, with files and folders together. So `a/x` comes before `a.txt`.
@@ -29,3 +33,9 @@ None.
 - The caller gives room back in lots, so up to a sixteenth of the read-ahead can still be counted for folders that it has entered.
 - After a cancel or a deadline on the whole walk, it's up to the source to protect a slow `close`.
 - If any worker is canceled, the whole walk stops. The caller still gets the folders that it had collected, and then `Interrupted`.
+- A bookmark is printable ASCII with no spaces, and has to come back exactly, so even a line break after it is refused. It isn't secret or signed: anyone can read its paths, or make one.
+- If the entry that I stopped at has since become a folder, nothing beneath it is delivered. Nor is anything new beneath a folder that had finished.
+- A folder that I was inside is carried on if its path still leads to a folder that the walk can enter, even if it's now a link, or another folder.
+- A bookmark doesn't record that a folder couldn't be carried on. If I stop before its `finished`, the next walk tries it again.
+- If I've pruned the folder that I'm in, a resumed walk gives its `finished` at once, without waiting for the folders above it to be listed.
+- A resumed walk lists the folders that I was inside from the root down, and until it gets back to one, what's left of that folder counts as read-ahead.
