@@ -1,0 +1,72 @@
+// A place in a walk, and the line of text that it's saved as. It has only names and totals, since
+// folder ids can change in a reboot.
+
+import bytes { Bytes }
+import codec
+import crc
+import ./source { Name }
+import ./treewalk { Totals }
+
+// How far the caller has got in a folder that it's inside.
+pub data Level {
+  last: Name? = none,          // the last of its entries that was delivered
+  totals: Totals = Totals {},  // without those of the next level
+}
+
+// A walk that has begun, and has no levels, is over.
+pub data Bookmark {
+  has_begun: Bool = false,
+  levels: List<Level> = [],  // from the root down, so each one's `last` is the next one's folder
+  prunes: List<Text> = [],   // the paths that the walk hasn't passed
+}
+
+Bookmark is Bytes
+
+// The text isn't a bookmark, or it has been cut short or changed.
+pub data BadBookmark {}
+
+BadBookmark is Shown {
+  fn text(self) -> Text { "the text isn't a whole bookmark" }
+}
+
+pub fn Bookmark.line(self) -> Text { with_checksum(codec.base64_url(bytes.encode(self))) }
+
+pub fn Bookmark.parse(line: Str) -> Bookmark fails BadBookmark {
+  bookmark = decode(line) else fail BadBookmark {}
+  if not bookmark.is_possible() { fail BadBookmark {} }
+  bookmark
+}
+
+fn decode(line: Str) -> Bookmark? {
+  body = try without_checksum(line)
+  bytes.try_decode<Bookmark>(try codec.from_base64_exact(body, codec.base64_url_safe))
+}
+
+// The body has no dot, so a line that's cut short never has a whole checksum.
+fn with_checksum(body: Str) -> Text { "{body}.{checksum(body)}" }
+
+fn without_checksum(line: Str) -> Str? {
+  (body, sum) = line.cut('.')
+  if checksum(body) == try sum { body } else { none }
+}
+
+fn checksum(body: Str) -> Text { codec.hex(crc.crc32(0, body).be_bytes()) }
+
+// No walk gets near this, and it leaves half of a Size for the rest of the walk.
+const most_entries = 1 << 55
+
+// Anyone can work out a checksum, so this refuses what no walk could have left, and none could
+// carry on from.
+fn Bookmark.is_possible(self) -> Bool {
+  if not @has_begun { return @levels.is_empty() }
+
+  var entries = 0
+  for depth, Level { last, totals } in @levels {
+    if last is none and depth < @levels.size - 1 { return false }
+    if not 0 <= totals.bytes <= i128(totals.files) << 64 { return false }
+    entries += totals.files + totals.folders + totals.links
+    if entries > most_entries { return false }
+  }
+
+  true
+}
