@@ -14,7 +14,7 @@ import ./source { FolderId, Unreadable }
 import ./trail { Trail }
 import ./treewalk {
   Event, Interrupted, Outcome, Walk, Walker, batch_of, current_schedule, listings_entered, new_walk,
-  start_trial,
+  prunes_kept_by, start_trial,
 }
 
 type Few = Int where 1 <= it <= 5
@@ -251,7 +251,7 @@ fn World.check_prunes(self, schedule: Schedule, listings: Map<Text, Frozen<Listi
     }
   }
 
-  for path in pruned_paths(schedule) {
+  for path in pruned_paths(schedule) + prunes_kept_by(@walk) {
     expect not @events.any(
       event => event.kind is :finished(_, _) and names_in(path) <= names_in(event.path)
     )

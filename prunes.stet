@@ -1,5 +1,5 @@
-// The paths that the caller has pruned ahead of what it has collected. There may be no such folder,
-// so one is forgotten when the walk gets past it, and not when it's found.
+// The paths that the caller has pruned ahead. There may be no such folder, so one is forgotten when
+// the walk gets past it, and not when it's found.
 
 import ./listing { Place }
 import ./specs/sequence { as_route, precedes, route_of }
@@ -24,15 +24,22 @@ pub fn Prunes.forget_before(edit self, place: Place) {
     @paths.has(path) or precedes(as_route(names_in(path)), route_of(place))
   }
 
-  while @in_order.peek() is some(path) and place.compare(names_in(path)) is :later {
-    _ = @paths.swap_remove(path)
-    @in_order.pop(is_earlier)
-  }
+  while @earliest() is some(path) and place.compare(names_in(path)) is :later { @forget_earliest() }
+}
+
+pub fn Prunes.earliest(self) -> Str? { @in_order.peek() }
+
+pub fn Prunes.forget_earliest(edit self) {
+  if @in_order.peek() is some(path) { _ = @paths.swap_remove(path) }
+  @in_order.pop(is_earlier)
 }
 
 pub fn names_in(path: Str) -> List<Str> {
   path.split('/').filter(name => name != "" and name != ".")
 }
 
-// Paths can't be compared as text, since "a/x" comes before "a.txt".
-fn is_earlier(a: Text, b: Text) -> Bool { names_in(a) < names_in(b) }
+// Paths can't be compared as text, since "a/x" comes before "a.txt". These have no empty names.
+pub fn is_earlier(a: Str, b: Str) -> Bool {
+  at = a.bytes.common_prefix(b.bytes).size
+  at < b.size and (at == a.size or a[at] == '/' or (b[at] != '/' and a[at] < b[at]))
+}

@@ -50,6 +50,7 @@ pub unique type Walk {
   frames: List<Frame>,  // from the root down
   prefix: Text,         // what the paths start with in the innermost folder that's been delivered
   batch: Batch,
+  pruned: Prunes = Prunes.new(),  // for a bookmark, since the schedule isn't told of every prune
   history: ProofOnly<List<Event>> = proof_only([]),  // every event so far
 }
   claim all_match(@frames, @history) and @is_in_step()
@@ -106,13 +107,14 @@ pub fn Walk.prune(edit self, path: Str) uses Walker, tasks {
   if @stage is :at_door and shared == here.size and not @batch.is_empty() { @enter() }
   if shared == names.size and shared < @frames.size { return @prune_inside(shared) }
 
-  // It's ahead unless the folder where the two paths part has no such subfolder left.
+  if @has_passed(names.join("/")) { return }
+  @forget_prunes()
+  @pruned.add(names)
+
+  // There's nothing to cancel unless the folder where the two paths part has such a subfolder.
   if @frames.size > 0 {
     depth = min(shared, @frames.size - 1)
-    index = @frames[depth].listing.find_subfolder(names[depth]) else return
-    if index < @frames[depth].next_subfolder { return }
-  } else if @stage is :inside {
-    return
+    if @frames[depth].listing.find_subfolder(names[depth]) is none { return }
   }
 
   match @batch.prune_ahead(names) {
@@ -262,6 +264,7 @@ fn Walk.finish_folder(edit self) -> Event {
   event = Event { path, depth: @frames.size, kind: :finished(frame.totals, frame.listing.ending) }
   proof all_match_after_finished(@frames, @history, event)
   @history = proof_only(@history + [event])
+  @forget_prunes()
   event
 }
 

@@ -11,15 +11,16 @@
 
 pub module
 
-part coordinator, stream, worker, specs/stream, proofs/stream
+part coordinator, stream, resuming, worker, specs/stream, proofs/stream
 
 import tasks { Notify }
 import ./batch { Batch }
+import ./bookmark { Bookmark, Level }
 import ./budget
 import ./listing { Draft, Entry, Listing, Place }
 import ./outline { Job, Worker }
 import ./pace
-import ./prunes { names_in }
+import ./prunes { Prunes, is_earlier, names_in }
 import ./schedule { Schedule }
 import ./source
 import ./trail { Trail }

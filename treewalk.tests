@@ -24,7 +24,7 @@ fn remaining(edit walk: Walk) -> List<Event> {
   events
 }
 
-fn describe(event: Event) -> Text {
+pub fn describe(event: Event) -> Text {
   match event.kind {
     :file(_) => event.path
     :folder => "{event.path}/"
@@ -501,6 +501,8 @@ pub fn batch_of(walk: Walk) -> Batch { walk.batch }
 pub fn listings_entered(walk: Walk) -> List<Frozen<Listing>> {
   walk.frames.map(frame => frame.listing).filter(listing => listing.ending is not :pruned)
 }
+
+pub fn prunes_kept_by(walk: Walk) -> List<Text> { walk.pruned.paths.keys() }
 
 pub fn current_schedule() -> Schedule { Walker.schedule }
 
