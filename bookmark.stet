@@ -4,7 +4,7 @@
 import bytes { Bytes }
 import codec
 import crc
-import ./source { Name }
+import ./source { Item, Name }
 import ./treewalk { Totals }
 
 // How far the caller has got in a folder that it's inside.
@@ -21,6 +21,33 @@ pub data Bookmark {
 }
 
 Bookmark is Bytes
+
+// Returns the path of the last entry that was delivered. If the innermost folder has had none, that
+// entry's name is empty, and so sorts before any other.
+pub fn Bookmark.path(self) -> Text { @levels.map(level => Text(level.last else "")).join("/") }
+
+// Which of a folder's names a walk still needs: those after `last`, and that one too if the caller
+// is inside it.
+pub data Cutoff { last: Str = "", is_inside: Bool = false }
+
+// `start` is a bookmark's path. A folder that isn't on the way there is needed whole, or not at
+// all.
+pub fn Cutoff.of(folder: Str, start: Str) -> Cutoff {
+  rest = start.strip_prefix(folder) else return Cutoff {}
+  beneath = if folder == "" { rest } else { rest.strip_prefix("/") else return Cutoff {} }
+  (last, deeper) = beneath.cut('/')
+  Cutoff { last, is_inside: deeper is not none }
+}
+
+pub fn Cutoff.keeps(self, item: Item) -> Bool {
+  item.name > @last or (item.name == @last and @is_inside)
+}
+
+pub fn Cutoff.trim(self, edit items: List<Item>) {
+  claim items == (old items).filter(item => @keeps(item))
+
+  if @last != "" { items.retain(item => @keeps(item)) }
+}
 
 // The text isn't a bookmark, or it has been cut short or changed.
 pub data BadBookmark {}

@@ -55,3 +55,11 @@ test "whatever is under a right checksum, reading it doesn't panic" (at: u8, noi
   forged = concat([honest.first_items(at), noise, honest[min(at + noise.size, honest.size)..]])
   _ = Bookmark.parse(with_checksum(codec.base64_url(forged))) catch BadBookmark(_) { return }
 }
+
+test "only the folders on the way to a bookmark's path have a cutoff" {
+  expect Cutoff.of("", "ab/c/x") == Cutoff { last: "ab", is_inside: true }
+  expect Cutoff.of("ab", "ab/c/") == Cutoff { last: "c", is_inside: true }
+  expect Cutoff.of("ab/c", "ab/c/x") == Cutoff { last: "x" }
+  expect Cutoff.of("ab/c", "ab/c/") == Cutoff {}
+  expect Cutoff.of(each("a", "abc", "ab/d", "b/c"), "ab/c/x") == Cutoff {}
+}

@@ -8,6 +8,7 @@ pub locked port Walker = Coordinator
 pub port type Coordinator {
   schedule: Schedule,
   page: Size,
+  start: Bookmark,
   caller_wake: Notify,
   ticker_wake: Notify,
   worker_wakes: List<Notify> = [],  // one each, so that a change wakes only the one it concerns
@@ -31,9 +32,16 @@ internal type Arrival = collected | wait(Notify) | stopped
 pub fn new(root: FolderId, limits: Limits = Limits {}) -> Coordinator uses tasks {
   claim result.schedule.budget.limits == limits
 
+  Coordinator.at(root, Bookmark {}, limits)
+}
+
+fn Coordinator.at(root: FolderId, take start: Bookmark, limits: Limits) -> Coordinator {
+  claim result.schedule.budget.limits == limits
+
   Coordinator {
     schedule: Schedule.new(root, limits),
     page: limits.page,
+    start,
     caller_wake: Notify.new(),
     ticker_wake: Notify.new(),
   }
@@ -91,13 +99,14 @@ internal fn Coordinator.prune_ahead(edit self, path: Str) uses tasks {
 
 // For a worker
 
-// Returns a new worker's number, the key that it waits on, and the size of a page.
-internal fn Coordinator.join(edit self) -> (Worker, Notify, Size) uses tasks {
+// Returns a new worker's number, the key that it waits on, the size of a page, and the path that
+// the walk starts after.
+internal fn Coordinator.join(edit self) -> (Worker, Notify, Size, Text) uses tasks {
   wake = Notify.new()
   @worker_wakes.push(wake)
   worker = @schedule.add_worker()
   @send_signals()
-  (worker, wake, @page)
+  (worker, wake, @page, @start.path())
 }
 
 internal fn Coordinator.take_order(edit self, worker: Worker) -> Order? uses tasks {

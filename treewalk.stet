@@ -15,7 +15,7 @@ part coordinator, stream, resuming, worker, specs/stream, proofs/stream
 
 import tasks { Notify }
 import ./batch { Batch }
-import ./bookmark { Bookmark, Level }
+import ./bookmark { Bookmark, Cutoff, Level }
 import ./budget
 import ./listing { Draft, Entry, Listing, Place }
 import ./outline { Job, Worker }

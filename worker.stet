@@ -3,7 +3,7 @@
 part of treewalk
 
 // However a worker ends, the walk stops too, so that the caller can't wait for it forever.
-unique type Shift { worker: Worker, wake: Notify, page: Size } cleanup Walker.stop()
+unique type Shift { worker: Worker, wake: Notify, page: Size, start: Text } cleanup Walker.stop()
 
 // Tells the task that watches a worker when it mustn't cancel it.
 shared port Closing = Flag { set, is_set }
@@ -19,8 +19,8 @@ fn Flag.is_set(self) -> Bool { @is_up }
 pub fn work<S: Source>(source: S) uses Walker, tasks {
   claim never uses Draft.finish except [complete, source, Walker]
 
-  (worker, wake, page) = Walker.join()
-  shift = Shift { worker, wake, page }
+  (worker, wake, page, start) = Walker.join()
+  shift = Shift { worker, wake, page, start }
   var draft = Draft.new(), trail = Trail.new(), handle: S.Handle? = none
 
   loop {
@@ -106,13 +106,18 @@ fn Shift.read_listing<S: Source>(
 
   handle = source.open(trail.path, trail.lineage[trail.lineage.size - 1])
   edit opened = handle else panic("it was just opened")
+  cutoff = Cutoff.of(trail.path, @start)
   spec var pages = List<Page>()
   while tasks.yield_now() {
-    page = source.read(edit opened, @page)
+    var page = source.read(edit opened, @page)
     spec pages += [page]
     if page.items.size > @page { panic("the source returned more than max_items") }
+    cutoff.trim(edit page.items)
     draft.add(page.items)
-    if page.is_last { return complete(edit draft, trail, proof_only(pages)) }
+    if page.is_last {
+      return complete(edit draft, trail, cutoff, proof_only(pages))
+    }
+
     if not @wait_for_room(draft.size()) { break }
   }
 
@@ -120,10 +125,18 @@ fn Shift.read_listing<S: Source>(
 }
 
 // A listing is only made from every page that the source gave, up to the one that it called last.
-inline fn complete(edit draft: Draft, trail: Trail, pages: ProofOnly<List<Page>>) -> Listing {
-  proved require draft.items == pages.flat_map(page => page.items)
+// It leaves out just the items that a bookmark has passed.
+inline fn complete(
+  edit draft: Draft,
+  trail: Trail,
+  cutoff: Cutoff,
+  pages: ProofOnly<List<Page>>,
+) -> Listing {
+  spec items = pages.flat_map(page => page.items).filter(item => cutoff.keeps(item))
+
+  proved require draft.items == items
   proved require pages.last() is some(page) and page.is_last
-  claim result.lists(pages.flat_map(page => page.items), trail.lineage) and draft.items == []
+  claim result.lists(items, trail.lineage) and draft.items == []
 
   draft.finish(trail.lineage)
 }

@@ -11,8 +11,8 @@ fn five_files() -> Tree {
 }
 
 // Gives a worker a minute to read the root, and then stops it.
-fn read_root(source: Watched) -> Frozen<Listing>? {
-  with Walker = new(root, Limits { page: 2 }) {
+fn read_root(source: Watched, start: Bookmark = Bookmark {}) -> Frozen<Listing>? {
+  with Walker = Coordinator.at(root, start, Limits { page: 2 }) {
     (listing, _) = tasks.all(
       () => {
         _ = tasks.sleep(1m)
@@ -32,6 +32,18 @@ test "a worker reads every page, sorts them and closes the folder" {
   listing = try read_root(Watched { tree: five_files() })
   expect listing.entries.map(entry => listing.name(entry)) == ["a", "b", "c", "d", "e"]
   expect Watch.get().opened == [""] and Watch.get().open_now == 0
+}
+
+test "it leaves out what a bookmark has passed, but not the folder that the caller is inside" {
+  (levels, names): (List<Level>, Text) = each(
+    ([Level {}], "abcde"),
+    ([Level { last: "c" }], "de"),
+    ([Level { last: "bb" }], "cde"),
+    ([Level { last: "c" }, Level {}], "cde"),
+  )
+
+  listing = try read_root(Watched { tree: five_files() }, Bookmark { has_begun: true, levels })
+  expect listing.entries.map(entry => listing.name(entry)).join("") == names
 }
 
 test "a folder that fails partway has no items, and is closed" {
