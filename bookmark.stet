@@ -8,13 +8,12 @@ import ./source { Item, Name }
 import ./treewalk { Totals }
 
 // How far the caller has got in a folder that it's inside.
-pub data Level {
+internal data Level {
   last: Name? = none,          // the last of its entries that was delivered
   totals: Totals = Totals {},  // without those of the next level
 }
 
-// A walk that has begun, and has no levels, is over.
-pub data Bookmark {
+internal data Bookmark {
   has_begun: Bool = false,
   levels: List<Level> = [],  // from the root down, so each one's `last` is the next one's folder
   prunes: List<Text> = [],   // the paths that the walk hasn't passed
@@ -22,28 +21,30 @@ pub data Bookmark {
 
 Bookmark is Bytes
 
+internal fn Bookmark.is_over(self) -> Bool { @has_begun and @levels.is_empty() }
+
 // Returns the path of the last entry that was delivered. If the innermost folder has had none, that
 // entry's name is empty, and so sorts before any other.
-pub fn Bookmark.path(self) -> Text { @levels.map(level => Text(level.last else "")).join("/") }
+internal fn Bookmark.path(self) -> Text { @levels.map(level => Text(level.last else "")).join("/") }
 
 // Which of a folder's names a walk still needs: those after `last`, and that one too if the caller
 // is inside it.
-pub data Cutoff { last: Str = "", is_inside: Bool = false }
+internal data Cutoff { last: Str = "", is_inside: Bool = false }
 
 // `start` is a bookmark's path. A folder that isn't on the way there is needed whole, or not at
 // all.
-pub fn Cutoff.of(folder: Str, start: Str) -> Cutoff {
+internal fn Cutoff.of(folder: Str, start: Str) -> Cutoff {
   rest = start.strip_prefix(folder) else return Cutoff {}
   beneath = if folder == "" { rest } else { rest.strip_prefix("/") else return Cutoff {} }
   (last, deeper) = beneath.cut('/')
   Cutoff { last, is_inside: deeper is not none }
 }
 
-pub fn Cutoff.keeps(self, item: Item) -> Bool {
+internal fn Cutoff.keeps(self, item: Item) -> Bool {
   item.name > @last or (item.name == @last and @is_inside)
 }
 
-pub fn Cutoff.trim(self, edit items: List<Item>) {
+internal fn Cutoff.trim(self, edit items: List<Item>) {
   claim items == (old items).filter(item => @keeps(item))
 
   if @last != "" { items.retain(item => @keeps(item)) }
@@ -56,9 +57,9 @@ BadBookmark is Shown {
   fn text(self) -> Text { "the text isn't a whole bookmark" }
 }
 
-pub fn Bookmark.line(self) -> Text { with_checksum(codec.base64_url(bytes.encode(self))) }
+internal fn Bookmark.line(self) -> Text { with_checksum(codec.base64_url(bytes.encode(self))) }
 
-pub fn Bookmark.parse(line: Str) -> Bookmark fails BadBookmark {
+internal fn Bookmark.parse(line: Str) -> Bookmark fails BadBookmark {
   bookmark = decode(line) else fail BadBookmark {}
   if not bookmark.is_possible() { fail BadBookmark {} }
   bookmark

@@ -35,11 +35,21 @@ pub fn new(root: FolderId, limits: Limits = Limits {}) -> Coordinator uses tasks
   Coordinator.at(root, Bookmark {}, limits)
 }
 
+// The same, for a walk that carries on from a line that `Walk.bookmark` returned.
+pub fn resume(root: FolderId, line: Str, limits: Limits = Limits {}) -> Coordinator
+    fails BadBookmark uses tasks {
+  claim if succeeds { result.schedule.budget.limits == limits }
+
+  Coordinator.at(root, Bookmark.parse(line), limits)
+}
+
 fn Coordinator.at(root: FolderId, take start: Bookmark, limits: Limits) -> Coordinator {
   claim result.schedule.budget.limits == limits
 
+  var schedule = Schedule.new(root, limits)
+  if start.is_over() { schedule.prune_ahead([]) }
   Coordinator {
-    schedule: Schedule.new(root, limits),
+    schedule,
     page: limits.page,
     start,
     caller_wake: Notify.new(),
@@ -47,8 +57,10 @@ fn Coordinator.at(root: FolderId, take start: Bookmark, limits: Limits) -> Coord
   }
 }
 
-// Returns false if a walk has begun here before.
-internal fn Coordinator.begin(edit self) -> Bool { not replace(edit @has_begun, true) }
+// Returns where the walk starts, or none if one has begun here before.
+internal fn Coordinator.begin(edit self) -> Bookmark? {
+  if replace(edit @has_begun, true) { none } else { @start }
+}
 
 // Ends the walk. Workers cancel what they're reading, close it and return.
 internal fn Coordinator.stop(edit self) uses tasks {

@@ -1,10 +1,10 @@
 // Takes bookmarks, and resumes from them.
 
 import tasks
-import ./bookmark { Bookmark, Level }
-import ./plain { Prune }
+import ./bookmark { BadBookmark, Bookmark, Level }
+import ./plain
 import ./simulated { Tree, root }
-import ./source { FolderId }
+import ./source { FolderId, Unreadable }
 import ./treewalk { Event, Interrupted, Limits, Totals, Walk, Walker, describe }
 import ./watched { Record, Watch, Watched }
 
@@ -103,4 +103,147 @@ test "asking doesn't wait for a source that's stuck" {
   }
 
   expect line == bookmark_after(3)
+}
+
+// Resuming
+
+// With these, and one worker, nothing is read ahead.
+const tight = Limits { handles: 1, read_ahead: 0 }
+
+// Returns the events of a resumed walk, up to `most` of them, and its bookmark after those. The
+// workers get a minute's start, to open whatever they're going to.
+fn resumed(
+  tree: Tree,
+  line: Str,
+  limits: Limits = Limits {},
+  most: Size = Size.largest(),
+  top: FolderId = root,
+) -> (List<Event>, Text) {
+  source = Watched { tree }
+  with Walker = treewalk.resume(top, line, limits) {
+    treewalk.run(
+      () => tasks.each_index(min(limits.handles, 4), _ => treewalk.work(source)),
+      walk => {
+        _ = tasks.sleep(1m)
+        var events = List<Event>()
+        while events.size < most and walk.next() is some(event) { events.push(event) }
+        (events, walk.bookmark())
+      },
+    )
+  }
+}
+
+fn rest_of(tree: Tree, line: Str) -> List<Text> { resumed(tree, line).0.map(describe) }
+
+const after_a: List<Text> = [
+  "a.txt",
+  "d/",
+  "d/up@loop",
+  "d/z",
+  "d complete 1 0 1 16",
+  "e/",
+  "e/w",
+  "e complete 1 0 0 32",
+]
+
+fn after_x() -> List<Text> {
+  in_a: List<Text> = ["a/b/y", "a/b complete 2 0 0 3", "a/c", "a complete 3 1 0 7"]
+  in_a + after_a + [" complete 6 4 1 63"]
+}
+
+test "a resumed walk gives what would have come next, even if every folder has a new id" {
+  line = bookmark_after(to_x)
+  expect rest_of(tree_of(), line) == after_x()
+
+  var tree = Tree.new(), top = root
+  for _ in 0..10 { top = tree.add_folder(top, "elsewhere") }
+  _ = plant(edit tree, top, files)
+  expect resumed(tree, line, top: top).0.map(describe) == after_x()
+}
+
+test "a bookmark after any number of events gives just the rest" {
+  (count, limits) = (each(0..=17), each(Limits {}, tight))
+  unbroken = plain.walk(tree_of())
+  expect unbroken.size == 17
+  expect resumed(tree_of(), bookmark_after(count), limits).0 == unbroken[count..]
+}
+
+test "so does a chain of walks that each deliver one event" {
+  limits = each(Limits {}, tight)
+  var line = bookmark_after(0), events = List<Event>()
+  loop {
+    (next, saved) = resumed(tree_of(), line, limits, most: 1)
+    events.push(next.first() else break)
+    line = saved
+  }
+
+  expect events == plain.walk(tree_of())
+}
+
+test "folders that the walk had left aren't opened" {
+  (count, opened): (Size, List<Text>) = each((8, ["", "d", "e"]), (17, []))
+  _ = resumed(tree_of(), bookmark_after(count))
+  expect Watch.get().opened.sorted() == opened
+}
+
+type Fate = deleted | file | link_to_root | damaged
+
+test "folders that can't be carried on end unreadable, with the totals that they had" {
+  fate = each(Fate.all)
+  var tree = Tree.new()
+  folders = plant(edit tree, root, if fate is :damaged { files } else { files[3..] })
+  match fate {
+    :deleted => {}
+    :file => tree.add(root, "a", :file(100))
+    :link_to_root => tree.add(root, "a", :link(root))
+    :damaged => tree.damage(folders["a"])
+  }
+
+  unreached = "it couldn't be reached"
+  events = resumed(tree, bookmark_after(to_x)).0
+  expect events[..2] == [
+    lost("a/b", 2, Totals { files: 1, bytes: 1 }, unreached),
+    lost(
+      "a",
+      1,
+      Totals { files: 1, folders: 1, bytes: 1 },
+      if fate is :damaged { "damaged" } else { unreached },
+    ),
+  ]
+
+  expect events[2..].map(describe) == after_a + [" complete 4 4 1 57"]
+}
+
+fn lost(path: Str, depth: Size, totals: Totals, reason: Str) -> Event {
+  Event { path, depth, kind: :finished(totals, :unreadable(Unreadable { reason })) }
+}
+
+test "nothing is delivered from beneath the entry that it stopped at, if that's now a folder" {
+  var sizes = copy files
+  sizes[0] = ("a/b/x/new", 64)
+  expect rest_of(tree_of(sizes), bookmark_after(to_x)) == after_x()
+  expect not Watch.get().opened.has("a/b/x")
+}
+
+test "any name and any totals survive a bookmark" {
+  huge = u64(Int.max_value())
+  folder = "line\nbreak \"\\ 日本"
+  sizes = List.filled_by(4, n => ("{folder}/{n}", huge))
+  tree = tree_of(sizes + [("d/z", 1)])
+  (earlier, line) = resumed(tree, bookmark_after(0), most: 9)
+  expect earlier.last()?.path == "{folder}/2" and line.lines().size == 1
+  expect earlier + resumed(tree, line).0 == plain.walk(tree)
+}
+
+test "a bad bookmark is refused before any folder is opened" {
+  line = bookmark_after(to_x, ["a", "e"])
+  var texts: List<Text> = ["", "hello"]
+  for at in 0..line.size {
+    texts.push(line[..at])
+    texts.push("{line[..at]}{if line[at] == '0' { "1" } else { "0" }}{line[at + 1..]}")
+  }
+
+  for text in texts { expect resumed(tree_of(), text) fails BadBookmark {} }
+
+  expect Watch.get().opened.is_empty()
 }

@@ -1,4 +1,8 @@
-// How a walk marks its place.
+// How a walk marks its place, and how another carries on from there.
+//
+// A resumed walk has a frame for each of the bookmark's folders from the start. The workers list
+// those folders like any others, but without what was passed, and the walk *finds its way back* by
+// putting each listing in its frame, from the root down. A frame that gets none ends unreadable.
 
 part of treewalk
 
@@ -14,7 +18,8 @@ pub fn Walk.bookmark(self) -> Text {
 
 // Returns the name of the last entry that was delivered, or "", which sorts before any name.
 fn Frame.last(self) -> Str {
-  if @next_item == 0 or @listing.ending is :pruned { return "" }
+  if @listing.ending is :pruned { return "" }
+  if @next_item == 0 { return @resumed_after }
   @listing.name(@listing.entries[@next_item - 1])
 }
 
@@ -35,4 +40,46 @@ fn Walk.has_passed(self, path: Str) -> Bool {
 
 inline fn Walk.forget_prunes(edit self) {
   while @pruned.earliest() is some(path) and @has_passed(path) { @pruned.forget_earliest() }
+}
+
+fn Walk.at(start: Bookmark) -> Walk {
+  unreached = Frozen.of(Listing.unreadable(Unreadable { reason: "it couldn't be reached" }))
+  var frames = List<Frame>(), prefix = ""
+  for Level { last, totals } in start.levels {
+    if frames.last() is some(parent) { prefix.add("{parent.resumed_after}/") }
+    frames.push(Frame {
+      listing: unreached,
+      prefix_size: prefix.size,
+      totals,
+      resumed_after: last else "",
+      opened: proof_only(Position { at: 0 }),
+    })
+  }
+
+  way_back: Size? = if frames.is_empty() { none } else { 0 }
+  stage: Stage = if start.has_begun { :inside } else { :before_root }
+  Walk { stage, frames, prefix, batch: Batch.new(), way_back }
+}
+
+fn Walk.find_way_back(edit self) {
+  while @way_back is some(depth) {
+    if @batch.is_empty() { wait_for_listings(edit @batch) }
+    @reenter(depth)
+  }
+}
+
+// Gives a bookmark's folder its listing, which is in the batch.
+fn Walk.reenter(edit self, depth: Size) {
+  listing = take_listing(edit @batch, @frames[..depth])
+  if depth > 0 { @frames[depth - 1].next_subfolder += 1 }
+  @way_back = none
+
+  // The way goes on through its first entry, if that's still there and can be entered.
+  edit frame = @frames[depth]
+  if listing.entries.first() is some(entry) and listing.name(entry) == frame.resumed_after {
+    frame.next_item = 1
+    if entry.kind is :folder | :linked_folder { @way_back = depth + 1 }
+  }
+
+  frame.listing = listing
 }

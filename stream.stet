@@ -35,6 +35,7 @@ type Frame {
   next_item: Size = 0,
   next_subfolder: Size = 0,  // the first that the caller hasn't entered
   totals: Totals = Totals {},
+  resumed_after: Text = "",     // the last name that an earlier walk delivered here
   opened: ProofOnly<Position>,  // where the folder's first event is in the walk's history
 }
 
@@ -51,13 +52,10 @@ pub unique type Walk {
   prefix: Text,         // what the paths start with in the innermost folder that's been delivered
   batch: Batch,
   pruned: Prunes = Prunes.new(),  // for a bookmark, since the schedule isn't told of every prune
+  way_back: Size? = none,  // While it finds its way back, the depth of the next listing.
   history: ProofOnly<List<Event>> = proof_only([]),  // every event so far
 }
   claim all_match(@frames, @history) and @is_in_step()
-
-fn Walk.new() -> Walk {
-  Walk { stage: :before_root, frames: [], prefix: "", batch: Batch.new() }
-}
 
 pub Walk is Iterator {
   // Returns none after the root has finished. If a wait times out, nothing is lost, and the next
@@ -84,7 +82,7 @@ pub Walk is Iterator {
         if @batch.is_empty() { wait_for_listings(edit @batch) }
         @enter()
       }
-      :inside => {}
+      :inside => if @way_back is not none { @find_way_back() }
     }
 
     frame = try @frames.last()
@@ -177,9 +175,7 @@ fn Walk.enter(edit self) {
   proved require @stage is :at_door
   claim @stage is :inside and @frames.size == old @frames.size + 1 and @history == old @history
 
-  listing = @batch.next() else panic("the listing has been collected")
-  if not @is_at_door_of(listing.placed()) { panic("the listing is that of the next subfolder") }
-  if @batch.should_give_back_room() { Walker.give_back_room(edit @batch) }
+  listing = take_listing(edit @batch, @frames)
   if edit @frames.last() is some(parent) {
     parent.next_subfolder += 1
     proof all_match_after_change(old @frames, parent, @history)
@@ -196,10 +192,21 @@ fn Walk.enter(edit self) {
   @stage = :inside
 }
 
+// Returns the listing of the next subfolder of the last of these frames.
+inline fn take_listing(edit batch: Batch, frames: [Frame]) -> Frozen<Listing> {
+  listing = batch.next() else panic("the listing has been collected")
+  if not is_at_door_of(frames, listing.placed()) {
+    panic("the listing is that of the next subfolder")
+  }
+
+  if batch.should_give_back_room() { Walker.give_back_room(edit batch) }
+  listing
+}
+
 // The schedule's order is proved, but a proof can't follow a batch through the lock and back.
-fn Walk.is_at_door_of(self, place: Place) -> Bool {
-  place.depth == @frames.size
-    and if @frames.last() is some(parent) {
+fn is_at_door_of(frames: [Frame], place: Place) -> Bool {
+  place.depth == frames.size
+    and if frames.last() is some(parent) {
       place.parent.serial == parent.listing.serial and place.index == parent.next_subfolder
     } else {
       true

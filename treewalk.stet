@@ -36,13 +36,14 @@ pub type Unreadable = source.Unreadable
 pub type Limits = budget.Limits
 pub type Count = budget.Count
 pub type Ending = listing.Ending
+pub type BadBookmark = bookmark.BadBookmark
 
 // Gives `consume` the walk's events, while `workers` calls `work` on as many threads or tasks as it
 // likes. Once `consume` has returned or failed, whatever is still being read is canceled and
 // closed, and this returns or fails in the same way.
 pub fn run<R: Owned, E>(workers: fn(), consume: concurrent fn(edit Walk) -> R fails E) -> R fails E
     uses Walker, tasks {
-  if not Walker.begin() { panic("each walk needs a Walker of its own") }
+  start = Walker.begin() else panic("each walk needs a Walker of its own")
 
   // Only the first function of an `all` may start threads.
   (_, exit, _) = tasks.all(
@@ -51,7 +52,7 @@ pub fn run<R: Owned, E>(workers: fn(), consume: concurrent fn(edit Walk) -> R fa
       Walker.stop()
     },
     () => {
-      var walk = Walk.new()
+      var walk = Walk.at(start)
       ended = Exit<R, E>.returned(consume(edit walk)) catch e { Exit<R, E>.failed(e) }
       Walker.stop()
       ended

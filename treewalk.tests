@@ -493,7 +493,7 @@ test "names of any size and in any script are delivered whole" (seed: u64) {
 
 // These let interleavings.tests see inside.
 
-pub fn new_walk() -> Walk { Walk.new() }
+pub fn new_walk() -> Walk { Walk.at(Bookmark {}) }
 
 pub fn batch_of(walk: Walk) -> Batch { walk.batch }
 
