@@ -46,7 +46,9 @@ pub fn resume(root: FolderId, line: Str, limits: Limits = Limits {}) -> Coordina
 fn Coordinator.at(root: FolderId, take start: Bookmark, limits: Limits) -> Coordinator {
   claim result.schedule.budget.limits == limits
 
+  // The workers may start before the caller does, so these can't be left to its Walk.
   var schedule = Schedule.new(root, limits)
+  for path in start.prunes { schedule.prune_ahead(names_in(path)) }
   if start.is_over() { schedule.prune_ahead([]) }
   Coordinator {
     schedule,

@@ -6,9 +6,10 @@ import random
 import sim
 import tasks
 import ./plain { Prune }
+import ./restarts { after_a, after_x, bookmark_after, to_x, tree_of }
 import ./simulated { Delays, Tree, root }
 import ./source { FolderId, Page, Source, Unreadable }
-import ./treewalk { Event, Interrupted, Limits, Totals, Walk, Walker }
+import ./treewalk { Event, Interrupted, Limits, Totals, Walk, Walker, describe }
 import ./watched { Handle }
 
 type Few = Int where 1 <= it <= 5
@@ -269,4 +270,58 @@ test "a healthy folder is only held up while every handle, or every worker, is s
   log = Calls.get()
   expect log.most_open() <= handles and log.open_now.is_empty()
   expect backup.events == plain.walk(mounts.tree, backup.prunes)
+}
+
+// Resumes after "a/b/x", with a folder on the way back that takes 3 s to open. Each time that a
+// wait runs out, the caller prunes the next of these paths. Returns a bookmark from the first
+// timeout.
+fn resume_past(stuck: Str, paths: List<Text>) -> (Backup, Text) {
+  sim.set_max_delay(0ms)
+  var mounts = Mounts { tree: tree_of() }
+  mounts.holdups[(Text(stuck), :open)] = :stuck(3s)
+  with Walker = treewalk.resume(root, bookmark_after(to_x), Limits { handles: 2 }) {
+    treewalk.run(
+      () => cores.each(2, _ => treewalk.work(mounts)),
+      walk => {
+        var seen = Backup {}, lines = List<Text>()
+        for path in paths {
+          expect tasks.limit_waits(200ms, () => walk.next()) fails Interrupted {}
+          lines.push(walk.bookmark())
+          walk.prune(path)
+          expect seen.step(edit walk, 0s)
+        }
+
+        while seen.step(edit walk, 200ms) {}
+        expect seen.prunes.is_empty() and seen.stuck_at_end == 1
+        (seen, lines[0])
+      },
+    )
+  }
+}
+
+test "a folder that hangs on the way back to a bookmark can be pruned" {
+  (backup, line) = resume_past("a", ["a"])
+  expect describe(backup.events[0]) == "a pruned 1 1 0 1"
+  expect backup.events[1..].map(describe) == after_a + [" complete 4 4 1 57"]
+  expect Calls.get().most_open() == 2 and Calls.get().open_now.is_empty()
+
+  healthy = tree_of()
+  events = with Walker = treewalk.resume(root, line) {
+    treewalk.run(
+      () => treewalk.work(healthy),
+      walk => {
+        var seen = Backup {}
+        while seen.step(edit walk, 1m) {}
+        seen.events
+      },
+    )
+  }
+
+  expect events.map(describe) == after_x()
+}
+
+test "a caller that can't tell which one hangs can prune its way up to it" {
+  (backup, _) = resume_past("", ["a/b", "a", ""])
+  expect backup.events.map(describe)
+    == ["a/b pruned 1 0 0 1", "a pruned 1 1 0 1", " pruned 1 2 0 1"]
 }

@@ -21,7 +21,7 @@ const files: List<(Text, u64)> = [
 ]
 
 // "a/b/x" is the fourth event.
-const to_x = 4
+pub const to_x = 4
 
 // Adds these files beneath `top`, with a link back to it at "d/up". Returns the folders by path.
 fn plant(edit tree: Tree, top: FolderId, sizes: [(Text, u64)]) -> Map<Text, FolderId> {
@@ -43,14 +43,14 @@ fn plant(edit tree: Tree, top: FolderId, sizes: [(Text, u64)]) -> Map<Text, Fold
   folders
 }
 
-fn tree_of(sizes: [(Text, u64)] = files) -> Tree {
+pub fn tree_of(sizes: [(Text, u64)] = files) -> Tree {
   var tree = Tree.new()
   _ = plant(edit tree, root, sizes)
   tree
 }
 
 // The caller gives the workers a minute to read ahead, or doesn't, and then prunes these paths.
-fn bookmark_after(events: Size, prunes: List<Text> = [], pause: Duration = 0s) -> Text {
+pub fn bookmark_after(events: Size, prunes: List<Text> = [], pause: Duration = 0s) -> Text {
   tree = tree_of()
   with Walker = treewalk.new(root) {
     treewalk.run(
@@ -135,7 +135,7 @@ fn resumed(
 
 fn rest_of(tree: Tree, line: Str) -> List<Text> { resumed(tree, line).0.map(describe) }
 
-const after_a: List<Text> = [
+pub const after_a: List<Text> = [
   "a.txt",
   "d/",
   "d/up@loop",
@@ -146,7 +146,7 @@ const after_a: List<Text> = [
   "e complete 1 0 0 32",
 ]
 
-fn after_x() -> List<Text> {
+pub fn after_x() -> List<Text> {
   in_a: List<Text> = ["a/b/y", "a/b complete 2 0 0 3", "a/c", "a complete 3 1 0 7"]
   in_a + after_a + [" complete 6 4 1 63"]
 }
@@ -245,5 +245,49 @@ test "a bad bookmark is refused before any folder is opened" {
 
   for text in texts { expect resumed(tree_of(), text) fails BadBookmark {} }
 
+  expect Watch.get().opened.is_empty()
+}
+
+// Pruning
+
+test "prunes hold through a bookmark, and through another that's taken before any event" {
+  var line = bookmark_after(to_x, ["a", "e"], pause: each(0s, 1m))
+  if each(false, true) { line = resumed(tree_of(), line, most: 0).1 }
+  expect rest_of(tree_of(), line) == [
+    "a pruned 1 1 0 1",
+    "a.txt",
+    "d/",
+    "d/up@loop",
+    "d/z",
+    "d complete 1 0 1 16",
+    "e/",
+    "e pruned 0 0 0 0",
+    " complete 3 4 1 25",
+  ]
+
+  expect Set.of(Watch.get().opened) == Set.of(["", "d"])
+}
+
+test "what sorts after a bookmark is as it is now, and a prune holds for a folder that's new" {
+  line = bookmark_after(to_x, ["f"])
+  made: List<(Text, u64)> = [("a/b/w", 64), ("a/b/z", 128), ("A/q", 256), ("f/q", 256)]
+  in_a: List<Text> = ["a/b/y", "a/b/z", "a/b complete 3 0 0 131", "a/c", "a complete 4 1 0 135"]
+  expect rest_of(tree_of(made + files[1..]), line)
+    == in_a + after_a + ["f/", "f pruned 0 0 0 0", " complete 7 5 1 191"]
+  expect Watch.get().opened.sorted() == ["", "a", "a/b", "d", "e"]
+}
+
+test "a pruned folder ends pruned, even if the one above it is gone" {
+  events = resumed(tree_of(files[3..]), bookmark_after(to_x, ["a/b"])).0
+  expect describe(events[0]) == "a/b pruned 1 0 0 1"
+  expect events[1]
+    == lost("a", 1, Totals { files: 1, folders: 1, bytes: 1 }, "it couldn't be reached")
+}
+
+test "nothing is opened if the root was pruned" {
+  (count, rest): (Size, List<Text>) =
+    each((0, ["/", " pruned 0 0 0 0"]), (1, [" pruned 0 0 0 0"]), (to_x, [" pruned 1 2 0 1"]))
+
+  expect rest_of(tree_of(), bookmark_after(count, [""])) == rest
   expect Watch.get().opened.is_empty()
 }

@@ -58,11 +58,18 @@ fn Walk.at(start: Bookmark) -> Walk {
 
   way_back: Size? = if frames.is_empty() { none } else { 0 }
   stage: Stage = if start.has_begun { :inside } else { :before_root }
-  Walk { stage, frames, prefix, batch: Batch.new(), way_back }
+  var walk = Walk { stage, frames, prefix, batch: Batch.new(), way_back }
+  for path in start.prunes { walk.pruned.add(names_in(path)) }
+  if way_back is not none and walk.pruned.paths.has(walk.path()) { walk.abandon_frame() }
+  walk
 }
 
+// Says whether the folder at this depth is a bookmark's, and may yet get its listing.
+fn Walk.is_returning_to(self, depth: Size) -> Bool { @way_back is some(next) and next <= depth }
+
+// A pruned folder can finish without any listing, so that doesn't wait for those above it.
 fn Walk.find_way_back(edit self) {
-  while @way_back is some(depth) {
+  while @way_back is some(depth) and not @frames.is_empty() and not @is_in_pruned_folder() {
     if @batch.is_empty() { wait_for_listings(edit @batch) }
     @reenter(depth)
   }
@@ -73,6 +80,7 @@ fn Walk.reenter(edit self, depth: Size) {
   listing = take_listing(edit @batch, @frames[..depth])
   if depth > 0 { @frames[depth - 1].next_subfolder += 1 }
   @way_back = none
+  if depth == @frames.size { return }  // It was pruned, and has already finished.
 
   // The way goes on through its first entry, if that's still there and can be entered.
   edit frame = @frames[depth]

@@ -112,16 +112,22 @@ pub fn Walk.prune(edit self, path: Str) uses Walker, tasks {
   // There's nothing to cancel unless the folder where the two paths part has such a subfolder.
   if @frames.size > 0 {
     depth = min(shared, @frames.size - 1)
-    if @frames[depth].listing.find_subfolder(names[depth]) is none { return }
+    is_missing = @frames[depth].listing.find_subfolder(names[depth]) is none
+    if is_missing and not @is_returning_to(depth) { return }
   }
 
-  match @batch.prune_ahead(names) {
+  cancel_ahead(edit @batch, names)
+}
+
+// Cancels the work on a folder whose listing the caller hasn't taken, and beneath it.
+inline fn cancel_ahead(edit batch: Batch, names: [Str]) {
+  match batch.prune_ahead(names) {
     :nothing => {}
     :what_is_beneath => Walker.prune_front(names.size)
-    :everything => Walker.prune_ahead(path)
+    :everything => Walker.prune_ahead(names.join("/"))
   }
 
-  if @batch.should_give_back_room() { Walker.give_back_room(edit @batch) }
+  if batch.should_give_back_room() { Walker.give_back_room(edit batch) }
 }
 
 fn Walk.prune_inside(edit self, depth: Size) {
@@ -132,9 +138,14 @@ fn Walk.prune_inside(edit self, depth: Size) {
     and frame.listing.ending is :pruned
     and frame.listing.entries.is_empty()
 
-  @batch.prune_inside(depth)
-  if @batch.is_empty() { Walker.prune_front(depth) }
-  if @batch.should_give_back_room() { Walker.give_back_room(edit @batch) }
+  if @is_returning_to(depth) {
+    cancel_ahead(edit @batch, names_in(@prefix)[..depth])
+  } else {
+    @way_back = none
+    @batch.prune_inside(depth)
+    if @batch.is_empty() { Walker.prune_front(depth) }
+    if @batch.should_give_back_room() { Walker.give_back_room(edit @batch) }
+  }
 
   while @frames.size > depth + 1 {
     @abandon_frame()
