@@ -1,14 +1,20 @@
 // Takes bookmarks, and resumes from them.
 
+import cores
+import random
 import tasks
 import ./bookmark { BadBookmark, Bookmark, Level }
-import ./plain
+import ./plain { Prune }
+import ./prunes { names_in }
 import ./simulated { Tree, root }
 import ./source { FolderId, Unreadable }
 import ./treewalk { Event, Interrupted, Limits, Totals, Walk, Walker, describe }
 import ./watched { Record, Watch, Watched }
 
 with Watch = Record {}
+
+type Few = Int where 1 <= it <= 5
+type Room = Int where 0 <= it <= 40
 
 // The ticket's tree.
 const files: List<(Text, u64)> = [
@@ -290,4 +296,109 @@ test "nothing is opened if the root was pruned" {
 
   expect rest_of(tree_of(), bookmark_after(count, [""])) == rest
   expect Watch.get().opened.is_empty()
+}
+
+// Generated walks
+
+// A walk that's stopped again and again.
+data Journey { line: Text, events: List<Event> = [], prunes: List<Prune> = [] }
+
+fn Journey.is_over(self) -> Bool { @events.size > 1 and not plain.is_unfinished(@events, "") }
+
+// Resumes for a few events, with some waits that time out and some prunes of any of `paths`.
+fn Journey.go_on(
+  self,
+  source: Watched,
+  paths: [Text],
+  threads: Size,
+  limits: Limits,
+  seed: u64,
+) -> Journey {
+  with Walker = treewalk.resume(root, @line, limits) {
+    treewalk.run(
+      () => cores.each(threads, _ => treewalk.work(source)),
+      walk => {
+        var rng = random.new(seed), journey = self
+        for _ in 0..rng.below(25) {
+          if rng.below(12) == 0 {
+            near = journey.events.last()?.path else ""
+            path = Text(match rng.below(5) {
+              0 => near
+              1 => near.cut_last('/').0
+              else => paths[rng.below(paths.size)]
+            })
+
+            if path == "" and rng.chance(0.9) { continue }
+            journey.prunes.push(Prune { after: journey.events.size, path })
+            walk.prune(path)
+          } else {
+            patience = [0s, 5ms, 1h][rng.below(3)]
+            next = tasks.limit_waits(patience, () => walk.next()) catch Interrupted(_) { continue }
+            if next is some(event) { journey.events.push(event) } else { expect journey.is_over() }
+          }
+        }
+
+        journey.line = walk.bookmark()
+        journey
+      },
+    )
+  }
+}
+
+// Checks each stretch against the plain walk, and what it opens against the events before it.
+fn travel(trees: [Tree], threads: Size, limits: Limits, seed: u64) -> Journey {
+  paths = trees.flat_map(tree => plain.walk(tree).map(event => event.path))
+  var rng = random.new(seed), journey = Journey { line: bookmark_after(0) }
+  while not journey.is_over() {
+    source = Watched { tree: trees[rng.below(trees.size)] }
+    opened_before = Watch.get().opened.size
+    next = journey.go_on(source, paths, threads, limits, rng.next())
+    expected = plain.carry_on(source.tree, next.prunes, journey.events)
+    expect next.events == expected.first_items(next.events.size)
+    for path in Watch.get().opened[opened_before..] { expect journey.may_open(path) }
+    journey = next
+  }
+
+  expect Watch.get().most_open <= limits.handles and Watch.get().open_now == 0
+  journey
+}
+
+fn Journey.may_open(self, path: Str) -> Bool {
+  if @prunes.any(prune => path == prune.path or plain.is_beneath(path, prune.path)) { return false }
+  plain.is_unfinished(@events, path) or @events.all(event => {
+    names_in(event.path) < names_in(path)
+      and (plain.is_unfinished(@events, event.path) or not plain.is_beneath(path, event.path))
+  })
+}
+
+test "however often a walk is stopped, its events are those of an unbroken one" (
+  seed: u64,
+  threads: Few,
+  handles: Few,
+  page: Few,
+  read_ahead: Room,
+) {
+  tree = plain.tangled_tree(seed)
+  journey = travel([tree], threads, Limits { handles, read_ahead, page }, seed)
+  expect journey.events == plain.walk(tree, journey.prunes)
+}
+
+test "however the tree changes, each stretch is the plain walk's, and nothing comes twice" (
+  seed: u64,
+  threads: Few,
+  handles: Few,
+  page: Few,
+  read_ahead: Room,
+) {
+  tree = plain.tangled_tree(seed)
+  trees: List<Tree> = [
+    tree,
+    plain.changed_tree(tree, seed, 10),
+    plain.changed_tree(tree, seed +% 1, 30),
+  ]
+  journey = travel(trees, threads, Limits { handles, read_ahead, page }, seed)
+  entries = journey.events.filter(event => event.kind is not :finished(_, _))
+  for at in 1..entries.size {
+    expect names_in(entries[at - 1].path) < names_in(entries[at].path)
+  }
 }
