@@ -4,6 +4,7 @@
 
 import random
 import tasks
+import ./bookmark { Bookmark, Cutoff }
 import ./budget { Limits }
 import ./listing { Draft, Listing }
 import ./outline { path_of }
@@ -13,8 +14,8 @@ import ./simulated { Handle, Tree }
 import ./source { FolderId, Unreadable }
 import ./trail { Trail }
 import ./treewalk {
-  Event, Interrupted, Outcome, Walk, Walker, batch_of, current_schedule, listings_entered, new_walk,
-  prunes_kept_by, start_trial,
+  Event, Interrupted, Outcome, Walk, Walker, batch_of, current_schedule, listings_entered,
+  prunes_kept_by, start_trial, walk_at, way_back_of,
 }
 
 type Few = Int where 1 <= it <= 5
@@ -32,10 +33,12 @@ type World {
   limits: Limits,
   walk: Walk,
   hands: List<Hand>,  // by worker
+  start: Text = "",   // the path of the bookmark that this walk was resumed from
   events: List<Event> = [],
   prunes: List<Prune> = [],
-  reached: Set<Text> = Set.of([""]),  // the folders whose first event has been delivered
+  reached: Set<Text> = Set.of([""]),  // the folders that this walk has announced or got back to
   is_waiting: Bool = false,           // for the last of those
+  has_begun_before: Bool = false,
   is_over: Bool = false,
 }
 
@@ -53,12 +56,45 @@ test "they also hold with room to spare, where a worker goes straight on" (seed:
   run_steps(seed, 5, Limits { read_ahead: 200, page })
 }
 
-fn run_steps(seed: u64, workers: Size, limits: Limits) {
+test "they also hold in resumed walks, from before those have found their way back" (
+  seed: u64,
+  workers: Few,
+  handles: Few,
+  page: Few,
+  read_ahead: Room,
+) {
+  run_steps(seed, workers, Limits { handles, read_ahead, page }, stop_percent: 3)
+}
+
+fn run_steps(seed: u64, workers: Size, limits: Limits, stop_percent: Size = 0) {
   var tree = plain.tangled_tree(seed), rng = random.new(seed), pace_rng = random.stream(seed, 1)
   tree.delays = simulated.Delays {}
-  paths = plain.walk(tree).map(event => event.path)
-  var world = World { tree, limits, walk: new_walk(), hands: List.filled_by(workers, _ => Hand {}) }
-  with Walker = treewalk.new(simulated.root, limits) {
+  hands = List.filled_by(workers, _ => Hand {})
+  var world = World { tree, limits, walk: walk_at(Bookmark {}), hands }
+  while not world.is_over {
+    line = world.walk.bookmark()
+    start = Bookmark.parse(line)
+    world.walk = walk_at(start)
+    world.start = start.path()
+    world.has_begun_before = start.has_begun
+    world.hands = hands
+    world.reached = Set.of([""])
+    world.is_waiting = false
+    world.run_from(line, stop_percent, edit rng, edit pace_rng)
+  }
+}
+
+// Runs until the walk is over, or stops at some step.
+fn World.run_from(
+  edit self,
+  line: Str,
+  stop_percent: Size,
+  edit rng: random.Rng,
+  edit pace_rng: random.Rng,
+) {
+  paths = plain.walk(@tree).map(event => event.path)
+  workers = @hands.size
+  with Walker = treewalk.resume(simulated.root, line, @limits) {
     for _ in 0..workers { _ = Walker.join() }
 
     // Some callers fall far behind the workers, and others keep up.
@@ -67,48 +103,65 @@ fn run_steps(seed: u64, workers: Size, limits: Limits) {
     // Some give up on folders that they're waiting for, and some sources are slow to let go.
     give_up_percent = [0, 0, 2, 10][rng.below(4)]
     close_percent = [100, 5][rng.below(2)]
-    while not world.is_over {
-      world.check()
+    while not @is_over {
+      @check()
+      if stop_percent > 0 and rng.below(100) < stop_percent { return }
       if rng.below(100) == 0 {
-        near = Text(world.events.last()?.path else "")
-        world.prune(match rng.below(6) {
+        near = Text(@events.last()?.path else "")
+        @prune(match rng.below(6) {
           0 => near
           1 => near.cut_last('/').0
           2 | 3 => join(paths[rng.below(paths.size)], ["0", "a", "b0", "ü"][rng.below(4)])
           else => paths[rng.below(paths.size)]
         })
-      } else if world.is_waiting and world.events.size > 1 and rng.below(100) < give_up_percent {
-        world.prune(Text(world.events.last()?.path else ""))
+      } else if @is_waiting and @events.size > 1 and rng.below(100) < give_up_percent {
+        @prune(Text(@events.last()?.path else ""))
       } else if pace_rng.below(50) == 0 {
         if Walker.is_tick_due() { Walker.end_tick() } else { start_trial() }
       } else if rng.below(100) < caller_percent {
-        world.step_caller()
+        @step_caller()
       } else {
         worker = rng.below(workers)
         if current_schedule().status(worker) is not :canceled or rng.below(100) < close_percent {
-          world.step_worker(worker)
+          @step_worker(worker)
         }
       }
     }
 
-    expect world.events == plain.walk(world.tree, world.prunes)
-    for worker in 0..workers { world.step_worker(worker) }
-    world.check()
+    expect @events == plain.walk(@tree, @prunes)
+    for worker in 0..workers { @step_worker(worker) }
+    @check()
     budget = current_schedule().budget
     expect budget.handles_ahead + budget.handles_for_caller == 0
-    expect budget.room_used == batch_of(world.walk).room_freed
+    expect budget.room_used == batch_of(@walk).room_freed
   }
 }
 
 // The caller takes its next event, if it can have that without waiting.
 fn World.step_caller(edit self) {
   @is_waiting = true
-  next = tasks.limit_waits(0s, () => @walk.next()) catch Interrupted(_) { return }
+  next = tasks.limit_waits(0s, () => @walk.next()) catch Interrupted(_) {
+    @note_way_back()
+    return
+  }
+
+  @note_way_back()
   @is_waiting = false
   @is_over = next is none
   event = next else return
   if event.kind is :folder | :linked_folder { @reached.add(event.path) }
   @events.push(event)
+}
+
+// Returns the bookmark's folder at this depth.
+fn World.on_the_way(self, depth: Size) -> Text { names_in(@start)[..depth].join("/") }
+
+fn World.began_inside(self, path: Str) -> Bool {
+  @has_begun_before and (path == "" or plain.is_beneath(@start, path))
+}
+
+fn World.note_way_back(edit self) {
+  for depth in 0..=(way_back_of(@walk) else @start.count("/")) { @reached.add(@on_the_way(depth)) }
 }
 
 fn World.prune(edit self, path: Str) {
@@ -124,7 +177,7 @@ fn World.step_worker(edit self, worker: Size) {
     :idle | :stalled => return
     :canceled => _ = Walker.take_order(worker)
     :reading => {
-      outcome = hand.read_page(@tree, @limits.page) catch Unreadable(problem) {
+      outcome = hand.read_page(@tree, @limits.page, @start) catch Unreadable(problem) {
         some(Listing.unreadable(problem))
       }
 
@@ -142,13 +195,14 @@ fn World.step_worker(edit self, worker: Size) {
   hand.is_busy = false
 }
 
-fn Hand.read_page(edit self, tree: Tree, size: Size) -> Listing? {
+fn Hand.read_page(edit self, tree: Tree, size: Size, start: Str) -> Listing? {
   if @handle is none {
     @handle = tree.open(@trail.path, @trail.lineage[@trail.lineage.size - 1])
   }
 
   edit handle = @handle else panic("it's open")
-  page = tree.read(edit handle, size)
+  var page = tree.read(edit handle, size)
+  Cutoff.of(@trail.path, start).trim(edit page.items)
   @draft.add(page.items)
   if page.is_last { @draft.finish(@trail.lineage) } else { none }
 }
@@ -251,7 +305,12 @@ fn World.check_prunes(self, schedule: Schedule, listings: Map<Text, Frozen<Listi
     }
   }
 
-  for path in pruned_paths(schedule) + prunes_kept_by(@walk) {
+  // A bookmark's own folders are pruned ahead, though what's beneath them may have finished. The
+  // schedule may only get to one after its `finished`, and never does to a finished walk's root.
+  kept = pruned_paths(schedule).filter(path => not @began_inside(path))
+    + prunes_kept_by(@walk)
+      .filter(path => not (@began_inside(path) and plain.is_unfinished(@events, path)))
+  for path in kept {
     expect not @events.any(
       event => event.kind is :finished(_, _) and names_in(path) <= names_in(event.path)
     )
@@ -262,7 +321,7 @@ fn World.check_prunes(self, schedule: Schedule, listings: Map<Text, Frozen<Listi
 // one of those is the caller's own.
 fn World.check_caller_is_served(self, schedule: Schedule, listings: Map<Text, Frozen<Listing>>) {
   if not @is_waiting { return }
-  path = @events[@events.size - 1].path
+  path = way_back_of(@walk).map(depth => @on_the_way(depth)) else @events[@events.size - 1].path
   if listings.has(path) { return }
   statuses = List.filled_by(@hands.size, worker => schedule.status(worker))
   is_stuck = statuses.count(status => status is :canceled) == min(@limits.handles, @hands.size)

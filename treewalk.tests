@@ -493,13 +493,18 @@ test "names of any size and in any script are delivered whole" (seed: u64) {
 
 // These let interleavings.tests see inside.
 
-pub fn new_walk() -> Walk { Walk.at(Bookmark {}) }
+pub fn walk_at(start: Bookmark) -> Walk { Walk.at(start) }
+
+pub fn way_back_of(walk: Walk) -> Size? { walk.way_back }
 
 pub fn batch_of(walk: Walk) -> Batch { walk.batch }
 
-// Returns the listings of the folders that the caller is inside, and hasn't pruned.
+// Returns the listings of the folders that the caller is inside, and hasn't pruned or yet to get
+// back to.
 pub fn listings_entered(walk: Walk) -> List<Frozen<Listing>> {
-  walk.frames.map(frame => frame.listing).filter(listing => listing.ending is not :pruned)
+  walk.frames
+    .map(frame => frame.listing)
+    .filter(listing => listing.ending is not :pruned and listing.place is not none)
 }
 
 pub fn prunes_kept_by(walk: Walk) -> List<Text> { walk.pruned.paths.keys() }
