@@ -8,12 +8,12 @@ pub locked port Walker = Coordinator
 pub port type Coordinator {
   schedule: Schedule,
   page: Size,
-  start: Bookmark,
   caller_wake: Notify,
   ticker_wake: Notify,
   worker_wakes: List<Notify> = [],  // one each, so that a change wakes only the one it concerns
   has_begun: Bool = false,
   is_stopped: Bool = false,
+  start: Bookmark,
 }
   claim @schedule.is_sound() and @schedule.serves_caller()
 

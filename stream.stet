@@ -224,7 +224,7 @@ fn is_at_door_of(frames: [Frame], place: Place) -> Bool {
     }
 }
 
-fn Walk.next_entry(edit self) -> Event {
+inline fn Walk.next_entry(edit self) -> Event {
   proved require @stage is :inside
   claim @history == old @history + [result] and result.kind is not :finished(_, _)
 

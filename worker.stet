@@ -93,7 +93,7 @@ fn close<S: Source>(source: S, edit handle: S.Handle?) {
   as_cleanup(() => if handle.take() is some(opened) { source.close(opened) })
 }
 
-fn Shift.read_listing<S: Source>(
+inline fn Shift.read_listing<S: Source>(
   self,
   source: S,
   trail: Trail,
