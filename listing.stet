@@ -32,6 +32,7 @@ pub type Listing {
 }
   claim are_in_order(@entries, @names.bytes)
   claim are_subfolders_of(@subfolders, @entries)
+  claim @ending is :complete or @entries.is_empty()
   claim every entry in @entries { entry.start <= entry.end }
   claim every subfolder in @subfolders { subfolder.start <= subfolder.end <= @names.size }
 

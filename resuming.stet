@@ -43,23 +43,48 @@ inline fn Walk.forget_prunes(edit self) {
 }
 
 fn Walk.at(start: Bookmark) -> Walk {
+  require start.has_begun or start.levels.is_empty()
+  claim result.history == [] and result.saved == start.levels
+
   unreached = Frozen.of(Listing.unreadable(Unreadable { reason: "it couldn't be reached" }))
   var frames = List<Frame>(), prefix = ""
-  for Level { last, totals } in start.levels {
+  for depth, Level { last, totals } in start.levels {
+    invariant frames.size == depth and prefix.bytes == saved_prefix(start.levels, depth - 1)
+    invariant every at, frame in frames {
+      frame.restores(start.levels, at)
+        and identical(frame.listing, unreached)
+        and frame.opened.prefix.is_prefix_of(prefix.bytes)
+    }
+
+    invariant every j in 0..frames.size {
+      every i in 0..j { frames[i].prefix_size <= frames[j].prefix_size }
+    }
+
     if frames.last() is some(parent) { prefix.add("{parent.resumed_after}/") }
     frames.push(Frame {
       listing: unreached,
       prefix_size: prefix.size,
       totals,
       resumed_after: last else "",
-      opened: proof_only(Position { at: 0 }),
+      opened: proof_only(saved_opening(start.levels, depth)),
     })
   }
 
   way_back: Size? = if frames.is_empty() { none } else { 0 }
   stage: Stage = if start.has_begun { :inside } else { :before_root }
-  var walk = Walk { stage, frames, prefix, batch: Batch.new(), way_back }
-  for path in start.prunes { walk.pruned.add(names_in(path)) }
+  var pruned = Prunes.new()
+  for path in start.prunes { pruned.add(names_in(path)) }
+  proof all_match_at_first(frames, start.levels)
+  var walk = Walk {
+    stage,
+    frames,
+    prefix,
+    batch: Batch.new(),
+    pruned,
+    way_back,
+    saved: proof_only(start.levels),
+  }
+
   if way_back is not none and walk.pruned.paths.has(walk.path()) { walk.abandon_frame() }
   walk
 }
@@ -69,6 +94,11 @@ fn Walk.is_returning_to(self, depth: Size) -> Bool { @way_back is some(next) and
 
 // A pruned folder can finish without any listing, so that doesn't wait for those above it.
 fn Walk.find_way_back(edit self) {
+  claim @stage == old @stage and @frames.size == old @frames.size and @history == old @history
+  claim if succeeds {
+    @way_back is none or @frames.is_empty() or @is_in_pruned_folder()
+  }
+
   while @way_back is some(depth) and not @frames.is_empty() and not @is_in_pruned_folder() {
     if @batch.is_empty() { wait_for_listings(edit @batch) }
     @reenter(depth)
@@ -77,12 +107,20 @@ fn Walk.find_way_back(edit self) {
 
 // Gives a bookmark's folder its listing, which is in the batch.
 fn Walk.reenter(edit self, depth: Size) {
+  proved require @way_back == depth
+  claim @stage == old @stage and @frames.size == old @frames.size and @history == old @history
+
   listing = take_listing(edit @batch, @frames[..depth])
-  if depth > 0 { @frames[depth - 1].next_subfolder += 1 }
+  if depth > 0 {
+    @frames[depth - 1].next_subfolder += 1
+    proof all_match_after_change(old @frames, depth - 1, @frames[depth - 1], @history)
+  }
+
   @way_back = none
   if depth == @frames.size { return }  // It was pruned, and has already finished.
 
   // The way goes on through its first entry, if that's still there and can be entered.
+  spec before = @frames
   edit frame = @frames[depth]
   if listing.entries.first() is some(entry) and listing.name(entry) == frame.resumed_after {
     frame.next_item = 1
@@ -90,4 +128,5 @@ fn Walk.reenter(edit self, depth: Size) {
   }
 
   frame.listing = listing
+  proof all_match_after_return(before, depth, frame, @history)
 }

@@ -35,11 +35,9 @@ type Frame {
   next_item: Size = 0,
   next_subfolder: Size = 0,  // the first that the caller hasn't entered
   totals: Totals = Totals {},
-  resumed_after: Text = "",     // the last name that an earlier walk delivered here
-  opened: ProofOnly<Position>,  // where the folder's first event is in the walk's history
+  resumed_after: Text = "",  // the last name that an earlier walk delivered here
+  opened: ProofOnly<Opening>,
 }
-
-spec data Position { at: Int } where at >= 0
 
 type Stage =
   | before_root
@@ -54,8 +52,10 @@ pub unique type Walk {
   pruned: Prunes = Prunes.new(),  // for a bookmark, since the schedule isn't told of every prune
   way_back: Size? = none,  // While it finds its way back, the depth of the next listing.
   history: ProofOnly<List<Event>> = proof_only([]),  // every event so far
+  saved: ProofOnly<List<Level>>,  // those of the bookmark that it was resumed from
 }
-  claim all_match(@frames, @history) and @is_in_step()
+  claim all_match(@frames, @history) and @is_in_step() and @is_on_its_way()
+  claim every method { @saved == old @saved }
 
 pub Walk is Iterator {
   // Returns none after the root has finished. If a wait times out, nothing is lost, and the next
@@ -63,9 +63,11 @@ pub Walk is Iterator {
   fn next(edit self) -> Event? fails Interrupted uses Walker, tasks {
     claim @history == old @history + if succeeds and result is some(event) { [event] } else { [] }
 
-    // A folder's totals are those of the events since its first, which are all from beneath it.
+    // A folder's totals are those of the events since its first, which are all from beneath it. If
+    // that first was an earlier walk's, they also have what the bookmark had counted.
     claim if succeeds and result is some(event) and event.kind is :finished(_, _) {
-      any at in 0..old @history.size { finishes(event, (old @history)[at..]) }
+      (any at in 0..old @history.size { finishes(event, (old @history)[at..]) })
+        or finishes_saved(event, old @history, @saved)
     }
 
     // The walk only ends once it has left the root.
@@ -141,7 +143,6 @@ fn Walk.prune_inside(edit self, depth: Size) {
   if @is_returning_to(depth) {
     cancel_ahead(edit @batch, names_in(@prefix)[..depth])
   } else {
-    @way_back = none
     @batch.prune_inside(depth)
     if @batch.is_empty() { Walker.prune_front(depth) }
     if @batch.should_give_back_room() { Walker.give_back_room(edit @batch) }
@@ -155,7 +156,7 @@ fn Walk.prune_inside(edit self, depth: Size) {
   @abandon_frame()
 }
 
-// The innermost folder has no more entries.
+// The innermost folder has no more entries, and no way back leads beneath it.
 inline fn Walk.abandon_frame(edit self) {
   claim @stage is :inside and @frames.size == old @frames.size and @history == old @history
   claim @frames.last() is some(frame)
@@ -166,6 +167,7 @@ inline fn Walk.abandon_frame(edit self) {
   frame.listing = Frozen.of(Listing.pruned())
   @prefix.truncate(frame.prefix_size)
   @stage = :inside
+  if @way_back is some(next) and next >= @frames.size { @way_back = none }
 }
 
 fn wait_for_listings(edit batch: Batch) {
@@ -189,13 +191,15 @@ fn Walk.enter(edit self) {
   listing = take_listing(edit @batch, @frames)
   if edit @frames.last() is some(parent) {
     parent.next_subfolder += 1
-    proof all_match_after_change(old @frames, parent, @history)
+    proof all_match_after_change(old @frames, @frames.size - 1, parent, @history)
   }
 
   frame = Frame {
     listing,
     prefix_size: @prefix.size,
-    opened: proof_only(Position { at: @history.size - 1 }),
+    opened: proof_only(
+      Opening { at: @history.size - 1, prefix: @prefix.bytes, earlier: no_sums() }
+    ),
   }
 
   proof all_match_after_push(@frames, frame, @history)
@@ -205,6 +209,8 @@ fn Walk.enter(edit self) {
 
 // Returns the listing of the next subfolder of the last of these frames.
 inline fn take_listing(edit batch: Batch, frames: [Frame]) -> Frozen<Listing> {
+  claim result.place is not none
+
   listing = batch.next() else panic("the listing has been collected")
   if not is_at_door_of(frames, listing.placed()) {
     panic("the listing is that of the next subfolder")
@@ -225,7 +231,7 @@ fn is_at_door_of(frames: [Frame], place: Place) -> Bool {
 }
 
 inline fn Walk.next_entry(edit self) -> Event {
-  proved require @stage is :inside
+  proved require @stage is :inside and @way_back is none
   claim @history == old @history + [result] and result.kind is not :finished(_, _)
 
   depth = @frames.size
@@ -267,15 +273,24 @@ fn Walk.finish_folder(edit self) -> Event {
   // Unless it was pruned, a folder has delivered all of its listing, and ends as that did.
   claim (old @frames).last() is some(frame)
     and frame.opened.at < old @history.size
-    and finishes(result, (old @history)[frame.opened.at..])
+    and (if frame.is_resumed() {
+      finishes_saved(result, old @history, @saved)
+    } else {
+      finishes(result, (old @history)[frame.opened.at..])
+    })
     and result.kind is :finished(_, ending)
     and ending == frame.listing.ending
     and (ending is :pruned
-      or are_entries_of(
-        (old @history)[frame.opened.at..],
-        frame.listing.value,
+      or frame.has_delivered(
+        (old @history)[frame.opened.at + 1..],
+        result.depth,
         frame.listing.entries.size,
       ))
+
+  // A bookmark's folder can't end complete unless a worker has listed it again.
+  claim if result.kind is :finished(_, :complete) {
+    (old @frames).last() is some(frame) and frame.listing.place is not none
+  }
 
   path = Text(@path())
   frame = @pop_frame()

@@ -39,27 +39,98 @@ spec fn bytes_in(events: [Event]) -> Int {
   events.sum(event => if event.kind is :file(size) { Int(size) } else { 0 })
 }
 
-// After a folder's first event, those for its own entries are the listing's first `count`, in
-// order.
-spec fn are_entries_of(events: [Event], listing: Listing, count: Int) -> Bool {
-  folder = events.first() else return false
-  own = events.filter(
-    event => event.depth == folder.depth + 1 and event.kind is not :finished(_, _)
-  )
-  own.size == count
-    and count <= listing.entries.size
-    and every at, event in own { is_entry(event, folder, listing, listing.entries[at]) }
+// Totals that have no limit.
+spec data Sums { files: Int, folders: Int, links: Int, bytes: Int }
+
+spec fn no_sums() -> Sums { Sums { files: 0, folders: 0, links: 0, bytes: 0 } }
+
+spec fn Sums.plus(self, other: Sums) -> Sums {
+  Sums {
+    files: @files + other.files,
+    folders: @folders + other.folders,
+    links: @links + other.links,
+    bytes: @bytes + other.bytes,
+  }
 }
 
-spec fn is_entry(event: Event, folder: Event, listing: Listing, entry: Entry) -> Bool {
-  event.path.bytes == prefix_beneath(folder) + entry.name_in(listing.names.bytes)
-    and match entry.kind {
-      :file => event.kind == :file(entry.size)
-      :folder => event.kind is :folder
-      :linked_folder => event.kind is :linked_folder
-      :link => event.kind is :link
-      :loops_back => event.kind is :loops_back
-    }
+spec fn Totals.sums(self) -> Sums {
+  Sums { files: @files, folders: @folders, links: @links, bytes: Int(@bytes) }
+}
+
+spec fn tally(events: [Event]) -> Sums {
+  Sums {
+    files: files_in(events),
+    folders: folders_in(events),
+    links: links_in(events),
+    bytes: bytes_in(events),
+  }
+}
+
+// `last` finishes one of a bookmark's folders, and these are all of the resumed walk's events.
+spec fn finishes_saved(last: Event, events: [Event], saved: [Level]) -> Bool {
+  prefix = saved_prefix(saved, last.depth)
+  last.depth < saved.size
+    and last.path.bytes == prefix[..max(prefix.size - 1, 0)]
+    and (every event in events { event.depth > last.depth })
+    and last.kind is :finished(totals, _)
+    and totals.sums() == saved_sums(saved, last.depth).plus(tally(events))
+}
+
+// All that a bookmark had counted beneath its folder at this depth.
+spec fn saved_sums(saved: [Level], depth: Int) -> Sums {
+  decreases saved.size - depth
+
+  if not 0 <= depth < saved.size { return no_sums() }
+  saved[depth].totals.sums().plus(saved_sums(saved, depth + 1))
+}
+
+// What the paths start with in that folder.
+spec fn saved_prefix(saved: [Level], depth: Int) -> [u8] {
+  decreases depth
+
+  if not 0 < depth <= saved.size { return [] }
+  saved_prefix(saved, depth - 1) + last_name(saved[depth - 1]) + ['/']
+}
+
+spec fn last_name(level: Level) -> [u8] {
+  if level.last is some(name) { name.bytes } else { [] }
+}
+
+// How a frame's folder began.
+spec data Opening {
+  at: Int,  // where its first event is in the walk's history, or -1 if an earlier walk had that
+  prefix: List<u8>,
+  earlier: Sums,  // what earlier walks delivered from beneath it
+} where at >= -1
+
+spec fn saved_opening(saved: [Level], depth: Int) -> Opening {
+  Opening { at: -1, prefix: saved_prefix(saved, depth), earlier: saved_sums(saved, depth) }
+}
+
+spec fn Frame.is_resumed(self) -> Bool { @opened.at < 0 }
+
+// Of the events since the folder's first, those for its own entries are the listing's first
+// `count`, in order. The one that a bookmark stopped at isn't delivered again.
+spec fn Frame.has_delivered(self, events: [Event], depth: Int, count: Int) -> Bool {
+  own = events.filter(event => event.depth == depth + 1 and event.kind is not :finished(_, _))
+  own.size + @skipped() == count and count <= @listing.entries.size and every at, event in own {
+    is_entry(event, @opened.prefix, @listing.value, @listing.entries[@skipped() + at])
+  }
+}
+
+spec fn Frame.skipped(self) -> Int {
+  first = @listing.entries.first() else return 0
+  if @is_resumed() and first.name_in(@listing.names.bytes) == @resumed_after.bytes { 1 } else { 0 }
+}
+
+spec fn is_entry(event: Event, prefix: [u8], listing: Listing, entry: Entry) -> Bool {
+  event.path.bytes == prefix + entry.name_in(listing.names.bytes) and match entry.kind {
+    :file => event.kind == :file(entry.size)
+    :folder => event.kind is :folder
+    :linked_folder => event.kind is :linked_folder
+    :link => event.kind is :link
+    :loops_back => event.kind is :loops_back
+  }
 }
 
 spec fn prefix_beneath(folder: Event) -> [u8] {
