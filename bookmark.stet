@@ -1,6 +1,8 @@
 // A place in a walk, and the line of text that it's saved as. It has only names and totals, since
 // folder ids can change in a reboot.
 
+part proofs/bookmark
+
 import bytes { Bytes }
 import codec
 import crc
@@ -47,6 +49,13 @@ internal fn Cutoff.keeps(self, item: Item) -> Bool {
 internal fn Cutoff.trim(self, edit items: List<Item>) {
   claim items == (old items).filter(item => @keeps(item))
 
+  // Nothing that was passed comes again, and nothing after it is lost.
+  claim every item in items {
+    @last == "" or item.name > @last or (@is_inside and item.name == @last)
+  }
+
+  claim every item in old items { item.name <= @last or items.has(item) }
+
   if @last != "" { items.retain(item => @keeps(item)) }
 }
 
@@ -60,6 +69,10 @@ BadBookmark is Shown {
 internal fn Bookmark.line(self) -> Text { with_checksum(codec.base64_url(bytes.encode(self))) }
 
 internal fn Bookmark.parse(line: Str) -> Bookmark fails BadBookmark {
+  claim never panics
+  claim succeeds == (decode(line) is some(bookmark) and bookmark.is_possible())
+  claim if succeeds { decode(line) == result }
+
   bookmark = decode(line) else fail BadBookmark {}
   if not bookmark.is_possible() { fail BadBookmark {} }
   bookmark

@@ -7,13 +7,24 @@
 part of treewalk
 
 // Returns one line of text, which marks the place just after the last event. It never waits.
-pub fn Walk.bookmark(self) -> Text {
+pub fn Walk.bookmark(self) -> Text { @mark().line() }
+
+fn Walk.mark(self) -> Bookmark {
+  // It has every folder that the caller is inside, with all that any walk has delivered beneath it.
+  claim result.levels.size == @frames.size + if @stage is :at_door { 1 } else { 0 }
+  claim every depth, frame in @frames {
+    saved_sums(result.levels, depth)
+      == frame.opened.earlier.plus(tally(@history[frame.opened.at + 1..]))
+  } by {
+    levels_add_up(@frames, @history, result.levels, depth)
+  }
+
   var levels = @frames.map(frame => Level { last: Name.of(frame.last()), totals: frame.totals })
   if @stage is :at_door { levels.push(Level {}) }
 
   var prunes = @pruned.paths.filter(path => not @has_passed(path))
   if @is_in_pruned_folder() { _ = prunes.add(@path()) }
-  Bookmark { has_begun: @stage is not :before_root, levels, prunes: prunes.keys() }.line()
+  Bookmark { has_begun: @stage is not :before_root, levels, prunes: prunes.keys() }
 }
 
 // Returns the name of the last entry that was delivered, or "", which sorts before any name.

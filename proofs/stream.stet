@@ -164,6 +164,25 @@ proof fn all_match_at_first(frames: [Frame], saved: [Level]) {
   claim all_match(frames, [])
 }
 
+proof fn levels_add_up(frames: [Frame], history: [Event], levels: [Level], depth: Int) {
+  require 0 <= depth < frames.size <= levels.size <= frames.size + 1, all_match(frames, history)
+  require every at, level in levels {
+    level.totals == if at < frames.size { frames[at].totals } else { Totals {} }
+  }
+
+  decreases frames.size - depth
+  claim frames[depth].opened.at < history.size
+    and saved_sums(levels, depth)
+      == frames[depth].opened.earlier.plus(tally(history[frames[depth].opened.at + 1..]))
+
+  prove matches_at(frames, depth, history)
+
+  start = frames[depth].opened.at + 1
+  end = end_of(frames, depth, history)
+  prove history[start..] == history[start..end] + history[end..]
+  if depth + 1 < frames.size { levels_add_up(frames, history, levels, depth + 1) }
+}
+
 // A bookmark's folder can be given any listing, so long as no entry has been delivered.
 proof fn all_match_after_return(frames: [Frame], depth: Int, now: Frame, history: [Event]) {
   spec was = frames[depth]
