@@ -15,6 +15,18 @@ test "a bookmark is a word of printable ASCII, and reads back as it was" {
   expect Bookmark.parse(bookmark.line()) == bookmark
 }
 
+test "a line that the first version wrote still reads" {
+  line = "g60XrKPI3aIC3Jf4u4Qkc3d-tbWi9wAAAAFBYYQkc3d-tbWi9wABBQBBeGFBZQE.aac97154"
+  expect Bookmark.parse(line) == Bookmark {
+    has_begun: true,
+    levels: [
+      Level { last: "a", totals: Totals { folders: 1 } },
+      Level { last: "x", totals: Totals { files: 1, bytes: 5 } },
+    ],
+    prunes: ["e"],
+  }
+}
+
 test "other text is refused" {
   expect Bookmark.parse(each("", "hello", ".", "{sample().line()}\n")) fails BadBookmark {}
 }

@@ -402,3 +402,15 @@ test "however the tree changes, each stretch is the plain walk's, and nothing co
     expect names_in(entries[at - 1].path) < names_in(entries[at].path)
   }
 }
+
+test "a made-up bookmark that's accepted gives a walk that ends" (seed: u64, depth: Few) {
+  names: List<Text> = ["a", "b", "x", "d", "up", "a.txt"]
+  odd: List<Text> = ["", "a", "a/b", "a//b/", "d", "..", "0"]
+  var rng = random.new(seed)
+  totals = Totals { files: 1 << 52, bytes: i128(1) << 116 }
+  levels = List.filled_by(depth - 1, _ => Level { last: names[rng.below(names.size)], totals })
+  prunes = List.filled_by(rng.below(3), _ => odd[rng.below(odd.size)])
+  (events, line) = resumed(tree_of(), Bookmark { has_begun: true, levels, prunes }.line())
+  expect events.count(event => event.depth == 0) == min(levels.size, 1)
+  expect Bookmark.parse(line).is_over()
+}
