@@ -1,5 +1,5 @@
 # treewalk
-A tree walker for backup and search tools, which spend most of a scan waiting for folder listings. Workers read folders ahead of you on other threads. You get an ordinary stream in sorted depth-first order, with totals for each finished folder, and can prune any branch at any moment. Read-ahead and open handles stay within limits that you set.
+A tree walker for backup and search tools, which spend most of a scan waiting for folder listings. Workers read folders ahead of you on other threads. You get an ordinary stream in sorted depth-first order, with totals for each finished folder, and can prune any branch or take a bookmark at any moment. Read-ahead and open handles stay within limits that you set.
 
 ## Using it
 Add the package with `stet add PATH acme/treewalk`, and write `may use tasks` below its entry in package.stet. It needs nothing else, because your program starts the threads and supplies the listings.
@@ -34,6 +34,7 @@ demo/main.stet shows a loop, a prune and an unreadable folder. Build it with `st
 |-|-|
 | `walk.next()` | Returns the next event, or none at the end. It fails with `Interrupted` if its wait is canceled or times out. After a timeout of your own you can call it again, or prune the slow folder (see Folders that hang). |
 | `walk.prune(path)` | Delivers nothing more from beneath that folder, and cancels the reads there. The folder can be the one just delivered, one that you're inside, or one that's yet to come. |
+| `walk.bookmark()` | Returns one line of text that marks the place just after the last event, for `treewalk.resume` (see Bookmarks). It never waits. |
 
 An event has a `path` from the root, a `depth` and a `kind`:
 
@@ -58,6 +59,49 @@ To list something real, implement `treewalk.Source` (source.stet). It has `open`
 - A folder that two links lead to is walked twice, and such links multiply when they're nested. If you don't want that, give your links no folder to follow, as `:link(none)`.
 - After a cancel or a deadline on the whole walk, it's up to your source to protect a slow `close`. Its waits end 5 s later, and the handle may leak, unless they're inside `tasks.uncanceled`.
 - Names are UTF-8, so your source has to escape any other name, or fail its folder with `Unreadable`.
+
+## Bookmarks
+To carry on after a reboot, save `walk.bookmark()` now and then, and start the next walk with `treewalk.resume(root, line, limits)` in place of `treewalk.new`.
+
+```stet
+import cores
+import io
+import acme/treewalk
+import acme/treewalk/simulated { Tree }
+
+fn main() {
+  source = Tree.random(1000, 1)
+  saved = some(io.read_text("backup.bookmark")) catch io.Error { reason: :missing, .. } { none }
+  walker = if saved is some(line) {
+    treewalk.resume(simulated.root, line)  // This fails with BadBookmark if the line is damaged.
+  } else {
+    treewalk.new(simulated.root)
+  }
+
+  with treewalk.Walker = take walker {
+    treewalk.run(
+      () => cores.each(9, core => if core > 0 { treewalk.work(source) }),
+      walk => while walk.next() is some(event) {
+        Console.print(event.path)
+
+        // Deal with an event first, since a bookmark marks the place after it.
+        if event.kind is :finished(_, _) { io.save("backup.bookmark", walk.bookmark()) }
+      },
+    )
+  }
+
+  io.remove("backup.bookmark")
+}
+```
+
+The resumed walk delivers what would have come next, with any limits and workers. The folders that you were inside aren't announced again, but each gets its `finished`, with totals that include what came before. What you had pruned stays pruned. It only opens those folders and the ones after the bookmark. Events that you got after saving the bookmark come again.
+
+**A resumed walk misses changes before its bookmark.** What sorts at or before the last entry that you got isn't delivered, even if it's new. What sorts after it is delivered as it is now.
+- A bookmark goes by path alone, so folder ids may change. Using it with the right root is up to you.
+- If a folder that you were inside fails to list, is gone or can no longer be entered, it ends `unreadable` with the totals that it had, and so do those that you were inside beneath it. The reason is the source's if its own listing failed, and otherwise "it couldn't be reached". One that you pruned still ends `pruned`.
+- The first `next` waits while the folders that you were inside are listed again, from the root down. You can time out, prune and take bookmarks meanwhile. If you can't tell which of them hangs, prune the innermost, which finishes at once, and work your way up.
+- `resume` fails with `BadBookmark` if the text isn't a bookmark, is cut short or has a character changed. Pass it just the line, with no line break after it.
+- A bookmark takes about 30 bytes for each folder that you're inside, and grows with their names and the prunes that are still ahead. It isn't secret or signed.
 
 ## Folders that hang
 You can prune a folder and go on, even if its `open`, `read` or `close` is stuck where no cancel reaches it. That folder keeps a handle and a worker until it's closed, and counts against your limits. If that leaves none for the folder that you're waiting for, read-ahead gives way: it's closed, and listed again from its start later. No event shows this.
@@ -88,7 +132,7 @@ The first four are from bench/main.stet. The backup scans are from bench/backup.
 A walk has three parts: workers make listings, a schedule behind a lock hands out the work, and your `Walk` turns listings into events. Each part is proved by itself, for all inputs and for its calls in any order. No proof follows a value through the lock, so that the parts stay in step is only tested or checked at run time. Nor is it proved that a walk ends or never panics. The terms that the claims use are in specs/, and the longer proofs are in proofs/.
 
 **A listing**
-- It's made from every page that the source gave, up to the last, and from nothing left over from the worker's earlier folders.
+- It's made from every page that the source gave, up to the last, and from nothing left over from the worker's earlier folders. In a resumed walk it leaves out just the names that the folder's cutoff has passed. Working out that cutoff from the bookmark is only tested.
 - Its names are in strictly rising order, and none is lost or made up. Each entry has the kind and size of the first item with its name.
 - An item is a loop if it leads to one of the ancestors that the listing was given, and only then. The other folders and followed links are its subfolders, one for one and in order.
 - Those ancestors and the folder's path are worked out correctly for a job, wherever the worker was before. This relies on the serial numbers that the schedule gives to folders, and it never gives one to two of them. That a worker does this for each of its jobs in turn, and opens that path, is only tested.
@@ -103,9 +147,16 @@ A walk has three parts: workers make listings, a schedule behind a lock hands ou
 - No signal to wake someone is still queued when the lock is released. That the right ones are woken is only tested.
 
 **Your walk**
-- A folder that finishes without being pruned has delivered just its listing's entries, in order, each with the right path, depth and kind.
-- The totals of a `finished` are those of the events that you got since the folder's first.
+- A folder that finishes without being pruned has delivered just its listing's entries, in order, each with the right path, depth and kind. A bookmark's folder leaves out the entry that you were inside.
+- The totals of a `finished` are those of the events that you got since the folder's first. For a bookmark's folder, they're what the bookmark had counted plus the events since.
+- A bookmark's folder only ends `complete` if it was given a listing that's complete. That this is the listing for the same path is only tested.
 - Once it acts on a prune of a folder that you're inside, that folder has no entries left. Working out from a path whether its folder is behind you, around you or ahead, and passing the prune on to the schedule, are only tested.
+
+**A bookmark**
+- It has each folder that you're inside, with the totals of all that this walk and the earlier ones delivered beneath it. That it has the right names and prunes is only tested, and so is that a resumed walk joins up with the one before it.
+- Its line is printable ASCII, and decodes to what was written. That `resume` then accepts a real walk's bookmark as possible is only tested.
+- A line that's accepted is refused once it's cut short or has one byte changed. A change to a character of several bytes is only tested.
+- Reading a line never panics, whatever the text.
 
 ## What's checked at run time
 Each of these panics.
@@ -115,6 +166,7 @@ Each of these panics.
 ## What's tested
 - The events and totals equal a plain recursive walk's, on generated trees with loops and failing folders, under generated limits, thread orders and prunes. Nothing comes from beneath a pruned folder, the source never sees too many handles, and each is closed.
 - A real `Walk` is taken through random interleavings with the workers' steps. After every step, workers have started the earliest known folder with the right ancestors, the entries held are within the limit, the room has been given back, nothing is held or read beneath a pruned folder, prunes that the walk has passed are forgotten, and the caller's folder isn't waiting for read-ahead.
+- Walks that are stopped and resumed again and again, with prunes and timeouts, give an unbroken walk's events. If the tree changes between them, each gives a plain walk's events from that place, and no entry comes twice. They open nothing that was passed or pruned, and the checks after every step hold in them too.
 - The sort is compared with a plain one, on names that start alike or repeat.
 - Prunes, deadlines and early returns cancel the reads that are under way, and a source that ignores a cancel is asked for no more pages. An interrupted listing isn't delivered, and an interrupted walk fails and doesn't just end.
 - Every folder is closed whether you return or fail, however slow the source is. So is one whose slow `close` is protected, after a deadline or a cancel on the whole walk.
@@ -124,4 +176,5 @@ Each of these panics.
 - test/busy_source.stet checks that a source which blocks is stopped between pages, by a return, a failure, a prune, a deadline or a cancel, whether the workers are tasks or threads.
 - test/dead_mount.stet checks on real threads that a walk gets past an `open` that blocks, when 300,000 folders of read-ahead have to give way.
 - test/prune_cost.stet checks that prunes stay quick with 300,000 folders read ahead.
+- test/resume.stet resumes on real threads in a million files, at the bottom of 20,000 folders and with 100,000 prunes.
 - test/read_ahead.stet logs what the source is asked on real threads, and checks from that log that the read-ahead is used and stays within its limit.
