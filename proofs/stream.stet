@@ -177,9 +177,6 @@ proof fn levels_add_up(frames: [Frame], history: [Event], levels: [Level], depth
 
   prove matches_at(frames, depth, history)
 
-  start = frames[depth].opened.at + 1
-  end = end_of(frames, depth, history)
-  prove history[start..] == history[start..end] + history[end..]
   if depth + 1 < frames.size { levels_add_up(frames, history, levels, depth + 1) }
 }
 
