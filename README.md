@@ -132,7 +132,7 @@ The first four are from bench/main.stet. The backup scans are from bench/backup.
 A walk has three parts: workers make listings, a schedule behind a lock hands out the work, and your `Walk` turns listings into events. Each part is proved by itself, for all inputs and for its calls in any order. No proof follows a value through the lock, so that the parts stay in step is only tested or checked at run time. Nor is it proved that a walk ends or never panics. The terms that the claims use are in specs/, and the longer proofs are in proofs/.
 
 **A listing**
-- It's made from every page that the source gave, up to the last, and from nothing left over from the worker's earlier folders. In a resumed walk it leaves out just the names that the folder's cutoff has passed. Working out that cutoff from the bookmark is only tested.
+- It's made from every page that the source gave, up to the last, and from nothing left over from the worker's earlier folders. In a resumed walk it leaves out just the names before the one that you stopped at, and that one too unless you're inside it. Finding that name in the bookmark is only tested.
 - Its names are in strictly rising order, and none is lost or made up. Each entry has the kind and size of the first item with its name.
 - An item is a loop if it leads to one of the ancestors that the listing was given, and only then. The other folders and followed links are its subfolders, one for one and in order.
 - Those ancestors and the folder's path are worked out correctly for a job, wherever the worker was before. This relies on the serial numbers that the schedule gives to folders, and it never gives one to two of them. That a worker does this for each of its jobs in turn, and opens that path, is only tested.
