@@ -16,6 +16,7 @@ None.
 10. However the tree has changed, no entry is delivered twice, and a folder that couldn't be carried on never ends `complete`.
 11. A resumed walk opens only folders that I was inside and those after the bookmark, and none that I had pruned.
 12. Text that isn't a bookmark, is cut short or has one character changed is refused before any folder is opened, and never by a panic.
+13. A look shows just what asking for the next event would have given at that moment.
 
 ## Other rules
 - Names are ordered by their bytes, with files and folders together. So `a/x` comes before `a.txt`.
@@ -39,3 +40,5 @@ None.
 - A bookmark doesn't record that a folder couldn't be carried on. If I stop before its `finished`, the next walk tries it again.
 - If I've pruned the folder that I'm in, a resumed walk gives its `finished` at once, without waiting for the folders above it to be listed.
 - A resumed walk lists the folders that I was inside from the root down, and until it gets back to one, what's left of that folder counts as read-ahead.
+- An event that I've only looked at hasn't been delivered. So it isn't in the totals, a bookmark marks the place before it, and I'm not yet inside a folder that I've only seen.
+- A prune after a look acts as if I hadn't looked, so it can change what comes next. If I've seen an entry from beneath that folder, I never get it. If I've seen its `finished`, it still ends `pruned`.
