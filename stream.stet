@@ -73,22 +73,28 @@ pub Walk is Iterator {
     // The walk only ends once it has left the root.
     claim if succeeds and result is none { old @frames.size == 0 and old @stage is :inside }
 
-    match @stage {
-      :before_root => {
-        event = Event { path: "", depth: 0, kind: :folder }
-        @stage = :at_door
-        @history = proof_only(@history + [event])
-        return event
-      }
-      :at_door => {
-        if @batch.is_empty() { wait_for_listings(edit @batch) }
-        @enter()
-      }
-      :inside => if @way_back is not none { @find_way_back() }
+    if @stage is :before_root {
+      event = root_event()
+      @stage = :at_door
+      @history = proof_only(@history + [event])
+      return event
     }
 
+    @get_ready()
     frame = try @frames.last()
     if frame.next_item < frame.listing.entries.size { @next_entry() } else { @finish_folder() }
+  }
+}
+
+// Gets any listings that the next event needs. It delivers nothing.
+inline fn Walk.get_ready(edit self) {
+  match @stage {
+    :before_root => {}
+    :at_door => {
+      if @batch.is_empty() { wait_for_listings(edit @batch) }
+      @enter()
+    }
+    :inside => if @way_back is not none { @find_way_back() }
   }
 }
 
@@ -230,12 +236,12 @@ fn is_at_door_of(frames: [Frame], place: Place) -> Bool {
     }
 }
 
-inline fn Walk.next_entry(edit self) -> Event {
-  proved require @stage is :inside and @way_back is none
-  claim @history == old @history + [result] and result.kind is not :finished(_, _)
+fn root_event() -> Event { Event { path: "", depth: 0, kind: :folder } }
 
+// Returns the event for the innermost folder's next entry.
+inline fn Walk.entry_event(self) -> Event {
   depth = @frames.size
-  edit frame = @frames[depth - 1]
+  frame = @frames[depth - 1]
   entry = frame.listing.entries[frame.next_item]
   kind: EventKind = match entry.kind {
     :file => :file(entry.size)
@@ -246,16 +252,31 @@ inline fn Walk.next_entry(edit self) -> Event {
   }
 
   frame.listing.prefetch_name(frame.next_item + 8)
-  path = frame.listing.path(@prefix, entry)
-  frame.next_item += 1
-  frame.totals.count(kind)
-  if kind is :folder | :linked_folder {
-    @prefix.add(frame.listing.name(entry))
+  Event { path: frame.listing.path(@prefix, entry), depth, kind }
+}
+
+// Returns the event that finishes the innermost folder.
+inline fn Walk.finished_event(self) -> Event {
+  depth = @frames.size - 1
+  frame = @frames[depth]
+  Event { path: @path(), depth, kind: :finished(frame.totals, frame.listing.ending) }
+}
+
+inline fn Walk.next_entry(edit self) -> Event {
+  proved require @stage is :inside and @way_back is none
+  claim @history == old @history + [result] and result.kind is not :finished(_, _)
+
+  event = @entry_event()
+  depth = @frames.size
+  edit frame = @frames[depth - 1]
+  if event.kind is :folder | :linked_folder {
+    @prefix.add(frame.listing.name(frame.listing.entries[frame.next_item]))
     @prefix.push('/')
     @stage = :at_door
   }
 
-  event = Event { path, depth, kind }
+  frame.next_item += 1
+  frame.totals.count(event.kind)
   proof all_match_after_entry(old @frames, @frames[depth - 1], @history, event)
   prove identical(@frames, (old @frames).with_item_at(depth - 1, @frames[depth - 1]))
   @history = proof_only(@history + [event])
@@ -292,9 +313,8 @@ fn Walk.finish_folder(edit self) -> Event {
     (old @frames).last() is some(frame) and frame.listing.place is not none
   }
 
-  path = Text(@path())
-  frame = @pop_frame()
-  event = Event { path, depth: @frames.size, kind: :finished(frame.totals, frame.listing.ending) }
+  event = @finished_event()
+  _ = @pop_frame()
   proof all_match_after_finished(@frames, @history, event)
   @history = proof_only(@history + [event])
   @forget_prunes()
