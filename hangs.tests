@@ -325,3 +325,24 @@ test "a caller that can't tell which one hangs can prune its way up to it" {
   expect backup.events.map(describe)
     == ["a/b pruned 1 0 0 1", "a pruned 1 1 0 1", " pruned 1 2 0 1"]
 }
+
+test "a look only waits when asking would, and nothing is lost if that times out" {
+  sim.set_max_delay(0ms)
+  var mounts = Mounts { tree: tree_of() }
+  mounts.holdups[("d", :open)] = each(Holdup.slow(2s), Holdup.stuck(2s))
+  events = plain.walk(mounts.tree)
+  with Walker = treewalk.new(root) {
+    treewalk.run(
+      () => cores.each(4, _ => treewalk.work(mounts)),
+      walk => {
+        while walk.next()?.path != "a.txt" {}
+        expect tasks.limit_waits(200ms, () => walk.peek()).map(describe) == "d/"
+        expect walk.next().map(describe) == "d/"
+        expect tasks.limit_waits(200ms, () => walk.peek()) fails Interrupted {}
+        expect walk.peek().map(describe) == "d/up@loop"
+        for event in events[10..] { expect walk.peek() == event and walk.next() == event }
+        expect walk.peek() is none
+      },
+    )
+  }
+}

@@ -86,6 +86,17 @@ pub Walk is Iterator {
   }
 }
 
+// Returns what `next` would, and waits or fails when that would, but doesn't take the event. So a
+// bookmark marks the place before it, and a prune can still change what comes next.
+pub fn Walk.peek(edit self) -> Event? fails Interrupted uses Walker, tasks {
+  claim @history == old @history
+
+  if @stage is :before_root { return root_event() }
+  @get_ready()
+  frame = try @frames.last()
+  if frame.next_item < frame.listing.entries.size { @entry_event() } else { @finished_event() }
+}
+
 // Gets any listings that the next event needs. It delivers nothing.
 inline fn Walk.get_ready(edit self) {
   match @stage {

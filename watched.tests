@@ -33,7 +33,8 @@ pub locked port Watch = Record { note_open, note_ask, note_read, note_close, get
 pub data Watched {
   tree: Tree,
   stuck: List<Text> = [],
-  opening: Duration = 0s,  // No cancel interrupts this.
+  denied: List<Text> = [],  // These can't be opened.
+  opening: Duration = 0s,   // No cancel interrupts this.
   closing: Duration = 1ms,
   ignores_cancels: Bool = false,
 }
@@ -43,6 +44,7 @@ pub data Handle { inner: simulated.Handle, path: Text }
 pub Watched is Source {
   fn open(self, path: Str, id: FolderId) -> Handle fails Unreadable {
     if @opening > 0s { _ = tasks.uncanceled(1h, () => tasks.sleep(@opening)) }
+    if @denied.has(path) { fail Unreadable { reason: "denied" } }
     inner = @tree.open(path, id)
     Watch.note_open(path)
     Handle { inner, path }

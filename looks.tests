@@ -1,0 +1,102 @@
+// Looks at the next event without taking it.
+
+import cores
+import tasks
+import ./plain
+import ./restarts { tree_of }
+import ./simulated { root }
+import ./source { Unreadable }
+import ./treewalk { Event, Interrupted, Limits, Totals, Walk, Walker, describe }
+import ./watched { Record, Watch, Watched }
+
+with Watch = Record {}
+
+// A test that needs other limits provides its own.
+with Walker = treewalk.new(root)
+
+fn walking(source: Watched, consume: concurrent fn(edit Walk) fails Interrupted) {
+  treewalk.run(() => cores.each(4, _ => treewalk.work(source)), consume)
+}
+
+// Takes events up to the first that has this path.
+fn take_through(edit walk: Walk, path: Str) {
+  while walk.next() is some(event) and event.path != path {}
+}
+
+// Takes the rest of the events, and looks three times before each.
+fn look_and_take(edit walk: Walk) -> List<Event> {
+  var events = List<Event>()
+  loop {
+    seen = walk.peek()
+    expect walk.peek() == seen and walk.peek() == seen and walk.next() == seen
+    events.push(seen else return events)
+  }
+}
+
+test "each look shows the event that's then taken, and after the last there's none" {
+  (workers, limits) = each((4, Limits {}), (1, Limits { handles: 1, read_ahead: 0 }))
+  tree = tree_of()
+  with Walker = treewalk.new(root, limits) {
+    treewalk.run(
+      () => cores.each(workers, _ => treewalk.work(tree)),
+      walk => {
+        events = look_and_take(edit walk)
+        expect events.size == 17 and events == plain.walk(tree)
+        expect describe(events[16]) == " complete 6 4 1 63"
+        expect walk.peek() is none and walk.peek() is none
+      },
+    )
+  }
+}
+
+test "a look shows the whole event" {
+  walking(Watched { tree: tree_of() }, walk => {
+    take_through(edit walk, "a/b/y")
+    totals = Totals { files: 2, bytes: 3 }
+    expect walk.peek() == Event { path: "a/b", depth: 2, kind: :finished(totals, :complete) }
+    _ = walk.next()
+    expect walk.peek() == Event { path: "a/c", depth: 2, kind: :file(4) }
+  })
+}
+
+test "a look shows that a folder is unreadable, and why" {
+  walking(Watched { tree: tree_of(), denied: ["e"] }, walk => {
+    take_through(edit walk, "e")
+    problem = Unreadable { reason: "denied" }
+    denied = Event { path: "e", depth: 1, kind: :finished(Totals {}, :unreadable(problem)) }
+    expect walk.peek() == denied and walk.next() == denied
+    expect look_and_take(edit walk).map(describe) == [" complete 5 4 1 31"]
+  })
+}
+
+test "a caller that only looks at the root leaves nothing open" {
+  pause = each(0s, 1m)
+  walking(Watched { tree: tree_of(), stuck: ["a", "d"] }, walk => {
+    if pause > 0s { _ = tasks.sleep(pause) }
+    expect walk.peek() == Event { path: "", depth: 0, kind: :folder }
+  })
+
+  expect Watch.get().open_now == 0
+}
+
+test "a look that's canceled fails, but an event that's been seen can be had without waiting" {
+  walking(Watched { tree: tree_of(), stuck: ["d"] }, walk => {
+    take_through(edit walk, "a")
+    seen = walk.peek()
+    expect tasks.limit_waits(0s, () => walk.next()) == seen
+    take_through(edit walk, "d")
+    tasks.cancel_when(() => expect walk.peek() fails Interrupted {}, () => _ = tasks.sleep(1m))
+    walk.prune("d")
+    expect walk.peek().map(describe) == "d pruned 0 0 0 0"
+  })
+}
+
+test "once the workers have stopped, a look fails and doesn't show an end" {
+  treewalk.run(
+    () => {},
+    walk => {
+      expect walk.peek()?.path == "" and walk.next()?.path == ""
+      expect walk.peek() fails Interrupted {}
+    },
+  )
+}
