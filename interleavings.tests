@@ -33,7 +33,8 @@ type World {
   limits: Limits,
   walk: Walk,
   hands: List<Hand>,  // by worker
-  start: Text = "",   // the path of the bookmark that this walk was resumed from
+  looks: Bool,
+  start: Text = "",  // the path of the bookmark that this walk was resumed from
   events: List<Event> = [],
   prunes: List<Prune> = [],
   reached: Set<Text> = Set.of([""]),  // the folders that this walk has announced or got back to
@@ -66,11 +67,29 @@ test "they also hold in resumed walks, from before those have found their way ba
   run_steps(seed, workers, Limits { handles, read_ahead, page }, stop_percent: 3)
 }
 
-fn run_steps(seed: u64, workers: Size, limits: Limits, stop_percent: Size = 0) {
+test "they also hold for a caller that looks ahead, and each look is right" (
+  seed: u64,
+  workers: Few,
+  handles: Few,
+  page: Few,
+  read_ahead: Room,
+  is_resumed: Bool,
+) {
+  limits = Limits { handles, read_ahead, page }
+  run_steps(seed, workers, limits, stop_percent: if is_resumed { 3 } else { 0 }, looks: true)
+}
+
+fn run_steps(
+  seed: u64,
+  workers: Size,
+  limits: Limits,
+  stop_percent: Size = 0,
+  looks: Bool = false,
+) {
   var tree = plain.tangled_tree(seed), rng = random.new(seed), pace_rng = random.stream(seed, 1)
   tree.delays = simulated.Delays {}
   hands = List.filled_by(workers, _ => Hand {})
-  var world = World { tree, limits, walk: walk_at(Bookmark {}), hands }
+  var world = World { tree, limits, walk: walk_at(Bookmark {}), hands, looks }
   while not world.is_over {
     line = world.walk.bookmark()
     start = Bookmark.parse(line)
@@ -119,7 +138,7 @@ fn World.run_from(
       } else if pace_rng.below(50) == 0 {
         if Walker.is_tick_due() { Walker.end_tick() } else { start_trial() }
       } else if rng.below(100) < caller_percent {
-        @step_caller()
+        if @looks and rng.chance(0.5) { @look(and_ask: rng.chance(0.3)) } else { @step_caller() }
       } else {
         worker = rng.below(workers)
         if current_schedule().status(worker) is not :canceled or rng.below(100) < close_percent {
@@ -151,6 +170,24 @@ fn World.step_caller(edit self) {
   event = next else return
   if event.kind is :folder | :linked_folder { @reached.add(event.path) }
   @events.push(event)
+}
+
+// The caller looks, if it can do that without waiting. If it then asks, it waits just if the look
+// had to.
+fn World.look(edit self, and_ask: Bool) {
+  @is_waiting = false
+  seen = tasks.limit_waits(0s, () => @walk.peek()) catch Interrupted(_) {
+    @is_waiting = true
+    none
+  }
+
+  @note_way_back()
+  had_to_wait = @is_waiting
+  if not had_to_wait { expect seen == plain.walk(@tree, @prunes).get(@events.size) }
+  if and_ask {
+    @step_caller()
+    expect @is_waiting == had_to_wait
+  }
 }
 
 // Returns the bookmark's folder at this depth.

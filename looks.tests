@@ -2,8 +2,8 @@
 
 import cores
 import tasks
-import ./plain
-import ./restarts { tree_of }
+import ./plain { Prune }
+import ./restarts { after_a, bookmark_after, tree_of }
 import ./simulated { root }
 import ./source { Unreadable }
 import ./treewalk { Event, Interrupted, Limits, Totals, Walk, Walker, describe }
@@ -99,4 +99,53 @@ test "once the workers have stopped, a look fails and doesn't show an end" {
       expect walk.peek() fails Interrupted {}
     },
   )
+}
+
+// Prunes and bookmarks
+
+test "what was only seen isn't delivered or counted, once its folder is pruned" {
+  walking(Watched { tree: tree_of() }, walk => {
+    take_through(edit walk, "a/b/x")
+    expect walk.peek()?.path == "a/b/y"
+    walk.prune("a")
+    rest = look_and_take(edit walk).map(describe)
+    expect rest[0] == "a pruned 1 1 0 1" and rest[1..] == after_a + [" complete 4 4 1 57"]
+  })
+}
+
+test "any prune after a look acts as if there had been no look" {
+  (count, path) = (each(0..=17), each("", "a", "a/b", "a/b/y", "d", "e"))
+  tree = tree_of()
+  walking(Watched { tree }, walk => {
+    for _ in 0..count { _ = walk.next() }
+    _ = walk.peek()
+    walk.prune(path)
+    expect look_and_take(edit walk) == plain.walk(tree, [Prune { after: count, path }])[count..]
+  })
+}
+
+test "a bookmark marks the place before an event that was only seen, in a resumed walk too" {
+  count = each(0..=17)
+  start = each(0, count)
+  tree = tree_of()
+  line = bookmark_after(count)
+  with Walker = treewalk.resume(root, bookmark_after(start)) {
+    walking(Watched { tree }, walk => {
+      for _ in start..count { _ = walk.next() }
+      expect walk.peek() == plain.walk(tree).get(count)
+      expect walk.bookmark() == line
+    })
+  }
+}
+
+test "seeing a folder doesn't take the caller inside, so with no read-ahead it isn't opened" {
+  with Walker = treewalk.new(root, Limits { read_ahead: 0 }) {
+    walking(Watched { tree: tree_of() }, walk => {
+      take_through(edit walk, "a.txt")
+      expect walk.peek()?.path == "d" and walk.peek()?.path == "d"
+      _ = tasks.sleep(1m)
+    })
+  }
+
+  expect Watch.get().opened == ["", "a", "a/b"]
 }

@@ -301,7 +301,7 @@ test "nothing is opened if the root was pruned" {
 // Generated walks
 
 // A walk that's stopped again and again.
-data Journey { line: Text, events: List<Event> = [], prunes: List<Prune> = [] }
+data Journey { line: Text, looks: Bool, events: List<Event> = [], prunes: List<Prune> = [] }
 
 fn Journey.is_over(self) -> Bool { @events.size > 1 and not plain.is_unfinished(@events, "") }
 
@@ -320,7 +320,12 @@ fn Journey.go_on(
       walk => {
         var rng = random.new(seed), journey = self
         for _ in 0..rng.below(25) {
-          if rng.below(12) == 0 {
+          if @looks and rng.chance(0.4) {
+            patience = [0s, 5ms, 1h][rng.below(3)]
+            seen = tasks.limit_waits(patience, () => walk.peek()) catch Interrupted(_) { continue }
+            expected = plain.carry_on(source.tree, journey.prunes, @events)
+            expect seen == expected.get(journey.events.size)
+          } else if rng.below(12) == 0 {
             near = journey.events.last()?.path else ""
             path = Text(match rng.below(5) {
               0 => near
@@ -346,9 +351,9 @@ fn Journey.go_on(
 }
 
 // Checks each stretch against the plain walk, and what it opens against the events before it.
-fn travel(trees: [Tree], threads: Size, limits: Limits, seed: u64) -> Journey {
+fn travel(trees: [Tree], threads: Size, limits: Limits, seed: u64, looks: Bool = false) -> Journey {
   paths = trees.flat_map(tree => plain.walk(tree).map(event => event.path))
-  var rng = random.new(seed), journey = Journey { line: bookmark_after(0) }
+  var rng = random.new(seed), journey = Journey { line: bookmark_after(0), looks }
   while not journey.is_over() {
     source = Watched { tree: trees[rng.below(trees.size)] }
     opened_before = Watch.get().opened.size
@@ -401,6 +406,20 @@ test "however the tree changes, each stretch is the plain walk's, and nothing co
   for at in 1..entries.size {
     expect names_in(entries[at - 1].path) < names_in(entries[at].path)
   }
+}
+
+test "a look shows the plain walk's next event, among stops, prunes, timeouts and changes" (
+  seed: u64,
+  threads: Few,
+  handles: Few,
+  page: Few,
+  read_ahead: Room,
+  does_change: Bool,
+) {
+  tree = plain.tangled_tree(seed)
+  other = if does_change { plain.changed_tree(tree, seed, 30) } else { tree }
+  journey = travel([tree, other], threads, Limits { handles, read_ahead, page }, seed, looks: true)
+  expect does_change or journey.events == plain.walk(tree, journey.prunes)
 }
 
 test "a made-up bookmark that's accepted gives a walk that ends" (seed: u64, depth: Few) {
