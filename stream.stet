@@ -73,6 +73,9 @@ pub Walk is Iterator {
     // The walk only ends once it has left the root.
     claim if succeeds and result is none { old @frames.size == 0 and old @stage is :inside }
 
+    // If it has no listing to get, it gives what a look shows.
+    claim if (old self).is_ready() { succeeds and result == (old self).upcoming() }
+
     if @stage is :before_root {
       event = root_event()
       @stage = :at_door
@@ -90,9 +93,17 @@ pub Walk is Iterator {
 // bookmark marks the place before it, and a prune can still change what comes next.
 pub fn Walk.peek(edit self) -> Event? fails Interrupted uses Walker, tasks {
   claim @history == old @history
+  claim if succeeds { @is_ready() and result == @upcoming() }
+  claim if (old self).is_ready() { succeeds and identical(self, old self) }
+
+  @get_ready()
+  @upcoming()
+}
+
+fn Walk.upcoming(self) -> Event? {
+  proved require @is_ready()
 
   if @stage is :before_root { return root_event() }
-  @get_ready()
   frame = try @frames.last()
   if frame.next_item < frame.listing.entries.size { @entry_event() } else { @finished_event() }
 }

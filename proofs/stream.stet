@@ -231,3 +231,11 @@ spec fn Walk.is_on_its_way(self) -> Bool {
 spec fn Frame.subfolders_passed(self) -> Int {
   @listing.entries[..min(@next_item, @listing.entries.size)].count(Entry.is_walked)
 }
+
+// After a look that succeeds, another look and then `next` both succeed, and give the same event.
+fn look_twice_and_take(edit walk: Walk) -> Bool {
+  claim succeeds and result
+
+  seen = walk.peek() catch Interrupted(_) { return true }
+  walk.peek() == seen and walk.next() == seen
+}

@@ -136,3 +136,8 @@ spec fn is_entry(event: Event, prefix: [u8], listing: Listing, entry: Entry) -> 
 spec fn prefix_beneath(folder: Event) -> [u8] {
   if folder.depth == 0 { [] } else { folder.path.bytes + ['/'] }
 }
+
+// The walk has every listing that its next event needs.
+spec fn Walk.is_ready(self) -> Bool {
+  @stage is not :at_door and (@way_back is none or @frames.is_empty() or @is_in_pruned_folder())
+}
