@@ -33,6 +33,7 @@ demo/main.stet shows a loop, a prune and an unreadable folder. Build it with `st
 | Call | What it does |
 |-|-|
 | `walk.next()` | Returns the next event, or none at the end. It fails with `Interrupted` if its wait is canceled or times out. After a timeout of your own you can call it again, or prune the slow folder (see Folders that hang). |
+| `walk.peek()` | Returns what `next` would, and waits or fails just when that would, but doesn't take the event. So it isn't yet in the totals, a bookmark marks the place before it, and a prune can still change what comes next. |
 | `walk.prune(path)` | Delivers nothing more from beneath that folder, and cancels the reads there. The folder can be the one just delivered, one that you're inside, or one that's yet to come. |
 | `walk.bookmark()` | Returns one line of text that marks the place just after the last event, for `treewalk.resume` (see Bookmarks). It never waits. |
 
@@ -99,7 +100,7 @@ The resumed walk delivers what would have come next, with any limits and workers
 **A resumed walk misses changes before its bookmark.** What sorts at or before the last entry that you got isn't delivered, even if it's new. What sorts after it is delivered as it is now.
 - A bookmark goes by path alone, so folder ids may change. Using it with the right root is up to you.
 - If a folder that you were inside fails to list, is gone or can no longer be entered, it ends `unreadable` with the totals that it had, and so do those that you were inside beneath it. The reason is the source's if its own listing failed, and otherwise "it couldn't be reached". One that you pruned still ends `pruned`.
-- The first `next` waits while the folders that you were inside are listed again, from the root down. You can time out, prune and take bookmarks meanwhile. If you can't tell which of them hangs, prune the innermost, which finishes at once, and work your way up.
+- The first `next` or `peek` waits while the folders that you were inside are listed again, from the root down. You can time out, prune and take bookmarks meanwhile. If you can't tell which of them hangs, prune the innermost, which finishes at once, and work your way up.
 - `resume` fails with `BadBookmark` if the text isn't a bookmark, is cut short or has a character changed. Pass it just the line, with no line break after it.
 - A bookmark takes about 30 bytes for each folder that you're inside, and grows with their names and the prunes that are still ahead. It isn't secret or signed.
 
@@ -151,6 +152,7 @@ A walk has three parts: workers make listings, a schedule behind a lock hands ou
 - The totals of a `finished` are those of the events that you got since the folder's first. For a bookmark's folder, they're what the bookmark had counted plus the events since.
 - A bookmark's folder only ends `complete` if it was given a listing that's complete. That this is the listing for the same path is only tested.
 - Once it acts on a prune of a folder that you're inside, that folder has no entries left. Working out from a path whether its folder is behind you, around you or ahead, and passing the prune on to the schedule, are only tested.
+- A look delivers nothing. If it succeeds, and you look again or call `next` straight away, that succeeds too and gives the same event. That a look waits just when `next` would, and that a prune or a bookmark after it is as if you hadn't looked, are only tested.
 
 **A bookmark**
 - It has each folder that you're inside, with the totals of all that this walk and the earlier ones delivered beneath it. That it has the right names and prunes is only tested, and so is that a resumed walk joins up with the one before it.
@@ -167,6 +169,7 @@ Each of these panics.
 - The events and totals equal a plain recursive walk's, on generated trees with loops and failing folders, under generated limits, thread orders and prunes. Nothing comes from beneath a pruned folder, the source never sees too many handles, and each is closed.
 - A real `Walk` is taken through random interleavings with the workers' steps. After every step, workers have started the earliest known folder with the right ancestors, the entries held are within the limit, the room has been given back, nothing is held or read beneath a pruned folder, prunes that the walk has passed are forgotten, and the caller's folder isn't waiting for read-ahead.
 - Walks that are stopped and resumed again and again, with prunes and timeouts, give an unbroken walk's events. If the tree changes between them, each gives a plain walk's events from that place, and no entry comes twice. They open nothing that was passed or pruned, and the checks after every step hold in them too.
+- Each look shows a plain walk's next event, among prunes, timeouts, bookmarks and changes to the tree, and only waits if `next` has to. The checks after every step hold for a caller that looks, too.
 - The sort is compared with a plain one, on names that start alike or repeat.
 - Prunes, deadlines and early returns cancel the reads that are under way, and a source that ignores a cancel is asked for no more pages. An interrupted listing isn't delivered, and an interrupted walk fails and doesn't just end.
 - Every folder is closed whether you return or fail, however slow the source is. So is one whose slow `close` is protected, after a deadline or a cancel on the whole walk.
@@ -175,6 +178,7 @@ Each of these panics.
 - test/threads.sh compares walks of millions of entries on real threads with a single-threaded one, and checks that workers which never wait still share their core.
 - test/busy_source.stet checks that a source which blocks is stopped between pages, by a return, a failure, a prune, a deadline or a cancel, whether the workers are tasks or threads.
 - test/dead_mount.stet checks on real threads that a walk gets past an `open` that blocks, when 300,000 folders of read-ahead have to give way.
+- test/peek.stet looks before each event of a million files, on real threads.
 - test/prune_cost.stet checks that prunes stay quick with 300,000 folders read ahead.
 - test/resume.stet resumes on real threads in a million files, at the bottom of 20,000 folders and with 100,000 prunes.
 - test/read_ahead.stet logs what the source is asked on real threads, and checks from that log that the read-ahead is used and stays within its limit.
