@@ -130,35 +130,40 @@ The first four are from bench/main.stet. The backup scans are from bench/backup.
 - A huge folder is read a page at a time, by one worker. If many are side by side and the source is slow, a larger `read_ahead` lets more of them overlap.
 
 ## What's proved
-A walk has three parts: workers make listings, a schedule behind a lock hands out the work, and your `Walk` turns listings into events. Each part is proved by itself, for all inputs and for its calls in any order. No proof follows a value through the lock, so that the parts stay in step is only tested or checked at run time. Nor is it proved that a walk ends or never panics. The terms that the claims use are in specs/, and the longer proofs are in proofs/.
+A walk has three parts: workers make listings, a schedule behind a lock hands out the work, and your `Walk` turns listings into events. Each part is proved by itself, for all inputs and for its calls in any order. The terms that the claims use are in specs/, and the longer proofs are in proofs/.
+
+These gaps apply to all that follows:
+- That the parts stay in step is only tested or checked at run time. So it's only tested that a whole walk matches a single-threaded one, and that nothing comes from beneath a pruned folder.
+- Nothing proves or checks that a `Walk` is used with its own `Walker`. Inside another walk's `with`, it can ignore a prune, panic or deliver the other tree's entries (see REVIEWS.md).
+- It isn't proved that a walk ends, that it never panics, or that workers read ahead whenever they could.
 
 **A listing**
 - It's made from every page that the source gave, up to the last, and from nothing left over from the worker's earlier folders. In a resumed walk it leaves out just the names before the one that you stopped at, and that one too unless you're inside it. Finding that name in the bookmark is only tested.
 - Its names are in strictly rising order, and none is lost or made up. Each entry has the kind and size of the first item with its name.
-- An item is a loop if it leads to one of the ancestors that the listing was given, and only then. The other folders and followed links are its subfolders, one for one and in order.
-- Those ancestors and the folder's path are worked out correctly for a job, wherever the worker was before. This relies on the serial numbers that the schedule gives to folders, and it never gives one to two of them. That a worker does this for each of its jobs in turn, and opens that path, is only tested.
+- An item is a loop just when it leads to the folder itself or to one above it. The other folders and followed links are the ones to walk into, each once and in order.
+- A folder's path, and which folders are above it, are worked out correctly wherever the worker was before. That a worker does this for each folder that it's given, and opens that path, is only tested.
 
 **The schedule**
-- It holds every folder that's known and that you haven't collected, once, in sorted depth-first order. You collect them in that order.
+- It holds every folder that's known and that it hasn't yet passed to your `Walk`, once, in sorted depth-first order. It passes them on in that order.
 - A worker only ever starts the earliest known folder, and never one whose path is on the list of prunes. That a path stays on the list until the walk is past it, and no longer, is only tested.
 - No more folders are given out than `handles`, and a worker holds no open folder when it gives up a handle or opens another. That it tells the source to close each one is only tested.
-- The read-ahead in use is just the room of the readings and listings that are held, with what you have yet to give back, and it's within `read_ahead`. A reading has room for the page that it's reading and, as is checked at each page, for the items that it has. A listing that was read ahead keeps room for all of its entries. That your `Walk` gives back the room of just what it has passed is only tested.
-- The folder that you're waiting for is being read, with no limit on its room. The exceptions are that no worker has joined yet, or that every handle or every worker is taken by a canceled folder, one of which you pruned as you waited. That a canceled folder is then closed as soon as its source allows is only tested.
-- Pruning a folder that you're inside removes just the folders beneath it. The search for one that's ahead finds it if it has started, here or among those that you've collected, and it's then replaced by an empty one. A reading is canceled just when its folder is removed.
-- No signal to wake someone is still queued when the lock is released. That the right ones are woken is only tested.
+- What's counted as read-ahead stays within `read_ahead`. The count has every entry of a listing that was read ahead, and every page that's being read ahead. That it has a half-read folder's earlier pages is checked at each page. That your `Walk` takes just the folders that it has passed off the count is only tested.
+- The folder that you're waiting for is being read, and `read_ahead` doesn't limit its size. The exceptions are that no worker has joined yet, or that every handle or every worker is taken by a canceled folder, one of which you pruned as you waited. That a canceled folder is then closed as soon as its source allows is only tested.
+- Pruning a folder that you're inside removes just the folders beneath it. If a folder ahead of you has been read or is being read, a search for its path finds it and empties it. A read is marked as canceled just when its folder is removed or emptied.
+- When it decides to wake you or a worker, that isn't left for later. That the right ones are woken is only tested.
 
 **Your walk**
-- A folder that finishes without being pruned has delivered just its listing's entries, in order, each with the right path, depth and kind. A bookmark's folder leaves out the entry that you were inside.
-- The totals of a `finished` are those of the events that you got since the folder's first. For a bookmark's folder, they're what the bookmark had counted plus the events since.
-- A bookmark's folder only ends `complete` if it was given a listing that's complete. That this is the listing for the same path is only tested.
-- Once it acts on a prune of a folder that you're inside, that folder has no entries left. Working out from a path whether its folder is behind you, around you or ahead, and passing the prune on to the schedule, are only tested.
-- A look delivers nothing. If it succeeds, and you look again or call `next` straight away, that succeeds too and gives the same event. That a look waits just when `next` would, and that a prune or a bookmark after it is as if you hadn't looked, are only tested.
+- A folder that finishes without being pruned has delivered just its listing's entries, in order, each with the right path, depth and kind. A folder that's carried on from a bookmark leaves out the entry that you were inside.
+- The totals of a `finished` are those of the events that you got since the folder's first. For a folder that's carried on, they're what the bookmark had counted plus the events since.
+- A folder that's carried on only ends `complete` if it was given a listing that's complete. That this is the listing for the same path is only tested.
+- Once it acts on a prune of a folder that you're inside, that folder has no entries left. Working out from a path whether its folder is behind you, around you or ahead, and getting the schedule to remove or search for it, are only tested.
+- `peek` delivers nothing. If it succeeds, and you call `peek` or `next` straight away, that succeeds too and gives the same event. That `peek` waits just when `next` would, and that events, prunes and bookmarks are the same as if you hadn't called it, are only tested.
 
 **A bookmark**
 - It has each folder that you're inside, with the totals of all that this walk and the earlier ones delivered beneath it. That it has the right names and prunes is only tested, and so is that a resumed walk joins up with the one before it.
-- Its line is printable ASCII, and decodes to what was written. That `resume` then accepts a real walk's bookmark as possible is only tested.
+- Its line is printable ASCII, and decodes to what was written. `resume` also checks that its names and totals make sense, and it's only tested that a real walk's always do.
 - A line that's accepted is refused once it's cut short or has one byte changed. A change to a character of several bytes is only tested.
-- Reading a line never panics, whatever the text.
+- Accepting or refusing a line never panics, whatever the text.
 
 ## What's checked at run time
 Each of these panics.
