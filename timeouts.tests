@@ -1,12 +1,17 @@
 // Callers whose waits are timed out or canceled, and that try again.
 
 import cores
+import random
+import sim
 import tasks
 import ./plain
 import ./simulated { Delays, Tree, root }
-import ./treewalk { Event, Interrupted, Walk, Walker }
+import ./treewalk { Event, Interrupted, Limits, Walk, Walker, start_trial }
 
 with Walker = treewalk.new(root)
+
+type Few = Int where 1 <= it <= 5
+type Room = Int where 0 <= it <= 40
 
 type Crew = on_threads | on_tasks
 
@@ -17,17 +22,14 @@ fn Crew.work(self, workers: Size, tree: Tree) {
   }
 }
 
+fn ask(edit walk: Walk, only_looks: Bool) -> Event? {
+  if only_looks { walk.peek() } else { walk.next() }
+}
+
 // Throws away whatever a call that was cut short returned, and asks again.
 fn insist(edit walk: Walk, patience: Duration, only_looks: Bool = false) -> Event? {
   loop {
-    got = tasks.within(patience, () => if only_looks {
-      walk.peek()
-    } else {
-      walk.next()
-    }) catch Interrupted(_) {
-      continue
-    }
-
+    got = tasks.within(patience, () => ask(edit walk, only_looks)) catch Interrupted(_) { continue }
     if got is :whole(next) { return next }
   }
 }
@@ -49,4 +51,82 @@ test "a caller that tries again after each timeout misses nothing" {
 
   expect events.size == 59_684 and events.count(event => event.kind is :file(_)) == 49_568
   expect events == plain.walk(tree)
+}
+
+type Interruption = deadline | cancel | cancel_beforehand
+
+// Makes one call, and says whether anything in it was interrupted.
+fn Interruption.attempt(
+  self,
+  edit walk: Walk,
+  patience: Duration,
+  only_looks: Bool,
+) -> tasks.Within<Event?> {
+  if self is :deadline {
+    return tasks.within(patience, () => ask(edit walk, only_looks))
+  }
+
+  tasks.cancel_when(
+    () => {
+      if self is :cancel_beforehand { _ = tasks.sleep(1h) }
+      tasks.within(1h, () => ask(edit walk, only_looks))
+    },
+    () => _ = tasks.sleep(patience),
+  )
+}
+
+// Takes up to `count` events, by calls that are interrupted at random.
+fn harass(edit walk: Walk, count: Size, seed: u64) -> List<Event> {
+  var rng = random.new(seed), events = List<Event>()
+  while events.size < count {
+    // A caller also pauses behind workers that seem quick.
+    if rng.below(4) == 0 { start_trial() }
+    (how, only_looks) = (Interruption.all[rng.below(3)], rng.chance(0.3))
+    patience = [1us, 30us, 1ms, 3ms][rng.below(4)]
+    got = how.attempt(edit walk, patience, only_looks) catch Interrupted(_) { continue }
+    expect got is :whole(_)
+    if got is :whole(next) and not only_looks { events.push(next else break) }
+  }
+
+  events
+}
+
+test "a call either fails or is whole, whichever of its waits is interrupted, and however" (
+  seed: u64,
+  crew: Crew,
+  workers: Few,
+  page: Few,
+  read_ahead: Room,
+  stop_after: Room,
+) {
+  sim.set_max_delay(0ms)
+  var tree = plain.tangled_tree(seed)
+  tree.delays = Delays { slow: 3ms, slow_percent: 70, seed }
+  limits = Limits { page, read_ahead }
+  (before, line) = with Walker = treewalk.new(root, limits) {
+    treewalk.run(
+      () => crew.work(workers, tree),
+      walk => (harass(edit walk, stop_after, seed), walk.bookmark()),
+    )
+  }
+
+  after = with Walker = treewalk.resume(root, line, limits) {
+    treewalk.run(() => crew.work(workers, tree), walk => harass(edit walk, Size.largest(), seed))
+  }
+
+  expect before + after == plain.walk(tree)
+}
+
+test "a call that needs no wait gives its event, even with no time left" {
+  (is_quick, only_looks) = (each(false, true), each(false, true))
+  tree = Tree.random(30, 1, Delays { typical: 5ms })
+  treewalk.run(
+    () => Crew.on_threads.work(2, tree),
+    walk => for event in plain.walk(tree) {
+      _ = tasks.sleep(1m)
+      if is_quick { start_trial() }
+      expect tasks.limit_waits(0s, () => ask(edit walk, only_looks)) == event
+      if only_looks { _ = walk.next() }
+    },
+  )
 }
