@@ -17,6 +17,7 @@ None.
 11. A resumed walk opens only folders that I was inside and those after the bookmark, and none that I had pruned.
 12. Text that isn't a bookmark, is cut short or has one character changed is refused before any folder is opened, and never by a panic.
 13. A look shows just what asking for the next event would have given at that moment.
+14. However often my waits time out, I get every event exactly once by trying again.
 
 ## Other rules
 - Names are ordered by their bytes, with files and folders together. So `a/x` comes before `a.txt`.

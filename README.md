@@ -32,7 +32,7 @@ demo/main.stet shows a loop, a prune and an unreadable folder. Build it with `st
 
 | Call | What it does |
 |-|-|
-| `walk.next()` | Returns the next event, or none at the end. It fails with `Interrupted` if its wait is canceled or times out. After a timeout of your own you can call it again, or prune the slow folder (see Folders that hang). |
+| `walk.next()` | Returns the next event, or none at the end. It fails with `Interrupted`, and takes no event, if its wait is canceled or times out. After a timeout of your own you can call it again (see Timeouts), or prune the slow folder (see Folders that hang). |
 | `walk.peek()` | Returns what `next` would, and waits or fails just when that would, but doesn't take the event. So it isn't yet in the totals, a bookmark marks the place before it, and a prune can still change what comes next. |
 | `walk.prune(path)` | Delivers nothing more from beneath that folder, and cancels the reads there. The folder can be the one just delivered, one that you're inside, or one that's yet to come. |
 | `walk.bookmark()` | Returns one line of text that marks the place just after the last event, for `treewalk.resume` (see Bookmarks). It never waits. |
@@ -60,6 +60,30 @@ To list something real, implement `treewalk.Source` (source.stet). It has `open`
 - A folder that two links lead to is walked twice, and such links multiply when they're nested. If you don't want that, give your links no folder to follow, as `:link(none)`.
 - After a cancel or a deadline on the whole walk, it's up to your source to protect a slow `close`. Its waits end 5 s later, and the handle may leak, unless they're inside `tasks.uncanceled`.
 - Names are UTF-8, so your source has to escape any other name, or fail its folder with `Unreadable`.
+
+## Timeouts
+This loop gets every event once, however often its waits time out.
+
+```stet
+import tasks
+import acme/treewalk { Interrupted, Walk }
+
+fn print_all(edit walk: Walk) {
+  loop {
+    next = tasks.limit_waits(5ms, () => walk.next()) catch Interrupted(problem) {
+      if tasks.is_canceled() { fail problem }
+      continue  // Only this wait ended.
+    }
+
+    event = next else return
+    Console.print(event.path)
+  }
+}
+```
+
+A call that needs no wait gives its event even with no time left, so a timeout of zero polls. The loop then keeps a core busy.
+
+**With `tasks.within`, the timeout has to be more than zero** if you throw away what's `:cut_short`. A call then either fails or is `:whole`. But `within` calls everything `:cut_short` when it's given no time, even a call that took an event. So if your timeout can be zero, as the time left until a deadline can, use `limit_waits`.
 
 ## Bookmarks
 To carry on after a reboot, save `walk.bookmark()` now and then, and start the next walk with `treewalk.resume(root, line, limits)` in place of `treewalk.new`.
@@ -175,6 +199,7 @@ Each of these panics.
 - A real `Walk` is taken through random interleavings with the workers' steps. After every step, workers have started the earliest known folder with the right ancestors, the entries held are within the limit, the room has been given back, nothing is held or read beneath a pruned folder, prunes that the walk has passed are forgotten, and the caller's folder isn't waiting for read-ahead.
 - Walks that are stopped and resumed again and again, with prunes and timeouts, give an unbroken walk's events. If the tree changes between them, each gives a plain walk's events from that place, and no entry comes twice. They open nothing that was passed or pruned, and the checks after every step hold in them too.
 - Each look shows a plain walk's next event, among prunes, timeouts, bookmarks and changes to the tree, and only waits if `next` has to. The checks after every step hold for a caller that looks, too.
+- A call or a look that a deadline or a cancel interrupts fails, in any of its waits, and a caller that tries again gets a plain walk's events. One that needs no wait succeeds with no time left.
 - The sort is compared with a plain one, on names that start alike or repeat.
 - Prunes, deadlines and early returns cancel the reads that are under way, and a source that ignores a cancel is asked for no more pages. An interrupted listing isn't delivered, and an interrupted walk fails and doesn't just end.
 - Every folder is closed whether you return or fail, however slow the source is. So is one whose slow `close` is protected, after a deadline or a cancel on the whole walk.

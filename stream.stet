@@ -198,13 +198,17 @@ inline fn Walk.abandon_frame(edit self) {
   if @way_back is some(next) and next >= @frames.size { @way_back = none }
 }
 
+// If a deadline or a cancel ends the wait, this fails, even if the listings have just arrived. The
+// caller's timeout reports that the call was cut short, so it mustn't go on to take an event.
 fn wait_for_listings(edit batch: Batch) {
-  if batch.should_pause() { _ = tasks.sleep(1us) }  // The system makes this about 50 times as long.
+  // The system makes this about 50 times as long. Nothing interrupts it, since the call may turn
+  // out to need no wait.
+  if batch.should_pause() { _ = as_cleanup(() => tasks.sleep(1us)) }
   var arrival = Walker.collect(edit batch)
   if arrival is :wait(key) {
-    _ = key.wait_until(() => {
+    _ = key.wait_for_item(() => {
       arrival = Walker.collect(edit batch)
-      arrival is not :wait(_)
+      if arrival is :wait(_) { none } else { arrival }
     })
   }
 
