@@ -7,7 +7,9 @@ import tasks
 import ./plain
 import ./simulated { Delays, Tree, root }
 import ./treewalk { Event, Interrupted, Limits, Walk, Walker, start_trial }
+import ./watched { Record, Watch, Watched }
 
+with Watch = Record {}
 with Walker = treewalk.new(root)
 
 type Few = Int where 1 <= it <= 5
@@ -129,4 +131,51 @@ test "a call that needs no wait gives its event, even with no time left" {
       if only_looks { _ = walk.next() }
     },
   )
+}
+
+// Walks that stop
+
+// Says whether README.md's loop would give up, after a call has failed.
+fn should_give_up(_walk: Walk) -> Bool { tasks.is_canceled() }
+
+// Tries again after each failure, as README.md does. Returns the events and the number of timeouts.
+fn until_stopped(edit walk: Walk, patience: Duration) -> (List<Event>, Size) {
+  var events = List<Event>(), timeouts: Size = 0
+  loop {
+    next = tasks.limit_waits(patience, () => walk.next()) catch Interrupted(_) {
+      if should_give_up(walk) { return (events, timeouts) }
+      timeouts += 1
+      expect timeouts < 1000
+      continue
+    }
+
+    events.push(next else return (events, timeouts))
+  }
+}
+
+test "a caller that tries again is told when the workers have been canceled" {
+  crew = each(Crew.all)
+  tree = Tree.random(5000, 1, Delays { typical: 5ms })
+  expected = plain.walk(tree)
+  treewalk.run(
+    () => tasks.cancel_when(() => crew.work(4, tree), () => _ = tasks.sleep(100ms)),
+    walk => {
+      (events, timeouts) = until_stopped(edit walk, 200ms)
+      expect timeouts == 0 and 0 < events.size < expected.size
+      expect events == expected[..events.size]
+      for only_looks in [false, true] {
+        expect ask(edit walk, only_looks) fails Interrupted {}
+        expect should_give_up(walk)
+      }
+    },
+  )
+}
+
+test "but not when a folder is just slow to open" {
+  sim.set_max_delay(0ms)
+  source = Watched { tree: Tree.new(), opening: 1s }
+  (events, timeouts) =
+    treewalk.run(() => treewalk.work(source), walk => until_stopped(edit walk, 200ms))
+
+  expect timeouts >= 4 and events == plain.walk(source.tree)
 }
