@@ -179,3 +179,53 @@ test "but not when a folder is just slow to open" {
 
   expect timeouts >= 4 and events == plain.walk(source.tree)
 }
+
+type Stop = cancel | deadline | one_worker
+
+fn Stop.work(self, crew: Crew, workers: Size, tree: Tree, time: Duration) {
+  match self {
+    :cancel => tasks.cancel_when(() => crew.work(workers, tree), () => _ = tasks.sleep(time))
+    :deadline => tasks.limit_waits(time, () => crew.work(workers, tree))
+    :one_worker => _ = tasks.all(
+      () => crew.work(workers, tree),
+      () => tasks.limit_waits(time, () => treewalk.work(tree)),
+    )
+  }
+}
+
+test "a failure says that the walk has stopped just if it has, however the wait ended" (
+  seed: u64,
+  crew: Crew,
+  workers: Few,
+  stop: Stop,
+  moment: Room,
+) {
+  sim.set_max_delay(0ms)
+  tree = plain.tangled_tree(seed)
+  expected = plain.walk(tree)
+  (began, lifetime) = (Clock.monotonic(), 1ms * moment)
+  treewalk.run(
+    () => stop.work(crew, workers, tree, lifetime),
+    walk => {
+      var rng = random.new(seed), taken = 0
+      while Clock.monotonic() - began < lifetime + 10ms {
+        _ = tasks.sleep(100us)
+        (how, only_looks) = (Interruption.all[rng.below(3)], rng.chance(0.3))
+        asked = Clock.monotonic() - began
+        got = how.attempt(
+          edit walk,
+          [0s, 1us, 3ms][rng.below(3)],
+          only_looks,
+        ) catch Interrupted(_) {
+          if Clock.monotonic() - began < lifetime { expect not should_give_up(walk) }
+          if asked > lifetime { expect should_give_up(walk) }
+          continue
+        }
+
+        :whole(next) | :cut_short(next) = got
+        expect next == expected.get(taken)
+        if not only_looks { taken += 1 }
+      }
+    },
+  )
+}
