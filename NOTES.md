@@ -17,7 +17,7 @@ None.
 11. A resumed walk opens only folders that I was inside and those after the bookmark, and none that I had pruned.
 12. Text that isn't a bookmark, is cut short or has one character changed is refused before any folder is opened, and never by a panic.
 13. A look shows just what asking for the next event would have given at that moment.
-14. However often my waits time out, I get every event exactly once by trying again.
+14. However often my waits time out, I get every event exactly once by trying again, or I'm told that the walk has stopped. My own timeout on a live walk never says that.
 
 ## Other rules
 - Names are ordered by their bytes, with files and folders together. So `a/x` comes before `a.txt`.
@@ -34,7 +34,7 @@ None.
 - While a pruned folder is stuck, read-ahead leaves the caller a handle and a worker besides the stuck ones. So with two of either, no folder starts ahead until it's closed.
 - The caller gives room back in lots, so up to a sixteenth of the read-ahead can still be counted for folders that it has entered.
 - After a cancel or a deadline on the whole walk, it's up to the source to protect a slow `close`.
-- If any worker is canceled, the whole walk stops. The caller still gets the folders that it had collected, and then `Interrupted`.
+- If any worker is canceled, the whole walk stops, as soon as that worker is back from the source and has closed its folder. The caller still gets the folders that it had collected, and then `Interrupted`.
 - A bookmark is printable ASCII with no spaces, and has to come back exactly, so even a line break after it is refused. It isn't secret or signed: anyone can read its paths, or make one.
 - If the entry that I stopped at has since become a folder, nothing beneath it is delivered. Nor is anything new beneath a folder that had finished.
 - A folder that I was inside is carried on if its path still leads to a folder that the walk can enter, even if it's now a link, or another folder.

@@ -32,8 +32,9 @@ demo/main.stet shows a loop, a prune and an unreadable folder. Build it with `st
 
 | Call | What it does |
 |-|-|
-| `walk.next()` | Returns the next event, or none at the end. It fails with `Interrupted`, and takes no event, if its wait is canceled or times out. After a timeout of your own you can call it again (see Timeouts), or prune the slow folder (see Folders that hang). |
+| `walk.next()` | Returns the next event, or none at the end. It fails with `Interrupted`, and takes no event, if its wait is canceled or times out, or the walk has stopped. After a timeout of your own you can call it again (see Timeouts), or prune the slow folder (see Folders that hang). |
 | `walk.peek()` | Returns what `next` would, and waits or fails just when that would, but doesn't take the event. So it isn't yet in the totals, a bookmark marks the place before it, and a prune can still change what comes next. |
+| `walk.has_stopped()` | After `next` or `peek` has failed, says whether the walk has stopped for good, as it does once any worker is canceled. If it's false, only your wait ended. It never waits. |
 | `walk.prune(path)` | Delivers nothing more from beneath that folder, and cancels the reads there. The folder can be the one just delivered, one that you're inside, or one that's yet to come. |
 | `walk.bookmark()` | Returns one line of text that marks the place just after the last event, for `treewalk.resume` (see Bookmarks). It never waits. |
 
@@ -62,7 +63,7 @@ To list something real, implement `treewalk.Source` (source.stet). It has `open`
 - Names are UTF-8, so your source has to escape any other name, or fail its folder with `Unreadable`.
 
 ## Timeouts
-This loop gets every event once, however often its waits time out.
+This loop gets every event once, however often its waits time out. It fails if the walk has stopped, or if its own task is canceled.
 
 ```stet
 import tasks
@@ -71,7 +72,7 @@ import acme/treewalk { Interrupted, Walk }
 fn print_all(edit walk: Walk) {
   loop {
     next = tasks.limit_waits(5ms, () => walk.next()) catch Interrupted(problem) {
-      if tasks.is_canceled() { fail problem }
+      if walk.has_stopped() or tasks.is_canceled() { fail problem }
       continue  // Only this wait ended.
     }
 
@@ -200,6 +201,7 @@ Each of these panics.
 - Walks that are stopped and resumed again and again, with prunes and timeouts, give an unbroken walk's events. If the tree changes between them, each gives a plain walk's events from that place, and no entry comes twice. They open nothing that was passed or pruned, and the checks after every step hold in them too.
 - Each look shows a plain walk's next event, among prunes, timeouts, bookmarks and changes to the tree, and only waits if `next` has to. The checks after every step hold for a caller that looks, too.
 - A call or a look that a deadline or a cancel interrupts fails, in any of its waits, and a caller that tries again gets a plain walk's events. One that needs no wait succeeds with no time left.
+- After each failure, `has_stopped` is true just if the workers have stopped, however they did and however the wait ended.
 - The sort is compared with a plain one, on names that start alike or repeat.
 - Prunes, deadlines and early returns cancel the reads that are under way, and a source that ignores a cancel is asked for no more pages. An interrupted listing isn't delivered, and an interrupted walk fails and doesn't just end.
 - Every folder is closed whether you return or fail, however slow the source is. So is one whose slow `close` is protected, after a deadline or a cancel on the whole walk.

@@ -21,7 +21,8 @@ pub type EventKind =
 // The root has an empty path, and a depth of 0.
 pub data Event { path: Text, depth: Size, kind: EventKind }
 
-// The caller's wait was canceled or timed out, or the workers have stopped.
+// The caller's wait was canceled or timed out, or the workers have stopped. `Walk.has_stopped` says
+// which. A field here would break every caller's `catch Interrupted {}`.
 pub data Interrupted {}
 
 Interrupted is Shown {
@@ -99,6 +100,10 @@ pub fn Walk.peek(edit self) -> Event? fails Interrupted uses Walker, tasks {
   @get_ready()
   @upcoming()
 }
+
+// After `next` or `peek` has failed, says whether the walk has stopped for good. If it hasn't, only
+// that call's wait ended. It never waits.
+pub fn Walk.has_stopped(self) -> Bool uses Walker { Walker.has_stopped() }
 
 fn Walk.upcoming(self) -> Event? {
   proved require @is_ready()

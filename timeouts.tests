@@ -136,7 +136,7 @@ test "a call that needs no wait gives its event, even with no time left" {
 // Walks that stop
 
 // Says whether README.md's loop would give up, after a call has failed.
-fn should_give_up(_walk: Walk) -> Bool { tasks.is_canceled() }
+fn should_give_up(walk: Walk) -> Bool { walk.has_stopped() or tasks.is_canceled() }
 
 // Tries again after each failure, as README.md does. Returns the events and the number of timeouts.
 fn until_stopped(edit walk: Walk, patience: Duration) -> (List<Event>, Size) {
