@@ -1,5 +1,6 @@
 // Callers that start a second walk in the middle of a first.
 
+import random
 import runtime
 import sim
 import tasks
@@ -7,14 +8,18 @@ import ./plain { Prune }
 import ./simulated { Delays, Tree, root }
 import ./treewalk { Event, FolderId, Interrupted, Limits, Totals, Walk, Walker, describe }
 
-// What the first walk has delivered. It's still there after a panic.
-type Diary { events: List<Event> = [] }
+type Room = Int where 0 <= it <= 40
+
+// What the first walk has done. It's still there after a panic.
+type Diary { events: List<Event> = [], prunes: List<Prune> = [] }
 
 fn Diary.add(edit self, take event: Event) { @events.push(event) }
 
-fn Diary.get(self) -> List<Event> { @events }
+fn Diary.note_prune(edit self, path: Str) { @prunes.push(Prune { after: @events.size, path }) }
 
-shared port Seen = Diary { add, get }
+fn Diary.get(self) -> Diary { self }
+
+shared port Seen = Diary { add, note_prune, get }
 
 with Seen = Diary {}
 
@@ -89,7 +94,7 @@ test "a folder that's measured by a second walk can only be pruned after that on
   last = if moment == "big" { " complete 1 2 0 1" } else { " complete 2 2 0 901" }
   rest: List<Text> = ["docs/", "docs/note", "docs complete 1 0 0 1", last]
   expect was_refused == is_in_scope
-  expect Seen.get().map(describe)
+  expect Seen.get().events.map(describe)
     == if is_in_scope { expected[..expected.size - 1] } else { expected + rest }
 }
 
@@ -118,5 +123,80 @@ test "asking the first walk for events inside the second's scope is refused" {
     })
   })
 
-  expect Seen.get().map(describe) == ["/"]
+  expect Seen.get().events.map(describe) == ["/"]
+}
+
+test "so is asking the second walk from a closure that was written outside its scope" {
+  (one, two) = (docs_with("one.txt", 1), docs_with("two.txt", 200))
+  expect is_refused(() => with Walker = treewalk.new(root) {
+    // allow(unused-provider): that's the mistake being made.
+    walking(one, _ => walk_apart(two, second => finish(edit second)))
+  })
+
+  expect Seen.get().events.map(describe) == ["/"]
+}
+
+fn walk_apart(tree: Tree, consume: concurrent fn(edit Walk) fails Interrupted) {
+  with Walker = treewalk.new(root) { walking(tree, consume) }
+}
+
+// Makes this many calls of any kind, and checks each answer against the walk's own tree.
+fn use_at_random(edit walk: Walk, tree: Tree, calls: Size, seed: u64) {
+  var rng = random.new(seed)
+  for _ in 0..calls {
+    Diary { events, prunes } = Seen.get()
+    expected = plain.walk(tree, prunes)
+    match rng.below(10) {
+      0 => {
+        path = expected[min(events.size + rng.below(8), expected.size - 1)].path
+        walk.prune(path)
+        Seen.note_prune(path)
+      }
+      1 => expect walk.peek() == expected.get(events.size)
+      2 => expect not walk.has_stopped()
+      3 => _ = tasks.sleep(100ms)
+      else => expect step(edit walk) == expected.get(events.size)
+    }
+  }
+}
+
+type Scope = never_inside | before_run | beside_worker | after_run
+
+test "whatever is asked of a walk inside another's scope, each answers as if alone or it's refused" (
+  seed: u64,
+  read_ahead: Room,
+  calls_before: Room,
+  calls_inside: Room,
+  place: Scope,
+) {
+  (one, two) = (plain.tangled_tree(seed), plain.tangled_tree(seed +% 1))
+  limits = Limits { read_ahead, page: 2 }
+  expected = plain.walk(two)
+  was_refused = is_refused(() => with Walker = treewalk.new(root, limits) {
+    walking(one, first => {
+      use_at_random(edit first, one, calls_before, seed)
+      with Walker = treewalk.new(root, limits) {
+        if place is :before_run { use_at_random(edit first, one, calls_inside, ~seed) }
+        treewalk.run(
+          () => _ = tasks.all(
+            () => if place is :beside_worker {
+              use_at_random(edit first, one, calls_inside, ~seed) catch Interrupted(_) {
+                panic("nothing interrupted the first walk")
+              }
+            },
+            () => treewalk.work(two),
+          ),
+          second => for event in expected { expect second.next() == event },
+        )
+
+        if place is :after_run { use_at_random(edit first, one, calls_inside, ~seed) }
+      }
+
+      finish(edit first)
+    })
+  })
+
+  Diary { events, prunes } = Seen.get()
+  if not was_refused { expect events == plain.walk(one, prunes) }
+  if place is :never_inside or calls_inside == 0 { expect not was_refused }
 }
