@@ -18,6 +18,7 @@ None.
 12. Text that isn't a bookmark, is cut short or has one character changed is refused before any folder is opened, and never by a panic.
 13. A look shows just what asking for the next event would have given at that moment.
 14. However often my waits time out, I get every event exactly once by trying again, or I'm told that the walk has stopped. My own timeout on a live walk never says that.
+15. A walk never gives me another walk's entries, or silently ignores a prune.
 
 ## Other rules
 - Names are ordered by their bytes, with files and folders together. So `a/x` comes before `a.txt`.

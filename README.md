@@ -86,6 +86,19 @@ A call that needs no wait gives its event even with no time left, so a timeout o
 
 **With `tasks.within`, the timeout has to be more than zero** if you throw away what's `:cut_short`. A call then either fails or is `:whole`. But `within` calls everything `:cut_short` when it's given no time, even a call that took an event. So if your timeout can be zero, as the time left until a deadline can, use `limit_waits`.
 
+## A second walk
+You can run a second walk in the middle of a first, but **don't use the first inside the second's `with`.** There its calls would go to the wrong workers. Bring the answer out, and then act on it:
+
+```stet
+size = with treewalk.Walker = treewalk.new(big) {
+  treewalk.run(() => treewalk.work(source), bytes_in)
+}
+
+if size > 500 { walk.prune("big") }
+```
+
+Otherwise `next`, `peek`, `prune` or `has_stopped` panics with "a Walk can't be used inside another walk's `with`", before it has touched the other walk. A call that the walk can answer from what it already holds is answered correctly instead, so the panic may not come on every run. `bookmark` works anywhere.
+
 ## Bookmarks
 To carry on after a reboot, save `walk.bookmark()` now and then, and start the next walk with `treewalk.resume(root, line, limits)` in place of `treewalk.new`.
 
@@ -159,7 +172,7 @@ A walk has three parts: workers make listings, a schedule behind a lock hands ou
 
 These gaps apply to all that follows:
 - That the parts stay in step is only tested or checked at run time. So it's only tested that a whole walk matches a single-threaded one, and that nothing comes from beneath a pruned folder.
-- Nothing proves or checks that a `Walk` is used with its own `Walker`. Inside another walk's `with`, it can ignore a prune, panic or deliver the other tree's entries (see REVIEWS.md).
+- That a `Walk` only calls its own `Walker` is checked on every call. Nothing checks that `work` is called inside the right `with`, or with the right source.
 - It isn't proved that a walk ends, that it never panics, or that workers read ahead whenever they could.
 
 **A listing**
@@ -192,7 +205,7 @@ These gaps apply to all that follows:
 
 ## What's checked at run time
 Each of these panics.
-- Two are your mistakes: a source that returns more than `max_items`, and a second `run` with the same Walker.
+- Three are your mistakes: a source that returns more than `max_items`, a second `run` with the same Walker, and a `Walk` that's used inside another walk's `with`.
 - Two would be the package's: a listing that isn't that of the folder which you've reached, and a worker that has more items than it was given room for.
 
 ## What's tested
@@ -202,6 +215,7 @@ Each of these panics.
 - Each look shows a plain walk's next event, among prunes, timeouts, bookmarks and changes to the tree, and only waits if `next` has to. The checks after every step hold for a caller that looks, too.
 - A call or a look that a deadline or a cancel interrupts fails, in any of its waits, and a caller that tries again gets a plain walk's events. One that needs no wait succeeds with no time left.
 - After each failure, `has_stopped` is true just if the workers have stopped, however they did and however the wait ended.
+- Whatever a walk is asked inside another's `with`, both give their own plain walk's events, or the call is refused.
 - The sort is compared with a plain one, on names that start alike or repeat.
 - Prunes, deadlines and early returns cancel the reads that are under way, and a source that ignores a cancel is asked for no more pages. An interrupted listing isn't delivered, and an interrupted walk fails and doesn't just end.
 - Every folder is closed whether you return or fail, however slow the source is. So is one whose slow `close` is protected, after a deadline or a cancel on the whole walk.

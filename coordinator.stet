@@ -23,6 +23,7 @@ pub port type Coordinator {
   // Whoever the schedule signals is woken before the lock is released.
   claim every method { old @schedule.has_signals() or not @schedule.has_signals() }
 
+internal type WalkerId = Notify
 internal type Order = read(Job) | stop
 internal type Turn = go | wait | give_up
 internal data Outcome { listing: Frozen<Listing> }
@@ -63,6 +64,9 @@ fn Coordinator.at(root: FolderId, take start: Bookmark, limits: Limits) -> Coord
 internal fn Coordinator.begin(edit self) -> Bookmark? {
   if replace(edit @has_begun, true) { none } else { @start }
 }
+
+// No two Notifys are the same, so this one tells a Coordinator from any other.
+internal fn Coordinator.id(self) -> WalkerId { @caller_wake }
 
 // Ends the walk. Workers cancel what they're reading, close it and return.
 internal fn Coordinator.stop(edit self) uses tasks {

@@ -89,11 +89,11 @@ fn run_steps(
   var tree = plain.tangled_tree(seed), rng = random.new(seed), pace_rng = random.stream(seed, 1)
   tree.delays = simulated.Delays {}
   hands = List.filled_by(workers, _ => Hand {})
-  var world = World { tree, limits, walk: walk_at(Bookmark {}), hands, looks }
+  walk = with Walker = treewalk.new(simulated.root) { walk_at(Bookmark {}) }
+  var world = World { tree, limits, walk, hands, looks }
   while not world.is_over {
     line = world.walk.bookmark()
     start = Bookmark.parse(line)
-    world.walk = walk_at(start)
     world.start = start.path()
     world.has_begun_before = start.has_begun
     world.hands = hands
@@ -114,6 +114,7 @@ fn World.run_from(
   paths = plain.walk(@tree).map(event => event.path)
   workers = @hands.size
   with Walker = treewalk.resume(simulated.root, line, @limits) {
+    @walk = walk_at(Bookmark.parse(line))
     for _ in 0..workers { _ = Walker.join() }
 
     // Some callers fall far behind the workers, and others keep up.

@@ -53,7 +53,7 @@ inline fn Walk.forget_prunes(edit self) {
   while @pruned.earliest() is some(path) and @has_passed(path) { @pruned.forget_earliest() }
 }
 
-fn Walk.at(start: Bookmark) -> Walk {
+fn Walk.at(start: Bookmark, walker: WalkerId) -> Walk {
   require start.has_begun or start.levels.is_empty()
   claim result.history == [] and result.saved == start.levels
 
@@ -87,6 +87,7 @@ fn Walk.at(start: Bookmark) -> Walk {
   for path in start.prunes { pruned.add(names_in(path)) }
   proof all_match_at_first(frames, start.levels)
   var walk = Walk {
+    walker,
     stage,
     frames,
     prefix,
@@ -111,7 +112,7 @@ fn Walk.find_way_back(edit self) {
   }
 
   while @way_back is some(depth) and not @frames.is_empty() and not @is_in_pruned_folder() {
-    if @batch.is_empty() { wait_for_listings(edit @batch) }
+    if @batch.is_empty() { wait_for_listings(edit @batch, @walker) }
     @reenter(depth)
   }
 }
@@ -121,7 +122,7 @@ fn Walk.reenter(edit self, depth: Size) {
   proved require @way_back == depth
   claim @stage == old @stage and @frames.size == old @frames.size and @history == old @history
 
-  listing = take_listing(edit @batch, @frames[..depth])
+  listing = take_listing(edit @batch, @frames[..depth], @walker)
   if depth > 0 {
     @frames[depth - 1].next_subfolder += 1
     proof all_match_after_change(old @frames, depth - 1, @frames[depth - 1], @history)

@@ -46,6 +46,7 @@ type Stage =
   | inside
 
 pub unique type Walk {
+  walker: WalkerId,
   stage: Stage,
   frames: List<Frame>,  // from the root down
   prefix: Text,         // what the paths start with in the innermost folder that's been delivered
@@ -103,7 +104,10 @@ pub fn Walk.peek(edit self) -> Event? fails Interrupted uses Walker, tasks {
 
 // After `next` or `peek` has failed, says whether the walk has stopped for good. If it hasn't, only
 // that call's wait ended. It never waits.
-pub fn Walk.has_stopped(self) -> Bool uses Walker { Walker.has_stopped() }
+pub fn Walk.has_stopped(self) -> Bool uses Walker {
+  check_scope(@walker)
+  Walker.has_stopped()
+}
 
 fn Walk.upcoming(self) -> Event? {
   proved require @is_ready()
@@ -118,7 +122,7 @@ inline fn Walk.get_ready(edit self) {
   match @stage {
     :before_root => {}
     :at_door => {
-      if @batch.is_empty() { wait_for_listings(edit @batch) }
+      if @batch.is_empty() { wait_for_listings(edit @batch, @walker) }
       @enter()
     }
     :inside => if @way_back is not none { @find_way_back() }
@@ -151,18 +155,26 @@ pub fn Walk.prune(edit self, path: Str) uses Walker, tasks {
     if is_missing and not @is_returning_to(depth) { return }
   }
 
-  cancel_ahead(edit @batch, names)
+  cancel_ahead(edit @batch, names, @walker)
 }
 
 // Cancels the work on a folder whose listing the caller hasn't taken, and beneath it.
-inline fn cancel_ahead(edit batch: Batch, names: [Str]) {
-  match batch.prune_ahead(names) {
+inline fn cancel_ahead(edit batch: Batch, names: [Str], walker: WalkerId) {
+  remainder = batch.prune_ahead(names)
+  if remainder is not :nothing { check_scope(walker) }
+  match remainder {
     :nothing => {}
     :what_is_beneath => Walker.prune_front(names.size)
     :everything => Walker.prune_ahead(names.join("/"))
   }
 
-  if batch.should_give_back_room() { Walker.give_back_room(edit batch) }
+  give_back_room(edit batch, walker)
+}
+
+inline fn give_back_room(edit batch: Batch, walker: WalkerId) {
+  if not batch.should_give_back_room() { return }
+  check_scope(walker)
+  Walker.give_back_room(edit batch)
 }
 
 fn Walk.prune_inside(edit self, depth: Size) {
@@ -174,11 +186,15 @@ fn Walk.prune_inside(edit self, depth: Size) {
     and frame.listing.entries.is_empty()
 
   if @is_returning_to(depth) {
-    cancel_ahead(edit @batch, names_in(@prefix)[..depth])
+    cancel_ahead(edit @batch, names_in(@prefix)[..depth], @walker)
   } else {
     @batch.prune_inside(depth)
-    if @batch.is_empty() { Walker.prune_front(depth) }
-    if @batch.should_give_back_room() { Walker.give_back_room(edit @batch) }
+    if @batch.is_empty() {
+      check_scope(@walker)
+      Walker.prune_front(depth)
+    }
+
+    give_back_room(edit @batch, @walker)
   }
 
   while @frames.size > depth + 1 {
@@ -203,9 +219,17 @@ inline fn Walk.abandon_frame(edit self) {
   if @way_back is some(next) and next >= @frames.size { @way_back = none }
 }
 
+// A call of Walker goes to the nearest `with`, which may be another walk's. So a Walk does this
+// before each one. It takes the lock, which is too slow to do for every event or every prune.
+fn check_scope(walker: WalkerId) {
+  if Walker.id() != walker { panic("a Walk can't be used inside another walk's `with`") }
+}
+
 // If a deadline or a cancel ends the wait, this fails, even if the listings have just arrived. The
 // caller's timeout reports that the call was cut short, so it mustn't go on to take an event.
-fn wait_for_listings(edit batch: Batch) {
+fn wait_for_listings(edit batch: Batch, walker: WalkerId) {
+  check_scope(walker)
+
   // The system makes this about 50 times as long. Nothing interrupts it, since the call may turn
   // out to need no wait.
   if batch.should_pause() { _ = as_cleanup(() => tasks.sleep(1us)) }
@@ -225,7 +249,7 @@ fn Walk.enter(edit self) {
   proved require @stage is :at_door
   claim @stage is :inside and @frames.size == old @frames.size + 1 and @history == old @history
 
-  listing = take_listing(edit @batch, @frames)
+  listing = take_listing(edit @batch, @frames, @walker)
   if edit @frames.last() is some(parent) {
     parent.next_subfolder += 1
     proof all_match_after_change(old @frames, @frames.size - 1, parent, @history)
@@ -245,7 +269,7 @@ fn Walk.enter(edit self) {
 }
 
 // Returns the listing of the next subfolder of the last of these frames.
-inline fn take_listing(edit batch: Batch, frames: [Frame]) -> Frozen<Listing> {
+inline fn take_listing(edit batch: Batch, frames: [Frame], walker: WalkerId) -> Frozen<Listing> {
   claim result.place is not none
 
   listing = batch.next() else panic("the listing has been collected")
@@ -253,7 +277,7 @@ inline fn take_listing(edit batch: Batch, frames: [Frame]) -> Frozen<Listing> {
     panic("the listing is that of the next subfolder")
   }
 
-  if batch.should_give_back_room() { Walker.give_back_room(edit batch) }
+  give_back_room(edit batch, walker)
   listing
 }
 

@@ -52,7 +52,7 @@ pub fn run<R: Owned, E>(workers: fn(), consume: concurrent fn(edit Walk) -> R fa
       Walker.stop()
     },
     () => {
-      var walk = Walk.at(start)
+      var walk = Walk.at(start, Walker.id())
       ended = Exit<R, E>.returned(consume(edit walk)) catch e { Exit<R, E>.failed(e) }
       Walker.stop()
       ended

@@ -493,7 +493,7 @@ test "names of any size and in any script are delivered whole" (seed: u64) {
 
 // These let interleavings.tests see inside.
 
-pub fn walk_at(start: Bookmark) -> Walk { Walk.at(start) }
+pub fn walk_at(start: Bookmark) -> Walk { Walk.at(start, Walker.id()) }
 
 pub fn way_back_of(walk: Walk) -> Size? { walk.way_back }
 
