@@ -346,3 +346,67 @@ test "a look only waits when asking would, and nothing is lost if that times out
     )
   }
 }
+
+// What a stuck folder costs the rest of the walk
+
+// A chain of 20 folders, "a/a/…/a", ends in `leaves` folders of one file. Beside it are ten folders
+// that have `files` files each, and these empty ones.
+fn late_branch(leaves: Size, files: Size, others: [Text]) -> Mounts {
+  var tree = Tree.new(Delays { slow: 2ms, slow_percent: 100 }), bottom = root
+  for _ in 0..20 { bottom = tree.add_folder(bottom, "a") }
+  for n in 0..leaves { tree.add(tree.add_folder(bottom, "{n}"), "f", :file(1)) }
+  for n in 0..10 {
+    folder = tree.add_folder(root, "usr{n}")
+    for file in 0..files { tree.add(folder, "{file}", :file(1)) }
+  }
+
+  for name in others { _ = tree.add_folder(root, name) }
+  Mounts { tree }
+}
+
+// Returns how long "a" took. The caller prunes the `unwanted` folders at the event "a/a/a" if it's
+// early, and otherwise as each is announced.
+fn time_branch(
+  mounts: Mounts,
+  limits: Limits,
+  unwanted: [Text],
+  is_early: Bool,
+) -> (Duration, Backup) {
+  sim.set_max_delay(0ms)
+  began = Clock.monotonic()
+  with Walker = treewalk.new(root, limits) {
+    treewalk.run(
+      () => cores.each(16, _ => treewalk.work(mounts)),
+      walk => {
+        var seen = Backup {}, taken = 0s
+        while walk.next() is some(event) {
+          seen.events.push(event)
+          if event.path == "a" { taken = Clock.monotonic() - began }
+          for path in unwanted {
+            if event.kind is :folder and event.path == if is_early { "a/a/a" } else { path } {
+              seen.prunes.push(Prune { after: seen.events.size, path })
+              walk.prune(path)
+            }
+          }
+        }
+
+        (taken, seen)
+      },
+    )
+  }
+}
+
+test "a stuck folder further on doesn't slow a healthy branch" {
+  set_time_limit(120s)
+  is_early = each(false, true)
+  var mounts = late_branch(6000, 5000, ["zmnt"])
+  (healthy, _) = with Calls = Log {} { time_branch(mounts, Limits {}, ["zmnt"], is_early) }
+  mounts.holdups[("zmnt", :open)] = :stuck(1h)
+  (taken, backup) = time_branch(mounts, Limits {}, ["zmnt"], is_early)
+  expect taken <= healthy * 2
+  expect backup.events.last().map(describe) == " complete 56000 6031 0 56000"
+
+  log = Calls.get()
+  expect log.most_open() <= 16 and log.open_now.is_empty()
+  expect log.opens.count(paths => paths.last() == "zmnt") == 1
+}
