@@ -410,3 +410,33 @@ test "a stuck folder further on doesn't slow a healthy branch" {
   expect log.most_open() <= 16 and log.open_now.is_empty()
   expect log.opens.count(paths => paths.last() == "zmnt") == 1
 }
+
+type Pages = Int where 4 <= it <= 40
+
+// Which calls are stuck, and whether their folders come before the large ones or after them.
+test "stuck folders cost a branch no more than having that many fewer handles and pages would" (
+  first: (Call, Bool),
+  others: List<(Call, Bool)>,
+  spare_handles: Few,
+  pages: Pages,
+  is_early: Bool,
+) {
+  calls = [first] + others.first_items(3)
+  names = List.filled_by(calls.size, n => "{if calls[n].1 { "mnt" } else { "zmnt" }}{n}")
+  var limits = Limits { handles: 3 + spare_handles, read_ahead: 9 * pages, page: 8 }
+  (healthy, _) = with Calls = Log {} {
+    time_branch(late_branch(200, 100, []), limits, [], is_early)
+  }
+
+  var mounts = late_branch(200, 100, names)
+  for n, name in names { mounts.holdups[(name, calls[n].0)] = :stuck(1h) }
+  limits.handles += names.size
+  limits.read_ahead += 9 * names.size
+  (taken, backup) = time_branch(mounts, limits, names, is_early)
+  expect taken <= healthy * 3 / 2
+  expect backup.events == plain.walk(mounts.tree, backup.prunes)
+
+  log = Calls.get()
+  expect log.most_open() <= limits.handles and log.open_now.is_empty()
+  for name in names { expect log.opens.count(paths => paths.last() == name) <= 1 }
+}
