@@ -1,13 +1,13 @@
 # Notes
 
 ## Open questions
-None.
+- **May read-ahead pass over a stuck folder that gave way?** A stuck folder should cost only its handle, its worker and its room. But opening it again takes another handle, and passing over it breaks rule 6. So read-ahead stops there until I prune it or reach it, and later folders lose their head start. If I then wait for it, rule 5 has it opened again, on a second handle.
 
 ## Rules that must always hold
 1. I get the same entries, order and totals as a single-threaded walk, whatever the delays, and even when links form loops.
 2. Once I've pruned a folder, I get nothing more from beneath it, and the work that had started there is canceled.
 3. No more handles are open than I allowed, stuck ones included, and each one is closed by the time the walk returns.
-4. No more entries are held ahead of me than I allowed. That limit leaves out the folders that I'm inside.
+4. No more entries are held ahead of me than I allowed, stuck folders included. That limit leaves out the folders that I'm inside.
 5. The folder that I need next never waits for read-ahead, however small my limits are, and even after I've pruned a folder that hangs. It may wait for a canceled folder to close, but stuck calls hold it up only while every handle, or every worker, is stuck.
 6. A worker always starts the known folder that comes earliest in the output.
 7. A listing that failed or was interrupted is never passed off as complete.
@@ -19,6 +19,7 @@ None.
 13. A look shows just what asking for the next event would have given at that moment.
 14. However often my waits time out, I get every event exactly once by trying again, or I'm told that the walk has stopped. My own timeout on a live walk never says that.
 15. A walk never gives me another walk's entries, or silently ignores a prune.
+16. A stuck folder doesn't stop other read-ahead from making room for earlier folders, whether or not I've pruned it.
 
 ## Other rules
 - Names are ordered by their bytes, with files and folders together. So `a/x` comes before `a.txt`.

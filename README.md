@@ -143,10 +143,11 @@ The resumed walk delivers what would have come next, with any limits and workers
 - A bookmark takes about 30 bytes for each folder that you're inside, and grows with their names and the prunes that are still ahead. It isn't secret or signed.
 
 ## Folders that hang
-You can prune a folder and go on, even if its `open`, `read` or `close` is stuck where no cancel reaches it. That folder keeps a handle and a worker until it's closed, and counts against your limits. If that leaves none for the folder that you're waiting for, read-ahead gives way: it's closed, and listed again from its start later. No event shows this.
+You can prune a folder and go on, even if its `open`, `read` or `close` is stuck where no cancel reaches it. That folder keeps a handle, a worker and the room that it had until it's closed, and counts against your limits. Other read-ahead still makes room for earlier folders, whether or not you've pruned it. If that leaves none for the folder that you're waiting for, read-ahead gives way: it's closed, and listed again from its start later. No event shows this.
 
-There are two limits:
-- Your next folder may wait for a canceled one to close. Stuck calls hold it up only while every handle, or every worker, is stuck. So with one handle or one worker, a single stuck call holds up the walk. Allow more of both than you expect to be stuck at once. A dead folder can take more than one, if it was stuck as read-ahead, gave way and was opened again.
+There are three limits:
+- Your next folder may wait for a canceled one to close. Stuck calls hold it up only while every handle, or every worker, is stuck. So with one handle or one worker, a single stuck call holds up the walk. Allow more of both than you expect to be stuck at once.
+- A folder that gave way isn't read ahead again until it's been closed. Folders start in order, so if it's stuck, read-ahead stops there until you prune it or reach it. If you reach it and wait for it, it's opened again, and so a dead folder can take a second handle and worker.
 - `run` waits for every stuck call, and closes its folder, before it returns. Your events don't wait for that, so act on them inside `run`.
 
 ## Speed
@@ -220,6 +221,7 @@ Each of these panics.
 - Prunes, deadlines and early returns cancel the reads that are under way, and a source that ignores a cancel is asked for no more pages. An interrupted listing isn't delivered, and an interrupted walk fails and doesn't just end.
 - Every folder is closed whether you return or fail, however slow the source is. So is one whose slow `close` is protected, after a deadline or a cancel on the whole walk.
 - With folders that hang in any call, whether you're waiting for them or they're being read ahead, a healthy folder only times out while every handle or every worker is stuck. The events are still a plain walk's, and stuck folders count against `handles`. Read-ahead doesn't give way again for each later folder, and gets a stuck folder's handle and worker back once that's closed.
+- Stuck folders slow an earlier branch no more than having that many fewer handles and pages would, and read-ahead doesn't open one twice. test/quiet.sh checks that nothing is printed.
 - A source that turns slow gets all of the workers back.
 - test/threads.sh compares walks of millions of entries on real threads with a single-threaded one, and checks that workers which never wait still share their core.
 - test/busy_source.stet checks that a source which blocks is stopped between pages, by a return, a failure, a prune, a deadline or a cancel, whether the workers are tasks or threads.

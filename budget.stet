@@ -75,10 +75,11 @@ pub fn Budget.pass_handle_to_caller(edit self) {
 pub fn Budget.room_left(self) -> Size { @limits.read_ahead - @room_used }
 
 // Says whether there's too little left to give every handle a page, and half of the room is in use.
-// This leaves out a page for each open folder, since most of that room comes back unused.
-pub fn Budget.is_nearly_full(self) -> Bool {
+// This leaves out a page for each open folder, since most of that room comes back unused. It
+// may not for those that are `overdue`.
+pub fn Budget.is_nearly_full(self, overdue: Size = 0) -> Bool {
   headroom = min(i128(@limits.page) * @limits.handles, @limits.read_ahead / 2)
-  @room_left() + i128(@limits.page) * @handles_ahead < headroom
+  @room_left() + i128(@limits.page) * (@handles_ahead - overdue) < headroom
 }
 
 // Returns false, and takes nothing, if that much isn't left.

@@ -443,6 +443,12 @@ pub fn Outline.has_started_after(self, rank: Rank) -> Bool {
   not @gap(rank).after.is_empty() or @gaps[..@gaps.size - 1 - rank].any(Gap.has_started)
 }
 
+// Returns the worker of the latest folder that has started, if that's still being read.
+pub fn Outline.latest_worker(self) -> Worker? {
+  gap = try @gaps.first_where(Gap.has_started)
+  if gap.after.is_empty() and gap.work is :reading(worker) { worker } else { none }
+}
+
 // Puts the latest folder that has started back among those that haven't. It has to come after the
 // gap with this rank, which stays as it is.
 pub fn Outline.drop_latest(edit self, rank: ProofOnly<Rank>) -> Removed {

@@ -32,6 +32,8 @@ type Reading {
   items: Size = 0,
   room_wanted: Size = 0,  // It's stalled until it gets this much more.
   is_canceled: Bool = false,
+  // the schedule's count of pages when it started, or last got a page or ended a stall
+  since: Size,
 }
 
 pub type Schedule {
@@ -41,10 +43,12 @@ pub type Schedule {
   readings: List<Reading?> = [],  // by worker
   idle: List<Worker> = [],  // The last one is used first, since it may not have gone to sleep yet.
   stalls: Size = 0,
+  pages: Size = 0,                 // how many have been read
   is_caller_waiting: Bool = true,  // for the folder of the first gap
   signals: List<Signal> = [],
   pruned: Prunes = Prunes.new(),
-  trail: Trail = Trail.new(),  // for finding out whether a folder is pruned
+  dropped: Map<Worker, Text> = Map(),  // the paths of the readings that gave way
+  trail: Trail = Trail.new(),          // for finding a folder's path
 }
   // Serials are only ever added, so a trail that was right for one job is ready for the next.
   claim @trail.is_ready_for(@outline.ledger)
@@ -276,13 +280,14 @@ inline fn Schedule.carry_on(edit self, worker: Worker) -> Job? {
   if not @pace.uses_few or @readings.size - @idle.size != pace.few { return none }
   if @is_caller_waiting or reading.purpose is :caller { return none }
   if @stalls > 0 or not @pruned.paths.is_empty() or @budget.is_nearly_full() { return none }
+  if not @dropped.is_empty() { return none }
 
   rank = try @outline.first_unstarted()
   room = room_for(@budget.limits.page)
   @budget.return_room(replace(edit reading.room, 0))
   if @budget.room_left() - reserve < room or not @budget.take_room(room) { return none }
   @start(rank, worker)
-  @readings[worker] = Reading { purpose: :read_ahead, room }
+  @readings[worker] = Reading { purpose: :read_ahead, room, since: @pages }
   @outline.job(rank)
 }
 
@@ -304,6 +309,7 @@ fn Schedule.free(edit self, worker: Worker) {
   claim @serves_caller()
 
   reading = @readings[worker].take() else panic("only a busy worker is released")
+  if reading.is_canceled { _ = @dropped.swap_remove(worker) }
   @budget.return_handle(reading.purpose)
   @budget.return_room(reading.room)
   @idle.push(worker)
@@ -334,6 +340,8 @@ fn Schedule.hand_out_work(edit self) {
 
     if @is_pruned(rank) {
       @outline.skip(rank)
+    } else if @is_still_open(rank) {
+      break  // It may be stuck, and would then take another handle and worker each time.
     } else if @budget.is_nearly_full() and not @outline.has_started_after(rank) {
       break  // The rest is for earlier folders that are yet to be found.
     } else if @find_room(room, rank) {
@@ -388,8 +396,18 @@ fn Schedule.give_way(edit self) {
     invariant @room_lent() == (old self).room_lent() and @is_sound()
     invariant @outline.starts_as(old @outline) and @outline.is_same_up_to(0, old @outline)
 
-    @give_up(@outline.drop_latest(proof_only(0)))
+    @drop_latest(proof_only(0))
   }
+}
+
+// Cancels or forgets the latest folder that has started, which comes after the gap with this rank.
+inline fn Schedule.drop_latest(edit self, rank: ProofOnly<Rank>) {
+  if @outline.latest_worker() is some(worker) {
+    @trail.follow(@job(worker))
+    @dropped[worker] = @trail.path
+  }
+
+  @give_up(@outline.drop_latest(rank))
 }
 
 // Says whether the caller has pruned the first of a gap's folders.
@@ -405,6 +423,20 @@ fn Schedule.is_pruned(edit self, rank: Rank) -> Bool {
   if @pruned.paths.is_empty() { return false }
   @trail.follow(@outline.peek(rank))
   @pruned.paths.has(@trail.path)
+}
+
+// Says whether the first of a gap's folders gave way, and its worker has yet to close it.
+fn Schedule.is_still_open(edit self, rank: Rank) -> Bool {
+  proved require @outline.is_first_unstarted(rank)
+  proved require @is_sound()
+  claim @outline.is_same_up_to(rank, old @outline)
+  claim @room_lent() == (old self).room_lent()
+  claim @is_sound()
+  claim identical(@readings, old @readings)
+
+  if @dropped.is_empty() { return false }
+  @trail.follow(@outline.peek(rank))
+  @dropped.any((_, path) => path == @trail.path)
 }
 
 // Takes room for what comes next in a gap, which is a page or a folder.
@@ -427,15 +459,15 @@ fn Schedule.find_room(edit self, room: Int, rank: Rank) -> Bool {
   }
 
   while @is_caller_waiting
-      and @budget.is_nearly_full()
       and @budget.room_left() < room
+      and @budget.is_nearly_full(overdue: @count_overdue())
       and @budget.room_left() + @room_on_its_way_back() < room
       and @outline.has_started_after(rank) {
     invariant @room_lent() == (old self).room_lent() and @is_sound()
     invariant @outline.starts_as(old @outline) and @serves_caller()
     invariant @outline.is_same_up_to(rank, old @outline)
 
-    @give_up(@outline.drop_latest(proof_only(rank)))
+    @drop_latest(proof_only(rank))
   }
 
   @budget.take_room(room)
@@ -459,16 +491,33 @@ fn Schedule.most_room_to_grow(self) -> Size { @budget.limits.read_ahead / 8 }
 fn Schedule.room_on_its_way_back(self) -> Int {
   var room = 0
   for each in @readings {
-    if each is some(reading) and reading.is_canceled { room += reading.room }
+    if each is some(reading) and reading.is_canceled and not @is_overdue(reading) {
+      room += reading.room
+    }
   }
 
   room
+}
+
+// Says whether a reading has stood still while the others had time for two pages each. It may be
+// stuck, so nothing waits for its room to come back.
+fn Schedule.is_overdue(self, reading: Reading) -> Bool {
+  @pages - reading.since > 2 * (@readings.size - @idle.size)
+}
+
+fn Schedule.count_overdue(self) -> Size {
+  @readings.count(
+    each => each is some(reading) and reading.purpose is :read_ahead and @is_overdue(reading)
+  )
 }
 
 // A worker's folder now has this many items.
 fn Schedule.count_page(edit self, worker: Worker, items: Size) {
   claim @room_lent() == (old self).room_lent()
   claim worker < @readings.size and @readings[worker]?.items == items
+
+  @pages += 1
+  @reading(worker).since = @pages
 
   // The last page can take some away, if it fails or has names that repeat.
   added = max(items - replace(edit @reading(worker).items, items), 0)
@@ -511,7 +560,7 @@ fn Schedule.assign(edit self, rank: Rank, purpose: Purpose, room: Size) {
   @start(rank, worker)
   _ = @idle.pop()
   @budget.take_handle(purpose, @readings.size)
-  @readings[worker] = Reading { purpose, room }
+  @readings[worker] = Reading { purpose, room, since: @pages }
   @signals.push(:wake(worker))
 }
 
@@ -548,6 +597,7 @@ fn Schedule.end_stall(edit self, worker: Worker) {
   claim @room_lent() == (old self).room_lent()
 
   if replace(edit @reading(worker).room_wanted, 0) == 0 { return }
+  @reading(worker).since = @pages
   @stalls -= 1
   @signals.push(:wake(worker))
 }

@@ -60,9 +60,7 @@ fn Shift.read_folders<S: Source>(
 ) {
   proved require draft.items == [] and handle is none
 
-  // A source may block and never wait. So a worker yields before each `open` and `read`, which is
-  // where a cancel arrives and other tasks get their turn.
-  while tasks.yield_now() {
+  while may_go_on() {
     outcome = @read_listing(source, trail, edit draft, edit handle) catch Unreadable(problem) {
       draft.clear()
       some(Listing.unreadable(problem))
@@ -79,6 +77,11 @@ fn Shift.read_folders<S: Source>(
     trail.follow(job)
   }
 }
+
+// A source may block and never wait. So a worker yields before each `open` and `read`, which is
+// where a cancel arrives and other tasks get their turn. It doesn't if the cancel came during a
+// call that was stuck, since the runtime warns of a task that yields long after one.
+inline fn may_go_on() -> Bool { not tasks.is_canceled() and tasks.yield_now() }
 
 // The schedule takes the folder's handle to be free from here on.
 inline fn Shift.hand_in(self, take listing: Listing, is_closed: ProofOnly<Bool>) -> Job? {
@@ -108,7 +111,7 @@ inline fn Shift.read_listing<S: Source>(
   edit opened = handle else panic("it was just opened")
   cutoff = Cutoff.of(trail.path, @start)
   spec var pages = List<Page>()
-  while tasks.yield_now() {
+  while may_go_on() {
     var page = source.read(edit opened, @page)
     spec pages += [page]
     if page.items.size > @page { panic("the source returned more than max_items") }
