@@ -9,6 +9,10 @@ pub const few = 3
 
 pub const tick = 1ms
 
+// Quick workers read about this many pages in a tick. One that has stood still for longer isn't
+// counted among the few.
+pub const pages_until_stuck = 1000
+
 // Work is counted in items, and a page costs about as much as this many more.
 const work_for_page = 16
 

@@ -43,6 +43,7 @@ pub type Schedule {
   readings: List<Reading?> = [],  // by worker
   idle: List<Worker> = [],  // The last one is used first, since it may not have gone to sleep yet.
   stalls: Size = 0,
+  stuck: Size = 0,                 // how many readings seemed to be, as the last tick ended
   pages: Size = 0,                 // how many have been read
   is_caller_waiting: Bool = true,  // for the folder of the first gap
   signals: List<Signal> = [],
@@ -100,6 +101,11 @@ pub fn Schedule.end_tick(edit self) {
   claim @is_sound() and @serves_caller()
 
   @pace.end_tick()
+  @stuck = @readings.count(
+    each => each is some(reading)
+      and reading.room_wanted == 0
+      and @pages - reading.since > pace.pages_until_stuck
+  )
   @hand_out_work()
 }
 
@@ -276,15 +282,14 @@ inline fn Schedule.carry_on(edit self, worker: Worker) -> Job? {
 
   if @spare_workers() == 0 { return none }
   reserve = (pace.few - 1) * @most_room_to_grow()
-  edit reading = @reading(worker)
-  if not @pace.uses_few or @readings.size - @idle.size != pace.few { return none }
-  if @is_caller_waiting or reading.purpose is :caller { return none }
+  if not @pace.uses_few or @working() != pace.few { return none }
+  if @is_caller_waiting or @reading(worker).purpose is :caller { return none }
   if @stalls > 0 or not @pruned.paths.is_empty() or @budget.is_nearly_full() { return none }
-  if not @dropped.is_empty() { return none }
 
   rank = try @outline.first_unstarted()
+  if @may_still_be_open(rank) { return none }
   room = room_for(@budget.limits.page)
-  @budget.return_room(replace(edit reading.room, 0))
+  @budget.return_room(replace(edit @reading(worker).room, 0))
   if @budget.room_left() - reserve < room or not @budget.take_room(room) { return none }
   @start(rank, worker)
   @readings[worker] = Reading { purpose: :read_ahead, room, since: @pages }
@@ -434,9 +439,14 @@ fn Schedule.is_still_open(edit self, rank: Rank) -> Bool {
   claim @is_sound()
   claim identical(@readings, old @readings)
 
-  if @dropped.is_empty() { return false }
+  if not @may_still_be_open(rank) { return false }
   @trail.follow(@outline.peek(rank))
   @dropped.any((_, path) => path == @trail.path)
+}
+
+// This only goes by the folder's name, which is quicker to find than its path.
+inline fn Schedule.may_still_be_open(self, rank: Rank) -> Bool {
+  @dropped.any((_, path) => path.ends_with(@outline.place(rank).name()))
 }
 
 // Takes room for what comes next in a gap, which is a page or a folder.
@@ -525,9 +535,10 @@ fn Schedule.count_page(edit self, worker: Worker, items: Size) {
 }
 
 // Says whether it would help to have another worker reading ahead.
-fn Schedule.wants_workers(self) -> Bool {
-  not @pace.uses_few or @readings.size - @idle.size - @stalls < pace.few
-}
+fn Schedule.wants_workers(self) -> Bool { not @pace.uses_few or @working() < pace.few }
+
+// How many workers are getting on with a folder.
+fn Schedule.working(self) -> Int { @readings.size - @idle.size - @stalls - @stuck }
 
 fn Schedule.has_worker(self, purpose: Purpose) -> Bool {
   not @idle.is_empty() and @budget.has_handle(purpose, @readings.size)

@@ -212,6 +212,20 @@ test "during a trial, a worker goes straight on to the earliest folder" {
   expect schedule.open_path(worker) == "b/x" and schedule.budget.room_used == 3 + 3 * 129
 }
 
+test "a reading that's stuck isn't one of the few" {
+  var schedule = new_schedule(Limits {}, 6, ["a", "b", "c", "d", "e", "f", "g"])
+  _ = schedule.enter()
+  start_trial(edit schedule)
+  for path in ["d", "e", "f"] { schedule.list(path, []) }
+  for page in 1..=2000 {
+    for path in ["a", "b"] { schedule.ask_for_page(schedule.worker_at(path), page) }
+  }
+
+  expect schedule.open_paths() == ["a", "b", "c"]
+  schedule.end_tick()
+  expect schedule.is_ticking() and schedule.open_paths() == ["a", "b", "c", "g"]
+}
+
 test "a caller only pauses if it's close behind a few quick workers" {
   (is_quick, names) = each((false, 1), (true, 1), (true, 127))
   var schedule = new_schedule(Limits {}, 4, ["a", "b", "c"]), batch = Batch.new()
