@@ -1,4 +1,5 @@
-// Checks that pruning a long list of folders that have been read ahead is quick, in any order.
+// Checks that pruning a long list of folders that have been read ahead is quick, in any order and
+// wherever their listings are held.
 import cores
 import random
 import tasks
@@ -15,10 +16,19 @@ fn Counter.get(self) -> Size { @closed }
 
 locked port Closed = Counter { add, get }
 
-type Counted { tree: Tree }
+// Listings are kept in three places, on their way to the caller.
+type Stage =
+  | before_first_event
+  | behind_slow_folder  // The first folder doesn't open until it's pruned, which is done last.
+  | inside_root         // The caller has collected them.
+
+type Counted { tree: Tree, stage: Stage }
 
 Counted is Source {
-  fn open(self, path: Str, id: FolderId) -> Handle fails Unreadable { @tree.open(path, id) }
+  fn open(self, path: Str, id: FolderId) -> Handle fails Unreadable {
+    if @stage is :behind_slow_folder and path == name(0) { _ = tasks.sleep(1h) }
+    @tree.open(path, id)
+  }
 
   fn read(self, edit handle: Handle, max_items: Size) -> Page fails Unreadable {
     @tree.read(edit handle, max_items)
@@ -29,8 +39,10 @@ Counted is Source {
 
 type Order = sorted | reversed | mixed
 
+fn name(folder: Size) -> Text { folder.zero_pad(7) }
+
 fn paths_in(order: Order) -> List<Text> {
-  var paths = List.filled_by(folders, n => n.zero_pad(7)), rng = random.new(1)
+  var paths = List.filled_by(folders, name), rng = random.new(1)
   if order is :reversed { paths.reverse() }
   if order is :mixed { rng.shuffle(edit paths) }
   paths
@@ -38,11 +50,19 @@ fn paths_in(order: Order) -> List<Text> {
 
 data Outcome { pruning: Duration, events: Size, last: EventKind }
 
-fn prune_all(edit walk: Walk, paths: [Text]) -> Outcome {
-  while Closed.get() < 1 + 2 * folders and tasks.sleep(10ms) is :woke {}
+fn prune_all(edit walk: Walk, paths: [Text], stage: Stage) -> Outcome {
+  (held_up, last) = if stage is :behind_slow_folder { (2, name(0)) } else { (0, "none") }
+  while Closed.get() < 1 + 2 * folders - held_up and tasks.sleep(10ms) is :woke {}
+  events = if stage is :inside_root { 2 } else { 0 }
+  for _ in 0..events { _ = walk.next() }
+
   began = Clock.monotonic()
-  for path in paths { walk.prune(path) }
-  var outcome = Outcome { pruning: Clock.monotonic() - began, events: 0, last: :folder }
+  for path in paths {
+    if path != last { walk.prune(path) }
+  }
+
+  walk.prune(last)
+  var outcome = Outcome { pruning: Clock.monotonic() - began, events, last: :folder }
   while walk.next() is some(event) {
     outcome.events += 1
     outcome.last = event.kind
@@ -55,25 +75,29 @@ fn walk_with(source: Counted, paths: [Text]) -> Outcome {
   with Closed = Counter {}, treewalk.Walker = treewalk.new(root, Limits { read_ahead: 1_000_000 }) {
     treewalk.run(
       () => cores.each(5, core => if core > 0 { treewalk.work(source) }),
-      walk => prune_all(edit walk, paths),
+      walk => prune_all(edit walk, paths, source.stage),
     )
   }
 }
 
 fn main() -> u8 {
-  var tree = Tree.new()
-  for name in paths_in(:sorted) { _ = tree.add_folder(tree.add_folder(root, name), "sub") }
-  source = Counted { tree }
+  var source = Counted { tree: Tree.new(), stage: :before_first_event }
+  for path in paths_in(:sorted) {
+    _ = source.tree.add_folder(source.tree.add_folder(root, path), "sub")
+  }
 
   // These find nothing to remove, so they show how fast this machine is.
   limit = 1s + walk_with(source, paths_in(:mixed).map(path => "{path}/none")).pruning * 3
   var code: u8 = 0
-  for order in Order.all {
-    Outcome { pruning, events, last } = walk_with(source, paths_in(order))
-    Console.print("{order}: {pruning.ms()} ms")
-    if pruning > limit or events != 600_002 or last != :finished(Totals { folders }, :complete) {
-      Log.line("{order}: it took over {limit.ms()} ms, or {events} events ending {last} are wrong")
-      code = 1
+  for stage in Stage.all {
+    source.stage = stage
+    for order in Order.all {
+      Outcome { pruning, events, last } = walk_with(source, paths_in(order))
+      Console.print("{stage}, {order}: {pruning.ms()} ms")
+      if pruning > limit or events != 600_002 or last != :finished(Totals { folders }, :complete) {
+        Log.line("the limit is {limit.ms()} ms, and there were {events} events, ending {last}")
+        code = 1
+      }
     }
   }
 
