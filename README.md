@@ -166,6 +166,7 @@ The first four are from bench/main.stet. The backup scans are from bench/backup.
 
 - Handing out a folder takes about a microsecond, so workers gain little on small folders that are listed at once.
 - For such a source the walk uses only three workers, since more would just compete. It finds that out by trying now and then for a millisecond, and goes back to all of them when three can't keep up. While it's using three, a caller that has caught up with them pauses for about 60 microseconds.
+- A prune costs a binary search of the read-ahead, and what it removes. Pruning 300,000 folders that have been read ahead takes under a second in sorted or reverse order, and 2 to 3 s in a random one.
 - A huge folder is read a page at a time, by one worker. If many are side by side and the source is slow, a larger `read_ahead` lets more of them overlap.
 
 ## What's proved
@@ -228,5 +229,6 @@ Each of these panics.
 - test/dead_mount.stet checks on real threads that a walk gets past an `open` that blocks, when 300,000 folders of read-ahead have to give way.
 - test/peek.stet looks before each event of a million files, on real threads.
 - test/prune_cost.stet checks that prunes stay quick with 300,000 folders read ahead.
+- test/many_prunes.stet prunes all of 300,000 folders that have been read ahead, in three orders.
 - test/resume.stet resumes on real threads in a million files, at the bottom of 20,000 folders and with 100,000 prunes.
 - test/read_ahead.stet logs what the source is asked on real threads, and checks from that log that the read-ahead is used and stays within its limit.

@@ -4,31 +4,34 @@
 part proofs/batch
 
 import ./listing { Listing, room_in }
+import ./rope { Rope }
 import ./specs/sequence {
   Spot, following, out_to, run_up_to, skips_a_listing, skips_what_is_deeper, splits_at, spot_of,
   start_of, as_route, precedes, route_of, pruned_listing_runs_on, skips_deeper_listings,
 }
 
 internal type Batch {
-  internal listings: List<Frozen<Listing>> = [],  // The next one is last.
-  internal room_freed: Size = 0,                  // since it was last given back
+  internal listings: Rope<Frozen<Listing>> = Rope.new(),  // The next one is last.
+  internal room_freed: Size = 0,                          // since it was last given back
   internal most_to_keep: Size = 0,
   internal entries_seen: Size = 0,   // since it was collected
   internal may_pause: Bool = false,  // The source was answering at once.
 }
 
 // The room that the caller has yet to give back.
-internal spec fn Batch.room(self) -> Int { room_in(@listings) + @room_freed }
+internal spec fn Batch.room(self) -> Int { room_in(@listings.items) + @room_freed }
 
 // Quick workers list about three times this many entries during a pause.
 const small = 300
 
 // Its listings are those of the walk from `start` up to `end`.
 internal spec fn Batch.spans(self, start: Spot?, end: Spot?) -> Bool {
-  identical(@start(end), start) and run_up_to(@listings.reversed(), end)
+  identical(@start(end), start) and run_up_to(@listings.items.reversed(), end)
 }
 
-internal spec fn Batch.start(self, end: Spot?) -> Spot? { start_of(@listings.reversed(), end) }
+internal spec fn Batch.start(self, end: Spot?) -> Spot? {
+  start_of(@listings.items.reversed(), end)
+}
 
 internal fn Batch.new() -> Batch {
   claim result.room() == 0
@@ -41,7 +44,7 @@ internal fn Batch.is_empty(self) -> Bool { @listings.is_empty() }
 internal fn Batch.next(edit self) -> Frozen<Listing>? {
   claim @room() == (old self).room()
   claim (result is none) == (old @listings).is_empty()
-  claim if result is some(listing) { identical(old @listings, @listings + [listing]) }
+  claim if result is some(listing) { identical(old @listings.items, @listings.items + [listing]) }
   claim every end: Spot? {
     if result is some(listing) and (old self).spans((old self).start(end), end) {
       listing.place is some(place)
@@ -49,13 +52,13 @@ internal fn Batch.next(edit self) -> Frozen<Listing>? {
         and @spans(following(listing), end)
     }
   } by {
-    if old @listings.size > 0 { splits_at((old @listings).reversed(), 0, end) }
+    if old @listings.size > 0 { splits_at((old @listings).items.reversed(), 0, end) }
   }
 
   listing = try @listings.pop()
   @room_freed += listing.room
   @entries_seen += 1 + listing.entries.size
-  if @listings.get(@listings.size - 3) is some(soon) { soon.prefetch() }
+  if @listings.size >= 3 { @listings.at(@listings.size - 3).prefetch() }
   listing
 }
 
@@ -73,7 +76,7 @@ internal fn Batch.prune_inside(edit self, depth: Size) {
     }
   }
 
-  while @listings.last() is some(listing) and listing.placed().depth > depth {
+  while not @listings.is_empty() and @listings.at(@listings.size - 1).placed().depth > depth {
     invariant every end: Spot? {
       if (old self).spans((old self).start(end), end) {
         @spans(@start(end), end)
@@ -81,7 +84,7 @@ internal fn Batch.prune_inside(edit self, depth: Size) {
       }
     }
 
-    proof skips_a_listing(listing, depth)
+    proof skips_a_listing(@listings.items[@listings.size - 1], depth)
     _ = @next()
   }
 }
@@ -109,29 +112,30 @@ internal fn Batch.prune_ahead(edit self, names: [Str]) -> Remainder {
   // The search doesn't miss the folder, and no other is changed.
   claim every end: Spot? {
     if (old self).spans((old self).start(end), end) {
-      every listing in @listings {
+      every listing in @listings.items {
         if is_at(listing, route) {
           is_emptied(listing)
         } else {
-          any was in old @listings { identical(was, listing) }
+          any was in old @listings.items { identical(was, listing) }
         }
       }
     }
   }
 
   // A folder that comes after all of these is left to the schedule.
-  claim result is :everything or any listing in old @listings { is_at_or_after(listing, route) }
+  claim result is :everything
+    or any listing in old @listings.items { is_at_or_after(listing, route) }
 
   later = @listings.partition_point(
     listing => listing.place is some(place) and place.compare(names) is not :earlier
   )
-  is_here = later > 0 and @listings[later - 1].placed().compare(names) is :same
+  is_here = later > 0 and @listings.at(later - 1).placed().compare(names) is :same
   prove every end: Spot? {
-    every at, listing in @listings {
+    every at, listing in @listings.items {
       if @spans(@start(end), end) and is_at(listing, route) { is_here and at == later - 1 }
     }
   } by {
-    if @spans(@start(end), end) { is_only_at_split(@listings, end, route, later, at) }
+    if @spans(@start(end), end) { is_only_at_split(@listings.items, end, route, later, at) }
   }
 
   if later == 0 { return :everything }
@@ -144,44 +148,47 @@ fn Batch.prune_listed(edit self, at: Size) -> Size {
   claim @room() == (old self).room()
   claim result <= at
     and @listings.size == old @listings.size - (at - result)
-    and identical(@listings[..result], (old @listings)[..result])
-    and identical(@listings[result + 1..], (old @listings)[at + 1..])
-    and identical(@listings[result].place, (old @listings)[at].place)
-    and is_emptied(@listings[result])
+    and identical(@listings.items[..result], (old @listings).items[..result])
+    and identical(@listings.items[result + 1..], (old @listings).items[at + 1..])
+    and identical(@listings.items[result].place, (old @listings).items[at].place)
+    and is_emptied(@listings.items[result])
   claim every end: Spot? {
-    if (old self).spans((old self).start(end), end) and (old @listings)[at].place is some(place) {
+    if (old self).spans((old self).start(end), end)
+        and (old @listings).items[at].place is some(place) {
       @spans((old self).start(end), if result == 0 { out_to(end, place.depth) } else { end })
     }
   }
 
-  depth = @listings[at].placed().depth
-  var kept = at, room = @listings[at].room
-  while kept > 0 and @listings[kept - 1].placed().depth > depth {
-    invariant 0 <= kept <= at and room == room_in(@listings[kept..at + 1])
+  depth = @listings.at(at).placed().depth
+  var kept = at, room = @listings.at(at).room
+  while kept > 0 and @listings.at(kept - 1).placed().depth > depth {
+    invariant 0 <= kept <= at and room == room_in(@listings.items[kept..at + 1])
 
     // All that will be dropped is beneath the folder.
-    invariant every i in kept..at { @listings[i].place is some(place) and place.depth > depth }
+    invariant every i in kept..at {
+      @listings.items[i].place is some(place) and place.depth > depth
+    }
 
     kept -= 1
-    room += @listings[kept].room
+    room += @listings.at(kept).room
   }
 
-  prove kept == 0 or (@listings[kept - 1].place is some(place) and place.depth <= depth)
+  prove kept == 0 or (@listings.items[kept - 1].place is some(place) and place.depth <= depth)
   var empty = Listing.pruned()
-  empty.settle(@listings[at].placed(), 0, 0)
-  @listings[at] = Frozen.of(empty)
+  empty.settle(@listings.at(at).placed(), 0, 0)
+  @listings.set(at, Frozen.of(empty))
   @listings.remove_range(kept, at)
   @room_freed += room
   prove every end: Spot? {
-    if run_up_to((old @listings).reversed(), end) {
-      run_up_to(@listings.reversed(), if kept == 0 { out_to(end, depth) } else { end })
+    if run_up_to((old @listings).items.reversed(), end) {
+      run_up_to(@listings.items.reversed(), if kept == 0 { out_to(end, depth) } else { end })
         and identical(
-          start_of(@listings.reversed(), end),
-          start_of((old @listings).reversed(), end),
+          start_of(@listings.items.reversed(), end),
+          start_of((old @listings).items.reversed(), end),
         )
     }
   } by {
-    runs_past_what_is_dropped(old @listings, @listings, end, kept, at, depth)
+    runs_past_what_is_dropped(old @listings.items, @listings.items, end, kept, at, depth)
   }
 
   kept

@@ -250,7 +250,7 @@ fn World.check(edit self) {
 
   // Every listing that's in memory, whoever has it.
   var listings = listings_by_path(schedule)
-  for listing in batch_of(@walk).listings + listings_entered(@walk) {
+  for listing in batch_of(@walk).listings.into_list() + listings_entered(@walk) {
     listings[path_of(listing.placed())] = listing
   }
 
@@ -326,7 +326,8 @@ fn World.check_limits(self, schedule: Schedule, listings: Map<Text, Frozen<Listi
 // All of the room in use is for something that's held, but for the little that the caller may keep.
 fn World.check_room_is_given_back(self, schedule: Schedule) {
   batch = batch_of(@walk)
-  held = (listings_by_path(schedule).values() + batch.listings).sum(listing => listing.room)
+  held =
+    (listings_by_path(schedule).values() + batch.listings.into_list()).sum(listing => listing.room)
   expect schedule.budget.room_used == held + room_of_readings(schedule) + batch.room_freed
   expect batch.room_freed <= @limits.read_ahead / 16
 }

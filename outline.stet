@@ -7,6 +7,7 @@
 part specs/outline, proofs/outline
 
 import ./listing { Listing, Place, is_serial_of, room_in, still_agrees }
+import ./rope { Rope }
 import ./specs/sequence {
   Spot, following, one_runs, out_to, past, past_all_of, run_up_to, runs_join, skips_a_listing,
   skips_what_is_deeper, splits_at, comes_before, as_route, route_of, spot_of, start_of,
@@ -26,13 +27,13 @@ type Work =
 type Gap {
   place: Place,
   work: Work,
-  serial: Size = 0,                   // for the listing that's being read
-  after: List<Frozen<Listing>> = [],  // the listings between this gap and the next
+  serial: Size = 0,                           // for the listing that's being read
+  after: Rope<Frozen<Listing>> = Rope.new(),  // the listings between this gap and the next
 }
   claim if @work is :unstarted(left) { left == @place.parent.subfolders.size - @place.index }
 
 pub type Outline {
-  ready: List<Frozen<Listing>> = [],  // the listings before the first gap
+  ready: Rope<Frozen<Listing>> = Rope.new(),  // the listings before the first gap
   gaps: List<Gap>,  // The earliest is last, since that's the end that changes.
   serials: Size = 0,  // how many have been given out
   pub readonly ledger: ProofOnly<List<Place>> = proof_only([]),  // the place that has each serial
@@ -64,7 +65,7 @@ pub fn Outline.new(root: FolderId) -> Outline {
 // Starts to fetch the earliest gaps, which another core has probably just changed.
 pub fn Outline.prefetch(self) {
   for back in 0..6 { @gaps.prefetch(@gaps.size - back) }
-  @ready.prefetch(@ready.size)
+  @ready.prefetch_end()
 }
 
 pub fn Outline.has_gaps(self) -> Bool { not @gaps.is_empty() }
@@ -124,7 +125,7 @@ inline fn Outline.new_serial(edit self, rank: Rank) -> Size {
   spec longer = @ledger + [@gaps[@gaps.size - 1 - rank].place]
   prove every gap in @gaps { gap.agrees_with(longer) } by {
     still_agrees(gap.place, @ledger, longer)
-    prove every listing in gap.after {
+    prove every listing in gap.after.items {
       listing.place is some(place) and place.agrees_with(longer)
     } by {
       if listing.place is some(place) { still_agrees(place, @ledger, longer) }
@@ -194,7 +195,7 @@ pub fn Outline.finish(edit self, rank: Rank, take listing: Frozen<Listing>, room
   proof one_runs(listing, following(listing))
   proof runs_join(earlier, [listing], following(listing))
   if listing.subfolders.is_empty() {
-    proof runs_join(earlier + [listing], after, end)
+    proof runs_join(earlier + [listing], after.items, end)
     edit before = @listed_before(rank)
     before.push(listing)
     if not after.is_empty() { before.append(after) }
@@ -225,16 +226,17 @@ pub fn Outline.skip(edit self, rank: Rank) {
 pub fn Outline.has_ready(self) -> Bool { not @ready.is_empty() }
 
 // Moves the listings that come before any gap into an empty list.
-pub fn Outline.collect(edit self, edit listings: List<Frozen<Listing>>) {
+pub fn Outline.collect(edit self, edit listings: Rope<Frozen<Listing>>) {
   require listings.is_empty()
   proved require @is_unbroken()
-  claim @room() + room_in(listings) == (old self).room()
+  claim @room() + room_in(listings.items) == (old self).room()
   claim every each: Worker { @given_to(each) == (old self).given_to(each) }
   claim @is_unbroken() and @starts_at(@front())
   claim @first_worker() == (old self).first_worker()
   claim not @has_ready() and identical(listings, old @ready)
   claim if (old self).starts_at((old self).front()) {
-    identical(start_of(listings, @front()), (old self).front()) and run_up_to(listings, @front())
+    identical(start_of(listings.items, @front()), (old self).front())
+      and run_up_to(listings.items, @front())
   }
 
   swap(edit listings, edit @ready)
@@ -309,7 +311,10 @@ fn Outline.find(self, names: [Str]) -> Found {
   at = listed.partition_point(
     listing => listing.place is some(place) and place.compare(names) is :earlier
   )
-  if at < listed.size and listed[at].placed().compare(names) is :same { return :listed(rank, at) }
+  if at < listed.size and listed.at(at).placed().compare(names) is :same {
+    return :listed(rank, at)
+  }
+
   if later > 0 and @worker(rank) is some(worker) and @place(rank).compare(names) is :same {
     return :reading(rank, worker)
   }
@@ -343,8 +348,9 @@ fn Outline.prune_listed(edit self, rank: Rank, at: Size) -> Removed {
   spec old_end = next_gap(@gaps, @gaps.size - rank)
   edit listed = @listed_before(rank)
   var empty = Listing.pruned()
-  empty.settle(listed[at].placed(), 0, 0)
-  full = replace(edit listed[at], Frozen.of(empty))
+  full = copy listed.at(at)
+  empty.settle(full.placed(), 0, 0)
+  listed.set(at, Frozen.of(empty))
   var removed = @cut(rank, at + 1, full.placed().depth)
   removed.room += full.room
 
@@ -401,16 +407,16 @@ inline fn Outline.cut_listings(edit self, rank: Rank, at: Size, depth: Size) -> 
   spec next = next_gap(@gaps, @gaps.size - rank)
   edit listed = @listed_before(rank)
   var end = at, room: Size = 0
-  while end < listed.size and listed[end].placed().depth > depth {
-    invariant at <= end <= listed.size and room == room_in(listed[at..end])
+  while end < listed.size and listed.at(end).placed().depth > depth {
+    invariant at <= end <= listed.size and room == room_in(listed.items[at..end])
 
-    room += listed[end].room
+    room += listed.at(end).room
     end += 1
   }
 
   proof skips_deeper_listings(tail, end - at, next, depth)
   listed.remove_range(at, end)
-  prove identical(listed[at..], tail[end - at..])
+  prove identical(listed.items[at..], tail[end - at..])
   room
 }
 
@@ -432,7 +438,7 @@ inline fn Outline.cut_gap(edit self, rank: Rank, at: Size) -> Work {
 
   Gap { work, after, .. } = @remove(rank)
   @listed_before(rank).append(after)
-  prove identical(@tail(rank, at), gap.after)
+  prove identical(@tail(rank, at), gap.after.items)
   work
 }
 
@@ -463,7 +469,7 @@ pub fn Outline.drop_latest(edit self, rank: ProofOnly<Rank>) -> Removed {
   var at = @gaps.find_where(Gap.has_started) else panic("a folder has started after a gap")
   var removed = Removed {}
   spec last = @gaps[at].after.size - 1
-  proof if last >= 0 { splits_at(@gaps[at].after, last, next_gap(@gaps, at)) }
+  proof if last >= 0 { splits_at(@gaps[at].after.items, last, next_gap(@gaps, at)) }
   prove @gaps[at].leads_to(next_gap(@gaps, at))
   prove at == 0 or @gaps[at - 1].leads_to(next_gap(@gaps, at - 1))
   var place = if @gaps[at].after.pop() is some(listing) {
@@ -515,6 +521,6 @@ fn Outline.gap(self, rank: Rank) -> edit Gap { @gaps[@gaps.size - 1 - rank] }
 
 fn Outline.remove(edit self, rank: Rank) -> Gap { @gaps.remove(@gaps.size - 1 - rank) }
 
-fn Outline.listed_before(self, rank: Rank) -> edit List<Frozen<Listing>> {
+fn Outline.listed_before(self, rank: Rank) -> edit Rope<Frozen<Listing>> {
   if rank == 0 { @ready } else { @gaps[@gaps.size - rank].after }
 }

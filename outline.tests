@@ -5,7 +5,7 @@ fn new_outline(names: [Str]) -> Outline {
   var outline = Outline.new(FolderId { number: 0 })
   _ = outline.start_next(0)
   outline.list(0, names)
-  outline.ready.clear()
+  outline.ready = Rope.new()
   outline
 }
 
@@ -28,9 +28,9 @@ fn Outline.start_the_rest(edit self) -> List<Text> {
 }
 
 fn Outline.collect_paths(edit self) -> List<Text> {
-  var listings = List<Frozen<Listing>>()
+  var listings = Rope<Frozen<Listing>>.new()
   @collect(edit listings)
-  listings.map(listing => path_of(listing.placed()))
+  listings.into_list().map(listing => path_of(listing.placed()))
 }
 
 test "known folders start in output order, whichever listing arrives first" {
@@ -97,9 +97,9 @@ pub fn path_of(place: Place) -> Text {
 }
 
 pub fn listings_in(outline: Outline) -> List<Frozen<Listing>> {
-  outline.ready + outline.gaps.flat_map(gap => gap.after)
+  outline.ready.into_list() + outline.gaps.flat_map(gap => gap.after.into_list())
 }
 
 pub fn put_back(edit outline: Outline, listings: List<Frozen<Listing>>) {
-  outline.ready = listings + outline.ready
+  outline.ready = Rope.of(listings + outline.ready.into_list())
 }

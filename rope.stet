@@ -55,22 +55,15 @@ pub fn Rope.at(self, index: Int) -> read T {
 }
 
 // Finds by binary search where the items that pass the test end.
-pub inline fn Rope.partition_point(self, test: pure fn(T) -> Bool) -> Size {
+pub fn Rope.partition_point(self, test: pure fn(T) -> Bool) -> Size {
   claim result <= @size
   claim result == 0 or test(@items[result - 1])
   claim result == @size or not test(@items[result])
 
-  var low: Size = 0, high = @size
-  while low < high {
-    invariant low <= high <= @size
-    invariant low == 0 or test(@items[low - 1])
-    invariant high == @size or not test(@items[high])
-
-    middle = (low + high) / 2
-    if test(@at(middle)) { low = middle + 1 } else { high = middle }
-  }
-
-  low
+  // The items that are tested here stay the same as others are removed, so they stay in the cache.
+  both = @halves else return @flat.partition_point(test)
+  if both.late.is_empty() or not test(both.late.at(0)) { return both.early.partition_point(test) }
+  both.early.size + both.late.partition_point(test)
 }
 
 pub fn Rope.set(edit self, index: Int, take item: T) {

@@ -37,6 +37,9 @@ test "it has a plain list's items after any steps" (seed: u64) {
     }
 
     expect List.filled_by(rope.size, index => rope.at(index)) == list
+    if list.is_sorted() {
+      expect rope.partition_point(each => each < at) == list.count(each => each < at)
+    }
   }
 
   expect rope.into_list() == list

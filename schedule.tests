@@ -28,7 +28,7 @@ fn Schedule.enter(edit self) -> Frozen<Listing>? {
   var batch = Batch.new()
   @collect(edit batch)
   listing = try batch.next()
-  put_back(edit @outline, batch.listings.reversed())
+  put_back(edit @outline, batch.listings.into_list().reversed())
   @give_back_room(edit batch)
   listing
 }

@@ -58,7 +58,7 @@ proof fn gaps_are_in_order(outline: Outline, early: Int, late: Int) {
 
   gap = outline.gaps[late + 1]
   sequence.past_is_later(gap.place)
-  sequence.runs_go_forward(spot_of(gap.place), gap.after, next_gap(outline.gaps, late + 1))
+  sequence.runs_go_forward(spot_of(gap.place), gap.after.items, next_gap(outline.gaps, late + 1))
   if late + 1 < early {
     gaps_are_in_order(outline, early, late + 1)
     sequence.order_is_transitive(

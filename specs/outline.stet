@@ -5,11 +5,13 @@ part of outline
 spec fn Gap.agrees_with(self, ledger: [Place]) -> Bool {
   @place.agrees_with(ledger)
     and (@work is :unstarted(_) or is_serial_of(@serial, @place, ledger))
-    and every listing in @after { listing.place is some(place) and place.agrees_with(ledger) }
+    and every listing in @after.items { listing.place is some(place) and place.agrees_with(ledger) }
 }
 
 // The room that's held by the listings here.
-pub spec fn Outline.room(self) -> Int { room_in(@ready) + @gaps.sum(gap => room_in(gap.after)) }
+pub spec fn Outline.room(self) -> Int {
+  room_in(@ready.items) + @gaps.sum(gap => room_in(gap.after.items))
+}
 
 // How many of the folders here a worker is reading.
 pub spec fn Outline.given_to(self, worker: Worker) -> Int {
@@ -26,7 +28,7 @@ pub spec fn Outline.is_unbroken(self) -> Bool {
 pub spec fn Outline.starts_at(self, spot: Spot?) -> Bool { @listed_from(@gaps.size, spot) }
 
 // The next folder for the caller to collect.
-pub spec fn Outline.front(self) -> Spot? { start_of(@ready, next_gap(@gaps, @gaps.size)) }
+pub spec fn Outline.front(self) -> Spot? { start_of(@ready.items, next_gap(@gaps, @gaps.size)) }
 
 // If the listings that were ready led up to the first gap, they still do, from the same folder.
 pub spec fn Outline.starts_as(self, before: Outline) -> Bool {
@@ -43,12 +45,12 @@ spec fn Gap.past(self) -> Spot? {
 }
 
 spec fn Gap.leads_to(self, end: Spot?) -> Bool {
-  identical(start_of(@after, end), @past()) and run_up_to(@after, end)
+  identical(start_of(@after.items, end), @past()) and run_up_to(@after.items, end)
 }
 
 // The listings after the gap at this index. Those that are ready have the index past the last.
 spec fn Outline.listed(self, at: Int) -> List<Frozen<Listing>> {
-  if 0 <= at < @gaps.size { @gaps[at].after } else { @ready }
+  if 0 <= at < @gaps.size { @gaps[at].after.items } else { @ready.items }
 }
 
 spec fn Outline.listed_from(self, at: Int, spot: Spot?) -> Bool {

@@ -20,7 +20,7 @@ pub proof fn read_ahead_is_within_limit(schedule: Schedule, batch: Batch) {
 
   claim schedule.readings.sum(each => held_by(each, limits.page))
       + schedule.outline.room()
-      + room_in(batch.listings)
+      + room_in(batch.listings.items)
     <= limits.read_ahead
 }
 
