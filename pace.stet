@@ -25,7 +25,8 @@ const longest_interval = 2_097_152
 
 pub type Pace {
   pub readonly uses_few: Bool = false,
-  work: Size = 0,  // since the last tick
+  pub readonly pages: Size = 0,  // how many have been read
+  work: Size = 0,                // since the last tick
   interval: Size = shortest_interval,
 }
 
@@ -33,6 +34,7 @@ pub fn Pace.new() -> Pace { Pace {} }
 
 // Returns true if a trial begins, and `end_tick` now has to be called after each tick.
 pub fn Pace.count_page(edit self, items: Size) -> Bool {
+  @pages += 1
   @work += work_for_page + items
   if @uses_few or @work < @interval { return false }
   @uses_few = true

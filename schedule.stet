@@ -32,7 +32,7 @@ type Reading {
   items: Size = 0,
   room_wanted: Size = 0,  // It's stalled until it gets this much more.
   is_canceled: Bool = false,
-  // the schedule's count of pages when it started, or last got a page or ended a stall
+  // the count of pages when it started, or last got a page or ended a stall
   since: Size,
 }
 
@@ -44,7 +44,6 @@ pub type Schedule {
   idle: List<Worker> = [],  // The last one is used first, since it may not have gone to sleep yet.
   stalls: Size = 0,
   stuck: Size = 0,                 // how many readings seemed to be, as the last tick ended
-  pages: Size = 0,                 // how many have been read
   is_caller_waiting: Bool = true,  // for the folder of the first gap
   signals: List<Signal> = [],
   pruned: Prunes = Prunes.new(),
@@ -104,7 +103,7 @@ pub fn Schedule.end_tick(edit self) {
   @stuck = @readings.count(
     each => each is some(reading)
       and reading.room_wanted == 0
-      and @pages - reading.since > pace.pages_until_stuck
+      and @pace.pages - reading.since > pace.pages_until_stuck
   )
   @hand_out_work()
 }
@@ -292,7 +291,7 @@ inline fn Schedule.carry_on(edit self, worker: Worker) -> Job? {
   @budget.return_room(replace(edit @reading(worker).room, 0))
   if @budget.room_left() - reserve < room or not @budget.take_room(room) { return none }
   @start(rank, worker)
-  @readings[worker] = Reading { purpose: :read_ahead, room, since: @pages }
+  @readings[worker] = Reading { purpose: :read_ahead, room, since: @pace.pages }
   @outline.job(rank)
 }
 
@@ -509,10 +508,10 @@ fn Schedule.room_on_its_way_back(self) -> Int {
   room
 }
 
-// Says whether a reading has stood still while the others had time for two pages each. It may be
+// Says whether a reading has stood still while the others had time for 16 pages each. It may be
 // stuck, so nothing waits for its room to come back.
 fn Schedule.is_overdue(self, reading: Reading) -> Bool {
-  @pages - reading.since > 2 * (@readings.size - @idle.size)
+  @pace.pages - reading.since > 16 * (@readings.size - @idle.size - @stalls)
 }
 
 fn Schedule.count_overdue(self) -> Size {
@@ -526,12 +525,10 @@ fn Schedule.count_page(edit self, worker: Worker, items: Size) {
   claim @room_lent() == (old self).room_lent()
   claim worker < @readings.size and @readings[worker]?.items == items
 
-  @pages += 1
-  @reading(worker).since = @pages
-
   // The last page can take some away, if it fails or has names that repeat.
   added = max(items - replace(edit @reading(worker).items, items), 0)
   if @pace.count_page(added) { @signals.push(:start_ticks) }
+  @reading(worker).since = @pace.pages
 }
 
 // Says whether it would help to have another worker reading ahead.
@@ -571,7 +568,7 @@ fn Schedule.assign(edit self, rank: Rank, purpose: Purpose, room: Size) {
   @start(rank, worker)
   _ = @idle.pop()
   @budget.take_handle(purpose, @readings.size)
-  @readings[worker] = Reading { purpose, room, since: @pages }
+  @readings[worker] = Reading { purpose, room, since: @pace.pages }
   @signals.push(:wake(worker))
 }
 
@@ -608,7 +605,7 @@ fn Schedule.end_stall(edit self, worker: Worker) {
   claim @room_lent() == (old self).room_lent()
 
   if replace(edit @reading(worker).room_wanted, 0) == 0 { return }
-  @reading(worker).since = @pages
+  @reading(worker).since = @pace.pages
   @stalls -= 1
   @signals.push(:wake(worker))
 }
