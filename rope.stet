@@ -4,7 +4,7 @@
 // down, so a removal takes logarithmic time on average.
 
 pub type Rope<T: Owned + Copy> {
-  pub readonly size: Size = 0,
+  pub readonly size: ItemCount = 0,
   flat: List<T> = [],  // empty if it has halves
   halves: Box<Halves<T>>? = none,
   pub readonly items: ProofOnly<List<T>> = proof_only([]),
@@ -15,6 +15,9 @@ pub type Rope<T: Owned + Copy> {
   } else {
     identical(@items, @flat)
   }
+
+// A rope has to be able to become a List again.
+pub type ItemCount = Size where it <= Size.max_items()
 
 type Halves<T: Owned + Copy> { early: Rope<T>, late: Rope<T> }
 
@@ -98,7 +101,8 @@ pub fn Rope.append(edit self, take more: Rope<T>) {
 // allow(may-not-terminate): it goes down one level each time.
 pub fn Rope.pop(edit self) -> T? {
   claim (result is none) == (old @size == 0)
-  claim identical(old @items, @items + if result is some(last) { [last] } else { [] })
+  claim identical(@items, (old @items)[..max(old @size - 1, 0)])
+  claim if result is some(last) { identical(last, (old @items)[@size]) }
 
   if @size == 0 { return none }
   if @halves is some(both) and both.late.size == 0 { @flatten() }

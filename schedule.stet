@@ -405,7 +405,16 @@ fn Schedule.give_way(edit self) {
 }
 
 // Cancels or forgets the latest folder that has started, which comes after the gap with this rank.
-inline fn Schedule.drop_latest(edit self, rank: ProofOnly<Rank>) {
+fn Schedule.drop_latest(edit self, rank: ProofOnly<Rank>) {
+  proved require @is_sound() and @outline.any_started_after(rank)
+  claim @is_sound() and @room_lent() == (old self).room_lent()
+  claim @outline.is_same_up_to(rank, old @outline)
+  claim @has_only_canceled(old @readings)
+  claim every worker, each in @readings { each?.purpose == (old @readings)[worker]?.purpose }
+  claim if (old self).serves_caller() and (old @outline).is_same_up_to(rank, old @outline) {
+    @serves_caller()
+  }
+
   if @outline.latest_worker() is some(worker) {
     @trail.follow(@job(worker))
     @dropped[worker] = @trail.path
