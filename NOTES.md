@@ -37,6 +37,7 @@
 - The caller gives room back in lots, so up to a sixteenth of the read-ahead can still be counted for folders that it has entered.
 - After a cancel or a deadline on the whole walk, it's up to the source to protect a slow `close`.
 - If any worker is canceled, the whole walk stops, as soon as that worker is back from the source and has closed its folder. The caller still gets the folders that it had collected, and then `Interrupted`.
+- If I go on asking for events over 5 s after my own task was canceled, the runtime may log that a cleanup ran out of time. That's only the pause behind quick workers, and nothing is lost.
 - A bookmark is printable ASCII with no spaces, and has to come back exactly, so even a line break after it is refused. It isn't secret or signed: anyone can read its paths, or make one.
 - If the entry that I stopped at has since become a folder, nothing beneath it is delivered. Nor is anything new beneath a folder that had finished.
 - A folder that I was inside is carried on if its path still leads to a folder that the walk can enter, even if it's now a link, or another folder.

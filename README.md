@@ -231,4 +231,5 @@ Each of these panics.
 - test/prune_cost.stet checks that prunes stay quick with 300,000 folders read ahead.
 - test/many_prunes.stet prunes all of 300,000 folders that have been read ahead, in three orders.
 - test/resume.stet resumes on real threads in a million files, at the bottom of 20,000 folders and with 100,000 prunes.
+- test/timeouts.stet tries again on a real clock, with timeouts from zero up, and with workers that are canceled.
 - test/read_ahead.stet logs what the source is asked on real threads, and checks from that log that the read-ahead is used and stays within its limit.
