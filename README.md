@@ -222,7 +222,7 @@ Each of these panics.
 - Prunes, deadlines and early returns cancel the reads that are under way, and a source that ignores a cancel is asked for no more pages. An interrupted listing isn't delivered, and an interrupted walk fails and doesn't just end.
 - Every folder is closed whether you return or fail, however slow the source is. So is one whose slow `close` is protected, after a deadline or a cancel on the whole walk.
 - With folders that hang in any call, whether you're waiting for them or they're being read ahead, a healthy folder only times out while every handle or every worker is stuck. The events are still a plain walk's, and stuck folders count against `handles`. Read-ahead doesn't give way again for each later folder, and gets a stuck folder's handle and worker back once that's closed.
-- Stuck folders slow an earlier branch no more than having that many fewer handles and pages would, and read-ahead doesn't open one twice. test/quiet.sh checks that nothing is printed.
+- Stuck folders slow an earlier branch about as much as having that many fewer handles and pages would, and read-ahead doesn't open one twice. test/quiet.sh checks that nothing is printed.
 - A source that turns slow gets all of the workers back.
 - test/threads.sh compares walks of millions of entries on real threads with a single-threaded one, and checks that workers which never wait still share their core.
 - test/busy_source.stet checks that a source which blocks is stopped between pages, by a return, a failure, a prune, a deadline or a cancel, whether the workers are tasks or threads.

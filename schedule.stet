@@ -341,6 +341,9 @@ fn Schedule.hand_out_work(edit self) {
   while @wants_workers() and @can_read_ahead() and @outline.first_unstarted() is some(rank) {
     invariant @room_lent() == (old self).room_lent() and @is_sound()
     invariant @outline.starts_as(old @outline) and @serves_caller()
+    invariant if old @is_caller_waiting or (old @outline).has_ready() {
+      @is_caller_waiting or @outline.has_ready()
+    }
 
     if @is_pruned(rank) {
       @outline.skip(rank)
