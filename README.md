@@ -60,6 +60,7 @@ To list something real, implement `treewalk.Source` (source.stet). It has `open`
 - A folder may be listed more than once, because the latest read-ahead is dropped when you're waiting and an earlier folder needs its room, its handle or its worker.
 - A folder that two links lead to is walked twice, and such links multiply when they're nested. If you don't want that, give your links no folder to follow, as `:link(none)`.
 - After a cancel or a deadline on the whole walk, it's up to your source to protect a slow `close`. Its waits end 5 s later, and the handle may leak, unless they're inside `tasks.uncanceled`.
+- If a panic or a limit on CPU time stops a request, your source isn't told to close the folders that are open.
 - Names are UTF-8, so your source has to escape any other name, or fail its folder with `Unreadable`.
 
 ## Timeouts
@@ -141,6 +142,7 @@ The resumed walk delivers what would have come next, with any limits and workers
 - The first `next` or `peek` waits while the folders that you were inside are listed again, from the root down. You can time out, prune and take bookmarks meanwhile. If you can't tell which of them hangs, prune the innermost, which finishes at once, and work your way up.
 - `resume` fails with `BadBookmark` if the text isn't a bookmark, is cut short or has a character changed. Pass it just the line, with no line break after it.
 - A bookmark takes about 30 bytes for each folder that you're inside, and grows with their names and the prunes that are still ahead. It isn't secret or signed.
+- A bookmark takes longer with each prune that's ahead. One at every `finished` of 100,000 folders took 0.1 s in all with no prunes, 2.5 s with 1,000 and 28 s with 10,000.
 
 ## Folders that hang
 You can prune a folder and go on, even if its `open`, `read` or `close` is stuck where no cancel reaches it. That folder keeps a handle, a worker and the room that it had until it's closed, and counts against your limits. Other read-ahead still makes room for earlier folders, whether or not you've pruned it. If that leaves none for the folder that you're waiting for, read-ahead gives way: it's closed, and listed again from its start later. No event shows this.
