@@ -349,13 +349,19 @@ test "a look only waits when asking would, and nothing is lost if that times out
 
 // What a stuck folder costs the rest of the walk
 
-// A chain of 20 folders, "a/a/…/a", ends in `leaves` folders of one file. Beside it are ten folders
-// that have `files` files each, and these empty ones.
-fn late_branch(leaves: Size, files: Size, others: [Text]) -> Mounts {
+// A chain of folders, "a/a/…/a", ends in `leaves` folders of one file. Beside it are `large`
+// folders that have `files` files each, and the `others`, which are empty.
+fn late_branch(
+  leaves: Size,
+  files: Size,
+  others: [Text],
+  chain: Size = 20,
+  large: Size = 10,
+) -> Mounts {
   var tree = Tree.new(Delays { slow: 2ms, slow_percent: 100 }), bottom = root
-  for _ in 0..20 { bottom = tree.add_folder(bottom, "a") }
+  for _ in 0..chain { bottom = tree.add_folder(bottom, "a") }
   for n in 0..leaves { tree.add(tree.add_folder(bottom, "{n}"), "f", :file(1)) }
-  for n in 0..10 {
+  for n in 0..large {
     folder = tree.add_folder(root, "usr{n}")
     for file in 0..files { tree.add(folder, "{file}", :file(1)) }
   }
@@ -409,6 +415,40 @@ test "a stuck folder further on doesn't slow a healthy branch" {
   log = Calls.get()
   expect log.most_open() <= 16 and log.open_now.is_empty()
   expect log.opens.count(paths => paths.last() == "zmnt") == 1
+}
+
+test "nor does a large page, though large folders further on fill the read-ahead" {
+  set_time_limit(120s)
+  mounts = late_branch(6000, 5000, ["zmnt"], chain: 4, large: 20)
+  (usual, first) = time_branch(mounts, Limits {}, [], false)
+  (taken, second) = time_branch(mounts, Limits { page: 1000 }, [], false)
+  expect taken <= usual * 2
+  expect first.events.last().map(describe) == " complete 106000 6025 0 106000"
+  expect second.events == first.events
+}
+
+test "a stuck folder that gave way is opened again for a caller that waits for it" {
+  set_time_limit(120s)
+  sim.set_max_delay(0ms)
+  var mounts = late_branch(6000, 5000, ["zmnt"])
+  mounts.holdups[("zmnt", :open)] = :stuck(1h)
+  backup = with Walker = treewalk.new(root) {
+    treewalk.run(
+      () => cores.each(16, _ => treewalk.work(mounts)),
+      walk => {
+        var seen = Backup {}
+        while seen.step(edit walk, if seen.awaited() == "zmnt" { 200ms } else { 1m }) {}
+        seen
+      },
+    )
+  }
+
+  expect backup.pruned() == ["zmnt"] and backup.stuck_at_end == 2
+  expect backup.events.last().map(describe) == " complete 56000 6031 0 56000"
+
+  log = Calls.get()
+  expect log.most_open() <= 16 and log.open_now.is_empty()
+  expect log.opens.count(paths => paths.last() == "zmnt") == 2
 }
 
 type Pages = Int where 4 <= it <= 40

@@ -98,6 +98,29 @@ test "a folder that's measured by a second walk can only be pruned after that on
     == if is_in_scope { expected[..expected.size - 1] } else { expected + rest }
 }
 
+test "a bookmark can be taken inside a second walk's scope" {
+  (tree, big) = movies(each(0s, 5ms))
+  line = with Walker = treewalk.new(root) {
+    treewalk.run(
+      () => treewalk.work(tree),
+      walk => {
+        while walk.next()?.path != "big/movie" {}
+        before = walk.bookmark()
+        with Walker = treewalk.new(big) {
+          expect treewalk.run(() => treewalk.work(tree), totals_of).bytes == 1000
+          expect walk.bookmark() == before
+        }
+
+        before
+      },
+    )
+  }
+
+  with Walker = treewalk.resume(root, line) { walking(tree, finish) }
+  rest = Seen.get().events.map(describe)
+  expect rest.first() == "big/sub/" and rest.last() == " complete 3 3 0 1001"
+}
+
 fn docs_with(name: Str, size: u64) -> Tree {
   var tree = Tree.new(Delays { slow: 5ms, slow_percent: 100 })
   tree.add(tree.add_folder(root, "docs"), Text(name), :file(size))

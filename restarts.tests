@@ -29,7 +29,8 @@ const files: List<(Text, u64)> = [
 // "a/b/x" is the fourth event.
 pub const to_x = 4
 
-// Adds these files beneath `top`, with a link back to it at "d/up". Returns the folders by path.
+// Adds these files beneath `top`, and returns the folders by path. If "d" is one, it gets a link
+// back to `top`, named "up".
 fn plant(edit tree: Tree, top: FolderId, sizes: [(Text, u64)]) -> Map<Text, FolderId> {
   var folders = Map<Text, FolderId>()
   for (path, size) in sizes {
@@ -45,7 +46,7 @@ fn plant(edit tree: Tree, top: FolderId, sizes: [(Text, u64)]) -> Map<Text, Fold
     tree.add(parent, Text(names[names.size - 1]), :file(size))
   }
 
-  tree.add(folders["d"], "up", :link(top))
+  if folders.get("d") is some(d) { tree.add(d, "up", :link(top)) }
   folders
 }
 
@@ -222,6 +223,31 @@ test "folders that can't be carried on end unreadable, with the totals that they
 
 fn lost(path: Str, depth: Size, totals: Totals, reason: Str) -> Event {
   Event { path, depth, kind: :finished(totals, :unreadable(Unreadable { reason })) }
+}
+
+// Here too, "a/b/x" is the fourth event.
+const four_files: List<(Text, u64)> = [("a/b/x", 1), ("a/b/y", 2), ("a/c", 4), ("d", 8)]
+
+test "a folder that has become a link is carried on" {
+  (_, line) = resumed(tree_of(four_files), bookmark_after(0), most: to_x)
+  var tree = Tree.new()
+  (top, outside) = (tree.add_folder(root, "top"), tree.add_folder(root, "outside"))
+  moved = plant(edit tree, outside, four_files[..3])["a"]
+  tree.add(top, "a", :link(moved))
+  tree.add(top, "d", :file(8))
+  expect resumed(tree, line, top: top).0.map(describe)
+    == ["a/b/y", "a/b complete 2 0 0 3", "a/c", "a complete 3 1 0 7", "d", " complete 4 2 0 15"]
+}
+
+test "a folder that was gone is tried again, unless its `finished` was delivered" {
+  whole = tree_of(four_files)
+  (_, first) = resumed(whole, bookmark_after(0), most: to_x)
+  (events, second) = resumed(tree_of(four_files[3..]), first, most: 1)
+  expect events == [lost("a/b", 2, Totals { files: 1, bytes: 1 }, "it couldn't be reached")]
+
+  earlier = Watch.get().opened.size
+  expect rest_of(whole, second) == ["a/c", "a complete 2 1 0 5", "d", " complete 3 2 0 13"]
+  expect Watch.get().opened[earlier..] == ["", "a"]
 }
 
 test "nothing is delivered from beneath the entry that it stopped at, if that's now a folder" {

@@ -94,6 +94,27 @@ test "any limits and any order of threads give the plain walk's events" (
   expect Watch.get().most_open <= handles and Watch.get().open_now == 0
 }
 
+// Every folder has these pages. A handle counts how many it has given.
+type Paged { pages: List<List<Item>> }
+
+Paged is Source {
+  fn open(self, _path: Str, _id: FolderId) -> Size fails Unreadable { 0 }
+
+  fn read(self, edit given: Size, _max_items: Size) -> Page fails Unreadable {
+    given += 1
+    Page { items: @pages[given - 1], is_last: given == @pages.size }
+  }
+
+  fn close(self, take _given: Size) {}
+}
+
+test "any page may be empty, and a name that a later page repeats is delivered once" {
+  first_b = Item { name: "b", kind: :file(2) }
+  (a, second_b) = (Item { name: "a", kind: :file(1) }, Item { name: "b", kind: :file(9) })
+  source = Paged { pages: [[], [first_b], [], [a, second_b], []] }
+  expect run(() => work(source), remaining).map(describe) == ["/", "a", "b", " complete 2 0 0 3"]
+}
+
 test "a page can have no limit" {
   tree = flat_tree(3, 2)
   with Walker = new(root, Limits { page: Size.largest() }) {
@@ -366,6 +387,34 @@ test "a folder that's pruned before it's known is never opened" {
   events = on_threads(source, walk => remaining_with(edit walk, prunes))
   expect events.map(describe).has("a/x pruned 0 0 0 0")
   expect Watch.get().opened.sorted() == ["", "a", "a/y", "ab"]
+}
+
+test "a prune goes by its path, which may have empty names and dots, and does nothing to a file" {
+  var tree = Tree.new()
+  a = tree.add_folder(root, "a")
+  b = tree.add_folder(a, "b")
+  tree.add(b, "x", :file(1))
+  tree.add(b, "y", :file(2))
+  tree.add(a, "c", :file(4))
+  tree.add(root, "z", :link(a))
+  prunes = ["./a//b/", "a/c", "a/../z"].map(path => Prune { after: 0, path })
+  events = on_threads(Watched { tree }, walk => remaining_with(edit walk, prunes))
+  expect events.map(describe) == [
+    "/",
+    "a/",
+    "a/b/",
+    "a/b pruned 0 0 0 0",
+    "a/c",
+    "a complete 1 1 0 4",
+    "z@/",
+    "z/b/",
+    "z/b/x",
+    "z/b/y",
+    "z/b complete 2 0 0 3",
+    "z/c",
+    "z complete 3 1 0 7",
+    " complete 4 4 0 11",
+  ]
 }
 
 test "prunes of folders that turn out not to exist don't pile up" {
