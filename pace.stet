@@ -9,10 +9,6 @@ pub const few = 3
 
 pub const tick = 1ms
 
-// Quick workers read about this many pages in a tick. One that has stood still for longer isn't
-// counted among the few.
-pub const pages_until_stuck = 1000
-
 // Work is counted in items, and a page costs about as much as this many more.
 const work_for_page = 16
 
@@ -25,8 +21,7 @@ const longest_interval = 2_097_152
 
 pub type Pace {
   pub readonly uses_few: Bool = false,
-  pub readonly pages: Size = 0,  // how many have been read
-  work: Size = 0,                // since the last tick
+  work: Size = 0,  // since the last tick
   interval: Size = shortest_interval,
 }
 
@@ -34,7 +29,6 @@ pub fn Pace.new() -> Pace { Pace {} }
 
 // Returns true if a trial begins, and `end_tick` now has to be called after each tick.
 pub fn Pace.count_page(edit self, items: Size) -> Bool {
-  @pages += 1
   @work += work_for_page + items
   if @uses_few or @work < @interval { return false }
   @uses_few = true

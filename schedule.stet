@@ -10,8 +10,10 @@ import ./listing { Listing, room_in }
 import ./outline { Job, Outline, Rank, Removed, Worker }
 import ./pace { Pace }
 import ./prunes { Prunes }
+import ./reading { Reading }
 import ./specs/sequence { Spot, out_to, route_to }
 import ./source { FolderId }
+import ./stragglers { Stragglers }
 import ./trail { Trail }
 
 pub type Status =
@@ -25,30 +27,18 @@ pub type Signal =
   | wake_caller
   | start_ticks  // While it `is_ticking`, `end_tick` has to be called after each tick.
 
-// A reading holds one handle, from before its folder is opened until after it's closed.
-type Reading {
-  purpose: Purpose,
-  room: Size,  // 0 if it's for the caller, whose own folders aren't read-ahead
-  items: Size = 0,
-  room_wanted: Size = 0,  // It's stalled until it gets this much more.
-  is_canceled: Bool = false,
-  // the count of pages when it started, or last got a page or ended a stall
-  since: Size,
-}
-
 pub type Schedule {
   pub readonly outline: Outline,
   pub readonly budget: Budget,
   pace: Pace = Pace.new(),
+  stragglers: Stragglers = Stragglers.new(),
   readings: List<Reading?> = [],  // by worker
   idle: List<Worker> = [],  // The last one is used first, since it may not have gone to sleep yet.
   stalls: Size = 0,
-  stuck: Size = 0,                 // how many readings seemed to be, as the last tick ended
   is_caller_waiting: Bool = true,  // for the folder of the first gap
   signals: List<Signal> = [],
   pruned: Prunes = Prunes.new(),
-  dropped: Map<Worker, Text> = Map(),  // the paths of the readings that gave way
-  trail: Trail = Trail.new(),          // for finding a folder's path
+  trail: Trail = Trail.new(),  // for finding a folder's path
 }
   // Serials are only ever added, so a trail that was right for one job is ready for the next.
   claim @trail.is_ready_for(@outline.ledger)
@@ -100,11 +90,7 @@ pub fn Schedule.end_tick(edit self) {
   claim @is_sound() and @serves_caller()
 
   @pace.end_tick()
-  @stuck = @readings.count(
-    each => each is some(reading)
-      and reading.room_wanted == 0
-      and @pace.pages - reading.since > pace.pages_until_stuck
-  )
+  @stragglers.end_tick(@readings)
   @hand_out_work()
 }
 
@@ -286,12 +272,12 @@ inline fn Schedule.carry_on(edit self, worker: Worker) -> Job? {
   if @stalls > 0 or not @pruned.paths.is_empty() or @budget.is_nearly_full() { return none }
 
   rank = try @outline.first_unstarted()
-  if @may_still_be_open(rank) { return none }
+  if @stragglers.may_be_unclosed(@outline.place(rank)) { return none }
   room = room_for(@budget.limits.page)
   @budget.return_room(replace(edit @reading(worker).room, 0))
   if @budget.room_left() - reserve < room or not @budget.take_room(room) { return none }
   @start(rank, worker)
-  @readings[worker] = Reading { purpose: :read_ahead, room, since: @pace.pages }
+  @readings[worker] = Reading { purpose: :read_ahead, room, since: @stragglers.now }
   @outline.job(rank)
 }
 
@@ -313,7 +299,7 @@ fn Schedule.free(edit self, worker: Worker) {
   claim @serves_caller()
 
   reading = @readings[worker].take() else panic("only a busy worker is released")
-  if reading.is_canceled { _ = @dropped.swap_remove(worker) }
+  if reading.is_canceled { @stragglers.note_closed(worker) }
   @budget.return_handle(reading.purpose)
   @budget.return_room(reading.room)
   @idle.push(worker)
@@ -347,7 +333,7 @@ fn Schedule.hand_out_work(edit self) {
 
     if @is_pruned(rank) {
       @outline.skip(rank)
-    } else if @is_still_open(rank) {
+    } else if @is_unclosed(rank) {
       break  // It may be stuck, and would then take another handle and worker each time.
     } else if @budget.is_nearly_full() and not @outline.has_started_after(rank) {
       break  // The rest is for earlier folders that are yet to be found.
@@ -420,7 +406,7 @@ fn Schedule.drop_latest(edit self, rank: ProofOnly<Rank>) {
 
   if @outline.latest_worker() is some(worker) {
     @trail.follow(@job(worker))
-    @dropped[worker] = @trail.path
+    @stragglers.note_gave_way(worker, @trail.path)
   }
 
   @give_up(@outline.drop_latest(rank))
@@ -442,7 +428,7 @@ fn Schedule.is_pruned(edit self, rank: Rank) -> Bool {
 }
 
 // Says whether the first of a gap's folders gave way, and its worker has yet to close it.
-fn Schedule.is_still_open(edit self, rank: Rank) -> Bool {
+fn Schedule.is_unclosed(edit self, rank: Rank) -> Bool {
   proved require @outline.is_first_unstarted(rank)
   proved require @is_sound()
   claim @outline.is_same_up_to(rank, old @outline)
@@ -450,14 +436,9 @@ fn Schedule.is_still_open(edit self, rank: Rank) -> Bool {
   claim @is_sound()
   claim identical(@readings, old @readings)
 
-  if not @may_still_be_open(rank) { return false }
+  if not @stragglers.may_be_unclosed(@outline.place(rank)) { return false }
   @trail.follow(@outline.peek(rank))
-  @dropped.any((_, path) => path == @trail.path)
-}
-
-// This only goes by the folder's name, which is quicker to find than its path.
-inline fn Schedule.may_still_be_open(self, rank: Rank) -> Bool {
-  @dropped.any((_, path) => path.ends_with(@outline.place(rank).name()))
+  @stragglers.is_unclosed(@trail.path)
 }
 
 // Takes room for what comes next in a gap, which is a page or a folder.
@@ -512,7 +493,9 @@ fn Schedule.most_room_to_grow(self) -> Size { @budget.limits.read_ahead / 8 }
 fn Schedule.room_on_its_way_back(self) -> Int {
   var room = 0
   for each in @readings {
-    if each is some(reading) and reading.is_canceled and not @is_overdue(reading) {
+    if each is some(reading)
+        and reading.is_canceled
+        and not @stragglers.is_overdue(reading, @running()) {
       room += reading.room
     }
   }
@@ -520,15 +503,11 @@ fn Schedule.room_on_its_way_back(self) -> Int {
   room
 }
 
-// Says whether a reading has stood still while the others had time for 16 pages each. It may be
-// stuck, so nothing waits for its room to come back.
-fn Schedule.is_overdue(self, reading: Reading) -> Bool {
-  @pace.pages - reading.since > 16 * (@readings.size - @idle.size - @stalls)
-}
-
 fn Schedule.count_overdue(self) -> Size {
   @readings.count(
-    each => each is some(reading) and reading.purpose is :read_ahead and @is_overdue(reading)
+    each => each is some(reading)
+      and reading.purpose is :read_ahead
+      and @stragglers.is_overdue(reading, @running())
   )
 }
 
@@ -539,15 +518,19 @@ fn Schedule.count_page(edit self, worker: Worker, items: Size) {
 
   // The last page can take some away, if it fails or has names that repeat.
   added = max(items - replace(edit @reading(worker).items, items), 0)
+  @stragglers.count_page()
   if @pace.count_page(added) { @signals.push(:start_ticks) }
-  @reading(worker).since = @pace.pages
+  @reading(worker).since = @stragglers.now
 }
 
 // Says whether it would help to have another worker reading ahead.
 fn Schedule.wants_workers(self) -> Bool { not @pace.uses_few or @working() < pace.few }
 
 // How many workers are getting on with a folder.
-fn Schedule.working(self) -> Int { @readings.size - @idle.size - @stalls - @stuck }
+fn Schedule.working(self) -> Int { @running() - @stragglers.lagging }
+
+// How many readings there are that aren't stalled.
+fn Schedule.running(self) -> Int { @readings.size - @idle.size - @stalls }
 
 fn Schedule.has_worker(self, purpose: Purpose) -> Bool {
   not @idle.is_empty() and @budget.has_handle(purpose, @readings.size)
@@ -580,7 +563,7 @@ fn Schedule.assign(edit self, rank: Rank, purpose: Purpose, room: Size) {
   @start(rank, worker)
   _ = @idle.pop()
   @budget.take_handle(purpose, @readings.size)
-  @readings[worker] = Reading { purpose, room, since: @pace.pages }
+  @readings[worker] = Reading { purpose, room, since: @stragglers.now }
   @signals.push(:wake(worker))
 }
 
@@ -617,7 +600,7 @@ fn Schedule.end_stall(edit self, worker: Worker) {
   claim @room_lent() == (old self).room_lent()
 
   if replace(edit @reading(worker).room_wanted, 0) == 0 { return }
-  @reading(worker).since = @pace.pages
+  @reading(worker).since = @stragglers.now
   @stalls -= 1
   @signals.push(:wake(worker))
 }

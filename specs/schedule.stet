@@ -72,12 +72,6 @@ spec fn Schedule.has_room_but_for(self, done: Worker?) -> Bool {
   }
 }
 
-// There's room for the folder and its items, and for a page more unless it's stalled or canceled.
-spec fn Reading.has_room(self, page: Size) -> Bool {
-  if @purpose is :caller { return @room_wanted == 0 }
-  @room >= 1 + @items and (@is_canceled or @room + @room_wanted >= 1 + @items + page)
-}
-
 // The `loose` workers' folders have just left the outline. Only the first folder is ever read for
 // the caller.
 spec fn Schedule.is_linked_but_for(self, loose: [Worker]) -> Bool {
