@@ -227,7 +227,7 @@ pub fn Schedule.finish(edit self, worker: Worker, take listing: Frozen<Listing>)
   @count_page(worker, listing.entries.size)
   if not @reading(worker).is_canceled {
     @keep(worker, listing)
-    if @carry_on(worker) is some(job) { return job }
+    if @go_straight_on(worker) is some(job) { return job }
   }
 
   @free(worker)
@@ -253,9 +253,10 @@ inline fn Schedule.keep(edit self, worker: Worker, take listing: Frozen<Listing>
   @outline.finish(@outline.rank_of(worker), listing, room)
 }
 
-// Does what `free` would, in the usual case for a source that answers at once. There the time
-// that the lock is held decides how fast the walk is.
-inline fn Schedule.carry_on(edit self, worker: Worker) -> Job? {
+// Gives a worker that has finished reading ahead the next folder, without freeing it first, if
+// there's nothing else to hand out. That's usual for a source that answers at once, where the time
+// that the lock is held decides how fast the walk is. It's up to a tenth slower without this.
+inline fn Schedule.go_straight_on(edit self, worker: Worker) -> Job? {
   proved require @has_handed_over()
   proved require @has_room_but_for(worker) and @is_linked_but_for([worker])
   claim @room_lent() == (old self).room_lent()
@@ -265,15 +266,12 @@ inline fn Schedule.carry_on(edit self, worker: Worker) -> Job? {
     @is_sound() and @serves_caller()
   }
 
-  if @spare_workers() == 0 { return none }
-  reserve = (pace.few - 1) * @most_room_to_grow()
-  if not @pace.uses_few or @working() != pace.few { return none }
-  if @is_caller_waiting or @reading(worker).purpose is :caller { return none }
-  if @stalls > 0 or not @pruned.paths.is_empty() or @budget.is_nearly_full() { return none }
+  if @is_anyone_waiting() or @wants_workers() or @reading(worker).purpose is :caller { return none }
+  :start(rank) = @next_step(freed: 1) else return none
 
-  rank = try @outline.first_unstarted()
-  if @stragglers.may_be_unclosed(@outline.place(rank)) { return none }
+  // It takes only room that's plainly spare, and leaves a close call to `find_room`.
   room = room_for(@budget.limits.page)
+  reserve = (pace.few - 1) * @most_room_to_grow()
   @budget.return_room(replace(edit @reading(worker).room, 0))
   if @budget.room_left() - reserve < room or not @budget.take_room(room) { return none }
   @start(rank, worker)
@@ -320,29 +318,50 @@ fn Schedule.hand_out_work(edit self) {
     @is_caller_waiting or @outline.has_ready()
   }
 
-  if @is_caller_waiting { @serve_caller() }
-  if @stalls > 0 { @resume_stalled() }
+  if @is_anyone_waiting() {
+    if @is_caller_waiting { @serve_caller() }
+    @resume_stalled()
+  }
 
   room = room_for(@budget.limits.page)
-  while @wants_workers() and @can_read_ahead() and @outline.first_unstarted() is some(rank) {
+  loop {
     invariant @room_lent() == (old self).room_lent() and @is_sound()
     invariant @outline.starts_as(old @outline) and @serves_caller()
     invariant if old @is_caller_waiting or (old @outline).has_ready() {
       @is_caller_waiting or @outline.has_ready()
     }
 
-    if @is_pruned(rank) {
-      @outline.skip(rank)
-    } else if @is_unclosed(rank) {
-      break  // It may be stuck, and would then take another handle and worker each time.
-    } else if @budget.is_nearly_full() and not @outline.has_started_after(rank) {
-      break  // The rest is for earlier folders that are yet to be found.
-    } else if @find_room(room, rank) {
-      @assign(rank, :read_ahead, room)
-    } else {
-      break
+    match @next_step() {
+      :rest => break
+      :skip(rank) => @outline.skip(rank)
+      :start(rank) => {
+        if not @find_room(room, rank) { break }
+        @assign(rank, :read_ahead, room)
+      }
     }
   }
+}
+
+// Those who are waiting are served before any more is read ahead.
+inline fn Schedule.is_anyone_waiting(self) -> Bool { @is_caller_waiting or @stalls > 0 }
+
+// What read-ahead does with the earliest known folder, which is the first in a gap.
+type Step =
+  | rest
+  | skip(Rank)
+  | start(Rank)  // if there's room
+
+// Every condition for reading a folder ahead belongs here, apart from room. `freed` is 1 to count a
+// worker that has finished reading ahead, but still has its handle.
+inline fn Schedule.next_step(edit self, freed: Size = 0) -> Step {
+  if not @wants_workers(freed) or not @can_read_ahead(freed) { return :rest }
+  rank = @outline.first_unstarted() else return :rest
+  if @is_pruned(rank) { return :skip(rank) }
+  if @is_unclosed(rank) { return :rest }
+
+  // The last of the room is for earlier folders that are yet to be found.
+  if @budget.is_nearly_full() and not @outline.has_started_after(rank) { return :rest }
+  :start(rank)
 }
 
 fn Schedule.serve_caller(edit self) {
@@ -415,11 +434,11 @@ fn Schedule.drop_latest(edit self, rank: ProofOnly<Rank>) {
 // Says whether the caller has pruned the first of a gap's folders.
 fn Schedule.is_pruned(edit self, rank: Rank) -> Bool {
   proved require @outline.is_first_unstarted(rank)
-  proved require @is_sound()
   claim result == @has_pruned(rank)
   claim @outline.is_same_up_to(rank, old @outline)
   claim @room_lent() == (old self).room_lent()
-  claim @is_sound()
+  claim every each: Worker { @outline.given_to(each) == (old @outline).given_to(each) }
+  claim if (old self).is_sound() { @is_sound() }
   claim identical(@readings, old @readings)
 
   if @pruned.paths.is_empty() { return false }
@@ -430,10 +449,10 @@ fn Schedule.is_pruned(edit self, rank: Rank) -> Bool {
 // Says whether the first of a gap's folders gave way, and its worker has yet to close it.
 fn Schedule.is_unclosed(edit self, rank: Rank) -> Bool {
   proved require @outline.is_first_unstarted(rank)
-  proved require @is_sound()
   claim @outline.is_same_up_to(rank, old @outline)
   claim @room_lent() == (old self).room_lent()
-  claim @is_sound()
+  claim every each: Worker { @outline.given_to(each) == (old @outline).given_to(each) }
+  claim if (old self).is_sound() { @is_sound() }
   claim identical(@readings, old @readings)
 
   if not @stragglers.may_be_unclosed(@outline.place(rank)) { return false }
@@ -524,7 +543,9 @@ fn Schedule.count_page(edit self, worker: Worker, items: Size) {
 }
 
 // Says whether it would help to have another worker reading ahead.
-fn Schedule.wants_workers(self) -> Bool { not @pace.uses_few or @working() < pace.few }
+fn Schedule.wants_workers(self, freed: Size = 0) -> Bool {
+  not @pace.uses_few or @working() - freed < pace.few
+}
 
 // How many workers are getting on with a folder.
 fn Schedule.working(self) -> Int { @running() - @stragglers.lagging }
@@ -538,8 +559,8 @@ fn Schedule.has_worker(self, purpose: Purpose) -> Bool {
 
 // Read-ahead leaves a spare for the caller's next folder, unless the caller is waiting and so has
 // been served. The budget alone would count a pruned folder that's stuck as that spare.
-fn Schedule.can_read_ahead(self) -> Bool {
-  @has_worker(:read_ahead) and (@is_caller_waiting or @spare_workers() > 1)
+fn Schedule.can_read_ahead(self, freed: Size) -> Bool {
+  (freed > 0 or @has_worker(:read_ahead)) and (@is_caller_waiting or @spare_workers() + freed > 1)
 }
 
 // How many workers are idle and could have a handle.
