@@ -1,8 +1,12 @@
 // Decides which worker reads which folder, and when there's room for it to. Nothing here waits:
 // each method records what happened, hands out the work that this allows, and leaves signals that
 // say who to wake.
+//
+// This file has the calls that the caller and the workers make. The decisions are in
+// schedule/work.stet and schedule/room.stet, and the accounts are in schedule/accounts.stet.
+// stragglers.stet says what's done about stuck calls.
 
-part schedule/accounts, specs/schedule
+part schedule/work, schedule/room, schedule/accounts, specs/schedule
 
 import ./batch { Batch }
 import ./budget { Budget, Limits, Purpose }
@@ -234,32 +238,6 @@ pub fn Schedule.finish(edit self, worker: Worker, take listing: Frozen<Listing>)
   if @status(worker) is :idle { none } else { @job(worker) }
 }
 
-// Gives a worker that has finished reading ahead the next folder, without freeing it first, if
-// there's nothing else to hand out. That's usual for a source that answers at once, where the time
-// that the lock is held decides how fast the walk is. It's up to a tenth slower without this.
-inline fn Schedule.go_straight_on(edit self, worker: Worker) -> Job? {
-  proved require @has_handed_over()
-  proved require @has_room_but_for(worker) and @is_linked_but_for([worker])
-  claim @room_lent() == (old self).room_lent()
-  claim if result is none {
-    @has_room_but_for(worker) and @is_linked_but_for([worker]) and @has_handed_over()
-  } else {
-    @is_sound() and @serves_caller()
-  }
-
-  if @is_anyone_waiting() or @wants_workers() or @reading(worker).purpose is :caller { return none }
-  :start(rank) = @next_step(freed: 1) else return none
-
-  // It takes only room that's plainly spare, and leaves a close call to `find_room`.
-  room = room_for(@budget.limits.page)
-  reserve = (pace.few - 1) * @most_room_to_grow()
-  @budget.return_room(replace(edit @reading(worker).room, 0))
-  if @budget.room_left() - reserve < room or not @budget.take_room(room) { return none }
-  @start(rank, worker)
-  @readings[worker] = Reading { purpose: :read_ahead, room, since: @stragglers.now }
-  @outline.job(rank)
-}
-
 // Frees a worker whose folder was canceled, once it has closed that and holds no items. The reading
 // keeps its handle and its room until this.
 pub fn Schedule.release(edit self, worker: Worker) {
@@ -283,253 +261,4 @@ fn Schedule.free(edit self, worker: Worker) {
   @budget.return_room(reading.room)
   @idle.push(worker)
   @hand_out_work()
-}
-
-// The decisions
-
-fn Schedule.hand_out_work(edit self) {
-  proved require @is_sound() and @has_handed_over()
-  claim @is_sound() and @serves_caller()
-  claim @room_lent() == (old self).room_lent()
-  claim if old @is_caller_waiting or (old @outline).has_ready() {
-    @is_caller_waiting or @outline.has_ready()
-  }
-
-  if @is_anyone_waiting() {
-    if @is_caller_waiting { @serve_caller() }
-    @resume_stalled()
-  }
-
-  room = room_for(@budget.limits.page)
-  loop {
-    invariant @room_lent() == (old self).room_lent() and @is_sound()
-    invariant @outline.starts_as(old @outline) and @serves_caller()
-    invariant if old @is_caller_waiting or (old @outline).has_ready() {
-      @is_caller_waiting or @outline.has_ready()
-    }
-
-    match @next_step() {
-      :rest => break
-      :skip(rank) => @outline.skip(rank)
-      :start(rank) => {
-        if not @find_room(room, rank) { break }
-        @assign(rank, :read_ahead, room)
-      }
-    }
-  }
-}
-
-// Those who are waiting are served before any more is read ahead.
-inline fn Schedule.is_anyone_waiting(self) -> Bool { @is_caller_waiting or @stalls > 0 }
-
-// What read-ahead does with the earliest known folder, which is the first in a gap.
-type Step =
-  | rest
-  | skip(Rank)
-  | start(Rank)  // if there's room
-
-// Every condition for reading a folder ahead belongs here, apart from room. `freed` is 1 to count a
-// worker that has finished reading ahead, but still has its handle.
-inline fn Schedule.next_step(edit self, freed: Size = 0) -> Step {
-  if not @wants_workers(freed) or not @can_read_ahead(freed) { return :rest }
-  rank = @outline.first_unstarted() else return :rest
-  if @is_pruned(rank) { return :skip(rank) }
-  if @is_unclosed(rank) { return :rest }
-
-  // The last of the room is for earlier folders that are yet to be found.
-  if @budget.is_nearly_full() and not @outline.has_started_after(rank) { return :rest }
-  :start(rank)
-}
-
-fn Schedule.serve_caller(edit self) {
-  proved require @is_caller_waiting and @has_handed_over()
-  proved require @is_sound()
-  claim @is_sound() and @serves_caller()
-  claim @room_lent() == (old self).room_lent()
-
-  if not @outline.has_ready() and @outline.worker(0) is none {
-    // Read-ahead leaves a worker and a handle, so only a reading of the caller's own can have them.
-    prove @has_worker(:caller) or @readings.size == 0 or @budget.handles_for_caller > 0
-    prove every worker, each in @readings {
-      each?.purpose != :caller or each?.is_canceled == true
-    } by {
-      prove not @is_for_caller(worker)
-    }
-
-    if @is_pruned(0) {
-      @outline.skip(0)
-    } else if @has_worker(:caller) {
-      @assign(0, :caller, 0)
-    } else {
-      @give_way()
-    }
-  }
-
-  if @outline.has_ready() {
-    @is_caller_waiting = false
-    @signals.push(:wake_caller)
-  }
-}
-
-// A folder that the caller pruned as it waited still has the handle or the worker that's kept for
-// it. Any other reading may be stuck too, so all of them are canceled, and the caller's folder gets
-// the place of the first to close.
-fn Schedule.give_way(edit self) {
-  proved require @is_sound() and @outline.is_first_unstarted(0)
-  claim @is_sound() and @room_lent() == (old self).room_lent()
-  claim every worker: Worker { not @is_wanted(worker) }
-  claim @outline.is_same_up_to(0, old @outline)
-  claim every worker, each in @readings { each?.purpose == (old @readings)[worker]?.purpose }
-
-  while @outline.has_readings() {
-    invariant @room_lent() == (old self).room_lent() and @is_sound()
-    invariant @outline.starts_as(old @outline) and @outline.is_same_up_to(0, old @outline)
-
-    @drop_latest(proof_only(0))
-  }
-}
-
-// Says whether the caller has pruned the first of a gap's folders.
-fn Schedule.is_pruned(edit self, rank: Rank) -> Bool {
-  proved require @outline.is_first_unstarted(rank)
-  claim result == @has_pruned(rank)
-  claim @outline.is_same_up_to(rank, old @outline)
-  claim @room_lent() == (old self).room_lent()
-  claim every each: Worker { @outline.given_to(each) == (old @outline).given_to(each) }
-  claim if (old self).is_sound() { @is_sound() }
-  claim identical(@readings, old @readings)
-
-  if @pruned.paths.is_empty() { return false }
-  @trail.follow(@outline.peek(rank))
-  @pruned.paths.has(@trail.path)
-}
-
-// Says whether the first of a gap's folders gave way, and its worker has yet to close it.
-fn Schedule.is_unclosed(edit self, rank: Rank) -> Bool {
-  proved require @outline.is_first_unstarted(rank)
-  claim @outline.is_same_up_to(rank, old @outline)
-  claim @room_lent() == (old self).room_lent()
-  claim every each: Worker { @outline.given_to(each) == (old @outline).given_to(each) }
-  claim if (old self).is_sound() { @is_sound() }
-  claim identical(@readings, old @readings)
-
-  if not @stragglers.may_be_unclosed(@outline.place(rank)) { return false }
-  @trail.follow(@outline.peek(rank))
-  @stragglers.is_unclosed(@trail.path)
-}
-
-// Takes room for what comes next in a gap, which is a page or a folder.
-//
-// Each listing can reveal folders that come before those which were read earlier. If those kept all
-// the room, a large early branch would be read one folder at a time. So the far end of the
-// read-ahead is dropped if the room runs out while the caller is waiting. For a caller that's busy,
-// reading it twice would gain nothing.
-fn Schedule.find_room(edit self, room: Int, rank: Rank) -> Bool {
-  proved require @is_sound() and @serves_caller()
-  proved require @outline.is_same_up_to(rank, @outline)
-  claim @is_sound() and @serves_caller()
-  claim @room_lent() == (old self).room_lent() + if result { room } else { 0 }
-  claim @has_only_canceled(old @readings)
-  claim @outline.is_same_up_to(rank, old @outline)
-
-  reserve = @room_to_grow_before(rank)
-  if reserve > 0 {
-    return @budget.room_left() - reserve >= room and @budget.take_room(room)
-  }
-
-  while @is_caller_waiting
-      and @budget.room_left() < room
-      and @budget.is_nearly_full(overdue: @count_overdue())
-      and @budget.room_left() + @room_on_its_way_back() < room
-      and @outline.has_started_after(rank) {
-    invariant @room_lent() == (old self).room_lent() and @is_sound()
-    invariant @outline.starts_as(old @outline) and @serves_caller()
-    invariant @outline.is_same_up_to(rank, old @outline)
-
-    @drop_latest(proof_only(rank))
-  }
-
-  @budget.take_room(room)
-}
-
-// A folder that has filled some pages will probably fill more. Later ones leave it room for that,
-// or huge folders that are side by side would share the room evenly, and none would be ready in
-// time.
-fn Schedule.room_to_grow_before(self, rank: Rank) -> Int {
-  var reserve = 0
-  for earlier in 0..rank {
-    reading = @reading(@outline.worker(earlier) else continue)
-    if reading.purpose is :read_ahead { reserve += min(reading.items, @most_room_to_grow()) }
-  }
-
-  reserve
-}
-
-fn Schedule.most_room_to_grow(self) -> Size { @budget.limits.read_ahead / 8 }
-
-fn Schedule.room_on_its_way_back(self) -> Int {
-  var room = 0
-  for each in @readings {
-    if each is some(reading)
-        and reading.is_canceled
-        and not @stragglers.is_overdue(reading, @running()) {
-      room += reading.room
-    }
-  }
-
-  room
-}
-
-fn Schedule.count_overdue(self) -> Size {
-  @readings.count(
-    each => each is some(reading)
-      and reading.purpose is :read_ahead
-      and @stragglers.is_overdue(reading, @running())
-  )
-}
-
-// Says whether it would help to have another worker reading ahead.
-fn Schedule.wants_workers(self, freed: Size = 0) -> Bool {
-  not @pace.uses_few or @working() - freed < pace.few
-}
-
-// How many workers are getting on with a folder.
-fn Schedule.working(self) -> Int { @running() - @stragglers.lagging }
-
-// How many readings there are that aren't stalled.
-fn Schedule.running(self) -> Int { @readings.size - @idle.size - @stalls }
-
-fn Schedule.has_worker(self, purpose: Purpose) -> Bool {
-  not @idle.is_empty() and @budget.has_handle(purpose, @readings.size)
-}
-
-// Read-ahead leaves a spare for the caller's next folder, unless the caller is waiting and so has
-// been served. The budget alone would count a pruned folder that's stuck as that spare.
-fn Schedule.can_read_ahead(self, freed: Size) -> Bool {
-  (freed > 0 or @has_worker(:read_ahead)) and (@is_caller_waiting or @spare_workers() + freed > 1)
-}
-
-// How many workers are idle and could have a handle.
-fn Schedule.spare_workers(self) -> Int { min(@idle.size, @budget.handles_left()) }
-
-// Gives room to the stalled readings, earliest first.
-fn Schedule.resume_stalled(edit self) {
-  proved require @is_sound() and @serves_caller()
-  claim @is_sound() and @serves_caller()
-  claim @room_lent() == (old self).room_lent()
-
-  var rank = 0
-  while @stalls > 0 and @wants_workers() {
-    invariant @room_lent() == (old self).room_lent() and @is_sound()
-    invariant @outline.starts_as(old @outline) and @serves_caller()
-
-    if @outline.worker(rank) is some(worker) and @status(worker) is :stalled {
-      room = @reading(worker).room_wanted
-      if not @find_room(room, rank) { return }
-      @reading(worker).room += room
-      @end_stall(worker)
-    }
-
-    rank += 1
-  }
 }
