@@ -5,15 +5,13 @@ import cores
 import random
 import sim
 import tasks
+import ./helpers { Few, Room, describe }
 import ./plain { Prune }
-import ./restarts { after_a, after_x, bookmark_after, to_x, tree_of }
+import ./samples { after_a, after_x, bookmark_after, to_x, sample_tree }
 import ./simulated { Delays, Tree, root }
 import ./source { FolderId, Page, Source, Unreadable }
-import ./treewalk { Event, Interrupted, Limits, Totals, Walk, Walker, describe }
+import ./treewalk { Event, Interrupted, Limits, Totals, Walk, Walker }
 import ./watched { Handle }
-
-type Few = Int where 1 <= it <= 5
-type Room = Int where 0 <= it <= 40
 
 type Call = open | read | close
 
@@ -113,7 +111,7 @@ fn Backup.step(edit self, edit walk: Walk, patience: Duration) -> Bool {
 }
 
 // "a" is slow to open, so "b" is being read ahead by the time that "a/d1" to "a/d6" are known.
-fn ticket_mounts(files_in_b: Size = 20_000) -> Mounts {
+fn slow_mount(files_in_b: Size = 20_000) -> Mounts {
   var tree = Tree.new(Delays { slow: 100us, slow_percent: 100 })
   (a, b) = (tree.add_folder(root, "a"), tree.add_folder(root, "b"))
   for n in 1..=6 {
@@ -128,7 +126,7 @@ fn ticket_mounts(files_in_b: Size = 20_000) -> Mounts {
 }
 
 fn dead_mount(files_in_b: Size = 20_000) -> Mounts {
-  var mounts = ticket_mounts(files_in_b)
+  var mounts = slow_mount(files_in_b)
   mounts.holdups[("a/d1", :open)] = :stuck(3s)
   mounts
 }
@@ -173,7 +171,7 @@ test "read-ahead gives way while it's still being read" {
 }
 
 test "it can be a read or a close that's stuck" {
-  var mounts = ticket_mounts()
+  var mounts = slow_mount()
   if each(Call.read, Call.close) is :read {
     mounts.holdups[("a/d1", :read)] = :stuck(3s)
   } else {
@@ -277,7 +275,7 @@ test "a healthy folder is only held up while every handle, or every worker, is s
 // timeout.
 fn resume_past(stuck: Str, paths: List<Text>) -> (Backup, Text) {
   sim.set_max_delay(0ms)
-  var mounts = Mounts { tree: tree_of() }
+  var mounts = Mounts { tree: sample_tree() }
   mounts.holdups[(Text(stuck), :open)] = :stuck(3s)
   with Walker = treewalk.resume(root, bookmark_after(to_x), Limits { handles: 2 }) {
     treewalk.run(
@@ -305,7 +303,7 @@ test "a folder that hangs on the way back to a bookmark can be pruned" {
   expect backup.events[1..].map(describe) == after_a + [" complete 4 4 1 57"]
   expect Calls.get().most_open() == 2 and Calls.get().open_now.is_empty()
 
-  healthy = tree_of()
+  healthy = sample_tree()
   events = with Walker = treewalk.resume(root, line) {
     treewalk.run(
       () => treewalk.work(healthy),
@@ -328,7 +326,7 @@ test "a caller that can't tell which one hangs can prune its way up to it" {
 
 test "a look only waits when asking would, and nothing is lost if that times out" {
   sim.set_max_delay(0ms)
-  var mounts = Mounts { tree: tree_of() }
+  var mounts = Mounts { tree: sample_tree() }
   mounts.holdups[("d", :open)] = each(Holdup.slow(2s), Holdup.stuck(2s))
   events = plain.walk(mounts.tree)
   with Walker = treewalk.new(root) {
@@ -451,19 +449,24 @@ test "a stuck folder that gave way is opened again for a caller that waits for i
   expect log.opens.count(paths => paths.last() == "zmnt") == 2
 }
 
+// A branch may be short of room until a stuck reading is overdue, which takes up to 75 ms here.
+// With more handles, this small branch is so quick that the one wait would be over half of its
+// time.
+type Handles = Int where 4 <= it <= 8
+
 type Pages = Int where 4 <= it <= 40
 
 // Which calls are stuck, and whether their folders come before the large ones or after them.
 test "stuck folders cost a branch no more than having that many fewer handles and pages would" (
   first: (Call, Bool),
   others: List<(Call, Bool)>,
-  spare_handles: Few,
+  handles: Handles,
   pages: Pages,
   is_early: Bool,
 ) {
   calls = [first] + others.first_items(3)
   names = List.filled_by(calls.size, n => "{if calls[n].1 { "mnt" } else { "zmnt" }}{n}")
-  var limits = Limits { handles: 3 + spare_handles, read_ahead: 9 * pages, page: 8 }
+  var limits = Limits { handles, read_ahead: 9 * pages, page: 8 }
   (healthy, _) = with Calls = Log {} {
     time_branch(late_branch(200, 100, []), limits, [], is_early)
   }

@@ -8,6 +8,7 @@ import ./bookmark { Bookmark, Cutoff }
 import ./budget { Limits }
 import ./listing { Draft, Listing }
 import ./outline { path_of }
+import ./helpers { Few, Room }
 import ./plain { Prune }
 import ./schedule { Schedule, listings_by_path, pruned_paths, room_of_readings }
 import ./simulated { Handle, Tree }
@@ -17,9 +18,6 @@ import ./treewalk {
   Event, Interrupted, Outcome, Walk, Walker, batch_of, current_schedule, listings_entered,
   prunes_kept_by, start_trial, walk_at, way_back_of,
 }
-
-type Few = Int where 1 <= it <= 5
-type Room = Int where 0 <= it <= 30
 
 type Hand {
   trail: Trail = Trail.new(),

@@ -2,11 +2,12 @@
 
 import cores
 import tasks
+import ./helpers { describe }
 import ./plain { Prune }
-import ./restarts { after_a, bookmark_after, tree_of }
+import ./samples { after_a, bookmark_after, sample_tree }
 import ./simulated { root }
 import ./source { Unreadable }
-import ./treewalk { Event, Interrupted, Limits, Totals, Walk, Walker, describe }
+import ./treewalk { Event, Interrupted, Limits, Totals, Walk, Walker }
 import ./watched { Record, Watch, Watched }
 
 with Watch = Record {}
@@ -35,7 +36,7 @@ fn look_and_take(edit walk: Walk) -> List<Event> {
 
 test "each look shows the event that's then taken, and after the last there's none" {
   (workers, limits) = each((4, Limits {}), (1, Limits { handles: 1, read_ahead: 0 }))
-  tree = tree_of()
+  tree = sample_tree()
   with Walker = treewalk.new(root, limits) {
     treewalk.run(
       () => cores.each(workers, _ => treewalk.work(tree)),
@@ -50,7 +51,7 @@ test "each look shows the event that's then taken, and after the last there's no
 }
 
 test "a look shows the whole event" {
-  walking(Watched { tree: tree_of() }, walk => {
+  walking(Watched { tree: sample_tree() }, walk => {
     take_through(edit walk, "a/b/y")
     totals = Totals { files: 2, bytes: 3 }
     expect walk.peek() == Event { path: "a/b", depth: 2, kind: :finished(totals, :complete) }
@@ -60,7 +61,7 @@ test "a look shows the whole event" {
 }
 
 test "a look shows that a folder is unreadable, and why" {
-  walking(Watched { tree: tree_of(), denied: ["e"] }, walk => {
+  walking(Watched { tree: sample_tree(), denied: ["e"] }, walk => {
     take_through(edit walk, "e")
     problem = Unreadable { reason: "denied" }
     denied = Event { path: "e", depth: 1, kind: :finished(Totals {}, :unreadable(problem)) }
@@ -71,7 +72,7 @@ test "a look shows that a folder is unreadable, and why" {
 
 test "a caller that only looks at the root leaves nothing open" {
   pause = each(0s, 1m)
-  walking(Watched { tree: tree_of(), stuck: ["a", "d"] }, walk => {
+  walking(Watched { tree: sample_tree(), stuck: ["a", "d"] }, walk => {
     if pause > 0s { _ = tasks.sleep(pause) }
     expect walk.peek() == Event { path: "", depth: 0, kind: :folder }
   })
@@ -80,7 +81,7 @@ test "a caller that only looks at the root leaves nothing open" {
 }
 
 test "a look that's canceled fails, but an event that's been seen can be had without waiting" {
-  walking(Watched { tree: tree_of(), stuck: ["d"] }, walk => {
+  walking(Watched { tree: sample_tree(), stuck: ["d"] }, walk => {
     take_through(edit walk, "a")
     seen = walk.peek()
     expect tasks.limit_waits(0s, () => walk.next()) == seen
@@ -104,7 +105,7 @@ test "once the workers have stopped, a look fails and doesn't show an end" {
 // Prunes and bookmarks
 
 test "what was only seen isn't delivered or counted, once its folder is pruned" {
-  walking(Watched { tree: tree_of() }, walk => {
+  walking(Watched { tree: sample_tree() }, walk => {
     take_through(edit walk, "a/b/x")
     expect walk.peek()?.path == "a/b/y"
     walk.prune("a")
@@ -115,7 +116,7 @@ test "what was only seen isn't delivered or counted, once its folder is pruned" 
 
 test "any prune after a look acts as if there had been no look" {
   (count, path) = (each(0..=17), each("", "a", "a/b", "a/b/y", "d", "e"))
-  tree = tree_of()
+  tree = sample_tree()
   walking(Watched { tree }, walk => {
     for _ in 0..count { _ = walk.next() }
     _ = walk.peek()
@@ -127,7 +128,7 @@ test "any prune after a look acts as if there had been no look" {
 test "a bookmark marks the place before an event that was only seen, in a resumed walk too" {
   count = each(0..=17)
   start = each(0, count)
-  tree = tree_of()
+  tree = sample_tree()
   line = bookmark_after(count)
   with Walker = treewalk.resume(root, bookmark_after(start)) {
     walking(Watched { tree }, walk => {
@@ -140,7 +141,7 @@ test "a bookmark marks the place before an event that was only seen, in a resume
 
 test "seeing a folder doesn't take the caller inside, so with no read-ahead it isn't opened" {
   with Walker = treewalk.new(root, Limits { read_ahead: 0 }) {
-    walking(Watched { tree: tree_of() }, walk => {
+    walking(Watched { tree: sample_tree() }, walk => {
       take_through(edit walk, "a.txt")
       expect walk.peek()?.path == "d" and walk.peek()?.path == "d"
       _ = tasks.sleep(1m)

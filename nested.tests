@@ -4,11 +4,10 @@ import random
 import runtime
 import sim
 import tasks
+import ./helpers { Room, describe }
 import ./plain { Prune }
 import ./simulated { Delays, Tree, root }
-import ./treewalk { Event, FolderId, Interrupted, Limits, Totals, Walk, Walker, describe }
-
-type Room = Int where 0 <= it <= 40
+import ./treewalk { Event, FolderId, Interrupted, Limits, Totals, Walk, Walker }
 
 // What the first walk has done. It's still there after a panic.
 type Diary { events: List<Event> = [], prunes: List<Prune> = [] }

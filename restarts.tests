@@ -4,73 +4,18 @@ import cores
 import random
 import tasks
 import ./bookmark { BadBookmark, Bookmark, Level }
+import ./helpers { Few, Room, describe }
 import ./plain { Prune }
 import ./prunes { names_in }
+import ./samples {
+  after_a, after_x, bookmark_after, plant, sample_files, sample_tree, to_x, tree_of,
+}
 import ./simulated { Tree, root }
 import ./source { FolderId, Unreadable }
-import ./treewalk { Event, Interrupted, Limits, Totals, Walk, Walker, describe }
+import ./treewalk { Event, Interrupted, Limits, Totals, Walk, Walker }
 import ./watched { Record, Watch, Watched }
 
 with Watch = Record {}
-
-type Few = Int where 1 <= it <= 5
-type Room = Int where 0 <= it <= 40
-
-// The ticket's tree.
-const files: List<(Text, u64)> = [
-  ("a/b/x", 1),
-  ("a/b/y", 2),
-  ("a/c", 4),
-  ("a.txt", 8),
-  ("d/z", 16),
-  ("e/w", 32),
-]
-
-// "a/b/x" is the fourth event.
-pub const to_x = 4
-
-// Adds these files beneath `top`, and returns the folders by path. If "d" is one, it gets a link
-// back to `top`, named "up".
-fn plant(edit tree: Tree, top: FolderId, sizes: [(Text, u64)]) -> Map<Text, FolderId> {
-  var folders = Map<Text, FolderId>()
-  for (path, size) in sizes {
-    names = path.split('/').list()
-    var parent = top
-    for depth in 1..names.size {
-      parent = folders.get_or_insert_by(
-        names[..depth].join("/"),
-        () => tree.add_folder(parent, Text(names[depth - 1])),
-      )
-    }
-
-    tree.add(parent, Text(names[names.size - 1]), :file(size))
-  }
-
-  if folders.get("d") is some(d) { tree.add(d, "up", :link(top)) }
-  folders
-}
-
-pub fn tree_of(sizes: [(Text, u64)] = files) -> Tree {
-  var tree = Tree.new()
-  _ = plant(edit tree, root, sizes)
-  tree
-}
-
-// The caller gives the workers a minute to read ahead, or doesn't, and then prunes these paths.
-pub fn bookmark_after(events: Size, prunes: List<Text> = [], pause: Duration = 0s) -> Text {
-  tree = tree_of()
-  with Walker = treewalk.new(root) {
-    treewalk.run(
-      () => tasks.each_index(4, _ => treewalk.work(tree)),
-      walk => {
-        for _ in 0..events { _ = walk.next() }
-        if pause > 0s { _ = tasks.sleep(pause) }
-        for path in prunes { walk.prune(path) }
-        walk.bookmark()
-      },
-    )
-  }
-}
 
 test "a bookmark has the last entry and the totals of each folder that the caller is inside" {
   expect Bookmark.parse(bookmark_after(0)) == Bookmark {}
@@ -94,7 +39,7 @@ test "it has the prunes that are still ahead, whether they were read ahead or do
 }
 
 test "asking doesn't wait for a source that's stuck" {
-  source = Watched { tree: tree_of(), stuck: ["a/b"] }
+  source = Watched { tree: sample_tree(), stuck: ["a/b"] }
   line = with Walker = treewalk.new(root) {
     treewalk.run(
       () => treewalk.work(source),
@@ -142,54 +87,38 @@ fn resumed(
 
 fn rest_of(tree: Tree, line: Str) -> List<Text> { resumed(tree, line).0.map(describe) }
 
-pub const after_a: List<Text> = [
-  "a.txt",
-  "d/",
-  "d/up@loop",
-  "d/z",
-  "d complete 1 0 1 16",
-  "e/",
-  "e/w",
-  "e complete 1 0 0 32",
-]
-
-pub fn after_x() -> List<Text> {
-  in_a: List<Text> = ["a/b/y", "a/b complete 2 0 0 3", "a/c", "a complete 3 1 0 7"]
-  in_a + after_a + [" complete 6 4 1 63"]
-}
-
 test "a resumed walk gives what would have come next, even if every folder has a new id" {
   line = bookmark_after(to_x)
-  expect rest_of(tree_of(), line) == after_x()
+  expect rest_of(sample_tree(), line) == after_x()
 
   var tree = Tree.new(), top = root
   for _ in 0..10 { top = tree.add_folder(top, "elsewhere") }
-  _ = plant(edit tree, top, files)
+  _ = plant(edit tree, top, sample_files)
   expect resumed(tree, line, top: top).0.map(describe) == after_x()
 }
 
 test "a bookmark after any number of events gives just the rest" {
   (count, limits) = (each(0..=17), each(Limits {}, tight))
-  unbroken = plain.walk(tree_of())
+  unbroken = plain.walk(sample_tree())
   expect unbroken.size == 17
-  expect resumed(tree_of(), bookmark_after(count), limits).0 == unbroken[count..]
+  expect resumed(sample_tree(), bookmark_after(count), limits).0 == unbroken[count..]
 }
 
 test "so does a chain of walks that each deliver one event" {
   limits = each(Limits {}, tight)
   var line = bookmark_after(0), events = List<Event>()
   loop {
-    (next, saved) = resumed(tree_of(), line, limits, most: 1)
+    (next, saved) = resumed(sample_tree(), line, limits, most: 1)
     events.push(next.first() else break)
     line = saved
   }
 
-  expect events == plain.walk(tree_of())
+  expect events == plain.walk(sample_tree())
 }
 
 test "folders that the walk had left aren't opened" {
   (count, opened): (Size, List<Text>) = each((8, ["", "d", "e"]), (17, []))
-  _ = resumed(tree_of(), bookmark_after(count))
+  _ = resumed(sample_tree(), bookmark_after(count))
   expect Watch.get().opened.sorted() == opened
 }
 
@@ -198,7 +127,7 @@ type Fate = deleted | file | link_to_root | damaged
 test "folders that can't be carried on end unreadable, with the totals that they had" {
   fate = each(Fate.all)
   var tree = Tree.new()
-  folders = plant(edit tree, root, if fate is :damaged { files } else { files[3..] })
+  folders = plant(edit tree, root, if fate is :damaged { sample_files } else { sample_files[3..] })
   match fate {
     :deleted => {}
     :file => tree.add(root, "a", :file(100))
@@ -251,7 +180,7 @@ test "a folder that was gone is tried again, unless its `finished` was delivered
 }
 
 test "nothing is delivered from beneath the entry that it stopped at, if that's now a folder" {
-  var sizes = copy files
+  var sizes = copy sample_files
   sizes[0] = ("a/b/x/new", 64)
   expect rest_of(tree_of(sizes), bookmark_after(to_x)) == after_x()
   expect not Watch.get().opened.has("a/b/x")
@@ -275,7 +204,7 @@ test "a bad bookmark is refused before any folder is opened" {
     texts.push("{line[..at]}{if line[at] == '0' { "1" } else { "0" }}{line[at + 1..]}")
   }
 
-  for text in texts { expect resumed(tree_of(), text) fails BadBookmark {} }
+  for text in texts { expect resumed(sample_tree(), text) fails BadBookmark {} }
 
   expect Watch.get().opened.is_empty()
 }
@@ -284,8 +213,8 @@ test "a bad bookmark is refused before any folder is opened" {
 
 test "prunes hold through a bookmark, and through another that's taken before any event" {
   var line = bookmark_after(to_x, ["a", "e"], pause: each(0s, 1m))
-  if each(false, true) { line = resumed(tree_of(), line, most: 0).1 }
-  expect rest_of(tree_of(), line) == [
+  if each(false, true) { line = resumed(sample_tree(), line, most: 0).1 }
+  expect rest_of(sample_tree(), line) == [
     "a pruned 1 1 0 1",
     "a.txt",
     "d/",
@@ -304,13 +233,13 @@ test "what sorts after a bookmark is as it is now, and a prune holds for a folde
   line = bookmark_after(to_x, ["f"])
   made: List<(Text, u64)> = [("a/b/w", 64), ("a/b/z", 128), ("A/q", 256), ("f/q", 256)]
   in_a: List<Text> = ["a/b/y", "a/b/z", "a/b complete 3 0 0 131", "a/c", "a complete 4 1 0 135"]
-  expect rest_of(tree_of(made + files[1..]), line)
+  expect rest_of(tree_of(made + sample_files[1..]), line)
     == in_a + after_a + ["f/", "f pruned 0 0 0 0", " complete 7 5 1 191"]
   expect Watch.get().opened.sorted() == ["", "a", "a/b", "d", "e"]
 }
 
 test "a pruned folder ends pruned, even if the one above it is gone" {
-  events = resumed(tree_of(files[3..]), bookmark_after(to_x, ["a/b"])).0
+  events = resumed(tree_of(sample_files[3..]), bookmark_after(to_x, ["a/b"])).0
   expect describe(events[0]) == "a/b pruned 1 0 0 1"
   expect events[1]
     == lost("a", 1, Totals { files: 1, folders: 1, bytes: 1 }, "it couldn't be reached")
@@ -320,7 +249,7 @@ test "nothing is opened if the root was pruned" {
   (count, rest): (Size, List<Text>) =
     each((0, ["/", " pruned 0 0 0 0"]), (1, [" pruned 0 0 0 0"]), (to_x, [" pruned 1 2 0 1"]))
 
-  expect rest_of(tree_of(), bookmark_after(count, [""])) == rest
+  expect rest_of(sample_tree(), bookmark_after(count, [""])) == rest
   expect Watch.get().opened.is_empty()
 }
 
@@ -455,7 +384,7 @@ test "a made-up bookmark that's accepted gives a walk that ends" (seed: u64, dep
   totals = Totals { files: 1 << 52, bytes: i128(1) << 116 }
   levels = List.filled_by(depth - 1, _ => Level { last: names[rng.below(names.size)], totals })
   prunes = List.filled_by(rng.below(3), _ => odd[rng.below(odd.size)])
-  (events, line) = resumed(tree_of(), Bookmark { has_begun: true, levels, prunes }.line())
+  (events, line) = resumed(sample_tree(), Bookmark { has_begun: true, levels, prunes }.line())
   expect events.count(event => event.depth == 0) == min(levels.size, 1)
   expect Bookmark.parse(line).is_over()
 }

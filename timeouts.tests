@@ -4,6 +4,7 @@ import cores
 import random
 import sim
 import tasks
+import ./helpers { Few, Room }
 import ./plain
 import ./simulated { Delays, Tree, root }
 import ./treewalk { Event, Interrupted, Limits, Walk, Walker, start_trial }
@@ -11,9 +12,6 @@ import ./watched { Record, Watch, Watched }
 
 with Watch = Record {}
 with Walker = treewalk.new(root)
-
-type Few = Int where 1 <= it <= 5
-type Room = Int where 0 <= it <= 40
 
 type Crew = on_threads | on_tasks
 
