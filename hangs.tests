@@ -9,75 +9,13 @@ import ./helpers { Few, Room, describe }
 import ./plain { Prune }
 import ./samples { after_a, after_x, bookmark_after, to_x, sample_tree }
 import ./simulated { Delays, Tree, root }
-import ./source { FolderId, Page, Source, Unreadable }
 import ./treewalk { Event, Interrupted, Limits, Totals, Walk, Walker }
-import ./watched { Handle }
+import ./watched { Call, Holdup, Record, Watch, Watched, expect_all_closed }
 
-type Call = open | read | close
+with Watch = Record {}
 
-type Holdup =
-  | slow(Duration)
-  | stuck(Duration)  // No cancel reaches it.
-
-// A folder is open from the start of its `open` to the end of its `close`.
-data Log {
-  open_now: List<Text> = [],
-  opens: List<List<Text>> = [],  // all that were open as each `open` began, with its own last
-  stuck_now: Size = 0,
-}
-
-fn Log.note_open(edit self, path: Str) {
-  @open_now.push(Text(path))
-  @opens.push(@open_now)
-}
-
-fn Log.note_close(edit self, path: Str) {
-  _ = @open_now.remove(@open_now.find_where(each => each == path) else panic("{path} is open"))
-}
-
-fn Log.note_stuck(edit self, change: Int) { @stuck_now += change }
-
-fn Log.count_stuck(self) -> Size { @stuck_now }
-
-fn Log.get(self) -> Log { self }
-
-fn Log.most_open(self) -> Size { @opens.map(paths => paths.size).max() else 0 }
-
-locked port Calls = Log { note_open, note_close, note_stuck, count_stuck, get }
-
-with Calls = Log {}
-
-data Mounts { tree: Tree, holdups: Map<(Text, Call), Holdup> = Map() }
-
-fn Mounts.hold_up(self, path: Str, call: Call) {
-  match @holdups.get((Text(path), call)) else return {
-    :slow(time) => _ = tasks.sleep(time)
-    :stuck(time) => {
-      Calls.note_stuck(1)
-      _ = tasks.uncanceled(forever, () => tasks.sleep(time))
-      Calls.note_stuck(-1)
-    }
-  }
-}
-
-Mounts is Source {
-  fn open(self, path: Str, id: FolderId) -> Handle fails Unreadable {
-    inner = @tree.open(path, id)
-    Calls.note_open(path)
-    @hold_up(path, :open)
-    Handle { inner, path }
-  }
-
-  fn read(self, edit handle: Handle, max_items: Size) -> Page fails Unreadable {
-    @hold_up(handle.path, :read)
-    @tree.read(edit handle.inner, max_items)
-  }
-
-  fn close(self, take handle: Handle) {
-    @hold_up(handle.path, :close)
-    Calls.note_close(handle.path)
-  }
-}
+// Returns a source whose calls are only held up where a test says so.
+fn mount(tree: Tree) -> Watched { Watched { tree, closing: none } }
 
 data Backup {
   events: List<Event> = [],
@@ -105,13 +43,13 @@ fn Backup.step(edit self, edit walk: Walk, patience: Duration) -> Bool {
     return true
   }
 
-  @stuck_at_end = Calls.count_stuck()
+  @stuck_at_end = Watch.count_stuck()
   @events.push(next else return false)
   true
 }
 
 // "a" is slow to open, so "b" is being read ahead by the time that "a/d1" to "a/d6" are known.
-fn slow_mount(files_in_b: Size = 20_000) -> Mounts {
+fn slow_mount(files_in_b: Size = 20_000) -> Watched {
   var tree = Tree.new(Delays { slow: 100us, slow_percent: 100 })
   (a, b) = (tree.add_folder(root, "a"), tree.add_folder(root, "b"))
   for n in 1..=6 {
@@ -120,19 +58,19 @@ fn slow_mount(files_in_b: Size = 20_000) -> Mounts {
   }
 
   for file in 0..files_in_b { tree.add(b, "f{file}", :file(1)) }
-  var mounts = Mounts { tree }
+  var mounts = mount(tree)
   mounts.holdups[("a", :open)] = :slow(50ms)
   mounts
 }
 
-fn dead_mount(files_in_b: Size = 20_000) -> Mounts {
+fn dead_mount(files_in_b: Size = 20_000) -> Watched {
   var mounts = slow_mount(files_in_b)
   mounts.holdups[("a/d1", :open)] = :stuck(3s)
   mounts
 }
 
 // The caller waits 200 ms at most for a folder beneath "a", until it has pruned `most_prunes`.
-fn back_up(mounts: Mounts, workers: Size, handles: Size, most_prunes: Size = 6) -> Backup {
+fn back_up(mounts: Watched, workers: Size, handles: Size, most_prunes: Size = 6) -> Backup {
   sim.set_max_delay(0ms)
   backup = with Walker = treewalk.new(root, Limits { handles }) {
     treewalk.run(
@@ -147,8 +85,7 @@ fn back_up(mounts: Mounts, workers: Size, handles: Size, most_prunes: Size = 6) 
     )
   }
 
-  log = Calls.get()
-  expect log.most_open() <= handles and log.open_now.is_empty() and log.stuck_now == 0
+  expect_all_closed(most_at_once: handles)
   expect backup.events == plain.walk(mounts.tree, backup.prunes)
   backup
 }
@@ -160,7 +97,7 @@ test "only the dead mount is lost, whether it's a handle or a worker that's shor
   expect backup.totals() == (20_050, 8) and backup.stuck_at_end == 1
 
   // It gives way once, and not again for each of the five folders.
-  expect Calls.get().opens.count(paths => paths.last() == "b") == 2
+  expect Watch.times_opened("b") == 2
 }
 
 test "read-ahead gives way while it's still being read" {
@@ -187,7 +124,7 @@ test "it can be a read or a close that's stuck" {
 test "with one handle, the next folder waits for the stuck one to be closed" {
   backup = back_up(dead_mount(), 2, 1, most_prunes: 1)
   expect backup.pruned() == ["a/d1"] and backup.totals() == (20_050, 8)
-  expect Calls.get().opens.has(["a/d2"])
+  expect Watch.get().overlaps.has(["a/d2"])
 }
 
 test "read-ahead gets the stuck folder's handle and worker back once that's closed" {
@@ -200,11 +137,11 @@ test "read-ahead gets the stuck folder's handle and worker back once that's clos
 
   backup = back_up(mounts, 2, 2)
   expect backup.pruned() == ["a/d1"] and backup.totals() == (20_050, 1009)
-  expect Calls.get().opens.any(paths => paths.count(path => plain.is_beneath(path, "c")) == 2)
+  expect Watch.get().overlaps.any(paths => paths.count(path => plain.is_beneath(path, "c")) == 2)
 }
 
 test "a close that the source protects outlasts a deadline or a cancel on the whole walk" {
-  var mounts = Mounts { tree: Tree.new() }
+  var mounts = mount(Tree.new())
   mounts.holdups[("", :read)] = :stuck(1m)
   mounts.holdups[("", :close)] = :stuck(1m)
   began = Clock.monotonic()
@@ -214,10 +151,10 @@ test "a close that the source protects outlasts a deadline or a cancel on the wh
     tasks.cancel_when(() => wait_for_root(mounts), () => _ = tasks.sleep(1s))
   }
 
-  expect Calls.get().open_now.is_empty() and Clock.monotonic() - began >= 2m
+  expect Watch.count_open() == 0 and Clock.monotonic() - began >= 2m
 }
 
-fn wait_for_root(mounts: Mounts) {
+fn wait_for_root(mounts: Watched) {
   with Walker = treewalk.new(root) {
     expect treewalk.run(
       () => treewalk.work(mounts),
@@ -237,7 +174,7 @@ test "a healthy folder is only held up while every handle, or every worker, is s
   page: Few,
   read_ahead: Room,
 ) {
-  var mounts = Mounts { tree: plain.tangled_tree(seed) }, rng = random.new(seed), dead = Set<Text>()
+  var mounts = mount(plain.tangled_tree(seed)), rng = random.new(seed), dead = Set<Text>()
   for event in plain.walk(mounts.tree) {
     is_readable = event.kind is :finished(_, :complete)
     if is_readable and event.depth > 0 and rng.below(6) == 0 {
@@ -255,7 +192,7 @@ test "a healthy folder is only held up while every handle, or every worker, is s
           var seen = Backup {}
           while seen.step(edit walk, 1m) {
             if seen.prunes.last() is some(prune) and prune.after == seen.events.size {
-              expect dead.has(prune.path) or Calls.count_stuck() == min(workers, handles)
+              expect dead.has(prune.path) or Watch.count_stuck() == min(workers, handles)
             }
           }
 
@@ -265,8 +202,7 @@ test "a healthy folder is only held up while every handle, or every worker, is s
     )
   }
 
-  log = Calls.get()
-  expect log.most_open() <= handles and log.open_now.is_empty()
+  expect_all_closed(most_at_once: handles)
   expect backup.events == plain.walk(mounts.tree, backup.prunes)
 }
 
@@ -275,7 +211,7 @@ test "a healthy folder is only held up while every handle, or every worker, is s
 // timeout.
 fn resume_past(stuck: Str, paths: List<Text>) -> (Backup, Text) {
   sim.set_max_delay(0ms)
-  var mounts = Mounts { tree: sample_tree() }
+  var mounts = mount(sample_tree())
   mounts.holdups[(Text(stuck), :open)] = :stuck(3s)
   with Walker = treewalk.resume(root, bookmark_after(to_x), Limits { handles: 2 }) {
     treewalk.run(
@@ -301,7 +237,7 @@ test "a folder that hangs on the way back to a bookmark can be pruned" {
   (backup, line) = resume_past("a", ["a"])
   expect describe(backup.events[0]) == "a pruned 1 1 0 1"
   expect backup.events[1..].map(describe) == after_a + [" complete 4 4 1 57"]
-  expect Calls.get().most_open() == 2 and Calls.get().open_now.is_empty()
+  expect Watch.most_open() == 2 and Watch.count_open() == 0
 
   healthy = sample_tree()
   events = with Walker = treewalk.resume(root, line) {
@@ -326,7 +262,7 @@ test "a caller that can't tell which one hangs can prune its way up to it" {
 
 test "a look only waits when asking would, and nothing is lost if that times out" {
   sim.set_max_delay(0ms)
-  var mounts = Mounts { tree: sample_tree() }
+  var mounts = mount(sample_tree())
   mounts.holdups[("d", :open)] = each(Holdup.slow(2s), Holdup.stuck(2s))
   events = plain.walk(mounts.tree)
   with Walker = treewalk.new(root) {
@@ -355,7 +291,7 @@ fn late_branch(
   others: [Text],
   chain: Size = 20,
   large: Size = 10,
-) -> Mounts {
+) -> Watched {
   var tree = Tree.new(Delays { slow: 2ms, slow_percent: 100 }), bottom = root
   for _ in 0..chain { bottom = tree.add_folder(bottom, "a") }
   for n in 0..leaves { tree.add(tree.add_folder(bottom, "{n}"), "f", :file(1)) }
@@ -365,13 +301,13 @@ fn late_branch(
   }
 
   for name in others { _ = tree.add_folder(root, name) }
-  Mounts { tree }
+  mount(tree)
 }
 
 // Returns how long "a" took. The caller prunes the `unwanted` folders at the event "a/a/a" if it's
 // early, and otherwise as each is announced.
 fn time_branch(
-  mounts: Mounts,
+  mounts: Watched,
   limits: Limits,
   unwanted: [Text],
   is_early: Bool,
@@ -404,15 +340,14 @@ test "a stuck folder further on doesn't slow a healthy branch" {
   set_time_limit(120s)
   is_early = each(false, true)
   var mounts = late_branch(6000, 5000, ["zmnt"])
-  (healthy, _) = with Calls = Log {} { time_branch(mounts, Limits {}, ["zmnt"], is_early) }
+  (healthy, _) = with Watch = Record {} { time_branch(mounts, Limits {}, ["zmnt"], is_early) }
   mounts.holdups[("zmnt", :open)] = :stuck(1h)
   (taken, backup) = time_branch(mounts, Limits {}, ["zmnt"], is_early)
   expect taken <= healthy * 2
   expect backup.events.last().map(describe) == " complete 56000 6031 0 56000"
 
-  log = Calls.get()
-  expect log.most_open() <= 16 and log.open_now.is_empty()
-  expect log.opens.count(paths => paths.last() == "zmnt") == 1
+  expect_all_closed(most_at_once: 16)
+  expect Watch.times_opened("zmnt") == 1
 }
 
 test "nor does a large page, though large folders further on fill the read-ahead" {
@@ -444,9 +379,8 @@ test "a stuck folder that gave way is opened again for a caller that waits for i
   expect backup.pruned() == ["zmnt"] and backup.stuck_at_end == 2
   expect backup.events.last().map(describe) == " complete 56000 6031 0 56000"
 
-  log = Calls.get()
-  expect log.most_open() <= 16 and log.open_now.is_empty()
-  expect log.opens.count(paths => paths.last() == "zmnt") == 2
+  expect_all_closed(most_at_once: 16)
+  expect Watch.times_opened("zmnt") == 2
 }
 
 // A branch may be short of room until a stuck reading is overdue, which takes up to 75 ms here.
@@ -467,7 +401,7 @@ test "stuck folders cost a branch no more than having that many fewer handles an
   calls = [first] + others.first_items(3)
   names = List.filled_by(calls.size, n => "{if calls[n].1 { "mnt" } else { "zmnt" }}{n}")
   var limits = Limits { handles, read_ahead: 9 * pages, page: 8 }
-  (healthy, _) = with Calls = Log {} {
+  (healthy, _) = with Watch = Record {} {
     time_branch(late_branch(200, 100, []), limits, [], is_early)
   }
 
@@ -479,7 +413,6 @@ test "stuck folders cost a branch no more than having that many fewer handles an
   expect taken <= healthy * 3 / 2
   expect backup.events == plain.walk(mounts.tree, backup.prunes)
 
-  log = Calls.get()
-  expect log.most_open() <= limits.handles and log.open_now.is_empty()
-  for name in names { expect log.opens.count(paths => paths.last() == name) <= 1 }
+  expect_all_closed(most_at_once: limits.handles)
+  for name in names { expect Watch.times_opened(name) <= 1 }
 }

@@ -72,16 +72,16 @@ test "a look shows that a folder is unreadable, and why" {
 
 test "a caller that only looks at the root leaves nothing open" {
   pause = each(0s, 1m)
-  walking(Watched { tree: sample_tree(), stuck: ["a", "d"] }, walk => {
+  walking(Watched { tree: sample_tree(), silent: ["a", "d"] }, walk => {
     if pause > 0s { _ = tasks.sleep(pause) }
     expect walk.peek() == Event { path: "", depth: 0, kind: :folder }
   })
 
-  expect Watch.get().open_now == 0
+  expect Watch.count_open() == 0
 }
 
 test "a look that's canceled fails, but an event that's been seen can be had without waiting" {
-  walking(Watched { tree: sample_tree(), stuck: ["d"] }, walk => {
+  walking(Watched { tree: sample_tree(), silent: ["d"] }, walk => {
     take_through(edit walk, "a")
     seen = walk.peek()
     expect tasks.limit_waits(0s, () => walk.next()) == seen

@@ -13,7 +13,7 @@ import ./samples {
 import ./simulated { Tree, root }
 import ./source { FolderId, Unreadable }
 import ./treewalk { Event, Interrupted, Limits, Totals, Walk, Walker }
-import ./watched { Record, Watch, Watched }
+import ./watched { Record, Watch, Watched, expect_all_closed }
 
 with Watch = Record {}
 
@@ -39,7 +39,7 @@ test "it has the prunes that are still ahead, whether they were read ahead or do
 }
 
 test "asking doesn't wait for a source that's stuck" {
-  source = Watched { tree: sample_tree(), stuck: ["a/b"] }
+  source = Watched { tree: sample_tree(), silent: ["a/b"] }
   line = with Walker = treewalk.new(root) {
     treewalk.run(
       () => treewalk.work(source),
@@ -319,7 +319,7 @@ fn travel(trees: [Tree], threads: Size, limits: Limits, seed: u64, looks: Bool =
     journey = next
   }
 
-  expect Watch.get().most_open <= limits.handles and Watch.get().open_now == 0
+  expect_all_closed(most_at_once: limits.handles)
   journey
 }
 

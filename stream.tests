@@ -6,7 +6,7 @@ import sim
 import ./helpers { Few, Room, describe }
 import ./plain { Prune }
 import ./simulated { Delays, Tree, root }
-import ./watched { Record, Watch, Watched }
+import ./watched { Record, Watch, Watched, expect_all_closed }
 
 with Watch = Record {}
 
@@ -79,7 +79,7 @@ test "any limits and any order of threads give the plain walk's events" (
   }
 
   expect events == plain.walk(source.tree)
-  expect Watch.get().most_open <= handles and Watch.get().open_now == 0
+  expect_all_closed(most_at_once: handles)
 }
 
 // Every folder has these pages. A handle counts how many it has given.
@@ -161,24 +161,24 @@ test "a branch that's found late is still read in parallel" {
 
 test "a source that turns slow gets all of the workers back" {
   sim.set_max_delay(0ms)
-  stuck = List.filled_by(15, n => "{80 + n}")
-  source = Watched { tree: flat_tree(99, 110), stuck, closing: 0s }
+  silent = List.filled_by(15, n => "{80 + n}")
+  source = Watched { tree: flat_tree(99, 110), silent, closing: :slow(0s) }
   run(
     () => cores.each(16, _ => work(source)),
     walk => {
       while (tasks.limit_waits(1m, () => walk.next()) catch Interrupted(_) { none }) is not none {}
-      expect Watch.get().open_now == 15
+      expect Watch.count_open() == 15
     },
   )
 }
 
 test "a caller that returns or fails early leaves nothing open" {
-  source = Watched { tree: flat_tree(5, 1), stuck: ["00", "01"] }
+  source = Watched { tree: flat_tree(5, 1), silent: ["00", "01"] }
   should_fail = each(false, true)
   began = Clock.monotonic()
   outcome = on_threads(source, walk => {
     _ = tasks.sleep(1m)
-    expect walk.next() is not none and Watch.get().open_now == 2
+    expect walk.next() is not none and Watch.count_open() == 2
     if should_fail { fail Unreadable { reason: "the caller's own" } }
     "returned"
   }) catch Unreadable(problem) {
@@ -186,7 +186,7 @@ test "a caller that returns or fails early leaves nothing open" {
   }
 
   expect outcome == if should_fail { "the caller's own" } else { "returned" }
-  expect Watch.get().open_now == 0 and Clock.monotonic() - began < 2m
+  expect Watch.count_open() == 0 and Clock.monotonic() - began < 2m
 }
 
 test "a caller that fails during a slow read leaves nothing open" {
@@ -195,7 +195,7 @@ test "a caller that fails during a slow read leaves nothing open" {
     tasks.limit_waits(1s, () => remaining(edit walk))
   }) fails Interrupted {}
 
-  expect Watch.get().opened == [""] and Watch.get().open_now == 0
+  expect Watch.get().opened == [""] and Watch.count_open() == 0
 }
 
 test "however a caller ends, and however slow the source, every folder is closed" (
@@ -206,7 +206,12 @@ test "however a caller ends, and however slow the source, every folder is closed
   ignores_cancels: Bool,
   should_fail: Bool,
 ) {
-  var source = Watched { tree: plain.tangled_tree(seed), closing: 1s * closing, ignores_cancels }
+  var source = Watched {
+    tree: plain.tangled_tree(seed),
+    closing: :slow(1s * closing),
+    ignores_cancels,
+  }
+
   source.tree.delays.slow = 1s * reading
   has_failed = on_threads(source, walk => {
     for _ in 0..events { _ = walk.next() }
@@ -216,7 +221,7 @@ test "however a caller ends, and however slow the source, every folder is closed
     true
   }
 
-  expect has_failed == should_fail and Watch.get().open_now == 0
+  expect has_failed == should_fail and Watch.count_open() == 0
 }
 
 test "a walk that runs out of time fails, and doesn't just end" (seed: u64, ms: u8) {
@@ -232,7 +237,7 @@ test "a walk that runs out of time fails, and doesn't just end" (seed: u64, ms: 
   }))
 
   expect events == expected[..if is_whole { expected.size } else { events.size }]
-  expect Watch.get().open_now == 0
+  expect Watch.count_open() == 0
 }
 
 test "a caller can stop waiting, and carry on later" {
@@ -320,7 +325,7 @@ test "pruning at any moment gives the plain walk's events, and none from beneath
   }
 
   expect events == plain.walk(source.tree, prunes)
-  expect Watch.get().most_open <= handles and Watch.get().open_now == 0
+  expect_all_closed(most_at_once: handles)
 }
 
 test "so does pruning in a tree that's quick and large enough for a few workers to take over" {
@@ -416,26 +421,26 @@ test "prunes of folders that turn out not to exist don't pile up" {
 }
 
 test "pruning cancels the reads that are under way beneath the folder, and no others" {
-  source = Watched { tree: nested_tree(), stuck: ["a/x", "a/y", "ab"] }
+  source = Watched { tree: nested_tree(), silent: ["a/x", "a/y", "ab"] }
   on_threads(source, walk => {
     _ = tasks.sleep(1m)
-    expect Watch.get().open_now == 3
+    expect Watch.count_open() == 3
     walk.prune("a")
     _ = tasks.sleep(1s)
-    expect Watch.get().open_now == 1
+    expect Watch.count_open() == 1
   })
 }
 
 test "so does pruning a folder that the caller is inside, and their handles go to later folders" {
-  source = Watched { tree: nested_tree(), stuck: ["a/x", "a/y", "ab"] }
+  source = Watched { tree: nested_tree(), silent: ["a/x", "a/y", "ab"] }
   with Walker = new(root, Limits { handles: 3 }) {
     on_threads(source, walk => {
       for _ in 0..3 { _ = walk.next() }
       _ = tasks.sleep(1m)
-      expect Watch.get().open_now == 2
+      expect Watch.count_open() == 2
       walk.prune("a")
       _ = tasks.sleep(1s)
-      expect Watch.get().open_now == 1 and Watch.get().opened.has("ab")
+      expect Watch.count_open() == 1 and Watch.get().opened.has("ab")
     })
   }
 }
@@ -453,18 +458,18 @@ test "a source that no cancel reaches is asked for no more pages of a pruned fol
     })
   }
 
-  expect Watch.get().items_read == 1 + 5 * 2 and Watch.get().open_now == 0
+  expect Watch.get().items_read == 1 + 5 * 2 and Watch.count_open() == 0
 }
 
 test "a folder that's pruned while it's being opened isn't read" {
   sim.set_max_delay(0ms)
-  on_threads(Watched { tree: flat_tree(1, 5), opening: 1s }, walk => {
+  on_threads(Watched { tree: flat_tree(1, 5), opening: :stuck(1s) }, walk => {
     _ = tasks.sleep(1500ms)
     walk.prune("00")
     _ = tasks.sleep(1h)
   })
 
-  expect Watch.get().opened == ["", "00"] and Watch.get().open_now == 0
+  expect Watch.get().opened == ["", "00"] and Watch.count_open() == 0
   expect Watch.get().items_read == 1
 }
 
@@ -476,7 +481,12 @@ test "whenever a folder is pruned, no read begins there afterward" (
   ignores_cancels: Bool,
 ) {
   sim.set_max_delay(0ms)
-  source = Watched { tree: plain.tangled_tree(seed), opening: 2ms * opening, ignores_cancels }
+  source = Watched {
+    tree: plain.tangled_tree(seed),
+    opening: :stuck(2ms * opening),
+    ignores_cancels,
+  }
+
   events = plain.walk(source.tree)
   var rng = random.new(seed)
   folder = events[rng.below(events.size)].path.cut_last('/').0
@@ -496,7 +506,7 @@ test "whenever a folder is pruned, no read begins there afterward" (
 }
 
 test "a caller can give up on a folder that's taking too long" {
-  source = Watched { tree: nested_tree(), stuck: ["a"] }
+  source = Watched { tree: nested_tree(), silent: ["a"] }
   began = Clock.monotonic()
   events = on_threads(source, walk => {
     for _ in 0..2 { _ = walk.next() }

@@ -171,7 +171,7 @@ test "a caller that tries again is told when the workers have been canceled" {
 
 test "but not when a folder is just slow to open" {
   sim.set_max_delay(0ms)
-  source = Watched { tree: Tree.new(), opening: 1s }
+  source = Watched { tree: Tree.new(), opening: :stuck(1s) }
   (events, timeouts) =
     treewalk.run(() => treewalk.work(source), walk => until_stopped(edit walk, 200ms))
 

@@ -31,7 +31,7 @@ fn read_root(source: Watched, start: Bookmark = Bookmark {}) -> Frozen<Listing>?
 test "a worker reads every page, sorts them and closes the folder" {
   listing = try read_root(Watched { tree: five_files() })
   expect listing.entries.map(entry => listing.name(entry)) == ["a", "b", "c", "d", "e"]
-  expect Watch.get().opened == [""] and Watch.get().open_now == 0
+  expect Watch.get().opened == [""] and Watch.count_open() == 0
 }
 
 test "it leaves out what a bookmark has passed, but not the folder that the caller is inside" {
@@ -52,29 +52,29 @@ test "a folder that fails partway has no items, and is closed" {
   listing = try read_root(Watched { tree })
   expect listing.entries.is_empty()
     and listing.ending == :unreadable(Unreadable { reason: "damaged" })
-  expect Watch.get().items_read == 4 and Watch.get().open_now == 0
+  expect Watch.get().items_read == 4 and Watch.count_open() == 0
 }
 
 test "stopping the walk interrupts a read, and closes its folder" {
   began = Clock.monotonic()
-  expect read_root(Watched { tree: five_files(), stuck: [""] }) is none
+  expect read_root(Watched { tree: five_files(), silent: [""] }) is none
   expect Clock.monotonic() - began < 2m
-  expect Watch.get().opened == [""] and Watch.get().open_now == 0
+  expect Watch.get().opened == [""] and Watch.count_open() == 0
 }
 
 test "a worker that's canceled stops the walk, and doesn't leave half a listing" {
-  source = Watched { tree: five_files(), stuck: [""] }
+  source = Watched { tree: five_files(), silent: [""] }
   with Walker = new(root, Limits {}) {
     tasks.limit_waits(1s, () => work(source))
     var batch = Batch.new()
-    expect Walker.collect(edit batch) is :stopped and Watch.get().open_now == 0
+    expect Walker.collect(edit batch) is :stopped and Watch.count_open() == 0
   }
 }
 
 test "stopping the walk doesn't interrupt a close, however long that takes" {
-  stuck: List<Text> = each([], [""])
-  expect read_root(Watched { tree: five_files(), stuck, closing: 1h }) is none
-  expect Watch.get().opened == [""] and Watch.get().open_now == 0
+  silent: List<Text> = each([], [""])
+  expect read_root(Watched { tree: five_files(), silent, closing: :slow(1h) }) is none
+  expect Watch.get().opened == [""] and Watch.count_open() == 0
 }
 
 test "a worker that's canceled asks for no more pages, even if its source doesn't notice" {
@@ -85,7 +85,7 @@ test "a worker that's canceled asks for no more pages, even if its source doesn'
     tasks.limit_waits(500ms, () => work(Watched { tree, ignores_cancels: true }))
   }
 
-  expect Watch.get().items_read == 2 and Watch.get().open_now == 0
+  expect Watch.get().items_read == 2 and Watch.count_open() == 0
 }
 
 // It never waits, so no cancel can reach it, and the walk stops while it's giving its first page.
@@ -109,7 +109,7 @@ test "a source that blocks is asked for no more pages once the walk has stopped"
     work(Blocking { watched: Watched { tree: five_files() } })
   }
 
-  expect Watch.get().items_read == 2 and Watch.get().open_now == 0
+  expect Watch.get().items_read == 2 and Watch.count_open() == 0
 }
 
 type Generous { tree: Tree }
