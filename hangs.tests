@@ -1,7 +1,6 @@
 // Walks trees in which some calls of the source hang, with a caller that prunes any folder which
 // takes too long.
 
-import cores
 import random
 import sim
 import tasks
@@ -9,6 +8,7 @@ import ./helpers { Few, Room, describe }
 import ./plain { Prune }
 import ./samples { after_a, after_x, bookmark_after, to_x, sample_tree }
 import ./simulated { Delays, Tree, root }
+import ./test/support/crew { walk_on }
 import ./treewalk { Event, Interrupted, Limits, Totals, Walk, Walker }
 import ./watched { Call, Holdup, Record, Watch, Watched, expect_all_closed }
 
@@ -73,16 +73,13 @@ fn dead_mount(files_in_b: Size = 20_000) -> Watched {
 fn back_up(mounts: Watched, workers: Size, handles: Size, most_prunes: Size = 6) -> Backup {
   sim.set_max_delay(0ms)
   backup = with Walker = treewalk.new(root, Limits { handles }) {
-    treewalk.run(
-      () => cores.each(workers, _ => treewalk.work(mounts)),
-      walk => {
-        var seen = Backup {}
-        loop {
-          is_hasty = plain.is_beneath(seen.awaited(), "a") and seen.prunes.size < most_prunes
-          if not seen.step(edit walk, if is_hasty { 200ms } else { 1h }) { return seen }
-        }
-      },
-    )
+    walk_on(:cores(workers), mounts, walk => {
+      var seen = Backup {}
+      loop {
+        is_hasty = plain.is_beneath(seen.awaited(), "a") and seen.prunes.size < most_prunes
+        if not seen.step(edit walk, if is_hasty { 200ms } else { 1h }) { return seen }
+      }
+    })
   }
 
   expect_all_closed(most_at_once: handles)
@@ -156,12 +153,9 @@ test "a close that the source protects outlasts a deadline or a cancel on the wh
 
 fn wait_for_root(mounts: Watched) {
   with Walker = treewalk.new(root) {
-    expect treewalk.run(
-      () => treewalk.work(mounts),
-      walk => {
-        for _ in 0..2 { _ = walk.next() }
-      },
-    ) fails Interrupted {}
+    expect walk_on(:tasks(1), mounts, walk => {
+      for _ in 0..2 { _ = walk.next() }
+    }) fails Interrupted {}
   }
 }
 
@@ -184,22 +178,16 @@ test "a healthy folder is only held up while every handle, or every worker, is s
   }
 
   backup = with Walker = treewalk.new(root, Limits { handles, read_ahead, page }) {
-    simulate(
-      only: [],
-      () => treewalk.run(
-        () => cores.each(workers, _ => treewalk.work(mounts)),
-        walk => {
-          var seen = Backup {}
-          while seen.step(edit walk, 1m) {
-            if seen.prunes.last() is some(prune) and prune.after == seen.events.size {
-              expect dead.has(prune.path) or Watch.count_stuck() == min(workers, handles)
-            }
-          }
+    simulate(only: [], () => walk_on(:cores(workers), mounts, walk => {
+      var seen = Backup {}
+      while seen.step(edit walk, 1m) {
+        if seen.prunes.last() is some(prune) and prune.after == seen.events.size {
+          expect dead.has(prune.path) or Watch.count_stuck() == min(workers, handles)
+        }
+      }
 
-          seen
-        },
-      ),
-    )
+      seen
+    }))
   }
 
   expect_all_closed(most_at_once: handles)
@@ -214,22 +202,19 @@ fn resume_past(stuck: Str, paths: List<Text>) -> (Backup, Text) {
   var mounts = mount(sample_tree())
   mounts.holdups[(Text(stuck), :open)] = :stuck(3s)
   with Walker = treewalk.resume(root, bookmark_after(to_x), Limits { handles: 2 }) {
-    treewalk.run(
-      () => cores.each(2, _ => treewalk.work(mounts)),
-      walk => {
-        var seen = Backup {}, lines = List<Text>()
-        for path in paths {
-          expect tasks.limit_waits(200ms, () => walk.next()) fails Interrupted {}
-          lines.push(walk.bookmark())
-          walk.prune(path)
-          expect seen.step(edit walk, 0s)
-        }
+    walk_on(:cores(2), mounts, walk => {
+      var seen = Backup {}, lines = List<Text>()
+      for path in paths {
+        expect tasks.limit_waits(200ms, () => walk.next()) fails Interrupted {}
+        lines.push(walk.bookmark())
+        walk.prune(path)
+        expect seen.step(edit walk, 0s)
+      }
 
-        while seen.step(edit walk, 200ms) {}
-        expect seen.prunes.is_empty() and seen.stuck_at_end == 1
-        (seen, lines[0])
-      },
-    )
+      while seen.step(edit walk, 200ms) {}
+      expect seen.prunes.is_empty() and seen.stuck_at_end == 1
+      (seen, lines[0])
+    })
   }
 }
 
@@ -241,14 +226,11 @@ test "a folder that hangs on the way back to a bookmark can be pruned" {
 
   healthy = sample_tree()
   events = with Walker = treewalk.resume(root, line) {
-    treewalk.run(
-      () => treewalk.work(healthy),
-      walk => {
-        var seen = Backup {}
-        while seen.step(edit walk, 1m) {}
-        seen.events
-      },
-    )
+    walk_on(:tasks(1), healthy, walk => {
+      var seen = Backup {}
+      while seen.step(edit walk, 1m) {}
+      seen.events
+    })
   }
 
   expect events.map(describe) == after_x()
@@ -266,18 +248,15 @@ test "a look only waits when asking would, and nothing is lost if that times out
   mounts.holdups[("d", :open)] = each(Holdup.slow(2s), Holdup.stuck(2s))
   events = plain.walk(mounts.tree)
   with Walker = treewalk.new(root) {
-    treewalk.run(
-      () => cores.each(4, _ => treewalk.work(mounts)),
-      walk => {
-        while walk.next()?.path != "a.txt" {}
-        expect tasks.limit_waits(200ms, () => walk.peek()).map(describe) == "d/"
-        expect walk.next().map(describe) == "d/"
-        expect tasks.limit_waits(200ms, () => walk.peek()) fails Interrupted {}
-        expect walk.peek().map(describe) == "d/up@loop"
-        for event in events[10..] { expect walk.peek() == event and walk.next() == event }
-        expect walk.peek() is none
-      },
-    )
+    walk_on(:cores(4), mounts, walk => {
+      while walk.next()?.path != "a.txt" {}
+      expect tasks.limit_waits(200ms, () => walk.peek()).map(describe) == "d/"
+      expect walk.next().map(describe) == "d/"
+      expect tasks.limit_waits(200ms, () => walk.peek()) fails Interrupted {}
+      expect walk.peek().map(describe) == "d/up@loop"
+      for event in events[10..] { expect walk.peek() == event and walk.next() == event }
+      expect walk.peek() is none
+    })
   }
 }
 
@@ -315,24 +294,21 @@ fn time_branch(
   sim.set_max_delay(0ms)
   began = Clock.monotonic()
   with Walker = treewalk.new(root, limits) {
-    treewalk.run(
-      () => cores.each(16, _ => treewalk.work(mounts)),
-      walk => {
-        var seen = Backup {}, taken = 0s
-        while walk.next() is some(event) {
-          seen.events.push(event)
-          if event.path == "a" { taken = Clock.monotonic() - began }
-          for path in unwanted {
-            if event.kind is :folder and event.path == if is_early { "a/a/a" } else { path } {
-              seen.prunes.push(Prune { after: seen.events.size, path })
-              walk.prune(path)
-            }
+    walk_on(:cores(16), mounts, walk => {
+      var seen = Backup {}, taken = 0s
+      while walk.next() is some(event) {
+        seen.events.push(event)
+        if event.path == "a" { taken = Clock.monotonic() - began }
+        for path in unwanted {
+          if event.kind is :folder and event.path == if is_early { "a/a/a" } else { path } {
+            seen.prunes.push(Prune { after: seen.events.size, path })
+            walk.prune(path)
           }
         }
+      }
 
-        (taken, seen)
-      },
-    )
+      (taken, seen)
+    })
   }
 }
 
@@ -366,14 +342,11 @@ test "a stuck folder that gave way is opened again for a caller that waits for i
   var mounts = late_branch(6000, 5000, ["zmnt"])
   mounts.holdups[("zmnt", :open)] = :stuck(1h)
   backup = with Walker = treewalk.new(root) {
-    treewalk.run(
-      () => cores.each(16, _ => treewalk.work(mounts)),
-      walk => {
-        var seen = Backup {}
-        while seen.step(edit walk, if seen.awaited() == "zmnt" { 200ms } else { 1m }) {}
-        seen
-      },
-    )
+    walk_on(:cores(16), mounts, walk => {
+      var seen = Backup {}
+      while seen.step(edit walk, if seen.awaited() == "zmnt" { 200ms } else { 1m }) {}
+      seen
+    })
   }
 
   expect backup.pruned() == ["zmnt"] and backup.stuck_at_end == 2

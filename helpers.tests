@@ -1,5 +1,6 @@
 // What the tests of whole walks share. Their trees are in samples.tests, their source is in
 // watched.tests, and the walk that they're compared with is in plain.tests.
+// test/support/crew.stet starts them.
 
 import ./treewalk { Event, Totals }
 

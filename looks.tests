@@ -1,12 +1,12 @@
 // Looks at the next event without taking it.
 
-import cores
 import tasks
 import ./helpers { describe }
 import ./plain { Prune }
 import ./samples { after_a, bookmark_after, sample_tree }
 import ./simulated { root }
 import ./source { Unreadable }
+import ./test/support/crew { walk_on }
 import ./treewalk { Event, Interrupted, Limits, Totals, Walk, Walker }
 import ./watched { Record, Watch, Watched }
 
@@ -14,10 +14,6 @@ with Watch = Record {}
 
 // A test that needs other limits provides its own.
 with Walker = treewalk.new(root)
-
-fn walking(source: Watched, consume: concurrent fn(edit Walk) fails Interrupted) {
-  treewalk.run(() => cores.each(4, _ => treewalk.work(source)), consume)
-}
 
 // Takes events up to the first that has this path.
 fn take_through(edit walk: Walk, path: Str) {
@@ -38,20 +34,17 @@ test "each look shows the event that's then taken, and after the last there's no
   (workers, limits) = each((4, Limits {}), (1, Limits { handles: 1, read_ahead: 0 }))
   tree = sample_tree()
   with Walker = treewalk.new(root, limits) {
-    treewalk.run(
-      () => cores.each(workers, _ => treewalk.work(tree)),
-      walk => {
-        events = look_and_take(edit walk)
-        expect events.size == 17 and events == plain.walk(tree)
-        expect describe(events[16]) == " complete 6 4 1 63"
-        expect walk.peek() is none and walk.peek() is none
-      },
-    )
+    walk_on(:cores(workers), tree, walk => {
+      events = look_and_take(edit walk)
+      expect events.size == 17 and events == plain.walk(tree)
+      expect describe(events[16]) == " complete 6 4 1 63"
+      expect walk.peek() is none and walk.peek() is none
+    })
   }
 }
 
 test "a look shows the whole event" {
-  walking(Watched { tree: sample_tree() }, walk => {
+  walk_on(:cores(4), Watched { tree: sample_tree() }, walk => {
     take_through(edit walk, "a/b/y")
     totals = Totals { files: 2, bytes: 3 }
     expect walk.peek() == Event { path: "a/b", depth: 2, kind: :finished(totals, :complete) }
@@ -61,7 +54,7 @@ test "a look shows the whole event" {
 }
 
 test "a look shows that a folder is unreadable, and why" {
-  walking(Watched { tree: sample_tree(), denied: ["e"] }, walk => {
+  walk_on(:cores(4), Watched { tree: sample_tree(), denied: ["e"] }, walk => {
     take_through(edit walk, "e")
     problem = Unreadable { reason: "denied" }
     denied = Event { path: "e", depth: 1, kind: :finished(Totals {}, :unreadable(problem)) }
@@ -72,7 +65,7 @@ test "a look shows that a folder is unreadable, and why" {
 
 test "a caller that only looks at the root leaves nothing open" {
   pause = each(0s, 1m)
-  walking(Watched { tree: sample_tree(), silent: ["a", "d"] }, walk => {
+  walk_on(:cores(4), Watched { tree: sample_tree(), silent: ["a", "d"] }, walk => {
     if pause > 0s { _ = tasks.sleep(pause) }
     expect walk.peek() == Event { path: "", depth: 0, kind: :folder }
   })
@@ -81,7 +74,7 @@ test "a caller that only looks at the root leaves nothing open" {
 }
 
 test "a look that's canceled fails, but an event that's been seen can be had without waiting" {
-  walking(Watched { tree: sample_tree(), silent: ["d"] }, walk => {
+  walk_on(:cores(4), Watched { tree: sample_tree(), silent: ["d"] }, walk => {
     take_through(edit walk, "a")
     seen = walk.peek()
     expect tasks.limit_waits(0s, () => walk.next()) == seen
@@ -105,7 +98,7 @@ test "once the workers have stopped, a look fails and doesn't show an end" {
 // Prunes and bookmarks
 
 test "what was only seen isn't delivered or counted, once its folder is pruned" {
-  walking(Watched { tree: sample_tree() }, walk => {
+  walk_on(:cores(4), Watched { tree: sample_tree() }, walk => {
     take_through(edit walk, "a/b/x")
     expect walk.peek()?.path == "a/b/y"
     walk.prune("a")
@@ -117,7 +110,7 @@ test "what was only seen isn't delivered or counted, once its folder is pruned" 
 test "any prune after a look acts as if there had been no look" {
   (count, path) = (each(0..=17), each("", "a", "a/b", "a/b/y", "d", "e"))
   tree = sample_tree()
-  walking(Watched { tree }, walk => {
+  walk_on(:cores(4), Watched { tree }, walk => {
     for _ in 0..count { _ = walk.next() }
     _ = walk.peek()
     walk.prune(path)
@@ -131,7 +124,7 @@ test "a bookmark marks the place before an event that was only seen, in a resume
   tree = sample_tree()
   line = bookmark_after(count)
   with Walker = treewalk.resume(root, bookmark_after(start)) {
-    walking(Watched { tree }, walk => {
+    walk_on(:cores(4), Watched { tree }, walk => {
       for _ in start..count { _ = walk.next() }
       expect walk.peek() == plain.walk(tree).get(count)
       expect walk.bookmark() == line
@@ -141,7 +134,7 @@ test "a bookmark marks the place before an event that was only seen, in a resume
 
 test "seeing a folder doesn't take the caller inside, so with no read-ahead it isn't opened" {
   with Walker = treewalk.new(root, Limits { read_ahead: 0 }) {
-    walking(Watched { tree: sample_tree() }, walk => {
+    walk_on(:cores(4), Watched { tree: sample_tree() }, walk => {
       take_through(edit walk, "a.txt")
       expect walk.peek()?.path == "d" and walk.peek()?.path == "d"
       _ = tasks.sleep(1m)

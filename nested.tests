@@ -7,6 +7,7 @@ import tasks
 import ./helpers { Room, describe }
 import ./plain { Prune }
 import ./simulated { Delays, Tree, root }
+import ./test/support/crew { walk_on }
 import ./treewalk { Event, FolderId, Interrupted, Limits, Totals, Walk, Walker }
 
 // What the first walk has done. It's still there after a panic.
@@ -42,10 +43,6 @@ fn totals_of(edit walk: Walk) -> Totals {
   last
 }
 
-fn walking(tree: Tree, consume: concurrent fn(edit Walk) fails Interrupted) {
-  treewalk.run(() => tasks.each_index(2, _ => treewalk.work(tree)), consume)
-}
-
 // The only panic that's allowed is the one that names the caller's mistake.
 fn is_refused(walks: concurrent fn() fails Interrupted) -> Bool {
   sim.allow_panics(1)
@@ -77,10 +74,10 @@ test "a folder that's measured by a second walk can only be pruned after that on
   is_in_scope = each(true, false)
   (tree, big) = movies(delay)
   was_refused = is_refused(() => with Walker = treewalk.new(root, limits) {
-    walking(tree, walk => {
+    walk_on(:tasks(2), tree, walk => {
       while step(edit walk)?.path != moment {}
       with Walker = treewalk.new(big, limits) {
-        totals = treewalk.run(() => treewalk.work(tree), totals_of)
+        totals = walk_on(:tasks(1), tree, totals_of)
         expect totals == Totals { files: 2, folders: 1, bytes: 1000 }
         if is_in_scope { walk.prune("big") }
       }
@@ -100,22 +97,19 @@ test "a folder that's measured by a second walk can only be pruned after that on
 test "a bookmark can be taken inside a second walk's scope" {
   (tree, big) = movies(each(0s, 5ms))
   line = with Walker = treewalk.new(root) {
-    treewalk.run(
-      () => treewalk.work(tree),
-      walk => {
-        while walk.next()?.path != "big/movie" {}
-        before = walk.bookmark()
-        with Walker = treewalk.new(big) {
-          expect treewalk.run(() => treewalk.work(tree), totals_of).bytes == 1000
-          expect walk.bookmark() == before
-        }
+    walk_on(:tasks(1), tree, walk => {
+      while walk.next()?.path != "big/movie" {}
+      before = walk.bookmark()
+      with Walker = treewalk.new(big) {
+        expect walk_on(:tasks(1), tree, totals_of).bytes == 1000
+        expect walk.bookmark() == before
+      }
 
-        before
-      },
-    )
+      before
+    })
   }
 
-  with Walker = treewalk.resume(root, line) { walking(tree, finish) }
+  with Walker = treewalk.resume(root, line) { walk_on(:tasks(2), tree, finish) }
   rest = Seen.get().events.map(describe)
   expect rest.first() == "big/sub/" and rest.last() == " complete 3 3 0 1001"
 }
@@ -130,7 +124,7 @@ test "asking the first walk for events inside the second's scope is refused" {
   (one, two) = (docs_with("one.txt", 1), docs_with("two.txt", 200))
   is_beside_worker = each(true, false)
   expect is_refused(() => with Walker = treewalk.new(root) {
-    walking(one, walk => with Walker = treewalk.new(root) {
+    walk_on(:tasks(2), one, walk => with Walker = treewalk.new(root) {
       treewalk.run(
         () => _ = tasks.all(
           () => if is_beside_worker {
@@ -152,14 +146,14 @@ test "so is asking the second walk from a closure that was written outside its s
   (one, two) = (docs_with("one.txt", 1), docs_with("two.txt", 200))
   expect is_refused(() => with Walker = treewalk.new(root) {
     // allow(unused-provider): that's the mistake being made.
-    walking(one, _ => walk_apart(two, second => finish(edit second)))
+    walk_on(:tasks(2), one, _ => walk_apart(two, second => finish(edit second)))
   })
 
   expect Seen.get().events.map(describe) == ["/"]
 }
 
 fn walk_apart(tree: Tree, consume: concurrent fn(edit Walk) fails Interrupted) {
-  with Walker = treewalk.new(root) { walking(tree, consume) }
+  with Walker = treewalk.new(root) { walk_on(:tasks(2), tree, consume) }
 }
 
 // Makes this many calls of any kind, and checks each answer against the walk's own tree.
@@ -195,7 +189,7 @@ test "whatever is asked of a walk inside another's scope, each answers as if alo
   limits = Limits { read_ahead, page: 2 }
   expected = plain.walk(two)
   was_refused = is_refused(() => with Walker = treewalk.new(root, limits) {
-    walking(one, first => {
+    walk_on(:tasks(2), one, first => {
       use_at_random(edit first, one, calls_before, seed)
       with Walker = treewalk.new(root, limits) {
         if place is :before_run { use_at_random(edit first, one, calls_inside, ~seed) }

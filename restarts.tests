@@ -1,6 +1,5 @@
 // Takes bookmarks, and resumes from them.
 
-import cores
 import random
 import tasks
 import ./bookmark { BadBookmark, Bookmark, Level }
@@ -12,6 +11,7 @@ import ./samples {
 }
 import ./simulated { Tree, root }
 import ./source { FolderId, Unreadable }
+import ./test/support/crew { walk_on }
 import ./treewalk { Event, Interrupted, Limits, Totals, Walk, Walker }
 import ./watched { Record, Watch, Watched, expect_all_closed }
 
@@ -41,17 +41,14 @@ test "it has the prunes that are still ahead, whether they were read ahead or do
 test "asking doesn't wait for a source that's stuck" {
   source = Watched { tree: sample_tree(), silent: ["a/b"] }
   line = with Walker = treewalk.new(root) {
-    treewalk.run(
-      () => treewalk.work(source),
-      walk => {
-        for _ in 0..3 { _ = walk.next() }
-        expect tasks.limit_waits(1s, () => walk.next()) fails Interrupted {}
-        asked = Clock.monotonic()
-        saved = walk.bookmark()
-        expect Clock.monotonic() == asked
-        saved
-      },
-    )
+    walk_on(:tasks(1), source, walk => {
+      for _ in 0..3 { _ = walk.next() }
+      expect tasks.limit_waits(1s, () => walk.next()) fails Interrupted {}
+      asked = Clock.monotonic()
+      saved = walk.bookmark()
+      expect Clock.monotonic() == asked
+      saved
+    })
   }
 
   expect line == bookmark_after(3)
@@ -73,15 +70,12 @@ fn resumed(
 ) -> (List<Event>, Text) {
   source = Watched { tree }
   with Walker = treewalk.resume(top, line, limits) {
-    treewalk.run(
-      () => tasks.each_index(min(limits.handles, 4), _ => treewalk.work(source)),
-      walk => {
-        _ = tasks.sleep(1m)
-        var events = List<Event>()
-        while events.size < most and walk.next() is some(event) { events.push(event) }
-        (events, walk.bookmark())
-      },
-    )
+    walk_on(:tasks(min(limits.handles, 4)), source, walk => {
+      _ = tasks.sleep(1m)
+      var events = List<Event>()
+      while events.size < most and walk.next() is some(event) { events.push(event) }
+      (events, walk.bookmark())
+    })
   }
 }
 
@@ -270,38 +264,35 @@ fn Journey.go_on(
   seed: u64,
 ) -> Journey {
   with Walker = treewalk.resume(root, @line, limits) {
-    treewalk.run(
-      () => cores.each(threads, _ => treewalk.work(source)),
-      walk => {
-        var rng = random.new(seed), journey = self
-        for _ in 0..rng.below(25) {
-          if @looks and rng.chance(0.4) {
-            patience = [0s, 5ms, 1h][rng.below(3)]
-            seen = tasks.limit_waits(patience, () => walk.peek()) catch Interrupted(_) { continue }
-            expected = plain.carry_on(source.tree, journey.prunes, @events)
-            expect seen == expected.get(journey.events.size)
-          } else if rng.below(12) == 0 {
-            near = journey.events.last()?.path else ""
-            path = Text(match rng.below(5) {
-              0 => near
-              1 => near.cut_last('/').0
-              else => paths[rng.below(paths.size)]
-            })
+    walk_on(:cores(threads), source, walk => {
+      var rng = random.new(seed), journey = self
+      for _ in 0..rng.below(25) {
+        if @looks and rng.chance(0.4) {
+          patience = [0s, 5ms, 1h][rng.below(3)]
+          seen = tasks.limit_waits(patience, () => walk.peek()) catch Interrupted(_) { continue }
+          expected = plain.carry_on(source.tree, journey.prunes, @events)
+          expect seen == expected.get(journey.events.size)
+        } else if rng.below(12) == 0 {
+          near = journey.events.last()?.path else ""
+          path = Text(match rng.below(5) {
+            0 => near
+            1 => near.cut_last('/').0
+            else => paths[rng.below(paths.size)]
+          })
 
-            if path == "" and rng.chance(0.9) { continue }
-            journey.prunes.push(Prune { after: journey.events.size, path })
-            walk.prune(path)
-          } else {
-            patience = [0s, 5ms, 1h][rng.below(3)]
-            next = tasks.limit_waits(patience, () => walk.next()) catch Interrupted(_) { continue }
-            if next is some(event) { journey.events.push(event) } else { expect journey.is_over() }
-          }
+          if path == "" and rng.chance(0.9) { continue }
+          journey.prunes.push(Prune { after: journey.events.size, path })
+          walk.prune(path)
+        } else {
+          patience = [0s, 5ms, 1h][rng.below(3)]
+          next = tasks.limit_waits(patience, () => walk.next()) catch Interrupted(_) { continue }
+          if next is some(event) { journey.events.push(event) } else { expect journey.is_over() }
         }
+      }
 
-        journey.line = walk.bookmark()
-        journey
-      },
-    )
+      journey.line = walk.bookmark()
+      journey
+    })
   }
 }
 

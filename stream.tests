@@ -1,22 +1,17 @@
 // Whole walks, as a caller sees them.
 
-import cores
 import random
 import sim
 import ./helpers { Few, Room, describe }
 import ./plain { Prune }
 import ./simulated { Delays, Tree, root }
+import ./test/support/crew { walk_on }
 import ./watched { Record, Watch, Watched, expect_all_closed }
 
 with Watch = Record {}
 
 // A test that needs other limits provides its own.
 with Walker = new(root)
-
-fn on_threads<R: Owned, E>(source: Watched, consume: concurrent fn(edit Walk) -> R fails E) -> R
-    fails E {
-  run(() => cores.each(4, _ => work(source)), consume)
-}
 
 fn remaining(edit walk: Walk) -> List<Event> {
   var events = List<Event>()
@@ -44,7 +39,7 @@ test "entries come in sorted depth-first order, with totals, and loops aren't fo
   tree.add(b, "to a", :link(a))
   tree.add(b, "gone", :link(none))
   tree.add(b, "data", :file(10))
-  expect on_threads(Watched { tree }, remaining).map(describe) == [
+  expect walk_on(:cores(4), Watched { tree }, remaining).map(describe) == [
     "/",
     "a/",
     "a/to b@/",
@@ -75,7 +70,7 @@ test "any limits and any order of threads give the plain walk's events" (
   source = Watched { tree: plain.tangled_tree(seed) }
   limits = Limits { handles, read_ahead, page }
   events = with Walker = new(root, limits) {
-    simulate(only: [], () => run(() => cores.each(threads, _ => work(source)), remaining))
+    simulate(only: [], () => walk_on(:cores(threads), source, remaining))
   }
 
   expect events == plain.walk(source.tree)
@@ -100,13 +95,13 @@ test "any page may be empty, and a name that a later page repeats is delivered o
   first_b = Item { name: "b", kind: :file(2) }
   (a, second_b) = (Item { name: "a", kind: :file(1) }, Item { name: "b", kind: :file(9) })
   source = Paged { pages: [[], [first_b], [], [a, second_b], []] }
-  expect run(() => work(source), remaining).map(describe) == ["/", "a", "b", " complete 2 0 0 3"]
+  expect walk_on(:tasks(1), source, remaining).map(describe) == ["/", "a", "b", " complete 2 0 0 3"]
 }
 
 test "a page can have no limit" {
   tree = flat_tree(3, 2)
   with Walker = new(root, Limits { page: Size.largest() }) {
-    expect run(() => work(tree), remaining) == plain.walk(tree)
+    expect walk_on(:tasks(1), tree, remaining) == plain.walk(tree)
   }
 }
 
@@ -120,13 +115,13 @@ test "each limit can be anywhere in its range" {
 
   tree = plain.tangled_tree(1)
   with Walker = new(root, limits) {
-    expect run(() => tasks.each_index(4, _ => work(tree)), remaining) == plain.walk(tree)
+    expect walk_on(:tasks(4), tree, remaining) == plain.walk(tree)
   }
 }
 
 test "workers can be tasks on the caller's own core" {
   tree = Tree.random(100, 1, Delays { typical: 2ms })
-  events = run(() => tasks.each_index(8, _ => work(tree)), remaining)
+  events = walk_on(:tasks(8), tree, remaining)
   expect events == plain.walk(tree)
 }
 
@@ -136,7 +131,7 @@ test "read-ahead stops near its limit while the caller is busy" {
   (handles, fewest_folders, most_folders) = each((2, 9, 9), (4, 7, 9), (8, 6, 8))
   source = Watched { tree: flat_tree(50, 9) }
   with Walker = new(root, Limits { handles, read_ahead: 100, page: 9 }) {
-    on_threads(source, _ => _ = tasks.sleep(1h))
+    walk_on(:cores(4), source, _ => _ = tasks.sleep(1h))
   }
 
   expect 50 + fewest_folders * 9 <= Watch.get().items_read <= 50 + most_folders * 9
@@ -149,7 +144,7 @@ test "a branch that's found late is still read in parallel" {
   for n in 0..300 { _ = tree.add_folder(bottom, "{n}") }
   began = Clock.monotonic()
   events = with Walker = new(root, Limits { read_ahead: 200, page: 5 }) {
-    run(() => cores.each(16, _ => work(tree)), remaining)
+    walk_on(:cores(16), tree, remaining)
   }
 
   // The root's 21 pages, the chain's 19 folders and its last one's 60 pages can't overlap. The
@@ -163,20 +158,17 @@ test "a source that turns slow gets all of the workers back" {
   sim.set_max_delay(0ms)
   silent = List.filled_by(15, n => "{80 + n}")
   source = Watched { tree: flat_tree(99, 110), silent, closing: :slow(0s) }
-  run(
-    () => cores.each(16, _ => work(source)),
-    walk => {
-      while (tasks.limit_waits(1m, () => walk.next()) catch Interrupted(_) { none }) is not none {}
-      expect Watch.count_open() == 15
-    },
-  )
+  walk_on(:cores(16), source, walk => {
+    while (tasks.limit_waits(1m, () => walk.next()) catch Interrupted(_) { none }) is not none {}
+    expect Watch.count_open() == 15
+  })
 }
 
 test "a caller that returns or fails early leaves nothing open" {
   source = Watched { tree: flat_tree(5, 1), silent: ["00", "01"] }
   should_fail = each(false, true)
   began = Clock.monotonic()
-  outcome = on_threads(source, walk => {
+  outcome = walk_on(:cores(4), source, walk => {
     _ = tasks.sleep(1m)
     expect walk.next() is not none and Watch.count_open() == 2
     if should_fail { fail Unreadable { reason: "the caller's own" } }
@@ -191,7 +183,7 @@ test "a caller that returns or fails early leaves nothing open" {
 
 test "a caller that fails during a slow read leaves nothing open" {
   tree = Tree.new(Delays { slow: 10s, slow_percent: 100 })
-  expect on_threads(Watched { tree, ignores_cancels: true }, walk => {
+  expect walk_on(:cores(4), Watched { tree, ignores_cancels: true }, walk => {
     tasks.limit_waits(1s, () => remaining(edit walk))
   }) fails Interrupted {}
 
@@ -213,7 +205,7 @@ test "however a caller ends, and however slow the source, every folder is closed
   }
 
   source.tree.delays.slow = 1s * reading
-  has_failed = on_threads(source, walk => {
+  has_failed = walk_on(:cores(4), source, walk => {
     for _ in 0..events { _ = walk.next() }
     if should_fail { fail Unreadable { reason: "the caller's own" } }
     false
@@ -227,7 +219,7 @@ test "however a caller ends, and however slow the source, every folder is closed
 test "a walk that runs out of time fails, and doesn't just end" (seed: u64, ms: u8) {
   source = Watched { tree: plain.tangled_tree(seed) }
   expected = plain.walk(source.tree)
-  (events, is_whole) = tasks.limit_waits(1ms * ms, () => on_threads(source, walk => {
+  (events, is_whole) = tasks.limit_waits(1ms * ms, () => walk_on(:cores(4), source, walk => {
     var seen = List<Event>()
     while (walk.next() catch Interrupted(_) { return (seen, false) }) is some(event) {
       seen.push(event)
@@ -242,7 +234,7 @@ test "a walk that runs out of time fails, and doesn't just end" (seed: u64, ms: 
 
 test "a caller can stop waiting, and carry on later" {
   source = Watched { tree: flat_tree(3, 2, Delays { slow: 1s, slow_percent: 100 }) }
-  (events, timeouts) = on_threads(source, walk => {
+  (events, timeouts) = walk_on(:cores(4), source, walk => {
     var seen = List<Event>(), late = 0
     loop {
       next = tasks.limit_waits(100ms, () => walk.next()) catch Interrupted(_) {
@@ -268,7 +260,7 @@ test "a second walk with the same Walker is refused" {
   tree = flat_tree(1, 1)
   expect tasks.isolated(() => with Walker = new(root) {
     for _ in 0..2 {
-      run(() => work(tree), _ => {})
+      walk_on(:tasks(1), tree, _ => {})
     }
   }) fails tasks.StopReport { .. }
 }
@@ -312,10 +304,7 @@ test "pruning at any moment gives the plain walk's events, and none from beneath
   events = with Walker = new(root, Limits { handles, read_ahead, page }) {
     simulate(
       only: [],
-      () => run(
-        () => cores.each(threads, _ => work(source)),
-        walk => remaining_with(edit walk, prunes),
-      ),
+      () => walk_on(:cores(threads), source, walk => remaining_with(edit walk, prunes)),
     )
   }
 
@@ -344,7 +333,7 @@ test "so does pruning in a tree that's quick and large enough for a few workers 
     if target is some(event) { prunes.push(Prune { after: after + 1, path: event.path }) }
   }
 
-  events = run(() => cores.each(8, _ => work(tree)), walk => remaining_with(edit walk, prunes))
+  events = walk_on(:cores(8), tree, walk => remaining_with(edit walk, prunes))
   expect prunes.size > 1 and events == plain.walk(tree, prunes)
 }
 
@@ -360,7 +349,8 @@ fn nested_tree() -> Tree {
 
 test "a folder that's pruned from deep inside finishes at once, with the totals so far" {
   prunes = [Prune { after: 4, path: each("a", "a/", "./a") }]
-  events = on_threads(Watched { tree: nested_tree() }, walk => remaining_with(edit walk, prunes))
+  events =
+    walk_on(:cores(4), Watched { tree: nested_tree() }, walk => remaining_with(edit walk, prunes))
   expect events.map(describe) == [
     "/",
     "a/",
@@ -377,7 +367,7 @@ test "a folder that's pruned before it's known is never opened" {
   var source = Watched { tree: nested_tree() }
   source.tree.delays = Delays { slow: 1s, slow_percent: 100 }
   prunes = [Prune { after: 0, path: "a/x" }]
-  events = on_threads(source, walk => remaining_with(edit walk, prunes))
+  events = walk_on(:cores(4), source, walk => remaining_with(edit walk, prunes))
   expect events.map(describe).has("a/x pruned 0 0 0 0")
   expect Watch.get().opened.sorted() == ["", "a", "a/y", "ab"]
 }
@@ -391,7 +381,7 @@ test "a prune goes by its path, which may have empty names and dots, and does no
   tree.add(a, "c", :file(4))
   tree.add(root, "z", :link(a))
   prunes = ["./a//b/", "a/c", "a/../z"].map(path => Prune { after: 0, path })
-  events = on_threads(Watched { tree }, walk => remaining_with(edit walk, prunes))
+  events = walk_on(:cores(4), Watched { tree }, walk => remaining_with(edit walk, prunes))
   expect events.map(describe) == [
     "/",
     "a/",
@@ -411,7 +401,7 @@ test "a prune goes by its path, which may have empty names and dots, and does no
 }
 
 test "prunes of folders that turn out not to exist don't pile up" {
-  on_threads(Watched { tree: flat_tree(50, 1, Delays { typical: 1ms }) }, walk => {
+  walk_on(:cores(4), Watched { tree: flat_tree(50, 1, Delays { typical: 1ms }) }, walk => {
     while walk.next() is some(event) {
       if event.kind is :folder { walk.prune("{event.path}/cache") }
     }
@@ -422,7 +412,7 @@ test "prunes of folders that turn out not to exist don't pile up" {
 
 test "pruning cancels the reads that are under way beneath the folder, and no others" {
   source = Watched { tree: nested_tree(), silent: ["a/x", "a/y", "ab"] }
-  on_threads(source, walk => {
+  walk_on(:cores(4), source, walk => {
     _ = tasks.sleep(1m)
     expect Watch.count_open() == 3
     walk.prune("a")
@@ -434,7 +424,7 @@ test "pruning cancels the reads that are under way beneath the folder, and no ot
 test "so does pruning a folder that the caller is inside, and their handles go to later folders" {
   source = Watched { tree: nested_tree(), silent: ["a/x", "a/y", "ab"] }
   with Walker = new(root, Limits { handles: 3 }) {
-    on_threads(source, walk => {
+    walk_on(:cores(4), source, walk => {
       for _ in 0..3 { _ = walk.next() }
       _ = tasks.sleep(1m)
       expect Watch.count_open() == 2
@@ -451,7 +441,7 @@ test "a source that no cancel reaches is asked for no more pages of a pruned fol
   huge = tree.add_folder(root, "huge")
   for n in 0..100 { tree.add(huge, "{n}", :file(1)) }
   with Walker = new(root, Limits { page: 2 }) {
-    on_threads(Watched { tree, ignores_cancels: true }, walk => {
+    walk_on(:cores(4), Watched { tree, ignores_cancels: true }, walk => {
       _ = tasks.sleep(5500ms)
       walk.prune("huge")
       _ = tasks.sleep(1h)
@@ -463,7 +453,7 @@ test "a source that no cancel reaches is asked for no more pages of a pruned fol
 
 test "a folder that's pruned while it's being opened isn't read" {
   sim.set_max_delay(0ms)
-  on_threads(Watched { tree: flat_tree(1, 5), opening: :stuck(1s) }, walk => {
+  walk_on(:cores(4), Watched { tree: flat_tree(1, 5), opening: :stuck(1s) }, walk => {
     _ = tasks.sleep(1500ms)
     walk.prune("00")
     _ = tasks.sleep(1h)
@@ -491,7 +481,7 @@ test "whenever a folder is pruned, no read begins there afterward" (
   var rng = random.new(seed)
   folder = events[rng.below(events.size)].path.cut_last('/').0
   earlier = with Walker = new(root, Limits { page }) {
-    on_threads(source, walk => {
+    walk_on(:cores(4), source, walk => {
       _ = tasks.sleep(3ms * moment)
       walk.prune(folder)
       _ = tasks.sleep(1us)
@@ -508,7 +498,7 @@ test "whenever a folder is pruned, no read begins there afterward" (
 test "a caller can give up on a folder that's taking too long" {
   source = Watched { tree: nested_tree(), silent: ["a"] }
   began = Clock.monotonic()
-  events = on_threads(source, walk => {
+  events = walk_on(:cores(4), source, walk => {
     for _ in 0..2 { _ = walk.next() }
     expect tasks.limit_waits(1m, () => walk.next()) fails Interrupted {}
     walk.prune("a")
@@ -535,5 +525,5 @@ test "names of any size and in any script are delivered whole" (seed: u64) {
     }
   }
 
-  expect run(() => work(tree), remaining) == plain.walk(tree)
+  expect walk_on(:tasks(1), tree, remaining) == plain.walk(tree)
 }

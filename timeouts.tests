@@ -1,26 +1,17 @@
 // Callers whose waits are timed out or canceled, and that try again.
 
-import cores
 import random
 import sim
 import tasks
 import ./helpers { Few, Room }
 import ./plain
 import ./simulated { Delays, Tree, root }
+import ./test/support/crew { Crew, walk_on }
 import ./treewalk { Event, Interrupted, Limits, Walk, Walker, start_trial }
 import ./watched { Record, Watch, Watched }
 
 with Watch = Record {}
 with Walker = treewalk.new(root)
-
-type Crew = on_threads | on_tasks
-
-fn Crew.work(self, workers: Size, tree: Tree) {
-  match self {
-    :on_threads => cores.each(1 + workers, core => if core > 0 { treewalk.work(tree) })
-    :on_tasks => tasks.each_index(workers, _ => treewalk.work(tree))
-  }
-}
 
 fn ask(edit walk: Walk, only_looks: Bool) -> Event? {
   if only_looks { walk.peek() } else { walk.next() }
@@ -36,18 +27,16 @@ fn insist(edit walk: Walk, patience: Duration, only_looks: Bool = false) -> Even
 
 test "a caller that tries again after each timeout misses nothing" {
   set_time_limit(120s)
-  (crew, patience, looks) = (each(Crew.all), each(5ms, 1ms), each(false, true))
+  (crew, patience, looks) =
+    (each(Crew.threads(8), Crew.tasks(8)), each(5ms, 1ms), each(false, true))
   tree = Tree.random(5000, 1, Delays { typical: 5ms })
-  events = treewalk.run(
-    () => crew.work(8, tree),
-    walk => {
-      var seen = List<Event>()
-      loop {
-        if looks { _ = insist(edit walk, patience, only_looks: true) }
-        seen.push(insist(edit walk, patience) else return seen)
-      }
-    },
-  )
+  events = walk_on(crew, tree, walk => {
+    var seen = List<Event>()
+    loop {
+      if looks { _ = insist(edit walk, patience, only_looks: true) }
+      seen.push(insist(edit walk, patience) else return seen)
+    }
+  })
 
   expect events.size == 59_684 and events.count(event => event.kind is :file(_)) == 49_568
   expect events == plain.walk(tree)
@@ -93,25 +82,23 @@ fn harass(edit walk: Walk, count: Size, seed: u64) -> List<Event> {
 
 test "a call either fails or is whole, whichever of its waits is interrupted, and however" (
   seed: u64,
-  crew: Crew,
+  has_threads: Bool,
   workers: Few,
   page: Few,
   read_ahead: Room,
   stop_after: Room,
 ) {
   sim.set_max_delay(0ms)
+  crew: Crew = if has_threads { :threads(workers) } else { :tasks(workers) }
   var tree = plain.tangled_tree(seed)
   tree.delays = Delays { slow: 3ms, slow_percent: 70, seed }
   limits = Limits { page, read_ahead }
   (before, line) = with Walker = treewalk.new(root, limits) {
-    treewalk.run(
-      () => crew.work(workers, tree),
-      walk => (harass(edit walk, stop_after, seed), walk.bookmark()),
-    )
+    walk_on(crew, tree, walk => (harass(edit walk, stop_after, seed), walk.bookmark()))
   }
 
   after = with Walker = treewalk.resume(root, line, limits) {
-    treewalk.run(() => crew.work(workers, tree), walk => harass(edit walk, Size.largest(), seed))
+    walk_on(crew, tree, walk => harass(edit walk, Size.largest(), seed))
   }
 
   expect before + after == plain.walk(tree)
@@ -120,8 +107,9 @@ test "a call either fails or is whole, whichever of its waits is interrupted, an
 test "a call that needs no wait gives its event, even with no time left" {
   (is_quick, only_looks) = (each(false, true), each(false, true))
   tree = Tree.random(30, 1, Delays { typical: 5ms })
-  treewalk.run(
-    () => Crew.on_threads.work(2, tree),
+  walk_on(
+    :threads(2),
+    tree,
     walk => for event in plain.walk(tree) {
       _ = tasks.sleep(1m)
       if is_quick { start_trial() }
@@ -152,11 +140,11 @@ fn until_stopped(edit walk: Walk, patience: Duration) -> (List<Event>, Size) {
 }
 
 test "a caller that tries again is told when the workers have been canceled" {
-  crew = each(Crew.all)
+  crew = each(Crew.threads(4), Crew.tasks(4))
   tree = Tree.random(5000, 1, Delays { typical: 5ms })
   expected = plain.walk(tree)
   treewalk.run(
-    () => tasks.cancel_when(() => crew.work(4, tree), () => _ = tasks.sleep(100ms)),
+    () => tasks.cancel_when(() => crew.work(tree), () => _ = tasks.sleep(100ms)),
     walk => {
       (events, timeouts) = until_stopped(edit walk, 200ms)
       expect timeouts == 0 and 0 < events.size < expected.size
@@ -172,38 +160,36 @@ test "a caller that tries again is told when the workers have been canceled" {
 test "but not when a folder is just slow to open" {
   sim.set_max_delay(0ms)
   source = Watched { tree: Tree.new(), opening: :stuck(1s) }
-  (events, timeouts) =
-    treewalk.run(() => treewalk.work(source), walk => until_stopped(edit walk, 200ms))
+  (events, timeouts) = walk_on(:tasks(1), source, walk => until_stopped(edit walk, 200ms))
 
   expect timeouts >= 4 and events == plain.walk(source.tree)
 }
 
 type Stop = cancel | deadline | one_worker
 
-fn Stop.work(self, crew: Crew, workers: Size, tree: Tree, time: Duration) {
+fn Stop.work(self, crew: Crew, tree: Tree, time: Duration) {
   match self {
-    :cancel => tasks.cancel_when(() => crew.work(workers, tree), () => _ = tasks.sleep(time))
-    :deadline => tasks.limit_waits(time, () => crew.work(workers, tree))
-    :one_worker => _ = tasks.all(
-      () => crew.work(workers, tree),
-      () => tasks.limit_waits(time, () => treewalk.work(tree)),
-    )
+    :cancel => tasks.cancel_when(() => crew.work(tree), () => _ = tasks.sleep(time))
+    :deadline => tasks.limit_waits(time, () => crew.work(tree))
+    :one_worker =>
+      _ = tasks.all(() => crew.work(tree), () => tasks.limit_waits(time, () => treewalk.work(tree)))
   }
 }
 
 test "a failure says that the walk has stopped just if it has, however the wait ended" (
   seed: u64,
-  crew: Crew,
+  has_threads: Bool,
   workers: Few,
   stop: Stop,
   moment: Room,
 ) {
   sim.set_max_delay(0ms)
+  crew: Crew = if has_threads { :threads(workers) } else { :tasks(workers) }
   tree = plain.tangled_tree(seed)
   expected = plain.walk(tree)
   (began, lifetime) = (Clock.monotonic(), 1ms * moment)
   treewalk.run(
-    () => stop.work(crew, workers, tree, lifetime),
+    () => stop.work(crew, tree, lifetime),
     walk => {
       var rng = random.new(seed), taken = 0
       while Clock.monotonic() - began < lifetime + 10ms {
