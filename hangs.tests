@@ -9,6 +9,7 @@ import ./plain { Prune }
 import ./samples { after_a, after_x, bookmark_after, to_x, sample_tree }
 import ./simulated { Delays, Tree, root }
 import ./test/support/crew { walk_on }
+import ./test/support/events { remaining, take_events, take_through }
 import ./treewalk { Event, Interrupted, Limits, Totals, Walk, Walker }
 import ./watched { Call, Holdup, Record, Watch, Watched, expect_all_closed }
 
@@ -154,7 +155,7 @@ test "a close that the source protects outlasts a deadline or a cancel on the wh
 fn wait_for_root(mounts: Watched) {
   with Walker = treewalk.new(root) {
     expect walk_on(:tasks(1), mounts, walk => {
-      for _ in 0..2 { _ = walk.next() }
+      _ = take_events(edit walk, 2)
     }) fails Interrupted {}
   }
 }
@@ -225,13 +226,7 @@ test "a folder that hangs on the way back to a bookmark can be pruned" {
   expect Watch.most_open() == 2 and Watch.count_open() == 0
 
   healthy = sample_tree()
-  events = with Walker = treewalk.resume(root, line) {
-    walk_on(:tasks(1), healthy, walk => {
-      var seen = Backup {}
-      while seen.step(edit walk, 1m) {}
-      seen.events
-    })
-  }
+  events = with Walker = treewalk.resume(root, line) { walk_on(:tasks(1), healthy, remaining) }
 
   expect events.map(describe) == after_x()
 }
@@ -249,7 +244,7 @@ test "a look only waits when asking would, and nothing is lost if that times out
   events = plain.walk(mounts.tree)
   with Walker = treewalk.new(root) {
     walk_on(:cores(4), mounts, walk => {
-      while walk.next()?.path != "a.txt" {}
+      take_through(edit walk, "a.txt")
       expect tasks.limit_waits(200ms, () => walk.peek()).map(describe) == "d/"
       expect walk.next().map(describe) == "d/"
       expect tasks.limit_waits(200ms, () => walk.peek()) fails Interrupted {}

@@ -7,6 +7,7 @@ import ./samples { after_a, bookmark_after, sample_tree }
 import ./simulated { root }
 import ./source { Unreadable }
 import ./test/support/crew { walk_on }
+import ./test/support/events { take_events, take_through }
 import ./treewalk { Event, Interrupted, Limits, Totals, Walk, Walker }
 import ./watched { Record, Watch, Watched }
 
@@ -14,11 +15,6 @@ with Watch = Record {}
 
 // A test that needs other limits provides its own.
 with Walker = treewalk.new(root)
-
-// Takes events up to the first that has this path.
-fn take_through(edit walk: Walk, path: Str) {
-  while walk.next() is some(event) and event.path != path {}
-}
 
 // Takes the rest of the events, and looks three times before each.
 fn look_and_take(edit walk: Walk) -> List<Event> {
@@ -111,7 +107,7 @@ test "any prune after a look acts as if there had been no look" {
   (count, path) = (each(0..=17), each("", "a", "a/b", "a/b/y", "d", "e"))
   tree = sample_tree()
   walk_on(:cores(4), Watched { tree }, walk => {
-    for _ in 0..count { _ = walk.next() }
+    _ = take_events(edit walk, count)
     _ = walk.peek()
     walk.prune(path)
     expect look_and_take(edit walk) == plain.walk(tree, [Prune { after: count, path }])[count..]
@@ -125,7 +121,7 @@ test "a bookmark marks the place before an event that was only seen, in a resume
   line = bookmark_after(count)
   with Walker = treewalk.resume(root, bookmark_after(start)) {
     walk_on(:cores(4), Watched { tree }, walk => {
-      for _ in start..count { _ = walk.next() }
+      _ = take_events(edit walk, count - start)
       expect walk.peek() == plain.walk(tree).get(count)
       expect walk.bookmark() == line
     })

@@ -8,6 +8,7 @@ import ./helpers { Room, describe }
 import ./plain { Prune }
 import ./simulated { Delays, Tree, root }
 import ./test/support/crew { walk_on }
+import ./test/support/events { remaining, root_totals, take_through }
 import ./treewalk { Event, FolderId, Interrupted, Limits, Totals, Walk, Walker }
 
 // What the first walk has done. It's still there after a panic.
@@ -32,15 +33,6 @@ fn step(edit walk: Walk) -> Event? {
 
 fn finish(edit walk: Walk) {
   while step(edit walk) is not none {}
-}
-
-fn totals_of(edit walk: Walk) -> Totals {
-  var last = Totals {}
-  while walk.next() is some(event) {
-    if event.kind is :finished(totals, _) { last = totals }
-  }
-
-  last
 }
 
 // The only panic that's allowed is the one that names the caller's mistake.
@@ -77,7 +69,7 @@ test "a folder that's measured by a second walk can only be pruned after that on
     walk_on(:tasks(2), tree, walk => {
       while step(edit walk)?.path != moment {}
       with Walker = treewalk.new(big, limits) {
-        totals = walk_on(:tasks(1), tree, totals_of)
+        totals = walk_on(:tasks(1), tree, root_totals)
         expect totals == Totals { files: 2, folders: 1, bytes: 1000 }
         if is_in_scope { walk.prune("big") }
       }
@@ -98,10 +90,10 @@ test "a bookmark can be taken inside a second walk's scope" {
   (tree, big) = movies(each(0s, 5ms))
   line = with Walker = treewalk.new(root) {
     walk_on(:tasks(1), tree, walk => {
-      while walk.next()?.path != "big/movie" {}
+      take_through(edit walk, "big/movie")
       before = walk.bookmark()
       with Walker = treewalk.new(big) {
-        expect walk_on(:tasks(1), tree, totals_of).bytes == 1000
+        expect walk_on(:tasks(1), tree, root_totals).bytes == 1000
         expect walk.bookmark() == before
       }
 
@@ -109,8 +101,10 @@ test "a bookmark can be taken inside a second walk's scope" {
     })
   }
 
-  with Walker = treewalk.resume(root, line) { walk_on(:tasks(2), tree, finish) }
-  rest = Seen.get().events.map(describe)
+  rest = with Walker = treewalk.resume(root, line) {
+    walk_on(:tasks(2), tree, remaining).map(describe)
+  }
+
   expect rest.first() == "big/sub/" and rest.last() == " complete 3 3 0 1001"
 }
 

@@ -12,6 +12,7 @@ import ./samples {
 import ./simulated { Tree, root }
 import ./source { FolderId, Unreadable }
 import ./test/support/crew { walk_on }
+import ./test/support/events { take_events }
 import ./treewalk { Event, Interrupted, Limits, Totals, Walk, Walker }
 import ./watched { Record, Watch, Watched, expect_all_closed }
 
@@ -42,7 +43,7 @@ test "asking doesn't wait for a source that's stuck" {
   source = Watched { tree: sample_tree(), silent: ["a/b"] }
   line = with Walker = treewalk.new(root) {
     walk_on(:tasks(1), source, walk => {
-      for _ in 0..3 { _ = walk.next() }
+      _ = take_events(edit walk, 3)
       expect tasks.limit_waits(1s, () => walk.next()) fails Interrupted {}
       asked = Clock.monotonic()
       saved = walk.bookmark()
@@ -72,8 +73,7 @@ fn resumed(
   with Walker = treewalk.resume(top, line, limits) {
     walk_on(:tasks(min(limits.handles, 4)), source, walk => {
       _ = tasks.sleep(1m)
-      var events = List<Event>()
-      while events.size < most and walk.next() is some(event) { events.push(event) }
+      events = take_events(edit walk, most)
       (events, walk.bookmark())
     })
   }

@@ -2,6 +2,8 @@
 
 import tasks
 import ./simulated { Tree, root }
+import ./test/support/crew { walk_on }
+import ./test/support/events { take_events }
 import ./treewalk { FolderId, Walker }
 
 // The files of the sample tree, with their sizes. A walk of it has 17 events.
@@ -69,14 +71,11 @@ pub fn tree_of(sizes: [(Text, u64)]) -> Tree {
 pub fn bookmark_after(events: Size, prunes: List<Text> = [], pause: Duration = 0s) -> Text {
   tree = sample_tree()
   with Walker = treewalk.new(root) {
-    treewalk.run(
-      () => tasks.each_index(4, _ => treewalk.work(tree)),
-      walk => {
-        for _ in 0..events { _ = walk.next() }
-        if pause > 0s { _ = tasks.sleep(pause) }
-        for path in prunes { walk.prune(path) }
-        walk.bookmark()
-      },
-    )
+    walk_on(:tasks(4), tree, walk => {
+      _ = take_events(edit walk, events)
+      if pause > 0s { _ = tasks.sleep(pause) }
+      for path in prunes { walk.prune(path) }
+      walk.bookmark()
+    })
   }
 }

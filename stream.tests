@@ -2,22 +2,17 @@
 
 import random
 import sim
-import ./helpers { Few, Room, describe }
+import ./helpers { Few, Room, describe, until_stopped }
 import ./plain { Prune }
 import ./simulated { Delays, Tree, root }
 import ./test/support/crew { walk_on }
+import ./test/support/events { remaining, take_events }
 import ./watched { Record, Watch, Watched, expect_all_closed }
 
 with Watch = Record {}
 
 // A test that needs other limits provides its own.
 with Walker = new(root)
-
-fn remaining(edit walk: Walk) -> List<Event> {
-  var events = List<Event>()
-  while walk.next() is some(event) { events.push(event) }
-  events
-}
 
 // The root has `count` folders, named from 00 up, and each of those has `files` files.
 fn flat_tree(count: Size, files: Size, delays: Delays = Delays {}) -> Tree {
@@ -206,7 +201,7 @@ test "however a caller ends, and however slow the source, every folder is closed
 
   source.tree.delays.slow = 1s * reading
   has_failed = walk_on(:cores(4), source, walk => {
-    for _ in 0..events { _ = walk.next() }
+    _ = take_events(edit walk, events)
     if should_fail { fail Unreadable { reason: "the caller's own" } }
     false
   }) catch Unreadable(_) {
@@ -234,17 +229,7 @@ test "a walk that runs out of time fails, and doesn't just end" (seed: u64, ms: 
 
 test "a caller can stop waiting, and carry on later" {
   source = Watched { tree: flat_tree(3, 2, Delays { slow: 1s, slow_percent: 100 }) }
-  (events, timeouts) = walk_on(:cores(4), source, walk => {
-    var seen = List<Event>(), late = 0
-    loop {
-      next = tasks.limit_waits(100ms, () => walk.next()) catch Interrupted(_) {
-        late += 1
-        continue
-      }
-
-      seen.push(next else return (seen, late))
-    }
-  })
+  (events, timeouts) = walk_on(:cores(4), source, walk => until_stopped(edit walk, 100ms))
 
   expect events == plain.walk(source.tree) and timeouts > 10
 }
@@ -425,7 +410,7 @@ test "so does pruning a folder that the caller is inside, and their handles go t
   source = Watched { tree: nested_tree(), silent: ["a/x", "a/y", "ab"] }
   with Walker = new(root, Limits { handles: 3 }) {
     walk_on(:cores(4), source, walk => {
-      for _ in 0..3 { _ = walk.next() }
+      _ = take_events(edit walk, 3)
       _ = tasks.sleep(1m)
       expect Watch.count_open() == 2
       walk.prune("a")
@@ -499,7 +484,7 @@ test "a caller can give up on a folder that's taking too long" {
   source = Watched { tree: nested_tree(), silent: ["a"] }
   began = Clock.monotonic()
   events = walk_on(:cores(4), source, walk => {
-    for _ in 0..2 { _ = walk.next() }
+    _ = take_events(edit walk, 2)
     expect tasks.limit_waits(1m, () => walk.next()) fails Interrupted {}
     walk.prune("a")
     remaining(edit walk)

@@ -3,7 +3,7 @@
 import random
 import sim
 import tasks
-import ./helpers { Few, Room }
+import ./helpers { Few, Room, should_give_up, until_stopped }
 import ./plain
 import ./simulated { Delays, Tree, root }
 import ./test/support/crew { Crew, walk_on }
@@ -120,24 +120,6 @@ test "a call that needs no wait gives its event, even with no time left" {
 }
 
 // Walks that stop
-
-// Says whether README.md's loop would give up, after a call has failed.
-fn should_give_up(walk: Walk) -> Bool { walk.has_stopped() or tasks.is_canceled() }
-
-// Tries again after each failure, as README.md does. Returns the events and the number of timeouts.
-fn until_stopped(edit walk: Walk, patience: Duration) -> (List<Event>, Size) {
-  var events = List<Event>(), timeouts: Size = 0
-  loop {
-    next = tasks.limit_waits(patience, () => walk.next()) catch Interrupted(_) {
-      if should_give_up(walk) { return (events, timeouts) }
-      timeouts += 1
-      expect timeouts < 1000
-      continue
-    }
-
-    events.push(next else return (events, timeouts))
-  }
-}
 
 test "a caller that tries again is told when the workers have been canceled" {
   crew = each(Crew.threads(4), Crew.tasks(4))
