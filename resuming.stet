@@ -87,11 +87,10 @@ fn Walk.at(start: Bookmark, walker: WalkerId) -> Walk {
   for path in start.prunes { pruned.add(names_in(path)) }
   proof all_match_at_first(frames, start.levels)
   var walk = Walk {
-    walker,
     stage,
     frames,
     prefix,
-    batch: Batch.new(),
+    feed: Feed { walker, batch: Batch.new() },
     pruned,
     way_back,
     saved: proof_only(start.levels),
@@ -112,7 +111,7 @@ fn Walk.find_way_back(edit self) {
   }
 
   while @way_back is some(depth) and not @frames.is_empty() and not @is_in_pruned_folder() {
-    if @batch.is_empty() { wait_for_listings(edit @batch, @walker) }
+    if not @feed.has_listing() { @feed.wait_for_listings() }
     @reenter(depth)
   }
 }
@@ -122,7 +121,7 @@ fn Walk.reenter(edit self, depth: Size) {
   proved require @way_back == depth
   claim @stage == old @stage and @frames.size == old @frames.size and @history == old @history
 
-  listing = take_listing(edit @batch, @frames[..depth], @walker)
+  listing = @feed.take_listing(@frames[..depth])
   if depth > 0 {
     @frames[depth - 1].next_subfolder += 1
     proof all_match_after_change(old @frames, depth - 1, @frames[depth - 1], @history)

@@ -46,11 +46,10 @@ type Stage =
   | inside
 
 pub unique type Walk {
-  walker: WalkerId,
   stage: Stage,
   frames: List<Frame>,  // from the root down
   prefix: Text,         // what the paths start with in the innermost folder that's been delivered
-  batch: Batch,
+  feed: Feed,
   pruned: Prunes = Prunes.new(),  // for a bookmark, since the schedule isn't told of every prune
   way_back: Size? = none,  // While it finds its way back, the depth of the next listing.
   history: ProofOnly<List<Event>> = proof_only([]),  // every event so far
@@ -104,10 +103,7 @@ pub fn Walk.peek(edit self) -> Event? fails Interrupted uses Walker, tasks {
 
 // After `next` or `peek` has failed, says whether the walk has stopped for good. If it hasn't, only
 // that call's wait ended. It never waits.
-pub fn Walk.has_stopped(self) -> Bool uses Walker {
-  check_scope(@walker)
-  Walker.has_stopped()
-}
+pub fn Walk.has_stopped(self) -> Bool uses Walker { @feed.has_stopped() }
 
 fn Walk.upcoming(self) -> Event? {
   proved require @is_ready()
@@ -122,7 +118,7 @@ inline fn Walk.get_ready(edit self) {
   match @stage {
     :before_root => {}
     :at_door => {
-      if @batch.is_empty() { wait_for_listings(edit @batch, @walker) }
+      if not @feed.has_listing() { @feed.wait_for_listings() }
       @enter()
     }
     :inside => if @way_back is not none { @find_way_back() }
@@ -141,7 +137,7 @@ pub fn Walk.prune(edit self, path: Str) uses Walker, tasks {
   shared = names.common_prefix(here).size
 
   // If the listing behind the door is here, the rest can usually be done without the lock.
-  if @stage is :at_door and shared == here.size and not @batch.is_empty() { @enter() }
+  if @stage is :at_door and shared == here.size and @feed.has_listing() { @enter() }
   if shared == names.size and shared < @frames.size { return @prune_inside(shared) }
 
   if @has_passed(names.join("/")) { return }
@@ -155,26 +151,7 @@ pub fn Walk.prune(edit self, path: Str) uses Walker, tasks {
     if is_missing and not @is_returning_to(depth) { return }
   }
 
-  cancel_ahead(edit @batch, names, @walker)
-}
-
-// Cancels the work on a folder whose listing the caller hasn't taken, and beneath it.
-inline fn cancel_ahead(edit batch: Batch, names: [Str], walker: WalkerId) {
-  remainder = batch.prune_ahead(names)
-  if remainder is not :nothing { check_scope(walker) }
-  match remainder {
-    :nothing => {}
-    :what_is_beneath => Walker.prune_front(names.size)
-    :everything => Walker.prune_ahead(names.join("/"))
-  }
-
-  give_back_room(edit batch, walker)
-}
-
-inline fn give_back_room(edit batch: Batch, walker: WalkerId) {
-  if not batch.should_give_back_room() { return }
-  check_scope(walker)
-  Walker.give_back_room(edit batch)
+  @feed.cancel_ahead(names)
 }
 
 fn Walk.prune_inside(edit self, depth: Size) {
@@ -186,15 +163,9 @@ fn Walk.prune_inside(edit self, depth: Size) {
     and frame.listing.entries.is_empty()
 
   if @is_returning_to(depth) {
-    cancel_ahead(edit @batch, names_in(@prefix)[..depth], @walker)
+    @feed.cancel_ahead(names_in(@prefix)[..depth])
   } else {
-    @batch.prune_inside(depth)
-    if @batch.is_empty() {
-      check_scope(@walker)
-      Walker.prune_front(depth)
-    }
-
-    give_back_room(edit @batch, @walker)
+    @feed.cancel_inside(depth)
   }
 
   while @frames.size > depth + 1 {
@@ -219,37 +190,12 @@ inline fn Walk.abandon_frame(edit self) {
   if @way_back is some(next) and next >= @frames.size { @way_back = none }
 }
 
-// A call of Walker goes to the nearest `with`, which may be another walk's. So a Walk does this
-// before each one. It takes the lock, which is too slow to do for every event or every prune.
-fn check_scope(walker: WalkerId) {
-  if Walker.id() != walker { panic("a Walk can't be used inside another walk's `with`") }
-}
-
-// If a deadline or a cancel ends the wait, this fails, even if the listings have just arrived. The
-// caller's timeout reports that the call was cut short, so it mustn't go on to take an event.
-fn wait_for_listings(edit batch: Batch, walker: WalkerId) {
-  check_scope(walker)
-
-  // The system makes this about 50 times as long. Nothing interrupts it, since the call may turn
-  // out to need no wait.
-  if batch.should_pause() { _ = as_cleanup(() => tasks.sleep(1us)) }
-  var arrival = Walker.collect(edit batch)
-  if arrival is :wait(key) {
-    _ = key.wait_for_item(() => {
-      arrival = Walker.collect(edit batch)
-      if arrival is :wait(_) { none } else { arrival }
-    })
-  }
-
-  if arrival is not :collected { fail Interrupted {} }
-}
-
 // Goes through the door of the folder that was just delivered, whose listing is in the batch.
 fn Walk.enter(edit self) {
   proved require @stage is :at_door
   claim @stage is :inside and @frames.size == old @frames.size + 1 and @history == old @history
 
-  listing = take_listing(edit @batch, @frames, @walker)
+  listing = @feed.take_listing(@frames)
   if edit @frames.last() is some(parent) {
     parent.next_subfolder += 1
     proof all_match_after_change(old @frames, @frames.size - 1, parent, @history)
@@ -266,29 +212,6 @@ fn Walk.enter(edit self) {
   proof all_match_after_push(@frames, frame, @history)
   @frames.push(frame)
   @stage = :inside
-}
-
-// Returns the listing of the next subfolder of the last of these frames.
-inline fn take_listing(edit batch: Batch, frames: [Frame], walker: WalkerId) -> Frozen<Listing> {
-  claim result.place is not none
-
-  listing = batch.next() else panic("the listing has been collected")
-  if not is_at_door_of(frames, listing.placed()) {
-    panic("the listing is that of the next subfolder")
-  }
-
-  give_back_room(edit batch, walker)
-  listing
-}
-
-// The schedule's order is proved, but a proof can't follow a batch through the lock and back.
-fn is_at_door_of(frames: [Frame], place: Place) -> Bool {
-  place.depth == frames.size
-    and if frames.last() is some(parent) {
-      place.parent.serial == parent.listing.serial and place.index == parent.next_subfolder
-    } else {
-      true
-    }
 }
 
 fn root_event() -> Event { Event { path: "", depth: 0, kind: :folder } }

@@ -9,7 +9,7 @@ pub fn walk_at(start: Bookmark) -> Walk { Walk.at(start, Walker.id()) }
 
 pub fn way_back_of(walk: Walk) -> Size? { walk.way_back }
 
-pub fn batch_of(walk: Walk) -> Batch { walk.batch }
+pub fn batch_of(walk: Walk) -> Batch { walk.feed.batch }
 
 // Returns the listings of the folders that the caller is inside, and hasn't pruned or yet to get
 // back to.

@@ -3,7 +3,9 @@
 part of treewalk
 
 // However a worker ends, the walk stops too, so that the caller can't wait for it forever.
-unique type Shift { worker: Worker, wake: Notify, page: Size, start: Text } cleanup Walker.stop()
+unique type Shift { worker: Worker, wake: Notify, page: Size, start: Text } cleanup end_shift()
+
+fn end_shift() { Walker.stop() }
 
 // Tells the task that watches a worker when it mustn't cancel it.
 shared port Closing = Flag { set, is_set }
