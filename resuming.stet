@@ -39,20 +39,6 @@ fn Walk.is_in_pruned_folder(self) -> Bool {
   @stage is :inside and @frames.last() is some(frame) and frame.listing.ending is :pruned
 }
 
-// Says whether it's too late for a folder at this path to be announced or to finish. It isn't for
-// the folders above the innermost, which are pruned in another way.
-fn Walk.has_passed(self, path: Str) -> Bool {
-  if @stage is not :inside { return is_earlier(path, @path()) }
-  frame = @frames.last() else return true
-  if path == @path() { return false }
-  rest = path.strip_prefix(@prefix) else return is_earlier(path, @path())
-  frame.listing.ending is :pruned or rest.cut('/').0 <= frame.last()
-}
-
-inline fn Walk.forget_prunes(edit self) {
-  while @pruned.earliest() is some(path) and @has_passed(path) { @pruned.forget_earliest() }
-}
-
 fn Walk.at(start: Bookmark, walker: WalkerId) -> Walk {
   require start.has_begun or start.levels.is_empty()
   claim result.history == [] and result.saved == start.levels

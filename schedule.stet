@@ -41,8 +41,8 @@ pub type Schedule {
   stalls: Size = 0,
   is_caller_waiting: Bool = true,  // for the folder of the first gap
   signals: List<Signal> = [],
-  pruned: Prunes = Prunes.new(),
-  trail: Trail = Trail.new(),  // for finding a folder's path
+  pruned: Prunes = Prunes.new(),  // the folders not to start (see pruning.stet)
+  trail: Trail = Trail.new(),     // for finding a folder's path
 }
   // Serials are only ever added, so a trail that was right for one job is ready for the next.
   claim @trail.is_ready_for(@outline.ledger)

@@ -50,7 +50,7 @@ pub unique type Walk {
   frames: List<Frame>,  // from the root down
   prefix: Text,         // what the paths start with in the innermost folder that's been delivered
   feed: Feed,
-  pruned: Prunes = Prunes.new(),  // for a bookmark, since the schedule isn't told of every prune
+  pruned: Prunes = Prunes.new(),  // only for bookmarks (see pruning.stet)
   way_back: Size? = none,  // While it finds its way back, the depth of the next listing.
   history: ProofOnly<List<Event>> = proof_only([]),  // every event so far
   saved: ProofOnly<List<Level>>,  // those of the bookmark that it was resumed from
@@ -123,71 +123,6 @@ inline fn Walk.get_ready(edit self) {
     }
     :inside => if @way_back is not none { @find_way_back() }
   }
-}
-
-// Delivers nothing more from beneath a folder, and cancels the work that has started there. It can
-// be the folder that was just delivered, one that the caller is inside, or one that's yet to come.
-// The folder's own two events are still delivered, and its totals count only what was. A path that
-// isn't an unfinished folder has no effect.
-pub fn Walk.prune(edit self, path: Str) uses Walker, tasks {
-  claim @history == old @history
-
-  names = names_in(path)
-  here = names_in(@prefix)
-  shared = names.common_prefix(here).size
-
-  // If the listing behind the door is here, the rest can usually be done without the lock.
-  if @stage is :at_door and shared == here.size and @feed.has_listing() { @enter() }
-  if shared == names.size and shared < @frames.size { return @prune_inside(shared) }
-
-  if @has_passed(names.join("/")) { return }
-  @forget_prunes()
-  @pruned.add(names)
-
-  // There's nothing to cancel unless the folder where the two paths part has such a subfolder.
-  if @frames.size > 0 {
-    depth = min(shared, @frames.size - 1)
-    is_missing = @frames[depth].listing.find_subfolder(names[depth]) is none
-    if is_missing and not @is_returning_to(depth) { return }
-  }
-
-  @feed.cancel_ahead(names)
-}
-
-fn Walk.prune_inside(edit self, depth: Size) {
-  // The next event is that folder's `finished`.
-  claim @stage is :inside and @frames.size <= depth + 1 and @history == old @history
-  claim if depth < old @frames.size { @frames.size == depth + 1 }
-  claim @frames.last() is some(frame)
-    and frame.listing.ending is :pruned
-    and frame.listing.entries.is_empty()
-
-  if @is_returning_to(depth) {
-    @feed.cancel_ahead(names_in(@prefix)[..depth])
-  } else {
-    @feed.cancel_inside(depth)
-  }
-
-  while @frames.size > depth + 1 {
-    @abandon_frame()
-    _ = @pop_frame()
-  }
-
-  @abandon_frame()
-}
-
-// The innermost folder has no more entries, and no way back leads beneath it.
-inline fn Walk.abandon_frame(edit self) {
-  claim @stage is :inside and @frames.size == old @frames.size and @history == old @history
-  claim @frames.last() is some(frame)
-    and frame.listing.ending is :pruned
-    and frame.listing.entries.is_empty()
-
-  edit frame = @frames[@frames.size - 1]
-  frame.listing = Frozen.of(Listing.pruned())
-  @prefix.truncate(frame.prefix_size)
-  @stage = :inside
-  if @way_back is some(next) and next >= @frames.size { @way_back = none }
 }
 
 // Goes through the door of the folder that was just delivered, whose listing is in the batch.

@@ -11,7 +11,7 @@
 
 pub module
 
-part coordinator, stream, feed, resuming, worker, specs/stream, proofs/stream
+part coordinator, stream, feed, pruning, resuming, worker, specs/stream, proofs/stream
 
 import tasks { Notify }
 import ./batch { Batch }
