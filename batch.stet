@@ -4,6 +4,7 @@
 part proofs/batch
 
 import ./listing { Listing, room_in }
+import ./outline { Outline }
 import ./rope { Rope }
 import ./specs/sequence {
   Spot, following, out_to, run_up_to, skips_a_listing, skips_what_is_deeper, splits_at, spot_of,
@@ -11,18 +12,22 @@ import ./specs/sequence {
 }
 
 internal type Batch {
-  internal listings: Rope<Frozen<Listing>> = Rope.new(),  // The next one is last.
-  internal room_freed: Size = 0,                          // since it was last given back
-  internal most_to_keep: Size = 0,
-  internal entries_seen: Size = 0,   // since it was collected
-  internal may_pause: Bool = false,  // The source was answering at once.
+  internal readonly listings: Rope<Frozen<Listing>> = Rope.new(),  // The next one is last.
+  internal readonly room_freed: Size = 0,                          // since it was last given back
+  most_to_keep: Size = 0,                                          // of that room
+  entries_seen: Size = 0,                                          // since it was refilled
+  are_workers_quick: Bool = false,                                 // as it was refilled
 }
+
+// Giving room back takes the lock, so the caller does it in lots. The limit is this many of them.
+const lots_of_room = 16
+
+// A batch is small if it had fewer entries than this. Quick workers list about three times as many
+// during a pause.
+const small_batch = 300
 
 // The room that the caller has yet to give back.
 internal spec fn Batch.room(self) -> Int { room_in(@listings.items) + @room_freed }
-
-// Quick workers list about three times this many entries during a pause.
-const small = 300
 
 // Its listings are those of the walk from `start` up to `end`.
 internal spec fn Batch.spans(self, start: Spot?, end: Spot?) -> Bool {
@@ -40,6 +45,20 @@ internal fn Batch.new() -> Batch {
 }
 
 internal fn Batch.is_empty(self) -> Bool { @listings.is_empty() }
+
+// Takes the outline's listings that are ready. The batch has to be empty.
+internal inline fn Batch.refill(
+  edit self,
+  edit outline: Outline,
+  read_ahead: Size,
+  are_workers_quick: Bool,
+) {
+  outline.collect(edit @listings)
+  @listings.reverse()
+  @most_to_keep = read_ahead / lots_of_room
+  @entries_seen = 0
+  @are_workers_quick = are_workers_quick
+}
 
 internal fn Batch.next(edit self) -> Frozen<Listing>? {
   claim @room() == (old self).room()
@@ -196,6 +215,13 @@ fn Batch.prune_listed(edit self, at: Size) -> Size {
 
 internal fn Batch.should_give_back_room(self) -> Bool { @room_freed > @most_to_keep }
 
+// Returns the room of the listings that the caller has entered or dropped, for the budget to have.
+internal fn Batch.take_freed_room(edit self) -> Size {
+  claim @room() + result == (old self).room()
+
+  replace(edit @room_freed, 0)
+}
+
 // A caller that's on the heels of quick workers would take the lock for every few folders, and slow
 // them down. It loses nothing by letting them get ahead.
-internal fn Batch.should_pause(self) -> Bool { @may_pause and @entries_seen < small }
+internal fn Batch.should_pause(self) -> Bool { @are_workers_quick and @entries_seen < small_batch }

@@ -111,7 +111,7 @@ pub fn Schedule.collect(edit self, edit batch: Batch) {
     if (old self).goes_on_from(next, old batch) { @goes_on_from(next, batch) }
   }
 
-  @budget.return_room(replace(edit batch.room_freed, 0))
+  @budget.return_room(batch.take_freed_room())
   if not @outline.has_ready() {
     @is_caller_waiting = true
     if @outline.worker(0) is some(worker) { @hand_to_caller(worker) }
@@ -121,12 +121,9 @@ pub fn Schedule.collect(edit self, edit batch: Batch) {
 
   // The caller only stops waiting once something is ready.
   prove @is_caller_waiting or @outline.has_ready()
-  @outline.collect(edit batch.listings)
+  are_workers_quick = @pace.uses_few and @stalls == 0
+  batch.refill(edit @outline, @budget.limits.read_ahead, are_workers_quick)
   @forget_prunes()
-  batch.listings.reverse()
-  batch.entries_seen = 0
-  batch.may_pause = @pace.uses_few and @stalls == 0
-  batch.most_to_keep = @budget.limits.read_ahead / 16
 }
 
 // Frees the room of the listings that the caller has entered or dropped.
@@ -138,7 +135,7 @@ pub fn Schedule.give_back_room(edit self, edit batch: Batch) {
     if (old self).goes_on_from(next, old batch) { @goes_on_from(next, batch) }
   }
 
-  @budget.return_room(replace(edit batch.room_freed, 0))
+  @budget.return_room(batch.take_freed_room())
   @hand_out_work()
 }
 
