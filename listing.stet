@@ -243,16 +243,31 @@ pub inline fn Listing.path(self, prefix: Str, entry: Entry) -> Text {
   path
 }
 
-// A listing is in another core's cache, and its names aren't in order. These start to fetch them.
+// A listing is in another core's cache, and its names aren't in order. So the caller starts to
+// fetch its parts before it needs them. These numbers only affect speed.
+const cache_line = 64
+const entries_in_line = 2
+
+// An entry says where its name is, so it has to be fetched well before that.
+const entries_ahead = 24
+const names_ahead = 8
+
+// This is about the size of the names of `entries_ahead` entries.
+const first_name_bytes = 10 * cache_line
+
+// Starts to fetch the beginning of a listing, which for a small one is about all of it.
 pub fn Listing.prefetch(self) {
-  for at in 0..min(@entries.size, 24) by 2 { @entries.prefetch(at) }
-  for at in 0..min(@names.size, 640) by 64 { @names.bytes.prefetch(at) }
+  for at in 0..min(@entries.size, entries_ahead) by entries_in_line { @entries.prefetch(at) }
+  for at in 0..min(@names.size, first_name_bytes) by cache_line { @names.bytes.prefetch(at) }
 }
 
-pub inline fn Listing.prefetch_name(self, index: Size) {
-  if @entries.size <= 24 { return }
-  @entries.prefetch(index + 16)
-  entry = @entries.get(index) else return
+// Keeps ahead of a caller that has got to this entry of a larger listing.
+pub inline fn Listing.prefetch_after(self, index: Size) {
+  if @entries.size <= entries_ahead { return }
+  @entries.prefetch(index + entries_ahead)
+  entry = @entries.get(index + names_ahead) else return
+
+  // `path` copies a whole window, which may end in the next line.
   @names.bytes.prefetch(entry.start)
   @names.bytes.prefetch(entry.start + window)
 }

@@ -103,8 +103,9 @@ pub fn Outline.job(self, rank: Rank) -> Job {
   Job { place: gap.place, serial: gap.serial, ledger: @ledger }
 }
 
-// Returns the first of a gap's folders, without starting it.
-pub fn Outline.peek(edit self, rank: Rank) -> Job {
+// Returns the first of a gap's folders without starting it, so that a trail can find its path. That
+// uses up a serial, since a trail knows the folders that it has been to by those.
+pub fn Outline.job_with_new_serial(edit self, rank: Rank) -> Job {
   proved require @is_unbroken()
   claim identical(result.ledger, @ledger) and identical(result.place, @place(rank))
   claim @room() == (old self).room()
@@ -219,7 +220,9 @@ pub fn Outline.skip(edit self, rank: Rank) {
     @first_worker() == (old self).first_worker() and identical(@ready, old @ready)
   }
 
-  @start(rank, 0)
+  // This reading ends before anything can see it, so it doesn't matter whose it's said to be.
+  any_worker: Worker = 0
+  @start(rank, any_worker)
   @finish(rank, Frozen.of(Listing.pruned()), 0)
 }
 

@@ -164,7 +164,7 @@ inline fn Walk.entry_event(self) -> Event {
     :loops_back => :loops_back
   }
 
-  frame.listing.prefetch_name(frame.next_item + 8)
+  frame.listing.prefetch_after(frame.next_item)
   Event { path: frame.listing.path(@prefix, entry), depth, kind }
 }
 

@@ -168,7 +168,7 @@ fn Schedule.is_pruned(edit self, rank: Rank) -> Bool {
   claim identical(@readings, old @readings)
 
   if @pruned.paths.is_empty() { return false }
-  @trail.follow(@outline.peek(rank))
+  @trail.follow(@outline.job_with_new_serial(rank))
   @pruned.paths.has(@trail.path)
 }
 
@@ -182,7 +182,7 @@ fn Schedule.is_unclosed(edit self, rank: Rank) -> Bool {
   claim identical(@readings, old @readings)
 
   if not @stragglers.may_be_unclosed(@outline.place(rank)) { return false }
-  @trail.follow(@outline.peek(rank))
+  @trail.follow(@outline.job_with_new_serial(rank))
   @stragglers.is_unclosed(@trail.path)
 }
 
