@@ -53,6 +53,8 @@ internal inline fn Batch.refill(
   read_ahead: Size,
   are_workers_quick: Bool,
 ) {
+  proved require outline.is_unbroken()
+
   outline.collect(edit @listings)
   @listings.reverse()
   @most_to_keep = read_ahead / lots_of_room
