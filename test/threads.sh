@@ -25,7 +25,3 @@ stet build bench/backup.stet -o "$folder/backup"
 # A backup scan, with huge folders side by side, from a source that's quick and one that's slow.
 "$folder/backup" 200000 0
 "$folder/backup" 10000 100
-
-# Workers that never have to wait still share their core.
-stet build bench/quitter.stet -o "$folder/quitter"
-timeout 60 "$folder/quitter"

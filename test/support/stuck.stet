@@ -2,8 +2,8 @@
 // canceled task. test/quiet.sh checks that nothing is printed.
 import cores
 import tasks
-import ../simulated { Handle, Tree, root }
-import ../treewalk { FolderId, Page, Source, Unreadable }
+import ../../simulated { Handle, Tree, root }
+import ../../treewalk { FolderId, Page, Source, Unreadable }
 
 type Mounts { tree: Tree }
 

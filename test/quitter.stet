@@ -4,13 +4,14 @@ import tasks
 import ../treewalk { FolderId, Item, Limits, Page, Source, Unreadable }
 
 // Each folder has one subfolder, and takes a while to list without ever waiting.
-type Endless {}
+type Endless { since: MonotonicTime }
 
 Endless is Source {
   fn open(self, _path: Str, id: FolderId) -> FolderId fails Unreadable { id }
 
   fn read(self, edit id: FolderId, _max_items: Size) -> Page fails Unreadable {
     began = Clock.monotonic()
+    if began - @since > 60s { panic("the workers never gave the caller a turn") }
     while Clock.monotonic() - began < 1ms {}
     below = FolderId { number: id.number + 1 }
     Page { items: [Item { name: "a", kind: :folder(below) }], is_last: true }
@@ -28,9 +29,10 @@ fn quit_early(edit walk: treewalk.Walk) {
 }
 
 fn main() {
+  source = Endless { since: Clock.monotonic() }
   with treewalk.Walker = treewalk.new(FolderId { number: 0 }, Limits { read_ahead: 1 << 40 }) {
     treewalk.run(
-      () => tasks.each_index(2, _ => treewalk.work(Endless {})),
+      () => tasks.each_index(2, _ => treewalk.work(source)),
       quit_early,
     ) catch Enough(_) {}
   }
