@@ -5,27 +5,17 @@
 //     backup FOLDERS DELAY_MICROSECONDS [ROUNDS [SEED]]
 import cores
 import ./store
+import ./summary { Summary }
 import ../simulated { Delays, Tree, root }
 import ../treewalk { FolderId, Item, Totals }
 
 const workers = 16
 
-data Summary { entries: Int = 0, digest: u64 = 0 }
-
-fn Summary.mix(edit self, number: u64) { @digest = (@digest ^ number) *% 0x100_0000_01b3 }
-
-fn Summary.add_entry(edit self, path: Str) {
-  @entries += 1
-  @mix(u64(path.size) ^ path.bytes.last_items(8).load_le64_padded())
-}
-
-fn Summary.add_totals(edit self, path: Str, totals: Totals) {
-  @mix(u64(path.size + totals.files + totals.folders + totals.links) ^ u64.wrap(totals.bytes))
-}
-
 // Says whether to prune the folder that was just added. The top levels are spared, so that most of
 // the tree is walked with any seed.
-fn Summary.should_prune(self, depth: Size) -> Bool { depth > 2 and (@digest >> 32) % 100 == 0 }
+fn should_prune(summary: Summary, depth: Size) -> Bool {
+  depth > 2 and (summary.digest >> 32) % 100 == 0
+}
 
 fn scan(source: Tree) -> Summary {
   with treewalk.Walker = treewalk.new(root) {
@@ -39,7 +29,7 @@ fn scan(source: Tree) -> Summary {
           } else if event.depth > 0 {
             summary.add_entry(event.path)
             is_folder = event.kind is :folder | :linked_folder
-            if is_folder and summary.should_prune(event.depth) { walk.prune(event.path) }
+            if is_folder and should_prune(summary, event.depth) { walk.prune(event.path) }
           }
         }
 
@@ -69,7 +59,7 @@ fn scan_alone(
         totals.bytes += size
       }
       :folder(id) | :link(some(id)) if not lineage.has(id) => {
-        is_pruned = summary.should_prune(lineage.size)
+        is_pruned = should_prune(summary, lineage.size)
         lineage.push(id)
         inner = if is_pruned {
           Totals {}

@@ -4,29 +4,20 @@
 //     bench SHAPE SIZE DELAY_MICROSECONDS [WORKERS [READ_AHEAD [PRUNE_EVERY]]]
 import cores
 import ./shapes { Shape }
+import ./summary { Summary }
 import ../simulated { Handle, Tree, root }
 import ../treewalk { FolderId, Item, Limits, Page, Source, Unreadable }
 
-// The digest depends on the order of the paths, and on each folder's total.
-data Summary { prune_every: Size, entries: Int = 0, digest: u64 = 0 }
-
-fn Summary.mix(edit self, number: u64) { @digest = (@digest ^ number) *% 0x100_0000_01b3 }
-
-fn Summary.add_entry(edit self, path: Str) {
-  @entries += 1
-  @mix(u64(path.size))
-  for byte in path.bytes.last_items(16) { @mix(byte) }
-}
-
 // Says whether to prune the folder that the last entry was in. The top levels are spared.
-fn Summary.should_prune(self, depth: Size) -> Bool {
-  @prune_every > 0 and depth > 3 and @entries % @prune_every == 0
+fn should_prune(summary: Summary, prune_every: Size, depth: Size) -> Bool {
+  prune_every > 0 and depth > 3 and summary.entries % prune_every == 0
 }
 
 // Returns the number of files beneath the folder.
 // allow(may-not-terminate): no folder is entered from inside itself, and a tree has only so many.
 fn walk_alone(
   source: Tree,
+  prune_every: Size,
   edit path: Text,
   edit lineage: List<FolderId>,
   edit summary: Summary,
@@ -44,12 +35,12 @@ fn walk_alone(
   for item in items {
     if path_size > 0 { path.push('/') }
     path.add(item.name)
-    summary.add_entry(path)
+    summary.add_entry_and_folder(path)
     if item.kind is :file(_) { files += 1 }
-    if summary.should_prune(lineage.size) { break }
+    if should_prune(summary, prune_every, lineage.size) { break }
     if item.kind is :folder(id) | :link(some(id)) and not lineage.has(id) {
       lineage.push(id)
-      files += walk_alone(source, edit path, edit lineage, edit summary)
+      files += walk_alone(source, prune_every, edit path, edit lineage, edit summary)
       _ = lineage.pop()
     }
 
@@ -93,13 +84,15 @@ fn walk_ahead(source: Counted, workers: Int, limits: Limits, prune_every: Size) 
     treewalk.run(
       () => cores.each(1 + workers, core => if core > 0 { treewalk.work(source) }),
       walk => {
-        var summary = Summary { prune_every }
+        var summary = Summary {}
         while walk.next() is some(event) {
           if event.kind is :finished(totals, _) {
             summary.mix(u64(totals.files))
           } else if event.depth > 0 {
-            summary.add_entry(event.path)
-            if summary.should_prune(event.depth) { walk.prune(event.path.cut_last('/').0) }
+            summary.add_entry_and_folder(event.path)
+            if should_prune(summary, prune_every, event.depth) {
+              walk.prune(event.path.cut_last('/').0)
+            }
           }
         }
 
@@ -130,8 +123,8 @@ fn main() -> u8 {
   }
 
   began = Clock.monotonic()
-  var expected = Summary { prune_every }, path = "", lineage: List<FolderId> = [root]
-  _ = walk_alone(source, edit path, edit lineage, edit expected)
+  var expected = Summary {}, path = "", lineage: List<FolderId> = [root]
+  _ = walk_alone(source, prune_every, edit path, edit lineage, edit expected)
   halfway = Clock.monotonic()
 
   limits = Limits { read_ahead }
