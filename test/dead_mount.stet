@@ -2,8 +2,9 @@
 // does. Both of the other workers are busy further on, with a great deal read ahead between them.
 import cores
 import tasks
-import ../simulated { Handle, Tree, root }
-import ../treewalk { FolderId, Interrupted, Item, Limits, Page, Source, Totals, Unreadable, Walk }
+import ./support/hooked { Hooked, Hooks }
+import ../simulated { Tree, root }
+import ../treewalk { Interrupted, Limits, Page, Totals, Unreadable, Walk }
 
 const projects = 300_000
 
@@ -31,28 +32,28 @@ fn block_until(milestone: Str) {
   }
 }
 
-type Mounts { tree: Tree }
+type Mounts {}
 
-data Opened { inner: Handle, is_long: Bool }
+data Opened { is_long: Bool }
 
-Mounts is Source {
-  fn open(self, path: Str, id: FolderId) -> Opened fails Unreadable {
+Mounts is Hooks {
+  fn on_open(self, path: Str) -> Opened {
     if not path.starts_with("c/") { Progress.reach(path) }
     if path == "a" { block_until("d") }
     if path == "a/dead" { block_until("the end") }
-    Opened { inner: @tree.open(path, id), is_long: path == "b" or path == "d" }
+    Opened { is_long: path == "b" or path == "d" }
   }
 
-  fn read(self, edit opened: Opened, max_items: Size) -> Page fails Unreadable {
-    if opened.is_long and not Progress.has("a/healthy") {
-      block_for(1ms)
-      return Page { items: List<Item>(), is_last: false }
-    }
-
-    @tree.read(edit opened.inner, max_items)
+  fn on_read(
+    self,
+    opened: Opened,
+    _max_items: Size,
+    read_page: fn() -> Page fails Unreadable,
+  ) -> Page fails Unreadable {
+    if not opened.is_long or Progress.has("a/healthy") { return read_page() }
+    block_for(1ms)
+    Page { items: [], is_last: false }
   }
-
-  fn close(self, take _opened: Opened) {}
 }
 
 // It has one file in each of "a/dead", "a/healthy", "b", "d" and the projects beneath "c".
@@ -82,7 +83,7 @@ fn back_up(edit walk: Walk) -> Totals {
 }
 
 fn main() -> u8 {
-  source = Mounts { tree: build() }
+  source = Hooked { tree: build(), hooks: Mounts {} }
   var code: u8 = 0
   for (workers, handles) in [(3, 16), (16, 3)] {
     limits = Limits { handles, read_ahead: 1_000_000 }

@@ -3,8 +3,9 @@
 import cores
 import random
 import tasks
-import ../simulated { Handle, Tree, root }
-import ../treewalk { EventKind, FolderId, Limits, Page, Source, Totals, Unreadable, Walk }
+import ./support/hooked { Hooked, Hooks }
+import ../simulated { Tree, root }
+import ../treewalk { EventKind, Limits, Totals, Walk }
 
 const folders = 300_000
 
@@ -22,19 +23,14 @@ type Stage =
   | behind_slow_folder  // The first folder doesn't open until it's pruned, which is done last.
   | inside_root         // The caller has collected them.
 
-type Counted { tree: Tree, stage: Stage }
+type Counted { stage: Stage }
 
-Counted is Source {
-  fn open(self, path: Str, id: FolderId) -> Handle fails Unreadable {
+Counted is Hooks {
+  fn on_open(self, path: Str) {
     if @stage is :behind_slow_folder and path == name(0) { _ = tasks.sleep(1h) }
-    @tree.open(path, id)
   }
 
-  fn read(self, edit handle: Handle, max_items: Size) -> Page fails Unreadable {
-    @tree.read(edit handle, max_items)
-  }
-
-  fn close(self, take _handle: Handle) { Closed.add() }
+  fn on_close(self, _visit: ()) { Closed.add() }
 }
 
 type Order = sorted | reversed | mixed
@@ -71,17 +67,17 @@ fn prune_all(edit walk: Walk, paths: [Text], stage: Stage) -> Outcome {
   outcome
 }
 
-fn walk_with(source: Counted, paths: [Text]) -> Outcome {
+fn walk_with(source: Hooked<Counted>, paths: [Text]) -> Outcome {
   with Closed = Counter {}, treewalk.Walker = treewalk.new(root, Limits { read_ahead: 1_000_000 }) {
     treewalk.run(
       () => cores.each(5, core => if core > 0 { treewalk.work(source) }),
-      walk => prune_all(edit walk, paths, source.stage),
+      walk => prune_all(edit walk, paths, source.hooks.stage),
     )
   }
 }
 
 fn main() -> u8 {
-  var source = Counted { tree: Tree.new(), stage: :before_first_event }
+  var source = Hooked { tree: Tree.new(), hooks: Counted { stage: :before_first_event } }
   for path in paths_in(:sorted) {
     _ = source.tree.add_folder(source.tree.add_folder(root, path), "sub")
   }
@@ -90,7 +86,7 @@ fn main() -> u8 {
   limit = 1s + walk_with(source, paths_in(:mixed).map(path => "{path}/none")).pruning * 3
   var code: u8 = 0
   for stage in Stage.all {
-    source.stage = stage
+    source.hooks.stage = stage
     for order in Order.all {
       Outcome { pruning, events, last } = walk_with(source, paths_in(order))
       Console.print("{stage}, {order}: {pruning.ms()} ms")

@@ -5,8 +5,9 @@
 // caller went into goes on counting, from when it was last closed until the caller reached it.
 import cores
 import tasks
+import ./support/hooked { Hooked, Hooks }
 import ../simulated { Delays, Tree, root }
-import ../treewalk { FolderId, Limits, Page, Source, Unreadable }
+import ../treewalk { FolderId, Limits, Page, Unreadable }
 
 type Step =
   | opened
@@ -35,24 +36,24 @@ fn Lines.take_all(edit self) -> List<Line> { @lines.take() }
 
 locked port Diary = Lines { open, add, take_all }
 
-type Logged { tree: Tree }
-type Handle { path: Text, reading: Size, inner: simulated.Handle }
+type Logged {}
+type Visit { path: Text, reading: Size }
 
-Logged is Source {
-  fn open(self, path: Str, id: FolderId) -> Handle fails Unreadable {
-    inner = @tree.open(path, id)
-    Handle { path, reading: Diary.open(path), inner }
-  }
+fn Visit.log(self, step: Step) { Diary.add(@path, step, @reading) }
 
-  fn read(self, edit handle: Handle, max_items: Size) -> Page fails Unreadable {
-    Diary.add(handle.path, :asked(max_items), handle.reading)
-    page = @tree.read(edit handle.inner, max_items)
-    Diary.add(handle.path, :answered(max_items - page.items.size), handle.reading)
-    if page.is_last { Diary.add(handle.path, :ended, handle.reading) }
+Logged is Hooks {
+  fn on_open(self, path: Str) -> Visit { Visit { path, reading: Diary.open(path) } }
+
+  fn on_read(self, visit: Visit, max_items: Size, read_page: fn() -> Page fails Unreadable) -> Page
+      fails Unreadable {
+    visit.log(:asked(max_items))
+    page = read_page()
+    visit.log(:answered(max_items - page.items.size))
+    if page.is_last { visit.log(:ended) }
     page
   }
 
-  fn close(self, take handle: Handle) { Diary.add(handle.path, :closed, handle.reading) }
+  fn on_close(self, visit: Visit) { visit.log(:closed) }
 }
 
 // The caller prunes some folders, and now and then stops so that the read-ahead fills up.
@@ -125,7 +126,7 @@ fn build(delay: Duration) -> Tree {
 
 fn main() -> u8 {
   for delay in [0us, 20us] {
-    source = Logged { tree: build(delay) }
+    source = Hooked { tree: build(delay), hooks: Logged {} }
     for (read_ahead, page) in [(0, 128), (200, 16), (2000, 128)] {
       lines = with Diary = Lines {} {
         with treewalk.Walker = treewalk.new(root, Limits { read_ahead, page }) {

@@ -1,8 +1,9 @@
 // Resumes walks of large trees on real threads: a million files, a chain of 20,000 folders, and a
 // bookmark that has 100,000 prunes.
 import cores
-import ../simulated { Handle, Tree, root }
-import ../treewalk { FolderId, Page, Source, Totals, Unreadable }
+import ./support/hooked { Hooked, Hooks }
+import ../simulated { Tree, root }
+import ../treewalk { Totals }
 
 type Paths { opened: Set<Text> = Set() }
 
@@ -12,19 +13,10 @@ fn Paths.sorted(self) -> List<Text> { @opened.keys().sorted() }
 
 locked port Opened = Paths { note, sorted }
 
-type Logged { tree: Tree }
+type Logged {}
 
-Logged is Source {
-  fn open(self, path: Str, id: FolderId) -> Handle fails Unreadable {
-    Opened.note(path)
-    @tree.open(path, id)
-  }
-
-  fn read(self, edit handle: Handle, max_items: Size) -> Page fails Unreadable {
-    @tree.read(edit handle, max_items)
-  }
-
-  fn close(self, take _handle: Handle) {}
+Logged is Hooks {
+  fn on_open(self, path: Str) { Opened.note(path) }
 }
 
 // Prunes these paths, walks until it has had this many files, and returns a bookmark.
@@ -56,7 +48,7 @@ data Rest {
 
 // Also returns how the paths that were opened begin.
 fn resume(take tree: Tree, line: Str) -> (Rest, List<Text>) {
-  source = Logged { tree }
+  source = Hooked { tree, hooks: Logged {} }
   with Opened = Paths {}, treewalk.Walker = treewalk.resume(root, line) {
     rest = treewalk.run(
       () => cores.each(5, core => if core > 0 { treewalk.work(source) }),

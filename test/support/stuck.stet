@@ -2,28 +2,22 @@
 // canceled task. test/quiet.sh checks that nothing is printed.
 import cores
 import tasks
-import ../../simulated { Handle, Tree, root }
-import ../../treewalk { FolderId, Page, Source, Unreadable }
+import ./hooked { Hooked, Hooks }
+import ../../simulated { Tree, root }
+import ../../treewalk
 
-type Mounts { tree: Tree }
+type DeadMount {}
 
-Mounts is Source {
-  fn open(self, path: Str, id: FolderId) -> Handle fails Unreadable {
+DeadMount is Hooks {
+  fn on_open(self, path: Str) {
     if path == "dead" { _ = tasks.uncanceled(forever, () => tasks.sleep(6s)) }
-    @tree.open(path, id)
   }
-
-  fn read(self, edit handle: Handle, max_items: Size) -> Page fails Unreadable {
-    @tree.read(edit handle, max_items)
-  }
-
-  fn close(self, take _handle: Handle) {}
 }
 
 fn main() {
   var tree = Tree.new()
   _ = tree.add_folder(root, "dead")
-  source = Mounts { tree }
+  source = Hooked { tree, hooks: DeadMount {} }
   with treewalk.Walker = treewalk.new(root) {
     treewalk.run(
       () => cores.each(3, core => if core > 0 { treewalk.work(source) }),
