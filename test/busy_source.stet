@@ -1,7 +1,8 @@
 // Checks that a walk can be stopped while its source is busy. The source blocks and never waits, as
 // a disk does, which a simulated test can't show.
-import cores
 import tasks
+import ./support/crew { Crew, walk_on }
+import ./support/verdict { check }
 import ../treewalk { FolderId, Interrupted, Item, Page, Source, Unreadable, Walk }
 
 type Counter { pages: Size = 0 }
@@ -41,16 +42,7 @@ Busy is Source {
   fn close(self, take _id: FolderId) {}
 }
 
-type Crew = one_task | many_tasks | one_thread | many_threads
-
-fn work(crew: Crew, source: Busy) {
-  match crew {
-    :one_task => treewalk.work(source)
-    :many_tasks => tasks.each_index(4, _ => treewalk.work(source))
-    :one_thread => cores.each(2, core => if core > 0 { treewalk.work(source) })
-    :many_threads => cores.each(5, core => if core > 0 { treewalk.work(source) })
-  }
-}
+const crews: List<Crew> = [:tasks(1), :tasks(4), :threads(1), :threads(4)]
 
 // The caller runs out of patience and does one of the first three, or the whole walk is stopped.
 type Stop = returning | failing | pruning | deadline | cancel
@@ -74,7 +66,7 @@ fn consume(edit walk: Walk, stop: Stop) {
 
 fn run(source: Busy, crew: Crew, stop: Stop) {
   with treewalk.Walker = treewalk.new(FolderId { number: 0 }) {
-    treewalk.run(() => work(crew, source), walk => consume(edit walk, stop)) catch Interrupted(_) {}
+    walk_on(crew, source, walk => consume(edit walk, stop)) catch Interrupted(_) {}
   }
 }
 
@@ -90,18 +82,13 @@ fn pages_read(source: Busy, crew: Crew, stop: Stop) -> Size {
   }
 }
 
-fn main() -> u8 {
-  var code: u8 = 0
+fn main() {
   for source in Busy.all {
-    for crew in Crew.all {
+    for crew in crews {
       for stop in Stop.all {
-        if pages_read(source, crew, stop) >= all_pages {
-          Log.line("the source was read to its end: {source}, {crew}, {stop}")
-          code = 1
-        }
+        pages = pages_read(source, crew, stop)
+        check(pages < all_pages, "the source was read to its end: {source}, {crew}, {stop}")
       }
     }
   }
-
-  code
 }

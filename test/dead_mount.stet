@@ -1,8 +1,9 @@
 // Checks on real threads that a walk gets past a pruned folder whose `open` blocks, as a dead mount
 // does. Both of the other workers are busy further on, with a great deal read ahead between them.
-import cores
 import tasks
+import ./support/crew { walk_on }
 import ./support/hooked { Hooked, Hooks }
+import ./support/verdict { check }
 import ../simulated { Tree, root }
 import ../treewalk { Interrupted, Limits, Page, Totals, Unreadable, Walk }
 
@@ -82,23 +83,15 @@ fn back_up(edit walk: Walk) -> Totals {
   last
 }
 
-fn main() -> u8 {
+fn main() {
   source = Hooked { tree: build(), hooks: Mounts {} }
-  var code: u8 = 0
   for (workers, handles) in [(3, 16), (16, 3)] {
     limits = Limits { handles, read_ahead: 1_000_000 }
     totals = with Progress = Milestones {}, treewalk.Walker = treewalk.new(root, limits) {
-      treewalk.run(
-        () => cores.each(1 + workers, core => if core > 0 { treewalk.work(source) }),
-        back_up,
-      )
+      walk_on(:threads(workers), source, back_up)
     }
 
-    if totals.files != projects + 3 or totals.folders != projects + 6 {
-      Log.line("{workers} workers and {handles} handles gave {totals}")
-      code = 1
-    }
+    is_whole = totals.files == projects + 3 and totals.folders == projects + 6
+    check(is_whole, "{workers} workers and {handles} handles gave {totals}")
   }
-
-  code
 }

@@ -1,9 +1,10 @@
 // Checks that pruning a long list of folders that have been read ahead is quick, in any order and
 // wherever their listings are held.
-import cores
 import random
 import tasks
+import ./support/crew { walk_on }
 import ./support/hooked { Hooked, Hooks }
+import ./support/verdict { check }
 import ../simulated { Tree, root }
 import ../treewalk { EventKind, Limits, Totals, Walk }
 
@@ -69,14 +70,11 @@ fn prune_all(edit walk: Walk, paths: [Text], stage: Stage) -> Outcome {
 
 fn walk_with(source: Hooked<Counted>, paths: [Text]) -> Outcome {
   with Closed = Counter {}, treewalk.Walker = treewalk.new(root, Limits { read_ahead: 1_000_000 }) {
-    treewalk.run(
-      () => cores.each(5, core => if core > 0 { treewalk.work(source) }),
-      walk => prune_all(edit walk, paths, source.hooks.stage),
-    )
+    walk_on(:threads(4), source, walk => prune_all(edit walk, paths, source.hooks.stage))
   }
 }
 
-fn main() -> u8 {
+fn main() {
   var source = Hooked { tree: Tree.new(), hooks: Counted { stage: :before_first_event } }
   for path in paths_in(:sorted) {
     _ = source.tree.add_folder(source.tree.add_folder(root, path), "sub")
@@ -84,18 +82,14 @@ fn main() -> u8 {
 
   // These find nothing to remove, so they show how fast this machine is.
   limit = 1s + walk_with(source, paths_in(:mixed).map(path => "{path}/none")).pruning * 3
-  var code: u8 = 0
   for stage in Stage.all {
     source.hooks.stage = stage
     for order in Order.all {
       Outcome { pruning, events, last } = walk_with(source, paths_in(order))
       Console.print("{stage}, {order}: {pruning.ms()} ms")
-      if pruning > limit or events != 600_002 or last != :finished(Totals { folders }, :complete) {
-        Log.line("the limit is {limit.ms()} ms, and there were {events} events, ending {last}")
-        code = 1
-      }
+      check(pruning <= limit, "pruning took over {limit.ms()} ms")
+      check(events == 600_002, "there were {events} events")
+      check(last == :finished(Totals { folders }, :complete), "the last event was {last}")
     }
   }
-
-  code
 }

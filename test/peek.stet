@@ -1,9 +1,8 @@
 // Looks before each event of a walk of a million files, on real threads.
-import cores
+import ./support/crew { walk_on }
+import ./support/verdict { Wrong, check }
 import ../simulated { Tree, root }
 import ../treewalk { Event, Totals }
-
-data Wrong { what: Text }
 
 fn main() {
   var tree = Tree.new()
@@ -13,24 +12,23 @@ fn main() {
   }
 
   (count, last) = with treewalk.Walker = treewalk.new(root) {
-    treewalk.run(
-      () => cores.each(5, core => if core > 0 { treewalk.work(tree) }),
-      walk => {
-        var taken = 0, latest: Event? = none
-        loop {
-          seen = walk.peek()
-          if walk.next() != seen { fail Wrong { what: "the look after {taken} events" } }
-          if seen is none { return (taken, latest) }
-          taken += 1
-          latest = seen
+    walk_on(:threads(4), tree, walk => {
+      var taken = 0, latest: Event? = none
+      loop {
+        seen = walk.peek()
+        if walk.next() != seen {
+          fail Wrong { what: "the look after {taken} events was wrong" }
         }
-      },
-    )
+
+        if seen is none { return (taken, latest) }
+        taken += 1
+        latest = seen
+      }
+    })
   }
 
   totals = Totals { files: 1_000_000, folders: 1000, bytes: 1_000_000 }
-  if count != 1_002_002 { fail Wrong { what: "the count of {count} events" } }
-  if last != Event { path: "", depth: 0, kind: :finished(totals, :complete) } {
-    fail Wrong { what: "the root's ending" }
-  }
+  check(count == 1_002_002, "there were {count} events")
+  ending = Event { path: "", depth: 0, kind: :finished(totals, :complete) }
+  check(last == ending, "the root ended wrongly")
 }

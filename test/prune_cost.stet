@@ -1,6 +1,7 @@
 // Checks that a prune doesn't cost more for a caller that has a great deal read ahead of it.
-import cores
 import tasks
+import ./support/crew { walk_on }
+import ./support/verdict { check }
 import ../simulated { Tree, root }
 import ../treewalk { Event, Limits, Walk }
 
@@ -48,27 +49,18 @@ fn consume(edit walk: Walk, target: Target) -> Duration {
 
 fn time(tree: Tree, target: Target) -> Duration {
   with treewalk.Walker = treewalk.new(root, Limits { read_ahead: 10 * projects }) {
-    treewalk.run(
-      () => cores.each(4, core => if core > 0 { treewalk.work(tree) }),
-      walk => consume(edit walk, target),
-    )
+    walk_on(:threads(3), tree, walk => consume(edit walk, target))
   }
 }
 
-fn main() -> u8 {
+fn main() {
   tree = build()
 
   // Prunes that each went through the read-ahead would take hundreds of times as long as none.
   limit = 3s + time(tree, :nothing) * 20
-  var code: u8 = 0
   for target in Target.all[1..] {
     taken = time(tree, target)
     Console.print("{target}: {taken.ms()} ms")
-    if taken > limit {
-      Log.line("pruning took over {limit.ms()} ms: {target}")
-      code = 1
-    }
+    check(taken <= limit, "pruning took over {limit.ms()} ms: {target}")
   }
-
-  code
 }

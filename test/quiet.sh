@@ -3,7 +3,7 @@
 set -e
 folder=$(mktemp -d)
 trap 'rm -rf "$folder"' EXIT
-stet build test/support/stuck.stet -o "$folder/stuck"
+stet build test/stuck.stet -o "$folder/stuck"
 "$folder/stuck" > "$folder/printed" 2>&1
 cat "$folder/printed"
 test ! -s "$folder/printed"

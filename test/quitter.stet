@@ -1,6 +1,7 @@
 // Fails partway through a walk that has no end, and no limit that would make its workers wait. They
 // are tasks on the caller's core, so it only returns if they give the caller a turn.
 import tasks
+import ./support/crew { walk_on }
 import ../treewalk { FolderId, Item, Limits, Page, Source, Unreadable }
 
 // Each folder has one subfolder, and takes a while to list without ever waiting.
@@ -31,9 +32,6 @@ fn quit_early(edit walk: treewalk.Walk) {
 fn main() {
   source = Endless { since: Clock.monotonic() }
   with treewalk.Walker = treewalk.new(FolderId { number: 0 }, Limits { read_ahead: 1 << 40 }) {
-    treewalk.run(
-      () => tasks.each_index(2, _ => treewalk.work(source)),
-      quit_early,
-    ) catch Enough(_) {}
+    walk_on(:tasks(2), source, quit_early) catch Enough(_) {}
   }
 }

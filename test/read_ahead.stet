@@ -3,9 +3,10 @@
 // The source can't tell when a listing is dropped or pruned. So each call is logged, and the log is
 // gone through afterward. A reading counts as held for as long as it's open. A folder that the
 // caller went into goes on counting, from when it was last closed until the caller reached it.
-import cores
 import tasks
+import ./support/crew { walk_on }
 import ./support/hooked { Hooked, Hooks }
+import ./support/verdict { check }
 import ../simulated { Delays, Tree, root }
 import ../treewalk { FolderId, Limits, Page, Unreadable }
 
@@ -124,13 +125,13 @@ fn build(delay: Duration) -> Tree {
   tree
 }
 
-fn main() -> u8 {
+fn main() {
   for delay in [0us, 20us] {
     source = Hooked { tree: build(delay), hooks: Logged {} }
     for (read_ahead, page) in [(0, 128), (200, 16), (2000, 128)] {
       lines = with Diary = Lines {} {
         with treewalk.Walker = treewalk.new(root, Limits { read_ahead, page }) {
-          treewalk.run(() => cores.each(17, core => if core > 0 { treewalk.work(source) }), consume)
+          walk_on(:threads(16), source, consume)
         }
 
         Diary.take_all()
@@ -139,12 +140,8 @@ fn main() -> u8 {
       // A walker that read nothing ahead would keep any limit.
       most = most_held(lines)
       Console.print("{most} of {read_ahead} held, with delays of {delay}")
-      if not read_ahead / 2 <= most <= read_ahead {
-        Log.line("the read-ahead went past its limit, or was hardly used")
-        return 1
-      }
+      check(most <= read_ahead, "the read-ahead went past its limit")
+      check(most >= read_ahead / 2, "the read-ahead was hardly used")
     }
   }
-
-  0
 }

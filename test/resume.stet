@@ -1,7 +1,8 @@
 // Resumes walks of large trees on real threads: a million files, a chain of 20,000 folders, and a
 // bookmark that has 100,000 prunes.
-import cores
+import ./support/crew { walk_on }
 import ./support/hooked { Hooked, Hooks }
+import ./support/verdict { check }
 import ../simulated { Tree, root }
 import ../treewalk { Totals }
 
@@ -22,18 +23,15 @@ Logged is Hooks {
 // Prunes these paths, walks until it has had this many files, and returns a bookmark.
 fn stop_after(tree: Tree, files: Size, prunes: List<Text> = []) -> Text {
   with treewalk.Walker = treewalk.new(root) {
-    treewalk.run(
-      () => cores.each(5, core => if core > 0 { treewalk.work(tree) }),
-      walk => {
-        for path in prunes { walk.prune(path) }
-        var seen = 0
-        while seen < files and walk.next() is some(event) {
-          if event.kind is :file(_) { seen += 1 }
-        }
+    walk_on(:threads(4), tree, walk => {
+      for path in prunes { walk.prune(path) }
+      var seen = 0
+      while seen < files and walk.next() is some(event) {
+        if event.kind is :file(_) { seen += 1 }
+      }
 
-        walk.bookmark()
-      },
-    )
+      walk.bookmark()
+    })
   }
 }
 
@@ -50,33 +48,24 @@ data Rest {
 fn resume(take tree: Tree, line: Str) -> (Rest, List<Text>) {
   source = Hooked { tree, hooks: Logged {} }
   with Opened = Paths {}, treewalk.Walker = treewalk.resume(root, line) {
-    rest = treewalk.run(
-      () => cores.each(5, core => if core > 0 { treewalk.work(source) }),
-      walk => {
-        var seen = Rest {}
-        while walk.next() is some(event) {
-          if event.kind is :file(_) { seen.files += 1 }
-          :finished(totals, ending) = event.kind else continue
-          seen.totals = totals
-          match ending {
-            :complete => seen.complete += 1
-            :pruned => seen.pruned += 1
-            :unreadable(_) => seen.unreadable += 1
-          }
+    rest = walk_on(:threads(4), source, walk => {
+      var seen = Rest {}
+      while walk.next() is some(event) {
+        if event.kind is :file(_) { seen.files += 1 }
+        :finished(totals, ending) = event.kind else continue
+        seen.totals = totals
+        match ending {
+          :complete => seen.complete += 1
+          :pruned => seen.pruned += 1
+          :unreadable(_) => seen.unreadable += 1
         }
+      }
 
-        seen
-      },
-    )
+      seen
+    })
 
     (rest, Opened.sorted())
   }
-}
-
-data Wrong { what: Text }
-
-fn check(is_right: Bool, what: Str) {
-  if not is_right { fail Wrong { what } }
 }
 
 fn million_files() {

@@ -1,17 +1,9 @@
 // Checks on a real clock that a caller which tries again gets every event, or is told to stop.
-import cores
 import tasks
+import ./support/crew { Crew }
+import ./support/verdict { check }
 import ../simulated { Delays, Tree, root }
 import ../treewalk { Event, Interrupted, Walk }
-
-type Crew = on_threads | on_tasks
-
-fn Crew.work(self, tree: Tree) {
-  match self {
-    :on_threads => cores.each(9, core => if core > 0 { treewalk.work(tree) })
-    :on_tasks => tasks.each_index(8, _ => treewalk.work(tree))
-  }
-}
 
 // With no time at all, `within` would call everything cut short.
 fn attempt(edit walk: Walk, patience: Duration) -> tasks.Within<Event?> {
@@ -41,23 +33,18 @@ fn events_of(tree: Tree, crew: Crew, patience: Duration, lifetime: Duration = 1h
   }
 }
 
-fn main() -> u8 {
+fn main() {
   quick = Tree.random(5000, 1)
   slow = Tree.random(5000, 1, Delays { typical: 5ms })
-  expected = events_of(quick, :on_tasks, 1h)
-  var wrong = List<Text>()
-  if expected.size != 59_684 { wrong.push("with no timeouts") }
-  for crew in Crew.all {
-    if events_of(slow, crew, 5ms) != expected { wrong.push("{crew}, with a slow source") }
+  expected = events_of(quick, :tasks(8), 1h)
+  check(expected.size == 59_684, "with no timeouts there were {expected.size} events")
+  for crew in [Crew.threads(8), Crew.tasks(8)] {
+    check(events_of(slow, crew, 5ms) == expected, "wrong events: {crew}, with a slow source")
     for patience in [0s, 1us, 50us, 200ms] {
-      if events_of(quick, crew, patience) != expected { wrong.push("{crew}, {patience}") }
+      check(events_of(quick, crew, patience) == expected, "wrong events: {crew}, {patience}")
       start = events_of(slow, crew, patience, lifetime: 100ms)
-      if start.size >= expected.size or start != expected[..start.size] {
-        wrong.push("{crew}, {patience}, canceled")
-      }
+      is_cut_short = start.size < expected.size and start == expected[..start.size]
+      check(is_cut_short, "wrong events: {crew}, {patience}, canceled")
     }
   }
-
-  for what in wrong { Log.line("the events were wrong: {what}") }
-  if wrong.is_empty() { 0 } else { 1 }
 }

@@ -1,10 +1,10 @@
 // Prunes a folder whose `open` stays stuck for longer than the 5 s that the runtime gives a
 // canceled task. test/quiet.sh checks that nothing is printed.
-import cores
 import tasks
-import ./hooked { Hooked, Hooks }
-import ../../simulated { Tree, root }
-import ../../treewalk
+import ./support/crew { walk_on }
+import ./support/hooked { Hooked, Hooks }
+import ../simulated { Tree, root }
+import ../treewalk
 
 type DeadMount {}
 
@@ -19,13 +19,10 @@ fn main() {
   _ = tree.add_folder(root, "dead")
   source = Hooked { tree, hooks: DeadMount {} }
   with treewalk.Walker = treewalk.new(root) {
-    treewalk.run(
-      () => cores.each(3, core => if core > 0 { treewalk.work(source) }),
-      walk => {
-        _ = tasks.sleep(200ms)
-        walk.prune("dead")
-        while walk.next() is not none {}
-      },
-    )
+    walk_on(:threads(2), source, walk => {
+      _ = tasks.sleep(200ms)
+      walk.prune("dead")
+      while walk.next() is not none {}
+    })
   }
 }
