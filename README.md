@@ -1,35 +1,69 @@
 # treewalk
-A tree walker for backup and search tools, which spend most of a scan waiting for folder listings. Workers read folders ahead of you on other threads. You get an ordinary stream in sorted depth-first order, with totals for each finished folder, and can prune any branch or take a bookmark at any moment. Read-ahead and open handles stay within limits that you set.
+This package walks a tree of folders for a backup or search tool. Such a tool spends most of a scan waiting for folder listings, so here several workers read folders ahead of you. You still get one ordinary stream of events, in sorted depth-first order, with totals for each finished folder.
 
-## Using it
+At any moment you can prune a branch, or take a bookmark to carry on from later. You set the limits on how much is read ahead and how many folders are open.
+
+## Running a walk
 Add the package with `stet add PATH acme/treewalk`, and write `may use tasks` below its entry in package.stet. It needs nothing else, because your program starts the threads and supplies the listings.
+
+This program walks a small simulated tree, and leaves out its `build` folder.
 
 ```stet
 import cores
-import acme/treewalk
-import acme/treewalk/simulated { Delays, Tree }
+import acme/treewalk { Walk }
+import acme/treewalk/simulated { Tree, root }
 
 fn main() {
-  source = Tree.random(1000, 1, Delays { typical: 1ms, slow: 20ms, slow_percent: 5 })
-  with treewalk.Walker = treewalk.new(simulated.root, treewalk.Limits { handles: 8 }) {
-    treewalk.run(
-      // Core 0 is this thread, which is left to the caller.
-      () => cores.each(9, core => if core > 0 { treewalk.work(source) }),
-      walk => while walk.next() is some(event) {
-        if event.kind is :folder and event.path.starts_with("docs") { walk.prune(event.path) }
-        if event.kind is :finished(totals, _) and event.depth <= 1 {
-          Console.print("/{event.path}: {totals.files} files, {totals.bytes} bytes")
-        }
-      },
-    )
+  source = project()
+  with treewalk.Walker = treewalk.new(root, treewalk.Limits { handles: 8 }) {
+    // Core 0 is this thread, which is left to the caller.
+    treewalk.run(() => cores.each(9, core => if core > 0 { treewalk.work(source) }), report)
   }
+}
+
+fn report(edit walk: Walk) {
+  while walk.next() is some(event) {
+    match event.kind {
+      :folder if event.path == "build" => walk.prune(event.path)
+      :file(size) => Console.print("/{event.path} has {size} bytes")
+      :finished(totals, :complete) => Console.print("/{event.path} has {totals.bytes} bytes in all")
+      :finished(_, :pruned) => Console.print("/{event.path} was pruned")
+      :finished(_, :unreadable(problem)) => Console.print("/{event.path} failed: {problem.reason}")
+      else => {}
+    }
+  }
+}
+
+fn project() -> Tree {
+  var tree = Tree.new()
+  src = tree.add_folder(root, "src")
+  tree.add(src, "main.c", :file(1200))
+  tree.add(src, "io.c", :file(800))
+  build = tree.add_folder(root, "build")
+  tree.add(build, "main.o", :file(90_000))
+  tree.add(root, "notes.txt", :file(300))
+  tree
 }
 ```
 
-Each walk needs its own `with`, around the place where those two closures are written. Where you can't start threads, as in a server's request, the workers can be tasks: `() => tasks.each_index(8, _ => treewalk.work(source))`.
+It prints:
 
-demo/main.stet shows a loop, a prune and an unreadable folder. Build it with `stet build demo/main.stet -o tmp/demo`.
+```text
+/build was pruned
+/notes.txt has 300 bytes
+/src/io.c has 800 bytes
+/src/main.c has 1200 bytes
+/src has 2000 bytes in all
+/ has 2300 bytes in all
+```
 
+`treewalk.new` makes the state of one walk, and `treewalk.run` takes two functions. The first starts the workers, each of which calls `treewalk.work` with your source of listings. The second gets the `Walk`, and takes its events. Each walk needs its own `with`, around the place where you pass those two.
+
+Where you can't start threads, as in a server's request, the workers can be tasks: `() => tasks.each_index(8, _ => treewalk.work(source))`.
+
+demo/main.stet also shows a loop and an unreadable folder. Build it with `stet build demo/main.stet -o tmp/demo`.
+
+## Calls, events and limits
 | Call | What it does |
 |-|-|
 | `walk.next()` | Returns the next event, or none at the end. It fails with `Interrupted`, and takes no event, if its wait is canceled or times out, or the walk has stopped. After a timeout of your own you can call it again (see Timeouts), or prune the slow folder (see Folders that hang). |
@@ -56,6 +90,7 @@ An event has a `path` from the root, a `depth` and a `kind`:
 
 The folders that you're inside are held whole, as in any sorted walk, and don't count as read-ahead.
 
+## Your own source
 To list something real, implement `treewalk.Source` (source.stet). It has `open`, `read` and `close`, and its items can come in any order.
 - A folder may be listed more than once, because the latest read-ahead is dropped when you're waiting and an earlier folder needs its room, its handle or its worker.
 - A folder that two links lead to is walked twice, and such links multiply when they're nested. If you don't want that, give your links no folder to follow, as `:link(none)`.
@@ -101,38 +136,53 @@ if size > 500 { walk.prune("big") }
 Otherwise `next`, `peek`, `prune` or `has_stopped` panics with "a Walk can't be used inside another walk's `with`", before it has touched the other walk. A call that the walk can answer from what it already holds is answered correctly instead, so the panic may not come on every run. `bookmark` works anywhere.
 
 ## Bookmarks
-To carry on after a reboot, save `walk.bookmark()` now and then, and start the next walk with `treewalk.resume(root, line, limits)` in place of `treewalk.new`.
+To carry on after a reboot, save `walk.bookmark()` now and then, and start the next walk with `treewalk.resume(root, line, limits)` in place of `treewalk.new`. This program needs `may edit backup.bookmark` among its limits in package.stet.
 
 ```stet
 import cores
 import io
-import acme/treewalk
-import acme/treewalk/simulated { Tree }
+import acme/treewalk { Walk }
+import acme/treewalk/simulated { Tree, root }
 
-fn main() {
+fn main() -> u8 {
   source = Tree.random(1000, 1)
   saved = some(io.read_text("backup.bookmark")) catch io.Error { reason: :missing, .. } { none }
   walker = if saved is some(line) {
-    treewalk.resume(simulated.root, line)  // This fails with BadBookmark if the line is damaged.
+    treewalk.resume(root, line)  // This fails with BadBookmark if the line is damaged.
   } else {
-    treewalk.new(simulated.root)
+    treewalk.new(root)
   }
 
-  with treewalk.Walker = take walker {
-    treewalk.run(
-      () => cores.each(9, core => if core > 0 { treewalk.work(source) }),
-      walk => while walk.next() is some(event) {
-        Console.print(event.path)
-
-        // Deal with an event first, since a bookmark marks the place after it.
-        if event.kind is :finished(_, _) { io.save("backup.bookmark", walk.bookmark()) }
-      },
-    )
+  is_whole = with treewalk.Walker = take walker {
+    treewalk.run(() => cores.each(9, core => if core > 0 { treewalk.work(source) }), back_up)
   }
 
+  if not is_whole { return 1 }
   io.remove("backup.bookmark")
+  0
+}
+
+// Returns false if a folder couldn't be listed. The saved bookmark then stays before its end.
+fn back_up(edit walk: Walk) -> Bool {
+  var is_whole = true
+  while walk.next() is some(event) {
+    // Deal with an event first, since a bookmark marks the place after it.
+    Console.print(event.path)
+    :finished(_, ending) = event.kind else continue
+    if ending is :unreadable(problem) {
+      folder = "/{event.path}"
+      Log.line("can't list {folder}: {problem.reason}")
+      is_whole = false
+    }
+
+    if is_whole { io.save("backup.bookmark", walk.bookmark()) }
+  }
+
+  is_whole
 }
 ```
+
+**Check how folders end, as this does.** A walk doesn't fail when a folder can't be listed, even if that's the root, as when a mount isn't back after a reboot. This program then says so, exits with 1 and keeps its place, so its next run tries that folder again. To get past a folder that's gone for good, prune it.
 
 The resumed walk delivers what would have come next, with any limits and workers. The folders that you were inside aren't announced again, but each gets its `finished`, with totals that include what came before. What you had pruned stays pruned. It only opens those folders and the ones after the bookmark. Events that you got after saving the bookmark come again.
 
@@ -142,6 +192,7 @@ The resumed walk delivers what would have come next, with any limits and workers
 - The first `next` or `peek` waits while the folders that you were inside are listed again, from the root down. You can time out, prune and take bookmarks meanwhile. If you can't tell which of them hangs, prune the innermost, which finishes at once, and work your way up.
 - `resume` fails with `BadBookmark` if the text isn't a bookmark, is cut short or has a character changed. Pass it just the line, with no line break after it.
 - A bookmark takes about 30 bytes for each folder that you're inside, and grows with their names and the prunes that are still ahead. It isn't secret or signed.
+- A bookmark is printable ASCII with no spaces.
 - A bookmark takes longer with each prune that's ahead. One at every `finished` of 100,000 folders took 0.1 s in all with no prunes, 2.5 s with 1,000 and 28 s with 10,000.
 
 ## Folders that hang
