@@ -222,67 +222,87 @@ The first four are from bench/main.stet. The backup scans are from bench/backup.
 - A prune costs a binary search of the read-ahead, and what it removes. Pruning 300,000 folders that have been read ahead takes under a second in sorted or reverse order, and 2 to 3 s in a random one.
 - A huge folder is read a page at a time, by one worker. If many are side by side and the source is slow, a larger `read_ahead` lets more of them overlap.
 
-## What's proved
-A walk has three parts: workers make listings, a schedule behind a lock hands out the work, and your `Walk` turns listings into events. Each part is proved by itself, for all inputs and for its calls in any order. The terms that the claims use are in specs/, and the longer proofs are in proofs/.
+## What's proved, and what's only tested
+A walk has three parts. Workers make listings, a schedule hands out the work, and your `Walk` turns listings into events. Each part is proved by itself, for all inputs and for its calls in any order. That the parts stay in step isn't proved, so **a promise about a whole walk rests partly on tests.**
 
-These gaps apply to all that follows:
-- That the parts stay in step is only tested or checked at run time. So it's only tested that a whole walk matches a single-threaded one, and that nothing comes from beneath a pruned folder.
-- That a `Walk` only calls its own `Walker` is checked on every call. Nothing checks that `work` is called inside the right `with`, or with the right source.
-- It isn't proved that a walk ends, that it never panics, or that workers read ahead whenever they could.
+| Promise | Is it proved? |
+|-|-|
+| You get the same events as from a single-threaded walk. | No, it's tested. Its main steps are proved. |
+| A folder's totals add up what you were given. | Yes. |
+| Nothing comes from beneath a pruned folder. | No, it's tested. Its main steps are proved. |
+| The limit on handles is kept. | Yes, in the schedule and in each worker. Closing is only tested. |
+| The limit on read-ahead is kept. | Yes, for what the schedule counts. |
+| Workers start the earliest known folder. | Yes, in the schedule. |
+| The folder that you need doesn't wait for read-ahead. | Yes, in the schedule. It may wait for a canceled folder. |
+| A resumed walk carries on where you stopped. | No, it's tested. |
+| A damaged bookmark is refused. | Yes, if it's cut short or has one byte changed. |
+| `peek` shows the next event, and doesn't take it. | Yes. |
+| Timeouts, stuck folders and second walks act as described above. | No, they're tested. |
 
-**A listing**
-- It's made from every page that the source gave, up to the last, and from nothing left over from the worker's earlier folders. In a resumed walk it leaves out just the names before the one that you stopped at, and that one too unless you're inside it. Finding that name in the bookmark is only tested.
-- Its names are in strictly rising order, and none is lost or made up. Each entry has the kind and size of the first item with its name.
-- An item is a loop just when it leads to the folder itself or to one above it. The other folders and followed links are the ones to walk into, each once and in order.
-- A folder's path, and which folders are above it, are worked out correctly wherever the worker was before. That a worker does this for each folder that it's given, and opens that path, is only tested.
+It isn't proved that a walk ends, that it never panics, or that workers read ahead whenever they could. The rest of this section says just where each proof stops.
 
-**The schedule**
-- It holds every folder that's known and that it hasn't yet passed to your `Walk`, once, in sorted depth-first order. It passes them on in that order.
-- A worker only ever starts the earliest known folder, and never one whose path is on the list of prunes. That a path stays on the list until the walk is past it, and no longer, is only tested.
-- No more folders are given out than `handles`, and a worker holds no open folder when it gives up a handle or opens another. That it tells the source to close each one is only tested.
-- What's counted as read-ahead stays within `read_ahead`. The count has every entry of a listing that was read ahead, and every page that's being read ahead. That it has a half-read folder's earlier pages is checked at each page. That your `Walk` takes just the folders that it has passed off the count is only tested.
-- The folder that you're waiting for is being read, and `read_ahead` doesn't limit its size. The exceptions are that no worker has joined yet, or that every handle or every worker is taken by a canceled folder, one of which you pruned as you waited. That a canceled folder is then closed as soon as its source allows is only tested.
-- Pruning a folder that you're inside removes just the folders beneath it. If a folder ahead of you has been read or is being read, a search for its path finds it and empties it. A read is marked as canceled just when its folder is removed or emptied.
-- When it decides to wake you or a worker, that isn't left for later. That the right ones are woken is only tested.
+### The same events as a single-threaded walk
+It's proved that a listing is made from all of its folder's pages, with each name once and in order, and none made up. If a name repeats, its first item is the one that counts. An item is a loop just when it leads to the folder itself or to one above it. The schedule passes on each known folder once, in sorted depth-first order. A folder that isn't pruned delivers just its listing's entries, with the right paths, depths and kinds.
 
-**Your walk**
-- A folder that finishes without being pruned has delivered just its listing's entries, in order, each with the right path, depth and kind. A folder that's carried on from a bookmark leaves out the entry that you were inside.
-- The totals of a `finished` are those of the events that you got since the folder's first. For a folder that's carried on, they're what the bookmark had counted plus the events since.
-- A folder that's carried on only ends `complete` if it was given a listing that's complete. That this is the listing for the same path is only tested.
-- Once it acts on a prune of a folder that you're inside, that folder has no entries left. Working out from a path whether its folder is behind you, around you or ahead, and getting the schedule to remove or search for it, are only tested.
-- `peek` delivers nothing. If it succeeds, and you call `peek` or `next` straight away, that succeeds too and gives the same event. That `peek` waits just when `next` would, and that events, prunes and bookmarks are the same as if you hadn't called it, are only tested.
+It's only tested that a worker uses the right path and ancestors for each folder, and that these steps add up to a single-threaded walk. The tests compare the two on generated trees with loops and failing folders, under generated limits and thread orders, and on millions of entries with real threads.
 
-**A bookmark**
-- It has each folder that you're inside, with the totals of all that this walk and the earlier ones delivered beneath it. That it has the right names and prunes is only tested, and so is that a resumed walk joins up with the one before it.
-- Its line is printable ASCII, and decodes to what was written. `resume` also checks that its names and totals make sense, and it's only tested that a real walk's always do.
-- A line that's accepted is refused once it's cut short or has one byte changed. A change to a character of several bytes is only tested.
-- Accepting or refusing a line never panics, whatever the text.
+### Totals
+It's proved that the totals of a `finished` are those of the events that you got from beneath the folder, plus what a bookmark had counted there.
+
+### Pruning
+It's proved that once a prune of a folder that you're inside is acted on, that folder has no entries left, and the schedule removes just the folders beneath it. The schedule's search finds and empties a folder that has started ahead of you. It cancels just the reads of those folders, and never starts one that's on its list of prunes.
+
+It's only tested that `prune` picks the right one of those steps for a path, that the path stays on the list until the walk is past it, and that the cancel reaches your source.
+
+### Handles
+It's proved that no more folders are given out than `handles`, and that a worker holds no open folder when it gives up a handle or opens another.
+
+It's only tested that your source is told to close each one, whether you return, fail or are canceled.
+
+### Read-ahead
+It's proved that the count stays within `read_ahead`, and that it has every entry of a listing that was read ahead and every page that's being read ahead. That it has a half-read folder's earlier pages is checked at each page.
+
+It's only tested that your `Walk` takes just the folders that it has passed off the count.
+
+### The earliest folder first
+It's proved that the schedule only ever gives a worker the earliest known folder that hasn't started.
+
+### The folder that you need
+It's proved that the folder which you're waiting for has been given to a worker, and that `read_ahead` doesn't limit its size. There are two exceptions. One is before any worker has joined. The other is while canceled folders have every handle or every worker, after you've pruned one of them as you waited.
+
+It's only tested that a canceled folder is then closed as soon as its source allows, and that the right threads are woken.
+
+### Resuming
+It's proved that a bookmark has each folder that you're inside, with the totals of all that was delivered beneath it, and that its line is printable ASCII and decodes to what was written. Given the name that you stopped at, a listing leaves out just what you had passed. A folder that's carried on only ends `complete` if it was given a complete listing.
+
+It's only tested that a bookmark has the right names and prunes, that `resume` accepts every real one, and that each folder gets the right name and listing from it. So it's only tested that the two walks join up, and that no entry comes twice when the tree has changed.
+
+### Damaged bookmarks
+It's proved that a line which is accepted is refused once it's cut short or has one byte changed, and that accepting or refusing a line never panics.
+
+A change to a character of several bytes is only tested.
+
+### Looking ahead
+It's proved that `peek` delivers nothing. If it succeeds, and you call `peek` or `next` straight away, that gives the same event.
+
+It's only tested that `peek` waits just when `next` would, and that later events, prunes and bookmarks are the same as if you hadn't called it.
 
 ## What's checked at run time
-Each of these panics.
-- Three are your mistakes: a source that returns more than `max_items`, a second `run` with the same Walker, and a `Walk` that's used inside another walk's `with`.
-- Two would be the package's: a listing that isn't that of the folder which you've reached, and a worker that has more items than it was given room for.
+Three mistakes of yours cause a panic: a source that returns more than `max_items`, a second `run` with the same Walker, and a `Walk` that would call another walk's Walker. Nothing checks that `work` is called inside the right `with`, or with the right source.
 
-## What's tested
-- The events and totals equal a plain recursive walk's, on generated trees with loops and failing folders, under generated limits, thread orders and prunes. Nothing comes from beneath a pruned folder, the source never sees too many handles, and each is closed.
-- A real `Walk` is taken through random interleavings with the workers' steps. After every step, workers have started the earliest known folder with the right ancestors, the entries held are within the limit, the room has been given back, nothing is held or read beneath a pruned folder, prunes that the walk has passed are forgotten, and the caller's folder isn't waiting for read-ahead.
-- Walks that are stopped and resumed again and again, with prunes and timeouts, give an unbroken walk's events. If the tree changes between them, each gives a plain walk's events from that place, and no entry comes twice. They open nothing that was passed or pruned, and the checks after every step hold in them too.
-- Each look shows a plain walk's next event, among prunes, timeouts, bookmarks and changes to the tree, and only waits if `next` has to. The checks after every step hold for a caller that looks, too.
-- A call or a look that a deadline or a cancel interrupts fails, in any of its waits, and a caller that tries again gets a plain walk's events. One that needs no wait succeeds with no time left.
-- After each failure, `has_stopped` is true just if the workers have stopped, however they did and however the wait ended.
-- Whatever a walk is asked inside another's `with`, both give their own plain walk's events, or the call is refused.
-- The sort is compared with a plain one, on names that start alike or repeat.
-- Prunes, deadlines and early returns cancel the reads that are under way, and a source that ignores a cancel is asked for no more pages. An interrupted listing isn't delivered, and an interrupted walk fails and doesn't just end.
-- Every folder is closed whether you return or fail, however slow the source is. So is one whose slow `close` is protected, after a deadline or a cancel on the whole walk.
-- With folders that hang in any call, whether you're waiting for them or they're being read ahead, a healthy folder only times out while every handle or every worker is stuck. The events are still a plain walk's, and stuck folders count against `handles`. Read-ahead doesn't give way again for each later folder, and gets a stuck folder's handle and worker back once that's closed.
-- Stuck folders slow an earlier branch about as much as having that many fewer handles and pages would, and read-ahead doesn't open one twice. test/quiet.sh checks that nothing is printed.
-- A source that turns slow gets all of the workers back.
-- test/threads.sh compares walks of millions of entries on real threads with a single-threaded one, and checks that workers which never wait still share their core.
-- test/busy_source.stet checks that a source which blocks is stopped between pages, by a return, a failure, a prune, a deadline or a cancel, whether the workers are tasks or threads.
-- test/dead_mount.stet checks on real threads that a walk gets past an `open` that blocks, when 300,000 folders of read-ahead have to give way.
-- test/peek.stet looks before each event of a million files, on real threads.
-- test/prune_cost.stet checks that prunes stay quick with 300,000 folders read ahead.
-- test/many_prunes.stet prunes all of 300,000 folders that have been read ahead, in three orders.
-- test/resume.stet resumes on real threads in a million files, at the bottom of 20,000 folders and with 100,000 prunes.
-- test/timeouts.stet tries again on a real clock, with timeouts from zero up, and with workers that are canceled.
-- test/read_ahead.stet logs what the source is asked on real threads, and checks from that log that the read-ahead is used and stays within its limit.
+The package also panics if it finds one of two mistakes of its own: a listing that isn't that of the folder which you've reached, or a worker that has more items than it was given room for.
+
+## Working on the package
+Run `stet prove --thorough`, and then `stet test --thorough --scripts`. NOTES.md has the rules that a change has to keep.
+
+| Where | What's there |
+|-|-|
+| stream.stet, pruning.stet, resuming.stet, feed.stet | These are the caller's `Walk`. |
+| schedule.stet, schedule/, stragglers.stet | These hand out the work, behind the lock in coordinator.stet. |
+| worker.stet, listing.stet | These make the listings. |
+| specs/, proofs/ | These have the terms that claims use, and the longer proofs. |
+| The .tests files | These run on a simulated clock. helpers.tests says where their shared helpers are. |
+| test/ | These tests need real threads, a real clock or a large tree. Two are scripts that check the programs on this page and the benchmarks' answers. |
+| bench/ | These programs time walks. |
+
+Building a benchmark prints a note that `Bookmark` isn't recorded yet, which you can ignore. Stet records saved types for each program, and saved/ has them for treewalk.stet. A benchmark counts as another program, but never saves a bookmark, so it needs no record of its own. A program that has added the package doesn't get the note.
