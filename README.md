@@ -198,6 +198,8 @@ The resumed walk delivers what would have come next, with any limits and workers
 ## Folders that hang
 You can prune a folder and go on, even if its `open`, `read` or `close` is stuck where no cancel reaches it. That folder keeps a handle, a worker and the room that it had until it's closed, and counts against your limits. Other read-ahead still makes room for earlier folders, whether or not you've pruned it. If that leaves none for the folder that you're waiting for, read-ahead gives way: it's closed, and listed again from its start later. No event shows this.
 
+Stuck folders slow an earlier branch about as much as having that many fewer handles and pages would.
+
 There are three limits:
 - Your next folder may wait for a canceled one to close. Stuck calls hold it up only while every handle, or every worker, is stuck. So with one handle or one worker, a single stuck call holds up the walk. Allow more of both than you expect to be stuck at once.
 - A folder that gave way isn't read ahead again until it's been closed. Folders start in order, so if it's stuck, read-ahead stops there until you prune it or reach it. If you reach it and wait for it, it's opened again, and so a dead folder can take a second handle and worker.
@@ -250,7 +252,7 @@ It's only tested that a worker uses the right path and ancestors for each folder
 It's proved that the totals of a `finished` are those of the events that you got from beneath the folder, plus what a bookmark had counted there.
 
 ### Pruning
-It's proved that once a prune of a folder that you're inside is acted on, that folder has no entries left, and the schedule removes just the folders beneath it. The schedule's search finds and empties a folder that has started ahead of you. It cancels just the reads of those folders, and never starts one that's on its list of prunes.
+It's proved that once a prune of a folder that you're inside is acted on, that folder has no entries left, and the schedule removes just the folders beneath it. The schedule's search finds and empties a folder that has started ahead of you. It marks a read as canceled just when its folder is removed or emptied, and never starts a folder that's on its list of prunes.
 
 It's only tested that `prune` picks the right one of those steps for a path, that the path stays on the list until the walk is past it, and that the cancel reaches your source.
 
