@@ -479,6 +479,7 @@ pub fn Outline.drop_latest(edit self, rank: ProofOnly<Rank>) -> Removed {
     removed.room = listing.room
     if not listing.subfolders.is_empty() {
       at -= 1
+      prove not @gaps[at].has_started()
       @gaps.remove(at)
     }
 
@@ -487,6 +488,12 @@ pub fn Outline.drop_latest(edit self, rank: ProofOnly<Rank>) -> Removed {
     gap = @gaps.remove(at)
     if gap.work is :reading(worker) { removed.workers.push(worker) }
     gap.place
+  }
+
+  // A program that adds the package doesn't get proofs/found/, and its release needs these steps.
+  prove @room() + removed.room == (old self).room()
+  prove every each: Worker {
+    @given_to(each) + removed.workers.count_of(each) == (old self).given_to(each)
   }
 
   @reopen(at, place)
